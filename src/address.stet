@@ -1,0 +1,42 @@
+// Email addresses, and when two spellings mean the same one.
+import smtp
+import unicode
+
+// The one spelling of an address that every rule compares. It's never sent.
+pub type Key = distinct Text
+
+pub type Address {
+  pub readonly key: Key,
+  pub readonly domain: Text,
+  // As it was written, because a server may care about the case of the part before the @.
+  pub readonly envelope: smtp.Address,
+}
+
+// Returns none unless the text is one bare address, such as ann@example.com.
+pub fn Address.read(text: Str) -> Address? {
+  parsed = try smtp.Address.parse_international(without_noise(text).trim_suffix("."))
+  (local_part, written_domain) = parsed.as_str().cut_last('@')
+  domain = try read_domain(try written_domain)
+  Address {
+    key: Key("{unicode.name_key(local_part)}@{domain}"),
+    domain,
+    envelope: parsed.with_ascii_domain(),
+  }
+}
+
+// Returns a domain's one spelling, which is in lower case, and in ASCII if it has such a form.
+pub fn read_domain(text: Str) -> Text? {
+  // The library converts a domain only as part of an address whose local part is ASCII.
+  parsed = try smtp.Address.parse_international("x@{text.trim_suffix(".")}")
+  unicode.name_key(parsed.with_ascii_domain().as_str().trim_prefix("x@"))
+}
+
+// Copying and pasting leaves spaces around an address, and invisible characters inside it.
+fn without_noise(text: Str) -> Text {
+  var visible = ""
+  for c in text.chars {
+    if not unicode.is_default_ignorable(c) { visible.push_char(c) }
+  }
+
+  unicode.trim(visible)
+}

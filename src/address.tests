@@ -1,0 +1,49 @@
+fn key_of(text: Str) -> Key? { Address.read(text)?.key }
+
+test "spellings of one address share a key" {
+  spelling = each(
+    "ann@example.com",
+    "ANN@Example.COM",
+    " ann@example.com\t",
+    "\u{a0}ann@example.com\r",
+    "\u{feff}an\u{200b}n@example.com",
+    "ann@example.com.",
+  )
+  expect key_of(spelling) == Key("ann@example.com")
+}
+
+test "spellings of an international address share a key" {
+  expect key_of(each("jo@müller.de", "jo@MÜLLER.de", "jo@xn--mller-kva.de"))
+    == Key("jo@xn--mller-kva.de")
+  expect key_of(each("zoë@müller.de", "ZOE\u{308}@müller.de", "zoë@xn--mller-kva.de"))
+    == Key("zoë@xn--mller-kva.de")
+}
+
+test "a tag or a dot makes another address" {
+  expect key_of(each("ann+shop@example.com", "a.nn@example.com")) is some(key)
+    and key != Key("ann@example.com")
+}
+
+test "the envelope keeps its case" {
+  expect Address.read(" Ann@Example.com") is some(address)
+    and address.envelope.as_str() == "Ann@Example.com"
+    and address.domain == "example.com"
+}
+
+test "anything but one bare address is refused" {
+  text = each(
+    "",
+    "ann",
+    "ann@",
+    "@example.com",
+    "Ann <ann@example.com>",
+    "mailto:ann@example.com",
+    "ann@example.com;",
+    "ann@example.com,bo@example.com",
+    "ann@example.com\r\nRCPT TO:<bo@example.com>",
+  )
+  expect Address.read(text) is none
+}
+
+expect read_domain("Müller.DE.") == "xn--mller-kva.de"
+expect read_domain("a b") is none
