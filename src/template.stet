@@ -1,0 +1,86 @@
+// The notice: a subject and a body, with fields such as {{name}} to fill in.
+import unicode
+
+type Part = literal(Text) | field(name: Text)
+
+pub type Template { subject: List<Part>, body: List<Part> }
+
+// A customer's values, by field name.
+pub type Values = Map<Text, Text>
+
+// Only `Template.fill` makes one, so a Notice has no unfilled field.
+pub type Notice { pub readonly subject: Text, pub readonly body: Text }
+
+pub data Unfilled { fields: List<Text> }
+
+pub table Problem | message: Str {
+  no_subject      | "it has to begin with \"Subject: …\" and then an empty line"
+  no_body         | "it has no text after the subject"
+  broken_field    | "a field has to be written as \{\{name}}, on one line"
+}
+
+// Fields and columns are matched whatever their case.
+pub fn field_name(written: Str) -> Text { unicode.name_key(written) }
+
+pub fn is_blank(value: Str) -> Bool { unicode.trim(value).is_empty() }
+
+pub fn Template.read(text: Str) -> Template {
+  lines = text.trim_prefix("\u{feff}").lines()
+  [first, "", ..] = lines else fail Problem.no_subject
+  subject = first.strip_prefix("Subject:") else fail Problem.no_subject
+  if is_blank(subject) { fail Problem.no_subject }
+
+  body = lines[2..].join("\n")
+  if is_blank(body) { fail Problem.no_body }
+  Template { subject: read_parts(subject.trim()), body: read_parts("{body}\n") }
+}
+
+// A stray pair of braces is refused, because it's most likely half of a mistyped field.
+fn read_parts(text: Str) -> List<Part> {
+  var parts = List<Part>(), rest = text
+  loop {
+    (literal, after_opening) = rest.cut_text("\{\{")
+    if literal.contains("}}") { fail Problem.broken_field }
+    parts.push(:literal(literal))
+
+    (name, after_closing) = (after_opening else return parts).cut_text("}}")
+    if is_blank(name) or name.has('{') or name.has('\n') { fail Problem.broken_field }
+    parts.push(:field(field_name(name)))
+    rest = after_closing else fail Problem.broken_field
+  }
+}
+
+pub fn Template.fill(self, values: Values) -> Notice {
+  var unfilled = List<Text>()
+  subject = fill_parts(@subject, values, edit unfilled)
+  body = fill_parts(@body, values, edit unfilled)
+  if not unfilled.is_empty() { fail Unfilled { fields: unfilled } }
+
+  Notice { subject: on_one_line(subject), body }
+}
+
+fn fill_parts(parts: [Part], values: Values, edit unfilled: List<Text>) -> Text {
+  var text = ""
+  for part in parts {
+    match part {
+      :literal(literal) => text.add(literal)
+      :field(name) => if values.get(name) is some(value) and not is_blank(value) {
+        text.add(value)
+      } else {
+        unfilled.push_unique(name)
+      }
+    }
+  }
+
+  text
+}
+
+// A cell may have several lines, but a header can't.
+fn on_one_line(text: Str) -> Text {
+  var line = ""
+  for c in text.chars {
+    line.push_char(if c < ' ' or c == '\u{7f}' { ' ' } else { c })
+  }
+
+  line
+}

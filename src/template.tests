@@ -1,0 +1,42 @@
+const terms = "Subject: Your \{\{Plan}} plan\n\nDear \{\{ name }},\nyour \{\{plan}} plan changes.\n"
+
+fn values_of(name: Str, plan: Str) -> Values { Map.of_pairs([("name", name), ("plan", plan)]) }
+
+test "fields are filled in the subject and the body" {
+  notice = Template.read(each(terms, "\u{feff}{terms.replace("\n", "\r\n")}"))
+    .fill(values_of("Ann", "Gold"))
+  expect notice.subject == "Your Gold plan"
+  expect notice.body == "Dear Ann,\nyour Gold plan changes.\n"
+}
+
+test "a blank value leaves its field unfilled" {
+  expect Template.read(terms).fill(values_of(each("", " \t", "\u{a0}"), "Gold")) fails Unfilled {
+    fields: ["name"],
+  }
+}
+
+test "each missing field is named once" {
+  expect Template.read(terms).fill(Map()) fails Unfilled { fields: ["plan", "name"] }
+}
+
+test "a value is never read as a field or a header" {
+  notice = Template.read(terms).fill(values_of(`{{plan}}`, "Gold\r\nBcc: eve@example.com"))
+  expect notice.subject == "Your Gold  Bcc: eve@example.com plan"
+  expect notice.body.starts_with(`Dear {{plan}},`)
+}
+
+test "a mistyped field is refused" {
+  body = each(`{{name`, `{{name}`, `{name}}`, `{{}}`, `{{a {{b}}`, "\{\{na\nme}}")
+  expect Template.read("Subject: Hi\n\n{body}") fails Problem.broken_field
+}
+
+test "a notice needs a subject and a body" {
+  expect Template.read(
+    each("", "Hi\n\nText", "Subject: \n\nText", "Subject: Hi\nText")
+  ) fails Problem.no_subject
+  expect Template.read("Subject: Hi\n\n \n") fails Problem.no_body
+}
+
+test "any text is read or refused" (text: Text) {
+  _ = Template.read("Subject: Hi\n\n{text}") catch Problem(_) { return }
+}
