@@ -1,0 +1,56 @@
+// The list of customers, with the rows of each address merged.
+import csv
+import unicode
+import ./address { Address, Key }
+import ./template { Values }
+
+const address_column = "email"
+
+pub data Customer {
+  written: Text,      // the address as its first row spells it
+  address: Address?,  // none if that isn't a valid address
+  lines: List<Int>,   // where its rows are in the file
+  values: Values,
+}
+
+pub data NoAddressColumn {}
+
+NoAddressColumn is Shown {
+  fn text(self) -> LogLine { "its first row has to name a column \"email\"" }
+}
+
+// Returns one customer for each address, in the order of their first rows.
+pub fn read(text: Str) -> List<Customer> {
+  var rows = csv.named_reader(text, ',')
+  rows.rename_columns(name => template.field_name(name))
+  column = rows.names.find(address_column) else fail NoAddressColumn {}
+
+  var customers = List<Customer>(), positions = Map<Key, Int>()
+  while rows.next() {
+    written = unicode.trim(rows.row[column])
+    address = Address.read(written)
+
+    // Rows with no valid address aren't merged, since nothing says that they're one person.
+    var position = customers.size
+    if address is some(valid) {
+      position = positions.get_or_insert(valid.key, customers.size)
+    }
+
+    if position == customers.size {
+      customers.push(Customer { written, address, lines: [], values: Map() })
+    }
+
+    customers[position].add_row(rows.line, rows.names, rows.row)
+  }
+
+  customers
+}
+
+// For each column, the first value that isn't blank wins.
+fn Customer.add_row(edit self, line: Int, names: [Text], cells: [Text]) {
+  @lines.push(line)
+  for column, name in names {
+    value = unicode.trim(cells[column])
+    if not value.is_empty() and not @values.has(name) { @values[name] = value }
+  }
+}

@@ -1,0 +1,42 @@
+test "the rows of one address are merged, and the first value wins" {
+  customers = read("""
+    Name, Email ,plan
+    Ann,Ann@example.com,
+    Bo,bo@example.com,Basic
+    Annie, ann@EXAMPLE.com , Gold
+    """)
+
+  expect customers.map(customer => customer.written) == ["Ann@example.com", "bo@example.com"]
+  expect customers[0].lines == [2, 4]
+  expect customers[0].values
+    == Map.of_pairs([("name", "Ann"), ("email", "Ann@example.com"), ("plan", "Gold")])
+}
+
+test "each row with no valid address is kept apart" {
+  customers = read("email,name\n,Ann\n,Bo\nnowhere,Cy\n")
+  expect customers.map(customer => customer.lines) == [[2], [3], [4]]
+  expect customers.all(customer => customer.address is none)
+}
+
+test "a list that can't be understood is refused" {
+  expect read(each("", "name\nAnn\n")) fails NoAddressColumn {}
+  expect read("email,name\nann@example.com\n") fails csv.ParseError { line: 2, .. }
+  expect read("email,EMAIL\n") fails csv.ParseError { kind: :duplicate_column, .. }
+}
+
+table Spelling | text: Str        | person: Int {
+  ann          | "ann@a.example"  | 1
+  loud_ann     | "ANN@A.EXAMPLE"  | 1
+  padded_ann   | " ann@a.example" | 1
+  other_ann    | "ann@b.example"  | 2
+  bo           | "bo@a.example"   | 3
+  dotted_bo    | "bo@a.example."  | 3
+}
+
+test "each person is one customer, who has all of that person's rows" (rows: List<Spelling>) {
+  var expected = Map<Int, List<Int>>()
+  for index, row in rows { expected.get_or_insert(row.person, []).push(index + 2) }
+
+  customers = read("email\n{rows.map(row => row.text).join("\n")}")
+  expect customers.map(customer => customer.lines) == expected.values()
+}

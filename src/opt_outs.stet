@@ -1,0 +1,37 @@
+// The opt-out list, which has one address on each line.
+import unicode
+import ./address { Address, Key }
+
+pub data UnreadableLine { number: Int }
+
+UnreadableLine is Shown {
+  fn text(self) -> LogLine { "line {@number} isn't one bare address, or a comment" }
+}
+
+// A line that can't be read fails the whole list, because skipping it could mail someone who has
+// opted out.
+pub fn read(text: Str) -> Set<Key> {
+  // A lone CR ends a line too, or a comment could swallow the addresses after it.
+  lines = text.trim_prefix("\u{feff}").replace("\r\n", "\n").replace("\r", "\n")
+  var keys = Set<Key>()
+  for index, written in lines.lines() {
+    line = unicode.trim(written)
+    if Address.read(line) is some(address) {
+      keys.add(address.key)
+    } else if not line.is_empty() and not line.starts_with("#") {
+      fail UnreadableLine { number: index + 1 }
+    }
+  }
+
+  keys
+}
+
+test "comments and empty lines are skipped" {
+  expect read("\u{feff}# By phone{each("\r\n\r\n", "\r")} Ann@Example.com\r\n#1@example.com")
+    == Set.of([Key("ann@example.com"), Key("#1@example.com")])
+}
+
+test "a line that isn't an address fails the list" {
+  line = each("Bo <bo@example.com>", "bo@example.com # by phone", "bo", "@example.com")
+  expect read("ann@example.com\n{line}\n") fails UnreadableLine { number: 2 }
+}
