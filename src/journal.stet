@@ -1,0 +1,98 @@
+// The journal, which is all that one run tells the next. After a heading, each line is a checksum
+// and an entry in JSON. An address's last entry says where it stands.
+import crc
+import io
+import json { Json }
+import ./address { Key }
+
+const heading = "mailer journal 1\n"
+
+pub type Standing =
+  | unsent    // no server has the message, so it's safe to send
+  | in_doubt  // a server may have accepted it
+  | accepted
+  | refused
+
+pub data Entry { address: Key, standing: Standing, detail: Text, at: Moment }
+Entry is Json { is_saved = true }
+
+// The last entry of each address.
+pub type History = Map<Key, Entry>
+
+pub data Damaged { line: Int }
+
+Damaged is Shown {
+  fn text(self) -> LogLine {
+    "line {@line} is damaged, so it's unknown who has had the notice"
+  }
+}
+
+// Reads the journal without changing it, which is safe while another run adds to it.
+pub fn read(path: Path) -> History { parse(contents_of(path)).history }
+
+// Reads the journal, and readies it for `append`. The caller has to keep other writers out.
+pub fn recover(path: Path) -> History {
+  contents = contents_of(path)
+  Parsed { history, whole_size } = parse(contents)
+
+  // Saving it afresh drops a torn end, and makes all that was read durable before it's acted on.
+  io.save(path, contents[..whole_size])
+  history
+}
+
+// Returns only once the entry would outlast a power cut.
+pub fn append(path: Path, entry: Entry) {
+  var log = io.open_appender(path)
+
+  // The journal has been removed, or a failed write left part of a line.
+  if log.size == 0 or log.file.read_exact(log.size - 1, 1) is not some(['\n']) {
+    fail io.error(path, :changed)
+  }
+
+  log.add(line_for(entry, log.size))
+  log.sync()
+}
+
+fn contents_of(path: Path) -> List<u8> {
+  io.read(path) catch io.Error { reason: :missing, .. } { copy heading.bytes }
+}
+
+data Parsed { history: History, whole_size: Size }
+
+fn parse(contents: [u8]) -> Parsed {
+  if not contents.starts_with(heading) { fail Damaged { line: 1 } }
+
+  var history = History(), offset: Size = heading.size, number = 2
+  while not is_torn_end(contents[offset..]) {
+    (line, _) = contents[offset..].cut('\n')
+    entry = entry_in(line, offset) else fail Damaged { line: number }
+    history[entry.address] = entry
+    offset += line.size + 1
+    number += 1
+  }
+
+  Parsed { history, whole_size: offset }
+}
+
+// Each line is synced before the next is written, so a crash can only cut the last one short, or
+// leave zeros in it. Its `append` never returned, so nothing was sent on the strength of it.
+fn is_torn_end(rest: [u8]) -> Bool {
+  (line, after) = rest.cut('\n')
+  (after else return true).is_empty() and line.has(0)
+}
+
+fn line_for(entry: Entry, offset: Int) -> Text {
+  encoded = json.encode(entry)
+  "{checksum(encoded, offset)} {encoded}\n"
+}
+
+fn entry_in(line: [u8], offset: Int) -> Entry? {
+  (sum, some(encoded)) = line.cut(' ') else return none
+  if sum != checksum(encoded, offset).bytes { return none }
+  json.try_decode<Entry>(try encoded.utf8())
+}
+
+// This covers the line's place too, so that a line that was removed or moved is noticed.
+fn checksum(encoded: [u8], offset: Int) -> Text {
+  Int(crc.crc32c(crc.crc32c(0, "{offset} "), encoded)).hex(8)
+}

@@ -1,0 +1,63 @@
+import system { FakeDisk }
+
+with Fs, Disk, FileInfo, FileControl = FakeDisk.new()
+
+const ann = Key("ann@example.com")
+const bo = Key("bo@example.com")
+
+fn entry(address: Key, standing: Standing) -> Entry {
+  Entry { address, standing, detail: "250 fine\nthanks \u{0}", at: Moment.epoch() }
+}
+
+fn write_three_entries() -> List<u8> {
+  expect recover("journal").is_empty()
+  append("journal", entry(ann, :in_doubt))
+  append("journal", entry(ann, :accepted))
+  append("journal", entry(bo, :in_doubt))
+  io.read("journal")
+}
+
+test "an address's last entry counts" {
+  _ = write_three_entries()
+  expect read("journal") == Map.of_pairs([(ann, entry(ann, :accepted)), (bo, entry(bo, :in_doubt))])
+}
+
+test "a torn last line is dropped, and the journal goes on" {
+  var contents = write_three_entries()
+  if each(true, false) {
+    contents.truncate(contents.size - each(1, 2, 50))
+  } else {
+    contents[contents.size - 20] = 0
+  }
+
+  io.save("journal", contents)
+  expect recover("journal").keys() == [ann]
+  append("journal", entry(bo, :refused))
+  expect read("journal").get(bo) == entry(bo, :refused)
+}
+
+test "a changed byte is noticed anywhere before the last line break" {
+  contents = write_three_entries()
+  for at in 0..contents.size - 1 {
+    var damaged = copy contents
+    damaged[at] ^= 1
+    expect parse(damaged) fails Damaged { .. }
+  }
+}
+
+test "a line that was removed is noticed" {
+  var lines = write_three_entries().utf8_lossy().lines().map(line => "{line}\n")
+  _ = lines.remove(2)
+  expect parse(lines.join("")) fails Damaged { line: 3 }
+}
+
+test "an emptied journal isn't taken for a new one" {
+  io.save("journal", "")
+  expect recover("journal") fails Damaged { line: 1 }
+}
+
+test "nothing is added to a journal that was removed or torn during the run" {
+  contents = write_three_entries()
+  if each(true, false) { io.remove("journal") } else { io.save("journal", contents[..40]) }
+  expect append("journal", entry(bo, :accepted)) fails io.Error { reason: :changed, .. }
+}
