@@ -2,8 +2,8 @@
 
 ## Open questions
 - **Where does a held message go in the ledger?** SPEC.md gives five statuses, and "held" isn't
-  one. It is `suppressed`, with the reason `unfilled_field`, since nobody was contacted. Text in the
-  list that isn't an address is `suppressed` too, with the reason `invalid_address`.
+  one. It is `suppressed`, since nobody was contacted, and its detail begins with `held back`. So
+  is a row of the list that has no valid address.
 - **Which addresses are the same?** Those that differ only in case, in spaces around them, in a dot
   after the domain or in how Unicode is spelled. `ann+shop@example.com` is not `ann@example.com`,
   for merging or for opting out, since only their server knows whether it is.

@@ -1,0 +1,105 @@
+// What has become of each address, and why.
+import csv
+import ./address { Address, Key }
+import ./customers { Customer }
+import ./journal { History, Standing }
+import ./template { Template }
+
+pub type Status =
+  | accepted
+  | refused
+  | suppressed
+  | expired
+  | uncertain
+  | waiting  // only while the job is unfinished
+
+// Why a customer mustn't be mailed.
+pub type Obstacle = invalid_address | opted_out | unfilled(fields: List<Text>)
+
+pub data Row {
+  address: Text,
+  status: Status,
+  obstacle: Obstacle?,  // only if it's suppressed
+  last_entry: journal.Entry?,
+  lines: List<Int>,
+}
+
+// What has happened to a message outranks what would stop it now, so someone who opts out after
+// their notice went is still listed as accepted.
+pub table status_of(standing: Standing, has_obstacle: Bool, is_over: Bool) -> Status {
+  :accepted | _     | _     => :accepted
+  :refused  | _     | _     => :refused
+  :in_doubt | _     | _     => :uncertain
+  :unsent   | true  | _     => :suppressed
+  :unsent   | false | true  => :expired
+  :unsent   | false | false => :waiting
+}
+
+fn obstacle_for(customer: Customer, notice: Template, opted_out: Set<Key>) -> Obstacle? {
+  address = customer.address else return :invalid_address
+  if opted_out.has(address.key) { return :opted_out }
+  _ = notice.fill(customer.values) catch unfilled { return :unfilled(unfilled.fields) }
+  none
+}
+
+pub fn rows(
+  list: [Customer],
+  notice: Template,
+  opted_out: Set<Key>,
+  history: History,
+  is_over: Bool,
+) -> List<Row> {
+  list.map(customer => {
+    row_for(customer, obstacle_for(customer, notice, opted_out), history, is_over)
+  })
+}
+
+fn row_for(customer: Customer, take obstacle: Obstacle?, history: History, is_over: Bool) -> Row {
+  last_entry = if customer.address is some(address) { history.get(address.key) } else { none }
+  status = status_of(last_entry?.standing else :unsent, obstacle is not none, is_over)
+  Row {
+    address: customer.written,
+    status,
+    obstacle: if status is :suppressed { obstacle } else { none },
+    last_entry,
+    lines: customer.lines,
+  }
+}
+
+pub fn Row.detail(self) -> Text {
+  match @obstacle {
+    some(:invalid_address) => "held back: not a valid address"
+    some(:opted_out) => "opted out"
+    some(:unfilled(fields)) => "held back: no value for {fields.join(", ")}"
+    none => @last_entry?.detail else "not tried"
+  }
+}
+
+// Says whether the message is held back by a mistake in the list, which someone could mend.
+pub fn Row.is_held(self) -> Bool { @obstacle is some(:invalid_address | :unfilled(_)) }
+
+// Says whether nobody has to do anything more about this customer.
+pub fn Row.is_done(self) -> Bool { @status is :accepted or @obstacle is some(:opted_out) }
+
+pub fn to_csv(ledger: [Row]) -> Text {
+  // A server chooses the detail, so a spreadsheet mustn't run it as a formula.
+  var writer = csv.Writer.for_people(',', line_ending: :lf)
+  writer.write_row(["address", "status", "detail", "time", "lines"])
+  for row in ledger {
+    time = if row.last_entry is some(entry) { "{entry.at}" } else { "" }
+    lines = row.lines.map(line => "{line}").join(" ")
+    writer.write_row([row.address, row.status.name, row.detail(), time, lines])
+  }
+
+  writer.take_text()
+}
+
+// Counts the rows of each status that has any, as in "2 accepted, 1 refused".
+pub fn summary(ledger: [Row]) -> Text {
+  counts = Status.all.filter_map(status => {
+    count = ledger.count(row => row.status == status)
+    if count > 0 { "{count} {status.name}" } else { none }
+  })
+
+  if counts.is_empty() { "nobody is on the list" } else { counts.join(", ") }
+}

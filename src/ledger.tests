@@ -1,0 +1,59 @@
+import ./opt_outs
+
+const list = """
+  email,name
+  ann@a.example,Ann
+  bo@a.example,Bo
+  cy@a.example,Cy
+  di@a.example,Di
+  ed@a.example,Ed
+  flo@a.example,
+  gus,Gus
+  hal@a.example,Hal
+  ANN@a.example,Ann
+  """
+
+fn ledger_with(opt_out_list: Str, is_over: Bool) -> List<Row> {
+  entries: List<(Text, Standing, Text)> = [
+    ("ann@a.example", :accepted, "250 ok"),
+    ("bo@a.example", :refused, "=1+1"),
+    ("cy@a.example", :in_doubt, "no reply"),
+    ("di@a.example", :unsent, "451 later"),
+  ]
+  history = Map.of(entries, ((address, standing, detail)) => {
+    (Key(address), journal.Entry { address: Key(address), standing, detail, at: Moment.epoch() })
+  })
+
+  notice = Template.read("Subject: Terms\n\nDear \{\{name}}")
+  rows(customers.read(list), notice, opt_outs.read(opt_out_list), history, is_over)
+}
+
+test "the closing ledger has a row for each address" {
+  ledger = ledger_with("ed@a.example", is_over: true)
+  expect to_csv(ledger) == """
+    address,status,detail,time,lines
+    "ann@a.example","accepted","250 ok","1970-01-01T00:00:00.000Z","2 10"
+    "bo@a.example","refused","'=1+1","1970-01-01T00:00:00.000Z","3"
+    "cy@a.example","uncertain","no reply","1970-01-01T00:00:00.000Z","4"
+    "di@a.example","expired","451 later","1970-01-01T00:00:00.000Z","5"
+    "ed@a.example","suppressed","opted out","","6"
+    "flo@a.example","suppressed","held back: no value for name","","7"
+    gus,suppressed,held back: not a valid address,,8
+    "hal@a.example","expired","not tried","","9"
+
+    """
+  expect summary(ledger) == "1 accepted, 1 refused, 3 suppressed, 2 expired, 1 uncertain"
+  expect ledger.filter(row => row.is_held()).map(row => row.address) == ["flo@a.example", "gus"]
+  expect ledger.filter(row => row.is_done()).map(row => row.address)
+    == ["ann@a.example", "ed@a.example"]
+}
+
+test "nothing has expired while the job is unfinished" {
+  expect summary(ledger_with("", is_over: false))
+    == "1 accepted, 1 refused, 2 suppressed, 1 uncertain, 3 waiting"
+}
+
+test "a late opt-out doesn't hide what was sent" {
+  ledger = ledger_with("ann@a.example\ncy@a.example\ndi@a.example", is_over: true)
+  expect ledger[..4].map(row => row.status) == [:accepted, :refused, :uncertain, :suppressed]
+}
