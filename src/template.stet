@@ -13,7 +13,7 @@ pub type Notice { pub readonly subject: Text, pub readonly body: Text }
 
 pub data Unfilled { fields: List<Text> }
 
-pub table Problem | message: Str {
+pub table Problem | message: LogLine {
   no_subject      | "it has to begin with \"Subject: …\" and then an empty line"
   no_body         | "it has no text after the subject"
   broken_field    | "a field has to be written as \{\{name}}, on one line"

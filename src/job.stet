@@ -1,0 +1,96 @@
+// A job is a folder, which has what the operator wrote and, in out/, what the mailer writes.
+import io
+import json { Json }
+import settings
+import smtp
+import system
+import ./address { Address, Key }
+import ./customers { Customer }
+import ./opt_outs
+import ./template { Template }
+
+pub type Conversations = Int where it >= 1, "must be at least 1"
+
+// What job.json holds.
+pub data Config is Json {
+  from: Text,
+  from_name: Text = "",
+  deadline: Moment,
+  server: system.Setting,                      // HOST:PORT, for any domain not in `servers`
+  servers: Map<Text, system.Setting> = Map(),  // by domain
+  conversations: Conversations = 16,
+  conversations_per_domain: Conversations = 4,
+}
+
+pub type Job {
+  pub readonly folder: Path,
+  pub readonly config: Config,
+  pub readonly sender: smtp.Mailbox,
+  pub readonly customers: List<Customer>,
+  pub readonly notice: Template,
+  default_server: settings.Peer,
+  servers: Map<Text, settings.Peer>,
+}
+
+// A mistake in the operator's files.
+pub data Unusable { message: LogLine }
+
+pub fn Job.read(take folder: Path, take config: Config) -> Job {
+  from = Address.read(config.from) else fail unusable("job.json", "\"from\" isn't an address")
+  sender = smtp.Mailbox { name: config.from_name, address: from.envelope }
+  smtp.Mail { sender, subject: "", text: "" }.validate() catch _ {
+    fail unusable("job.json", "\"from_name\" has a control character")
+  }
+
+  default_server = read_server(config.server)
+  servers = read_servers(config.servers)
+  list = customers.read(read_text("{folder}/recipients.csv")) catch e {
+    fail match e {
+      Unusable(unreadable) => unreadable
+      else => unusable("recipients.csv", "{e}")
+    }
+  }
+
+  notice = Template.read(read_text("{folder}/notice.txt")) catch template.Problem(problem) {
+    fail unusable("notice.txt", problem.message)
+  }
+
+  Job { folder, config, sender, customers: list, notice, default_server, servers }
+}
+
+// The file has to be there even if it's empty, so that a misnamed list isn't taken for no list.
+pub fn Job.read_opt_outs(self) -> Set<Key> {
+  opt_outs.read(read_text(@opt_out_path())) catch opt_outs.UnreadableLine(line) {
+    fail unusable("opt-out.txt", "{line}")
+  }
+}
+
+pub fn Job.server_for(self, domain: Str) -> settings.Peer {
+  @servers.get(domain) else @default_server
+}
+
+pub fn Job.opt_out_path(self) -> Path { "{@folder}/opt-out.txt" }
+pub fn Job.journal_path(self) -> Path { "{@folder}/out/journal" }
+
+fn read_servers(written: Map<Text, system.Setting>) -> Map<Text, settings.Peer> {
+  var servers = Map<Text, settings.Peer>()
+  for name, server in written {
+    domain = address.read_domain(name) else fail unusable("job.json", "{name} isn't a domain")
+    if servers.has(domain) { fail unusable("job.json", "{name} has two servers") }
+    servers[domain] = read_server(server)
+  }
+
+  servers
+}
+
+fn read_server(written: system.Setting) -> settings.Peer {
+  settings.parse_peer(written) else fail unusable("job.json", "a server has to be HOST:PORT")
+}
+
+fn read_text(path: Path) -> Text {
+  io.read_text(path) catch e { fail Unusable { message: "{e}" } }
+}
+
+fn unusable(file: Literal, problem: LogLine) -> Unusable {
+  Unusable { message: "{file}: {problem}" }
+}

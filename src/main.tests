@@ -1,0 +1,81 @@
+// These tests run the real main on a simulated machine, whose clock starts on 2027-03-01 at 09:00.
+import server/scenarios { CommandResult, remove_file, run_command, write_file }
+
+const notice = "Subject: New terms\n\nDear \{\{name}},\nour terms are changing.\n"
+
+// A job.json whose deadline is an hour away, with more members if they're given.
+fn config(more: Str = "") -> Text {
+  `{"from":"shop@shop.example","deadline":"2027-03-01T10:00:00Z","server":"127.0.0.1:2525"`
+    + more
+    + "}"
+}
+
+// Runs a scene on a machine with a job in the folder "job".
+fn with_job(rows: Str, scene: fn()) {
+  scenarios.run(main, autostart: false, () => {
+    write_file("job/job.json", config())
+    write_file("job/notice.txt", notice)
+    write_file("job/opt-out.txt", "")
+    write_file("job/recipients.csv", "email,name\n{rows}")
+    scene()
+  })
+}
+
+test "status shows what a run would hold back" with scenarios {
+  with_job("ann@a.example,Ann\nbo@a.example,\ncy@a.example,Cy\nANN@a.example,", () => {
+    write_file("job/opt-out.txt", "CY@a.example")
+    expect run_command("status job") == CommandResult {
+      stdout: """
+        address,status,detail,time,lines
+        "ann@a.example","waiting","not tried","","2 5"
+        "bo@a.example","suppressed","held back: no value for name","","3"
+        "cy@a.example","suppressed","opted out","","4"
+
+        """,
+      stderr: "2 suppressed, 1 waiting\n",
+    }
+  })
+}
+
+fn expect_unusable(file: Str, contents: Str, message: Str) {
+  with_job("ann@a.example,Ann", () => {
+    write_file("job/{file}", contents)
+    expect run_command("status job")
+      == CommandResult { exit_code: 2, stderr: "mailer: {message}\n" }
+  })
+}
+
+test "a mistake in the job's files is named" with scenarios {
+  (file, contents, message) = each(
+    (
+      "job.json",
+      config(`,"conversations":0`),
+      `"job/job.json":1: conversations: must be at least 1`,
+    ),
+    ("job.json", config(`,"servers":{"a b":"b:25"}`), `job.json: "a b" isn't a domain`),
+    ("job.json", config(`,"servers":{"a.example":"b"}`), "job.json: a server has to be HOST:PORT"),
+    ("job.json", config(`,"from_name":"a\nb"`), `job.json: "from_name" has a control character`),
+    ("recipients.csv", "name\nAnn", `recipients.csv: its first row has to name a column "email"`),
+    ("notice.txt", "Subject: Hi\n\n", "notice.txt: it has no text after the subject"),
+    ("opt-out.txt", "\nAnn", "opt-out.txt: line 2 isn't one bare address, or a comment"),
+  )
+  expect_unusable(file, contents, message)
+}
+
+test "a job needs an opt-out list" with scenarios {
+  with_job("ann@a.example,Ann", () => {
+    remove_file("job/opt-out.txt")
+    expect run_command("status job") == CommandResult {
+      exit_code: 2,
+      stderr: "mailer: \"job/opt-out.txt\": no such file or folder\n",
+    }
+  })
+}
+
+test "a misspelled setting isn't ignored" with scenarios {
+  with_job("ann@a.example,Ann", () => {
+    write_file("job/job.json", config(`,"conversation":2`))
+    result = run_command("status job")
+    expect result.exit_code == 2 and result.stderr.contains("conversation isn't allowed here")
+  })
+}
