@@ -1,10 +1,13 @@
 // The command line, what it prints, and its exit codes.
 import cli
 import io
+import net
+import printf
 import settings
 import ./job { Config, Job, Unusable }
 import ./journal
 import ./ledger
+import ./stand_in
 
 const unusable_input: u8 = 2
 const storage_failed: u8 = 3
@@ -12,13 +15,22 @@ const storage_failed: u8 = 3
 // Sends a personalized notice, once, to a fixed list.
 type Command =
   | status(job: cli.File)  // print where each address stands, and send nothing
+  | stand_in(StandIn)      // run a mail server that delivers nothing, to try a job against
+
+data StandIn {
+  listen: net.Address,         // HOST:PORT
+  rules: List<stand_in.Rule>,  // WHO:STAGE:ACTION[:TIMES], as in slow.example:recipient:defer:3
+  show: Bool,                  // print each message that's kept
+}
 
 Command is cli.Cli
+StandIn is cli.Cli { rules as "RULE" }
 
 fn read_job(folder: cli.File) -> Job {
   // This closure can't capture anything, so it reads the command line again.
   config = settings.load(() => match cli.given<Command>() {
     :status(named) => settings.read_json<Config>("{named.path()}/job.json")
+    :stand_in(_) => panic("a stand-in has no job")
   }) catch e {
     fail Unusable { message: "{e}" }
   }
@@ -35,9 +47,36 @@ fn print_status(job: Job) -> u8 {
   0
 }
 
+fn run_stand_in(options: StandIn) -> u8 {
+  listener = net.listen(options.listen.host, options.listen.port) catch e {
+    return io.report(unusable_input, "mailer: {e}")
+  }
+
+  io.print_error("listening on {options.listen}")
+  stand_in.serve(listener, options.rules, event => {
+    who = if event.recipient.is_empty() {
+      "*"
+    } else {
+      printf.replace_control_chars(event.recipient)
+    }
+
+    if event.keeps_message() { Console.print("kept {who}") }
+    if event.action is not :accept {
+      Console.print("{event.action.name} {who} at {event.stage.name}")
+    }
+
+    if event.keeps_message() and options.show {
+      for line in event.message.lines() { Console.print("  {printf.replace_control_chars(line)}") }
+    }
+  })
+
+  0
+}
+
 fn run(command: Command) -> u8 {
   match command {
     :status(folder) => print_status(read_job(folder))
+    :stand_in(options) => run_stand_in(options)
   }
 }
 

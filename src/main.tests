@@ -1,5 +1,7 @@
 // These tests run the real main on a simulated machine, whose clock starts on 2027-03-01 at 09:00.
-import server/scenarios { CommandResult, remove_file, run_command, write_file }
+import server/scenarios {
+  CommandResult, connect_to, remove_file, run_command, start_command, wait, write, write_file,
+}
 
 const notice = "Subject: New terms\n\nDear \{\{name}},\nour terms are changing.\n"
 
@@ -77,5 +79,30 @@ test "a misspelled setting isn't ignored" with scenarios {
     write_file("job/job.json", config(`,"conversation":2`))
     result = run_command("status job")
     expect result.exit_code == 2 and result.stderr.contains("conversation isn't allowed here")
+  })
+}
+
+test "the stand-in follows its rules, and says what it kept" with scenarios {
+  with_job("", () => {
+    server = start_command("stand-in --listen 127.0.0.1:2525 --show a.example:end:hang_up")
+    wait(1s)
+    connect_to("client", 2525)
+    replies = write(
+      "client",
+      """
+        EHLO me\r
+        MAIL FROM:<shop@shop.example>\r
+        RCPT TO:<ann@a.example>\r
+        DATA\r
+        ..Hello\r
+        .\r
+
+        """,
+      1s,
+    )
+
+    expect replies[0].body.ends_with("250 2.0.0 ok\r\n354 go on\r\n")
+    expect server.stdout() == "kept ann@a.example\nhang_up ann@a.example at end\n  .Hello\n"
+    server.signal(:kill)
   })
 }
