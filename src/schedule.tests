@@ -1,0 +1,97 @@
+// Each letter is one customer's domain.
+fn schedule_of(domains: Str, conversations: Int = 4) -> Schedule {
+  messages = List.filled_by(domains.size, customer => (customer, "{Char(domains[customer])}"))
+  Schedule.new(messages, conversations, 3)
+}
+
+fn Schedule.expect_start(edit self, now: Duration, customer: Int) -> Turn {
+  turn = @start(now) else panic("no turn is due")
+  expect turn.customer == customer
+  turn
+}
+
+test "a domain has one conversation until it accepts a message" {
+  var schedule = schedule_of("aaaa")
+  first = schedule.expect_start(0s, 0)
+  expect schedule.start(1s) is none
+
+  schedule.finish(first, :accepted, false, 1s)
+  _ = schedule.expect_start(1s, 1)
+  _ = schedule.expect_start(1s, 2)
+  expect schedule.start(1s) is none
+}
+
+test "a domain that pushes back rests while another carries on" {
+  var schedule = schedule_of("aabb")
+  schedule.finish(schedule.expect_start(0s, 0), :hard_pushback, true, 0s)
+  schedule.finish(schedule.expect_start(0s, 2), :accepted, false, 0s)
+  schedule.finish(schedule.expect_start(0s, 3), :accepted, false, 0s)
+  expect schedule.start(999ms) is none and schedule.next_due() == 1s
+
+  schedule.finish(schedule.expect_start(1s, 1), :accepted, false, 1s)
+  expect schedule.next_due() == 2s
+  schedule.finish(schedule.expect_start(2s, 0), :accepted, false, 2s)
+  expect schedule.is_finished()
+}
+
+test "slowed domains can't take more than half of the conversations" {
+  var schedule = schedule_of("abcdd")
+  for customer in 0..3 {
+    schedule.finish(schedule.expect_start(0s, customer), :hard_pushback, true, 0s)
+  }
+
+  healthy = schedule.expect_start(0s, 3)
+  _ = schedule.expect_start(5s, 0)
+  _ = schedule.expect_start(5s, 1)
+  expect schedule.start(5s) is none
+
+  schedule.finish(healthy, :accepted, false, 6s)
+  _ = schedule.expect_start(6s, 4)
+}
+
+test "retries and untried messages take turns" {
+  var schedule = schedule_of("aaa")
+  for hour, customer in [0, 0, 1, 0, 2, 1] {
+    schedule.finish(schedule.expect_start(1h * hour, customer), :mild_pushback, true, 1h * hour)
+  }
+}
+
+table Domain | letter: Str {
+  a          | "a"
+  b          | "b"
+  c          | "c"
+}
+
+type Step = start | finish(which: u8, Feedback, will_retry: Bool) | wait(seconds: u8)
+
+test "whatever the answers, each message is tried until it's settled, and never after" (
+  domains: List<Domain>,
+  steps: List<Step>,
+) {
+  var schedule = schedule_of(domains.map(domain => domain.letter).join(""))
+  var now = 0s, turns = List<Turn>(), settled = List<Int>()
+  for step in steps {
+    match step {
+      :wait(seconds) => now += 1s * Int(seconds)
+      :start => if schedule.start(now) is some(turn) {
+        expect not settled.has(turn.customer) and turns.all(t => t.customer != turn.customer)
+        expect turns.count(t => domains[t.customer] == domains[turn.customer]) < 3
+        turns.push(turn)
+      }
+      :finish(which, feedback, will_retry) => if not turns.is_empty() {
+        turn = turns.remove(Int(which) % turns.size)
+        schedule.finish(turn, feedback, will_retry, now)
+        if not will_retry { settled.push(turn.customer) }
+      }
+    }
+  }
+
+  while not schedule.is_finished() {
+    now += 1h
+    turn = turns.pop() else schedule.start(now) else panic("the schedule is stuck")
+    schedule.finish(turn, :accepted, false, now)
+    settled.push(turn.customer)
+  }
+
+  expect settled.sorted() == List.filled_by(domains.size, customer => customer)
+}
