@@ -1,0 +1,166 @@
+// One SMTP conversation about one message, in two halves. `begin` sends everything but the dot that
+// ends the message, and is safe to abandon. Only `finish` can make a server accept it.
+import error
+import net
+import printf
+import settings
+import smtp
+import tasks
+import ./journal { Standing }
+import ./pace { Feedback }
+
+pub data Letter { sender: smtp.Address, recipient: smtp.Address, text: Text, needs_utf8: Bool }
+
+pub data Outcome { standing: Standing, feedback: Feedback, detail: Text }
+
+// How a conversation ended.
+pub type Ending =
+  | taken                                   // the server accepted the message
+  | declined(code: Int, stage: smtp.Stage)  // it replied with a code that doesn't let us go on
+  | unsupported                             // it can't take an international address
+  | broken                                  // it was unreachable, hung up, fell silent or babbled
+
+pub unique type Conversation { connection: net.Conn, client: smtp.Client, patience: Duration }
+
+// Fails with the Outcome if the conversation ends early. `patience` limits each wait for a reply.
+pub fn begin(server: settings.Peer, letter: Letter, patience: Duration) -> Conversation {
+  connection = net.connect(server.host, server.port) catch e {
+    fail outcome(:broken, "couldn't connect: {e.reason}", was_dot_sent: false)
+  }
+
+  options = smtp.Options { start_tls: :never, utf8: letter.needs_utf8, disable_pipelining: true }
+  client = smtp.Client.new(own_name(letter.sender), letter.sender, [letter.recipient], options)
+    else smtp.Client.new("localhost", letter.sender, [letter.recipient], options)
+    else panic("localhost is a valid name")
+
+  var conversation = Conversation { connection, client, patience }
+  conversation.send_all_but_dot(letter.text) catch stop {
+    fail outcome(stop.ending, stop.detail, was_dot_sent: false)
+  }
+
+  conversation
+}
+
+pub fn Conversation.finish(edit self) -> Outcome {
+  // If the server has hung up or spoken already, holding back the dot keeps the retry safe.
+  if not net.read_would_block(@connection) {
+    stop = @await_end([], @patience)
+    return outcome(stop.ending, stop.detail, was_dot_sent: false)
+  }
+
+  var dot = List<u8>()
+  _ = @client.end_data(edit dot)
+
+  // RFC 5321 allows twice as long for this reply, since giving up on it leaves the message in
+  // doubt.
+  stop = @await_end(dot, @patience * 2)
+  outcome(stop.ending, stop.detail, was_dot_sent: true)
+}
+
+// Once the dot may have gone, only a 4xx or a 5xx says that the server doesn't have the message.
+pub table standing_after(ending: Ending, was_dot_sent: Bool) -> Standing {
+  :taken                  | _     => :accepted
+  :declined(400..=499, _) | _     => :unsent
+  :declined(500..=599, _) | _     => :refused
+  _                       | true  => :in_doubt
+  :unsupported            | false => :refused
+  _                       | false => :unsent
+}
+
+fn feedback_from(ending: Ending) -> Feedback {
+  match ending {
+    :taken => :accepted
+    :unsupported => :neutral
+    :declined(421, _) => :hard_pushback
+    :declined(400..=499, :recipients | :data | :body | :end_of_data) => :mild_pushback
+    :declined(500..=599, :recipients | :data | :body | :end_of_data) => :neutral
+    :declined(500..=599, _) => :mild_pushback  // It refuses us, whoever the message is for.
+    :declined(_, _) | :broken => :hard_pushback
+  }
+}
+
+fn outcome(ending: Ending, detail: Str, was_dot_sent: Bool) -> Outcome {
+  Outcome {
+    standing: standing_after(ending, was_dot_sent),
+    feedback: feedback_from(ending),
+    detail: printf.replace_control_chars(detail.replace("\n", " ")),
+  }
+}
+
+data Stop { ending: Ending, detail: Text }
+
+fn Conversation.send_all_but_dot(edit self, text: Str) {
+  @talk([], @patience)
+
+  var body = List<u8>()
+  if not @client.write_data(text, edit body) { panic("the server has asked for the message") }
+  tasks.limit_waits(@patience, () => @connection.add(body)) catch e { fail @broken_by(e) }
+}
+
+fn Conversation.await_end(edit self, first: [u8], patience: Duration) -> Stop {
+  @talk(first, patience) catch stop { return stop }
+  Stop { ending: :broken, detail: "unexpected reply at {@stage_name()}" }
+}
+
+// Sends `first`, and carries on until the server asks for the message. Fails with the Stop if the
+// conversation ends instead.
+fn Conversation.talk(edit self, first: [u8], patience: Duration) {
+  var commands = copy first
+  loop {
+    step = tasks.limit_waits(patience, () => @exchange(edit commands)) catch error.Error(e) {
+      fail @broken_by(e)
+    }
+
+    if step is :send_body { return }
+    if step is not :need_input {
+      // This is only a QUIT, so the outcome is the same whether or not it gets through.
+      tasks.limit_waits(1s, () => @connection.add(commands)) catch _ {}
+      fail @stop_at(step)
+    }
+  }
+}
+
+// Sends the commands, reads the whole reply, and leaves the next commands in their place.
+fn Conversation.exchange(edit self, edit commands: List<u8>) -> smtp.Step {
+  if not commands.is_empty() { @connection.add(commands) }
+  commands.clear()
+  loop {
+    bytes = @connection.next()
+      else fail Stop { ending: :broken, detail: "hung up at {@stage_name()}" }
+    step = @client.read(bytes, edit commands)
+    if step is not :need_input or not commands.is_empty() { return step }
+  }
+}
+
+fn Conversation.stop_at(self, step: smtp.Step) -> Stop {
+  reply = "{@client.code} {@client.last_reply_text}"
+  match step {
+    :sent => Stop { ending: :taken, detail: reply }
+    :failed(:refused) => Stop {
+      ending: :declined(@client.code, @client.stage()),
+      detail: "{reply} (at {@stage_name()})",
+    }
+    :failed(:no_utf8) => Stop {
+      ending: :unsupported,
+      detail: "the server takes only ASCII addresses",
+    }
+    else => Stop { ending: :broken, detail: "unexpected reply at {@stage_name()}" }
+  }
+}
+
+fn Conversation.broken_by(self, e: error.Error) -> Stop {
+  what = match e.cause {
+    :timed_out => "no reply"
+    :stopped => "stopped"
+    else => "hung up"
+  }
+
+  Stop { ending: :broken, detail: "{what} at {@stage_name()}" }
+}
+
+fn Conversation.stage_name(self) -> Text { @client.stage().name.replace("_", " ") }
+
+fn own_name(sender: smtp.Address) -> Str {
+  (_, domain) = sender.as_str().cut_last('@')
+  domain else panic("an address has a domain")
+}

@@ -1,0 +1,117 @@
+import fake_net
+import ./stand_in
+
+with fake_net
+
+fn letter_to(recipient: Str) -> Letter {
+  Letter {
+    sender: smtp.Address.parse("shop@shop.example") else panic("that's an address"),
+    recipient: smtp.Address.parse_international(recipient) else panic("that's an address"),
+    text: "Subject: Hi\r\n\r\n.\r\nThat dot isn't the end.\r\n",
+    needs_utf8: false,
+  }
+}
+
+fn try_sending(letter: Letter) -> Outcome {
+  server = settings.parse_peer("127.0.0.1:2525") else panic("that's a peer")
+  var conversation = begin(server, letter, 1m) catch early { return early }
+  _ = tasks.sleep(1s)  // The journal is written here.
+  conversation.finish()
+}
+
+fn against_stand_in(rule: Str) -> Outcome {
+  listener = net.listen("127.0.0.1", 2525)
+  rules = [stand_in.Rule.read(rule) else panic("that's a rule")]
+  tasks.cancel_when(
+    () => try_sending(letter_to("ann@a.example")),
+    () => stand_in.serve(listener, rules, event => {
+      if event.stage is :end {
+        expect event.message == "Subject: Hi\n\n.\nThat dot isn't the end.\n"
+      }
+    }),
+  )
+}
+
+const stages_before_end: List<Text> = ["greeting", "hello", "sender", "recipient", "data", "body"]
+
+test "a message is accepted" {
+  expect against_stand_in("*:end:accept")
+    == Outcome { standing: :accepted, feedback: :accepted, detail: "250 2.0.0 ok" }
+}
+
+test "a deferral at any stage is safe to retry" {
+  stage = each(stages_before_end + ["end"])
+  result = against_stand_in("*:{stage}:defer")
+  expect result.standing == :unsent
+  expect result.feedback
+    == if stage is "recipient" | "data" | "end" { :mild_pushback } else { :hard_pushback }
+}
+
+test "a refusal at any stage is final" {
+  stage = each(stages_before_end + ["end"])
+  result = against_stand_in("*:{stage}:refuse")
+  expect result.standing == :refused
+  expect result.feedback
+    == if stage is "greeting" | "hello" | "sender" { :mild_pushback } else { :neutral }
+}
+
+test "a hang-up before the dot is safe to retry" {
+  result = against_stand_in("*:{each(stages_before_end)}:hang_up")
+  expect result.standing == :unsent and result.feedback == :hard_pushback
+}
+
+test "silence before the server asks for the message is safe to retry" {
+  result = against_stand_in("*:{each(stages_before_end[..5])}:stall")
+  expect result.standing == :unsent and result.detail.starts_with("no reply at ")
+}
+
+test "a hang-up or silence after the dot leaves the message in doubt" {
+  (rule, detail) = each(
+    ("*:end:hang_up", "hung up at end of data"),
+    ("*:end:stall", "no reply at end of data"),
+    ("*:body:stall", "no reply at end of data"),
+  )
+  expect against_stand_in(rule) == Outcome { standing: :in_doubt, feedback: :hard_pushback, detail }
+}
+
+test "a server that's down is safe to retry" {
+  result = try_sending(letter_to("ann@a.example"))
+  expect result.standing == :unsent and result.feedback == :hard_pushback
+}
+
+// Plays a server that offers no extensions, and answers the dot with these bytes and hangs up.
+fn against_script(recipient: Str, last_reply: Str) -> Outcome {
+  listener = net.listen("127.0.0.1", 2525)
+  tasks.cancel_when(
+    () => try_sending(letter_to(recipient)),
+    () => {
+      play_script(listener, last_reply) catch _ {}
+      _ = tasks.sleep(1h)
+    },
+  )
+}
+
+fn play_script(listener: net.Conn, last_reply: Str) {
+  :ok(client) = listener.next_client() else return
+  for reply in ["220 hi", "250 hi", "250 ok", "250 ok", "354 go"] {
+    client.add("{reply}\r\n")
+    _ = client.next()
+  }
+
+  _ = client.next()  // This is the dot.
+  client.add(last_reply)
+}
+
+test "an odd or unfinished reply to the dot leaves the message in doubt" {
+  reply = each("what?\r\n", "299 hm\r\n", "354 more\r\n", "250", "451", "451-try\r\n250 ok\r\n")
+  expect against_script("ann@a.example", reply).standing == :in_doubt
+}
+
+test "a server's text is made safe to show" {
+  detail = against_script("ann@a.example", "250-two\r\n250 \u{1b}[2Jlines\r\n").detail
+  expect detail.starts_with("250 two ") and not detail.has(0x1b)
+}
+
+test "an address that the server can't take is refused" {
+  expect against_script("zoë@a.example", "").standing == :refused
+}
