@@ -9,7 +9,7 @@ import ./customers { Customer }
 import ./opt_outs
 import ./template { Template }
 
-pub type Conversations = Int where it >= 1, "must be at least 1"
+pub type Positive = Int where it >= 1, "must be at least 1"
 
 // What job.json holds.
 pub data Config is Json {
@@ -18,8 +18,9 @@ pub data Config is Json {
   deadline: Moment,
   server: system.Setting,                      // HOST:PORT, for any domain not in `servers`
   servers: Map<Text, system.Setting> = Map(),  // by domain
-  conversations: Conversations = 16,
-  conversations_per_domain: Conversations = 4,
+  conversations: Positive = 16,
+  conversations_per_domain: Positive = 4,
+  reply_seconds: Positive = 300,  // This is what RFC 5321 asks for.
 }
 
 pub type Job {
@@ -34,6 +35,9 @@ pub type Job {
 
 // A mistake in the operator's files.
 pub data Unusable { message: LogLine }
+
+// Another run has the job.
+pub data Busy {}
 
 pub fn Job.read(take folder: Path, take config: Config) -> Job {
   from = Address.read(config.from) else fail unusable("job.json", "\"from\" isn't an address")
@@ -69,6 +73,16 @@ pub fn Job.server_for(self, domain: Str) -> settings.Peer {
   @servers.get(domain) else @default_server
 }
 
+pub fn Job.time_left(self) -> Duration { @config.deadline - Clock.now() }
+pub fn Job.patience(self) -> Duration { Duration.from_seconds(@config.reply_seconds) }
+
+// Keeps other runs from writing in out/ until the result is dropped.
+pub fn Job.lock(self) -> io.Lock {
+  io.make_folders("{@folder}/out")
+  io.lock("{@folder}/out/", wait: 0s) catch io.Error { reason: :busy, .. } { fail Busy {} }
+}
+
+pub fn Job.ledger_path(self) -> Path { "{@folder}/out/ledger.csv" }
 pub fn Job.opt_out_path(self) -> Path { "{@folder}/opt-out.txt" }
 pub fn Job.journal_path(self) -> Path { "{@folder}/out/journal" }
 

@@ -4,16 +4,19 @@ import io
 import net
 import printf
 import settings
-import ./job { Config, Job, Unusable }
+import ./job { Busy, Config, Job, Unusable }
 import ./journal
 import ./ledger
+import ./mailing
 import ./stand_in
 
+const not_everyone_told: u8 = 1
 const unusable_input: u8 = 2
 const storage_failed: u8 = 3
 
 // Sends a personalized notice, once, to a fixed list.
 type Command =
+  | send(job: cli.File)    // send what's still to be sent, and write the closing ledger
   | status(job: cli.File)  // print where each address stands, and send nothing
   | stand_in(StandIn)      // run a mail server that delivers nothing, to try a job against
 
@@ -29,7 +32,7 @@ StandIn is cli.Cli { rules as "RULE" }
 fn read_job(folder: cli.File) -> Job {
   // This closure can't capture anything, so it reads the command line again.
   config = settings.load(() => match cli.given<Command>() {
-    :status(named) => settings.read_json<Config>("{named.path()}/job.json")
+    :send(named) | :status(named) => settings.read_json<Config>("{named.path()}/job.json")
     :stand_in(_) => panic("a stand-in has no job")
   }) catch e {
     fail Unusable { message: "{e}" }
@@ -38,9 +41,18 @@ fn read_job(folder: cli.File) -> Job {
   Job.read(folder.path(), config)
 }
 
+fn send(job: Job) -> u8 {
+  _lock = job.lock()
+  io.remove(job.ledger_path())  // It would be out of date if this run didn't finish.
+  rows = mailing.run(job)
+  io.save(job.ledger_path(), ledger.to_csv(rows))
+  Console.print(ledger.summary(rows))
+  if rows.all(row => row.is_done()) { 0 } else { not_everyone_told }
+}
+
 fn print_status(job: Job) -> u8 {
   history = journal.read(job.journal_path())
-  is_over = Clock.now() >= job.config.deadline
+  is_over = job.time_left() <= 0s
   rows = ledger.rows(job.customers, job.notice, job.read_opt_outs(), history, is_over)
   io.write_stdout(ledger.to_csv(rows))
   io.print_error(ledger.summary(rows))
@@ -75,6 +87,7 @@ fn run_stand_in(options: StandIn) -> u8 {
 
 fn run(command: Command) -> u8 {
   match command {
+    :send(folder) => send(read_job(folder))
     :status(folder) => print_status(read_job(folder))
     :stand_in(options) => run_stand_in(options)
   }
@@ -85,6 +98,7 @@ fn main() -> u8 {
   run(command) catch failure {
     match failure {
       Unusable(e) => io.report(unusable_input, "mailer: {e.message}")
+      Busy(_) => io.report(storage_failed, "mailer: another run is working on this job")
       journal.Damaged(e) => io.report(storage_failed, "mailer: out/journal: {e}")
       io.Error(e) => io.report(storage_failed, "mailer: {e}")
     }

@@ -1,29 +1,12 @@
-// These tests run the real main on a simulated machine, whose clock starts on 2027-03-01 at 09:00.
+// These tests run the real main on a simulated machine.
 import server/scenarios {
   CommandResult, connect_to, remove_file, run_command, start_command, wait, write, write_file,
 }
+import ./scene { Server, config, with_job }
 
-const notice = "Subject: New terms\n\nDear \{\{name}},\nour terms are changing.\n"
+with scenarios, Server = scene.new_diary()
 
-// A job.json whose deadline is an hour away, with more members if they're given.
-fn config(more: Str = "") -> Text {
-  `{"from":"shop@shop.example","deadline":"2027-03-01T10:00:00Z","server":"127.0.0.1:2525"`
-    + more
-    + "}"
-}
-
-// Runs a scene on a machine with a job in the folder "job".
-fn with_job(rows: Str, scene: fn()) {
-  scenarios.run(main, autostart: false, () => {
-    write_file("job/job.json", config())
-    write_file("job/notice.txt", notice)
-    write_file("job/opt-out.txt", "")
-    write_file("job/recipients.csv", "email,name\n{rows}")
-    scene()
-  })
-}
-
-test "status shows what a run would hold back" with scenarios {
+test "status shows what a run would hold back" {
   with_job("ann@a.example,Ann\nbo@a.example,\ncy@a.example,Cy\nANN@a.example,", () => {
     write_file("job/opt-out.txt", "CY@a.example")
     expect run_command("status job") == CommandResult {
@@ -47,7 +30,7 @@ fn expect_unusable(file: Str, contents: Str, message: Str) {
   })
 }
 
-test "a mistake in the job's files is named" with scenarios {
+test "a mistake in the job's files is named" {
   (file, contents, message) = each(
     (
       "job.json",
@@ -64,7 +47,7 @@ test "a mistake in the job's files is named" with scenarios {
   expect_unusable(file, contents, message)
 }
 
-test "a job needs an opt-out list" with scenarios {
+test "a job needs an opt-out list" {
   with_job("ann@a.example,Ann", () => {
     remove_file("job/opt-out.txt")
     expect run_command("status job") == CommandResult {
@@ -74,7 +57,7 @@ test "a job needs an opt-out list" with scenarios {
   })
 }
 
-test "a misspelled setting isn't ignored" with scenarios {
+test "a misspelled setting isn't ignored" {
   with_job("ann@a.example,Ann", () => {
     write_file("job/job.json", config(`,"conversation":2`))
     result = run_command("status job")
@@ -82,11 +65,11 @@ test "a misspelled setting isn't ignored" with scenarios {
   })
 }
 
-test "the stand-in follows its rules, and says what it kept" with scenarios {
+test "the stand-in follows its rules, and says what it kept" {
   with_job("", () => {
-    server = start_command("stand-in --listen 127.0.0.1:2525 --show a.example:end:hang_up")
+    server = start_command("stand-in --listen 127.0.0.1:2526 --show a.example:end:hang_up")
     wait(1s)
-    connect_to("client", 2525)
+    connect_to("client", 2526)
     replies = write(
       "client",
       """

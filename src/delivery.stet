@@ -1,0 +1,64 @@
+// One try at one customer's message, from the gate to the journal.
+import smtp
+import tasks
+import uuid
+import ./address { Address, Key }
+import ./conversation { Letter, Outcome }
+import ./gate
+import ./job { Job }
+import ./journal { Entry, Standing }
+import ./template { Notice }
+
+pub shared port Gate = gate.Gate { admit, reopen }
+
+// Returns none, and contacts nobody, if the gate is shut for this address. Fails only if the
+// journal can't be written.
+pub fn deliver(job: Job, to: Address, notice: Notice) -> Outcome? {
+  if not Gate.admit(to.key) { return none }
+
+  outcome = converse(job, to, notice)
+  record(job, to.key, outcome.standing, outcome.detail)
+  if outcome.standing is :unsent { Gate.reopen(to.key) }
+  outcome
+}
+
+fn converse(job: Job, to: Address, notice: Notice) -> Outcome {
+  letter = write_letter(job, to, notice)
+  var call = tasks.limit_waits(job.time_left(), () => {
+    conversation.begin(job.server_for(to.domain), letter, job.patience())
+  }) catch early {
+    return early
+  }
+
+  // If the run dies from here on, the next one finds this entry, and leaves the address alone.
+  record(job, to.key, :in_doubt, "the message was handed over, and no answer has been recorded")
+  if job.time_left() <= 0s { return withheld("the deadline passed") }
+
+  // A cancel mustn't end the wait for the server's answer, or the message would be left in doubt.
+  tasks.uncanceled(forever, () => call.finish())
+}
+
+fn withheld(reason: Str) -> Outcome {
+  Outcome { standing: :unsent, feedback: :neutral, detail: "{reason} during the conversation" }
+}
+
+fn record(job: Job, address: Key, standing: Standing, detail: Str) {
+  entry = Entry { address, standing, detail, at: Clock.now() }
+  tasks.uncanceled(forever, () => journal.append(job.journal_path(), entry))
+}
+
+fn write_letter(job: Job, to: Address, notice: Notice) -> Letter {
+  mail = smtp.Mail {
+    sender: job.sender,
+    to: [smtp.Mailbox { name: "", address: to.envelope }],
+    subject: notice.subject,
+    text: notice.body,
+  }
+
+  var text = ""
+  mail.write(Clock.now(), "{uuid.v4(Random.bytes(16))}", edit text) catch _ {
+    panic("the sender's name was checked, and a subject has no control characters")
+  }
+
+  Letter { sender: job.sender.address, recipient: to.envelope, text, needs_utf8: mail.needs_utf8() }
+}

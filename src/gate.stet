@@ -1,0 +1,41 @@
+// Who may be contacted right now. Every conversation has to get through here first, so a slip in
+// the schedule can't mail anyone twice, or mail someone who has opted out.
+import ./address { Key }
+import ./journal { History }
+
+pub type Gate {
+  // Those whose message is settled, in doubt, or being sent now.
+  pub readonly taken: Set<Key>,
+  pub readonly opted_out: Set<Key>,
+}
+
+pub fn Gate.new(history: History, take opted_out: Set<Key>) -> Gate {
+  var taken = Set<Key>()
+  for key, entry in history {
+    if entry.standing is not :unsent { taken.add(key) }
+  }
+
+  Gate { taken, opted_out }
+}
+
+// If this returns true, it won't for that address again until `reopen` is called.
+pub fn Gate.admit(edit self, key: Key) -> Bool { not @opted_out.has(key) and @taken.add(key) }
+
+// This is only for an address whose conversation surely left no message behind.
+pub fn Gate.reopen(edit self, key: Key) { @taken.swap_remove(key) }
+
+test "an address is admitted once, unless it's reopened" {
+  ann = Key("ann@a.example")
+  var gate = Gate.new(Map(), Set())
+  expect gate.admit(ann) and not gate.admit(ann)
+  gate.reopen(ann)
+  expect gate.admit(ann)
+}
+
+test "only an unsent message is admitted after a restart" {
+  ann = Key("ann@a.example")
+  standing = each(journal.Standing.all)
+  entry = journal.Entry { address: ann, standing, detail: "", at: Moment.epoch() }
+  var gate = Gate.new(Map.of_pairs([(ann, entry)]), Set())
+  expect gate.admit(ann) == (standing == :unsent)
+}

@@ -1,0 +1,86 @@
+// A run: several conversations at once, until every message is settled or the deadline has passed.
+import io
+import tasks
+import ./address { Address }
+import ./conversation { Outcome }
+import ./delivery { Gate }
+import ./gate
+import ./job { Job }
+import ./journal
+import ./ledger { Row }
+import ./schedule { Schedule, Turn }
+
+// The date can jump while a timer runs, so a long wait looks at the deadline this often.
+const longest_wait = 1m
+
+const turn_finished = tasks.Notify.new()
+
+shared port Turns = Schedule { start, finish, next_due, is_finished }
+
+// Returns the closing ledger. The caller has to hold the job's lock.
+pub fn run(job: Job) -> List<Row> {
+  opted_out = job.read_opt_outs()
+  history = journal.recover(job.journal_path())
+
+  var messages = List<(Int, Text)>()
+  for position, row in ledger.rows(job.customers, job.notice, opted_out, history, is_over: false) {
+    if row.is_held() {
+      io.print_error("line {row.lines[0]}: {row.address}: {row.detail()}")
+    }
+
+    if row.status is :waiting { messages.push((position, address_of(job, position).domain)) }
+  }
+
+  config = job.config
+  turns = Schedule.new(messages, config.conversations, config.conversations_per_domain)
+  with Turns = turns, Gate = gate.Gate.new(history, opted_out) {
+    started = Clock.monotonic()
+    tasks.each_index(min(config.conversations, messages.size), _ => take_turns(job, started))
+  }
+
+  // The ledger says only what's on the disk, which is what a later run would go by.
+  ledger.rows(job.customers, job.notice, opted_out, journal.read(job.journal_path()), is_over: true)
+}
+
+fn take_turns(job: Job, started: MonotonicTime) {
+  while next_turn(job, started) is some(turn) {
+    to = address_of(job, turn.customer)
+    notice = job.notice.fill(job.customers[turn.customer].values) catch _ {
+      panic("a held message isn't scheduled")
+    }
+
+    outcome = delivery.deliver(job, to, notice)
+    if outcome is some(known) { report(to, known) }
+    will_retry = outcome?.standing == :unsent
+    Turns.finish(turn, outcome?.feedback else :neutral, will_retry, Clock.monotonic() - started)
+    turn_finished.wake_all()
+  }
+}
+
+// Waits for a turn, or returns none once there will be no more.
+fn next_turn(job: Job, started: MonotonicTime) -> Turn? {
+  while job.time_left() > 0s and not Turns.is_finished() and not tasks.is_canceled() {
+    now = Clock.monotonic() - started
+    if Turns.start(now) is some(turn) { return turn }
+
+    until_due = if Turns.next_due() is some(due) { due - now } else { longest_wait }
+    _ = turn_finished.wait(min(min(until_due, job.time_left()), longest_wait))
+  }
+
+  none
+}
+
+fn address_of(job: Job, customer: Int) -> read Address {
+  job.customers[customer].address else panic("a row with no address isn't scheduled")
+}
+
+fn report(to: Address, outcome: Outcome) {
+  news = match outcome.standing {
+    :accepted => return
+    :unsent => "not sent yet"
+    :refused => "refused"
+    :in_doubt => "uncertain"
+  }
+
+  io.print_error("{to.envelope.as_str()}: {news}: {outcome.detail}")
+}
