@@ -1,5 +1,7 @@
-import server/scenarios { CommandResult, run_command, write_file }
-import ./scene { Server, kept, offers, statuses, with_job }
+import server/scenarios {
+  CommandResult, kill, move_clock, power_loss, run_command, start_command, wait, write_file,
+}
+import ./scene { Server, config, kept, offers, statuses, with_job }
 
 with scenarios, Server = scene.new_diary()
 
@@ -45,5 +47,132 @@ test "each customer gets their own notice, and a second run sends nothing" {
       expect seen.event.message.contains("\nSubject: New terms\n")
       expect seen.event.message.ends_with("\n\nDear {name},\nour terms change.\n")
     }
+  })
+}
+
+// Rows for this many customers at one domain.
+fn crowd(domain: Str, count: Int) -> Text {
+  List.filled_by(count, number => "{number}@{domain},Customer {number}\n").join("")
+}
+
+test "a safe failure at any stage is retried, and delivers one copy" {
+  rule = each(
+    ["greeting", "hello", "sender", "recipient", "data"].flat_map(
+      stage => ["defer", "hang_up", "stall"].map(action => "*:{stage}:{action}:2")
+    ) + ["*:end:defer:2"]
+  )
+
+  with_job("ann@a.example,Ann", [rule], () => {
+    expect run_command("send job").stdout == "1 accepted\n"
+    expect kept() == ["ann@a.example"]
+  })
+}
+
+test "an uncertain message isn't sent again by a later run" {
+  with_job("ann@a.example,Ann", ["*:end:{each("hang_up", "stall")}:1"], () => {
+    for _ in 0..2 { expect run_command("send job").stdout == "1 uncertain\n" }
+    expect offers("").size == 1
+  })
+}
+
+test "a run that's killed while it waits for the answer leaves the message uncertain" {
+  with_job("ann@a.example,Ann\nbo@a.example,Bo", ["ann@a.example:end:stall:1"], () => {
+    _ = start_command("send job")
+    wait(5s)
+    if each(true, false) { kill() } else { power_loss() }
+
+    expect run_command("send job").exit_code == 1
+    expect statuses() == ["uncertain", "accepted"]
+    expect kept() == ["ann@a.example", "bo@a.example"]
+  })
+}
+
+test "a domain that pushes back is slowed, and the others aren't" {
+  rules: [Str] = ["busy.example:data:hang_up:5", "stuck.example:data:stall:1"]
+  with_job(
+    crowd("busy.example", 8) + crowd("stuck.example", 2) + crowd("fine.example", 20),
+    rules,
+    () => {
+      expect run_command("send job").stdout == "30 accepted\n"
+
+      busy = offers("busy.example")
+      gaps = List.filled_by(8, index => (busy[index + 1].at - busy[index].at).seconds())
+      expect gaps == [1, 2, 4, 8, 16, 8, 4, 2]
+      expect offers("fine.example").all(seen => seen.at < busy[1].at)
+    },
+  )
+}
+
+test "no more conversations are held than the job allows" {
+  rows = crowd("a.example", 2) + crowd("b.example", 2) + crowd("c.example", 2)
+  with_job(rows, ["*:data:stall"], () => {
+    write_file("job/job.json", config(`,"conversations":2`))
+    _ = start_command("send job")
+    wait(1m)
+    expect offers("").size == 2
+    kill()
+  })
+}
+
+test "a domain can have a server of its own" {
+  with_job("ann@a.example,Ann\nbo@b.example,Bo", () => {
+    write_file("job/job.json", config(`,"servers":{"B.example":"127.0.0.1:9"}`))
+    expect run_command("send job").exit_code == 1
+    expect statuses() == ["accepted", "expired"]
+  })
+}
+
+test "a message is tried until the deadline, and again if that's put back" {
+  with_job("ann@a.example,Ann", ["*:recipient:defer:12"], () => {
+    started = Clock.monotonic()
+    expect run_command("send job").stdout == "1 expired\n"
+    expect (Clock.monotonic() - started - 1h).abs() < 1m
+    expect offers("").size == 12
+
+    expect run_command("send job").stdout == "1 expired\n"
+    expect offers("").size == 12
+
+    write_file("job/job.json", config().replace("T10:", "T11:"))
+    expect run_command("send job").stdout == "1 accepted\n"
+  })
+}
+
+test "a conversation that's under way at the deadline doesn't hand its message over" {
+  with_job("ann@a.example,Ann", ["*:data:delay"], () => {
+    process = start_command("send job")
+    wait(1s)
+    move_clock(1h)
+    expect process.wait_for_exit(1m) == 1
+    expect offers("").size == 1 and kept().is_empty()
+    expect statuses() == ["expired"]
+  })
+}
+
+test "a held message goes out once the list is mended" {
+  with_job("ann@a.example,Ann\nbo@a.example,", () => {
+    expect run_command("send job").exit_code == 1
+    write_file("job/recipients.csv", "email,name\nbo@a.example,Bo\nANN@a.example,Ann")
+    expect run_command("send job") == CommandResult { stdout: "2 accepted\n" }
+    expect kept() == ["ann@a.example", "bo@a.example"]
+  })
+}
+
+test "a second run is refused while the first is working" {
+  with_job("ann@a.example,Ann", ["*:data:stall:1"], () => {
+    first = start_command("send job")
+    wait(1s)
+    expect run_command("send job")
+      == CommandResult { exit_code: 3, stderr: "mailer: another run is working on this job\n" }
+    expect run_command("status job").stderr == "1 waiting\n"
+    expect first.wait_for_exit(10m) == 0
+  })
+}
+
+test "a damaged journal stops the run before anyone is contacted" {
+  with_job("ann@a.example,Ann", () => {
+    write_file("job/out/journal", "mailer journal 1\n00000000 \{}\n")
+    result = run_command("send job")
+    expect result.exit_code == 3 and result.stderr.contains("line 2 is damaged")
+    expect Server.seen().is_empty()
   })
 }

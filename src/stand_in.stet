@@ -6,10 +6,13 @@ import tasks
 // RFC 5321 allows 1,000 bytes in a line.
 const max_line_bytes = 1000
 
+const delay_time = 2s
+
 // `body` is just after the server has asked for the message, and `end` once it has all of it.
 pub type Stage = greeting | hello | sender | recipient | data | body | end
 
-pub type Action = accept | defer | refuse | hang_up | stall
+// `delay` accepts after `delay_time`, and `stall` never answers.
+pub type Action = accept | delay | defer | refuse | hang_up | stall
 
 // `who` is an address, a domain or *. Only * matches before the recipient has been named.
 pub data Rule { who: Text, stage: Stage, action: Action, times: Size? }
@@ -63,7 +66,7 @@ pub data Event { stage: Stage, action: Action, recipient: Text, message: Text }
 
 // A server that goes quiet at the end keeps the message, since that's when a resend does harm.
 pub fn Event.keeps_message(self) -> Bool {
-  @stage is :end and @action is :accept | :hang_up | :stall
+  @stage is :end and @action is :accept | :delay | :hang_up | :stall
 }
 
 // Takes one message on each connection, until it's canceled.
@@ -126,8 +129,9 @@ fn read_message(client: net.Conn, edit lines: streams.LineReader) -> Text {
 fn answer(client: net.Conn, stage: Stage, recipient: Str, message: Str, report: fn(Event)) {
   action = Behavior.action_at(stage, recipient)
   report(Event { stage, action, recipient, message })
+  if action is :delay { _ = tasks.sleep(delay_time) }
   client.add(reply(action, stage))
-  if action is :accept { return }
+  if action is :accept | :delay { return }
 
   // Whatever else the client sends is ignored, apart from the HELO that follows a refused EHLO.
   while action is not :hang_up and client.next() is some(bytes) {
@@ -138,11 +142,11 @@ fn answer(client: net.Conn, stage: Stage, recipient: Str, message: Str, report: 
 }
 
 table reply(action: Action, stage: Stage) -> Str {
-  :accept            | :greeting                    => "220 stand-in ready\r\n"
-  :accept            | :hello                       => "250-stand-in\r\n250 SMTPUTF8\r\n"
-  :accept            | :data                        => "354 go on\r\n"
-  :accept            | :body                        => ""
-  :accept            | _                            => "250 2.0.0 ok\r\n"
+  :accept or :delay  | :greeting                    => "220 stand-in ready\r\n"
+  :accept or :delay  | :hello                       => "250-stand-in\r\n250 SMTPUTF8\r\n"
+  :accept or :delay  | :data                        => "354 go on\r\n"
+  :accept or :delay  | :body                        => ""
+  :accept or :delay  | _                            => "250 2.0.0 ok\r\n"
   :defer             | :greeting or :hello or :body => "421 4.7.0 too busy\r\n"
   :defer             | _                            => "451 4.7.1 try again later\r\n"
   :refuse            | :recipient                   => "550 5.1.1 no such mailbox\r\n"
