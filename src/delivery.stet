@@ -4,12 +4,11 @@ import tasks
 import uuid
 import ./address { Address, Key }
 import ./conversation { Letter, Outcome }
-import ./gate
+import ./gate { Gate }
 import ./job { Job }
 import ./journal { Entry, Standing }
+import ./opt_out_watch
 import ./template { Notice }
-
-pub shared port Gate = gate.Gate { admit, reopen }
 
 // Returns none, and contacts nobody, if the gate is shut for this address. Fails only if the
 // journal can't be written.
@@ -32,6 +31,10 @@ fn converse(job: Job, to: Address, notice: Notice) -> Outcome {
 
   // If the run dies from here on, the next one finds this entry, and leaves the address alone.
   record(job, to.key, :in_doubt, "the message was handed over, and no answer has been recorded")
+
+  // The server and the disk may have been slow, so these are asked at the last moment.
+  if not opt_out_watch.refresh(job) { return withheld("the opt-out list couldn't be read") }
+  if Gate.has_opted_out(to.key) { return withheld("opted out") }
   if job.time_left() <= 0s { return withheld("the deadline passed") }
 
   // A cancel mustn't end the wait for the server's answer, or the message would be left in doubt.

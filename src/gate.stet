@@ -3,30 +3,38 @@
 import ./address { Key }
 import ./journal { History }
 
-pub type Gate {
+pub shared port Gate = GateState { admit, reopen, add_opt_outs, has_opted_out, all_opt_outs }
+
+pub type GateState {
   // Those whose message is settled, in doubt, or being sent now.
   pub readonly taken: Set<Key>,
   pub readonly opted_out: Set<Key>,
 }
 
-pub fn Gate.new(history: History, take opted_out: Set<Key>) -> Gate {
+pub fn GateState.new(history: History, take opted_out: Set<Key>) -> GateState {
   var taken = Set<Key>()
   for key, entry in history {
     if entry.standing is not :unsent { taken.add(key) }
   }
 
-  Gate { taken, opted_out }
+  GateState { taken, opted_out }
 }
 
 // If this returns true, it won't for that address again until `reopen` is called.
-pub fn Gate.admit(edit self, key: Key) -> Bool { not @opted_out.has(key) and @taken.add(key) }
+pub fn GateState.admit(edit self, key: Key) -> Bool { not @opted_out.has(key) and @taken.add(key) }
 
 // This is only for an address whose conversation surely left no message behind.
-pub fn Gate.reopen(edit self, key: Key) { @taken.swap_remove(key) }
+pub fn GateState.reopen(edit self, key: Key) { @taken.swap_remove(key) }
+
+// Nobody is taken off during a run, since a file that's being rewritten may be read half empty.
+pub fn GateState.add_opt_outs(edit self, keys: Set<Key>) { @opted_out.add_all(keys) }
+
+pub fn GateState.has_opted_out(self, key: Key) -> Bool { @opted_out.has(key) }
+pub fn GateState.all_opt_outs(self) -> Set<Key> { @opted_out }
 
 test "an address is admitted once, unless it's reopened" {
   ann = Key("ann@a.example")
-  var gate = Gate.new(Map(), Set())
+  var gate = GateState.new(Map(), Set())
   expect gate.admit(ann) and not gate.admit(ann)
   gate.reopen(ann)
   expect gate.admit(ann)
@@ -36,6 +44,6 @@ test "only an unsent message is admitted after a restart" {
   ann = Key("ann@a.example")
   standing = each(journal.Standing.all)
   entry = journal.Entry { address: ann, standing, detail: "", at: Moment.epoch() }
-  var gate = Gate.new(Map.of_pairs([(ann, entry)]), Set())
+  var gate = GateState.new(Map.of_pairs([(ann, entry)]), Set())
   expect gate.admit(ann) == (standing == :unsent)
 }

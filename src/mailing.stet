@@ -3,15 +3,18 @@ import io
 import tasks
 import ./address { Address }
 import ./conversation { Outcome }
-import ./delivery { Gate }
-import ./gate
+import ./delivery
+import ./gate { Gate, GateState }
 import ./job { Job }
 import ./journal
 import ./ledger { Row }
+import ./opt_out_watch { OptOutFile }
 import ./schedule { Schedule, Turn }
 
 // The date can jump while a timer runs, so a long wait looks at the deadline this often.
 const longest_wait = 1m
+
+const opt_out_retry_delay = 5s
 
 const turn_finished = tasks.Notify.new()
 
@@ -33,13 +36,14 @@ pub fn run(job: Job) -> List<Row> {
 
   config = job.config
   turns = Schedule.new(messages, config.conversations, config.conversations_per_domain)
-  with Turns = turns, Gate = gate.Gate.new(history, opted_out) {
+  with Turns = turns, Gate = GateState.new(history, opted_out), OptOutFile = opt_out_watch.new() {
     started = Clock.monotonic()
     tasks.each_index(min(config.conversations, messages.size), _ => take_turns(job, started))
-  }
 
-  // The ledger says only what's on the disk, which is what a later run would go by.
-  ledger.rows(job.customers, job.notice, opted_out, journal.read(job.journal_path()), is_over: true)
+    // The ledger says only what's on the disk, which is what a later run would go by.
+    recorded = journal.read(job.journal_path())
+    ledger.rows(job.customers, job.notice, Gate.all_opt_outs(), recorded, is_over: true)
+  }
 }
 
 fn take_turns(job: Job, started: MonotonicTime) {
@@ -60,6 +64,11 @@ fn take_turns(job: Job, started: MonotonicTime) {
 // Waits for a turn, or returns none once there will be no more.
 fn next_turn(job: Job, started: MonotonicTime) -> Turn? {
   while job.time_left() > 0s and not Turns.is_finished() and not tasks.is_canceled() {
+    if not opt_out_watch.refresh(job) {
+      _ = tasks.sleep(min(opt_out_retry_delay, job.time_left()))
+      continue
+    }
+
     now = Clock.monotonic() - started
     if Turns.start(now) is some(turn) { return turn }
 

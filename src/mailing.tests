@@ -1,5 +1,6 @@
 import server/scenarios {
-  CommandResult, kill, move_clock, power_loss, run_command, start_command, wait, write_file,
+  CommandResult, kill, move_clock, power_loss, remove_file, run_command, start_command, wait,
+  write_file,
 }
 import ./scene { Server, config, kept, offers, statuses, with_job }
 
@@ -174,5 +175,45 @@ test "a damaged journal stops the run before anyone is contacted" {
     result = run_command("send job")
     expect result.exit_code == 3 and result.stderr.contains("line 2 is damaged")
     expect Server.seen().is_empty()
+  })
+}
+
+test "someone who opts out while their message waits isn't contacted again" {
+  with_job("ann@a.example,Ann", ["*:recipient:defer:1"], () => {
+    process = start_command("send job")
+    wait(1s)
+    write_file("job/opt-out.txt", "ann@a.example")
+    expect process.wait_for_exit(1m) == 0
+    expect offers("").size == 1 and statuses() == ["suppressed"]
+  })
+}
+
+test "someone who opts out during their conversation gets no message" {
+  with_job("ann@a.example,Ann", ["*:data:delay"], () => {
+    process = start_command("send job")
+    wait(1s)
+    write_file("job/opt-out.txt", "ann@a.example")
+    expect process.wait_for_exit(1m) == 0
+    expect kept().is_empty() and statuses() == ["suppressed"]
+  })
+}
+
+test "sending pauses while the opt-out list can't be read" {
+  with_job("ann@a.example,Ann\nbo@a.example,Bo", ["*:data:delay:1"], () => {
+    process = start_command("send job")
+    wait(1s)
+    if each(true, false) {
+      remove_file("job/opt-out.txt")
+    } else {
+      write_file("job/opt-out.txt", "Bo")
+    }
+
+    wait(5m)
+    expect kept().is_empty() and offers("").size == 1
+    expect process.stderr().count("sending is paused") == 1
+
+    write_file("job/opt-out.txt", "bo@a.example")
+    expect process.wait_for_exit(1m) == 0
+    expect kept() == ["ann@a.example"] and statuses() == ["accepted", "suppressed"]
   })
 }
