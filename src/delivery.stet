@@ -33,6 +33,7 @@ fn converse(job: Job, to: Address, notice: Notice) -> Outcome {
   record(job, to.key, :in_doubt, "the message was handed over, and no answer has been recorded")
 
   // The server and the disk may have been slow, so these are asked at the last moment.
+  if tasks.is_canceled() { return withheld("the run was stopped") }
   if not opt_out_watch.refresh(job) { return withheld("the opt-out list couldn't be read") }
   if Gate.has_opted_out(to.key) { return withheld("opted out") }
   if job.time_left() <= 0s { return withheld("the deadline passed") }

@@ -20,6 +20,9 @@ const turn_finished = tasks.Notify.new()
 
 shared port Turns = Schedule { start, finish, next_due, is_finished }
 
+// The run was canceled before it had finished.
+pub data Stopped {}
+
 // Returns the closing ledger. The caller has to hold the job's lock.
 pub fn run(job: Job) -> List<Row> {
   opted_out = job.read_opt_outs()
@@ -39,6 +42,7 @@ pub fn run(job: Job) -> List<Row> {
   with Turns = turns, Gate = GateState.new(history, opted_out), OptOutFile = opt_out_watch.new() {
     started = Clock.monotonic()
     tasks.each_index(min(config.conversations, messages.size), _ => take_turns(job, started))
+    if tasks.is_canceled() { fail Stopped {} }
 
     // The ledger says only what's on the disk, which is what a later run would go by.
     recorded = journal.read(job.journal_path())

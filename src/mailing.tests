@@ -1,6 +1,6 @@
 import server/scenarios {
-  CommandResult, kill, move_clock, power_loss, remove_file, run_command, start_command, wait,
-  write_file,
+  CommandResult, kill, move_clock, power_loss, read_file, remove_file, run_command, start_command,
+  wait, write_file,
 }
 import ./scene { Server, config, kept, offers, statuses, with_job }
 
@@ -215,5 +215,21 @@ test "sending pauses while the opt-out list can't be read" {
     write_file("job/opt-out.txt", "bo@a.example")
     expect process.wait_for_exit(1m) == 0
     expect kept() == ["ann@a.example"] and statuses() == ["accepted", "suppressed"]
+  })
+}
+
+test "Ctrl-C waits for the answers that are owed, so it leaves nobody uncertain" {
+  rows = "ann@a.example,Ann\nbo@b.example,Bo\ncy@a.example,Cy"
+  with_job(rows, ["ann@a.example:end:delay:1", "bo@b.example:data:stall:1"], () => {
+    process = start_command("send job")
+    wait(1s)
+    process.signal(:int)
+    expect process.wait_for_exit(2s) == 130
+    expect process.stderr().ends_with("mailer: stopped, and safe to run again\n")
+    expect run_command("status job").stderr == "1 accepted, 2 waiting\n"
+    expect read_file("job/out/ledger.csv") is none
+
+    expect run_command("send job").stdout == "3 accepted\n"
+    expect kept() == ["ann@a.example", "bo@b.example", "cy@a.example"]
   })
 }

@@ -4,6 +4,7 @@ import io
 import net
 import printf
 import settings
+import sockets
 import ./job { Busy, Config, Job, Unusable }
 import ./journal
 import ./ledger
@@ -12,7 +13,10 @@ import ./stand_in
 
 const not_everyone_told: u8 = 1
 const unusable_input: u8 = 2
-const storage_failed: u8 = 3
+const unfinished: u8 = 3
+
+// How long a run that's told to stop may wait for the answers to messages that it has handed over.
+const stop_grace = 30s
 
 // Sends a personalized notice, once, to a fixed list.
 type Command =
@@ -44,7 +48,7 @@ fn read_job(folder: cli.File) -> Job {
 fn send(job: Job) -> u8 {
   _lock = job.lock()
   io.remove(job.ledger_path())  // It would be out of date if this run didn't finish.
-  rows = mailing.run(job)
+  (rows, _) = sockets.until_signal([:int, :term, :hup], stop_grace, () => mailing.run(job))
   io.save(job.ledger_path(), ledger.to_csv(rows))
   Console.print(ledger.summary(rows))
   if rows.all(row => row.is_done()) { 0 } else { not_everyone_told }
@@ -98,9 +102,10 @@ fn main() -> u8 {
   run(command) catch failure {
     match failure {
       Unusable(e) => io.report(unusable_input, "mailer: {e.message}")
-      Busy(_) => io.report(storage_failed, "mailer: another run is working on this job")
-      journal.Damaged(e) => io.report(storage_failed, "mailer: out/journal: {e}")
-      io.Error(e) => io.report(storage_failed, "mailer: {e}")
+      Busy(_) => io.report(unfinished, "mailer: another run is working on this job")
+      mailing.Stopped(_) => io.report(unfinished, "mailer: stopped, and safe to run again")
+      journal.Damaged(e) => io.report(unfinished, "mailer: out/journal: {e}")
+      io.Error(e) => io.report(unfinished, "mailer: {e}")
     }
   }
 }

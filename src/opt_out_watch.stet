@@ -1,5 +1,6 @@
 // A run may last for days, so it follows the opt-out file as people are added to it.
 import io
+import tasks
 import ./gate { Gate }
 import ./job { Job }
 
@@ -29,6 +30,7 @@ pub fn refresh(job: Job) -> Bool {
   if stat is some(found) and OptOutFile.is_current(found) { return true }
 
   keys = job.read_opt_outs() catch e {
+    if tasks.is_canceled() { return false }
     if OptOutFile.mark_unreadable() { io.print_error("sending is paused: {e.message}") }
     return false
   }
