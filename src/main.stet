@@ -5,6 +5,7 @@ import net
 import printf
 import settings
 import sockets
+import ./address { Address, Key }
 import ./job { Busy, Config, Job, Unusable }
 import ./journal
 import ./ledger
@@ -22,7 +23,11 @@ const stop_grace = 30s
 type Command =
   | send(job: cli.File)    // send what's still to be sent, and write the closing ledger
   | status(job: cli.File)  // print where each address stands, and send nothing
-  | stand_in(StandIn)      // run a mail server that delivers nothing, to try a job against
+  // let the next send retry uncertain or refused addresses
+  | release(job: cli.File, addresses: Addresses)
+  | stand_in(StandIn)  // run a mail server that delivers nothing, to try a job against
+
+type Addresses = List<Text> where it.size > 0
 
 data StandIn {
   listen: net.Address,         // HOST:PORT
@@ -36,7 +41,8 @@ StandIn is cli.Cli { rules as "RULE" }
 fn read_job(folder: cli.File) -> Job {
   // This closure can't capture anything, so it reads the command line again.
   config = settings.load(() => match cli.given<Command>() {
-    :send(named) | :status(named) => settings.read_json<Config>("{named.path()}/job.json")
+    :send(named) | :status(named) | :release(named, _) =>
+      settings.read_json<Config>("{named.path()}/job.json")
     :stand_in(_) => panic("a stand-in has no job")
   }) catch e {
     fail Unusable { message: "{e}" }
@@ -60,6 +66,36 @@ fn print_status(job: Job) -> u8 {
   rows = ledger.rows(job.customers, job.notice, job.read_opt_outs(), history, is_over)
   io.write_stdout(ledger.to_csv(rows))
   io.print_error(ledger.summary(rows))
+  0
+}
+
+// This is the only way that a message which may have been accepted is sent again.
+fn release(job: Job, addresses: [Text]) -> u8 {
+  _lock = job.lock()
+  history = journal.recover(job.journal_path())
+  var keys = Set<Key>()
+  for text in addresses {
+    address = Address.read(text) else fail Unusable { message: "{text} isn't an address" }
+    if history.get(address.key)?.standing is not some(:in_doubt | :refused) {
+      fail Unusable { message: "{text} isn't uncertain or refused, so nobody was released" }
+    }
+
+    keys.add(address.key)
+  }
+
+  io.remove(job.ledger_path())
+  for address in keys {
+    entry = journal.Entry {
+      address,
+      standing: :unsent,
+      detail: "released by hand",
+      at: Clock.now(),
+    }
+
+    journal.append(job.journal_path(), entry)
+  }
+
+  Console.print("{keys.size} released")
   0
 }
 
@@ -93,6 +129,7 @@ fn run(command: Command) -> u8 {
   match command {
     :send(folder) => send(read_job(folder))
     :status(folder) => print_status(read_job(folder))
+    :release(folder, addresses) => release(read_job(folder), addresses)
     :stand_in(options) => run_stand_in(options)
   }
 }
