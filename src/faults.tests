@@ -1,0 +1,59 @@
+// Runs with kills, power cuts, a failing disk and a bad network, which the simulator supplies.
+import tasks
+import server/scenarios { power_loss, run_command, write_file }
+import ./scene { Server, config, kept, offers, statuses, with_job }
+
+with scenarios, Server = scene.new_diary()
+
+const mailed: List<Text> = ["ann@a.example", "bo@a.example", "cy@b.example"]
+
+const rows = """
+  ann@a.example,Ann
+  bo@a.example,Bo
+  cy@b.example,Cy
+  quit@b.example,Di
+  blank@b.example,
+  ANN@a.example,Ann
+  """
+
+// Plays the story, then finishes the job with no faults, and compares the ledger with the server.
+fn check_rules_after(rules: [Str], story: fn()) {
+  with_job(rows, rules, () => {
+    write_file("job/opt-out.txt", "quit@b.example")
+    story()
+
+    // A fault may have used up the time, or moved the date.
+    write_file("job/job.json", config().replace("2027", "2037"))
+    expect run_command("send job").exit_code == 1
+
+    for position, address in mailed {
+      copies = kept().count(recipient => recipient == address)
+      status = statuses()[position]
+      expect (status == "accepted" and copies == 1) or (status == "uncertain" and copies <= 1)
+    }
+
+    expect statuses()[mailed.size..] == ["suppressed", "suppressed"]
+    expect offers("quit@b.example").is_empty() and offers("blank@b.example").is_empty()
+  })
+}
+
+test "whatever fails, nobody gets two copies and the ledger is true" {
+  check_rules_after(["bo@a.example:end:defer:1", "cy@b.example:end:hang_up:1"], () => {
+    _ = simulate(() => run_command("send job"))
+  })
+}
+
+test "two runs at once send each message once" {
+  check_rules_after([], () => {
+    _ = simulate(only: [], () => tasks.map_index(2, _ => run_command("send job")))
+    expect kept() == mailed
+  })
+}
+
+test "a power cut after a run loses nothing that it sent" {
+  check_rules_after([], () => {
+    expect run_command("send job").exit_code == 1
+    power_loss()
+    expect run_command("status job").stderr == "3 accepted, 2 suppressed\n"
+  })
+}
