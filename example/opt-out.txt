@@ -1,0 +1,2 @@
+# One address on each line.
+Flo@fine.example
