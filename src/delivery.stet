@@ -1,4 +1,5 @@
 // One try at one customer's message, from the gate to the journal.
+import semaphore
 import smtp
 import tasks
 import uuid
@@ -9,6 +10,9 @@ import ./job { Job }
 import ./journal { Entry, Standing }
 import ./opt_out_watch
 import ./template { Notice }
+
+// The file's own lock would keep writers apart too, but they'd poll for it, and in no order.
+pub shared port JournalTurn = semaphore.Semaphore
 
 // Returns none, and contacts nobody, if the gate is shut for this address. Fails only if the
 // journal can't be written.
@@ -48,7 +52,11 @@ fn withheld(reason: Str) -> Outcome {
 
 fn record(job: Job, address: Key, standing: Standing, detail: Str) {
   entry = Entry { address, standing, detail, at: Clock.now() }
-  tasks.uncanceled(forever, () => journal.append(job.journal_path(), entry))
+  tasks.uncanceled(forever, () => {
+    semaphore.with_permit(JournalTurn, () => journal.append(job.journal_path(), entry))
+  }) catch tasks.CancelReason(_) {
+    panic("this wait can't be canceled")
+  }
 }
 
 fn write_letter(job: Job, to: Address, notice: Notice) -> Letter {

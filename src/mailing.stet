@@ -1,9 +1,10 @@
 // A run: several conversations at once, until every message is settled or the deadline has passed.
 import io
+import semaphore
 import tasks
 import ./address { Address }
 import ./conversation { Outcome }
-import ./delivery
+import ./delivery { JournalTurn }
 import ./gate { Gate, GateState }
 import ./job { Job }
 import ./journal
@@ -16,7 +17,10 @@ const longest_wait = 1m
 
 const opt_out_retry_delay = 5s
 
-const turn_finished = tasks.Notify.new()
+// A task that stops looking for a turn wakes one idle task to look in its place. So if any are
+// idle, one of them has seen the latest schedule, and a finished turn doesn't have to wake them
+// all.
+const next_to_look = tasks.Notify.new()
 
 shared port Turns = Schedule { start, finish, next_due, is_finished }
 
@@ -39,7 +43,10 @@ pub fn run(job: Job) -> List<Row> {
 
   config = job.config
   turns = Schedule.new(messages, config.conversations, config.conversations_per_domain)
-  with Turns = turns, Gate = GateState.new(history, opted_out), OptOutFile = opt_out_watch.new() {
+  with Turns = turns,
+      Gate = GateState.new(history, opted_out),
+      OptOutFile = opt_out_watch.new(),
+      JournalTurn = semaphore.Semaphore.new(1) {
     started = Clock.monotonic()
     tasks.each_index(min(config.conversations, messages.size), _ => take_turns(job, started))
     if tasks.is_canceled() { fail Stopped {} }
@@ -52,6 +59,7 @@ pub fn run(job: Job) -> List<Row> {
 
 fn take_turns(job: Job, started: MonotonicTime) {
   while next_turn(job, started) is some(turn) {
+    next_to_look.wake_one()
     to = address_of(job, turn.customer)
     notice = job.notice.fill(job.customers[turn.customer].values) catch _ {
       panic("a held message isn't scheduled")
@@ -61,8 +69,9 @@ fn take_turns(job: Job, started: MonotonicTime) {
     if outcome is some(known) { report(to, known) }
     will_retry = outcome?.standing == :unsent
     Turns.finish(turn, outcome?.feedback else :neutral, will_retry, Clock.monotonic() - started)
-    turn_finished.wake_all()
   }
+
+  next_to_look.wake_one()
 }
 
 // Waits for a turn, or returns none once there will be no more.
@@ -77,7 +86,7 @@ fn next_turn(job: Job, started: MonotonicTime) -> Turn? {
     if Turns.start(now) is some(turn) { return turn }
 
     until_due = if Turns.next_due() is some(due) { due - now } else { longest_wait }
-    _ = turn_finished.wait(min(min(until_due, job.time_left()), longest_wait))
+    _ = next_to_look.wait(min(min(until_due, job.time_left()), longest_wait))
   }
 
   none

@@ -233,3 +233,13 @@ test "Ctrl-C waits for the answers that are owed, so it leaves nobody uncertain"
     expect kept() == ["ann@a.example", "bo@b.example", "cy@a.example"]
   })
 }
+
+test "conversations that were idle join in as a domain earns them" {
+  with_job(crowd("a.example", 11), ["*:end:delay"], () => {
+    expect run_command("send job").stdout == "11 accepted\n"
+
+    // Each takes 2 s. The domain earns a conversation for each one that ends, up to four.
+    all = offers("")
+    expect all.map(seen => (seen.at - all[0].at).seconds()) == [0, 2, 2, 4, 4, 4, 4, 6, 6, 6, 6]
+  })
+}
