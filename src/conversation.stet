@@ -42,6 +42,9 @@ pub fn begin(server: settings.Peer, letter: Letter, patience: Duration) -> Conve
 }
 
 pub fn Conversation.finish(edit self) -> Outcome {
+  // Once the dot has gone, nothing but a 4xx reply makes the message safe to send again.
+  claim if smtp.Client.end_data called and result.standing is :unsent { 400 <= @client.code <= 499 }
+
   // If the server has hung up or spoken already, holding back the dot keeps the retry safe.
   if not net.read_would_block(@connection) {
     stop = @await_end([], @patience)

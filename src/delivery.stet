@@ -17,6 +17,31 @@ pub shared port JournalTurn = semaphore.Semaphore
 // Returns none, and contacts nobody, if the gate is shut for this address. Fails only if the
 // journal can't be written.
 pub fn deliver(job: Job, to: Address, notice: Notice) -> Outcome? {
+  // No server is called until the gate has admitted the address that the letter is for.
+  claim before conversation.begin(_, letter, _) {
+    Gate.admit(to.key) returned true and letter.recipient == to.envelope
+  }
+
+  // The message is completed at most once, only after the journal has it in doubt, and only if the
+  // gate knows of no opt-out.
+  claim conversation.Conversation.finish.calls.size <= 1
+  claim before conversation.Conversation.finish(_) {
+    last record(_, to.key, :in_doubt, _) returned _
+      and last Gate.has_opted_out(to.key) returned false
+  }
+
+  // After that, only an answer that makes a retry safe opens the way for another.
+  claim before record(_, address, standing, _) {
+    address == to.key and every conversation.Conversation.finish(_) returned outcome {
+      standing == outcome.standing
+    }
+  }
+
+  claim before Gate.reopen(key) {
+    key == to.key
+      and every conversation.Conversation.finish(_) returned outcome { outcome.standing is :unsent }
+  }
+
   if not Gate.admit(to.key) { return none }
 
   outcome = converse(job, to, notice)
@@ -51,6 +76,12 @@ fn withheld(reason: Str) -> Outcome {
 }
 
 fn record(job: Job, address: Key, standing: Standing, detail: Str) {
+  claim if succeeds {
+    any journal.append(_, entry) returned _ {
+      entry.address == address and entry.standing == standing
+    }
+  }
+
   entry = Entry { address, standing, detail, at: Clock.now() }
   tasks.uncanceled(forever, () => {
     semaphore.with_permit(JournalTurn, () => journal.append(job.journal_path(), entry))

@@ -10,8 +10,20 @@ pub type GateState {
   pub readonly taken: Set<Key>,
   pub readonly opted_out: Set<Key>,
 }
+  claim every method {
+    every key in (old self).opted_out { @opted_out.has(key) }
+  }
+  claim every method except [reopen] {
+    every key in (old self).taken { @taken.has(key) }
+  }
 
 pub fn GateState.new(history: History, take opted_out: Set<Key>) -> GateState {
+  claim every key, entry in history {
+    if entry.standing is not :unsent { result.taken.has(key) }
+  }
+
+  claim result.opted_out == old opted_out
+
   var taken = Set<Key>()
   for key, entry in history {
     if entry.standing is not :unsent { taken.add(key) }
@@ -21,13 +33,28 @@ pub fn GateState.new(history: History, take opted_out: Set<Key>) -> GateState {
 }
 
 // If this returns true, it won't for that address again until `reopen` is called.
-pub fn GateState.admit(edit self, key: Key) -> Bool { not @opted_out.has(key) and @taken.add(key) }
+pub fn GateState.admit(edit self, key: Key) -> Bool {
+  claim result == (not (old @opted_out).has(key) and not (old @taken).has(key))
+  claim if result { @taken.has(key) }
+
+  not @opted_out.has(key) and @taken.add(key)
+}
 
 // This is only for an address whose conversation surely left no message behind.
-pub fn GateState.reopen(edit self, key: Key) { @taken.swap_remove(key) }
+pub fn GateState.reopen(edit self, key: Key) {
+  claim every other: Key {
+    @taken.has(other) == (other != key and (old @taken).has(other))
+  }
+
+  @taken.swap_remove(key)
+}
 
 // Nobody is taken off during a run, since a file that's being rewritten may be read half empty.
-pub fn GateState.add_opt_outs(edit self, keys: Set<Key>) { @opted_out.add_all(keys) }
+pub fn GateState.add_opt_outs(edit self, keys: Set<Key>) {
+  claim every key in keys { @opted_out.has(key) }
+
+  @opted_out.add_all(keys)
+}
 
 pub fn GateState.has_opted_out(self, key: Key) -> Bool { @opted_out.has(key) }
 pub fn GateState.all_opt_outs(self) -> Set<Key> { @opted_out }

@@ -42,6 +42,11 @@ pub fn recover(path: Path) -> History {
 
 // Returns only once the entry would outlast a power cut.
 pub fn append(path: Path, entry: Entry) {
+  claim if succeeds { io.Appender.add returned _ }
+  claim if succeeds {
+    after io.Appender.add(_, _) returned _ { io.Appender.sync returned _ }
+  }
+
   var log = io.open_appender(path)
 
   // The journal has been removed, or a failed write left part of a line.

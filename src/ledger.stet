@@ -42,6 +42,20 @@ fn obstacle_for(customer: Customer, notice: Template, opted_out: Set<Key>) -> Ob
   none
 }
 
+spec fn stands(customer: Customer, history: History, standing: Standing) -> Bool {
+  customer.address is some(address)
+    and history.get(address.key) is some(entry)
+    and entry.standing == standing
+}
+
+// The row is this customer's, and neither hides nor invents a message that may have arrived.
+spec fn is_true_of(row: Row, customer: Customer, history: History) -> Bool {
+  row.address == customer.written
+    and (row.status is :accepted) == stands(customer, history, :accepted)
+    and (row.status is :uncertain) == stands(customer, history, :in_doubt)
+    and (row.status is :refused) == stands(customer, history, :refused)
+}
+
 pub fn rows(
   list: [Customer],
   notice: Template,
@@ -49,6 +63,12 @@ pub fn rows(
   history: History,
   is_over: Bool,
 ) -> List<Row> {
+  claim result.size == list.size
+  claim every at in 0..list.size { is_true_of(result[at], list[at], history) }
+  claim if is_over {
+    every row in result { row.status is not :waiting }
+  }
+
   list.map(customer => {
     row_for(customer, obstacle_for(customer, notice, opted_out), history, is_over)
   })

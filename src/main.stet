@@ -4,13 +4,27 @@ import io
 import net
 import printf
 import settings
+import smtp
 import sockets
 import ./address { Address, Key }
+import ./conversation
+import ./delivery
+import ./gate { Gate }
 import ./job { Busy, Config, Job, Unusable }
 import ./journal
 import ./ledger
 import ./mailing
 import ./stand_in
+
+// `delivery.deliver` is the only way to call a server, or to complete a message.
+claim never uses net.connect except [conversation.begin]
+claim never uses smtp.Client.end_data except [conversation.Conversation.finish]
+claim never uses conversation.begin except [delivery.deliver]
+claim never uses conversation.Conversation.finish except [delivery.deliver]
+
+// Apart from that, only a person's `release` can make an address sendable again.
+claim never uses Gate.reopen except [delivery.deliver]
+claim never uses journal.append except [delivery.deliver, release]
 
 const not_everyone_told: u8 = 1
 const unusable_input: u8 = 2

@@ -22,6 +22,14 @@ pub data Pace {
 pub fn Pace.is_slowed(self) -> Bool { @gap > 0s }
 
 pub fn Pace.after(self, feedback: Feedback, max_window: Int) -> Pace {
+  claim result.window <= max(@window, max_window)
+  claim if feedback is :mild_pushback | :hard_pushback {
+    result.window == 1 and result.gap >= 1s and result.gap >= @gap
+  }
+
+  // A domain that accepts again isn't kept slow.
+  claim if feedback is :accepted { result.gap.micros() * 2 <= @gap.micros() }
+
   match feedback {
     :neutral => self
     :mild_pushback => @slower(longest_mild_gap)

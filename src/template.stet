@@ -50,7 +50,15 @@ fn read_parts(text: Str) -> List<Part> {
   }
 }
 
+spec fn are_filled(parts: [Part], values: Values) -> Bool {
+  every part in parts {
+    if part is :field(name) { values.get(name) is some(value) and not is_blank(value) }
+  }
+}
+
 pub fn Template.fill(self, values: Values) -> Notice {
+  claim succeeds == (are_filled(@subject, values) and are_filled(@body, values))
+
   var unfilled = List<Text>()
   subject = fill_parts(@subject, values, edit unfilled)
   body = fill_parts(@body, values, edit unfilled)
@@ -60,6 +68,8 @@ pub fn Template.fill(self, values: Values) -> Notice {
 }
 
 fn fill_parts(parts: [Part], values: Values, edit unfilled: List<Text>) -> Text {
+  claim unfilled.is_empty() == ((old unfilled).is_empty() and are_filled(parts, values))
+
   var text = ""
   for part in parts {
     match part {
