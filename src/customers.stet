@@ -27,6 +27,7 @@ pub fn read(text: Str) -> List<Customer> {
 
   var customers = List<Customer>(), positions = Map<Key, Int>()
   while rows.next() {
+    if rows.row.all(cell => template.is_blank(cell)) { continue }
     written = unicode.trim(rows.row[column])
     address = Address.read(written)
 

@@ -40,3 +40,7 @@ test "each person is one customer, who has all of that person's rows" (rows: Lis
   customers = read("email\n{rows.map(row => row.text).join("\n")}")
   expect customers.map(customer => customer.lines) == expected.values()
 }
+
+test "the empty rows that a spreadsheet leaves aren't customers" {
+  expect read("email,name\nann@example.com,Ann\n,\n , \n").size == 1
+}

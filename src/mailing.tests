@@ -243,3 +243,26 @@ test "conversations that were idle join in as a domain earns them" {
     expect all.map(seen => (seen.at - all[0].at).seconds()) == [0, 2, 2, 4, 4, 4, 4, 6, 6, 6, 6]
   })
 }
+
+test "international and unusual addresses can send and receive" {
+  from = each("shop@müller.example", "zoë@müller.example", "a..b@a_b.example", "shop@[192.0.2.1]")
+  with_job("zoë@müller.example,Zoë\njo@müller.example,Jo\na..b@a.example,Al", () => {
+    write_file("job/job.json", config().replace("shop@shop.example", from))
+    expect run_command("send job") == CommandResult { stdout: "3 accepted\n" }
+  })
+}
+
+test "any value can be sent" (name: Text) {
+  with_job("ann@a.example,\"x{name.replace("\"", "\"\"")}\"", () => {
+    write_file("job/notice.txt", "Subject: \{\{name}}\n\n\{\{name}}")
+    expect run_command("send job") == CommandResult { stdout: "1 accepted\n" }
+    expect kept() == ["ann@a.example"]
+  })
+}
+
+test "an empty list closes at once" {
+  with_job("", () => {
+    expect run_command("send job") == CommandResult { stdout: "nobody is on the list\n" }
+    expect statuses().is_empty()
+  })
+}

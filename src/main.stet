@@ -44,7 +44,7 @@ type Command =
 type Addresses = List<Text> where it.size > 0
 
 data StandIn {
-  listen: net.Address,         // HOST:PORT
+  listen: net.Address,         // where to listen
   rules: List<stand_in.Rule>,  // WHO:STAGE:ACTION[:TIMES], as in slow.example:recipient:defer:3
   show: Bool,                  // print each message that's kept
 }
