@@ -23,3 +23,30 @@
 5. **Nobody is given up on early.** A message that surely wasn't taken, and wasn't refused, is tried
    again until the deadline, and none is handed over after it.
 6. **A domain that pushes back is slowed down, and the others carry on.**
+
+## Other rules
+- When rows are merged, the first value in each column that isn't blank wins. Empty rows are skipped.
+- Fields and columns match whatever their case. A field with no column holds back every message, and
+  a mistyped one, such as `{{name}`, refuses the job. A line break in a subject is sent as a space.
+- An opt-out list that's missing, or has a line that isn't an address, refuses the job. During a run
+  it pauses sending until it's mended. Taking someone off it has no effect until the next run.
+- Someone who opts out during their conversation doesn't get the message. Someone who opts out
+  afterward keeps their status.
+- A 5xx reply at any stage is `refused`, and so is a server that can't take an international address.
+  A 4xx reply is retried, and so is any other failure before the dot that ends the message.
+- A retry waits 2 s, and then twice as long each time, up to 15 minutes.
+- A domain starts with one conversation, and earns another for each acceptance. Pushback takes it
+  back to one, and doubles a gap between conversations, from 1 s. That gap grows to 5 minutes for a
+  421, a 4xx before the recipient is named, a hang-up or silence. For other deferrals it grows only
+  to 2 s, so that greylisting can't stall a domain. Each run starts its paces afresh.
+- Slowed domains start conversations only while they hold fewer than half of them.
+- The answer to a message that has been handed over is awaited for twice `reply_seconds`, even past
+  the deadline. After Ctrl-C or SIGTERM it's awaited for 30 s, and no ledger is written.
+- `expired` and `suppressed` aren't final. A later run sends those that a new deadline or a mended
+  list allows.
+- `release` takes only uncertain or refused addresses, which then count as never sent.
+- `status` also shows `waiting` before the deadline. During a run, it shows a message whose answer is
+  awaited as `uncertain`.
+- The ledger covers the list as it is now. An address that's taken off is still in the journal, so
+  it isn't mailed again if it's put back.
+- A journal's torn last line is dropped. Any other damage stops every command on that job.

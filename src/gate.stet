@@ -56,7 +56,12 @@ pub fn GateState.add_opt_outs(edit self, keys: Set<Key>) {
   @opted_out.add_all(keys)
 }
 
-pub fn GateState.has_opted_out(self, key: Key) -> Bool { @opted_out.has(key) }
+pub fn GateState.has_opted_out(self, key: Key) -> Bool {
+  claim result == @opted_out.has(key)
+
+  @opted_out.has(key)
+}
+
 pub fn GateState.all_opt_outs(self) -> Set<Key> { @opted_out }
 
 test "an address is admitted once, unless it's reopened" {
