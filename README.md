@@ -60,7 +60,7 @@ Against a local stand-in, 250,000 addresses took under two minutes and 300 MB.
 - The ledger has one row for each merged customer. It says accepted, refused or uncertain exactly
   when the journal's history does.
 - Pushback cuts a domain's pace to one conversation and a gap of at least a second, and each
-  acceptance halves the gap.
+  acceptance at least halves the gap.
 
 ## What's only tested
 - That the journal reads back what was written, and that the whole program sends no second copy

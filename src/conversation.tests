@@ -115,3 +115,8 @@ test "a server's text is made safe to show" {
 test "an address that the server can't take is refused" {
   expect against_script("zoë@a.example", "").standing == :refused
 }
+
+test "what a server says after it has accepted the message doesn't cause a retry" {
+  afterword = each("421 closing\r\n", "451 later\r\n", "what?")
+  expect against_script("ann@a.example", "250 ok\r\n{afterword}").standing == :accepted
+}
