@@ -1,15 +1,5 @@
 # Notes
 
-## Open questions
-- **Where does a held message go in the ledger?** SPEC.md gives five statuses, and "held" isn't
-  one. It is `suppressed`, since nobody was contacted, and its detail begins with `held back`. So
-  is a row of the list that has no valid address.
-- **Which addresses are the same?** Those that differ only in case, in spaces around them, in a dot
-  after the domain or in how Unicode is spelled. `ann+shop@example.com` is not `ann@example.com`,
-  for merging or for opting out, since only their server knows whether it is.
-- **Are the servers ever real?** SPEC.md speaks only of stand-ins, so the job names its servers, and
-  the conversation is plain SMTP, with no MX lookup, TLS or sign-in.
-
 ## Rules that must always hold
 1. **Nobody gets the notice twice.** A message that may have been accepted is never sent again
    unless a person asks for that, even after a kill or a power cut, and however often its address
@@ -25,6 +15,12 @@
 6. **A domain that pushes back is slowed down, and the others carry on.**
 
 ## Other rules
+- A held message is `suppressed`, and its detail begins with `held back`. So is a row of the list
+  that has no valid address.
+- Addresses are the same if they differ only in case, in spaces around them, in a dot after the
+  domain or in how Unicode is spelled. One with a +tag is another address, for merging and for
+  opting out.
+- The job names its servers, and they're spoken to in plain SMTP.
 - When rows are merged, the first value in each column that isn't blank wins. Empty rows are skipped.
 - Fields and columns match whatever their case. A field with no column holds back every message, and
   a mistyped one, such as `{{name}`, refuses the job. A line break in a subject is sent as a space.

@@ -22,6 +22,51 @@ test "status shows what a run would hold back" {
   })
 }
 
+test "a held message is suppressed, and so is a row with no valid address" {
+  with_job("ann@a.example,\nbo at a@a.example,Bo\ncy@a.example,Cy", () => {
+    result = run_command("status job")
+    expect result.exit_code == 0
+    expect result.stdout == """
+      address,status,detail,time,lines
+      "ann@a.example","suppressed","held back: no value for name","","2"
+      "bo at a@a.example","suppressed","held back: not a valid address","","3"
+      "cy@a.example","waiting","not tried","","4"
+
+      """
+  })
+}
+
+test "a run with only held and opted-out addresses reports the held one" {
+  with_job("ann@a.example,\nbo@a.example,Bo", () => {
+    write_file("job/opt-out.txt", "BO@a.example\n")
+    result = run_command("send job")
+    expect result.exit_code == 1 and result.stdout == "2 suppressed\n"
+    expect result.stderr.contains("held")
+  })
+}
+
+test "an address with a +tag is another address" {
+  with_job("ann@a.example,Ann\nann+shop@a.example,Ann\nANN+shop@A.example,", () => {
+    write_file("job/opt-out.txt", "ann@a.example\n")
+    result = run_command("status job")
+    expect result.exit_code == 0
+    expect result.stdout == """
+      address,status,detail,time,lines
+      "ann@a.example","suppressed","opted out","","2"
+      "ann+shop@a.example","waiting","not tried","","3 4"
+
+      """
+  })
+}
+
+test "a run that starts after the deadline contacts nobody" {
+  with_job("a@dead1.example,A\nb@dead2.example,B\nc@fine.example,C", () => {
+    write_file("job/job.json", config(`,"conversations":2`).replace("2027-03-01", "2020-01-01"))
+    expect run_command("send job") == CommandResult { exit_code: 1, stdout: "3 expired\n" }
+    expect Server.seen().is_empty()
+  })
+}
+
 fn expect_unusable(file: Str, contents: Str, message: Str) {
   with_job("ann@a.example,Ann", () => {
     write_file("job/{file}", contents)
