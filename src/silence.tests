@@ -1,0 +1,70 @@
+// What silent and slow servers may cost the other domains, and what making room may cost them.
+import server/scenarios { CommandResult, run_command }
+import ./slow_scene { Habit, Mailbox, Servers, dead, has_one_copy_each, prompt, with_job }
+
+with scenarios, Servers = slow_scene.new_tally()
+
+const slow = Habit { delay: 8s }
+
+fn mailbox(address: Str, habit: Habit = prompt) -> Mailbox { Mailbox { address, habit } }
+
+// One mailbox at each of this many domains.
+fn domains(name: Str, count: Int, habit: Habit = prompt) -> List<Mailbox> {
+  List.filled_by(count, number => mailbox("a@{name}{number + 1}.example", habit))
+}
+
+fn crowd(count: Int, habit: Habit = prompt) -> List<Mailbox> {
+  List.filled_by(count, number => mailbox("{number}@fine.example", habit))
+}
+
+// Puts the others in every fiftieth row, from the tenth on.
+fn scatter(take list: List<Mailbox>, others: [Mailbox]) -> List<Mailbox> {
+  for number, other in others { list.insert(9 + 50 * number, other) }
+  list
+}
+
+fn expect_only_the_dead_expire(list: [Mailbox]) {
+  with_job(list, 2m, () => {
+    result = run_command("send job")
+    expect result.stdout == "980 accepted, 20 expired\n" and result.exit_code == 1
+    expect has_one_copy_each(list.filter(box => box.habit != dead))
+    expect Servers.kept().all(kept => kept.after < 1m)
+    expect Servers.most_open() == 16
+  })
+}
+
+test "silent domains here and there don't stop a large domain" {
+  expect_only_the_dead_expire(scatter(crowd(980), domains("dead", 20, dead)))
+}
+
+test "silent domains at the top don't stop a large domain" {
+  expect_only_the_dead_expire(domains("dead", 20, dead) + crowd(980))
+}
+
+test "silent domains don't stop many small domains" {
+  expect_only_the_dead_expire(scatter(domains("fine", 980), domains("dead", 20, dead)))
+}
+
+test "two silent domains don't keep both of two conversations" {
+  with_job(domains("dead", 2, dead) + crowd(1), 30s, conversations: 2, () => {
+    expect run_command("send job").stdout == "1 accepted, 2 expired\n"
+    expect Servers.most_open() == 2
+  })
+}
+
+test "slow servers still get their mail" {
+  list = domains("slow", 20, slow) + crowd(980)
+  with_job(list, 10m, () => {
+    result = run_command("send job")
+    expect result.stdout == "1000 accepted\n" and result.exit_code == 0
+    expect has_one_copy_each(list)
+  })
+}
+
+test "the answer to a message that was handed over is awaited, whoever is waiting" {
+  list = domains("late", 2, Habit { stage: :end, delay: 20s }) + crowd(1)
+  with_job(list, 10m, conversations: 2, () => {
+    expect run_command("send job") == CommandResult { stdout: "3 accepted\n" }
+    expect has_one_copy_each(list) and Servers.hang_ups() == 0
+  })
+}

@@ -1,0 +1,124 @@
+// Scenes whose servers take their time. Unlike the stand-in, these can wait for any length of time,
+// and see when the mailer hangs up on them.
+import net
+import streams
+import tasks
+import server/scenarios { write_file }
+import ./main
+import ./scene
+
+pub type Stage = greeting | hello | sender | recipient | data | end
+
+// How a domain's server behaves. It waits for `delay` before it accepts at `stage`.
+pub data Habit { stage: Stage = :recipient, delay: Duration = 0s }
+
+pub const prompt = Habit {}
+pub const dead = Habit { delay: forever }
+
+pub data Mailbox { address: Text, habit: Habit }
+
+// `after` is measured from the start of the scene.
+pub data Kept { address: Text, after: Duration }
+
+pub type Tally {
+  started: MonotonicTime,
+  kept: List<Kept> = [],
+  open: Int = 0,
+  most_open: Int = 0,
+  hang_ups: Int = 0,
+}
+
+pub shared port Servers = Tally { note_open, note_kept, note_hang_up, kept, most_open, hang_ups }
+
+pub fn new_tally() -> Tally { Tally { started: Clock.monotonic() } }
+
+fn Tally.note_open(edit self, change: Int) {
+  @open += change
+  @most_open = max(@most_open, @open)
+}
+
+fn Tally.note_kept(edit self, address: Str, at: MonotonicTime) {
+  @kept.push(Kept { address, after: at - @started })
+}
+
+fn Tally.note_hang_up(edit self) { @hang_ups += 1 }
+fn Tally.kept(self) -> List<Kept> { @kept }
+fn Tally.most_open(self) -> Int { @most_open }
+
+// How often the mailer has hung up while it was owed an answer.
+fn Tally.hang_ups(self) -> Int { @hang_ups }
+
+// Says whether the servers kept one copy for each of these, and nothing else.
+pub fn has_one_copy_each(list: [Mailbox]) -> Bool {
+  Servers.kept().map(kept => kept.address).sorted() == list.map(box => box.address).sorted()
+}
+
+// Runs a scene with a job in the folder "job". Each habit has a server, and a domain has one habit.
+pub fn with_job(list: [Mailbox], time_left: Duration, conversations: Int = 16, story: fn()) {
+  var habits: List<Habit> = [prompt], servers = Set<Text>()
+  for box in list.filter(box => box.habit != prompt) {
+    habits.push_unique(box.habit)
+    (_, some(domain)) = box.address.cut('@') else panic("an address has a domain")
+    position = habits.find(box.habit) else panic("it was just added")
+    servers.add("\"{domain}\":\"127.0.0.1:{port_of(position)}\"")
+  }
+
+  config = scene.config(",\"conversations\":{conversations},\"servers\":\{{servers.keys().join(",")}}")
+    .replace("2027-03-01T10:00:00Z", "{Clock.now() + time_left}")
+  scenarios.run(main.main, autostart: false, beside: () => serve_all(habits), () => {
+    write_file("job/job.json", config)
+    write_file("job/notice.txt", "Subject: New terms\n\nOur terms change.\n")
+    write_file("job/opt-out.txt", "")
+    write_file("job/recipients.csv", "email\n{list.map(box => box.address).join("\n")}")
+    story()
+  })
+}
+
+fn port_of(position: Int) -> net.Port { net.Port.of(2525 + position) else panic("that's a port") }
+
+fn serve_all(habits: [Habit]) {
+  tasks.each_index(habits.size, position => serve(port_of(position), habits[position]))
+}
+
+fn serve(port: net.Port, habit: Habit) {
+  listener = net.listen("127.0.0.1", port) catch _ { panic("the port is free") }
+  tasks.workers(() => listener.next_client(), client => {
+    Servers.note_open(1)
+    converse(client, habit) catch _ {}  // The mailer has hung up.
+    Servers.note_open(-1)
+  })
+}
+
+data HungUp {}
+
+fn converse(client: net.Conn, habit: Habit) {
+  var lines = streams.LineReader.new_fail_fast(1000), recipient = ""
+  for stage in Stage.all {
+    if stage is :end {
+      while next_line(client, edit lines) != "." {}
+      Servers.note_kept(recipient, Clock.monotonic())
+    } else if stage is not :greeting {
+      command = next_line(client, edit lines)
+      if stage is :recipient { recipient = command.trim_prefix("RCPT TO:<").trim_suffix(">") }
+    }
+
+    if stage == habit.stage and habit.delay > 0s { pause(client, habit.delay) }
+    client.add(match stage {
+      :greeting => "220 ready\r\n"
+      :data => "354 go on\r\n"
+      else => "250 ok\r\n"
+    })
+  }
+}
+
+fn next_line(client: net.Conn, edit lines: streams.LineReader) -> Text {
+  if not client.next_line(edit lines) { fail HungUp {} }
+  lines.line().utf8_lossy()
+}
+
+fn pause(client: net.Conn, delay: Duration) {
+  if tasks.within(delay, () => client.next() catch _ { none }) is :whole(_) {
+    Servers.note_hang_up()
+    fail HungUp {}
+  }
+}
