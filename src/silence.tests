@@ -1,5 +1,6 @@
 // What silent and slow servers may cost the other domains, and what making room may cost them.
 import server/scenarios { CommandResult, run_command }
+import ./scene
 import ./slow_scene { Habit, Mailbox, Servers, dead, has_one_copy_each, prompt, with_job }
 
 with scenarios, Servers = slow_scene.new_tally()
@@ -66,5 +67,48 @@ test "the answer to a message that was handed over is awaited, whoever is waitin
   with_job(list, 10m, conversations: 2, () => {
     expect run_command("send job") == CommandResult { stdout: "3 accepted\n" }
     expect has_one_copy_each(list) and Servers.hang_ups() == 0
+  })
+}
+
+type Kind = prompt | slow(Stage) | very_slow(Stage) | silent(Stage)
+type Stage = slow_scene.Stage where it is not :end
+type Messages = Int where 1 <= it <= 3
+type Domains = List<(Kind, Messages)> where it.size <= 8
+type Conversations = Int where 2 <= it <= 5
+
+fn Kind.habit(self) -> Habit {
+  match self {
+    :prompt => prompt
+    :slow(stage) => Habit { stage, delay: 8s }
+    :very_slow(stage) => Habit { stage, delay: 299s }
+    :silent(stage) => Habit { stage, delay: forever }
+  }
+}
+
+test "whoever is silent or slow, the others wait only seconds, and all who answer get one copy" (
+  drawn: Domains,
+  conversations: Conversations,
+) {
+  var list = List<Mailbox>()
+  for domain, (kind, messages) in drawn + [(:prompt, 3)] {
+    for number in 0..messages {
+      list.push(mailbox("{number}@d{domain}.example", kind.habit()))
+    }
+  }
+
+  with_job(list, 4h, conversations, () => {
+    _ = run_command("send job")
+    expect has_one_copy_each(list.filter(box => box.habit.delay != forever))
+    for row, status in scene.statuses() {
+      expect status == if list[row].habit.delay == forever { "expired" } else { "accepted" }
+    }
+
+    expect Servers.most_open() <= conversations
+
+    // At worst, each of the others' messages goes first, and takes five seconds to be found out.
+    longest_wait = 1s + 5500ms * list.count(box => box.habit != prompt)
+    for kept in Servers.kept() {
+      if list.has(mailbox(kept.address)) { expect kept.after <= longest_wait }
+    }
   })
 }
