@@ -12,7 +12,11 @@
    `suppressed`.
 5. **Nobody is given up on early.** A message that surely wasn't taken, and wasn't refused, is tried
    again until the deadline, and none is handed over after it.
-6. **A domain that pushes back is slowed down, and the others carry on.**
+6. **A domain that pushes back is slowed down, and the others carry on.** One that falls silent
+   before it's handed a message keeps them waiting for seconds, not minutes.
+7. **Making room costs no message.** It never leaves one uncertain, sends one twice or gives up on
+   one, and a server that answers within `reply_seconds` isn't cut off on every try.
+8. **No more conversations are open than the job allows.**
 
 ## Other rules
 - A held message is `suppressed`, and its detail begins with `held back`. So is a row of the list
@@ -35,7 +39,15 @@
   back to one, and doubles a gap between conversations, from 1 s. That gap grows to 5 minutes for a
   421, a 4xx before the recipient is named, a hang-up or silence. For other deferrals it grows only
   to 2 s, so that greylisting can't stall a domain. Each run starts its paces afresh.
-- Slowed domains start conversations only while they hold fewer than half of them.
+- Slowed domains start conversations only while they hold fewer than half of them. Half is rounded
+  down, but is at least one.
+- A conversation is *quiet* while it has waited 5 s or more to connect, for one reply or to send the
+  text, and hasn't handed its message over.
+- While a domain that isn't slowed has a message ready and lacks only a free conversation, quiet
+  conversations and those of slowed domains together hold at most half. Quiet ones are cut off to
+  keep to that, the longest waiting first. That counts as silence.
+- A conversation isn't cut off if its domain was slowed when it began, or for its own domain's sake,
+  or while sending is paused.
 - The answer to a message that has been handed over is awaited for twice `reply_seconds`, even past
   the deadline. After Ctrl-C or SIGTERM it's awaited for 30 s, and no ledger is written.
 - `expired` and `suppressed` aren't final. A later run sends those that a new deadline or a mended

@@ -8,6 +8,7 @@ import smtp
 import tasks
 import ./journal { Standing }
 import ./pace { Feedback }
+import ./waits { Waits }
 
 pub data Letter { sender: smtp.Address, recipient: smtp.Address, text: Text, needs_utf8: Bool }
 
@@ -24,7 +25,7 @@ pub unique type Conversation { connection: net.Conn, client: smtp.Client, patien
 
 // Fails with the Outcome if the conversation ends early. `patience` limits each wait for a reply.
 pub fn begin(server: settings.Peer, letter: Letter, patience: Duration) -> Conversation {
-  connection = net.connect(server.host, server.port) catch e {
+  connection = waits.unless_cut_off(() => net.connect(server.host, server.port)) catch e {
     fail outcome(:broken, "couldn't connect: {e.reason}", was_dot_sent: false)
   }
 
@@ -45,18 +46,18 @@ pub fn Conversation.finish(edit self) -> Outcome {
   // Once the dot has gone, nothing but a 4xx reply makes the message safe to send again.
   claim if smtp.Client.end_data called and result.standing is :unsent { 400 <= @client.code <= 499 }
 
+  // The wait for its answer is never cut off.
+  claim if smtp.Client.end_data called { Waits.begin never called }
+
   // If the server has hung up or spoken already, holding back the dot keeps the retry safe.
   if not net.read_would_block(@connection) {
-    stop = @await_end([], @patience)
+    stop = @await_end([], was_dot_sent: false)
     return outcome(stop.ending, stop.detail, was_dot_sent: false)
   }
 
   var dot = List<u8>()
   _ = @client.end_data(edit dot)
-
-  // RFC 5321 allows twice as long for this reply, since giving up on it leaves the message in
-  // doubt.
-  stop = @await_end(dot, @patience * 2)
+  stop = @await_end(dot, was_dot_sent: true)
   outcome(stop.ending, stop.detail, was_dot_sent: true)
 }
 
@@ -93,24 +94,31 @@ fn outcome(ending: Ending, detail: Str, was_dot_sent: Bool) -> Outcome {
 data Stop { ending: Ending, detail: Text }
 
 fn Conversation.send_all_but_dot(edit self, text: Str) {
-  @talk([], @patience)
+  @talk([], was_dot_sent: false)
 
   var body = List<u8>()
   if not @client.write_data(text, edit body) { panic("the server has asked for the message") }
-  tasks.limit_waits(@patience, () => @connection.add(body)) catch e { fail @broken_by(e) }
+  wait_for_server(@patience, was_dot_sent: false, () => @connection.add(body)) catch e {
+    fail @broken_by(e)
+  }
 }
 
-fn Conversation.await_end(edit self, first: [u8], patience: Duration) -> Stop {
-  @talk(first, patience) catch stop { return stop }
+fn Conversation.await_end(edit self, first: [u8], was_dot_sent: Bool) -> Stop {
+  @talk(first, was_dot_sent) catch stop { return stop }
   Stop { ending: :broken, detail: "unexpected reply at {@stage_name()}" }
 }
 
 // Sends `first`, and carries on until the server asks for the message. Fails with the Stop if the
 // conversation ends instead.
-fn Conversation.talk(edit self, first: [u8], patience: Duration) {
+fn Conversation.talk(edit self, first: [u8], was_dot_sent: Bool) {
+  patience = @patience
   var commands = copy first
   loop {
-    step = tasks.limit_waits(patience, () => @exchange(edit commands)) catch error.Error(e) {
+    step = wait_for_server(
+      patience,
+      was_dot_sent,
+      () => @exchange(edit commands),
+    ) catch error.Error(e) {
       fail @broken_by(e)
     }
 
@@ -121,6 +129,17 @@ fn Conversation.talk(edit self, first: [u8], patience: Duration) {
       fail @stop_at(step)
     }
   }
+}
+
+fn wait_for_server<R, E>(
+  patience: Duration,
+  was_dot_sent: Bool,
+  wait: fn() -> R fails E | error.Error,
+) -> R {
+  // RFC 5321 allows twice as long for this reply, since giving up on it leaves the message in
+  // doubt.
+  if was_dot_sent { return tasks.limit_waits(patience * 2, wait) }
+  waits.unless_cut_off(() => tasks.limit_waits(patience, wait))
 }
 
 // Sends the commands, reads the whole reply, and leaves the next commands in their place.

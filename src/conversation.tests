@@ -1,7 +1,23 @@
 import fake_net
 import ./stand_in
 
-with fake_net
+const cut = tasks.Notify.new()
+
+shared type FakeWaits { is_waiting: Bool = false, is_cut_off: Bool = false }
+
+FakeWaits is Waits {
+  fn begin(edit self) -> tasks.Notify {
+    @is_waiting = true
+    cut
+  }
+
+  fn end(edit self) -> Bool {
+    @is_waiting = false
+    @is_cut_off
+  }
+}
+
+with fake_net, Waits = FakeWaits {}
 
 fn letter_to(recipient: Str) -> Letter {
   Letter {
@@ -119,4 +135,65 @@ test "an address that the server can't take is refused" {
 test "what a server says after it has accepted the message doesn't cause a retry" {
   afterword = each("421 closing\r\n", "451 later\r\n", "what?")
   expect against_script("ann@a.example", "250 ok\r\n{afterword}").standing == :accepted
+}
+
+// Cuts off the wait that's under way after five seconds, if there is one that can be.
+fn cut_off_soon(conversation: fn() -> Outcome) -> Outcome {
+  tasks.cancel_when(conversation, () => {
+    _ = tasks.sleep(5s)
+    Waits.is_cut_off = Waits.is_waiting
+    cut.wake_all()
+    _ = tasks.sleep(1h)
+  })
+}
+
+fn expect_cut_off(conversation: fn() -> Outcome) {
+  started = Clock.monotonic()
+  result = cut_off_soon(conversation)
+  expect Clock.monotonic() - started < 6s
+  expect result.standing == :unsent and result.feedback == :hard_pushback
+  expect result.detail.starts_with("no reply at ")
+}
+
+test "a conversation that's cut off counts as silence" {
+  expect_cut_off(() => against_stand_in("*:{each(stages_before_end[..5])}:stall"))
+}
+
+// Plays a server that asks for the message, says these bytes a little later, and reads no more.
+fn against_deaf_server(letter: Letter, last_words: Str) -> Outcome {
+  listener = net.listen("127.0.0.1", 2525) catch _ { panic("the port is free") }
+  tasks.cancel_when(
+    () => try_sending(letter),
+    () => {
+      :ok(client) = listener.next_client() else return
+      for reply in [
+        "220 hi\r\n",
+        "250 hi\r\n",
+        "250 ok\r\n",
+        "250 ok\r\n",
+        "354 go\r\n",
+        last_words,
+      ] {
+        client.add(reply) catch _ { return }
+        _ = tasks.sleep(200ms)
+      }
+
+      _ = tasks.sleep(1h)
+    },
+  )
+}
+
+test "a server that stops reading the message can be cut off" {
+  text = "Subject: Hi\r\n\r\n" + "The terms change.\r\n".repeat(20_000)
+  expect_cut_off(() => against_deaf_server(Letter { ..letter_to("ann@a.example"), text }, ""))
+}
+
+test "a server that starts a reply before the dot, and then falls silent, can be cut off" {
+  expect_cut_off(() => against_deaf_server(letter_to("ann@a.example"), "4"))
+}
+
+test "the answer to the dot is awaited in full" {
+  started = Clock.monotonic()
+  expect cut_off_soon(() => against_stand_in("*:end:stall")).standing == :in_doubt
+  expect Clock.monotonic() - started >= 2m
 }

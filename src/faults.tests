@@ -43,6 +43,16 @@ test "whatever fails, nobody gets two copies and the ledger is true" {
   })
 }
 
+test "whatever fails while room is made, nobody gets two copies and the ledger is true" {
+  check_rules_after(["*:data:stall:2"], () => {
+    // The conversations of a.example and c.example stall while b.example waits.
+    write_file("job/job.json", config(`,"conversations":2`))
+    write_file("job/recipients.csv", "email,name\n{rows.replace("bo@a", "ed@c.example,Ed\nbo@a")}")
+    _ = simulate(() => run_command("send job"))
+    write_file("job/recipients.csv", "email,name\n{rows}")
+  })
+}
+
 test "two runs at once send each message once" {
   check_rules_after([], () => {
     _ = simulate(only: [], () => tasks.map_index(2, _ => run_command("send job")))

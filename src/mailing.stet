@@ -11,18 +11,49 @@ import ./journal
 import ./ledger { Row }
 import ./opt_out_watch { OptOutFile }
 import ./schedule { Schedule, Turn }
+import ./waits { Waits }
 
 // The date can jump while a timer runs, so a long wait looks at the deadline this often.
 const longest_wait = 1m
 
 const opt_out_retry_delay = 5s
 
+// How often room is looked for while every conversation is in use.
+const room_check_interval = 100ms
+
 // A task that stops looking for a turn wakes one idle task to look in its place. So if any are
 // idle, one of them has seen the latest schedule, and a finished turn doesn't have to wake them
 // all.
 const next_to_look = tasks.Notify.new()
 
-shared port Turns = Schedule { start, finish, next_due, is_finished }
+const filled_up = tasks.Notify.new()
+const cut_off = tasks.Notify.new()
+
+shared port Turns = Schedule {
+  start,
+  begin_wait,
+  end_wait,
+  make_room,
+  finish,
+  next_due,
+  is_full,
+  is_finished,
+}
+
+// Tells the schedule when one turn is waiting for its server.
+type TurnWaits { turn: Turn, started: MonotonicTime }
+
+TurnWaits is Waits {
+  fn begin(self) -> tasks.Notify {
+    Turns.begin_wait(@turn, Clock.monotonic() - @started)
+    cut_off_key(@turn.customer)
+  }
+
+  fn end(self) -> Bool { Turns.end_wait(@turn) }
+}
+
+// A key that isn't local to its core may be woken for no reason.
+fn cut_off_key(customer: Int) -> tasks.Notify { cut_off.core_local().derive(customer) }
 
 // The run was canceled before it had finished.
 pub data Stopped {}
@@ -48,7 +79,14 @@ pub fn run(job: Job) -> List<Row> {
       OptOutFile = opt_out_watch.new(),
       JournalTurn = semaphore.Semaphore.new(1) {
     started = Clock.monotonic()
-    tasks.each_index(min(config.conversations, messages.size), _ => take_turns(job, started))
+    tasks.cancel_when(
+      () => tasks.each_index(
+        min(config.conversations, messages.size),
+        _ => take_turns(job, started),
+      ),
+      () => keep_making_room(job, started),
+    )
+
     if tasks.is_canceled() { fail Stopped {} }
 
     // The ledger says only what's on the disk, which is what a later run would go by.
@@ -60,12 +98,14 @@ pub fn run(job: Job) -> List<Row> {
 fn take_turns(job: Job, started: MonotonicTime) {
   while next_turn(job, started) is some(turn) {
     next_to_look.wake_one()
+    if Turns.is_full() { filled_up.wake_all() }
+
     to = address_of(job, turn.customer)
     notice = job.notice.fill(job.customers[turn.customer].values) catch _ {
       panic("a held message isn't scheduled")
     }
 
-    outcome = delivery.deliver(job, to, notice)
+    outcome = with Waits = TurnWaits { turn, started } { delivery.deliver(job, to, notice) }
     if outcome is some(known) { report(to, known) }
     will_retry = outcome?.standing == :unsent
     Turns.finish(turn, outcome?.feedback else :neutral, will_retry, Clock.monotonic() - started)
@@ -85,11 +125,27 @@ fn next_turn(job: Job, started: MonotonicTime) -> Turn? {
     now = Clock.monotonic() - started
     if Turns.start(now) is some(turn) { return turn }
 
-    until_due = if Turns.next_due() is some(due) { due - now } else { longest_wait }
+    until_due = if Turns.next_due(now) is some(due) { due - now } else { longest_wait }
     _ = next_to_look.wait(min(min(until_due, job.time_left()), longest_wait))
   }
 
   none
+}
+
+// Runs until it's canceled. The tasks that take turns can't do this, since they're all busy when
+// it's needed.
+fn keep_making_room(job: Job, started: MonotonicTime) {
+  while filled_up.wait_until(() => Turns.is_full()) and tasks.sleep(room_check_interval) is :woke {
+    // Room is no use to anyone after the deadline, or while sending is paused.
+    if job.time_left() <= 0s or not opt_out_watch.refresh(job) {
+      _ = tasks.sleep(opt_out_retry_delay)
+      continue
+    }
+
+    for customer in Turns.make_room(Clock.monotonic() - started) {
+      cut_off_key(customer).wake_all()
+    }
+  }
 }
 
 fn address_of(job: Job, customer: Int) -> read Address {

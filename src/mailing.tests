@@ -109,8 +109,12 @@ test "no more conversations are held than the job allows" {
   with_job(rows, ["*:data:stall"], () => {
     write_file("job/job.json", config(`,"conversations":2`))
     _ = start_command("send job")
-    wait(1m)
+    wait(4s)
     expect offers("").size == 2
+
+    // One of them makes room for the third domain.
+    wait(1m)
+    expect offers("").size == 3
     kill()
   })
 }

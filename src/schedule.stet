@@ -2,8 +2,20 @@
 import sorted { SortedSet }
 import ./pace { Feedback, Pace }
 
+// A conversation is quiet while its server has owed it a reply for this long, unless it has handed
+// its message over.
+const quiet_after = 5s
+
 // One try at one customer's message. Each is passed back to `finish`.
-pub type Turn { pub readonly customer: Int, lane: Int, retry_delay: Duration, is_slow: Bool }
+pub type Turn { pub readonly customer: Int, lane: Int, retry_delay: Duration }
+
+// A turn that's under way.
+type Call {
+  lane: Int,
+  is_slow: Bool,                    // If so it isn't cut off, so a slow server gets its mail.
+  waiting_since: Duration? = none,  // The wait for the answer to a message doesn't count.
+  is_cut_off: Bool = false,
+}
 
 data Retry { due: Duration, customer: Int, delay: Duration }
 
@@ -24,9 +36,8 @@ pub type Schedule {
   lanes: List<Lane>,
   healthy: Line = SortedSet.new(),
   slowed: Line = SortedSet.new(),
-  active: Int = 0,
-  active_slow: Int = 0,
-  max_slow: Int,
+  calls: Map<Int, Call> = Map(),  // by customer
+  conversations: Int,
   max_per_domain: Int,
 }
 
@@ -37,37 +48,65 @@ pub fn Schedule.new(messages: [(Int, Text)], conversations: Int, max_per_domain:
     lanes.get_or_insert(domain, Lane {}).untried.push_back(customer)
   }
 
-  // A slowed domain may stall for minutes, so half of the conversations are kept for the others.
-  max_slow = max(conversations / 2, 1)
-  var schedule = Schedule { lanes: lanes.values(), max_slow, max_per_domain }
+  var schedule = Schedule { lanes: lanes.values(), conversations, max_per_domain }
   for lane in 0..lanes.size { schedule.join_line(lane) }
   schedule
 }
 
 pub fn Schedule.is_finished(self) -> Bool {
-  @active == 0 and @healthy.is_empty() and @slowed.is_empty()
+  @calls.is_empty() and @healthy.is_empty() and @slowed.is_empty()
 }
 
+pub fn Schedule.is_full(self) -> Bool { @calls.size >= @conversations }
+
 // When the next turn can start, or none if that has to wait for one to finish.
-pub fn Schedule.next_due(self) -> Duration? { @first_in_line()?.0 }
+pub fn Schedule.next_due(self, now: Duration) -> Duration? { @first_in_line(now)?.0 }
 
 pub fn Schedule.start(edit self, now: Duration) -> Turn? {
-  (due, lane) = try @first_in_line()
+  (due, lane) = try @first_in_line(now)
   if due > now { return none }
 
   @leave_line(lane)
   (customer, retry_delay) = @lanes[lane].start(now)
   @join_line(lane)
 
-  is_slow = @lanes[lane].pace.is_slowed()
-  @active += 1
-  if is_slow { @active_slow += 1 }
-  Turn { customer, lane, retry_delay, is_slow }
+  @calls[customer] = Call { lane, is_slow: @lanes[lane].pace.is_slowed() }
+  Turn { customer, lane, retry_delay }
+}
+
+pub fn Schedule.begin_wait(edit self, turn: Turn, now: Duration) {
+  @calls[turn.customer].waiting_since = now
+}
+
+// Says whether the wait was cut off.
+pub fn Schedule.end_wait(edit self, turn: Turn) -> Bool {
+  edit call = @calls[turn.customer]
+  call.waiting_since = none
+  call.is_cut_off
+}
+
+// If another domain lacks only a conversation, cuts off quiet ones, the longest waiting first,
+// until the laggards are down to their share. Returns their customers.
+pub fn Schedule.make_room(edit self, now: Duration) -> List<Int> {
+  if not @is_full() { return [] }
+
+  candidates = @calls.filter_map((customer, call) => {
+    can_go = call.is_quiet(now) and not call.is_slow and not call.is_cut_off
+    if can_go and @is_another_ready(call.lane, now) {
+      (try call.waiting_since, customer)
+    } else {
+      none
+    }
+  })
+
+  excess = max(@laggards(now) - @slow_share(), 0)
+  customers = candidates.sorted().first_items(excess).map(((_, customer)) => customer)
+  for customer in customers { @calls[customer].is_cut_off = true }
+  customers
 }
 
 pub fn Schedule.finish(edit self, turn: Turn, feedback: Feedback, will_retry: Bool, now: Duration) {
-  @active -= 1
-  if turn.is_slow { @active_slow -= 1 }
+  @calls.swap_remove(turn.customer)
 
   @leave_line(turn.lane)
   edit lane = @lanes[turn.lane]
@@ -82,10 +121,38 @@ pub fn Schedule.finish(edit self, turn: Turn, feedback: Feedback, will_retry: Bo
   @join_line(turn.lane)
 }
 
-fn Schedule.first_in_line(self) -> (Duration, Int)? {
-  if @active_slow >= @max_slow { return @healthy.first() }
+// A quiet or slowed domain may stall for minutes, so the other half is kept for the rest.
+fn Schedule.slow_share(self) -> Int { max(@conversations / 2, 1) }
+
+// Counts the conversations that are quiet or belong to a slowed domain, and aren't on their way
+// out.
+fn Schedule.laggards(self, now: Duration) -> Int {
+  @calls.count((_, call) => {
+    not call.is_cut_off and (call.is_quiet(now) or @lanes[call.lane].pace.is_slowed())
+  })
+}
+
+fn Call.is_quiet(self, now: Duration) -> Bool {
+  @waiting_since is some(since) and now - since >= quiet_after
+}
+
+// Says whether a domain that isn't slowed, other than this one, has a message ready.
+fn Schedule.is_another_ready(self, lane: Int, now: Duration) -> Bool {
+  @healthy.iter().first_where(place => place.1 != lane) is some((due, _)) and due <= now
+}
+
+fn Schedule.first_in_line(self, now: Duration) -> (Duration, Int)? {
   slowed = @slowed.first() else return @healthy.first()
+  if not @may_start_slow(now) { return @healthy.first() }
   min(slowed, @healthy.first() else slowed)
+}
+
+fn Schedule.may_start_slow(self, now: Duration) -> Bool {
+  if @calls.count((_, call) => call.is_slow) >= @slow_share() { return false }
+
+  // Room that was made for a healthy domain mustn't go to a slowed one.
+  is_healthy_ready = @healthy.first() is some((due, _)) and due <= now
+  not is_healthy_ready or @laggards(now) < @slow_share()
 }
 
 // A lane's place in line comes from its state, so it leaves before a change and joins after it.

@@ -26,10 +26,10 @@ test "a domain that pushes back rests while another carries on" {
   schedule.finish(schedule.expect_start(0s, 0), :hard_pushback, true, 0s)
   schedule.finish(schedule.expect_start(0s, 2), :accepted, false, 0s)
   schedule.finish(schedule.expect_start(0s, 3), :accepted, false, 0s)
-  expect schedule.start(999ms) is none and schedule.next_due() == 1s
+  expect schedule.start(999ms) is none and schedule.next_due(999ms) == 1s
 
   schedule.finish(schedule.expect_start(1s, 1), :accepted, false, 1s)
-  expect schedule.next_due() == 2s
+  expect schedule.next_due(1s) == 2s
   schedule.finish(schedule.expect_start(2s, 0), :accepted, false, 2s)
   expect schedule.is_finished()
 }
@@ -54,6 +54,34 @@ test "retries and untried messages take turns" {
   for hour, customer in [0, 0, 1, 0, 2, 1] {
     schedule.finish(schedule.expect_start(1h * hour, customer), :mild_pushback, true, 1h * hour)
   }
+}
+
+// Starts the turn, and has it wait for its server.
+fn Schedule.expect_wait(edit self, now: Duration, customer: Int) -> Turn {
+  turn = @expect_start(now, customer)
+  @begin_wait(turn, now)
+  turn
+}
+
+test "those that have waited longest make room, once they've waited five seconds for one reply" {
+  var schedule = schedule_of("abcde")
+  turns = List.filled_by(4, customer => schedule.expect_wait(0s, customer))
+  expect not schedule.end_wait(turns[0])
+  schedule.begin_wait(turns[0], 1s)
+  expect schedule.make_room(4999ms).is_empty()
+  expect schedule.make_room(5s) == [1]
+  expect schedule.make_room(6s) == [2]
+  expect schedule.make_room(1m).is_empty()
+}
+
+test "a domain's own messages don't cut off its conversations" {
+  var schedule = schedule_of("aaaaa", conversations: 2)
+  for customer in 0..2 {
+    schedule.finish(schedule.expect_start(0s, customer), :accepted, false, 0s)
+  }
+
+  for customer in 2..4 { _ = schedule.expect_wait(0s, customer) }
+  expect schedule.next_due(1m) == 0s and schedule.make_room(1m).is_empty()
 }
 
 table Domain | letter: Str {

@@ -1,5 +1,5 @@
 // What silent and slow servers may cost the other domains, and what making room may cost them.
-import server/scenarios { CommandResult, run_command }
+import server/scenarios { CommandResult, remove_file, run_command, start_command, wait, write_file }
 import ./scene
 import ./slow_scene { Habit, Mailbox, Servers, dead, has_one_copy_each, prompt, with_job }
 
@@ -67,6 +67,43 @@ test "the answer to a message that was handed over is awaited, whoever is waitin
   with_job(list, 10m, conversations: 2, () => {
     expect run_command("send job") == CommandResult { stdout: "3 accepted\n" }
     expect has_one_copy_each(list) and Servers.hang_ups() == 0
+  })
+}
+
+test "nothing is cut off while no other domain is waiting" {
+  list = domains("slow", 16, Habit { delay: 4m })
+  with_job(list, 5m, () => {
+    expect run_command("send job") == CommandResult { stdout: "16 accepted\n" }
+    expect Servers.hang_ups() == 0
+  })
+}
+
+test "a job's only conversation isn't cut off" {
+  with_job(domains("slow", 1, slow) + crowd(1), 1m, conversations: 1, () => {
+    expect run_command("send job") == CommandResult { stdout: "2 accepted\n" }
+  })
+}
+
+test "nothing is cut off while sending is paused" {
+  with_job(domains("dead", 2, dead) + crowd(1), 2m, conversations: 2, () => {
+    process = start_command("send job")
+    wait(1s)
+    remove_file("job/opt-out.txt")
+    wait(1m)
+    expect Servers.hang_ups() == 0
+
+    write_file("job/opt-out.txt", "")
+    wait(6s)
+    expect Servers.hang_ups() == 1 and has_one_copy_each(crowd(1))
+    expect process.wait_for_exit(1m) == 1
+  })
+}
+
+test "an answer that comes as its conversation is cut off delivers one copy" {
+  list = domains("slow", 2, Habit { stage: :data, delay: 5s + 10ms * each(0..15) }) + crowd(1)
+  with_job(list, 1m, conversations: 2, () => {
+    expect run_command("send job").stdout == "3 accepted\n"
+    expect has_one_copy_each(list)
   })
 }
 

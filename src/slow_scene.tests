@@ -63,8 +63,9 @@ pub fn with_job(list: [Mailbox], time_left: Duration, conversations: Int = 16, s
     servers.add("\"{domain}\":\"127.0.0.1:{port_of(position)}\"")
   }
 
-  config = scene.config(",\"conversations\":{conversations},\"servers\":\{{servers.keys().join(",")}}")
-    .replace("2027-03-01T10:00:00Z", "{Clock.now() + time_left}")
+  config = scene.config(
+    ",\"conversations\":{conversations},\"servers\":\{{servers.keys().join(",")}}"
+  ).replace("2027-03-01T10:00:00Z", "{Clock.now() + time_left}")
   scenarios.run(main.main, autostart: false, beside: () => serve_all(habits), () => {
     write_file("job/job.json", config)
     write_file("job/notice.txt", "Subject: New terms\n\nOur terms change.\n")
@@ -82,11 +83,14 @@ fn serve_all(habits: [Habit]) {
 
 fn serve(port: net.Port, habit: Habit) {
   listener = net.listen("127.0.0.1", port) catch _ { panic("the port is free") }
-  tasks.workers(() => listener.next_client(), client => {
-    Servers.note_open(1)
-    converse(client, habit) catch _ {}  // The mailer has hung up.
-    Servers.note_open(-1)
-  })
+  tasks.workers(
+    () => listener.next_client(),
+    client => {
+      Servers.note_open(1)
+      converse(client, habit) catch _ {}  // The mailer has hung up.
+      Servers.note_open(-1)
+    },
+  )
 }
 
 data HungUp {}
@@ -99,7 +103,9 @@ fn converse(client: net.Conn, habit: Habit) {
       Servers.note_kept(recipient, Clock.monotonic())
     } else if stage is not :greeting {
       command = next_line(client, edit lines)
-      if stage is :recipient { recipient = command.trim_prefix("RCPT TO:<").trim_suffix(">") }
+      if stage is :recipient {
+        recipient = command.trim_prefix("RCPT TO:<").trim_suffix(">")
+      }
     }
 
     if stage == habit.stage and habit.delay > 0s { pause(client, habit.delay) }
