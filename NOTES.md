@@ -48,6 +48,8 @@
   keep to that, the longest waiting first. That counts as silence.
 - A conversation isn't cut off if its domain was slowed when it began, or for its own domain's sake,
   or while sending is paused.
+- A message that was cut off isn't cut off on its next try. That try counts as a slowed domain's,
+  even if the domain has recovered.
 - The answer to a message that has been handed over is awaited for twice `reply_seconds`, even past
   the deadline. After Ctrl-C or SIGTERM it's awaited for 30 s, and no ledger is written.
 - `expired` and `suppressed` aren't final. A later run sends those that a new deadline or a mended

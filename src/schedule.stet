@@ -9,10 +9,14 @@ const quiet_after = 5s
 // One try at one customer's message. Each is passed back to `finish`.
 pub type Turn { pub readonly customer: Int, lane: Int, retry_delay: Duration }
 
+// Which line a message waits in. One that was cut off waits with the slowed, even if its domain has
+// recovered, and those turns aren't cut off. So a slow server or mailbox still gets its mail.
+type Tier = healthy | slowed
+
 // A turn that's under way.
 type Call {
   lane: Int,
-  is_slow: Bool,                    // If so it isn't cut off, so a slow server gets its mail.
+  tier: Tier,
   waiting_since: Duration? = none,  // The wait for the answer to a message doesn't count.
   is_cut_off: Bool = false,
 }
@@ -24,18 +28,19 @@ type Lane {
   pace: Pace = Pace {},
   untried: Deque<Int> = Deque(),
   retries: Heap<Retry> = Heap(),
+  cut_off: Heap<Retry> = Heap(),  // the retries whose last try was cut off
   was_last_a_retry: Bool = false,
   active: Int = 0,
   rests_until: Duration = 0s,
 }
 
-// The lanes that could take a turn, by when they can and then by their position.
-type Line = SortedSet<(Duration, Int)>
+// When a lane can take a turn, and its position.
+type Place = (Duration, Int)
+type Line = SortedSet<Place>
 
 pub type Schedule {
   lanes: List<Lane>,
-  healthy: Line = SortedSet.new(),
-  slowed: Line = SortedSet.new(),
+  lines: List<Line> = Tier.all.map(_ => Line.new()),
   calls: Map<Int, Call> = Map(),  // by customer
   conversations: Int,
   max_per_domain: Int,
@@ -54,23 +59,23 @@ pub fn Schedule.new(messages: [(Int, Text)], conversations: Int, max_per_domain:
 }
 
 pub fn Schedule.is_finished(self) -> Bool {
-  @calls.is_empty() and @healthy.is_empty() and @slowed.is_empty()
+  @calls.is_empty() and @lines.all(line => line.is_empty())
 }
 
 pub fn Schedule.is_full(self) -> Bool { @calls.size >= @conversations }
 
 // When the next turn can start, or none if that has to wait for one to finish.
-pub fn Schedule.next_due(self, now: Duration) -> Duration? { @first_in_line(now)?.0 }
+pub fn Schedule.next_due(self, now: Duration) -> Duration? { @first_in_line(now)?.1.0 }
 
 pub fn Schedule.start(edit self, now: Duration) -> Turn? {
-  (due, lane) = try @first_in_line(now)
+  (tier, (due, lane)) = try @first_in_line(now)
   if due > now { return none }
 
   @leave_line(lane)
-  (customer, retry_delay) = @lanes[lane].start(now)
+  (customer, retry_delay) = @lanes[lane].start(tier, now)
   @join_line(lane)
 
-  @calls[customer] = Call { lane, is_slow: @lanes[lane].pace.is_slowed() }
+  @calls[customer] = Call { lane, tier }
   Turn { customer, lane, retry_delay }
 }
 
@@ -91,7 +96,7 @@ pub fn Schedule.make_room(edit self, now: Duration) -> List<Int> {
   if not @is_full() { return [] }
 
   candidates = @calls.filter_map((customer, call) => {
-    can_go = call.is_quiet(now) and not call.is_slow and not call.is_cut_off
+    can_go = call.is_quiet(now) and call.tier is :healthy and not call.is_cut_off
     if can_go and @is_another_ready(call.lane, now) {
       (try call.waiting_since, customer)
     } else {
@@ -106,7 +111,7 @@ pub fn Schedule.make_room(edit self, now: Duration) -> List<Int> {
 }
 
 pub fn Schedule.finish(edit self, turn: Turn, feedback: Feedback, will_retry: Bool, now: Duration) {
-  @calls.swap_remove(turn.customer)
+  call = @calls.swap_remove(turn.customer) else panic("a turn is finished once")
 
   @leave_line(turn.lane)
   edit lane = @lanes[turn.lane]
@@ -115,7 +120,8 @@ pub fn Schedule.finish(edit self, turn: Turn, feedback: Feedback, will_retry: Bo
   lane.rests_until = max(lane.rests_until, now + lane.pace.gap)
   if will_retry {
     delay = pace.next_retry_delay(turn.retry_delay)
-    lane.retries.push(Retry { due: now + delay, customer: turn.customer, delay }, is_sooner)
+    edit retries = if call.is_cut_off { lane.cut_off } else { lane.retries }
+    retries.push(Retry { due: now + delay, customer: turn.customer, delay }, is_sooner)
   }
 
   @join_line(turn.lane)
@@ -138,55 +144,86 @@ fn Call.is_quiet(self, now: Duration) -> Bool {
 
 // Says whether a domain that isn't slowed, other than this one, has a message ready.
 fn Schedule.is_another_ready(self, lane: Int, now: Duration) -> Bool {
-  @healthy.iter().first_where(place => place.1 != lane) is some((due, _)) and due <= now
+  @lines[Int(Tier.healthy)].iter().first_where(place => place.1 != lane) is some((due, _))
+    and due <= now
 }
 
-fn Schedule.first_in_line(self, now: Duration) -> (Duration, Int)? {
-  slowed = @slowed.first() else return @healthy.first()
-  if not @may_start_slow(now) { return @healthy.first() }
-  min(slowed, @healthy.first() else slowed)
+fn Schedule.first_in_line(self, now: Duration) -> (Tier, Place)? {
+  // The last tier wins a tie, or a busy domain would never get to its messages that were cut off.
+  Tier.all.reversed()
+    .filter_map(tier => {
+      place = try @lines[Int(tier)].first()
+      if @may_start(tier, now) { (tier, place) } else { none }
+    })
+    .min_by(((_, place)) => place)
 }
 
-fn Schedule.may_start_slow(self, now: Duration) -> Bool {
-  if @calls.count((_, call) => call.is_slow) >= @slow_share() { return false }
+fn Schedule.may_start(self, tier: Tier, now: Duration) -> Bool {
+  if tier is :healthy { return true }
+  if @calls.count((_, call) => call.tier is not :healthy) >= @slow_share() { return false }
 
   // Room that was made for a healthy domain mustn't go to a slowed one.
-  is_healthy_ready = @healthy.first() is some((due, _)) and due <= now
+  is_healthy_ready = @lines[Int(Tier.healthy)].first() is some((due, _)) and due <= now
   not is_healthy_ready or @laggards(now) < @slow_share()
 }
 
-// A lane's place in line comes from its state, so it leaves before a change and joins after it.
+// A lane's places in line come from its state, so it leaves before a change and joins after it.
 fn Schedule.leave_line(edit self, lane: Int) {
-  due = @lanes[lane].due() else return
-  edit line = if @lanes[lane].pace.is_slowed() { @slowed } else { @healthy }
-  _ = line.remove((due, lane))
+  for tier in Tier.all {
+    if @lanes[lane].due(tier) is some(due) { _ = @lines[Int(tier)].remove((due, lane)) }
+  }
 }
 
 fn Schedule.join_line(edit self, lane: Int) {
-  due = @lanes[lane].due() else return
-  edit line = if @lanes[lane].pace.is_slowed() { @slowed } else { @healthy }
-  _ = line.add((due, lane))
+  for tier in Tier.all {
+    if @lanes[lane].due(tier) is some(due) { _ = @lines[Int(tier)].add((due, lane)) }
+  }
 }
 
-fn Lane.due(self) -> Duration? {
+fn Lane.tier(self) -> Tier {
+  if @pace.is_slowed() { :slowed } else { :healthy }
+}
+
+fn Lane.due(self, tier: Tier) -> Duration? {
   if @active >= @pace.window { return none }
-  if not @untried.is_empty() { return @rests_until }
-  max(@rests_until, try @retries.peek()?.due)
+
+  cut_off = if tier is :slowed { @cut_off.peek()?.due } else { none }
+  usual = if tier != @tier() {
+    none
+  } else if @untried.is_empty() {
+    @retries.peek()?.due
+  } else {
+    0s
+  }
+
+  max(@rests_until, try earlier(cut_off, usual))
 }
 
-// Retries and untried messages take turns, so that neither can starve the other.
-fn Lane.start(edit self, now: Duration) -> (Int, Duration) {
+// Retries and untried messages take turns, so that neither can starve the other. A message that was
+// cut off goes before both, since it has had only part of a try.
+fn Lane.start(edit self, tier: Tier, now: Duration) -> (Int, Duration) {
   @active += 1
   @rests_until = now  // This sends it to the back of the line.
 
-  is_retry_due = @retries.peek() is some(retry) and retry.due <= now
-  @was_last_a_retry = is_retry_due and (@untried.is_empty() or not @was_last_a_retry)
-  if not @was_last_a_retry {
-    return (@untried.pop_front() else panic("a lane that's due has a message"), 0s)
-  }
+  if tier is :slowed and is_due(@cut_off, now) { return pop_due(edit @cut_off) }
 
-  retry = @retries.pop(is_sooner) else panic("a retry is due")
+  @was_last_a_retry = is_due(@retries, now) and (@untried.is_empty() or not @was_last_a_retry)
+  if @was_last_a_retry { return pop_due(edit @retries) }
+  (@untried.pop_front() else panic("a lane that's due has a message"), 0s)
+}
+
+fn is_due(retries: Heap<Retry>, now: Duration) -> Bool {
+  retries.peek() is some(retry) and retry.due <= now
+}
+
+fn pop_due(edit retries: Heap<Retry>) -> (Int, Duration) {
+  retry = retries.pop(is_sooner) else panic("a retry is due")
   (retry.customer, retry.delay)
+}
+
+fn earlier(a: Duration?, b: Duration?) -> Duration? {
+  first = a else return b
+  min(first, b else first)
 }
 
 fn is_sooner(a: Retry, b: Retry) -> Bool { (a.due, a.customer) < (b.due, b.customer) }

@@ -84,6 +84,26 @@ test "a domain's own messages don't cut off its conversations" {
   expect schedule.next_due(1m) == 0s and schedule.make_room(1m).is_empty()
 }
 
+test "a message that was cut off isn't cut off again, though its domain has recovered" {
+  var schedule = schedule_of("abcaaaacc", conversations: 2)
+  first = schedule.expect_wait(0s, 0)
+  second = schedule.expect_wait(0s, 1)
+  expect schedule.make_room(5s) == [0]
+  schedule.finish(first, :hard_pushback, true, 5s)
+  schedule.finish(second, :accepted, false, 5s)
+
+  third = schedule.expect_start(5s, 2)
+  for number, at in [6s, 6500ms, 6750ms, 6875ms] {
+    schedule.finish(schedule.expect_start(at, 3 + number), :accepted, false, at)
+  }
+
+  expect not schedule.lanes[0].pace.is_slowed()
+  _ = schedule.expect_wait(7s, 0)
+  schedule.finish(third, :accepted, false, 7s)
+  _ = schedule.expect_wait(7s, 7)
+  expect schedule.next_due(1m) == 7s and schedule.make_room(1m).is_empty()
+}
+
 table Domain | letter: Str {
   a          | "a"
   b          | "b"
