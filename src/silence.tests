@@ -1,7 +1,9 @@
 // What silent and slow servers may cost the other domains, and what making room may cost them.
 import server/scenarios { CommandResult, remove_file, run_command, start_command, wait, write_file }
 import ./scene
-import ./slow_scene { Habit, Mailbox, Servers, dead, has_one_copy_each, prompt, with_job }
+import ./slow_scene {
+  Habit, Mailbox, Servers, dead, greylisting, has_one_copy_each, prompt, with_job,
+}
 
 with scenarios, Servers = slow_scene.new_tally()
 
@@ -50,6 +52,20 @@ test "two silent domains don't keep both of two conversations" {
   with_job(domains("dead", 2, dead) + crowd(1), 30s, conversations: 2, () => {
     expect run_command("send job").stdout == "1 accepted, 2 expired\n"
     expect Servers.most_open() == 2
+  })
+}
+
+test "silent domains don't stop a domain that has deferred a message" {
+  silent = domains("dead", each(16, 20, 40), dead)
+  list = if each(true, false) {
+    silent + crowd(10, greylisting)
+  } else {
+    crowd(10, greylisting) + silent
+  }
+
+  with_job(list, 2m, () => {
+    expect run_command("send job").stdout == "10 accepted, {silent.size} expired\n"
+    expect has_one_copy_each(crowd(10))
   })
 }
 

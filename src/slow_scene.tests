@@ -9,10 +9,12 @@ import ./scene
 
 pub type Stage = greeting | hello | sender | recipient | data | end
 
-// How a domain's server behaves. It waits for `delay` before it accepts at `stage`.
-pub data Habit { stage: Stage = :recipient, delay: Duration = 0s }
+// How a domain's server behaves. It waits for `delay` before it accepts at `stage`. If it
+// greylists, it defers the first offer of each recipient.
+pub data Habit { stage: Stage = :recipient, delay: Duration = 0s, greylists: Bool = false }
 
 pub const prompt = Habit {}
+pub const greylisting = Habit { greylists: true }
 pub const dead = Habit { delay: forever }
 
 pub data Mailbox { address: Text, habit: Habit }
@@ -23,12 +25,21 @@ pub data Kept { address: Text, after: Duration }
 pub type Tally {
   started: MonotonicTime,
   kept: List<Kept> = [],
+  offered: Set<Text> = Set(),
   open: Int = 0,
   most_open: Int = 0,
   hang_ups: Int = 0,
 }
 
-pub shared port Servers = Tally { note_open, note_kept, note_hang_up, kept, most_open, hang_ups }
+pub shared port Servers = Tally {
+  note_open,
+  note_offer,
+  note_kept,
+  note_hang_up,
+  kept,
+  most_open,
+  hang_ups,
+}
 
 pub fn new_tally() -> Tally { Tally { started: Clock.monotonic() } }
 
@@ -36,6 +47,9 @@ fn Tally.note_open(edit self, change: Int) {
   @open += change
   @most_open = max(@most_open, @open)
 }
+
+// Says whether this is the first.
+fn Tally.note_offer(edit self, address: Str) -> Bool { @offered.add(address) }
 
 fn Tally.note_kept(edit self, address: Str, at: MonotonicTime) {
   @kept.push(Kept { address, after: at - @started })
@@ -106,6 +120,11 @@ fn converse(client: net.Conn, habit: Habit) {
       if stage is :recipient {
         recipient = command.trim_prefix("RCPT TO:<").trim_suffix(">")
       }
+    }
+
+    if stage is :recipient and habit.greylists and Servers.note_offer(recipient) {
+      client.add("451 try again later\r\n")
+      return
     }
 
     if stage == habit.stage and habit.delay > 0s { pause(client, habit.delay) }
