@@ -123,7 +123,7 @@ test "an answer that comes as its conversation is cut off delivers one copy" {
   })
 }
 
-type Kind = prompt | slow(Stage) | very_slow(Stage) | silent(Stage)
+type Kind = prompt | greylisting | slow(Stage) | very_slow(Stage) | silent(Stage)
 type Stage = slow_scene.Stage where it is not :end
 type Messages = Int where 1 <= it <= 3
 type Domains = List<(Kind, Messages)> where it.size <= 8
@@ -132,6 +132,7 @@ type Conversations = Int where 2 <= it <= 5
 fn Kind.habit(self) -> Habit {
   match self {
     :prompt => prompt
+    :greylisting => greylisting
     :slow(stage) => Habit { stage, delay: 8s }
     :very_slow(stage) => Habit { stage, delay: 299s }
     :silent(stage) => Habit { stage, delay: forever }
@@ -143,7 +144,7 @@ test "whoever is silent or slow, the others wait only seconds, and all who answe
   conversations: Conversations,
 ) {
   var list = List<Mailbox>()
-  for domain, (kind, messages) in drawn + [(:prompt, 3)] {
+  for domain, (kind, messages) in drawn + [(:prompt, 3), (:greylisting, 2)] {
     for number in 0..messages {
       list.push(mailbox("{number}@d{domain}.example", kind.habit()))
     }
@@ -159,9 +160,15 @@ test "whoever is silent or slow, the others wait only seconds, and all who answe
     expect Servers.most_open() <= conversations
 
     // At worst, each of the others' messages goes first, and takes five seconds to be found out.
-    longest_wait = 1s + 5500ms * list.count(box => box.habit != prompt)
+    longest_wait = 1s + 5500ms * list.count(box => box.habit.delay > 0s)
+
+    // A greylisting domain also waits out its own gaps, and then for a retry to be found out.
+    longest_greylisted_wait = longest_wait + 10s * list.count(box => box.habit.greylists)
     for kept in Servers.kept() {
       if list.has(mailbox(kept.address)) { expect kept.after <= longest_wait }
+      if list.has(mailbox(kept.address, greylisting)) {
+        expect kept.after <= longest_greylisted_wait
+      }
     }
   })
 }
