@@ -1,5 +1,14 @@
 # Notes
 
+## Open questions
+- **Is a domain that has deferred a message one of "the others"?** The rule about half makes room
+  only for domains that aren't slowed. Alone, that lets silent domains stop any domain after one
+  451, against rule 6. So room is also made for a slowed domain whose last conversation wasn't
+  quiet. It may take one conversation beyond the half while no unslowed domain is waiting, and
+  keeps it until that conversation ends or goes quiet. Should it also go ahead of unslowed ones?
+- **Do a conversation's waits add up to make it quiet?** No, each is timed by itself, as
+  `reply_seconds` is. A server that takes 4 s over every reply isn't cut off.
+
 ## Rules that must always hold
 1. **Nobody gets the notice twice.** A message that may have been accepted is never sent again
    unless a person asks for that, even after a kill or a power cut, and however often its address
@@ -40,16 +49,16 @@
   421, a 4xx before the recipient is named, a hang-up or silence. For other deferrals it grows only
   to 2 s, so that greylisting can't stall a domain. Each run starts its paces afresh.
 - Slowed domains start conversations only while they hold fewer than half of them. Half is rounded
-  down, but is at least one.
+  down, but is at least one. If theirs are all quiet, one whose last conversation wasn't may start.
 - A conversation is *quiet* while it has waited 5 s or more to connect, for one reply or to send the
   text, and hasn't handed its message over.
 - While a domain that isn't slowed has a message ready and lacks only a free conversation, quiet
   conversations and those of slowed domains together hold at most half. Quiet ones are cut off to
   keep to that, the longest waiting first. That counts as silence.
-- A conversation isn't cut off if its domain was slowed when it began, or for its own domain's sake,
-  or while sending is paused.
-- A message that was cut off isn't cut off on its next try. That try counts as a slowed domain's,
-  even if the domain has recovered.
+- Room is made in the same way for a slowed domain whose last conversation wasn't quiet. Nothing is
+  cut off for its own domain's sake, or while sending is paused.
+- A try isn't cut off if that message's last try was, or if its domain is slowed and its last
+  conversation was quiet. Such a try counts as a slowed domain's, and no room is made for it.
 - The answer to a message that has been handed over is awaited for twice `reply_seconds`, even past
   the deadline. After Ctrl-C or SIGTERM it's awaited for 30 s, and no ledger is written.
 - `expired` and `suppressed` aren't final. A later run sends those that a new deadline or a mended

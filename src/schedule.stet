@@ -9,15 +9,22 @@ const quiet_after = 5s
 // One try at one customer's message. Each is passed back to `finish`.
 pub type Turn { pub readonly customer: Int, lane: Int, retry_delay: Duration }
 
-// Which line a message waits in. One that was cut off waits with the slowed, even if its domain has
-// recovered, and those turns aren't cut off. So a slow server or mailbox still gets its mail.
-type Tier = healthy | slowed
+// A slowed domain may get its turn because others have gone quiet, which nothing announces.
+const recheck_interval = 1s
+
+// Which line a message waits in. Room is made for the first two. Turns from the last aren't cut
+// off, so a slow server or mailbox still gets its mail.
+type Tier =
+  | healthy
+  | slowed  // its domain has pushed back, but answers promptly
+  | silent  // it was cut off, or its domain is slowed and went quiet in its last conversation
 
 // A turn that's under way.
 type Call {
   lane: Int,
   tier: Tier,
   waiting_since: Duration? = none,  // The wait for the answer to a message doesn't count.
+  went_quiet: Bool = false,
   is_cut_off: Bool = false,
 }
 
@@ -30,6 +37,7 @@ type Lane {
   retries: Heap<Retry> = Heap(),
   cut_off: Heap<Retry> = Heap(),  // the retries whose last try was cut off
   was_last_a_retry: Bool = false,
+  was_last_quiet: Bool = false,
   active: Int = 0,
   rests_until: Duration = 0s,
 }
@@ -64,8 +72,11 @@ pub fn Schedule.is_finished(self) -> Bool {
 
 pub fn Schedule.is_full(self) -> Bool { @calls.size >= @conversations }
 
-// When the next turn can start, or none if that has to wait for one to finish.
-pub fn Schedule.next_due(self, now: Duration) -> Duration? { @first_in_line(now)?.1.0 }
+// When a turn may next be able to start, or none if that has to wait for one to finish.
+pub fn Schedule.next_due(self, now: Duration) -> Duration? {
+  recheck = @line(:slowed).first().map(((due, _)) => max(due, now + recheck_interval))
+  earlier(@first_in_line(now)?.1.0, recheck)
+}
 
 pub fn Schedule.start(edit self, now: Duration) -> Turn? {
   (tier, (due, lane)) = try @first_in_line(now)
@@ -84,8 +95,9 @@ pub fn Schedule.begin_wait(edit self, turn: Turn, now: Duration) {
 }
 
 // Says whether the wait was cut off.
-pub fn Schedule.end_wait(edit self, turn: Turn) -> Bool {
+pub fn Schedule.end_wait(edit self, turn: Turn, now: Duration) -> Bool {
   edit call = @calls[turn.customer]
+  if call.is_quiet(now) { call.went_quiet = true }
   call.waiting_since = none
   call.is_cut_off
 }
@@ -95,13 +107,11 @@ pub fn Schedule.end_wait(edit self, turn: Turn) -> Bool {
 pub fn Schedule.make_room(edit self, now: Duration) -> List<Int> {
   if not @is_full() { return [] }
 
+  ready = @ready_lanes(:healthy, now) + @ready_lanes(:slowed, now)
   candidates = @calls.filter_map((customer, call) => {
-    can_go = call.is_quiet(now) and call.tier is :healthy and not call.is_cut_off
-    if can_go and @is_another_ready(call.lane, now) {
-      (try call.waiting_since, customer)
-    } else {
-      none
-    }
+    can_go = call.is_quiet(now) and call.tier is not :silent and not call.is_cut_off
+    is_wanted = ready.any(lane => lane != call.lane)
+    if can_go and is_wanted { (try call.waiting_since, customer) } else { none }
   })
 
   excess = max(@laggards(now) - @slow_share(), 0)
@@ -116,6 +126,7 @@ pub fn Schedule.finish(edit self, turn: Turn, feedback: Feedback, will_retry: Bo
   @leave_line(turn.lane)
   edit lane = @lanes[turn.lane]
   lane.active -= 1
+  lane.was_last_quiet = call.went_quiet
   lane.pace = lane.pace.after(feedback, @max_per_domain)
   lane.rests_until = max(lane.rests_until, now + lane.pace.gap)
   if will_retry {
@@ -142,17 +153,24 @@ fn Call.is_quiet(self, now: Duration) -> Bool {
   @waiting_since is some(since) and now - since >= quiet_after
 }
 
-// Says whether a domain that isn't slowed, other than this one, has a message ready.
-fn Schedule.is_another_ready(self, lane: Int, now: Duration) -> Bool {
-  @lines[Int(Tier.healthy)].iter().first_where(place => place.1 != lane) is some((due, _))
-    and due <= now
+fn Schedule.line(self, tier: Tier) -> read Line { @lines[Int(tier)] }
+
+// The first two lanes in this line that lack only a conversation. One of two is always another's.
+fn Schedule.ready_lanes(self, tier: Tier, now: Duration) -> List<Int> {
+  var lanes = List<Int>()
+  for (due, lane) in @line(tier).iter() {
+    if due > now or lanes.size == 2 or not @may_start(tier, now) { break }
+    lanes.push(lane)
+  }
+
+  lanes
 }
 
 fn Schedule.first_in_line(self, now: Duration) -> (Tier, Place)? {
   // The last tier wins a tie, or a busy domain would never get to its messages that were cut off.
   Tier.all.reversed()
     .filter_map(tier => {
-      place = try @lines[Int(tier)].first()
+      place = try @line(tier).first()
       if @may_start(tier, now) { (tier, place) } else { none }
     })
     .min_by(((_, place)) => place)
@@ -160,11 +178,15 @@ fn Schedule.first_in_line(self, now: Duration) -> (Tier, Place)? {
 
 fn Schedule.may_start(self, tier: Tier, now: Duration) -> Bool {
   if tier is :healthy { return true }
-  if @calls.count((_, call) => call.tier is not :healthy) >= @slow_share() { return false }
 
-  // Room that was made for a healthy domain mustn't go to a slowed one.
-  is_healthy_ready = @lines[Int(Tier.healthy)].first() is some((due, _)) and due <= now
-  not is_healthy_ready or @laggards(now) < @slow_share()
+  // If the share is all held by quiet conversations, a domain that answers gets one beyond it.
+  has_share = @calls.count((_, call) => call.tier is not :healthy) < @slow_share()
+    or (tier is :slowed and @calls.all((_, call) => call.tier is :healthy or call.is_quiet(now)))
+  if not has_share { return false }
+
+  // Room that was made for one tier mustn't go to a later one.
+  @laggards(now) < @slow_share()
+    or Tier.all[..Int(tier)].all(ahead => @ready_lanes(ahead, now).is_empty())
 }
 
 // A lane's places in line come from its state, so it leaves before a change and joins after it.
@@ -181,13 +203,13 @@ fn Schedule.join_line(edit self, lane: Int) {
 }
 
 fn Lane.tier(self) -> Tier {
-  if @pace.is_slowed() { :slowed } else { :healthy }
+  if not @pace.is_slowed() { :healthy } else if @was_last_quiet { :silent } else { :slowed }
 }
 
 fn Lane.due(self, tier: Tier) -> Duration? {
   if @active >= @pace.window { return none }
 
-  cut_off = if tier is :slowed { @cut_off.peek()?.due } else { none }
+  cut_off = if tier is :silent { @cut_off.peek()?.due } else { none }
   usual = if tier != @tier() {
     none
   } else if @untried.is_empty() {
@@ -205,7 +227,7 @@ fn Lane.start(edit self, tier: Tier, now: Duration) -> (Int, Duration) {
   @active += 1
   @rests_until = now  // This sends it to the back of the line.
 
-  if tier is :slowed and is_due(@cut_off, now) { return pop_due(edit @cut_off) }
+  if tier is :silent and is_due(@cut_off, now) { return pop_due(edit @cut_off) }
 
   @was_last_a_retry = is_due(@retries, now) and (@untried.is_empty() or not @was_last_a_retry)
   if @was_last_a_retry { return pop_due(edit @retries) }

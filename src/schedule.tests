@@ -66,7 +66,7 @@ fn Schedule.expect_wait(edit self, now: Duration, customer: Int) -> Turn {
 test "those that have waited longest make room, once they've waited five seconds for one reply" {
   var schedule = schedule_of("abcde")
   turns = List.filled_by(4, customer => schedule.expect_wait(0s, customer))
-  expect not schedule.end_wait(turns[0])
+  expect not schedule.end_wait(turns[0], 1s)
   schedule.begin_wait(turns[0], 1s)
   expect schedule.make_room(4999ms).is_empty()
   expect schedule.make_room(5s) == [1]
@@ -102,6 +102,24 @@ test "a message that was cut off isn't cut off again, though its domain has reco
   schedule.finish(third, :accepted, false, 7s)
   _ = schedule.expect_wait(7s, 7)
   expect schedule.next_due(1m) == 7s and schedule.make_room(1m).is_empty()
+}
+
+test "a slowed domain that answers gets one conversation beyond a share that's all quiet" {
+  var schedule = schedule_of("abcde")
+  for turn in List.filled_by(3, customer => schedule.expect_wait(0s, customer)) {
+    _ = schedule.end_wait(turn, 5s)
+    schedule.finish(turn, :hard_pushback, true, 5s)
+  }
+
+  for customer in 3..5 {
+    schedule.finish(schedule.expect_start(6s, customer), :mild_pushback, true, 6s)
+  }
+
+  for customer in 0..2 { _ = schedule.expect_wait(7s, customer) }
+  expect schedule.start(11s) is none and schedule.next_due(11s) == 12s
+
+  _ = schedule.expect_wait(12s, 3)
+  expect schedule.start(16s) is none
 }
 
 table Domain | letter: Str {
