@@ -122,6 +122,41 @@ test "a slowed domain that answers gets one conversation beyond a share that's a
   expect schedule.start(16s) is none
 }
 
+test "nothing is cut off while a conversation is free" {
+  var schedule = schedule_of("abcd")
+  for customer in 0..3 { _ = schedule.expect_wait(0s, customer) }
+  expect schedule.make_room(1m).is_empty()
+}
+
+test "room that's made for a healthy domain doesn't go to a silent one" {
+  var schedule = schedule_of("abccc", conversations: 2)
+  first = schedule.expect_wait(0s, 0)
+  _ = schedule.expect_wait(0s, 1)
+  expect schedule.make_room(5s) == [0]
+  schedule.finish(first, :hard_pushback, true, 5s)
+
+  // The retry has been due for longer than the healthy domain's next message.
+  schedule.finish(schedule.expect_start(5s, 2), :accepted, false, 10s)
+  _ = schedule.expect_start(10s, 3)
+}
+
+test "a message that was cut off doesn't wait for the rest of its domain's" {
+  var schedule = schedule_of("abcaaaaaa", conversations: 2)
+  first = schedule.expect_wait(0s, 0)
+  second = schedule.expect_wait(0s, 1)
+  expect schedule.make_room(5s) == [0]
+  schedule.finish(first, :hard_pushback, true, 5s)
+  schedule.finish(second, :accepted, false, 5s)
+  schedule.finish(schedule.expect_start(5s, 2), :accepted, false, 5s)
+
+  for number, at in [6s, 6500ms, 6750ms, 6875ms] {
+    schedule.finish(schedule.expect_start(at, 3 + number), :accepted, false, at)
+  }
+
+  schedule.finish(schedule.expect_start(6875ms, 7), :accepted, false, 8s)
+  _ = schedule.expect_start(8s, 0)
+}
+
 table Domain | letter: Str {
   a          | "a"
   b          | "b"
