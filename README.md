@@ -49,6 +49,22 @@ run has the job, the disk failed or the journal is damaged.
 It speaks plain SMTP, with no TLS, sign-in or MX lookup. Each message takes two syncs of the disk.
 Against a local stand-in, 250,000 addresses took under two minutes and 300 MB.
 
+## Silent and slow servers
+A conversation is *quiet* while it has waited 5 seconds or more for its server and hasn't handed its
+message over. When another domain lacks only a free conversation, quiet ones are cut off until they
+and those of slowed domains hold at most half of `conversations`. That counts as silence, so the
+domain is slowed and the message is retried. The retry isn't cut off, so a server that answers within
+`reply_seconds` gets its mail. Each silent domain costs the others one conversation for 5 seconds.
+
+What can still hold up other domains:
+- The wait for the answer to a message that has been handed over. It's never cut off, and may last
+  twice `reply_seconds`.
+- `conversations` of 1, since the only conversation is never cut off.
+
+Slowed domains can wait longer. One that went quiet itself shares half of the conversations with
+the silent ones, whose tries may each take `reply_seconds`. And while that half is held, any slowed
+domain yields to those that aren't slowed.
+
 ## What's proved
 - A server is called only after the gate has admitted the address. The gate never admits one that
   it knows has opted out, that the journal has as accepted, refused or in doubt, or that it has
@@ -56,6 +72,7 @@ Against a local stand-in, 250,000 addresses took under two minutes and 300 MB.
 - In one try, a message is completed at most once, only after an entry saying that it's in doubt
   has been added to the journal and synced, and only if the gate still knows of no opt-out.
 - Once a message has been completed, that try marks it safe to retry only after a 4xx reply.
+- The wait for the answer to a completed message is never offered to the schedule to be cut off.
 - A notice can be filled in exactly when each of its fields has a value that isn't blank.
 - The ledger has one row for each merged customer. It says accepted, refused or uncertain exactly
   when the journal's history does.
@@ -69,3 +86,6 @@ Against a local stand-in, 250,000 addresses took under two minutes and 300 MB.
 - Matching the spellings of an address, merging rows, and reading the opt-out list and the template.
 - The text of each message and of the ledger's file, and reading the servers' replies.
 - That the schedule keeps to each domain's pace while others carry on, retries and the deadline.
+- Which conversations are cut off and when, that a message that's cut off is retried, and that no
+  more are open than the job allows. That's tried on drawn mixes of prompt, greylisting, slow and
+  silent servers.

@@ -6,11 +6,11 @@ import ./pace { Feedback, Pace }
 // its message over.
 const quiet_after = 5s
 
-// One try at one customer's message. Each is passed back to `finish`.
-pub type Turn { pub readonly customer: Int, lane: Int, retry_delay: Duration }
-
 // A slowed domain may get its turn because others have gone quiet, which nothing announces.
 const recheck_interval = 1s
+
+// One try at one customer's message. Each is passed back to `finish`.
+pub type Turn { pub readonly customer: Int, lane: Int, retry_delay: Duration }
 
 // Which line a message waits in. Room is made for the first two. Turns from the last aren't cut
 // off, so a slow server or mailbox still gets its mail.
@@ -155,7 +155,8 @@ fn Call.is_quiet(self, now: Duration) -> Bool {
 
 fn Schedule.line(self, tier: Tier) -> read Line { @lines[Int(tier)] }
 
-// The first two lanes in this line that lack only a conversation. One of two is always another's.
+// The first two lanes in this line that lack only a conversation. Two are enough to tell whether a
+// lane other than any given one does.
 fn Schedule.ready_lanes(self, tier: Tier, now: Duration) -> List<Int> {
   var lanes = List<Int>()
   for (due, lane) in @line(tier).iter() {
