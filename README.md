@@ -53,8 +53,9 @@ Against a local stand-in, 250,000 addresses took under two minutes and 300 MB.
 A conversation is *quiet* while it has waited 5 seconds or more for its server and hasn't handed its
 message over. When another domain lacks only a free conversation, quiet ones are cut off until they
 and those of slowed domains hold at most half of `conversations`. That counts as silence, so the
-domain is slowed and the message is retried. The retry isn't cut off, so a server that answers within
-`reply_seconds` gets its mail. Each silent domain costs the others one conversation for 5 seconds.
+domain is slowed and the message is retried. The retry isn't cut off, so a server that answers
+within `reply_seconds` gets its mail. Finding that a domain is silent takes one conversation 5
+seconds, so at the defaults, 100 silent domains at the top of a list delay the rest by a minute.
 
 What can still hold up other domains:
 - The wait for the answer to a message that has been handed over. It's never cut off, and may last

@@ -186,8 +186,8 @@ fn Schedule.may_start(self, tier: Tier, now: Duration) -> Bool {
   if not has_share { return false }
 
   // Room that was made for one tier mustn't go to a later one.
-  @laggards(now) < @slow_share()
-    or Tier.all[..Int(tier)].all(ahead => @ready_lanes(ahead, now).is_empty())
+  is_any_ahead = @lines[..Int(tier)].any(line => line.first() is some((due, _)) and due <= now)
+  not is_any_ahead or @laggards(now) < @slow_share()
 }
 
 // A lane's places in line come from its state, so it leaves before a change and joins after it.
