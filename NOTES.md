@@ -34,6 +34,7 @@
   domain or in how Unicode is spelled. One with a +tag is another address, for merging and for
   opting out.
 - The job names its servers, and they're spoken to in plain SMTP.
+- A value is blank if it has only spaces, control characters and invisible ones, such as U+200B.
 - When rows are merged, the first value in each column that isn't blank wins. Empty rows are skipped.
 - Fields and columns match whatever their case. A field with no column holds back every message, and
   a mistyped one, such as `{{name}`, refuses the job. A line break in a subject is sent as a space.

@@ -52,6 +52,6 @@ fn Customer.add_row(edit self, line: Int, names: [Text], cells: [Text]) {
   @lines.push(line)
   for column, name in names {
     value = unicode.trim(cells[column])
-    if not value.is_empty() and not @values.has(name) { @values[name] = value }
+    if not template.is_blank(value) and not @values.has(name) { @values[name] = value }
   }
 }

@@ -44,3 +44,8 @@ test "each person is one customer, who has all of that person's rows" (rows: Lis
 test "the empty rows that a spreadsheet leaves aren't customers" {
   expect read("email,name\nann@example.com,Ann\n,\n , \n").size == 1
 }
+
+test "a cell that shows nothing doesn't hide a later row's value" {
+  customers = read("email,name\nann@a.example,{each("\u{200b}", "\u{1}")}\nann@a.example,Ann\n")
+  expect customers[0].values.get("name") == "Ann"
+}

@@ -22,7 +22,16 @@ pub table Problem | message: LogLine {
 // Fields and columns are matched whatever their case.
 pub fn field_name(written: Str) -> Text { unicode.name_key(written) }
 
-pub fn is_blank(value: Str) -> Bool { unicode.trim(value).is_empty() }
+// Says whether a reader would see nothing. Copying and pasting can leave a cell with only invisible
+// characters.
+pub fn is_blank(value: Str) -> Bool {
+  for c in value.chars {
+    is_control = c is '\u{0}'..='\u{1f}' | '\u{7f}'..='\u{9f}'
+    if not (c.is_space() or is_control or unicode.is_default_ignorable(c)) { return false }
+  }
+
+  true
+}
 
 pub fn Template.read(text: Str) -> Template {
   lines = text.trim_prefix("\u{feff}").lines()

@@ -10,9 +10,14 @@ test "fields are filled in the subject and the body" {
 }
 
 test "a blank value leaves its field unfilled" {
-  expect Template.read(terms).fill(values_of(each("", " \t", "\u{a0}"), "Gold")) fails Unfilled {
-    fields: ["name"],
-  }
+  name =
+    each("", " \t", "\u{a0}", "\u{200b}", "\u{feff} \u{200e}", "\u{ad}", "\u{0}", "\u{7f}\u{9f}")
+  expect Template.read(terms).fill(values_of(name, "Gold")) fails Unfilled { fields: ["name"] }
+}
+
+test "a value that shows anything keeps its invisible characters" {
+  notice = Template.read(terms).fill(values_of("\u{200f}A\u{200c}n", "0"))
+  expect notice.body == "Dear \u{200f}A\u{200c}n,\nyour 0 plan changes.\n"
 }
 
 test "each missing field is named once" {
