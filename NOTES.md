@@ -33,6 +33,8 @@
 - Addresses are the same if they differ only in case, in spaces around them, in a dot after the
   domain or in how Unicode is spelled. One with a +tag is another address, for merging and for
   opting out.
+- An address isn't valid if it has a character that imitates an ASCII one, such as a full-width
+  letter, since a server may take it for someone else's.
 - The job names its servers, and they're spoken to in plain SMTP.
 - A value is blank if it has only spaces, control characters and invisible ones, such as U+200B.
 - When rows are merged, the first value in each column that isn't blank wins. Empty rows are skipped.

@@ -17,11 +17,19 @@ pub fn Address.read(text: Str) -> Address? {
   parsed = try smtp.Address.parse_international(without_noise(text).trim_suffix("."))
   (local_part, written_domain) = parsed.as_str().cut_last('@')
   domain = try read_domain(try written_domain)
-  Address {
-    key: Key("{unicode.name_key(local_part)}@{domain}"),
-    domain,
-    envelope: parsed.with_ascii_domain(),
+  key = "{unicode.name_key(local_part)}@{domain}"
+  if imitates_ascii(key) { return none }
+
+  Address { key: Key(key), domain, envelope: parsed.with_ascii_domain() }
+}
+
+// A server may read a full-width ｅ as e, and so reach someone who opted out under another key.
+fn imitates_ascii(text: Str) -> Bool {
+  for c in text.chars {
+    if c > '\u{7f}' and unicode.nfkc("{c}").is_ascii() { return true }
   }
+
+  false
 }
 
 // Returns a domain's one spelling, which is in lower case, and in ASCII if it has such a form.

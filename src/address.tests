@@ -45,5 +45,14 @@ test "anything but one bare address is refused" {
   expect Address.read(text) is none
 }
 
+test "an imitation of an ASCII address is refused" {
+  text = each("ann@ｅxample.com", "Ａnn@example.com", "ann@𝐞xample.com", "ann@example\u{2024}com")
+  expect Address.read(text) is none
+}
+
+test "an address in another script isn't taken for an imitation" {
+  expect Address.read(each("น้ำ@example.com", "анна@пример.рф", "山田@例え.jp")) is not none
+}
+
 expect read_domain("Müller.DE.") == "xn--mller-kva.de"
 expect read_domain("a b") is none

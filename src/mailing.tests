@@ -182,6 +182,16 @@ test "a damaged journal stops the run before anyone is contacted" {
   })
 }
 
+test "full-width letters in either list don't get past an opt-out" {
+  (listed, opted_out, exit_code) =
+    each(("ann@ａ.example", "ann@a.example", 1), ("ann@a.example", "ａｎｎ@a.example", 2))
+  with_job("{listed},Ann", () => {
+    write_file("job/opt-out.txt", opted_out)
+    expect run_command("send job").exit_code == exit_code
+    expect Server.seen().is_empty()
+  })
+}
+
 test "someone who opts out while their message waits isn't contacted again" {
   with_job("ann@a.example,Ann", ["*:recipient:defer:1"], () => {
     process = start_command("send job")
