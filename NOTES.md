@@ -72,3 +72,4 @@
 - The ledger covers the list as it is now. An address that's taken off is still in the journal, so
   it isn't mailed again if it's put back.
 - A journal's torn last line is dropped. Any other damage stops every command on that job.
+- A run whose journal is removed stops, and writes no ledger.

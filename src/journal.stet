@@ -30,6 +30,9 @@ Damaged is Shown {
 // Reads the journal without changing it, which is safe while another run adds to it.
 pub fn read(path: Path) -> History { parse(contents_of(path)).history }
 
+// Reads a journal that `recover` has saved, so a missing one has been lost, and isn't a new one.
+pub fn read_back(path: Path) -> History { parse(io.read(path)).history }
+
 // Reads the journal, and readies it for `append`. The caller has to keep other writers out.
 pub fn recover(path: Path) -> History {
   contents = contents_of(path)

@@ -90,7 +90,7 @@ pub fn run(job: Job) -> List<Row> {
     if tasks.is_canceled() { fail Stopped {} }
 
     // The ledger says only what's on the disk, which is what a later run would go by.
-    recorded = journal.read(job.journal_path())
+    recorded = journal.read_back(job.journal_path())
     ledger.rows(job.customers, job.notice, Gate.all_opt_outs(), recorded, is_over: true)
   }
 }

@@ -182,6 +182,17 @@ test "a damaged journal stops the run before anyone is contacted" {
   })
 }
 
+test "a journal that's removed late in a run doesn't make a sent message expired" {
+  with_job("ann@a.example,Ann\nbo@b.example,Bo", ["b.example:recipient:defer"], () => {
+    process = start_command("send job")
+    wait(59m)  // Bo's last try is over, so nothing more is written.
+    remove_file("job/out/journal")
+    expect process.wait_for_exit(2m) == 3
+    expect process.stderr().ends_with("\"job/out/journal\": no such file or folder\n")
+    expect read_file("job/out/ledger.csv") is none
+  })
+}
+
 test "full-width letters in either list don't get past an opt-out" {
   (listed, opted_out, exit_code) =
     each(("ann@ａ.example", "ann@a.example", 1), ("ann@a.example", "ａｎｎ@a.example", 2))
