@@ -35,6 +35,11 @@ test "a mistyped field is refused" {
   expect Template.read("Subject: Hi\n\n{body}") fails Problem.broken_field
 }
 
+test "a mistyped field in the subject is refused" {
+  subject = each(`{{name`, `{name}}`)
+  expect Template.read("Subject: {subject}\n\nText") fails Problem.broken_field
+}
+
 test "a notice needs a subject and a body" {
   expect Template.read(
     each("", "Hi\n\nText", "Subject: \n\nText", "Subject: Hi\nText")
@@ -44,4 +49,19 @@ test "a notice needs a subject and a body" {
 
 test "any text is read or refused" (text: Text) {
   _ = Template.read("Subject: Hi\n\n{text}") catch Problem(_) { return }
+}
+
+table Piece  | written: Str   | shown: Str {
+  words      | "of the "      | "of the "
+  accent     | "é"            | "é"
+  braces     | "a \{b} c"     | "a \{b} c"
+  empty_line | "\r\n\n."      | "\n\n."
+  name       | "\{\{name}}"   | "Ann"
+  plan       | "\{\{ PLAN }}" | "Gold"
+}
+
+test "a notice reads as it was written, with each field's own value" (pieces: List<Piece>) {
+  written = pieces.map(piece => piece.written).join("")
+  notice = Template.read("Subject: Hi\n\nSo {written}.").fill(values_of("Ann", "Gold"))
+  expect notice.body == "So {pieces.map(piece => piece.shown).join("")}.\n"
 }
