@@ -25,6 +25,11 @@ pub unique type Conversation { connection: net.Conn, client: smtp.Client, patien
 
 // Fails with the Outcome if the conversation ends early. `patience` limits each wait for a reply.
 pub fn begin(server: settings.Peer, letter: Letter, patience: Duration) -> Conversation {
+  // The server is offered this letter's recipient, and then its text.
+  claim before smtp.Client.new(_, _, recipients, _) { recipients == [letter.recipient] }
+  claim before smtp.Client.write_data(_, text, _) { text == letter.text.bytes }
+  claim if succeeds { smtp.Client.write_data.calls.size == 1 }
+
   connection = waits.unless_cut_off(() => net.connect(server.host, server.port)) catch e {
     fail outcome(:broken, "couldn't connect: {e.reason}", was_dot_sent: false)
   }

@@ -22,6 +22,13 @@ pub fn deliver(job: Job, to: Address, notice: Notice) -> Outcome? {
     Gate.admit(to.key) returned true and letter.recipient == to.envelope
   }
 
+  // The letter is this notice.
+  claim before conversation.begin(_, letter, _) {
+    any smtp.Mail.write(mail, _, _, text) returned _ {
+      mail.subject == notice.subject and mail.text == notice.body and letter.text == text
+    }
+  }
+
   // The message is completed at most once, only after the journal has it in doubt, and only if the
   // gate knows of no opt-out.
   claim conversation.Conversation.finish.calls.size <= 1
@@ -91,6 +98,12 @@ fn record(job: Job, address: Key, standing: Standing, detail: Str) {
 }
 
 fn write_letter(job: Job, to: Address, notice: Notice) -> Letter {
+  // The letter has one mail in it, and nothing before that.
+  claim smtp.Mail.write.calls.size == 1
+  claim before smtp.Mail.write(mail, _, _, text) {
+    text.is_empty() and mail.to.size == 1 and mail.to[0].address == to.envelope
+  }
+
   mail = smtp.Mail {
     sender: job.sender,
     to: [smtp.Mailbox { name: "", address: to.envelope }],

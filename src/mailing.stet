@@ -99,19 +99,29 @@ fn take_turns(job: Job, started: MonotonicTime) {
   while next_turn(job, started) is some(turn) {
     next_to_look.wake_one()
     if Turns.is_full() { filled_up.wake_all() }
-
-    to = address_of(job, turn.customer)
-    notice = job.notice.fill(job.customers[turn.customer].values) catch _ {
-      panic("a held message isn't scheduled")
-    }
-
-    outcome = with Waits = TurnWaits { turn, started } { delivery.deliver(job, to, notice) }
-    if outcome is some(known) { report(to, known) }
-    will_retry = outcome?.standing == :unsent
-    Turns.finish(turn, outcome?.feedback else :neutral, will_retry, Clock.monotonic() - started)
+    take_turn(job, turn, started)
   }
 
   next_to_look.wake_one()
+}
+
+fn take_turn(job: Job, turn: Turn, started: MonotonicTime) {
+  // The address and the values in the notice are one customer's, whose turn this is.
+  claim before delivery.deliver(_, to, notice) {
+    job.customers.get(turn.customer) is some(customer)
+      and customer.address == to
+      and job.notice.fill(customer.values) == notice
+  }
+
+  to = address_of(job, turn.customer)
+  notice = job.notice.fill(job.customers[turn.customer].values) catch _ {
+    panic("a held message isn't scheduled")
+  }
+
+  outcome = with Waits = TurnWaits { turn, started } { delivery.deliver(job, to, notice) }
+  if outcome is some(known) { report(to, known) }
+  will_retry = outcome?.standing == :unsent
+  Turns.finish(turn, outcome?.feedback else :neutral, will_retry, Clock.monotonic() - started)
 }
 
 // Waits for a turn, or returns none once there will be no more.

@@ -22,6 +22,10 @@ claim never uses smtp.Client.end_data except [conversation.Conversation.finish]
 claim never uses conversation.begin except [delivery.deliver]
 claim never uses conversation.Conversation.finish except [delivery.deliver]
 
+// It's only called in a customer's turn, and only `begin` gives a server any text.
+claim never uses delivery.deliver except [mailing.take_turn]
+claim never uses smtp.Client.write_data except [conversation.begin]
+
 // Apart from that, only a person's `release` can make an address sendable again.
 claim never uses Gate.reopen except [delivery.deliver]
 claim never uses journal.append except [delivery.deliver, release]
