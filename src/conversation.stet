@@ -30,6 +30,11 @@ pub fn begin(server: settings.Peer, letter: Letter, patience: Duration) -> Conve
   claim before smtp.Client.write_data(_, text, _) { text == letter.text.bytes }
   claim if succeeds { smtp.Client.write_data.calls.size == 1 }
 
+  // Nothing is accepted yet, and only a server's refusal gives up on the message.
+  claim if fails early {
+    early.standing is not :accepted and if early.standing is :refused { was_refused() }
+  }
+
   connection = waits.unless_cut_off(() => net.connect(server.host, server.port)) catch e {
     fail outcome(:broken, "couldn't connect: {e.reason}", was_dot_sent: false)
   }
@@ -47,7 +52,33 @@ pub fn begin(server: settings.Peer, letter: Letter, patience: Duration) -> Conve
   conversation
 }
 
+// The server has replied with a 5xx, or has said that it can't take the address.
+spec fn was_refused() -> Bool {
+  any smtp.Client.read(client, _, _) returned :failed(failure) {
+    failure is :no_utf8 or (failure is :refused and 500 <= client.code <= 599)
+  }
+}
+
 pub fn Conversation.finish(edit self) -> Outcome {
+  // The library is proved to report `sent` only for a reply of 250 to 252 to the dot.
+  claim if result.standing is :accepted {
+    smtp.Client.end_data called and last smtp.Client.read returned :sent
+  }
+
+  // That reply is read only once the dot has been written.
+  claim before net.Conn.next(_) {
+    every smtp.Client.end_data(_, dot) returned _ {
+      dot.is_empty() or net.Conn.add(_, dot) returned _
+    }
+  }
+
+  // A server's word is taken, and nothing else gives up on the message.
+  claim if smtp.Client.read returned :sent {
+    smtp.Client.end_data never called or result.standing is :accepted
+  }
+
+  claim if result.standing is :refused { was_refused() }
+
   // Once the dot has gone, nothing but a 4xx reply makes the message safe to send again.
   claim if smtp.Client.end_data called and result.standing is :unsent { 400 <= @client.code <= 499 }
 
@@ -68,7 +99,8 @@ pub fn Conversation.finish(edit self) -> Outcome {
 
 // Once the dot may have gone, only a 4xx or a 5xx says that the server doesn't have the message.
 pub table standing_after(ending: Ending, was_dot_sent: Bool) -> Standing {
-  :taken                  | _     => :accepted
+  :taken                  | true  => :accepted
+  :taken                  | false => :in_doubt
   :declined(400..=499, _) | _     => :unsent
   :declined(500..=599, _) | _     => :refused
   _                       | true  => :in_doubt
@@ -116,6 +148,16 @@ fn Conversation.await_end(edit self, first: [u8], was_dot_sent: Bool) -> Stop {
 // Sends `first`, and carries on until the server asks for the message. Fails with the Stop if the
 // conversation ends instead.
 fn Conversation.talk(edit self, first: [u8], was_dot_sent: Bool) {
+  claim if was_dot_sent and smtp.Client.read returned :sent { fails Stop { ending: :taken, .. } }
+  claim if fails stop {
+    match stop.ending {
+      :taken => last smtp.Client.read returned :sent
+      :declined(code, _) => code == @client.code and if 500 <= code <= 599 { was_refused() }
+      :unsupported => was_refused()
+      :broken => true
+    }
+  }
+
   patience = @patience
   var commands = copy first
   loop {
@@ -149,6 +191,25 @@ fn wait_for_server<R, E>(
 
 // Sends the commands, reads the whole reply, and leaves the next commands in their place.
 fn Conversation.exchange(edit self, edit commands: List<u8>) -> smtp.Step {
+  claim if succeeds { last smtp.Client.read returned result }
+  claim if succeeds {
+    any smtp.Client.read(client, _, _) returned step {
+      step == result and client.code == @client.code
+    }
+  }
+
+  claim if smtp.Client.read returned :sent { succeeds and result is :sent }
+  claim if fails Stop(stop) { stop.ending is :broken }
+
+  // Nothing counts as a reply but what the server has sent once the commands had gone.
+  claim before net.Conn.next(_) {
+    (old commands).is_empty() or net.Conn.add(_, old commands) returned _
+  }
+
+  claim before smtp.Client.read(_, bytes, _) {
+    last net.Conn.next returned some(sent) and bytes == sent
+  }
+
   if not commands.is_empty() { @connection.add(commands) }
   commands.clear()
   loop {

@@ -123,6 +123,20 @@ test "an odd or unfinished reply to the dot leaves the message in doubt" {
   expect against_script("ann@a.example", reply).standing == :in_doubt
 }
 
+test "only a reply of 250 to 252 to the dot accepts a message" {
+  code = each(200, 220, 249, 250, 251, 252, 253, 354, 400, 499, 500, 599)
+  expect against_script("ann@a.example", "{code} so\r\n").standing == match code {
+    250..=252 => :accepted
+    400..=499 => :unsent
+    500..=599 => :refused
+    else => :in_doubt
+  }
+}
+
+test "a 250 that comes before the dot accepts nothing" {
+  expect against_deaf_server(letter_to("ann@a.example"), "250 ok\r\n").standing == :unsent
+}
+
 test "a server's text is made safe to show" {
   detail = against_script("ann@a.example", "250-two\r\n250 \u{1b}[2Jlines\r\n").detail
   expect detail.starts_with("250 two ") and not detail.has(0x1b)

@@ -44,6 +44,13 @@ pub fn deliver(job: Job, to: Address, notice: Notice) -> Outcome? {
     }
   }
 
+  // The journal says accepted only if the server accepted the completed message.
+  claim before journal.append(_, entry) {
+    if entry.standing is :accepted {
+      conversation.Conversation.finish returned Outcome { standing: :accepted, .. }
+    }
+  }
+
   claim before Gate.reopen(key) {
     key == to.key
       and every conversation.Conversation.finish(_) returned outcome { outcome.standing is :unsent }
