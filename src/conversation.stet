@@ -85,6 +85,11 @@ pub fn Conversation.finish(edit self) -> Outcome {
   // The wait for its answer is never cut off.
   claim if smtp.Client.end_data called { Waits.begin never called }
 
+  // The caller has just looked at the deadline, so nothing is awaited ahead of the dot.
+  claim before smtp.Client.end_data(_, _) {
+    net.Conn.next never called and net.Conn.add never called and Timer.sleep never called
+  }
+
   // If the server has hung up or spoken already, holding back the dot keeps the retry safe.
   if not net.read_would_block(@connection) {
     stop = @await_end([], was_dot_sent: false)

@@ -37,6 +37,21 @@ pub fn deliver(job: Job, to: Address, notice: Notice) -> Outcome? {
       and last Gate.has_opted_out(to.key) returned false
   }
 
+  // Nor is it completed after the deadline.
+  claim before conversation.Conversation.finish(_) {
+    last Clock.now returned now and now < job.config.deadline
+  }
+
+  // The clock and the opt-out list are looked at after each step that may have been slow.
+  claim before conversation.Conversation.finish(_) {
+    last opt_out_watch.refresh returned true
+      and after conversation.begin(_, _, _) returned _ { journal.append returned _ }
+      and after journal.append(_, _) returned _ { opt_out_watch.refresh returned true }
+      and after opt_out_watch.refresh(_) returned _ {
+        Gate.has_opted_out called and Clock.now called
+      }
+  }
+
   // After that, only an answer that makes a retry safe opens the way for another.
   claim before record(_, address, standing, _) {
     address == to.key and every conversation.Conversation.finish(_) returned outcome {

@@ -60,6 +60,11 @@ pub data Stopped {}
 
 // Returns the closing ledger. The caller has to hold the job's lock.
 pub fn run(job: Job) -> List<Row> {
+  // The gate starts from what the journal and the opt-out list say.
+  claim before GateState.new(history, opted_out) {
+    journal.recover returned history and Job.read_opt_outs returned opted_out
+  }
+
   opted_out = job.read_opt_outs()
   history = journal.recover(job.journal_path())
 
@@ -126,6 +131,10 @@ fn take_turn(job: Job, turn: Turn, started: MonotonicTime) {
 
 // Waits for a turn, or returns none once there will be no more.
 fn next_turn(job: Job, started: MonotonicTime) -> Turn? {
+  claim before Turns.start(_) {
+    last opt_out_watch.refresh returned true and last Job.time_left returned left and left > 0s
+  }
+
   while job.time_left() > 0s and not Turns.is_finished() and not tasks.is_canceled() {
     if not opt_out_watch.refresh(job) {
       _ = tasks.sleep(min(opt_out_retry_delay, job.time_left()))

@@ -24,6 +24,18 @@ fn Watch.mark_unreadable(edit self) -> Bool {
 // Gives the gate any new opt-outs. Nobody may be contacted if this returns false, which means that
 // the file can't be read.
 pub fn refresh(job: Job) -> Bool {
+  claim if result {
+    (any io.stat(_) returned some(stat) { OptOutFile.is_current(stat) returned true })
+      or any Job.read_opt_outs(_) returned keys { Gate.add_opt_outs(keys) called }
+  }
+
+  // The file isn't taken as read until the gate has all that was in it.
+  claim before OptOutFile.mark_read(_) {
+    any Job.read_opt_outs(_) returned keys { Gate.add_opt_outs(keys) called }
+  }
+
+  claim before io.stat(_) { Job.read_opt_outs never called }
+
   // This comes before the read, so that a change during the read is noticed the next time. If it
   // fails, the file is just read again.
   stat = io.stat(job.opt_out_path()) catch _ { none }
