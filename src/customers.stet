@@ -21,12 +21,24 @@ NoAddressColumn is Shown {
 
 // Returns one customer for each address, in the order of their first rows.
 pub fn read(text: Str) -> List<Customer> {
+  claim if succeeds {
+    every i in 0..result.size {
+      every j in 0..i {
+        result[i].address is none or result[i].address?.key != result[j].address?.key
+      }
+    }
+  }
+
   var rows = csv.named_reader(text, ',')
   rows.rename_columns(name => template.field_name(name))
   column = rows.names.find(address_column) else fail NoAddressColumn {}
 
   var customers = List<Customer>(), positions = Map<Key, Int>()
   while rows.next() {
+    invariant every at, customer in customers {
+      if customer.address is some(known) { positions.get(known.key) == at }
+    }
+
     if rows.row.all(cell => template.is_blank(cell)) { continue }
     written = unicode.trim(rows.row[column])
     address = Address.read(written)

@@ -36,6 +36,10 @@ pub table status_of(standing: Standing, has_obstacle: Bool, is_over: Bool) -> St
 }
 
 fn obstacle_for(customer: Customer, notice: Template, opted_out: Set<Key>) -> Obstacle? {
+  claim (result is not none) == is_barred(customer, notice, opted_out)
+  claim (result is some(:opted_out))
+    == (customer.address is some(address) and opted_out.has(address.key))
+
   address = customer.address else return :invalid_address
   if opted_out.has(address.key) { return :opted_out }
   _ = notice.fill(customer.values) catch unfilled { return :unfilled(unfilled.fields) }
@@ -56,6 +60,18 @@ spec fn is_true_of(row: Row, customer: Customer, history: History) -> Bool {
     and (row.status is :refused) == stands(customer, history, :refused)
 }
 
+// There's no valid address, or they've opted out, or the notice would have a hole in it.
+spec fn is_barred(customer: Customer, notice: Template, opted_out: Set<Key>) -> Bool {
+  address = customer.address else return true
+  opted_out.has(address.key) or not notice.has_values_in(customer.values)
+}
+
+spec fn is_unsent(customer: Customer, history: History) -> Bool {
+  not stands(customer, history, :accepted)
+    and not stands(customer, history, :in_doubt)
+    and not stands(customer, history, :refused)
+}
+
 pub fn rows(
   list: [Customer],
   notice: Template,
@@ -65,6 +81,21 @@ pub fn rows(
 ) -> List<Row> {
   claim result.size == list.size
   claim every at in 0..list.size { is_true_of(result[at], list[at], history) }
+
+  // The rest are suppressed if they mustn't be mailed, and otherwise wait until the job is over.
+  claim every at in 0..list.size {
+    if is_unsent(list[at], history) {
+      result[at].status
+        == if is_barred(list[at], notice, opted_out) {
+          :suppressed
+        } else if is_over {
+          :expired
+        } else {
+          :waiting
+        }
+    }
+  }
+
   claim if is_over {
     every row in result { row.status is not :waiting }
   }

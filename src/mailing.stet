@@ -65,6 +65,18 @@ pub fn run(job: Job) -> List<Row> {
     journal.recover returned history and Job.read_opt_outs returned opted_out
   }
 
+  // The closing ledger covers the whole list, and goes by the journal as it is after the last turn.
+  claim if succeeds {
+    last ledger.rows(list, notice, _, history, is_over) returned rows
+      and identical(rows, result)
+      and identical(list, job.customers[..])
+      and notice == job.notice
+      and is_over
+      and journal.read_back returned history
+  }
+
+  claim before delivery.deliver(_, _, _) { journal.read_back never called }
+
   opted_out = job.read_opt_outs()
   history = journal.recover(job.journal_path())
 

@@ -11,7 +11,7 @@ import ./conversation
 import ./delivery
 import ./gate { Gate }
 import ./job { Busy, Config, Job, Unusable }
-import ./journal
+import ./journal { History }
 import ./ledger
 import ./mailing
 import ./stand_in
@@ -70,6 +70,8 @@ fn read_job(folder: cli.File) -> Job {
 }
 
 fn send(job: Job) -> u8 {
+  claim before mailing.run(_) { Job.lock returned _ }
+
   _lock = job.lock()
   io.remove(job.ledger_path())  // It would be out of date if this run didn't finish.
   (rows, _) = sockets.until_signal([:int, :term, :hup], stop_grace, () => mailing.run(job))
@@ -87,10 +89,22 @@ fn print_status(job: Job) -> u8 {
   0
 }
 
-// This is the only way that a message which may have been accepted is sent again.
-fn release(job: Job, addresses: [Text]) -> u8 {
-  _lock = job.lock()
-  history = journal.recover(job.journal_path())
+spec fn can_release(history: History, key: Key) -> Bool {
+  history.get(key) is some(entry) and (entry.standing == :in_doubt or entry.standing == :refused)
+}
+
+// Fails unless every one of the addresses can be released.
+fn keys_to_release(history: History, addresses: [Text]) -> Set<Key> {
+  claim succeeds == every text in addresses {
+    Address.read(text) is some(address) and can_release(history, address.key)
+  }
+
+  claim if succeeds {
+    every key in result {
+      any text in addresses { Address.read(text)?.key == key }
+    }
+  }
+
   var keys = Set<Key>()
   for text in addresses {
     address = Address.read(text) else fail Unusable { message: "{text} isn't an address" }
@@ -101,6 +115,23 @@ fn release(job: Job, addresses: [Text]) -> u8 {
     keys.add(address.key)
   }
 
+  keys
+}
+
+// This is the only way that a message which may have been accepted is sent again.
+fn release(job: Job, addresses: [Text]) -> u8 {
+  // It takes only addresses that were named, and that the journal has as uncertain or refused.
+  claim before journal.append(_, entry) {
+    entry.standing is :unsent
+      and (any text in addresses { Address.read(text)?.key == entry.address })
+      and last journal.recover returned history
+      and can_release(history, entry.address)
+  }
+
+  claim before journal.recover(_) { Job.lock returned _ }
+
+  _lock = job.lock()
+  keys = keys_to_release(journal.recover(job.journal_path()), addresses)
   io.remove(job.ledger_path())
   for address in keys {
     entry = journal.Entry {

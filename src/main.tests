@@ -161,6 +161,21 @@ test "an accepted or unknown address can't be released" {
   })
 }
 
+test "an expired address can't be released, and nobody can be during a run" {
+  with_job(
+    "ann@a.example,Ann\nbo@b.example,Bo",
+    ["a.example:end:hang_up", "b.example:end:defer"],
+    () => {
+      process = start_command("send job")
+      wait(1s)
+      expect run_command("release job ann@a.example").exit_code == 3
+      expect process.wait_for_exit(61m) == 1
+      expect run_command("release job bo@b.example").exit_code == 2
+      expect run_command("status job").stderr == "1 expired, 1 uncertain\n"
+    },
+  )
+}
+
 test "a release doesn't outrank an opt-out" {
   with_job("ann@a.example,Ann", unlucky_rules, () => {
     expect run_command("send job").exit_code == 1

@@ -103,8 +103,12 @@ spec fn with_controls_as_spaces(text: [u8]) -> List<Int> {
   utf8_chars(text).map(code => if code < 0x20 or code == 0x7f { 0x20 } else { code })
 }
 
+pub spec fn Template.has_values_in(self, values: Values) -> Bool {
+  are_filled(@subject, values) and are_filled(@body, values)
+}
+
 pub fn Template.fill(self, values: Values) -> Notice {
-  claim succeeds == (are_filled(@subject, values) and are_filled(@body, values))
+  claim succeeds == @has_values_in(values)
   claim if succeeds {
     result.body == filled_in(@body, values)
       and utf8_chars(result.subject) == with_controls_as_spaces(filled_in(@subject, values))
