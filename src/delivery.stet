@@ -1,4 +1,5 @@
 // One try at one customer's message, from the gate to the journal.
+import net
 import semaphore
 import smtp
 import tasks
@@ -21,6 +22,8 @@ pub fn deliver(job: Job, to: Address, notice: Notice) -> Outcome? {
   claim before conversation.begin(_, letter, _) {
     Gate.admit(to.key) returned true and letter.recipient == to.envelope
   }
+
+  claim net.connect.calls.size <= 1
 
   // The letter is this notice.
   claim before conversation.begin(_, letter, _) {

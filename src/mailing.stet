@@ -65,6 +65,10 @@ pub fn run(job: Job) -> List<Row> {
     journal.recover returned history and Job.read_opt_outs returned opted_out
   }
 
+  claim before Schedule.new(_, conversations, per_domain) {
+    conversations == job.config.conversations and per_domain == job.config.conversations_per_domain
+  }
+
   // The closing ledger covers the whole list, and goes by the journal as it is after the last turn.
   claim if succeeds {
     last ledger.rows(list, notice, _, history, is_over) returned rows
@@ -113,6 +117,8 @@ pub fn run(job: Job) -> List<Row> {
 }
 
 fn take_turns(job: Job, started: MonotonicTime) {
+  claim before take_turn(_, turn, _) { last Turns.start returned some(given) and given == turn }
+
   while next_turn(job, started) is some(turn) {
     next_to_look.wake_one()
     if Turns.is_full() { filled_up.wake_all() }
@@ -130,6 +136,10 @@ fn take_turn(job: Job, turn: Turn, started: MonotonicTime) {
       and job.notice.fill(customer.values) == notice
   }
 
+  // A turn has one try, and is only given back once that's over.
+  claim delivery.deliver.calls.size <= 1 and Turns.finish.calls.size <= 1
+  claim before Turns.finish(finished, _, _, _) { finished == turn and delivery.deliver returned _ }
+
   to = address_of(job, turn.customer)
   notice = job.notice.fill(job.customers[turn.customer].values) catch _ {
     panic("a held message isn't scheduled")
@@ -143,6 +153,7 @@ fn take_turn(job: Job, turn: Turn, started: MonotonicTime) {
 
 // Waits for a turn, or returns none once there will be no more.
 fn next_turn(job: Job, started: MonotonicTime) -> Turn? {
+  claim if result is not none { last Turns.start returned result }
   claim before Turns.start(_) {
     last opt_out_watch.refresh returned true and last Job.time_left returned left and left > 0s
   }

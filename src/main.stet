@@ -24,6 +24,7 @@ claim never uses conversation.Conversation.finish except [delivery.deliver]
 
 // It's only called in a customer's turn, and only `begin` gives a server any text.
 claim never uses delivery.deliver except [mailing.take_turn]
+claim never uses mailing.take_turn except [mailing.take_turns]
 claim never uses smtp.Client.write_data except [conversation.begin]
 
 // Apart from that, only a person's `release` can make an address sendable again.

@@ -53,9 +53,21 @@ pub type Schedule {
   conversations: Int,
   max_per_domain: Int,
 }
+  claim @calls.size <= @conversations
+  claim every method { @conversations == old @conversations }
 
-// Takes each customer's position and domain. The caller has at most `conversations` turns at once.
+  // Only `make_room` cuts a turn off.
+  claim every method except [make_room] {
+    every customer, call in @calls {
+      if call.is_cut_off { (old @calls).get(customer)?.is_cut_off == true }
+    }
+  }
+
+// Takes each customer's position and domain.
 pub fn Schedule.new(messages: [(Int, Text)], conversations: Int, max_per_domain: Int) -> Schedule {
+  require conversations >= 1
+  claim result.conversations == conversations and result.calls.is_empty()
+
   var lanes = Map<Text, Lane>()
   for (customer, domain) in messages {
     lanes.get_or_insert(domain, Lane {}).untried.push_back(customer)
@@ -79,6 +91,11 @@ pub fn Schedule.next_due(self, now: Duration) -> Duration? {
 }
 
 pub fn Schedule.start(edit self, now: Duration) -> Turn? {
+  claim if result is some(turn) {
+    old @calls.size < @conversations and @calls.has(turn.customer)
+  }
+
+  if @is_full() { return none }
   (tier, (due, lane)) = try @first_in_line(now)
   if due > now { return none }
 
@@ -96,6 +113,9 @@ pub fn Schedule.begin_wait(edit self, turn: Turn, now: Duration) {
 
 // Says whether the wait was cut off.
 pub fn Schedule.end_wait(edit self, turn: Turn, now: Duration) -> Bool {
+  claim result == @calls[turn.customer].is_cut_off
+  claim @calls[turn.customer].waiting_since is none
+
   edit call = @calls[turn.customer]
   if call.is_quiet(now) { call.went_quiet = true }
   call.waiting_since = none
@@ -105,6 +125,19 @@ pub fn Schedule.end_wait(edit self, turn: Turn, now: Duration) -> Bool {
 // If another domain lacks only a conversation, cuts off quiet ones, the longest waiting first,
 // until the laggards are down to their share. Returns their customers.
 pub fn Schedule.make_room(edit self, now: Duration) -> List<Int> {
+  // Nobody is cut off while a conversation is free, or unless they've been in one wait for 5 s.
+  claim if @calls.size < @conversations { result.is_empty() }
+  claim every customer in result {
+    (old @calls).get(customer) is some(call)
+      and call.waiting_since is some(since)
+      and now - since >= 5s
+      and call.tier is not :silent
+  }
+
+  claim every customer, call in @calls {
+    call.is_cut_off == ((old @calls)[customer].is_cut_off or result.has(customer))
+  }
+
   if not @is_full() { return [] }
 
   ready = @ready_lanes(:healthy, now) + @ready_lanes(:slowed, now)
@@ -116,7 +149,15 @@ pub fn Schedule.make_room(edit self, now: Duration) -> List<Int> {
 
   excess = max(@laggards(now) - @slow_share(), 0)
   customers = candidates.sorted().first_items(excess).map(((_, customer)) => customer)
-  for customer in customers { @calls[customer].is_cut_off = true }
+  for at, customer in customers {
+    invariant every other, call in @calls {
+      (old @calls).has(other)
+        and call.is_cut_off == ((old @calls)[other].is_cut_off or customers[..at].has(other))
+    }
+
+    @calls[customer].is_cut_off = true
+  }
+
   customers
 }
 

@@ -49,6 +49,16 @@ test "slowed domains can't take more than half of the conversations" {
   _ = schedule.expect_start(6s, 4)
 }
 
+test "no turn starts while every conversation is in use" {
+  var schedule = schedule_of("abc", conversations: 2)
+  first = schedule.expect_start(0s, 0)
+  _ = schedule.expect_start(0s, 1)
+  expect schedule.start(1h) is none
+
+  schedule.finish(first, :accepted, false, 1h)
+  _ = schedule.expect_start(1h, 2)
+}
+
 test "retries and untried messages take turns" {
   var schedule = schedule_of("aaa")
   for hour, customer in [0, 0, 1, 0, 2, 1] {
