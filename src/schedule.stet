@@ -1,5 +1,5 @@
 // Decides whose message goes next. Times are measured from the start of the run.
-import sorted { SortedSet }
+import sorted { SortedMap }
 import ./pace { Feedback, Pace }
 
 // A conversation is quiet while its server has owed it a reply for this long, unless it has handed
@@ -10,7 +10,7 @@ const quiet_after = 5s
 const recheck_interval = 1s
 
 // One try at one customer's message. Each is passed back to `finish`.
-pub type Turn { pub readonly customer: Int, lane: Int, retry_delay: Duration }
+pub type Turn { pub readonly customer: Int, retry_delay: Duration }
 
 // Which line a message waits in. Room is made for the first two. Turns from the last aren't cut
 // off, so a slow server or mailbox still gets its mail.
@@ -44,16 +44,24 @@ type Lane {
 
 // When a lane can take a turn, and its position.
 type Place = (Duration, Int)
-type Line = SortedSet<Place>
+type Line = SortedMap<Place, ()>
 
 pub type Schedule {
   lanes: List<Lane>,
-  lines: List<Line> = Tier.all.map(_ => Line.new()),
+  lines: List<Line>,              // by tier
   calls: Map<Int, Call> = Map(),  // by customer
   conversations: Int,
   max_per_domain: Int,
 }
   claim @calls.size <= @conversations
+  claim are_lines(@lines)
+  claim every tier: Tier, place: Place {
+    is_in_line(@lines, tier, place)
+      == (@lanes.get(place.1) is some(lane) and lane.due(tier) == place.0)
+  }
+
+  claim every _, call in @calls { 0 <= call.lane < @lanes.size }
+
   claim every method { @conversations == old @conversations }
 
   // Only `make_room` cuts a turn off.
@@ -63,19 +71,49 @@ pub type Schedule {
     }
   }
 
+spec fn are_lines(lines: [Line]) -> Bool {
+  lines.size == 3 and every line in lines { line.is_valid() }
+}
+
+spec fn is_in_line(lines: [Line], tier: Tier, place: Place) -> Bool {
+  lines.get(Int(tier)) is some(line) and line.has(place)
+}
+
+spec fn Lane.is_free(self, now: Duration) -> Bool { @rests_until <= now and @active < @pace.window }
+
+spec fn Lane.has_message_for(self, now: Duration) -> Bool {
+  if @untried.is_empty() { @retries.peek() is some(retry) and retry.due <= now } else { now >= 0s }
+}
+
 // Takes each customer's position and domain.
 pub fn Schedule.new(messages: [(Int, Text)], conversations: Int, max_per_domain: Int) -> Schedule {
   require conversations >= 1
   claim result.conversations == conversations and result.calls.is_empty()
+
+  lanes = lanes_for(messages)
+  var lines = List.filled_by(Tier.all.size, _ => Line.new())
+  for position, lane in lanes {
+    invariant are_lines(lines)
+    invariant every tier: Tier, place: Place {
+      is_in_line(lines, tier, place)
+        == (0 <= place.1 < position and lanes[place.1].due(tier) == place.0)
+    }
+
+    join_line(edit lines, lane, position)
+  }
+
+  Schedule { lanes, lines, conversations, max_per_domain }
+}
+
+fn lanes_for(messages: [(Int, Text)]) -> List<Lane> {
+  claim every lane in result { lane.active == 0 }
 
   var lanes = Map<Text, Lane>()
   for (customer, domain) in messages {
     lanes.get_or_insert(domain, Lane {}).untried.push_back(customer)
   }
 
-  var schedule = Schedule { lanes: lanes.values(), conversations, max_per_domain }
-  for lane in 0..lanes.size { schedule.join_line(lane) }
-  schedule
+  lanes.values()
 }
 
 pub fn Schedule.is_finished(self) -> Bool {
@@ -86,7 +124,7 @@ pub fn Schedule.is_full(self) -> Bool { @calls.size >= @conversations }
 
 // When a turn may next be able to start, or none if that has to wait for one to finish.
 pub fn Schedule.next_due(self, now: Duration) -> Duration? {
-  recheck = @line(:slowed).first().map(((due, _)) => max(due, now + recheck_interval))
+  recheck = first_place(@line(:slowed)).map(((due, _)) => max(due, now + recheck_interval))
   earlier(@first_in_line(now)?.1.0, recheck)
 }
 
@@ -95,16 +133,34 @@ pub fn Schedule.start(edit self, now: Duration) -> Turn? {
     old @calls.size < @conversations and @calls.has(turn.customer)
   }
 
+  // A domain gets a turn only once it has rested, and while its pace allows another.
+  claim if result is some(turn) { (old @lanes)[@calls[turn.customer].lane].is_free(now) }
+
+  // The others carry on, whatever the slowed ones are doing.
+  claim every lane in old @lanes {
+    if old @calls.size < @conversations
+        and lane.is_free(now)
+        and lane.pace.gap == 0s
+        and lane.has_message_for(now) {
+      result is not none
+    }
+  }
+
+  prove every position, lane in @lanes {
+    if lane.due(:healthy) is some(due) { is_in_line(@lines, :healthy, (due, position)) }
+  }
+
   if @is_full() { return none }
   (tier, (due, lane)) = try @first_in_line(now)
   if due > now { return none }
 
-  @leave_line(lane)
+  prove @lanes.get(lane) is some(found) and found.due(tier) == due
+  leave_line(edit @lines, @lanes[lane], lane)
   (customer, retry_delay) = @lanes[lane].start(tier, now)
-  @join_line(lane)
+  join_line(edit @lines, @lanes[lane], lane)
 
   @calls[customer] = Call { lane, tier }
-  Turn { customer, lane, retry_delay }
+  Turn { customer, retry_delay }
 }
 
 pub fn Schedule.begin_wait(edit self, turn: Turn, now: Duration) {
@@ -162,10 +218,22 @@ pub fn Schedule.make_room(edit self, now: Duration) -> List<Int> {
 }
 
 pub fn Schedule.finish(edit self, turn: Turn, feedback: Feedback, will_retry: Bool, now: Duration) {
+  // The answer sets the pace and the rest of its own domain, and of no other.
+  claim every position, lane in @lanes {
+    was = (old @lanes)[position]
+    if position == (old @calls)[turn.customer].lane {
+      lane.pace == was.pace.after(feedback, @max_per_domain)
+        and lane.rests_until >= now + lane.pace.gap
+        and lane.rests_until >= was.rests_until
+    } else {
+      identical(lane, was)
+    }
+  }
+
   call = @calls.swap_remove(turn.customer) else panic("a turn is finished once")
 
-  @leave_line(turn.lane)
-  edit lane = @lanes[turn.lane]
+  edit lane = @lanes[call.lane]
+  leave_line(edit @lines, lane, call.lane)
   lane.active -= 1
   lane.was_last_quiet = call.went_quiet
   lane.pace = lane.pace.after(feedback, @max_per_domain)
@@ -176,7 +244,7 @@ pub fn Schedule.finish(edit self, turn: Turn, feedback: Feedback, will_retry: Bo
     retries.push(Retry { due: now + delay, customer: turn.customer, delay }, is_sooner)
   }
 
-  @join_line(turn.lane)
+  join_line(edit @lines, lane, call.lane)
 }
 
 // A quiet or slowed domain may stall for minutes, so the other half is kept for the rest.
@@ -196,11 +264,22 @@ fn Call.is_quiet(self, now: Duration) -> Bool {
 
 fn Schedule.line(self, tier: Tier) -> read Line { @lines[Int(tier)] }
 
+fn first_place(line: Line) -> Place? {
+  proved require line.is_valid()
+  claim if result is some(first) { line.has(first) }
+  claim every place: Place {
+    if line.has(place) { result is some(first) and first.0 <= place.0 }
+  }
+
+  line.first()?.key
+}
+
 // The first two lanes in this line that lack only a conversation. Two are enough to tell whether a
 // lane other than any given one does.
 fn Schedule.ready_lanes(self, tier: Tier, now: Duration) -> List<Int> {
   var lanes = List<Int>()
-  for (due, lane) in @line(tier).iter() {
+  for entry in @line(tier).iter() {
+    (due, lane) = entry.key
     if due > now or lanes.size == 2 or not @may_start(tier, now) { break }
     lanes.push(lane)
   }
@@ -209,10 +288,15 @@ fn Schedule.ready_lanes(self, tier: Tier, now: Duration) -> List<Int> {
 }
 
 fn Schedule.first_in_line(self, now: Duration) -> (Tier, Place)? {
+  claim if result is some((tier, place)) { is_in_line(@lines, tier, place) }
+  claim every place: Place {
+    if is_in_line(@lines, :healthy, place) { result is some((_, first)) and first.0 <= place.0 }
+  }
+
   // The last tier wins a tie, or a busy domain would never get to its messages that were cut off.
   Tier.all.reversed()
     .filter_map(tier => {
-      place = try @line(tier).first()
+      place = try first_place(@line(tier))
       if @may_start(tier, now) { (tier, place) } else { none }
     })
     .min_by(((_, place)) => place)
@@ -227,20 +311,35 @@ fn Schedule.may_start(self, tier: Tier, now: Duration) -> Bool {
   if not has_share { return false }
 
   // Room that was made for one tier mustn't go to a later one.
-  is_any_ahead = @lines[..Int(tier)].any(line => line.first() is some((due, _)) and due <= now)
+  is_any_ahead = @lines[..Int(tier)].any(line => first_place(line) is some((due, _)) and due <= now)
   not is_any_ahead or @laggards(now) < @slow_share()
 }
 
 // A lane's places in line come from its state, so it leaves before a change and joins after it.
-fn Schedule.leave_line(edit self, lane: Int) {
+fn leave_line(edit lines: List<Line>, lane: Lane, position: Int) {
+  proved require are_lines(lines)
+  claim are_lines(lines)
+  claim every tier: Tier, place: Place {
+    is_in_line(lines, tier, place)
+      == (is_in_line(old lines, tier, place)
+        and not (place.1 == position and lane.due(tier) == place.0))
+  }
+
   for tier in Tier.all {
-    if @lanes[lane].due(tier) is some(due) { _ = @lines[Int(tier)].remove((due, lane)) }
+    if lane.due(tier) is some(due) { _ = lines[Int(tier)].remove((due, position)) }
   }
 }
 
-fn Schedule.join_line(edit self, lane: Int) {
+fn join_line(edit lines: List<Line>, lane: Lane, position: Int) {
+  proved require are_lines(lines)
+  claim are_lines(lines)
+  claim every tier: Tier, place: Place {
+    is_in_line(lines, tier, place)
+      == (is_in_line(old lines, tier, place) or (place.1 == position and lane.due(tier) == place.0))
+  }
+
   for tier in Tier.all {
-    if @lanes[lane].due(tier) is some(due) { _ = @lines[Int(tier)].add((due, lane)) }
+    if lane.due(tier) is some(due) { _ = lines[Int(tier)].put((due, position), ()) }
   }
 }
 
