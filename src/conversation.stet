@@ -53,7 +53,7 @@ pub fn begin(server: settings.Peer, letter: Letter, patience: Duration) -> Conve
 }
 
 // The server has replied with a 5xx, or has said that it can't take the address.
-spec fn was_refused() -> Bool {
+pub spec fn was_refused() -> Bool {
   any smtp.Client.read(client, _, _) returned :failed(failure) {
     failure is :no_utf8 or (failure is :refused and 500 <= client.code <= 599)
   }

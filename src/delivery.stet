@@ -74,6 +74,15 @@ pub fn deliver(job: Job, to: Address, notice: Notice) -> Outcome? {
       and every conversation.Conversation.finish(_) returned outcome { outcome.standing is :unsent }
   }
 
+  // A message that's safe to retry can get through the gate again.
+  claim if succeeds {
+    (result is none) == Gate.admit(to.key) returned false
+      and if result?.standing == :unsent { Gate.reopen(to.key) called }
+  }
+
+  // It's only given up on if a server refused it.
+  claim if succeeds and result?.standing == :refused { conversation.was_refused() }
+
   if not Gate.admit(to.key) { return none }
 
   outcome = converse(job, to, notice)

@@ -58,6 +58,8 @@ fn cut_off_key(customer: Int) -> tasks.Notify { cut_off.core_local().derive(cust
 // The run was canceled before it had finished.
 pub data Stopped {}
 
+fn is_stopped() -> Bool { tasks.is_canceled() }
+
 // Returns the closing ledger. The caller has to hold the job's lock.
 pub fn run(job: Job) -> List<Row> {
   // The gate starts from what the journal and the opt-out list say.
@@ -65,8 +67,13 @@ pub fn run(job: Job) -> List<Row> {
     journal.recover returned history and Job.read_opt_outs returned opted_out
   }
 
-  claim before Schedule.new(_, conversations, per_domain) {
-    conversations == job.config.conversations and per_domain == job.config.conversations_per_domain
+  // The schedule starts with everyone who's waiting, and with the job's limits.
+  claim before Schedule.new(messages, conversations, per_domain) {
+    conversations == job.config.conversations
+      and per_domain == job.config.conversations_per_domain
+      and last ledger.rows(_, _, _, _, is_over) returned rows
+      and not is_over
+      and lists_the_waiting(messages, rows)
   }
 
   // The closing ledger covers the whole list, and goes by the journal as it is after the last turn.
@@ -84,15 +91,14 @@ pub fn run(job: Job) -> List<Row> {
   opted_out = job.read_opt_outs()
   history = journal.recover(job.journal_path())
 
-  var messages = List<(Int, Text)>()
-  for position, row in ledger.rows(job.customers, job.notice, opted_out, history, is_over: false) {
+  opening = ledger.rows(job.customers, job.notice, opted_out, history, is_over: false)
+  for row in opening {
     if row.is_held() {
       io.print_error("line {row.lines[0]}: {row.address}: {row.detail()}")
     }
-
-    if row.status is :waiting { messages.push((position, address_of(job, position).domain)) }
   }
 
+  messages = waiting_messages(job, opening)
   config = job.config
   turns = Schedule.new(messages, config.conversations, config.conversations_per_domain)
   with Turns = turns,
@@ -108,7 +114,7 @@ pub fn run(job: Job) -> List<Row> {
       () => keep_making_room(job, started),
     )
 
-    if tasks.is_canceled() { fail Stopped {} }
+    if is_stopped() { fail Stopped {} }
 
     // The ledger says only what's on the disk, which is what a later run would go by.
     recorded = journal.read_back(job.journal_path())
@@ -116,7 +122,29 @@ pub fn run(job: Job) -> List<Row> {
   }
 }
 
+spec fn lists_the_waiting(messages: [(Int, Text)], rows: [Row]) -> Bool {
+  every customer: Int {
+    is_waiting = rows.get(customer)?.status == :waiting
+    schedule.times_listed(messages, customer) == if is_waiting { 1 } else { 0 }
+  }
+}
+
+// Returns the position and the domain of each customer who's waiting.
+fn waiting_messages(job: Job, rows: [Row]) -> List<(Int, Text)> {
+  claim lists_the_waiting(result, rows)
+
+  var messages = List<(Int, Text)>()
+  for position, row in rows {
+    invariant lists_the_waiting(messages, rows[..position])
+
+    if row.status is :waiting { messages.push((position, address_of(job, position).domain)) }
+  }
+
+  messages
+}
+
 fn take_turns(job: Job, started: MonotonicTime) {
+  claim if succeeds { last next_turn returned none }
   claim before take_turn(_, turn, _) { last Turns.start returned some(given) and given == turn }
 
   while next_turn(job, started) is some(turn) {
@@ -140,6 +168,15 @@ fn take_turn(job: Job, turn: Turn, started: MonotonicTime) {
   claim delivery.deliver.calls.size <= 1 and Turns.finish.calls.size <= 1
   claim before Turns.finish(finished, _, _, _) { finished == turn and delivery.deliver returned _ }
 
+  // The message goes back to the schedule exactly if it surely wasn't taken, and wasn't refused.
+  claim if succeeds { Turns.finish called }
+  claim before Turns.finish(_, feedback, will_retry, _) {
+    will_retry == delivery.deliver returned some(Outcome { standing: :unsent, .. })
+      and every delivery.deliver(_, _, _) returned outcome {
+        if outcome is some(known) { feedback == known.feedback }
+      }
+  }
+
   to = address_of(job, turn.customer)
   notice = job.notice.fill(job.customers[turn.customer].values) catch _ {
     panic("a held message isn't scheduled")
@@ -154,11 +191,19 @@ fn take_turn(job: Job, turn: Turn, started: MonotonicTime) {
 // Waits for a turn, or returns none once there will be no more.
 fn next_turn(job: Job, started: MonotonicTime) -> Turn? {
   claim if result is not none { last Turns.start returned result }
+
+  // It gives up only when nobody is left, the deadline has passed or the run is stopped.
+  claim if result is none {
+    last Turns.is_finished returned true
+      or (last Clock.now returned now and now >= job.config.deadline)
+      or is_stopped returned true
+  }
+
   claim before Turns.start(_) {
     last opt_out_watch.refresh returned true and last Job.time_left returned left and left > 0s
   }
 
-  while job.time_left() > 0s and not Turns.is_finished() and not tasks.is_canceled() {
+  while job.time_left() > 0s and not Turns.is_finished() and not is_stopped() {
     if not opt_out_watch.refresh(job) {
       _ = tasks.sleep(min(opt_out_retry_delay, job.time_left()))
       continue

@@ -62,6 +62,16 @@ pub type Schedule {
 
   claim every _, call in @calls { 0 <= call.lane < @lanes.size }
 
+  claim every position, lane in @lanes {
+    lane.active == @calls.values().count(call => call.lane == position)
+  }
+
+  // A message is never in two places, and only `finish` takes one out.
+  claim every customer: Int { @copies(customer) <= 1 }
+  claim every method except [finish] {
+    every customer: Int { @copies(customer) == (old self).copies(customer) }
+  }
+
   claim every method { @conversations == old @conversations }
 
   // Only `make_room` cuts a turn off.
@@ -70,6 +80,29 @@ pub type Schedule {
       if call.is_cut_off { (old @calls).get(customer)?.is_cut_off == true }
     }
   }
+
+// How many times the customer's message is waiting or under way.
+spec fn Schedule.copies(self, customer: Int) -> Int {
+  @lanes.sum(lane => lane.copies(customer)) + if @calls.has(customer) { 1 } else { 0 }
+}
+
+spec fn Lane.copies(self, customer: Int) -> Int {
+  claim result >= 0
+
+  @untried.items().count(other => other == customer)
+    + copies_in(@retries, customer)
+    + copies_in(@cut_off, customer)
+}
+
+spec fn Lane.is_empty(self) -> Bool { @untried.size + @retries.size + @cut_off.size == 0 }
+
+spec fn copies_in(retries: Heap<Retry>, customer: Int) -> Int {
+  retries.items().count(retry => retry.customer == customer)
+}
+
+pub spec fn times_listed(messages: [(Int, Text)], customer: Int) -> Int {
+  messages.count(message => message.0 == customer)
+}
 
 spec fn are_lines(lines: [Line]) -> Bool {
   lines.size == 3 and every line in lines { line.is_valid() }
@@ -88,6 +121,8 @@ spec fn Lane.has_message_for(self, now: Duration) -> Bool {
 // Takes each customer's position and domain.
 pub fn Schedule.new(messages: [(Int, Text)], conversations: Int, max_per_domain: Int) -> Schedule {
   require conversations >= 1
+  proved require every customer: Int { times_listed(messages, customer) <= 1 }
+  claim every customer: Int { result.copies(customer) == times_listed(messages, customer) }
   claim result.conversations == conversations and result.calls.is_empty()
 
   lanes = lanes_for(messages)
@@ -107,9 +142,17 @@ pub fn Schedule.new(messages: [(Int, Text)], conversations: Int, max_per_domain:
 
 fn lanes_for(messages: [(Int, Text)]) -> List<Lane> {
   claim every lane in result { lane.active == 0 }
+  claim every customer: Int {
+    result.sum(lane => lane.copies(customer)) == times_listed(messages, customer)
+  }
 
   var lanes = Map<Text, Lane>()
-  for (customer, domain) in messages {
+  for at, (customer, domain) in messages {
+    invariant every _, lane in lanes { lane.active == 0 }
+    invariant every other: Int {
+      lanes.values().sum(lane => lane.copies(other)) == times_listed(messages[..at], other)
+    }
+
     lanes.get_or_insert(domain, Lane {}).untried.push_back(customer)
   }
 
@@ -117,6 +160,21 @@ fn lanes_for(messages: [(Int, Text)]) -> List<Lane> {
 }
 
 pub fn Schedule.is_finished(self) -> Bool {
+  claim every customer: Int {
+    if result { @copies(customer) == 0 }
+  }
+
+  // With no turn under way, a lane that has a message is in some line.
+  prove every position, lane in @lanes {
+    if @calls.is_empty() and @lines.all(line => line.is_empty()) { lane.is_empty() }
+  } by {
+    prove every tier: Tier {
+      if lane.due(tier) is some(due) { is_in_line(@lines, tier, (due, position)) }
+    }
+
+    prove lane.due(lane.tier()) is none and lane.due(:silent) is none
+  }
+
   @calls.is_empty() and @lines.all(line => line.is_empty())
 }
 
@@ -130,7 +188,7 @@ pub fn Schedule.next_due(self, now: Duration) -> Duration? {
 
 pub fn Schedule.start(edit self, now: Duration) -> Turn? {
   claim if result is some(turn) {
-    old @calls.size < @conversations and @calls.has(turn.customer)
+    @calls.has(turn.customer) and @calls.size == old @calls.size + 1
   }
 
   // A domain gets a turn only once it has rested, and while its pace allows another.
@@ -155,10 +213,15 @@ pub fn Schedule.start(edit self, now: Duration) -> Turn? {
   if due > now { return none }
 
   prove @lanes.get(lane) is some(found) and found.due(tier) == due
+  spec before = @lanes
   leave_line(edit @lines, @lanes[lane], lane)
   (customer, retry_delay) = @lanes[lane].start(tier, now)
   join_line(edit @lines, @lanes[lane], lane)
 
+  // The message was waiting in this lane, so it wasn't under way.
+  prove before[lane].copies(customer) >= 1
+  prove before.sum(each => each.copies(customer)) >= 1
+  prove not @calls.has(customer)
   @calls[customer] = Call { lane, tier }
   Turn { customer, retry_delay }
 }
@@ -218,6 +281,12 @@ pub fn Schedule.make_room(edit self, now: Duration) -> List<Int> {
 }
 
 pub fn Schedule.finish(edit self, turn: Turn, feedback: Feedback, will_retry: Bool, now: Duration) {
+  // The message stays exactly if it's to be retried, and every other one stays.
+  claim every customer: Int {
+    @copies(customer)
+      == if customer == turn.customer and not will_retry { 0 } else { (old self).copies(customer) }
+  }
+
   // The answer sets the pace and the rest of its own domain, and of no other.
   claim every position, lane in @lanes {
     was = (old @lanes)[position]
@@ -365,6 +434,11 @@ fn Lane.due(self, tier: Tier) -> Duration? {
 // Retries and untried messages take turns, so that neither can starve the other. A message that was
 // cut off goes before both, since it has had only part of a try.
 fn Lane.start(edit self, tier: Tier, now: Duration) -> (Int, Duration) {
+  claim @active == old @active + 1
+  claim every customer: Int {
+    @copies(customer) == (old self).copies(customer) - if customer == result.0 { 1 } else { 0 }
+  }
+
   @active += 1
   @rests_until = now  // This sends it to the back of the line.
 
@@ -380,6 +454,11 @@ fn is_due(retries: Heap<Retry>, now: Duration) -> Bool {
 }
 
 fn pop_due(edit retries: Heap<Retry>) -> (Int, Duration) {
+  claim every customer: Int {
+    copies_in(retries, customer)
+      == copies_in(old retries, customer) - if customer == result.0 { 1 } else { 0 }
+  }
+
   retry = retries.pop(is_sooner) else panic("a retry is due")
   (retry.customer, retry.delay)
 }
