@@ -35,6 +35,9 @@ pub fn begin(server: settings.Peer, letter: Letter, patience: Duration) -> Conve
     early.standing is not :accepted and if early.standing is :refused { was_refused() }
   }
 
+  // Being cut off leaves the message safe to retry.
+  claim if Waits.end returned true { fails Outcome { standing: :unsent, .. } }
+
   connection = waits.unless_cut_off(() => net.connect(server.host, server.port)) catch e {
     fail outcome(:broken, "couldn't connect: {e.reason}", was_dot_sent: false)
   }
@@ -84,6 +87,8 @@ pub fn Conversation.finish(edit self) -> Outcome {
 
   // The wait for its answer is never cut off.
   claim if smtp.Client.end_data called { Waits.begin never called }
+
+  claim if Waits.end returned true { result.standing is :unsent }
 
   // The caller has just looked at the deadline, so nothing is awaited ahead of the dot.
   claim before smtp.Client.end_data(_, _) {
@@ -154,6 +159,7 @@ fn Conversation.await_end(edit self, first: [u8], was_dot_sent: Bool) -> Stop {
 // conversation ends instead.
 fn Conversation.talk(edit self, first: [u8], was_dot_sent: Bool) {
   claim if was_dot_sent and smtp.Client.read returned :sent { fails Stop { ending: :taken, .. } }
+  claim if Waits.end returned true { not was_dot_sent and fails Stop { ending: :broken, .. } }
   claim if fails stop {
     match stop.ending {
       :taken => last smtp.Client.read returned :sent

@@ -49,7 +49,11 @@ TurnWaits is Waits {
     cut_off_key(@turn.customer)
   }
 
-  fn end(self) -> Bool { Turns.end_wait(@turn, Clock.monotonic() - @started) }
+  fn end(self) -> Bool {
+    claim last Turns.end_wait(@turn, _) returned result
+
+    Turns.end_wait(@turn, Clock.monotonic() - @started)
+  }
 }
 
 // A key that isn't local to its core may be woken for no reason.

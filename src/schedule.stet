@@ -72,6 +72,13 @@ pub type Schedule {
     every customer: Int { @copies(customer) == (old self).copies(customer) }
   }
 
+  // Once a message has been cut off, it's spared until its next try is finished.
+  claim every method except [finish] {
+    every customer: Int {
+      if (old self).is_spared(customer) { @is_spared(customer) }
+    }
+  }
+
   claim every method { @conversations == old @conversations }
 
   // Only `make_room` cuts a turn off.
@@ -84,6 +91,10 @@ pub type Schedule {
 // How many times the customer's message is waiting or under way.
 spec fn Schedule.copies(self, customer: Int) -> Int {
   @lanes.sum(lane => lane.copies(customer)) + if @calls.has(customer) { 1 } else { 0 }
+}
+
+spec fn Schedule.is_spared(self, customer: Int) -> Bool {
+  @lanes.sum(lane => copies_in(lane.cut_off, customer)) > 0 or @calls.get(customer)?.tier == :silent
 }
 
 spec fn Lane.copies(self, customer: Int) -> Int {
@@ -250,11 +261,26 @@ pub fn Schedule.make_room(edit self, now: Duration) -> List<Int> {
     (old @calls).get(customer) is some(call)
       and call.waiting_since is some(since)
       and now - since >= 5s
-      and call.tier is not :silent
+      and not (old self).is_spared(customer)
   }
 
   claim every customer, call in @calls {
     call.is_cut_off == ((old @calls)[customer].is_cut_off or result.has(customer))
+  }
+
+  // It's always for the sake of another domain, which could start a turn now.
+  claim every customer in result {
+    any position, lane in old @lanes {
+      position != (old @calls)[customer].lane and lane.is_free(now)
+    }
+  }
+
+  // A message that's under way isn't also waiting for its retry.
+  prove every customer, _ in @calls {
+    @lanes.sum(lane => copies_in(lane.cut_off, customer)) == 0
+  } by {
+    prove @copies(customer) <= 1
+    sum_le(@lanes, lane => copies_in(lane.cut_off, customer), lane => lane.copies(customer))
   }
 
   if not @is_full() { return [] }
@@ -285,6 +311,11 @@ pub fn Schedule.finish(edit self, turn: Turn, feedback: Feedback, will_retry: Bo
   claim every customer: Int {
     @copies(customer)
       == if customer == turn.customer and not will_retry { 0 } else { (old self).copies(customer) }
+  }
+
+  claim if will_retry and (old @calls)[turn.customer].is_cut_off { @is_spared(turn.customer) }
+  claim every other: Int {
+    if other != turn.customer and (old self).is_spared(other) { @is_spared(other) }
   }
 
   // The answer sets the pace and the rest of its own domain, and of no other.
@@ -346,6 +377,8 @@ fn first_place(line: Line) -> Place? {
 // The first two lanes in this line that lack only a conversation. Two are enough to tell whether a
 // lane other than any given one does.
 fn Schedule.ready_lanes(self, tier: Tier, now: Duration) -> List<Int> {
+  claim every lane in result { @lanes.get(lane) is some(found) and found.is_free(now) }
+
   var lanes = List<Int>()
   for entry in @line(tier).iter() {
     (due, lane) = entry.key
@@ -435,6 +468,12 @@ fn Lane.due(self, tier: Tier) -> Duration? {
 // cut off goes before both, since it has had only part of a try.
 fn Lane.start(edit self, tier: Tier, now: Duration) -> (Int, Duration) {
   claim @active == old @active + 1
+  claim identical(@cut_off, old @cut_off)
+    or (tier is :silent and every customer: Int {
+      copies_in(@cut_off, customer)
+        == copies_in(old @cut_off, customer) - if customer == result.0 { 1 } else { 0 }
+    })
+
   claim every customer: Int {
     @copies(customer) == (old self).copies(customer) - if customer == result.0 { 1 } else { 0 }
   }

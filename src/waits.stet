@@ -14,6 +14,9 @@ pub port Waits {
 // A wait that's cut off fails as if it had timed out. That's so even if the answer came in the same
 // instant, since the conversation has been promised to another domain.
 pub fn unless_cut_off<R, E>(wait: fn() -> R fails E | error.Error) -> R {
+  // The schedule always learns that the wait is over.
+  claim after Waits.begin() returned _ { Waits.end called }
+
   answer = tasks.cancel_on_wake(Waits.begin(), wait) catch failure {
     end_wait()
     fail failure
