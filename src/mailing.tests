@@ -104,7 +104,7 @@ test "a domain that pushes back is slowed, and the others aren't" {
   )
 }
 
-test "no more conversations are held than the job allows" {
+test "a third domain gets no offer until one of two conversations makes room" {
   rows = crowd("a.example", 2) + crowd("b.example", 2) + crowd("c.example", 2)
   with_job(rows, ["*:data:stall"], () => {
     write_file("job/job.json", config(`,"conversations":2`))

@@ -9,9 +9,20 @@ import ./scene
 
 pub type Stage = greeting | hello | sender | recipient | data | end
 
-// How a domain's server behaves. It waits for `delay` before it accepts at `stage`. If it
-// greylists, it defers the first offer of each recipient.
-pub data Habit { stage: Stage = :recipient, delay: Duration = 0s, greylists: Bool = false }
+// How a domain's server behaves. It waits for `delay` at `stage`, and then accepts unless it has an
+// objection. If it greylists, it defers the first offer of each recipient.
+pub data Habit {
+  stage: Stage = :recipient,
+  delay: Duration = 0s,
+  objection: Objection? = none,
+  greylists: Bool = false,
+}
+
+pub table Objection | reply: Str {
+  defer             | "451 later\r\n"
+  refuse            | "550 never\r\n"
+  babble            | "what?\r\n"
+}
 
 pub const prompt = Habit {}
 pub const greylisting = Habit { greylists: true }
@@ -37,6 +48,7 @@ pub shared port Servers = Tally {
   note_kept,
   note_hang_up,
   kept,
+  open,
   most_open,
   hang_ups,
 }
@@ -57,6 +69,9 @@ fn Tally.note_kept(edit self, address: Str, at: MonotonicTime) {
 
 fn Tally.note_hang_up(edit self) { @hang_ups += 1 }
 fn Tally.kept(self) -> List<Kept> { @kept }
+
+// A connection is open until the mailer closes it, since these servers never do.
+fn Tally.open(self) -> Int { @open }
 fn Tally.most_open(self) -> Int { @most_open }
 
 // How often the mailer has hung up while it was owed an answer.
@@ -101,7 +116,11 @@ fn serve(port: net.Port, habit: Habit) {
     () => listener.next_client(),
     client => {
       Servers.note_open(1)
-      converse(client, habit) catch _ {}  // The mailer has hung up.
+      {
+        converse(client, habit)
+        while client.next() is not none {}
+      } catch _ {}  // The mailer has hung up.
+
       Servers.note_open(-1)
     },
   )
@@ -128,6 +147,14 @@ fn converse(client: net.Conn, habit: Habit) {
     }
 
     if stage == habit.stage and habit.delay > 0s { pause(client, habit.delay) }
+    if stage == habit.stage and habit.objection is some(objection) {
+      client.add(objection.reply)
+
+      // A client whose EHLO is refused tries HELO.
+      if next_line(client, edit lines).starts_with("HELO") { client.add(objection.reply) }
+      return
+    }
+
     client.add(match stage {
       :greeting => "220 ready\r\n"
       :data => "354 go on\r\n"

@@ -1,0 +1,70 @@
+// How many connections are open at once, as the servers count them.
+import server/scenarios { run_command, start_command, wait, write_file, read_file }
+import ./slow_scene { Habit, Mailbox, Objection, Servers, Stage, with_job }
+
+with scenarios, Servers = slow_scene.new_tally()
+
+// This many mailboxes at a domain for each habit.
+fn mailboxes(habits: [Habit], count: Int) -> List<Mailbox> {
+  var list = List<Mailbox>()
+  for domain, habit in habits {
+    for number in 0..count {
+      list.push(Mailbox { address: "{number}@d{domain}.example", habit })
+    }
+  }
+
+  list
+}
+
+test "no more conversations are held than the job allows" {
+  conversations = each(1, 2, 5)
+  habit = Habit { stage: each(Stage.all), delay: each(1s, forever) }
+  with_job(mailboxes(List.filled(6, habit), 2), 1m, conversations, () => {
+    _ = run_command("send job")
+    expect Servers.most_open() == conversations
+  })
+}
+
+test "a domain has no more conversations than the job allows each" {
+  limit = each(1, 3)
+  with_job(mailboxes([Habit { delay: 1s }], 20), 1m, () => {
+    config = read_file("job/job.json") else panic("there's a job")
+    write_file("job/job.json", "\{\"conversations_per_domain\":{limit},{config.trim_prefix("\{")}")
+    expect run_command("send job").stdout == "20 accepted\n"
+    expect Servers.most_open() == limit
+  })
+}
+
+test "a connection is closed however its conversation ends" {
+  habit = Habit { stage: each(Stage.all), objection: each(none, :defer, :refuse, :babble) }
+
+  // The second domain's one silent conversation keeps the run going.
+  with_job(mailboxes([habit, Habit { delay: forever }], 1), 1m, () => {
+    process = start_command("send job")
+    wait(1s)
+    expect Servers.open() == 1
+    process.signal(:kill)
+  })
+}
+
+type Pause = brief | long | endless
+type Drawn = List<(Stage, Pause, Objection?)> where it.size <= 6
+type Conversations = Int where 1 <= it <= 4
+
+table length_of(pause: Pause) -> Duration {
+  :brief   => 300ms
+  :long    => 7s
+  :endless => forever
+}
+
+test "whatever the servers do, no more connections are open than the job allows" (
+  drawn: Drawn,
+  conversations: Conversations,
+) {
+  habits =
+    drawn.map(((stage, pause, objection)) => Habit { stage, delay: length_of(pause), objection })
+  with_job(mailboxes(habits + [Habit { delay: 300ms }], 4), 2m, conversations, () => {
+    _ = run_command("send job")
+    expect 1 <= Servers.most_open() <= conversations
+  })
+}
