@@ -1,3 +1,4 @@
+import sim
 import system { FakeDisk }
 
 with Fs, Disk, FileInfo, FileControl = FakeDisk.new()
@@ -60,4 +61,29 @@ test "nothing is added to a journal that was removed or torn during the run" {
   contents = write_three_entries()
   if each(true, false) { io.remove("journal") } else { io.save("journal", contents[..40]) }
   expect append("journal", entry(bo, :accepted)) fails io.Error { reason: :changed, .. }
+}
+
+type Entries = List<(Bool, Standing, Text)> where it.size <= 5
+
+test "a journal that's cut anywhere gives the last whole entry of each address" (drawn: Entries) {
+  var histories: List<History> = [recover("journal")], sizes: List<Int> = [heading.size]
+  for (is_ann, standing, detail) in drawn {
+    added = Entry { ..entry(if is_ann { ann } else { bo }, standing), detail }
+    append("journal", added)
+    var history = histories[histories.size - 1]
+    history[added.address] = added
+    histories.push(history)
+    sizes.push(io.read("journal").size)
+  }
+
+  contents = io.read("journal")
+  cut = heading.size + Sim.below(contents.size - heading.size + 1)
+  whole = sizes.count(size => size <= cut) - 1
+  expect parse(contents[..cut]) == Parsed { history: histories[whole], whole_size: sizes[whole] }
+}
+
+test "zeros in any line but the last are damage" {
+  var contents = write_three_entries()
+  contents[heading.size + each(0, 8, 20)] = 0
+  expect parse(contents) fails Damaged { line: 2 }
 }
