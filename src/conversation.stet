@@ -28,7 +28,10 @@ pub fn begin(server: settings.Peer, letter: Letter, patience: Duration) -> Conve
   // The server is offered this letter's recipient, and then its text.
   claim before smtp.Client.new(_, _, recipients, _) { recipients == [letter.recipient] }
   claim before smtp.Client.write_data(_, text, _) { text == letter.text.bytes }
-  claim if succeeds { smtp.Client.write_data.calls.size == 1 }
+  claim if succeeds {
+    smtp.Client.write_data.calls.size == 1
+      and after smtp.Client.write_data(_, _, bytes) returned _ { net.Conn.add(_, bytes) returned _ }
+  }
 
   // Nothing is accepted yet, and only a server's refusal gives up on the message.
   claim if fails early {
@@ -116,6 +119,17 @@ pub table standing_after(ending: Ending, was_dot_sent: Bool) -> Standing {
   _                       | true  => :in_doubt
   :unsupported            | false => :refused
   _                       | false => :unsent
+}
+
+// A deferral is always retried, and nothing but the dot can put a message in doubt.
+claim every code: Int, stage: smtp.Stage, was_dot_sent: Bool {
+  if 400 <= code <= 499 {
+    standing_after(:declined(code, stage), was_dot_sent) is :unsent
+  }
+}
+
+claim every ending: Ending {
+  ending is :taken or standing_after(ending, false) is :unsent | :refused
 }
 
 fn feedback_from(ending: Ending) -> Feedback {

@@ -82,7 +82,8 @@ pub fn run(job: Job) -> List<Row> {
 
   // The closing ledger covers the whole list, and goes by the journal as it is after the last turn.
   claim if succeeds {
-    last ledger.rows(list, notice, _, history, is_over) returned rows
+    last ledger.rows(list, notice, opted_out, history, is_over) returned rows
+      and GateState.all_opt_outs returned opted_out
       and identical(rows, result)
       and identical(list, job.customers[..])
       and notice == job.notice

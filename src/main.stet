@@ -73,6 +73,15 @@ fn read_job(folder: cli.File) -> Job {
 fn send(job: Job) -> u8 {
   claim before mailing.run(_) { Job.lock returned _ }
 
+  // The ledger's file is made from all of the run's rows.
+  claim before ledger.to_csv(rows) {
+    any mailing.run(_) returned closing { identical(rows, closing[..]) }
+  }
+
+  claim if succeeds {
+    any ledger.to_csv(_) returned text { io.save(_, text.bytes) returned _ }
+  }
+
   _lock = job.lock()
   io.remove(job.ledger_path())  // It would be out of date if this run didn't finish.
   (rows, _) = sockets.until_signal([:int, :term, :hup], stop_grace, () => mailing.run(job))

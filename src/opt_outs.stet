@@ -12,9 +12,24 @@ UnreadableLine is Shown {
 // opted out.
 pub fn read(text: Str) -> Set<Key> {
   // A lone CR ends a line too, or a comment could swallow the addresses after it.
-  lines = text.trim_prefix("\u{feff}").replace("\r\n", "\n").replace("\r", "\n")
+  keys_in(text.trim_prefix("\u{feff}").replace("\r\n", "\n").replace("\r", "\n").lines())
+}
+
+fn keys_in(lines: [Str]) -> Set<Key> {
+  // No line is passed over unless it's empty or a comment.
+  claim if succeeds {
+    every written in lines {
+      line = unicode.trim(written)
+      if Address.read(line) is some(address) {
+        result.has(address.key)
+      } else {
+        line.is_empty() or line.starts_with("#")
+      }
+    }
+  }
+
   var keys = Set<Key>()
-  for index, written in lines.lines() {
+  for index, written in lines {
     line = unicode.trim(written)
     if Address.read(line) is some(address) {
       keys.add(address.key)
