@@ -121,6 +121,9 @@ pub fn run(job: Job) -> List<Row> {
 
     if is_stopped() { fail Stopped {} }
 
+    // Someone may have opted out since the last turn. If that can't be read, what's known will do.
+    _ = opt_out_watch.refresh(job)
+
     // The ledger says only what's on the disk, which is what a later run would go by.
     recorded = journal.read_back(job.journal_path())
     ledger.rows(job.customers, job.notice, Gate.all_opt_outs(), recorded, is_over: true)

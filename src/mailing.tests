@@ -213,6 +213,16 @@ test "someone who opts out while their message waits isn't contacted again" {
   })
 }
 
+test "someone who opts out just before the deadline is suppressed, and not expired" {
+  with_job("ann@a.example,Ann", ["*:recipient:defer"], () => {
+    process = start_command("send job")
+    wait(59m + 58s)
+    write_file("job/opt-out.txt", "ann@a.example")
+    expect process.wait_for_exit(1m) == 0
+    expect statuses() == ["suppressed"]
+  })
+}
+
 test "someone who opts out during their conversation gets no message" {
   with_job("ann@a.example,Ann", ["*:data:delay"], () => {
     process = start_command("send job")
