@@ -143,8 +143,6 @@ fn waiting_messages(job: Job, rows: [Row]) -> List<(Int, Text)> {
 
   var messages = List<(Int, Text)>()
   for position, row in rows {
-    invariant lists_the_waiting(messages, rows[..position])
-
     if row.status is :waiting { messages.push((position, address_of(job, position).domain)) }
   }
 

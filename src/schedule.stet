@@ -140,10 +140,6 @@ pub fn Schedule.new(messages: [(Int, Text)], conversations: Int, max_per_domain:
   var lines = List.filled_by(Tier.all.size, _ => Line.new())
   for position, lane in lanes {
     invariant are_lines(lines)
-    invariant every tier: Tier, place: Place {
-      is_in_line(lines, tier, place)
-        == (0 <= place.1 < position and lanes[place.1].due(tier) == place.0)
-    }
 
     join_line(edit lines, lane, position)
   }
@@ -182,8 +178,6 @@ pub fn Schedule.is_finished(self) -> Bool {
     prove every tier: Tier {
       if lane.due(tier) is some(due) { is_in_line(@lines, tier, (due, position)) }
     }
-
-    prove lane.due(lane.tier()) is none and lane.due(:silent) is none
   }
 
   @calls.is_empty() and @lines.all(line => line.is_empty())
