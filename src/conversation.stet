@@ -91,6 +91,7 @@ pub fn Conversation.finish(edit self) -> Outcome {
   // The wait for its answer is never cut off.
   claim if smtp.Client.end_data called { Waits.begin never called }
 
+  // So if a wait was cut off, the dot was held back.
   claim if Waits.end returned true { result.standing is :unsent }
 
   // The caller has just looked at the deadline, so nothing is awaited ahead of the dot.
@@ -121,13 +122,14 @@ pub table standing_after(ending: Ending, was_dot_sent: Bool) -> Standing {
   _                       | false => :unsent
 }
 
-// A deferral is always retried, and nothing but the dot can put a message in doubt.
+// A deferral is always retried.
 claim every code: Int, stage: smtp.Stage, was_dot_sent: Bool {
   if 400 <= code <= 499 {
     standing_after(:declined(code, stage), was_dot_sent) is :unsent
   }
 }
 
+// No failure before the dot puts a message in doubt.
 claim every ending: Ending {
   ending is :taken or standing_after(ending, false) is :unsent | :refused
 }

@@ -11,6 +11,7 @@ import ./job { Job }
 import ./journal { Entry, Standing }
 import ./opt_out_watch
 import ./template { Notice }
+import ./waits { Waits }
 
 // The file's own lock would keep writers apart too, but they'd poll for it, and in no order.
 pub shared port JournalTurn = semaphore.Semaphore
@@ -23,6 +24,7 @@ pub fn deliver(job: Job, to: Address, notice: Notice) -> Outcome? {
     Gate.admit(to.key) returned true and letter.recipient == to.envelope
   }
 
+  // A try has one connection.
   claim net.connect.calls.size <= 1
 
   // The letter is this notice.
@@ -63,17 +65,26 @@ pub fn deliver(job: Job, to: Address, notice: Notice) -> Outcome? {
     }
   }
 
-  // The journal says accepted only if the server accepted the completed message.
-  claim before journal.append(_, entry) {
-    if entry.standing is :accepted {
-      conversation.Conversation.finish returned Outcome { standing: :accepted, .. }
-    }
-  }
-
   claim before Gate.reopen(key) {
     key == to.key
       and every conversation.Conversation.finish(_) returned outcome { outcome.standing is :unsent }
   }
+
+  // The journal is told what the server said, and says accepted only of a completed message.
+  claim before journal.append(_, entry) {
+    entry.address == to.key
+      and (every conversation.Conversation.finish(_) returned outcome {
+        entry.standing == outcome.standing
+      })
+      and if entry.standing is :accepted { conversation.Conversation.finish returned _ }
+  }
+
+  claim if succeeds and result is some(outcome) {
+    last record(_, to.key, outcome.standing, _) returned _
+  }
+
+  // Being cut off leaves the message safe to retry.
+  claim if succeeds and Waits.end returned true { result?.standing == :unsent }
 
   // A message that's safe to retry can get through the gate again.
   claim if succeeds {

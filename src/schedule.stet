@@ -54,6 +54,9 @@ pub type Schedule {
   max_per_domain: Int,
 }
   claim @calls.size <= @conversations
+  claim every method { @conversations == old @conversations }
+
+  // The lines hold just the places that the lanes have, and each lane counts its own turns.
   claim are_lines(@lines)
   claim every tier: Tier, place: Place {
     is_in_line(@lines, tier, place)
@@ -61,7 +64,6 @@ pub type Schedule {
   }
 
   claim every _, call in @calls { 0 <= call.lane < @lanes.size }
-
   claim every position, lane in @lanes {
     lane.active == @calls.values().count(call => call.lane == position)
   }
@@ -79,7 +81,13 @@ pub type Schedule {
     }
   }
 
-  claim every method { @conversations == old @conversations }
+  // Only `finish` changes a pace, and a rest is never shortened.
+  claim every method except [finish] {
+    @lanes.size == old @lanes.size and every position, lane in @lanes {
+      was = (old @lanes)[position]
+      lane.pace == was.pace and lane.rests_until >= was.rests_until
+    }
+  }
 
   // Only `make_room` cuts a turn off.
   claim every method except [make_room] {
@@ -93,6 +101,7 @@ spec fn Schedule.copies(self, customer: Int) -> Int {
   @lanes.sum(lane => lane.copies(customer)) + if @calls.has(customer) { 1 } else { 0 }
 }
 
+// It's waiting after being cut off, or it's under way in the tier that isn't cut off.
 spec fn Schedule.is_spared(self, customer: Int) -> Bool {
   @lanes.sum(lane => copies_in(lane.cut_off, customer)) > 0 or @calls.get(customer)?.tier == :silent
 }
@@ -262,10 +271,10 @@ pub fn Schedule.make_room(edit self, now: Duration) -> List<Int> {
     call.is_cut_off == ((old @calls)[customer].is_cut_off or result.has(customer))
   }
 
-  // It's always for the sake of another domain, which could start a turn now.
+  // It's always for the sake of another domain, which has a message and whose pace allows a turn.
   claim every customer in result {
     any position, lane in old @lanes {
-      position != (old @calls)[customer].lane and lane.is_free(now)
+      position != (old @calls)[customer].lane and lane.is_free(now) and not lane.is_empty()
     }
   }
 
@@ -371,7 +380,9 @@ fn first_place(line: Line) -> Place? {
 // The first two lanes in this line that lack only a conversation. Two are enough to tell whether a
 // lane other than any given one does.
 fn Schedule.ready_lanes(self, tier: Tier, now: Duration) -> List<Int> {
-  claim every lane in result { @lanes.get(lane) is some(found) and found.is_free(now) }
+  claim every lane in result {
+    @lanes.get(lane) is some(found) and found.is_free(now) and not found.is_empty()
+  }
 
   var lanes = List<Int>()
   for entry in @line(tier).iter() {
