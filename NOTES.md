@@ -8,6 +8,10 @@
   keeps it until that conversation ends or goes quiet. Should it also go ahead of unslowed ones?
 - **Do a conversation's waits add up to make it quiet?** No, each is timed by itself, as
   `reply_seconds` is. A server that takes 4 s over every reply isn't cut off.
+- **Should an address in full-width letters be read as the ASCII one?** For now it isn't valid, so
+  its row is held back, and in the opt-out list it refuses the job. Reading it as ASCII would change
+  which address an existing journal's entries are about. A job that has already mailed such a row
+  now lists it as held back, and mending the row mails it again.
 
 ## Rules that must always hold
 1. **Nobody gets the notice twice.** A message that may have been accepted is never sent again
@@ -46,6 +50,7 @@
   afterward keeps their status.
 - A 5xx reply at any stage is `refused`, and so is a server that can't take an international address.
   A 4xx reply is retried, and so is any other failure before the dot that ends the message.
+- Connecting is given 10 s, whatever `reply_seconds` is.
 - A retry waits 2 s, and then twice as long each time, up to 15 minutes.
 - A domain starts with one conversation, and earns another for each acceptance. Pushback takes it
   back to one, and doubles a gap between conversations, from 1 s. That gap grows to 5 minutes for a
@@ -64,6 +69,7 @@
   conversation was quiet. Such a try counts as a slowed domain's, and no room is made for it.
 - The answer to a message that has been handed over is awaited for twice `reply_seconds`, even past
   the deadline. After Ctrl-C or SIGTERM it's awaited for 30 s, and no ledger is written.
+- Someone who has opted out by the end of a run is `suppressed`, and not `expired`.
 - `expired` and `suppressed` aren't final. A later run sends those that a new deadline or a mended
   list allows.
 - `release` takes only uncertain or refused addresses, which then count as never sent.

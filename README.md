@@ -67,26 +67,69 @@ the silent ones, whose tries may each take `reply_seconds`. And while that half 
 domain yields to those that aren't slowed.
 
 ## What's proved
-- A server is called only after the gate has admitted the address. The gate never admits one that
-  it knows has opted out, that the journal has as accepted, refused or in doubt, or that it has
-  admitted and not reopened.
-- In one try, a message is completed at most once, only after an entry saying that it's in doubt
-  has been added to the journal and synced, and only if the gate still knows of no opt-out.
-- Once a message has been completed, that try marks it safe to retry only after a 4xx reply.
-- The wait for the answer to a completed message is never offered to the schedule to be cut off.
-- A notice can be filled in exactly when each of its fields has a value that isn't blank.
-- The ledger has one row for each merged customer. It says accepted, refused or uncertain exactly
-  when the journal's history does.
-- Pushback cuts a domain's pace to one conversation and a gap of at least a second, and each
-  acceptance at least halves the gap.
+A message is *completed* when the dot that ends it is written. The *gate* is the run's record of who
+may be contacted. Each proof is about one step of a run, and says nothing of a crash in the middle.
+
+**Nobody gets it twice.**
+- A server is called only after the gate has admitted the address. The gate starts from the journal
+  and the opt-out list as they were read. It never admits an address that it knows has opted out,
+  that the journal has as accepted, refused or in doubt, or that it has admitted and not reopened.
+- In one try, a message is completed at most once, and only after an entry saying that it's in doubt
+  has been added to the journal and synced. After that, only a 4xx reply marks it safe to retry.
+- `release` takes only addresses that were named, and that the journal has as uncertain or refused.
+
+**Opt-outs and the deadline.**
+- A message is completed only if the gate knows of no opt-out and the clock is before the deadline.
+  Both are asked after the waits for the server, the journal and the opt-out file. How long the
+  network then takes over the dot isn't covered.
+- The opt-out file is read again at that point, unless it looks unchanged. Each of its lines is taken
+  as an address, is empty or a comment, or stops the list from being read.
+
+**The notice.**
+- It can be filled in exactly when each of its fields has a value that isn't blank. It's then the
+  template's text with each field replaced by its value, and with the subject's ASCII control
+  characters as spaces. The template's own text has no stray `{{` or `}}`.
+- The text that's written to a server is the mail made from that notice, and the values and the
+  address are the same customer's.
+
+**The ledger.**
+- No two merged customers have the same address, and the ledger has one row for each.
+- It says accepted, refused or uncertain exactly when the journal's history does. The rest are
+  suppressed if they've opted out, lack a value or have no valid address. Otherwise they're expired
+  if the job is over, and waiting if it isn't.
+- The journal is told accepted only if the SMTP library reported an acceptance, in a reply that was
+  read after the dot was written. That the library does so only for 250 to 252 is its own claim.
+- A try ends as refused only after a 5xx reply, or if the server can't take the address.
+
+**The schedule.**
+- Everyone who's waiting is scheduled once. A message stays until a try ends some other way than
+  safe to retry, or the gate turns it away. A task stops taking turns only when no message is left,
+  the deadline has passed, or the run is stopped or fails.
+- No more turns are under way than `conversations`, and each connects at most once.
+- A domain gets a turn only when its pace allows one. Pushback cuts that pace to one conversation
+  and a gap of at least a second, each acceptance at least halves the gap, and neither changes
+  another domain's. If a conversation is free and a domain that isn't slowed is ready, the schedule
+  hands out a turn, though not always to that domain.
+- A turn is cut off only when every conversation is in use, it has been in one wait for 5 seconds,
+  and another domain has a message and a pace that allows a turn. The message is then safe to retry,
+  and its next try isn't cut off. The wait for the answer to a completed message is never offered to
+  be cut off.
 
 ## What's only tested
 - That the journal reads back what was written, and that the whole program sends no second copy
   through kills, power cuts, disk faults and two runs at once. That's simulated, and test/kills.py
   kills the built program.
-- Matching the spellings of an address, merging rows, and reading the opt-out list and the template.
-- The text of each message and of the ledger's file, and reading the servers' replies.
-- That the schedule keeps to each domain's pace while others carry on, retries and the deadline.
-- Which conversations are cut off and when, that a message that's cut off is retried, and that no
-  more are open than the job allows. That's tried on drawn mixes of prompt, greylisting, slow and
-  silent servers.
+- Which spellings are the same address, which rows' values a customer gets, splitting the opt-out
+  file into lines and noticing that it has changed, and finding the template's fields.
+- The headers and encoding of each message, and the text of the ledger's file.
+- That a run ends only once the job is over, and gives each customer the status and the notice that
+  the spec does. That's tried on drawn jobs, with and without a restart.
+- That a connection is closed when its turn ends, so that no more are open than `conversations`, or
+  than `conversations_per_domain` at one domain. The tests count them at the servers.
+- That room is made whenever it's owed, the rule about half, the delays between retries, and how
+  long anyone waits. That's tried on drawn mixes of prompt, greylisting, slow and silent servers.
+
+## What's checked as it runs
+- Each line of the journal has a checksum, which is checked whenever the journal is read.
+- The program panics, and doesn't carry on, if a held message gets a turn, a domain that's due has no
+  message, or the mail library rejects a filled notice. It isn't proved that these never happen.
