@@ -82,8 +82,8 @@ may be contacted. Each proof is about one step of a run, and says nothing of a c
 - A message is completed only if the gate knows of no opt-out and the clock is before the deadline.
   Both are asked after the waits for the server, the journal and the opt-out file. How long the
   network then takes over the dot isn't covered.
-- The opt-out file is read again at that point, unless it looks unchanged. Each of its lines is taken
-  as an address, is empty or a comment, or stops the list from being read.
+- The opt-out file is read again at that point, unless it looks unchanged. Each of its lines is
+  taken as an address, is empty or a comment, or stops the list from being read.
 
 **The notice.**
 - It can be filled in exactly when each of its fields has a value that isn't blank. It's then the
@@ -131,5 +131,5 @@ may be contacted. Each proof is about one step of a run, and says nothing of a c
 
 ## What's checked as it runs
 - Each line of the journal has a checksum, which is checked whenever the journal is read.
-- The program panics, and doesn't carry on, if a held message gets a turn, a domain that's due has no
-  message, or the mail library rejects a filled notice. It isn't proved that these never happen.
+- The program panics if a held message gets a turn, a domain that's due has no message, or the mail
+  library rejects a filled notice. It isn't proved that these never happen.

@@ -96,7 +96,10 @@ pub fn Conversation.finish(edit self) -> Outcome {
 
   // The caller has just looked at the deadline, so nothing is awaited ahead of the dot.
   claim before smtp.Client.end_data(_, _) {
-    net.Conn.next never called and net.Conn.add never called and Timer.sleep never called
+    net.Conn.next never called
+      and net.Conn.add never called
+      and Timer.sleep never called
+      and Tasks.sleep never called
   }
 
   // If the server has hung up or spoken already, holding back the dot keeps the retry safe.

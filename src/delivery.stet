@@ -53,6 +53,7 @@ pub fn deliver(job: Job, to: Address, notice: Notice) -> Outcome? {
       and after conversation.begin(_, _, _) returned _ { journal.append returned _ }
       and after journal.append(_, _) returned _ { opt_out_watch.refresh returned true }
       and after Timer.sleep(_) returned _ { Clock.now called }
+      and after Tasks.sleep(_, _) returned _ { Clock.now called }
       and after opt_out_watch.refresh(_) returned _ {
         Gate.has_opted_out called and Clock.now called
       }
