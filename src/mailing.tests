@@ -301,3 +301,12 @@ test "an empty list closes at once" {
     expect statuses().is_empty()
   })
 }
+
+test "a damaged journal doesn't cost the last ledger too" {
+  with_job("ann@a.example,Ann", () => {
+    expect run_command("send job").exit_code == 0
+    write_file("job/out/journal", "damaged")
+    expect run_command("send job").exit_code == 3
+    expect statuses() == ["accepted"]
+  })
+}
