@@ -73,6 +73,10 @@ fn read_job(folder: cli.File) -> Job {
 fn send(job: Job) -> u8 {
   claim before mailing.run(_) { Job.lock returned _ }
 
+  // The last ledger is kept by a run that can't start, and is gone before it can be out of date.
+  claim before io.remove(_, _) { journal.recover returned _ and Job.read_opt_outs returned _ }
+  claim before delivery.deliver(_, _, _) { io.remove returned _ }
+
   // The ledger's file is made from all of the run's rows.
   claim before ledger.to_csv(rows) {
     any mailing.run(_) returned closing { identical(rows, closing[..]) }
