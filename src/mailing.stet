@@ -95,6 +95,7 @@ pub fn run(job: Job) -> List<Row> {
 
   opted_out = job.read_opt_outs()
   history = journal.recover(job.journal_path())
+  io.remove(job.ledger_path())  // It would be out of date if this run didn't finish.
 
   opening = ledger.rows(job.customers, job.notice, opted_out, history, is_over: false)
   for row in opening {

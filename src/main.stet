@@ -87,7 +87,6 @@ fn send(job: Job) -> u8 {
   }
 
   _lock = job.lock()
-  io.remove(job.ledger_path())  // It would be out of date if this run didn't finish.
   (rows, _) = sockets.until_signal([:int, :term, :hup], stop_grace, () => mailing.run(job))
   io.save(job.ledger_path(), ledger.to_csv(rows))
   Console.print(ledger.summary(rows))
