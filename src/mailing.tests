@@ -310,3 +310,23 @@ test "a damaged journal doesn't cost the last ledger too" {
     expect statuses() == ["accepted"]
   })
 }
+
+test "a finished job whose journal is missing isn't sent again" {
+  with_job("ann@a.example,Ann", () => {
+    expect run_command("send job").exit_code == 0
+    remove_file("job/out/journal")
+    result = run_command("send job")
+    expect kept() == ["ann@a.example"]
+    expect result.exit_code == 3 and result.stderr.contains("out/journal is missing")
+  })
+}
+
+test "an older journal that's put back during a run doesn't make a sent message expired" {
+  with_job("ann@a.example,Ann\nbo@b.example,Bo", ["b.example:recipient:defer:2"], () => {
+    process = start_command("send job")
+    wait(1s)
+    write_file("job/out/journal", "mailer journal 1\n")
+    expect process.wait_for_exit(1m) == 3
+    expect read_file("job/out/ledger.csv") is none
+  })
+}
