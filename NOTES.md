@@ -78,4 +78,6 @@
 - The ledger covers the list as it is now. An address that's taken off is still in the journal, so
   it isn't mailed again if it's put back.
 - A journal's torn last line is dropped. Any other damage stops every command on that job.
-- A run whose journal is removed stops, and writes no ledger.
+- A run whose journal is removed, cut short or added to by anyone else stops, and writes no ledger.
+- A job that has a ledger and no journal stops every command. Removing both starts it afresh.
+- A run that's refused at the start leaves the last ledger as it was.

@@ -31,7 +31,7 @@ A stand-in's rule is `WHO:STAGE:ACTION`, with `:TIMES` after it if it should wea
 | notice.txt | `Subject: …`, an empty line and the text, with fields such as `{{name}}` |
 | opt-out.txt | One address on each line, or a `#` comment. It has to exist, and may grow during a run |
 | job.json | `from`, `deadline` (RFC 3339) and `server` (HOST:PORT). It may also have `from_name`, `servers` (a HOST:PORT for each domain that has its own), `conversations` (16), `conversations_per_domain` (4) and `reply_seconds` (300) |
-| out/journal | What has been sent. **Without it, everyone is mailed again** |
+| out/journal | What has been sent. **Keep it, and never put back an older copy, or people are mailed again** |
 | out/ledger.csv | The closing ledger, with a row for each address |
 
 | Status | Meaning |
@@ -44,7 +44,7 @@ A stand-in's rule is `WHO:STAGE:ACTION`, with `:TIMES` after it if it should wea
 
 `send` exits with 0 if everyone was accepted or had opted out, and with 1 if anyone else is in the
 ledger. It exits with 2 for a mistake in the job, and with 3 if it couldn't finish, because another
-run has the job, the disk failed or the journal is damaged.
+run has the job, the disk failed or the journal is damaged or lost.
 
 It speaks plain SMTP, with no TLS, sign-in or MX lookup. Each message takes two syncs of the disk.
 Against a local stand-in, 250,000 addresses took under two minutes and 300 MB.

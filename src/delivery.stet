@@ -16,6 +16,14 @@ import ./waits { Waits }
 // The file's own lock would keep writers apart too, but they'd poll for it, and in no order.
 pub shared port JournalTurn = semaphore.Semaphore
 
+// The size that this run has left the journal at. Only the holder of the turn sets it.
+pub shared port JournalEnd = End { get, set }
+
+pub data End { size: Size }
+
+fn End.get(self) -> Size { @size }
+fn End.set(edit self, size: Size) { @size = size }
+
 // Returns none, and contacts nobody, if the gate is shut for this address. Fails only if the
 // journal can't be written.
 pub fn deliver(job: Job, to: Address, notice: Notice) -> Outcome? {
@@ -51,7 +59,7 @@ pub fn deliver(job: Job, to: Address, notice: Notice) -> Outcome? {
   claim before conversation.Conversation.finish(_) {
     last opt_out_watch.refresh returned true
       and after conversation.begin(_, _, _) returned _ { journal.append returned _ }
-      and after journal.append(_, _) returned _ { opt_out_watch.refresh returned true }
+      and after journal.append(_, _, _) returned _ { opt_out_watch.refresh returned true }
       and after Timer.sleep(_) returned _ { Clock.now called }
       and after Tasks.sleep(_, _) returned _ { Clock.now called }
       and after opt_out_watch.refresh(_) returned _ {
@@ -72,7 +80,7 @@ pub fn deliver(job: Job, to: Address, notice: Notice) -> Outcome? {
   }
 
   // The journal is told what the server said, and says accepted only of a completed message.
-  claim before journal.append(_, entry) {
+  claim before journal.append(_, _, entry) {
     entry.address == to.key
       and (every conversation.Conversation.finish(_) returned outcome {
         entry.standing == outcome.standing
@@ -131,14 +139,16 @@ fn withheld(reason: Str) -> Outcome {
 
 fn record(job: Job, address: Key, standing: Standing, detail: Str) {
   claim if succeeds {
-    any journal.append(_, entry) returned _ {
+    any journal.append(_, _, entry) returned _ {
       entry.address == address and entry.standing == standing
     }
   }
 
   entry = Entry { address, standing, detail, at: Clock.now() }
   tasks.uncanceled(forever, () => {
-    semaphore.with_permit(JournalTurn, () => journal.append(job.journal_path(), entry))
+    semaphore.with_permit(JournalTurn, () => {
+      JournalEnd.set(journal.append(job.journal_path(), JournalEnd.get(), entry))
+    })
   }) catch tasks.CancelReason(_) {
     panic("this wait can't be canceled")
   }

@@ -39,6 +39,15 @@ pub data Unusable { message: LogLine }
 // Another run has the job.
 pub data Busy {}
 
+// The job has a ledger, so it isn't new, but it has no journal.
+pub data LostJournal {}
+
+LostJournal is Shown {
+  fn text(self) -> LogLine {
+    "out/journal is missing. Put it back, or remove out/ledger.csv to mail everyone again"
+  }
+}
+
 pub fn Job.read(take folder: Path, take config: Config) -> Job {
   from = Address.read(config.from) else fail unusable("job.json", "\"from\" isn't an address")
   sender = smtp.Mailbox { name: config.from_name, address: from.envelope }
@@ -59,7 +68,9 @@ pub fn Job.read(take folder: Path, take config: Config) -> Job {
     fail unusable("notice.txt", problem.message)
   }
 
-  Job { folder, config, sender, customers: list, notice, default_server, servers }
+  job = Job { folder, config, sender, customers: list, notice, default_server, servers }
+  if io.exists(job.ledger_path()) and not io.exists(job.journal_path()) { fail LostJournal {} }
+  job
 }
 
 // The file has to be there even if it's empty, so that a misnamed list isn't taken for no list.

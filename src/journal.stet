@@ -19,6 +19,9 @@ Entry is Json { is_saved = true }
 // The last entry of each address.
 pub type History = Map<Key, Entry>
 
+// `whole_size` is where the next entry goes.
+pub data Parsed { history: History, whole_size: Size }
+
 pub data Damaged { line: Int }
 
 Damaged is Shown {
@@ -30,21 +33,26 @@ Damaged is Shown {
 // Reads the journal without changing it, which is safe while another run adds to it.
 pub fn read(path: Path) -> History { parse(contents_of(path)).history }
 
-// Reads a journal that `recover` has saved, so a missing one has been lost, and isn't a new one.
-pub fn read_back(path: Path) -> History { parse(io.read(path)).history }
-
-// Reads the journal, and readies it for `append`. The caller has to keep other writers out.
-pub fn recover(path: Path) -> History {
-  contents = contents_of(path)
-  Parsed { history, whole_size } = parse(contents)
-
-  // Saving it afresh drops a torn end, and makes all that was read durable before it's acted on.
-  io.save(path, contents[..whole_size])
+// Reads a journal that this run has left at `size`, and fails if any of it has been lost.
+pub fn read_back(path: Path, size: Size) -> History {
+  Parsed { history, whole_size } = parse(io.read(path))
+  if whole_size != size { fail io.error(path, :changed) }
   history
 }
 
-// Returns only once the entry would outlast a power cut.
-pub fn append(path: Path, entry: Entry) {
+// Reads the journal, and readies it for `append`. The caller has to keep other writers out.
+pub fn recover(path: Path) -> Parsed {
+  contents = contents_of(path)
+  parsed = parse(contents)
+
+  // Saving it afresh drops a torn end, and makes all that was read durable before it's acted on.
+  io.save(path, contents[..parsed.whole_size])
+  parsed
+}
+
+// Adds to a journal that this run has left at `size`. Returns its new size, and only once the entry
+// would outlast a power cut.
+pub fn append(path: Path, size: Size, entry: Entry) -> Size {
   claim if succeeds { io.Appender.add returned _ }
   claim if succeeds {
     after io.Appender.add(_, _) returned _ { io.Appender.sync returned _ }
@@ -52,20 +60,17 @@ pub fn append(path: Path, entry: Entry) {
 
   var log = io.open_appender(path)
 
-  // The journal has been removed, or a failed write left part of a line.
-  if log.size == 0 or log.file.read_exact(log.size - 1, 1) is not some(['\n']) {
-    fail io.error(path, :changed)
-  }
+  // The journal has been removed or replaced, or a failed write left part of a line.
+  if log.size != size { fail io.error(path, :changed) }
 
   log.add(line_for(entry, log.size))
   log.sync()
+  log.size
 }
 
 fn contents_of(path: Path) -> List<u8> {
   io.read(path) catch io.Error { reason: :missing, .. } { copy heading.bytes }
 }
-
-data Parsed { history: History, whole_size: Size }
 
 fn parse(contents: [u8]) -> Parsed {
   if not contents.starts_with(heading) { fail Damaged { line: 1 } }

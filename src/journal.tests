@@ -10,11 +10,13 @@ fn entry(address: Key, standing: Standing) -> Entry {
   Entry { address, standing, detail: "250 fine\nthanks \u{0}", at: Moment.epoch() }
 }
 
+fn add(added: Entry) { _ = append("journal", io.read("journal").size, added) }
+
 fn write_three_entries() -> List<u8> {
-  expect recover("journal").is_empty()
-  append("journal", entry(ann, :in_doubt))
-  append("journal", entry(ann, :accepted))
-  append("journal", entry(bo, :in_doubt))
+  expect recover("journal").history.is_empty()
+  add(entry(ann, :in_doubt))
+  add(entry(ann, :accepted))
+  add(entry(bo, :in_doubt))
   io.read("journal")
 }
 
@@ -32,8 +34,8 @@ test "a torn last line is dropped, and the journal goes on" {
   }
 
   io.save("journal", contents)
-  expect recover("journal").keys() == [ann]
-  append("journal", entry(bo, :refused))
+  expect recover("journal").history.keys() == [ann]
+  add(entry(bo, :refused))
   expect read("journal").get(bo) == entry(bo, :refused)
 }
 
@@ -60,16 +62,19 @@ test "an emptied journal isn't taken for a new one" {
 test "nothing is added to a journal that was removed or torn during the run" {
   contents = write_three_entries()
   if each(true, false) { io.remove("journal") } else { io.save("journal", contents[..40]) }
-  expect append("journal", entry(bo, :accepted)) fails io.Error { reason: :changed, .. }
+  expect append("journal", contents.size, entry(bo, :accepted)) fails io.Error {
+    reason: :changed,
+    ..,
+  }
 }
 
 type Entries = List<(Bool, Standing, Text)> where it.size <= 5
 
 test "a journal that's cut anywhere gives the last whole entry of each address" (drawn: Entries) {
-  var histories: List<History> = [recover("journal")], sizes: List<Int> = [heading.size]
+  var histories: List<History> = [recover("journal").history], sizes: List<Int> = [heading.size]
   for (is_ann, standing, detail) in drawn {
     added = Entry { ..entry(if is_ann { ann } else { bo }, standing), detail }
-    append("journal", added)
+    add(added)
     var history = histories[histories.size - 1]
     history[added.address] = added
     histories.push(history)

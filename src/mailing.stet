@@ -4,7 +4,7 @@ import semaphore
 import tasks
 import ./address { Address }
 import ./conversation { Outcome }
-import ./delivery { JournalTurn }
+import ./delivery { JournalEnd, JournalTurn }
 import ./gate { Gate, GateState }
 import ./job { Job }
 import ./journal
@@ -68,7 +68,9 @@ fn is_stopped() -> Bool { tasks.is_canceled() }
 pub fn run(job: Job) -> List<Row> {
   // The gate starts from what the journal and the opt-out list say.
   claim before GateState.new(history, opted_out) {
-    journal.recover returned history and Job.read_opt_outs returned opted_out
+    last journal.recover returned recovered
+      and recovered.history == history
+      and Job.read_opt_outs returned opted_out
   }
 
   // The schedule starts with everyone who's waiting, and with the job's limits.
@@ -94,7 +96,7 @@ pub fn run(job: Job) -> List<Row> {
   claim before delivery.deliver(_, _, _) { journal.read_back never called }
 
   opted_out = job.read_opt_outs()
-  history = journal.recover(job.journal_path())
+  journal.Parsed { history, whole_size } = journal.recover(job.journal_path())
   io.remove(job.ledger_path())  // It would be out of date if this run didn't finish.
 
   opening = ledger.rows(job.customers, job.notice, opted_out, history, is_over: false)
@@ -110,6 +112,7 @@ pub fn run(job: Job) -> List<Row> {
   with Turns = turns,
       Gate = GateState.new(history, opted_out),
       OptOutFile = opt_out_watch.new(),
+      JournalEnd = delivery.End { size: whole_size },
       JournalTurn = semaphore.Semaphore.new(1) {
     started = Clock.monotonic()
     tasks.cancel_when(
@@ -126,7 +129,7 @@ pub fn run(job: Job) -> List<Row> {
     _ = opt_out_watch.refresh(job)
 
     // The ledger says only what's on the disk, which is what a later run would go by.
-    recorded = journal.read_back(job.journal_path())
+    recorded = journal.read_back(job.journal_path(), JournalEnd.get())
     ledger.rows(job.customers, job.notice, Gate.all_opt_outs(), recorded, is_over: true)
   }
 }

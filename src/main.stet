@@ -10,7 +10,7 @@ import ./address { Address, Key }
 import ./conversation
 import ./delivery
 import ./gate { Gate }
-import ./job { Busy, Config, Job, Unusable }
+import ./job { Busy, Config, Job, LostJournal, Unusable }
 import ./journal { History }
 import ./ledger
 import ./mailing
@@ -134,18 +134,21 @@ fn keys_to_release(history: History, addresses: [Text]) -> Set<Key> {
 // This is the only way that a message which may have been accepted is sent again.
 fn release(job: Job, addresses: [Text]) -> u8 {
   // It takes only addresses that were named, and that the journal has as uncertain or refused.
-  claim before journal.append(_, entry) {
+  claim before journal.append(_, _, entry) {
     entry.standing is :unsent
       and (any text in addresses { Address.read(text)?.key == entry.address })
-      and last journal.recover returned history
-      and can_release(history, entry.address)
+      and last journal.recover returned recovered
+      and can_release(recovered.history, entry.address)
   }
 
   claim before journal.recover(_) { Job.lock returned _ }
 
   _lock = job.lock()
-  keys = keys_to_release(journal.recover(job.journal_path()), addresses)
+  journal.Parsed { history, whole_size } = journal.recover(job.journal_path())
+  keys = keys_to_release(history, addresses)
   io.remove(job.ledger_path())
+
+  var size = whole_size
   for address in keys {
     entry = journal.Entry {
       address,
@@ -154,7 +157,7 @@ fn release(job: Job, addresses: [Text]) -> u8 {
       at: Clock.now(),
     }
 
-    journal.append(job.journal_path(), entry)
+    size = journal.append(job.journal_path(), size, entry)
   }
 
   Console.print("{keys.size} released")
@@ -203,6 +206,7 @@ fn main() -> u8 {
       Unusable(e) => io.report(unusable_input, "mailer: {e.message}")
       Busy(_) => io.report(unfinished, "mailer: another run is working on this job")
       mailing.Stopped(_) => io.report(unfinished, "mailer: stopped, and safe to run again")
+      LostJournal(e) => io.report(unfinished, "mailer: {e}")
       journal.Damaged(e) => io.report(unfinished, "mailer: out/journal: {e}")
       io.Error(e) => io.report(unfinished, "mailer: {e}")
     }
