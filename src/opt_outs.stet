@@ -50,3 +50,7 @@ test "a line that isn't an address fails the list" {
   line = each("Bo <bo@example.com>", "bo@example.com # by phone", "bo", "@example.com")
   expect read("ann@example.com\n{line}\n") fails UnreadableLine { number: 2 }
 }
+
+test "a comment doesn't swallow an address that follows a word processor's line break" {
+  expect read("# By phone\u{2028}ann@example.com") == Set.of([Key("ann@example.com")])
+}
