@@ -54,3 +54,9 @@ test "a line that isn't an address fails the list" {
 test "a comment doesn't swallow an address that follows a word processor's line break" {
   expect read("# By phone\u{2028}ann@example.com") == Set.of([Key("ann@example.com")])
 }
+
+test "everyone is read, whichever of Unicode's line breaks the list has" {
+  breaks: [Str] = ["\n", "\r", "\r\n", "\u{b}", "\u{c}", "\u{85}", "\u{2028}", "\u{2029}"]
+  expect read("ann@example.com{each(breaks)}# By phone{each(breaks)}bo@example.com")
+    == Set.of([Key("ann@example.com"), Key("bo@example.com")])
+}
