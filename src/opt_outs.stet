@@ -11,9 +11,11 @@ UnreadableLine is Shown {
 // A line that can't be read fails the whole list, because skipping it could mail someone who has
 // opted out.
 pub fn read(text: Str) -> Set<Key> {
-  // A lone CR ends a line too, or a comment could swallow the addresses after it.
-  keys_in(text.trim_prefix("\u{feff}").replace("\r\n", "\n").replace("\r", "\n").lines())
+  keys_in(unicode.split_where(text.trim_prefix("\u{feff}").replace("\r\n", "\n"), ends_line))
 }
+
+// Every kind of line break counts, or a comment could swallow the addresses after it.
+fn ends_line(c: Char) -> Bool { c is '\n'..='\r' | '\u{85}' | '\u{2028}' | '\u{2029}' }
 
 fn keys_in(lines: [Str]) -> Set<Key> {
   // No line is passed over unless it's empty or a comment.
