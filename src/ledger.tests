@@ -57,3 +57,12 @@ test "a late opt-out doesn't hide what was sent" {
   ledger = ledger_with("ann@a.example\ncy@a.example\ndi@a.example", is_over: true)
   expect ledger[..4].map(row => row.status) == [:accepted, :refused, :uncertain, :suppressed]
 }
+
+test "a row that was mailed before it became invalid is still accepted" {
+  key = Key("ａnn@a.example")
+  entry = journal.Entry { address: key, standing: :accepted, detail: "", at: Moment.epoch() }
+  notice = Template.read("Subject: Terms\n\nThey change.")
+  ledger =
+    rows(customers.read("email\nＡnn@a.example"), notice, Set(), Map.of_pairs([(key, entry)]), true)
+  expect summary(ledger) == "1 accepted"
+}
