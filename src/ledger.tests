@@ -66,3 +66,24 @@ test "a row that was mailed before it became invalid is still accepted" {
     rows(customers.read("email\nＡnn@a.example"), notice, Set(), Map.of_pairs([(key, entry)]), true)
   expect summary(ledger) == "1 accepted"
 }
+
+// Spellings that some version has mailed, and the keys that its journal has for them.
+table Mailed | written: Str         | key: Str {
+  plain      | "Ann@A.example."     | "ann@a.example"
+  accented   | "ZOË@müller.example" | "zoë@xn--mller-kva.example"
+  full_width | "ann@Ａ.example"     | "ann@ａ.example"
+  half_width | "ann@ｶﾀ.example"     | "ann@ｶﾀ.example"
+  ligature   | "ﬁona@a.example"     | "fiona@a.example"
+  curly      | "O’Neil@a.example"   | "o’neil@a.example"
+}
+
+test "the ledger goes by the journal, whether or not an address would be mailed today" {
+  mailed = each(Mailed.all)
+  (standing, status) =
+    each((Standing.accepted, Status.accepted), (:in_doubt, :uncertain), (:refused, :refused))
+  entry = journal.Entry { address: Key(mailed.key), standing, detail: "", at: Moment.epoch() }
+  history = Map.of_pairs([(entry.address, entry)])
+  notice = Template.read("Subject: Terms\n\nThey change.")
+  twice = customers.read("email\n{mailed.written}\n{mailed.written}")
+  expect rows(twice, notice, Set(), history, true).map(row => row.status) == [status]
+}
