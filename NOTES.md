@@ -11,7 +11,7 @@
 - **Should an address in full-width letters be read as the ASCII one?** For now it isn't valid, so
   its row is held back, and in the opt-out list it refuses the job. Reading it as ASCII would change
   which address an existing journal's entries are about. A job that has already mailed such a row
-  now lists it as held back, and mending the row mails it again.
+  keeps its status, but the row is another address once it's mended, and is mailed again.
 
 ## Rules that must always hold
 1. **Nobody gets the notice twice.** A message that may have been accepted is never sent again

@@ -2,7 +2,8 @@
 import smtp
 import unicode
 
-// The one spelling of an address that every rule compares. It's never sent.
+// The one spelling of an address that every rule compares. It's never sent. Journals hold it, so
+// a spelling's key mustn't change.
 pub type Key = distinct Text
 
 pub type Address {
@@ -14,12 +15,18 @@ pub type Address {
 
 // Returns none unless the text is one bare address, such as ann@example.com.
 pub fn Address.read(text: Str) -> Address? {
+  address = try parse(text)
+  if imitates_ascii(Text(address.key)) { none } else { address }
+}
+
+// An address that isn't valid may still have a key, under which an earlier version mailed it.
+pub fn key_for(text: Str) -> Key? { parse(text)?.key }
+
+fn parse(text: Str) -> Address? {
   parsed = try smtp.Address.parse_international(without_noise(text).trim_suffix("."))
   (local_part, written_domain) = parsed.as_str().cut_last('@')
   domain = try read_domain(try written_domain)
   key = "{unicode.name_key(local_part)}@{domain}"
-  if imitates_ascii(key) { return none }
-
   Address { key: Key(key), domain, envelope: parsed.with_ascii_domain() }
 }
 

@@ -1,17 +1,18 @@
 // The list of customers, with the rows of each address merged.
 import csv
 import unicode
-import ./address { Address, Key }
+import ./address { Address, Key, key_for }
 import ./template { Values }
 
 const address_column = "email"
 
 pub data Customer {
-  written: Text,      // the address as its first row spells it
+  written: Text,      // the address as its first valid row spells it, or else its first row
+  key: Key?,          // none if that doesn't have an address's form
   address: Address?,  // none if that isn't a valid address
   lines: List<Int>,   // where its rows are in the file
   values: Values,
-}
+} where address is none or key == address?.key
 
 pub data NoAddressColumn {}
 
@@ -23,9 +24,7 @@ NoAddressColumn is Shown {
 pub fn read(text: Str) -> List<Customer> {
   claim if succeeds {
     every i in 0..result.size {
-      every j in 0..i {
-        result[i].address is none or result[i].address?.key != result[j].address?.key
-      }
+      every j in 0..i { result[i].key is none or result[i].key != result[j].key }
     }
   }
 
@@ -36,21 +35,22 @@ pub fn read(text: Str) -> List<Customer> {
   var customers = List<Customer>(), positions = Map<Key, Int>()
   while rows.next() {
     invariant every at, customer in customers {
-      if customer.address is some(known) { positions.get(known.key) == at }
+      if customer.key is some(known) { positions.get(known) == at }
     }
 
     if rows.row.all(cell => template.is_blank(cell)) { continue }
     written = unicode.trim(rows.row[column])
     address = Address.read(written)
+    key = address?.key else key_for(written)
 
-    // Rows with no valid address aren't merged, since nothing says that they're one person.
+    // Rows with no key aren't merged, since nothing says that they're one person.
     var position = customers.size
-    if address is some(valid) {
-      position = positions.get_or_insert(valid.key, customers.size)
-    }
+    if key is some(known) { position = positions.get_or_insert(known, customers.size) }
 
     if position == customers.size {
-      customers.push(Customer { written, address, lines: [], values: Map() })
+      customers.push(Customer { written, key, address, lines: [], values: Map() })
+    } else if customers[position].address is none and address is not none {
+      customers[position] = Customer { ..customers[position], written, address }
     }
 
     customers[position].add_row(rows.line, rows.names, rows.row)

@@ -47,9 +47,7 @@ fn obstacle_for(customer: Customer, notice: Template, opted_out: Set<Key>) -> Ob
 }
 
 spec fn stands(customer: Customer, history: History, standing: Standing) -> Bool {
-  customer.address is some(address)
-    and history.get(address.key) is some(entry)
-    and entry.standing == standing
+  customer.key is some(key) and history.get(key) is some(entry) and entry.standing == standing
 }
 
 // The row is this customer's, and neither hides nor invents a message that may have arrived.
@@ -106,7 +104,7 @@ pub fn rows(
 }
 
 fn row_for(customer: Customer, take obstacle: Obstacle?, history: History, is_over: Bool) -> Row {
-  last_entry = if customer.address is some(address) { history.get(address.key) } else { none }
+  last_entry = if customer.key is some(key) { history.get(key) } else { none }
   status = status_of(last_entry?.standing else :unsent, obstacle is not none, is_over)
   Row {
     address: customer.written,
