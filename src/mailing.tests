@@ -330,3 +330,21 @@ test "an older journal that's put back during a run doesn't make a sent message 
     expect read_file("job/out/ledger.csv") is none
   })
 }
+
+test "a word processor's quotes or bullets don't hide an opt-out" {
+  with_job("o'neil@a.example,Ann", () => {
+    write_file(
+      "job/opt-out.txt",
+      each("o’neil@a.example", "“o'neil@a.example”", "•o'neil@a.example"),
+    )
+    result = run_command("send job")
+    expect kept().is_empty() and result.exit_code == 2
+  })
+}
+
+test "a row with a ligature doesn't take the notice from the real address" {
+  with_job("\u{fb01}ona@a.example,Fiona\nfiona@a.example,Fiona", () => {
+    expect run_command("send job").stdout == "1 accepted\n"
+    expect kept() == ["fiona@a.example"]
+  })
+}
