@@ -56,3 +56,15 @@ test "an address in another script isn't taken for an imitation" {
 
 expect read_domain("Müller.DE.") == "xn--mller-kva.de"
 expect read_domain("a b") is none
+
+test "no symbol, punctuation or imitation of ASCII makes another address by clinging to one" {
+  for code in 0x80..0x20000 {
+    c = Char.of(u32(code)) else continue
+    if c.is_space() or unicode.is_default_ignorable(c) { continue }
+    if unicode.is_punctuation_or_symbol(c) or unicode.nfkd("{c}").is_ascii() {
+      expect key_of("{c}ann@example.com") is none and key_of("ann@example.com{c}") is none
+    }
+  }
+}
+
+test "a domain that has no ASCII form is refused" { expect key_of("ann@ｶﾀ.jp") is none }
