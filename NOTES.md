@@ -38,7 +38,9 @@
   domain or in how Unicode is spelled. One with a +tag is another address, for merging and for
   opting out.
 - An address isn't valid if it has a character that imitates an ASCII one, such as a full-width
-  letter, since a server may take it for someone else's.
+  letter or a ligature, since a server may take it for someone else's. Nor is it valid with
+  punctuation or a symbol outside ASCII. A domain that has one, or that the mail library can't put
+  in ASCII, has to be written in its `xn--` form.
 - The job names its servers, and they're spoken to in plain SMTP.
 - A value is blank if it has only spaces, control characters and invisible ones, such as U+200B.
 - When rows are merged, the first value in each column that isn't blank wins. Empty rows are skipped.

@@ -16,7 +16,10 @@ pub type Address {
 // Returns none unless the text is one bare address, such as ann@example.com.
 pub fn Address.read(text: Str) -> Address? {
   address = try parse(text)
-  if imitates_ascii(Text(address.key)) { none } else { address }
+
+  // Without its ASCII form, a domain can't be matched with its other spellings.
+  if not address.domain.is_ascii() { return none }
+  if without_noise(text).char_list().any(c => is_misleading(c)) { none } else { address }
 }
 
 // An address that isn't valid may still have a key, under which an earlier version mailed it.
@@ -30,13 +33,10 @@ fn parse(text: Str) -> Address? {
   Address { key: Key(key), domain, envelope: parsed.with_ascii_domain() }
 }
 
-// A server may read a full-width ｅ as e, and so reach someone who opted out under another key.
-fn imitates_ascii(text: Str) -> Bool {
-  for c in text.chars {
-    if c > '\u{7f}' and unicode.nfkc("{c}").is_ascii() { return true }
-  }
-
-  false
+// Curly quotes or a bullet would give an address another key. So would a full-width ｅ, which a
+// server may read as e. Either could reach someone who has opted out.
+fn is_misleading(c: Char) -> Bool {
+  c > '\u{7f}' and (unicode.is_punctuation_or_symbol(c) or unicode.nfkc("{c}").is_ascii())
 }
 
 // Returns a domain's one spelling, which is in lower case, and in ASCII if it has such a form.
