@@ -7,7 +7,14 @@
   quiet. It may take one conversation beyond the half while no unslowed domain is waiting, and
   keeps it until that conversation ends or goes quiet. Should it also go ahead of unslowed ones?
 - **Do a conversation's waits add up to make it quiet?** No, each is timed by itself, as
-  `reply_seconds` is. A server that takes 4 s over every reply isn't cut off.
+  `reply_seconds` is. A server that takes 4 s over every reply isn't cut off. Beside 20 such
+  domains, a prompt one got 6 of its 980 messages in two minutes. Should the waits add up?
+- **Should one full mailbox slow its whole domain?** It does. If 2% of a domain's 50,000 addresses
+  always defer, the rest take 35 hours. A repeated deferral could delay only its own message.
+- **Should connecting get `reply_seconds`?** It gets 10 s, and is retried. With more, an unreachable
+  server would hold a conversation for longer.
+- **Which odd spellings are one address?** `strauß@` and `strauss@` are. A Turkish `İ` isn't `i`, and
+  in the opt-out list `*@a.example` and `'ann@a.example` each mean just that one address.
 - **Should an address in full-width letters be read as the ASCII one?** For now it isn't valid, so
   its row is held back, and in the opt-out list it refuses the job. Reading it as ASCII would change
   which address an existing journal's entries are about. A job that has already mailed such a row

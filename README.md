@@ -47,7 +47,8 @@ ledger. It exits with 2 for a mistake in the job, and with 3 if it couldn't fini
 run has the job, the disk failed or the journal is damaged or lost.
 
 It speaks plain SMTP, with no TLS, sign-in or MX lookup. Each message takes two syncs of the disk.
-Against a local stand-in, 250,000 addresses took under two minutes and 300 MB.
+Against a local stand-in, 250,000 addresses took under two minutes and 300 MB. Keep
+`conversations` well below the limit on open files, or the run stops with 3.
 
 ## Silent and slow servers
 A conversation is *quiet* while it has waited 5 seconds or more for its server and hasn't handed its
@@ -60,6 +61,7 @@ seconds, so at the defaults, 100 silent domains at the top of a list delay the r
 What can still hold up other domains:
 - The wait for the answer to a message that has been handed over. It's never cut off, and may last
   twice `reply_seconds`.
+- Many servers that take a little under 5 seconds over each reply, which are never quiet.
 - `conversations` of 1, since the only conversation is never cut off.
 
 Slowed domains can wait longer. One that went quiet itself shares half of the conversations with
@@ -121,6 +123,8 @@ may be contacted. Each proof is about one step of a run, and says nothing of a c
   kills the built program.
 - Which spellings are the same address, which rows' values a customer gets, splitting the opt-out
   file into lines and noticing that it has changed, and finding the template's fields.
+- That every row of the list becomes a customer, and that the closing ledger is given all of the
+  gate's opt-outs.
 - The headers and encoding of each message, and the text of the ledger's file.
 - That a run ends only once the job is over, and gives each customer the status and the notice that
   the spec does. That's tried on drawn jobs, with and without a restart.
