@@ -1,7 +1,9 @@
 // Whatever becomes of the journal, the mailer never takes what's left for the whole story while
 // it has the means to know better.
-import server/scenarios { read_file, remove_file, run_command, start_command, wait, write_file }
-import ./scene { Server, kept, with_job }
+import server/scenarios {
+  CommandResult, read_file, remove_file, run_command, start_command, wait, write_file,
+}
+import ./scene { Server, config, kept, with_job }
 
 with scenarios, Server = scene.new_diary()
 
@@ -49,5 +51,99 @@ test "a person can start a job afresh by emptying out/" {
     remove_file("job/out/journal")
     remove_file("job/out/ledger.csv")
     expect run_command("send job").exit_code == 0 and kept().size == 2
+  })
+}
+
+test "an older journal that's put back between runs doesn't mail anyone again" {
+  with_job("ann@a.example,Ann", () => {
+    expect run_command("send job").exit_code == 0
+    older = read_file("job/out/journal") else panic("there's a journal")
+    write_file("job/recipients.csv", "email,name\nann@a.example,A\nbo@a.example,B\ncy@a.example,C")
+    expect run_command("send job").exit_code == 0
+    newer = read_file("job/out/journal") else panic("there's a journal")
+    ledger = read_file("job/out/ledger.csv")
+    seen = Server.seen().size
+
+    write_file("job/out/journal", older)
+    for command in ["send job", "status job", "release job bo@a.example"] {
+      result = run_command(command)
+      expect result.exit_code == 3 and result.stdout == ""
+      expect result.stderr.contains("out/journal") and result.stderr.contains("bo@a.example")
+      expect read_file("job/out/journal") == older and read_file("job/out/ledger.csv") == ledger
+    }
+
+    write_file("job/out/journal", newer)
+    expect run_command("send job").stdout == "3 accepted\n"
+    expect Server.seen().size == seen
+  })
+}
+
+const heading = "address,status,detail,time,lines\n"
+
+// Runs a command on a job that has this ledger, and a journal with no entries.
+fn run_beside(ledger: [u8], command: Str, is_over: Bool = false) -> CommandResult {
+  var result = CommandResult {}
+  with_job("ann@a.example,Ann\nbo@a.example,Bo", () => {
+    if is_over { write_file("job/job.json", config().replace("2027", "2020")) }
+    write_file("job/out/journal", "mailer journal 1\n")
+    write_file("job/out/ledger.csv", ledger)
+    result = run_command(command)
+  })
+
+  result
+}
+
+test "status names an accepted address that the journal has lost" {
+  ledger = heading + """
+    "ann@a.example","expired","not tried","","2"
+    "bo@a.example","accepted","250 ok","2019-12-31T09:00:00Z","3"
+
+    """
+  result = run_beside(ledger, "status job")
+  expect result.exit_code == 3 and result.stdout == "" and result.stderr.contains("bo@a.example")
+}
+
+test "a run after the deadline doesn't make an uncertain message expired" {
+  ledger = heading + """
+    "ann@a.example","uncertain","hung up at end of data","2019-12-31T09:00:00Z","2"
+    "bo@a.example","expired","not tried","","3"
+
+    """
+  result = run_beside(ledger, "send job", is_over: true)
+  expect result.exit_code == 3 and result.stdout == "" and result.stderr.contains("journal")
+}
+
+test "the journal needn't have those who are expired or suppressed" {
+  ledger = heading + """
+    "ann@a.example","expired","not tried","","2"
+    "bo@a.example","suppressed","held back: no value for name","","3"
+
+    """
+  result = run_beside(ledger, "status job")
+  expect result.exit_code == 0 and result.stdout == heading + """
+    "ann@a.example","waiting","not tried","","2"
+    "bo@a.example","waiting","not tried","","3"
+
+    """
+}
+
+test "a ledger that can't be read as one is ignored" {
+  ledger = each(
+    concat([""]),
+    concat(["notes\nann@a.example"]),
+    concat(["who,what\nann@a.example,accepted"]),
+    concat([heading, "ann@a.example,accepted,,,2\n\"bo@a.exa"]),
+    concat([heading, "ann@a.example,accepted,", [0xff], ",,2\n"]),
+  )
+  expect run_beside(ledger, "send job") == CommandResult { stdout: "2 accepted\n" }
+}
+
+test "the ledger's apostrophes aren't taken for a loss" {
+  with_job("+ann@a.example,Ann\n'bo@a.example,Bo\n'=cy@a.example,Cy", () => {
+    expect run_command("send job").exit_code == 0
+    seen = Server.seen().size
+    expect run_command("status job").exit_code == 0
+    expect run_command("send job") == CommandResult { stdout: "3 accepted\n" }
+    expect Server.seen().size == seen
   })
 }
