@@ -1,9 +1,12 @@
 // Whatever becomes of the journal, the mailer never takes what's left for the whole story while
 // it has the means to know better.
+import csv
+import tasks
 import server/scenarios {
-  CommandResult, read_file, remove_file, run_command, start_command, wait, write_file,
+  CommandResult, read_file, read_file_bytes, remove_file, run_command, start_command, wait,
+  write_file,
 }
-import ./scene { Server, config, kept, with_job }
+import ./scene { Server, config, kept, statuses, with_job }
 
 with scenarios, Server = scene.new_diary()
 
@@ -40,7 +43,11 @@ test "no command takes a job that has a ledger for a new one" {
     expect run_command("send job").exit_code == 1
     ledger = read_file("job/out/ledger.csv")
     lose(:removed)
-    for command in [each(commands), each(commands)] { expect run_command(command).exit_code == 3 }
+    for command in [each(commands), each(commands)] {
+      result = run_command(command)
+      expect result.exit_code == 3 and result.stderr.contains("ann@a.example")
+    }
+
     expect read_file("job/out/ledger.csv") == ledger and kept().size == 3
   })
 }
@@ -145,5 +152,88 @@ test "the ledger's apostrophes aren't taken for a loss" {
     expect run_command("status job").exit_code == 0
     expect run_command("send job") == CommandResult { stdout: "3 accepted\n" }
     expect Server.seen().size == seen
+  })
+}
+
+table Spelling | start: Str {
+  plain        | "p"
+  capital      | "Zoë"
+  formula      | "+p"
+  quoted       | "'p"
+  both         | "'=p"
+}
+
+table Fate   | rule: Str {
+  accepted   | "end:accept"
+  greylisted | "end:defer:1"
+  refused    | "recipient:refuse"
+  uncertain  | "end:hang_up"
+}
+
+table Command | line: Str {
+  send        | "send job"
+  status      | "status job"
+  release     | "release job last@a.example"
+}
+
+type People = List<(Spelling, Fate)> where it.size <= 4
+
+// The status of each row by the journal alone, with the ledger out of the way.
+fn statuses_by_journal() -> List<Text> {
+  ledger = read_file("job/out/ledger.csv") else panic("there's a ledger")
+  remove_file("job/out/ledger.csv")
+  shown = run_command("status job").stdout
+  write_file("job/out/ledger.csv", ledger)
+  csv.rows(shown, ',')[1..].map(row => row[1])
+}
+
+test "a command runs only if the journal has all that the ledger says was sent" (
+  people: People,
+  bytes_lost: u16,
+  is_list_emptied: Bool,
+  command: Command,
+) {
+  addresses = List.filled_by(people.size, at => "{people[at].0.start}{at}@a.example")
+  fates = List.filled_by(people.size, at => "{addresses[at]}:{people[at].1.rule}")
+    + ["last@a.example:end:hang_up"]
+  everyone = addresses + ["last@a.example"]
+  list = everyone.map(address => "{address},Name").join("\n")
+  with_job(list, fates.map(rule => rule[..]), () => {
+    expect run_command("send job").exit_code == 1
+    whole = read_file_bytes("job/out/journal") else panic("there's a journal")
+    entries_size = whole.size - "mailer journal 1\n".size
+    older = whole[..whole.size - Int(bytes_lost) % (entries_size + 1)]
+    write_file("job/out/journal", older)
+    (listed, recorded) = (statuses(), statuses_by_journal())
+    lost = everyone.filter(address => {
+      at = everyone.find(address) else panic("it's on the list")
+      listed[at] != recorded[at]
+    })
+
+    if is_list_emptied { write_file("job/recipients.csv", "email,name\n") }
+    ledger = read_file("job/out/ledger.csv")
+    seen = Server.seen().size
+    result = run_command(command.line)
+    expect (result.exit_code == 3) == not lost.is_empty() and Server.seen().size == seen
+    if not lost.is_empty() {
+      expect result.stderr.contains("out/journal")
+      expect lost.any(address => result.stderr.contains(address))
+      expect read_file_bytes("job/out/journal") == older
+      expect read_file("job/out/ledger.csv") == ledger
+    }
+  })
+}
+
+test "status doesn't take another command's work for a loss" {
+  with_job("ann@a.example,Ann", ["*:end:hang_up:1"], () => {
+    expect run_command("send job").exit_code == 1
+    simulate(only: [], () => tasks.each_index(3, task => {
+      if task == 0 {
+        expect run_command("release job ann@a.example").exit_code == 0
+        expect run_command("send job").exit_code == 0
+      } else {
+        for _ in 0..3 { expect run_command("status job").exit_code == 0 }
+      }
+    }))
   })
 }
