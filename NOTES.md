@@ -23,7 +23,8 @@
 ## Rules that must always hold
 1. **Nobody gets the notice twice.** A message that may have been accepted is never sent again
    unless a person asks for that, even after a kill or a power cut, and however often its address
-   is on the list.
+   is on the list. That holds for everyone whom the ledger lists as accepted or uncertain, even if
+   an older journal is put back.
 2. **Nobody who opted out is contacted,** however either list spells their address.
 3. **Nobody gets a notice with a hole in it.** A message with an unfilled field is held back and
    reported.
@@ -88,5 +89,9 @@
   it isn't mailed again if it's put back.
 - A journal's torn last line is dropped. Any other damage stops every command on that job.
 - A run whose journal is removed, cut short or added to by anyone else stops, and writes no ledger.
-- A job that has a ledger and no journal stops every command. Removing both starts it afresh.
+- A job that has a ledger and no journal stops every command, whatever the ledger holds. Removing
+  both starts it afresh.
+- The journal has to give each accepted, refused or uncertain address in the ledger that very
+  status, even one that has left the list. A ledger is ignored if it isn't UTF-8 CSV with the columns
+  `address` and `status`. If reading the file fails, the command stops with 3.
 - A run that's refused at the start leaves the last ledger as it was.

@@ -31,7 +31,7 @@ A stand-in's rule is `WHO:STAGE:ACTION`, with `:TIMES` after it if it should wea
 | notice.txt | `Subject: …`, an empty line and the text, with fields such as `{{name}}` |
 | opt-out.txt | One address on each line, or a `#` comment. It has to exist, and may grow during a run |
 | job.json | `from`, `deadline` (RFC 3339) and `server` (HOST:PORT). It may also have `from_name`, `servers` (a HOST:PORT for each domain that has its own), `conversations` (16), `conversations_per_domain` (4) and `reply_seconds` (300) |
-| out/journal | What has been sent. **Keep it, and never put back an older copy, or people are mailed again** |
+| out/journal | What has been sent. **Keep it, and never put back an older copy** |
 | out/ledger.csv | The closing ledger, with a row for each address |
 
 | Status | Meaning |
@@ -45,6 +45,11 @@ A stand-in's rule is `WHO:STAGE:ACTION`, with `:TIMES` after it if it should wea
 `send` exits with 0 if everyone was accepted or had opted out, and with 1 if anyone else is in the
 ledger. It exits with 2 for a mistake in the job, and with 3 if it couldn't finish, because another
 run has the job, the disk failed or the journal is damaged or lost.
+
+If the ledger lists an address as accepted, refused or uncertain, and the journal disagrees, `send`,
+`status` and `release` exit with 3 and change nothing. A ledger that can't be read as one is
+ignored. **With no ledger, an older or missing journal can't be noticed, and people are mailed
+again.** There's none during a run, after a run that didn't finish, or after a `release`.
 
 It speaks plain SMTP, with no TLS, sign-in or MX lookup. Each message takes two syncs of the disk.
 Against a local stand-in, 250,000 addresses took under two minutes and 300 MB. Keep
@@ -78,6 +83,8 @@ may be contacted. Each proof is about one step of a run, and says nothing of a c
   that the journal has as accepted, refused or in doubt, or that it has admitted and not reopened.
 - In one try, a message is completed at most once, and only after an entry saying that it's in doubt
   has been added to the journal and synced. After that, only a 4xx reply marks it safe to retry.
+- `send` and `release` go on only if the journal agrees with each row that was read from the last
+  ledger as accepted, refused or uncertain. Reading those rows is only tested.
 - `release` takes only addresses that were named, and that the journal has as uncertain or refused.
 
 **Opt-outs and the deadline.**

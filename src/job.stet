@@ -6,6 +6,8 @@ import smtp
 import system
 import ./address { Address, Key }
 import ./customers { Customer }
+import ./journal { Listed }
+import ./ledger
 import ./opt_outs
 import ./template { Template }
 
@@ -40,11 +42,12 @@ pub data Unusable { message: LogLine }
 pub data Busy {}
 
 // The job has a ledger, so it isn't new, but it has no journal.
-pub data LostJournal {}
+pub data LostJournal { example: Text? }
 
 LostJournal is Shown {
   fn text(self) -> LogLine {
-    "out/journal is missing. Put it back, or remove out/ledger.csv to mail everyone again"
+    loss: LogLine = if @example is some(address) { ", though the ledger has {address}" } else { "" }
+    "out/journal is missing{loss}. Put it back, or remove out/ledger.csv to mail everyone again"
   }
 }
 
@@ -69,7 +72,10 @@ pub fn Job.read(take folder: Path, take config: Config) -> Job {
   }
 
   job = Job { folder, config, sender, customers: list, notice, default_server, servers }
-  if io.exists(job.ledger_path()) and not io.exists(job.journal_path()) { fail LostJournal {} }
+  if io.exists(job.ledger_path()) and not io.exists(job.journal_path()) {
+    fail LostJournal { example: job.read_ledger().first()?.written }
+  }
+
   job
 }
 
@@ -78,6 +84,16 @@ pub fn Job.read_opt_outs(self) -> Set<Key> {
   opt_outs.read(read_text(@opt_out_path())) catch opt_outs.UnreadableLine(line) {
     fail unusable("opt-out.txt", "{line}")
   }
+}
+
+// A disk that fails isn't taken for a missing ledger, since that could hide an older journal.
+pub fn Job.read_ledger(self) -> List<Listed> {
+  text = io.read_text(@ledger_path()) catch e {
+    if e.reason is :missing | :not_utf8 | :is_folder { return [] }
+    fail e
+  }
+
+  ledger.listed_in(text)
 }
 
 pub fn Job.server_for(self, domain: Str) -> settings.Peer {

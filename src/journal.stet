@@ -30,8 +30,30 @@ Damaged is Shown {
   }
 }
 
+// An address that the last ledger lists as accepted, refused or uncertain.
+pub data Listed { written: Text, address: Key, standing: Standing }
+
+// The journal isn't the one that the ledger was made from, as when a backup has been restored.
+pub data Mismatched { example: Text }
+
+Mismatched is Shown {
+  fn text(self) -> LogLine {
+    "it disagrees with out/ledger.csv about {@example}. Put back the newest journal"
+  }
+}
+
+spec fn agrees(history: History, ledger: [Listed]) -> Bool {
+  every row in ledger { history.get(row.address)?.standing == row.standing }
+}
+
 // Reads the journal without changing it, which is safe while another run adds to it.
-pub fn read(path: Path) -> History { parse(contents_of(path)).history }
+pub fn read(path: Path, ledger: [Listed]) -> History {
+  claim if succeeds { agrees(result, ledger) }
+
+  history = parse(contents_of(path)).history
+  compare(history, ledger)
+  history
+}
 
 // Reads a journal that this run has left at `size`, and fails if any of it has been lost.
 pub fn read_back(path: Path, size: Size) -> History {
@@ -41,9 +63,13 @@ pub fn read_back(path: Path, size: Size) -> History {
 }
 
 // Reads the journal, and readies it for `append`. The caller has to keep other writers out.
-pub fn recover(path: Path) -> Parsed {
+pub fn recover(path: Path, ledger: [Listed]) -> Parsed {
+  claim if succeeds { agrees(result.history, ledger) }
+  claim before io.save(_, _) { compare returned _ }
+
   contents = contents_of(path)
   parsed = parse(contents)
+  compare(parsed.history, ledger)
 
   // Saving it afresh drops a torn end, and makes all that was read durable before it's acted on.
   io.save(path, contents[..parsed.whole_size])
@@ -66,6 +92,16 @@ pub fn append(path: Path, size: Size, entry: Entry) -> Size {
   log.add(line_for(entry, log.size))
   log.sync()
   log.size
+}
+
+fn compare(history: History, ledger: [Listed]) {
+  claim succeeds == agrees(history, ledger)
+
+  for row in ledger {
+    if history.get(row.address)?.standing != row.standing {
+      fail Mismatched { example: row.written }
+    }
+  }
 }
 
 fn contents_of(path: Path) -> List<u8> {

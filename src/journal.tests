@@ -13,7 +13,7 @@ fn entry(address: Key, standing: Standing) -> Entry {
 fn add(added: Entry) { _ = append("journal", io.read("journal").size, added) }
 
 fn write_three_entries() -> List<u8> {
-  expect recover("journal").history.is_empty()
+  expect recover("journal", []).history.is_empty()
   add(entry(ann, :in_doubt))
   add(entry(ann, :accepted))
   add(entry(bo, :in_doubt))
@@ -22,7 +22,8 @@ fn write_three_entries() -> List<u8> {
 
 test "an address's last entry counts" {
   _ = write_three_entries()
-  expect read("journal") == Map.of_pairs([(ann, entry(ann, :accepted)), (bo, entry(bo, :in_doubt))])
+  expect read("journal", [])
+    == Map.of_pairs([(ann, entry(ann, :accepted)), (bo, entry(bo, :in_doubt))])
 }
 
 test "a torn last line is dropped, and the journal goes on" {
@@ -34,9 +35,9 @@ test "a torn last line is dropped, and the journal goes on" {
   }
 
   io.save("journal", contents)
-  expect recover("journal").history.keys() == [ann]
+  expect recover("journal", []).history.keys() == [ann]
   add(entry(bo, :refused))
-  expect read("journal").get(bo) == entry(bo, :refused)
+  expect read("journal", []).get(bo) == entry(bo, :refused)
 }
 
 test "a changed byte is noticed anywhere before the last line break" {
@@ -56,7 +57,7 @@ test "a line that was removed is noticed" {
 
 test "an emptied journal isn't taken for a new one" {
   io.save("journal", "")
-  expect recover("journal") fails Damaged { line: 1 }
+  expect recover("journal", []) fails Damaged { line: 1 }
 }
 
 test "nothing is added to a journal that was removed or torn during the run" {
@@ -71,7 +72,7 @@ test "nothing is added to a journal that was removed or torn during the run" {
 type Entries = List<(Bool, Standing, Text)> where it.size <= 5
 
 test "a journal that's cut anywhere gives the last whole entry of each address" (drawn: Entries) {
-  var histories: List<History> = [recover("journal").history], sizes: List<Int> = [heading.size]
+  var histories: List<History> = [recover("journal", []).history], sizes: List<Int> = [heading.size]
   for (is_ann, standing, detail) in drawn {
     added = Entry { ..entry(if is_ann { ann } else { bo }, standing), detail }
     add(added)

@@ -1,8 +1,8 @@
 // What has become of each address, and why.
 import csv
-import ./address { Address, Key }
+import ./address { Address, Key, key_for }
 import ./customers { Customer }
-import ./journal { History, Standing }
+import ./journal { History, Listed, Standing }
 import ./template { Template }
 
 pub type Status =
@@ -141,6 +141,28 @@ pub fn to_csv(ledger: [Row]) -> Text {
   }
 
   writer.take_text()
+}
+
+// Reads back the rows that only the journal can account for. Text that isn't a ledger has none.
+pub fn listed_in(text: Str) -> List<Listed> {
+  cells = csv.decode<Cells>(text, ',', csv.RecordOptions { unescape_formulas: true }) catch _ {
+    return []
+  }
+
+  cells.filter_map(row => {
+    standing = try standing_behind(try Status.from_name(row.status))
+    Listed { written: row.address, address: try key_for(row.address), standing }
+  })
+}
+
+data Cells { address: Text, status: Text }
+Cells is csv.Csv
+
+table standing_behind(status: Status) -> Standing? {
+  :accepted                           => :accepted
+  :refused                            => :refused
+  :uncertain                          => :in_doubt
+  :suppressed or :expired or :waiting => none
 }
 
 // Counts the rows of each status that has any, as in "2 accepted, 1 refused".

@@ -96,7 +96,7 @@ pub fn run(job: Job) -> List<Row> {
   claim before delivery.deliver(_, _, _) { journal.read_back never called }
 
   opted_out = job.read_opt_outs()
-  journal.Parsed { history, whole_size } = journal.recover(job.journal_path())
+  journal.Parsed { history, whole_size } = journal.recover(job.journal_path(), job.read_ledger())
   io.remove(job.ledger_path())  // It would be out of date if this run didn't finish.
 
   opening = ledger.rows(job.customers, job.notice, opted_out, history, is_over: false)

@@ -31,6 +31,11 @@ claim never uses smtp.Client.write_data except [conversation.begin]
 claim never uses Gate.reopen except [delivery.deliver]
 claim never uses journal.append except [delivery.deliver, release]
 
+// The journal is compared with the last ledger before anything is added to it.
+claim before journal.recover(_, listed) {
+  any Job.read_ledger(_) returned found { identical(listed, found[..]) }
+}
+
 const not_everyone_told: u8 = 1
 const unusable_input: u8 = 2
 const unfinished: u8 = 3
@@ -93,8 +98,18 @@ fn send(job: Job) -> u8 {
   if rows.all(row => row.is_done()) { 0 } else { not_everyone_told }
 }
 
+// Without the lock, another command may remove the ledger and add to the journal between the two
+// reads. So they only disagree if the ledger is still the same afterward.
+fn read_history_unlocked(job: Job) -> History {
+  listed = job.read_ledger()
+  journal.read(job.journal_path(), listed) catch journal.Mismatched(e) {
+    if job.read_ledger() == listed { fail e }
+    journal.read(job.journal_path(), [])
+  }
+}
+
 fn print_status(job: Job) -> u8 {
-  history = journal.read(job.journal_path())
+  history = read_history_unlocked(job)
   is_over = job.time_left() <= 0s
   rows = ledger.rows(job.customers, job.notice, job.read_opt_outs(), history, is_over)
   io.write_stdout(ledger.to_csv(rows))
@@ -141,10 +156,10 @@ fn release(job: Job, addresses: [Text]) -> u8 {
       and can_release(recovered.history, entry.address)
   }
 
-  claim before journal.recover(_) { Job.lock returned _ }
+  claim before journal.recover(_, _) { Job.lock returned _ }
 
   _lock = job.lock()
-  journal.Parsed { history, whole_size } = journal.recover(job.journal_path())
+  journal.Parsed { history, whole_size } = journal.recover(job.journal_path(), job.read_ledger())
   keys = keys_to_release(history, addresses)
   io.remove(job.ledger_path())
 
@@ -208,6 +223,7 @@ fn main() -> u8 {
       mailing.Stopped(_) => io.report(unfinished, "mailer: stopped, and safe to run again")
       LostJournal(e) => io.report(unfinished, "mailer: {e}")
       journal.Damaged(e) => io.report(unfinished, "mailer: out/journal: {e}")
+      journal.Mismatched(e) => io.report(unfinished, "mailer: out/journal: {e}")
       io.Error(e) => io.report(unfinished, "mailer: {e}")
     }
   }
