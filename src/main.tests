@@ -185,3 +185,34 @@ test "a release doesn't outrank an opt-out" {
     expect kept() == ["ann@a.example"]
   })
 }
+
+test "an opt-out that begins with an apostrophe covers the address with and without it" {
+  rows =
+    "+ann@a.example,Ann\nbo@a.example,Bo\n'bo@a.example,Bob\n'cy@a.example,Cy\noneil@a.example,Di"
+  with_job(rows, () => {
+    write_file(
+      "job/opt-out.txt",
+      "'+ann@a.example\n'BO@a.example\ncy@a.example\no'neil@a.example\n",
+    )
+    result = run_command("status job")
+    expect result.exit_code == 0
+    expect result.stdout == """
+      address,status,detail,time,lines
+      "'+ann@a.example","suppressed","opted out","","2"
+      "bo@a.example","suppressed","opted out","","3"
+      "'bo@a.example","suppressed","opted out","","4"
+      "'cy@a.example","waiting","not tried","","5"
+      "oneil@a.example","waiting","not tried","","6"
+
+      """
+  })
+}
+
+test "an opt-out for a whole domain refuses the job" {
+  with_job("ann@a.example,Ann\nbo@a.example,Bo", () => {
+    write_file("job/opt-out.txt", "# All of a.example\n*@a.example\n")
+    result = run_command("send job")
+    expect result.exit_code == 2 and result.stdout == "" and result.stderr.contains("line 2")
+    expect Server.seen().is_empty()
+  })
+}
