@@ -87,3 +87,36 @@ test "the ledger goes by the journal, whether or not an address would be mailed 
   twice = customers.read("email\n{mailed.written}\n{mailed.written}")
   expect rows(twice, notice, Set(), history, true).map(row => row.status) == [status]
 }
+
+// Says whether the customer is left alone once their cell in the ledger is the opt-out list.
+fn is_spared_by_own_cell(written: Str) -> Bool {
+  listed = customers.read("email\n\"{written}\"")
+  notice = Template.read("Subject: Terms\n\nThey change.")
+  cell = csv.rows(to_csv(rows(listed, notice, Set(), Map(), false)), ',')[1][0]
+  opted_out = opt_outs.read(cell) catch _ {
+    // The job is refused, which is right only for what might be meant as a whole domain.
+    return listed[0].address is none
+      or listed[0].key == Key("*@a.example")
+      or listed[0].key == Key("**@a.example")
+  }
+
+  rows(listed, notice, opted_out, Map(), false)[0].status is :suppressed
+}
+
+test "whatever an address begins with, copying it from the ledger opts it out" {
+  starts: List<Text> =
+    ["", "\u{200b}", "\u{200b}\t", "É"] + "aZ1'+-=@#$&*/?^_`\{|}~.".char_list().map(c => "{c}")
+  for first in starts {
+    for second in starts {
+      for rest in ["", "ann"] {
+        expect is_spared_by_own_cell("{first}{second}{rest}@a.example")
+      }
+    }
+  }
+}
+
+test "however long an address is, copying it from the ledger opts it out" {
+  for size in 0..330 {
+    expect is_spared_by_own_cell("+{"a".repeat(size)}@a.example")
+  }
+}

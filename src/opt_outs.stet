@@ -62,3 +62,15 @@ test "everyone is read, whichever of Unicode's line breaks the list has" {
   expect read("ann@example.com{each(breaks)}# By phone{each(breaks)}bo@example.com")
     == Set.of([Key("ann@example.com"), Key("bo@example.com")])
 }
+
+test "no spelling of a whole domain is taken for one address" {
+  stars = each("*", "**", " *", "\u{200b}*", "*\u{ad}", "＊", "")
+  expect read("{stars}@{each("a.example", "A.Example.", "müller.de")}") fails UnreadableLine {
+    number: 1,
+  }
+}
+
+test "a star among other characters is part of an address" {
+  line = each("a*@a.example", "*a@a.example")
+  expect read(line) == Set.of([Key(line)])
+}
