@@ -13,8 +13,7 @@
   always defer, the rest take 35 hours. A repeated deferral could delay only its own message.
 - **Should connecting get `reply_seconds`?** It gets 10 s, and is retried. With more, an unreachable
   server would hold a conversation for longer.
-- **Which odd spellings are one address?** `strauß@` and `strauss@` are. A Turkish `İ` isn't `i`, and
-  in the opt-out list `*@a.example` and `'ann@a.example` each mean just that one address.
+- **Which odd spellings are one address?** `strauß@` and `strauss@` are. A Turkish `İ` isn't `i`.
 - **Should an address in full-width letters be read as the ASCII one?** For now it isn't valid, so
   its row is held back, and in the opt-out list it refuses the job. Reading it as ASCII would change
   which address an existing journal's entries are about. A job that has already mailed such a row
@@ -25,7 +24,8 @@
    unless a person asks for that, even after a kill or a power cut, and however often its address
    is on the list. That holds for everyone whom the ledger lists as accepted or uncertain, even if
    an older journal is put back.
-2. **Nobody who opted out is contacted,** however either list spells their address.
+2. **Nobody who opted out is contacted,** however either list spells their address. One that's
+   copied from the ledger into the opt-out list is never contacted.
 3. **Nobody gets a notice with a hole in it.** A message with an unfilled field is held back and
    reported.
 4. **The ledger tells the truth about everyone.** Each address is in it once. It says `accepted`
@@ -56,6 +56,9 @@
   a mistyped one, such as `{{name}`, refuses the job. A line break in a subject is sent as a space.
 - An opt-out list that's missing, or has a line that isn't an address, refuses the job. During a run
   it pauses sending until it's mended. Taking someone off it has no effect until the next run.
+- In the opt-out list, a line with only stars before its @ isn't an address. Just one apostrophe is
+  taken off a line, so `''ann@` covers `'ann@` and not `ann@`, and `'*@` covers a customer `*@`.
+  Addresses that differ by an apostrophe are two customers.
 - Someone who opts out during their conversation doesn't get the message. Someone who opts out
   afterward keeps their status.
 - A 5xx reply at any stage is `refused`, and so is a server that can't take an international address.

@@ -42,6 +42,13 @@ A stand-in's rule is `WHO:STAGE:ACTION`, with `:TIMES` after it if it should wea
 | expired | No server had taken it by the deadline |
 | uncertain | It was handed over, and no clear answer was recorded |
 
+So that a spreadsheet won't run it as a formula, the ledger and `status` put an apostrophe before an
+address that begins with `+`, `-` or `=`, or with apostrophes and then one of those or its `@`. So
++ann@a.example is written `'+ann@a.example`, and 'bo@a.example stays as it is. An opt-out that begins
+with an apostrophe covers the address both with and without it, so you can paste one from the
+ledger. `release` takes an address without the added apostrophe. A whole domain can't be opted out,
+and a line such as `*@a.example` refuses the job.
+
 `send` exits with 0 if everyone was accepted or had opted out, and with 1 if anyone else is in the
 ledger. It exits with 2 for a mistake in the job, and with 3 if it couldn't finish, because another
 run has the job, the disk failed or the journal is damaged or lost.
@@ -92,7 +99,8 @@ may be contacted. Each proof is about one step of a run, and says nothing of a c
   Both are asked after the waits for the server, the journal and the opt-out file. How long the
   network then takes over the dot isn't covered.
 - The opt-out file is read again at that point, unless it looks unchanged. Each of its lines is
-  taken as an address, is empty or a comment, or stops the list from being read.
+  taken as an address, with and without an apostrophe at its start, or is empty or a comment, or
+  stops the list from being read.
 
 **The notice.**
 - It can be filled in exactly when each of its fields has a value that isn't blank. It's then the
@@ -129,7 +137,7 @@ may be contacted. Each proof is about one step of a run, and says nothing of a c
   through kills, power cuts, disk faults and two runs at once. That's simulated, and test/kills.py
   kills the built program.
 - Which spellings are the same address, which rows' values a customer gets, splitting the opt-out
-  file into lines and noticing that it has changed, and finding the template's fields.
+  file into lines, refusing `*@` there and noticing that it has changed, and finding the template's fields.
 - That every row of the list becomes a customer, and that the closing ledger is given all of the
   gate's opt-outs.
 - The headers and encoding of each message, and the text of the ledger's file.

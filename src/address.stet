@@ -47,7 +47,7 @@ pub fn read_domain(text: Str) -> Text? {
 }
 
 // Copying and pasting leaves spaces around an address, and invisible characters inside it.
-fn without_noise(text: Str) -> Text {
+pub fn without_noise(text: Str) -> Text {
   var visible = ""
   for c in text.chars {
     if not unicode.is_default_ignorable(c) { visible.push_char(c) }

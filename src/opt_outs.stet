@@ -1,6 +1,6 @@
 // The opt-out list, which has one address on each line.
 import unicode
-import ./address { Address, Key }
+import ./address { Address, Key, without_noise }
 
 pub data UnreadableLine { number: Int }
 
@@ -22,25 +22,41 @@ fn keys_in(lines: [Str]) -> Set<Key> {
   claim if succeeds {
     every written in lines {
       line = unicode.trim(written)
-      if Address.read(line) is some(address) {
-        result.has(address.key)
-      } else {
-        line.is_empty() or line.starts_with("#")
-      }
+      (if Address.read(line) is some(address) { result.has(address.key) })
+        and (if behind_apostrophe(line) is some(address) { result.has(address.key) })
+        and (Address.read(line) is not none
+          or behind_apostrophe(line) is not none
+          or line.is_empty()
+          or line.starts_with("#"))
     }
   }
 
   var keys = Set<Key>()
   for index, written in lines {
     line = unicode.trim(written)
-    if Address.read(line) is some(address) {
-      keys.add(address.key)
-    } else if not line.is_empty() and not line.starts_with("#") {
-      fail UnreadableLine { number: index + 1 }
+    (whole, bare) = (Address.read(line), behind_apostrophe(line))
+    is_readable = if whole is some(address) {
+      not is_wildcard(address)
+    } else {
+      bare is not none or line.is_empty() or line.starts_with("#")
     }
+
+    if not is_readable { fail UnreadableLine { number: index + 1 } }
+    if whole is some(address) { keys.add(address.key) }
+    if bare is some(address) { keys.add(address.key) }
   }
 
   keys
+}
+
+// An apostrophe at the start may be part of the address, or the ledger may have added it.
+fn behind_apostrophe(line: Str) -> Address? {
+  Address.read(try without_noise(line).strip_prefix("'"))
+}
+
+// *@a.example is a valid address, but whoever lists it means everyone there.
+fn is_wildcard(address: Address) -> Bool {
+  address.envelope.as_str().cut('@').0.bytes.all(byte => byte == '*')
 }
 
 test "comments and empty lines are skipped" {
