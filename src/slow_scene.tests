@@ -10,16 +10,21 @@ import ./scene
 pub type Stage = greeting | hello | sender | recipient | data | end
 
 // How a domain's server behaves. It waits for `delay` at `stage`, and then accepts unless it has an
-// objection. If it greylists, it defers the first offer of each recipient.
+// objection, which is only to addresses that begin with `objects_to`. If it greylists, it defers
+// the first offer of each recipient.
 pub data Habit {
   stage: Stage = :recipient,
   delay: Duration = 0s,
   objection: Objection? = none,
+  objects_to: Text = "",
   greylists: Bool = false,
 }
 
 pub table Objection | reply: Str {
   defer             | "451 later\r\n"
+  defer_by_policy   | "451 4.7.1 try again later\r\n"
+  full              | "452 4.2.2 mailbox full\r\n"
+  busy              | "421 4.2.1 busy\r\n"
   refuse            | "550 never\r\n"
   babble            | "what?\r\n"
 }
@@ -37,6 +42,7 @@ pub type Tally {
   started: MonotonicTime,
   kept: List<Kept> = [],
   offered: Set<Text> = Set(),
+  connections: Int = 0,
   open: Int = 0,
   most_open: Int = 0,
   hang_ups: Int = 0,
@@ -48,6 +54,7 @@ pub shared port Servers = Tally {
   note_kept,
   note_hang_up,
   kept,
+  connections,
   open,
   most_open,
   hang_ups,
@@ -56,6 +63,7 @@ pub shared port Servers = Tally {
 pub fn new_tally() -> Tally { Tally { started: Clock.monotonic() } }
 
 fn Tally.note_open(edit self, change: Int) {
+  if change > 0 { @connections += 1 }
   @open += change
   @most_open = max(@most_open, @open)
 }
@@ -69,6 +77,7 @@ fn Tally.note_kept(edit self, address: Str, at: MonotonicTime) {
 
 fn Tally.note_hang_up(edit self) { @hang_ups += 1 }
 fn Tally.kept(self) -> List<Kept> { @kept }
+fn Tally.connections(self) -> Int { @connections }
 
 // A connection is open until the mailer closes it, since these servers never do.
 fn Tally.open(self) -> Int { @open }
@@ -133,7 +142,6 @@ fn converse(client: net.Conn, habit: Habit) {
   for stage in Stage.all {
     if stage is :end {
       while next_line(client, edit lines) != "." {}
-      Servers.note_kept(recipient, Clock.monotonic())
     } else if stage is not :greeting {
       command = next_line(client, edit lines)
       if stage is :recipient {
@@ -146,8 +154,12 @@ fn converse(client: net.Conn, habit: Habit) {
       return
     }
 
+    objects = stage == habit.stage
+      and habit.objection is not none
+      and recipient.starts_with(habit.objects_to)
+    if stage is :end and not objects { Servers.note_kept(recipient, Clock.monotonic()) }
     if stage == habit.stage and habit.delay > 0s { pause(client, habit.delay) }
-    if stage == habit.stage and habit.objection is some(objection) {
+    if objects and habit.objection is some(objection) {
       client.add(objection.reply)
 
       // A client whose EHLO is refused tries HELO.
