@@ -211,3 +211,60 @@ test "the answer to the dot is awaited in full" {
   expect cut_off_soon(() => against_stand_in("*:end:stall")).standing == :in_doubt
   expect Clock.monotonic() - started >= 2m
 }
+
+// Plays a server that answers this many times as it should, and then with this reply.
+fn against_objection(step: Int, reply: Str) -> Outcome {
+  listener = net.listen("127.0.0.1", 2525)
+  usual: [Str] = ["220 hi", "250 hi", "250 ok", "250 ok", "354 go"]
+  tasks.cancel_when(
+    () => try_sending(letter_to("ann@a.example")),
+    () => {
+      :ok(client) = listener.next_client() else return
+      for line in usual[..step] {
+        client.add("{line}\r\n") catch _ { return }
+        _ = tasks.sleep(100ms)
+      }
+
+      if step == usual.size { _ = tasks.sleep(2s) }  // The dot has come by then.
+      client.add("{reply}\r\n") catch _ { return }
+      _ = tasks.sleep(1h)
+    },
+  )
+}
+
+table Reason    | text: Str                | is_about_mailbox: Bool {
+  full          | "4.2.2 mailbox full"     | true
+  code_alone    | "4.2.0"                  | true
+  long_code     | "4.2.999 other"          | true
+  policy        | "4.7.1 try again later"  | false
+  system        | "4.3.2 shutting down"    | false
+  other_subject | "4.22.2 other"           | false
+  other_class   | "5.2.2 mailbox full"     | false
+  no_detail     | "4.2. mailbox full"      | false
+  letter        | "4.2.x mailbox full"     | false
+  too_long      | "4.2.2000 other"         | false
+  ip_address    | "4.2.2.1 sends too much" | false
+  code_later    | "slow down, see 4.2.2"   | false
+  words_alone   | "mailbox full"           | false
+  nothing       | ""                       | false
+}
+
+test "a deferral slows its domain unless it's about the mailbox that was named" {
+  (step, code, reason) = (each(0..6), each(400, 421, 450, 452, 499), each(Reason.all))
+  result = against_objection(step, "{code} {reason.text}")
+  is_recipient_named = step >= 3
+  expect result.standing == :unsent
+  expect result.feedback
+    == if code == 421 or not is_recipient_named {
+      :hard_pushback
+    } else if reason.is_about_mailbox {
+      :neutral
+    } else {
+      :mild_pushback
+    }
+}
+
+test "the start of a long reply says what it's about" {
+  expect against_objection(3, "452-4.2.2\r\n452 4.2.2 mailbox full").feedback == :neutral
+  expect against_objection(3, "452-slow down\r\n452 4.2.2 or else").feedback == :mild_pushback
+}
