@@ -9,8 +9,6 @@
 - **Do a conversation's waits add up to make it quiet?** No, each is timed by itself, as
   `reply_seconds` is. A server that takes 4 s over every reply isn't cut off. Beside 20 such
   domains, a prompt one got 6 of its 980 messages in two minutes. Should the waits add up?
-- **Should one full mailbox slow its whole domain?** It does. If 2% of a domain's 50,000 addresses
-  always defer, the rest take 35 hours. A repeated deferral could delay only its own message.
 - **Should connecting get `reply_seconds`?** It gets 10 s, and is retried. With more, an unreachable
   server would hold a conversation for longer.
 - **Which odd spellings are one address?** `strauß@` and `strauss@` are. A Turkish `İ` isn't `i`.
@@ -69,6 +67,8 @@
   back to one, and doubles a gap between conversations, from 1 s. That gap grows to 5 minutes for a
   421, a 4xx before the recipient is named, a hang-up or silence. For other deferrals it grows only
   to 2 s, so that greylisting can't stall a domain. Each run starts its paces afresh.
+- A deferral that's about one mailbox isn't pushback, however many of a domain's get it. Its code
+  4.2.x has to be the first word of the text, with one to three digits for x.
 - Slowed domains start conversations only while they hold fewer than half of them. Half is rounded
   down, but is at least one. If theirs are all quiet, one whose last conversation wasn't may start.
 - A conversation is *quiet* while it has waited 5 s or more to connect, for one reply or to send the

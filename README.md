@@ -62,6 +62,12 @@ It speaks plain SMTP, with no TLS, sign-in or MX lookup. Each message takes two 
 Against a local stand-in, 250,000 addresses took under two minutes and 300 MB. Keep
 `conversations` well below the limit on open files, or the run stops with 3.
 
+## Deferrals
+A deferred message is retried after 2 seconds, and then after twice as long each time. Once the
+recipient has been named, a 4xx reply other than 421 whose text begins with an enhanced code 4.2.x,
+such as `452 4.2.2 mailbox full`, concerns that mailbox alone, and its domain's pace doesn't change.
+Every other deferral slows the whole domain, even `452 mailbox full` with no such code.
+
 ## Silent and slow servers
 A conversation is *quiet* while it has waited 5 seconds or more for its server and hasn't handed its
 message over. When another domain lacks only a free conversation, quiet ones are cut off until they
@@ -140,6 +146,7 @@ may be contacted. Each proof is about one step of a run, and says nothing of a c
   file into lines, refusing `*@` there and noticing that it has changed, and finding the template's fields.
 - That every row of the list becomes a customer, and that the closing ledger is given all of the
   gate's opt-outs.
+- Which replies count as pushback.
 - The headers and encoding of each message, and the text of the ledger's file.
 - That a run ends only once the job is over, and gives each customer the status and the notice that
   the spec does. That's tried on drawn jobs, with and without a restart.

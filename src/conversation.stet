@@ -16,10 +16,11 @@ pub data Outcome { standing: Standing, feedback: Feedback, detail: Text }
 
 // How a conversation ended.
 pub type Ending =
-  | taken                                   // the server accepted the message
-  | declined(code: Int, stage: smtp.Stage)  // it replied with a code that doesn't let us go on
-  | unsupported                             // it can't take an international address
-  | broken                                  // it was unreachable, hung up, fell silent or babbled
+  | taken  // the server accepted the message
+  // it replied with a code that doesn't let us go on
+  | declined(code: Int, stage: smtp.Stage, blames_mailbox: Bool)
+  | unsupported  // it can't take an international address
+  | broken       // it was unreachable, hung up, fell silent or babbled
 
 pub unique type Conversation { connection: net.Conn, client: smtp.Client, patience: Duration }
 
@@ -116,19 +117,19 @@ pub fn Conversation.finish(edit self) -> Outcome {
 
 // Once the dot may have gone, only a 4xx or a 5xx says that the server doesn't have the message.
 pub table standing_after(ending: Ending, was_dot_sent: Bool) -> Standing {
-  :taken                  | true  => :accepted
-  :taken                  | false => :in_doubt
-  :declined(400..=499, _) | _     => :unsent
-  :declined(500..=599, _) | _     => :refused
-  _                       | true  => :in_doubt
-  :unsupported            | false => :refused
-  _                       | false => :unsent
+  :taken                     | true  => :accepted
+  :taken                     | false => :in_doubt
+  :declined(400..=499, _, _) | _     => :unsent
+  :declined(500..=599, _, _) | _     => :refused
+  _                          | true  => :in_doubt
+  :unsupported               | false => :refused
+  _                          | false => :unsent
 }
 
 // A deferral is always retried.
-claim every code: Int, stage: smtp.Stage, was_dot_sent: Bool {
+claim every code: Int, stage: smtp.Stage, blames_mailbox: Bool, was_dot_sent: Bool {
   if 400 <= code <= 499 {
-    standing_after(:declined(code, stage), was_dot_sent) is :unsent
+    standing_after(:declined(code, stage, blames_mailbox), was_dot_sent) is :unsent
   }
 }
 
@@ -141,12 +142,20 @@ fn feedback_from(ending: Ending) -> Feedback {
   match ending {
     :taken => :accepted
     :unsupported => :neutral
-    :declined(421, _) => :hard_pushback
-    :declined(400..=499, :recipients | :data | :body | :end_of_data) => :mild_pushback
-    :declined(500..=599, :recipients | :data | :body | :end_of_data) => :neutral
-    :declined(500..=599, _) => :mild_pushback  // It refuses us, whoever the message is for.
-    :declined(_, _) | :broken => :hard_pushback
+    :declined(421, _, _) => :hard_pushback
+    :declined(400..=499, :recipients | :data | :body | :end_of_data, true) => :neutral
+    :declined(400..=499, :recipients | :data | :body | :end_of_data, false) => :mild_pushback
+    :declined(500..=599, :recipients | :data | :body | :end_of_data, _) => :neutral
+    :declined(500..=599, _, _) => :mild_pushback  // It refuses us, whoever the message is for.
+    :declined(_, _, _) | :broken => :hard_pushback
   }
+}
+
+// Says whether a reply's text begins with an enhanced code 4.2.x, as RFC 3463 writes one.
+fn has_mailbox_code(text: Str) -> Bool {
+  code = text.words().first() else return false
+  detail = code.strip_prefix("4.2.") else return false
+  1 <= detail.size <= 3 and detail.bytes.all(byte => byte.is_digit())
 }
 
 fn outcome(ending: Ending, detail: Str, was_dot_sent: Bool) -> Outcome {
@@ -182,7 +191,7 @@ fn Conversation.talk(edit self, first: [u8], was_dot_sent: Bool) {
   claim if fails stop {
     match stop.ending {
       :taken => last smtp.Client.read returned :sent
-      :declined(code, _) => code == @client.code and if 500 <= code <= 599 { was_refused() }
+      :declined(code, _, _) => code == @client.code and if 500 <= code <= 599 { was_refused() }
       :unsupported => was_refused()
       :broken => true
     }
@@ -255,7 +264,7 @@ fn Conversation.stop_at(self, step: smtp.Step) -> Stop {
   match step {
     :sent => Stop { ending: :taken, detail: reply }
     :failed(:refused) => Stop {
-      ending: :declined(@client.code, @client.stage()),
+      ending: :declined(@client.code, @client.stage(), has_mailbox_code(@client.last_reply_text)),
       detail: "{reply} (at {@stage_name()})",
     }
     :failed(:no_utf8) => Stop {

@@ -3,8 +3,8 @@
 // What a conversation says about its domain.
 pub type Feedback =
   | accepted
-  | neutral        // such as a mailbox that doesn't exist
-  | mild_pushback  // it put off this message, which may be greylisting or one full mailbox
+  | neutral        // such as a mailbox that doesn't exist, or is full
+  | mild_pushback  // it put off this message, which may be greylisting
   | hard_pushback  // it's busy, unreachable or broken
 
 const first_gap = 1s
