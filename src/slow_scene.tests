@@ -18,6 +18,7 @@ pub data Habit {
   objection: Objection? = none,
   objects_to: Text = "",
   greylists: Bool = false,
+  lag: Duration = 0s,  // It also waits this long before every reply.
 }
 
 pub table Objection | reply: Str {
@@ -158,6 +159,7 @@ fn converse(client: net.Conn, habit: Habit) {
       and habit.objection is not none
       and recipient.starts_with(habit.objects_to)
     if stage is :end and not objects { Servers.note_kept(recipient, Clock.monotonic()) }
+    if habit.lag > 0s { pause(client, habit.lag) }
     if stage == habit.stage and habit.delay > 0s { pause(client, habit.delay) }
     if objects and habit.objection is some(objection) {
       client.add(objection.reply)
