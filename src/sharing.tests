@@ -36,3 +36,49 @@ test "a list of slow servers keeps every conversation busy" {
     expect Servers.kept().all(kept => kept.after < 24s * 10)
   })
 }
+
+table Slowness | lag: Duration | last_delay: Duration {
+  slight       | 100ms         | 0s
+  marked       | 700ms         | 0s
+  nearly_quiet | 4900ms        | 0s
+  at_the_end   | 0s            | 30s
+}
+
+type SlowDomains = List<Slowness> where 1 <= it.size <= 8
+type PromptDomains = Int where 1 <= it <= 3
+type Conversations = Int where 2 <= it <= 5
+
+test "once a prompt domain has had a turn, no mix of slow servers holds it up" (
+  drawn: SlowDomains,
+  prompt_domains: PromptDomains,
+  is_listed_first: Bool,
+  conversations: Conversations,
+) {
+  var slow = List<Mailbox>()
+  for number, kind in drawn {
+    habit = Habit { lag: kind.lag, stage: :end, delay: kind.last_delay }
+    slow.append(block("slow{number}-", 1, 6, habit))
+  }
+
+  fine = block("fine", prompt_domains, 12, prompt)
+  list = if is_listed_first { fine + slow } else { slow + fine }
+  with_job(list, 1h, conversations, () => {
+    expect run_command("send job").exit_code == 0
+    expect has_one_copy_each(list) and Servers.hang_ups() == 0
+    for domain in 0..prompt_domains {
+      times = kept_at("fine{domain}").map(kept => kept.after)
+      expect times[times.size - 1] - times[0] < 500ms
+    }
+  })
+}
+
+test "prompt domains with a great deal of mail leave half for the slow ones" {
+  fine = block("fine", 3, 300, Habit { lag: 30ms })
+  slow = block("slow", 4, 10, sluggish)
+  with_job(if each(true, false) { fine + slow } else { slow + fine }, 50s, conversations: 4, () => {
+    expect run_command("send job").exit_code == 1
+
+    // Two conversations get through 4 slow messages in that time, or 555 prompt ones.
+    expect kept_at("slow").size >= 4 and 250 <= kept_at("fine").size < 600
+  })
+}
