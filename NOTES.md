@@ -1,21 +1,10 @@
 # Notes
 
 ## Open questions
-- **Is a domain that has deferred a message one of "the others"?** The rule about half makes room
-  only for domains that aren't slowed. Alone, that lets silent domains stop any domain after one
-  451, against rule 6. So room is also made for a slowed domain whose last conversation wasn't
-  quiet. It may take one conversation beyond the half while no unslowed domain is waiting, and
-  keeps it until that conversation ends or goes quiet. Should it also go ahead of unslowed ones?
-- **Do a conversation's waits add up to make it quiet?** No, each is timed by itself, as
-  `reply_seconds` is. A server that takes 4 s over every reply isn't cut off. Beside 20 such
-  domains, a prompt one got 6 of its 980 messages in two minutes. Should the waits add up?
-- **Should connecting get `reply_seconds`?** It gets 10 s, and is retried. With more, an unreachable
-  server would hold a conversation for longer.
-- **Which odd spellings are one address?** `strauß@` and `strauss@` are. A Turkish `İ` isn't `i`.
-- **Should an address in full-width letters be read as the ASCII one?** For now it isn't valid, so
-  its row is held back, and in the opt-out list it refuses the job. Reading it as ASCII would change
-  which address an existing journal's entries are about. A job that has already mailed such a row
-  keeps its status, but the row is another address once it's mended, and is mailed again.
+- **Should an unreadable ledger with no journal stop a job?** It does, though such a ledger is
+  otherwise ignored. It still shows that the job isn't new, and going on would break rule 1.
+- **Should `release` keep a ledger?** It removes it, as a run does when it starts. Until a run next
+  finishes, an older journal isn't noticed.
 
 ## Rules that must always hold
 1. **Nobody gets the notice twice.** A message that may have been accepted is never sent again
@@ -32,7 +21,8 @@
 5. **Nobody is given up on early.** A message that surely wasn't taken, and wasn't refused, is tried
    again until the deadline, and none is handed over after it.
 6. **A domain that pushes back is slowed down, and the others carry on.** One that falls silent
-   before it's handed a message keeps them waiting for seconds, not minutes.
+   before it's handed a message keeps them waiting for seconds, not minutes. Slow servers don't
+   starve a prompt one, or it them.
 7. **Making room costs no message.** It never leaves one uncertain, sends one twice or gives up on
    one, and a server that answers within `reply_seconds` isn't cut off on every try.
 8. **No more conversations are open than the job allows.**
@@ -41,12 +31,15 @@
 - A held message is `suppressed`, and its detail begins with `held back`. So is a row of the list
   that has no valid address.
 - Addresses are the same if they differ only in case, in spaces around them, in a dot after the
-  domain or in how Unicode is spelled. One with a +tag is another address, for merging and for
-  opting out.
+  domain or in how Unicode is spelled. That covers invisible characters, an accent that's typed
+  separately and a domain's `xn--` form. `ß` is `ss`, and `İ` isn't `i`. One with a +tag is another
+  address, for merging and for opting out.
 - An address isn't valid if it has a character that imitates an ASCII one, such as a full-width
   letter or a ligature, since a server may take it for someone else's. Nor is it valid with
   punctuation or a symbol outside ASCII. A domain that has one, or that the mail library can't put
   in ASCII, has to be written in its `xn--` form.
+- An invalid row that a job has already mailed keeps its status. Once a full-width one is mended,
+  it's another address, and is mailed again.
 - The job names its servers, and they're spoken to in plain SMTP.
 - A value is blank if it has only spaces, control characters and invisible ones, such as U+200B.
 - When rows are merged, the first value in each column that isn't blank wins. Empty rows are skipped.
@@ -71,8 +64,13 @@
   4.2.x has to be the first word of the text, with one to three digits for x.
 - Slowed domains start conversations only while they hold fewer than half of them. Half is rounded
   down, but is at least one. If theirs are all quiet, one whose last conversation wasn't may start.
+  A slowed domain doesn't go ahead of unslowed ones.
+- Domains that aren't slowed take turns. But the fastest that's ready goes first while slower ones
+  hold more than half of the conversations under way, leaving out quiet ones and slowed domains'.
+  Speed goes by whether a domain's last conversation took under 200 ms, 1 s or 5 s, or longer. One
+  that hasn't finished any counts as the slowest.
 - A conversation is *quiet* while it has waited 5 s or more to connect, for one reply or to send the
-  text, and hasn't handed its message over.
+  text, and hasn't handed its message over. Each wait is timed by itself.
 - While a domain that isn't slowed has a message ready and lacks only a free conversation, quiet
   conversations and those of slowed domains together hold at most half. Quiet ones are cut off to
   keep to that, the longest waiting first. That counts as silence.

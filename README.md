@@ -76,11 +76,18 @@ domain is slowed and the message is retried. The retry isn't cut off, so a serve
 within `reply_seconds` gets its mail. Finding that a domain is silent takes one conversation 5
 seconds, so at the defaults, 100 silent domains at the top of a list delay the rest by a minute.
 
+A server that's a little slow over every reply is never quiet, so it isn't cut off. Instead, a domain
+whose last conversation was faster goes to the front of the line while slower domains hold more than
+half of the conversations. So a prompt domain keeps going once it has had its first turn, and the
+slow ones keep about half. Behind 20 domains that took 4 seconds over every reply, a prompt one got
+its first message after 24 seconds, and all 980 a second later.
+
 What can still hold up other domains:
 - The wait for the answer to a message that has been handed over. It's never cut off, and may last
   twice `reply_seconds`.
-- Many servers that take a little under 5 seconds over each reply, which are never quiet.
-- `conversations` of 1, since the only conversation is never cut off.
+- Slow servers that are never quiet, if they're ahead of a domain on the list, until its first turn.
+  At the defaults, every 16 that take 4 seconds over each reply delay it by 24 seconds.
+- `conversations` of 1, since the only conversation is never cut off, and nobody goes ahead for it.
 
 Slowed domains can wait longer. One that went quiet itself shares half of the conversations with
 the silent ones, whose tries may each take `reply_seconds`. And while that half is held, any slowed
@@ -152,8 +159,8 @@ may be contacted. Each proof is about one step of a run, and says nothing of a c
   the spec does. That's tried on drawn jobs, with and without a restart.
 - That a connection is closed when its turn ends, so that no more are open than `conversations`, or
   than `conversations_per_domain` at one domain. The tests count them at the servers.
-- That room is made whenever it's owed, the rule about half, the delays between retries, and how
-  long anyone waits. That's tried on drawn mixes of prompt, greylisting, slow and silent servers.
+- That room is made whenever it's owed, the rule about half, which domain goes first, the delays
+  between retries, and how long anyone waits. That's tried on drawn mixes of prompt, greylisting, slow and silent servers.
 
 ## What's checked as it runs
 - Each line of the journal has a checksum, which is checked whenever the journal is read.

@@ -19,10 +19,21 @@ type Tier =
   | slowed  // its domain has pushed back, but answers promptly
   | silent  // it was cut off, or its domain is slowed and went quiet in its last conversation
 
+// How long a domain's last conversation took. It's rough, so that similar domains just take turns.
+type Speed = fastest | fast | slow | slowest
+
+table speed_of(milliseconds: Int) -> Speed {
+  ..200      => :fastest
+  200..1000  => :fast
+  1000..5000 => :slow
+  else       => :slowest
+}
+
 // A turn that's under way.
 type Call {
   lane: Int,
   tier: Tier,
+  started: Duration,
   waiting_since: Duration? = none,  // The wait for the answer to a message doesn't count.
   went_quiet: Bool = false,
   is_cut_off: Bool = false,
@@ -38,6 +49,7 @@ type Lane {
   cut_off: Heap<Retry> = Heap(),  // the retries whose last try was cut off
   was_last_a_retry: Bool = false,
   was_last_quiet: Bool = false,
+  speed: Speed = :slowest,
   active: Int = 0,
   rests_until: Duration = 0s,
 }
@@ -46,9 +58,13 @@ type Lane {
 type Place = (Duration, Int)
 type Line = SortedMap<Place, ()>
 
+// The lanes of the healthy line again, by speed. The slowest can't overtake, so they have no line.
+type SpeedLines { lines: List<Line> = List.filled_by(Int(Speed.slowest), _ => Line.new()) }
+
 pub type Schedule {
   lanes: List<Lane>,
-  lines: List<Line>,              // by tier
+  lines: List<Line>,  // by tier
+  by_speed: SpeedLines = SpeedLines {},
   calls: Map<Int, Call> = Map(),  // by customer
   conversations: Int,
   max_per_domain: Int,
@@ -223,20 +239,24 @@ pub fn Schedule.start(edit self, now: Duration) -> Turn? {
   }
 
   if @is_full() { return none }
-  (tier, (due, lane)) = try @first_in_line(now)
+  (tier, (due, first)) = try @first_in_line(now)
   if due > now { return none }
 
-  prove @lanes.get(lane) is some(found) and found.due(tier) == due
+  prove @lanes.get(first) is some(found) and found.due(tier) == due
+  lane = if tier is :healthy { @overtaker(now) else first } else { first }
+
   spec before = @lanes
   leave_line(edit @lines, @lanes[lane], lane)
+  @by_speed.leave(@lanes[lane], lane)
   (customer, retry_delay) = @lanes[lane].start(tier, now)
   join_line(edit @lines, @lanes[lane], lane)
+  @by_speed.join(@lanes[lane], lane)
 
   // The message was waiting in this lane, so it wasn't under way.
   prove before[lane].copies(customer) >= 1
   prove before.sum(each => each.copies(customer)) >= 1
   prove not @calls.has(customer)
-  @calls[customer] = Call { lane, tier }
+  @calls[customer] = Call { lane, tier, started: now }
   Turn { customer, retry_delay }
 }
 
@@ -337,7 +357,9 @@ pub fn Schedule.finish(edit self, turn: Turn, feedback: Feedback, will_retry: Bo
 
   edit lane = @lanes[call.lane]
   leave_line(edit @lines, lane, call.lane)
+  @by_speed.leave(lane, call.lane)
   lane.active -= 1
+  lane.speed = speed_of((now - call.started).ms())
   lane.was_last_quiet = call.went_quiet
   lane.pace = lane.pace.after(feedback, @max_per_domain)
   lane.rests_until = max(lane.rests_until, now + lane.pace.gap)
@@ -348,6 +370,7 @@ pub fn Schedule.finish(edit self, turn: Turn, feedback: Feedback, will_retry: Bo
   }
 
   join_line(edit @lines, lane, call.lane)
+  @by_speed.join(lane, call.lane)
 }
 
 // A quiet or slowed domain may stall for minutes, so the other half is kept for the rest.
@@ -420,6 +443,46 @@ fn Schedule.may_start(self, tier: Tier, now: Duration) -> Bool {
   // Room that was made for one tier mustn't go to a later one.
   is_any_ahead = @lines[..Int(tier)].any(line => first_place(line) is some((due, _)) and due <= now)
   not is_any_ahead or @laggards(now) < @slow_share()
+}
+
+// If domains only took turns, slow servers would hold nearly every conversation. So the fastest
+// lane that's ready goes to the front of the healthy line while slower ones hold the greater part.
+fn Schedule.overtaker(self, now: Duration) -> Int? {
+  claim if result is some(position) {
+    @lanes.get(position) is some(lane) and lane.due(:healthy) is some(due) and due <= now
+  }
+
+  for line in @by_speed.lines {
+    (_, position) = line.first()?.key else continue
+    lane = @lanes[position]
+    due = lane.due(:healthy) else panic("a lane leaves its line before it changes")
+    if due <= now {
+      return if @is_outnumbered(lane.speed, now) { position } else { none }
+    }
+  }
+
+  none
+}
+
+// Laggards don't count as slower, or they could use up the part that's kept for slow servers.
+fn Schedule.is_outnumbered(self, speed: Speed, now: Duration) -> Bool {
+  speeds = @calls.filter_map((_, call) => {
+    if call.tier is :healthy and not call.is_quiet(now) { @lanes[call.lane].speed } else { none }
+  })
+
+  speeds.count(other => Int(other) > Int(speed)) * 2 > speeds.size
+}
+
+fn SpeedLines.leave(edit self, lane: Lane, position: Int) {
+  if lane.speed is not :slowest and lane.due(:healthy) is some(due) {
+    _ = @lines[Int(lane.speed)].remove((due, position))
+  }
+}
+
+fn SpeedLines.join(edit self, lane: Lane, position: Int) {
+  if lane.speed is not :slowest and lane.due(:healthy) is some(due) {
+    _ = @lines[Int(lane.speed)].put((due, position), ())
+  }
 }
 
 // A lane's places in line come from its state, so it leaves before a change and joins after it.

@@ -167,6 +167,44 @@ test "a message that was cut off doesn't wait for the rest of its domain's" {
   _ = schedule.expect_start(8s, 0)
 }
 
+test "the fastest domain overtakes only while slower ones hold the greater part" {
+  var schedule = schedule_of("abcdefaaa")
+  first = schedule.expect_start(0s, 0)
+  slow = List.filled_by(3, at => schedule.expect_start(0s, at + 1))
+  schedule.finish(first, :accepted, false, 10ms)
+  _ = schedule.expect_start(10ms, 6)
+
+  for at, next in [7, 4] {
+    schedule.finish(slow[at], :accepted, false, 20s)
+    _ = schedule.expect_start(20s, next)
+  }
+}
+
+test "a fast domain's retry overtakes once it's due, and not before" {
+  var schedule = schedule_of("abcde", conversations: 2)
+  first = schedule.expect_start(0s, 0)
+  _ = schedule.expect_start(0s, 1)
+  schedule.finish(first, :neutral, true, 0s)
+  schedule.finish(schedule.expect_start(0s, 2), :accepted, false, 2s)
+  _ = schedule.expect_start(2s, 0)
+}
+
+test "a slowed domain doesn't overtake, however fast it is" {
+  var schedule = schedule_of("abcda", conversations: 2)
+  first = schedule.expect_start(0s, 0)
+  _ = schedule.expect_start(0s, 1)
+  schedule.finish(first, :mild_pushback, true, 0s)
+  _ = schedule.expect_start(2s, 2)
+}
+
+test "a fast domain doesn't take what silent ones leave from those that are untried" {
+  var schedule = schedule_of("abcda", conversations: 3)
+  first = schedule.expect_start(0s, 0)
+  for customer in 1..3 { _ = schedule.expect_wait(0s, customer) }
+  schedule.finish(first, :accepted, false, 10ms)
+  _ = schedule.expect_start(5s, 3)
+}
+
 table Domain | letter: Str {
   a          | "a"
   b          | "b"

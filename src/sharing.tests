@@ -67,7 +67,9 @@ test "once a prompt domain has had a turn, no mix of slow servers holds it up" (
     expect has_one_copy_each(list) and Servers.hang_ups() == 0
     for domain in 0..prompt_domains {
       times = kept_at("fine{domain}").map(kept => kept.after)
-      expect times[times.size - 1] - times[0] < 500ms
+
+      // A message takes under 25 ms here, and at worst they all share one conversation.
+      expect times[times.size - 1] - times[0] < 25ms * fine.size
     }
   })
 }
