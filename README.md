@@ -123,6 +123,7 @@ may be contacted. Each proof is about one step of a run, and says nothing of a c
   address are the same customer's.
 
 **The ledger.**
+- The list is read to its end, and the line of each row that isn't empty is given to a customer.
 - No two merged customers have the same address, and the ledger has one row for each.
 - It says accepted, refused or uncertain exactly when the journal's history does. The rest are
   suppressed if they've opted out, lack a value or have no valid address. Otherwise they're expired
@@ -151,7 +152,7 @@ may be contacted. Each proof is about one step of a run, and says nothing of a c
   kills the built program.
 - Which spellings are the same address, which rows' values a customer gets, splitting the opt-out
   file into lines, refusing `*@` there and noticing that it has changed, and finding the template's fields.
-- That every row of the list becomes a customer, and that the closing ledger is given all of the
+- That no row is given to two customers, and that the closing ledger is given all of the
   gate's opt-outs.
 - Which replies count as pushback.
 - The headers and encoding of each message, and the text of the ledger's file.

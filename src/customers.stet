@@ -20,6 +20,17 @@ NoAddressColumn is Shown {
   fn text(self) -> LogLine { "its first row has to name a column \"email\"" }
 }
 
+// The reader has no names yet when it reads the heading.
+spec fn has_every_row(customers: [Customer]) -> Bool {
+  every csv.Reader.next(reader) returned found {
+    if found
+        and not reader.names.is_empty()
+        and not reader.row.all(cell => template.is_blank(cell)) {
+      any customer in customers { customer.lines.has(reader.line) }
+    }
+  }
+}
+
 // Returns one customer for each address, in the order of their first rows.
 pub fn read(text: Str) -> List<Customer> {
   claim if succeeds {
@@ -28,12 +39,18 @@ pub fn read(text: Str) -> List<Customer> {
     }
   }
 
+  // The list is read to its end, and every row that isn't empty is given to a customer.
+  claim if succeeds {
+    last csv.Reader.next returned false and has_every_row(result)
+  }
+
   var rows = csv.named_reader(text, ',')
   rows.rename_columns(name => template.field_name(name))
   column = rows.names.find(address_column) else fail NoAddressColumn {}
 
   var customers = List<Customer>(), positions = Map<Key, Int>()
   while rows.next() {
+    invariant has_every_row(customers)
     invariant every at, customer in customers {
       if customer.key is some(known) { positions.get(known) == at }
     }
@@ -61,6 +78,8 @@ pub fn read(text: Str) -> List<Customer> {
 
 // For each column, the first value that isn't blank wins.
 fn Customer.add_row(edit self, line: Int, names: [Text], cells: [Text]) {
+  claim @lines == old @lines + [line] and @key == old @key
+
   @lines.push(line)
   for column, name in names {
     value = unicode.trim(cells[column])

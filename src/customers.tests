@@ -49,3 +49,47 @@ test "a cell that shows nothing doesn't hide a later row's value" {
   customers = read("email,name\nann@a.example,{each("\u{200b}", "\u{1}")}\nann@a.example,Ann\n")
   expect customers[0].values.get("name") == "Ann"
 }
+
+// Each row is an address and a name. Every row that isn't empty has to belong to one customer.
+fn expect_no_row_lost(rows: [(Text, Text)]) {
+  var text = "email,name\n", line = 2, expected = List<Int>()
+  for (written, name) in rows {
+    row = "\"{written.replace("\"", "\"\"")}\",\"{name.replace("\"", "\"\"")}\"\n"
+    if not template.is_blank(written + name) { expected.push(line) }
+    text.add(row)
+    line += row.count("\n")
+  }
+
+  expect read(text).flat_map(customer => customer.lines).sorted() == expected
+}
+
+test "no character makes a row vanish, wherever it is" {
+  for code in 0..0x250 {
+    c = Char.of(u32(code)) else panic("that's a character")
+    expect_no_row_lost([
+      ("{c}1@a.example", "Ann"),
+      ("b{c}o@a.example", ""),
+      ("cy@a.example{c}", "Cy"),
+      ("{c}{c} note", ""),
+      ("{c}", ""),
+      ("", "{c}"),
+      ("di@a.example", "{c}"),
+    ])
+  }
+}
+
+type Cell = spelled(Spelling) | before(Text, Spelling) | other(Text) | heading | empty
+
+fn Cell.text(self) -> Text {
+  match self {
+    :spelled(spelling) => spelling.text
+    :before(text, spelling) => text + spelling.text
+    :other(text) => text
+    :heading => "email"
+    :empty => ""
+  }
+}
+
+test "every row that isn't empty belongs to exactly one customer" (rows: List<(Cell, Cell)>) {
+  expect_no_row_lost(rows.map(((written, name)) => (written.text(), name.text())))
+}

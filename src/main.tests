@@ -216,3 +216,17 @@ test "an opt-out for a whole domain refuses the job" {
     expect Server.seen().is_empty()
   })
 }
+
+test "a row that begins with # isn't a comment" {
+  with_job("#1@a.example,Ann\n# note,Bo\n,\ncy@a.example,Cy\n", () => {
+    result = run_command("status job")
+    expect result.exit_code == 0
+    expect result.stdout == """
+      address,status,detail,time,lines
+      "#1@a.example","waiting","not tried","","2"
+      "# note","suppressed","held back: not a valid address","","3"
+      "cy@a.example","waiting","not tried","","5"
+
+      """
+  })
+}
