@@ -68,3 +68,74 @@ test "no symbol, punctuation or imitation of ASCII makes another address by clin
 }
 
 test "a domain that has no ASCII form is refused" { expect key_of("ann@ｶﾀ.jp") is none }
+
+// Two ASCII addresses are the same only if they differ in case, so that's all that a key may lose.
+fn expect_only_case_lost(text: Str) {
+  if key_of(text) is some(key) { expect key == Key(text.lower_ascii()) }
+}
+
+const local_chars = "abAZ019#$&'*+-/=?^_`\{|}~."
+
+test "every ASCII character, and every pair of them, tells addresses apart" {
+  domain = each("a.example", "gmail.com", "googlemail.com")
+  for c in local_chars.chars { expect key_of("a{c}b@{domain}") is not none }
+
+  for first in u8('!')..=u8('~') {
+    for second in u8('!')..=u8('~') {
+      pair = "{Char(first)}{Char(second)}"
+      for text in [
+        "{pair}ann@{domain}",
+        "an{pair}n@{domain}",
+        "ann{pair}@{domain}",
+        "ann@a{pair}{domain}",
+      ] {
+        expect_only_case_lost(text)
+      }
+    }
+  }
+}
+
+test "the whole of a long address counts" {
+  for size in 1..=63 {
+    text = "{"a".repeat(size)}b@{"c".repeat(size)}.{"d".repeat(size)}.example"
+    expect key_of(text) == Key(text)
+  }
+}
+
+// Keeps the characters that could be in that part of an address.
+fn only(text: Str, others: Str) -> Text {
+  text.bytes
+    .filter(byte => byte.is_letter() or byte.is_digit() or others.bytes.has(byte))
+    .utf8_lossy()
+}
+
+test "no word in an ASCII address is dropped or rewritten" (name: List<Text>, domain: List<Text>) {
+  for word in name + domain + [name.join(""), domain.join(".")] {
+    (part, label) = (only(word, local_chars), only(word, ".-_"))
+    for local in ["ann", part, "{part}ann", "ann{part}"] {
+      for host in ["a.example", label, "{label}a.example", "a.example{label}", "a.{label}"] {
+        if not host.ends_with(".") { expect_only_case_lost("{local}@{host}") }
+      }
+    }
+  }
+}
+
+test "beyond ASCII, a key loses only case and how an accent is typed" {
+  for code in 0x80..0x20000 {
+    c = Char.of(u32(code)) else continue
+    if unicode.is_default_ignorable(c) { continue }
+    text = "a{c}b@a.example"
+    if key_of(text) is some(key) {
+      expect unicode.nfd(Text(key)) == unicode.nfd(unicode.fold_full(unicode.nfd(text)))
+    }
+  }
+}
+
+test "domains that differ by an accent or a script are apart" {
+  domains: [Str] = ["muller.de", "müller.de", "mueller.de", "múller.de", "mуller.de"]
+  local = each("jo", "zoë")
+  expect Set.of(domains.filter_map(domain => key_of("{local}@{domain}"))).size == domains.size
+}
+
+expect key_of("strauß@a.example") == Key("strauss@a.example")
+expect key_of("İpek@a.example") is some(key) and key != Key("ipek@a.example")

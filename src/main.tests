@@ -230,3 +230,18 @@ test "a row that begins with # isn't a comment" {
       """
   })
 }
+
+test "addresses that differ by one mark are different customers" {
+  with_job("ann_b@a.example,Ann\nann-b@a.example,Anna\nannb@a.example,Annie\n", () => {
+    write_file("job/opt-out.txt", "ann-b@a.example\n")
+    result = run_command("status job")
+    expect result.exit_code == 0
+    expect result.stdout == """
+      address,status,detail,time,lines
+      "ann_b@a.example","waiting","not tried","","2"
+      "ann-b@a.example","suppressed","opted out","","3"
+      "annb@a.example","waiting","not tried","","4"
+
+      """
+  })
+}
