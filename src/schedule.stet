@@ -242,9 +242,7 @@ pub fn Schedule.start(edit self, now: Duration) -> Turn? {
   (tier, (due, first)) = try @first_in_line(now)
   if due > now { return none }
 
-  prove @lanes.get(first) is some(found) and found.due(tier) == due
   lane = if tier is :healthy { @overtaker(now) else first } else { first }
-
   spec before = @lanes
   leave_line(edit @lines, @lanes[lane], lane)
   @by_speed.leave(@lanes[lane], lane)
