@@ -9,8 +9,8 @@
 ## Rules that must always hold
 1. **Nobody gets the notice twice.** A message that may have been accepted is never sent again
    unless a person asks for that, even after a kill or a power cut, and however often its address
-   is on the list. That holds for everyone whom the ledger lists as accepted or uncertain, even if
-   an older journal is put back.
+   is on the list. Even an older journal doesn't send it again to anyone whom the ledger lists as
+   accepted or uncertain.
 2. **Nobody who opted out is contacted,** however either list spells their address. One that's
    copied from the ledger into the opt-out list is never contacted.
 3. **Nobody gets a notice with a hole in it.** A message with an unfilled field is held back and
@@ -64,7 +64,8 @@
   4.2.x has to be the first word of the text, with one to three digits for x.
 - Slowed domains start conversations only while they hold fewer than half of them. Half is rounded
   down, but is at least one. If theirs are all quiet, one whose last conversation wasn't may start.
-  A slowed domain doesn't go ahead of unslowed ones.
+  It keeps that conversation until it ends or goes quiet. A slowed domain doesn't go ahead of
+  unslowed ones.
 - Domains that aren't slowed take turns. But the fastest that's ready goes first while slower ones
   hold more than half of the conversations under way, leaving out quiet ones and slowed domains'.
   Speed goes by whether a domain's last conversation took under 200 ms, 1 s or 5 s, or longer. One

@@ -63,10 +63,10 @@ Against a local stand-in, 250,000 addresses took under two minutes and 300 MB. K
 `conversations` well below the limit on open files, or the run stops with 3.
 
 ## Deferrals
-A deferred message is retried after 2 seconds, and then after twice as long each time. Once the
-recipient has been named, a 4xx reply other than 421 whose text begins with an enhanced code 4.2.x,
-such as `452 4.2.2 mailbox full`, concerns that mailbox alone, and its domain's pace doesn't change.
-Every other deferral slows the whole domain, even `452 mailbox full` with no such code.
+A deferred message is retried after 2 seconds, and then after twice as long each time, up to 15
+minutes. Once the recipient has been named, a 4xx reply other than 421 whose text begins with an
+enhanced code 4.2.x, such as `452 4.2.2 mailbox full`, concerns that mailbox alone, and its domain's
+pace doesn't change. Every other deferral slows the whole domain, even a bare `452 mailbox full`.
 
 ## Silent and slow servers
 A conversation is *quiet* while it has waited 5 seconds or more for its server and hasn't handed its
@@ -150,10 +150,11 @@ may be contacted. Each proof is about one step of a run, and says nothing of a c
 - That the journal reads back what was written, and that the whole program sends no second copy
   through kills, power cuts, disk faults and two runs at once. That's simulated, and test/kills.py
   kills the built program.
-- Which spellings are the same address, which rows' values a customer gets, splitting the opt-out
-  file into lines, refusing `*@` there and noticing that it has changed, and finding the template's fields.
-- That no row is given to two customers, and that the closing ledger is given all of the
-  gate's opt-outs.
+- Which spellings are the same address, which rows' values a customer gets, and finding the
+  template's fields.
+- Splitting the opt-out file into lines, finding an apostrophe or `*@` at the start of one, and
+  noticing that the file has changed.
+- That no row is given to two customers, and that the closing ledger has all the gate's opt-outs.
 - Which replies count as pushback.
 - The headers and encoding of each message, and the text of the ledger's file.
 - That a run ends only once the job is over, and gives each customer the status and the notice that
@@ -161,9 +162,10 @@ may be contacted. Each proof is about one step of a run, and says nothing of a c
 - That a connection is closed when its turn ends, so that no more are open than `conversations`, or
   than `conversations_per_domain` at one domain. The tests count them at the servers.
 - That room is made whenever it's owed, the rule about half, which domain goes first, the delays
-  between retries, and how long anyone waits. That's tried on drawn mixes of prompt, greylisting, slow and silent servers.
+  between retries, and how long anyone waits. That's tried on drawn mixes of prompt, greylisting,
+  slow and silent servers.
 
 ## What's checked as it runs
 - Each line of the journal has a checksum, which is checked whenever the journal is read.
-- The program panics if a held message gets a turn, a domain that's due has no message, or the mail
-  library rejects a filled notice. It isn't proved that these never happen.
+- The program panics if a held message gets a turn, a domain that's due or in line has no message, or
+  the mail library rejects a filled notice. It isn't proved that these never happen.
