@@ -1,16 +1,13 @@
 # Notes
 
 ## Open questions
-- **Should an unreadable ledger with no journal stop a job?** It does, though such a ledger is
-  otherwise ignored. It still shows that the job isn't new, and going on would break rule 1.
-- **Should `release` keep a ledger?** It removes it, as a run does when it starts. Until a run next
-  finishes, an older journal isn't noticed.
+None.
 
 ## Rules that must always hold
 1. **Nobody gets the notice twice.** A message that may have been accepted is never sent again
    unless a person asks for that, even after a kill or a power cut, and however often its address
-   is on the list. Even an older journal doesn't send it again to anyone whom the ledger lists as
-   accepted or uncertain.
+   is on the list. No change to the list or the notice sends it again. Even an older journal doesn't
+   send it again to anyone whom the ledger lists as accepted or uncertain.
 2. **Nobody who opted out is contacted,** however either list spells their address. One that's
    copied from the ledger into the opt-out list is never contacted.
 3. **Nobody gets a notice with a hole in it.** A message with an unfilled field is held back and
@@ -26,6 +23,9 @@
 7. **Making room costs no message.** It never leaves one uncertain, sends one twice or gives up on
    one, and a server that answers within `reply_seconds` isn't cut off on every try.
 8. **No more conversations are open than the job allows.**
+9. **No account is left out, or mixed with another.** A notice that goes has every one of that
+   customer's rows in each section, and never fills a section from two rows at once.
+10. **`preview` shows exactly the subject and text that `send` would hand over.**
 
 ## Other rules
 - A held message is `suppressed`, and its detail begins with `held back`. So is a row of the list
@@ -42,7 +42,25 @@
   it's another address, and is mailed again.
 - The job names its servers, and they're spoken to in plain SMTP.
 - A value is blank if it has only spaces, control characters and invisible ones, such as U+200B.
-- When rows are merged, the first value in each column that isn't blank wins. Empty rows are skipped.
+- Empty rows are skipped. A row that has only an address isn't empty, so it's blank in any section.
+- Outside the sections, a field takes the first value that isn't blank. Rows that give it different
+  values hold the message back, unless it's `email` or is in `first_wins`. That's so even if a
+  section has the field too.
+- A section is written once for each row, skipping one whose values for its fields all came in one
+  earlier row. `{{email}}` in a section is that row's own spelling. A blank there holds the message.
+- Spaces don't matter after a marker's `#` or `/` either. Any other name that begins with one of
+  those, such as `{{#accounts}}`, is an ordinary field.
+- A detail gives one reason: an invalid address, an opt-out, a missing value outside the sections,
+  disagreement, or else a blank in a section. Its fields are in the order that they first come
+  outside the sections, or for the last reason, inside them.
+- `preview` also finds a row whose address isn't valid. It takes an address without the ledger's
+  added apostrophe, as `release` does. It prints control characters as they'd be sent, and each line
+  break as LF. It goes by the files as they are now, which a run that's under way may not have seen.
+- An accepted or uncertain customer is marked `changed since sent` while their subject or text
+  differs from the last that was handed over, or their rows would hold it back, even if they've since
+  opted out. Another sender isn't a change, nor is CR LF for LF in the text. What earlier versions
+  sent is never marked.
+- A run reads the list and the notice once, so a change during it is marked by the next command.
 - Fields and columns match whatever their case. A field with no column holds back every message, and
   a mistyped one, such as `{{name}`, refuses the job. A line break in a subject is sent as a space.
 - An opt-out list that's missing, or has a line that isn't an address, refuses the job. During a run
@@ -91,8 +109,10 @@
   it isn't mailed again if it's put back.
 - A journal's torn last line is dropped. Any other damage stops every command on that job.
 - A run whose journal is removed, cut short or added to by anyone else stops, and writes no ledger.
-- A job that has a ledger and no journal stops every command, whatever the ledger holds. Removing
-  both starts it afresh.
+- A job that has a ledger and no journal stops every command, even if the ledger can't be read as
+  one. Removing both starts it afresh.
+- `release` removes the ledger, as a run does when it starts. Until a run next finishes, an older
+  journal isn't noticed.
 - The journal has to give each accepted, refused or uncertain address in the ledger that very
   status, even one that has left the list. A ledger is ignored if it isn't UTF-8 CSV with the columns
   `address` and `status`. If reading the file fails, the command stops with 3.
