@@ -2,7 +2,7 @@
 import csv
 import unicode
 import ./address { Address, Key, key_for }
-import ./template { Values }
+import ./template { ListRow }
 
 const address_column = "email"
 
@@ -10,9 +10,10 @@ pub data Customer {
   written: Text,      // the address as its first valid row spells it, or else its first row
   key: Key?,          // none if that doesn't have an address's form
   address: Address?,  // none if that isn't a valid address
-  lines: List<Int>,   // where its rows are in the file
-  values: Values,
+  rows: List<ListRow>,
 } where address is none or key == address?.key
+
+pub fn Customer.lines(self) -> List<Int> { @rows.map(row => row.line) }
 
 pub data NoAddressColumn {}
 
@@ -26,7 +27,9 @@ spec fn has_every_row(customers: [Customer]) -> Bool {
     if found
         and not reader.names.is_empty()
         and not reader.row.all(cell => template.is_blank(cell)) {
-      any customer in customers { customer.lines.has(reader.line) }
+      any customer in customers {
+        any row in customer.rows { row.line == reader.line }
+      }
     }
   }
 }
@@ -65,9 +68,10 @@ pub fn read(text: Str) -> List<Customer> {
     if key is some(known) { position = positions.get_or_insert(known, customers.size) }
 
     if position == customers.size {
-      customers.push(Customer { written, key, address, lines: [], values: Map() })
+      customers.push(Customer { written, key, address, rows: [] })
     } else if customers[position].address is none and address is not none {
-      customers[position] = Customer { ..customers[position], written, address }
+      edit customer = customers[position]
+      customer = Customer { ..customer, written, address }
     }
 
     customers[position].add_row(rows.line, rows.names, rows.row)
@@ -76,13 +80,19 @@ pub fn read(text: Str) -> List<Customer> {
   customers
 }
 
-// For each column, the first value that isn't blank wins.
 fn Customer.add_row(edit self, line: Int, names: [Text], cells: [Text]) {
-  claim @lines == old @lines + [line] and @key == old @key
+  claim @rows == old @rows + [ListRow { line, values: values_in(names, cells) }]
+  claim @key == old @key
 
-  @lines.push(line)
+  @rows.push(ListRow { line, values: values_in(names, cells) })
+}
+
+fn values_in(names: [Text], cells: [Text]) -> Map<Text, Text> {
+  var values = Map<Text, Text>()
   for column, name in names {
     value = unicode.trim(cells[column])
-    if not template.is_blank(value) and not @values.has(name) { @values[name] = value }
+    if not template.is_blank(value) { values[name] = value }
   }
+
+  values
 }

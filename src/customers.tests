@@ -1,3 +1,7 @@
+fn filled(text: Str, customer: Customer) -> Text {
+  template.Template.read("Subject: Hi\n\n{text}").fill(customer.rows).body
+}
+
 test "the rows of one address are merged, and the first value wins" {
   customers = read("""
     Name, Email ,plan
@@ -7,14 +11,17 @@ test "the rows of one address are merged, and the first value wins" {
     """)
 
   expect customers.map(customer => customer.written) == ["Ann@example.com", "bo@example.com"]
-  expect customers[0].lines == [2, 4]
-  expect customers[0].values
-    == Map.of_pairs([("name", "Ann"), ("email", "Ann@example.com"), ("plan", "Gold")])
+  expect customers[0].lines() == [2, 4]
+  expect customers[0].rows.map(row => row.values) == [
+    Map.of_pairs([("name", "Ann"), ("email", "Ann@example.com")]),
+    Map.of_pairs([("name", "Annie"), ("email", "ann@EXAMPLE.com"), ("plan", "Gold")]),
+  ]
+  expect filled(`{{name}} {{email}} {{plan}}`, customers[0]) == "Ann Ann@example.com Gold\n"
 }
 
 test "each row with no valid address is kept apart" {
   customers = read("email,name\n,Ann\n,Bo\nnowhere,Cy\n")
-  expect customers.map(customer => customer.lines) == [[2], [3], [4]]
+  expect customers.map(customer => customer.lines()) == [[2], [3], [4]]
   expect customers.all(customer => customer.address is none)
 }
 
@@ -38,7 +45,7 @@ test "each person is one customer, who has all of that person's rows" (rows: Lis
   for index, row in rows { expected.get_or_insert(row.person, []).push(index + 2) }
 
   customers = read("email\n{rows.map(row => row.text).join("\n")}")
-  expect customers.map(customer => customer.lines) == expected.values()
+  expect customers.map(customer => customer.lines()) == expected.values()
 }
 
 test "the empty rows that a spreadsheet leaves aren't customers" {
@@ -47,7 +54,7 @@ test "the empty rows that a spreadsheet leaves aren't customers" {
 
 test "a cell that shows nothing doesn't hide a later row's value" {
   customers = read("email,name\nann@a.example,{each("\u{200b}", "\u{1}")}\nann@a.example,Ann\n")
-  expect customers[0].values.get("name") == "Ann"
+  expect filled(`{{name}}`, customers[0]) == "Ann\n"
 }
 
 // Each row is an address and a name. Every row that isn't empty has to belong to one customer.
@@ -60,7 +67,7 @@ fn expect_no_row_lost(rows: [(Text, Text)]) {
     line += row.count("\n")
   }
 
-  expect read(text).flat_map(customer => customer.lines).sorted() == expected
+  expect read(text).flat_map(customer => customer.lines()).sorted() == expected
 }
 
 test "no character makes a row vanish, wherever it is" {

@@ -3,7 +3,7 @@ import csv
 import ./address { Address, Key, key_for }
 import ./customers { Customer }
 import ./journal { History, Listed, Standing }
-import ./template { Template }
+import ./template { Hold, Template }
 
 pub type Status =
   | accepted
@@ -14,7 +14,7 @@ pub type Status =
   | waiting  // only while the job is unfinished
 
 // Why a customer mustn't be mailed.
-pub type Obstacle = invalid_address | opted_out | unfilled(fields: List<Text>)
+pub type Obstacle = invalid_address | opted_out | held(Hold)
 
 pub data Row {
   address: Text,
@@ -42,8 +42,7 @@ fn obstacle_for(customer: Customer, notice: Template, opted_out: Set<Key>) -> Ob
 
   address = customer.address else return :invalid_address
   if opted_out.has(address.key) { return :opted_out }
-  _ = notice.fill(customer.values) catch unfilled { return :unfilled(unfilled.fields) }
-  none
+  :held(try notice.hold_for(customer.rows))
 }
 
 spec fn stands(customer: Customer, history: History, standing: Standing) -> Bool {
@@ -61,7 +60,7 @@ spec fn is_true_of(row: Row, customer: Customer, history: History) -> Bool {
 // There's no valid address, or they've opted out, or the notice would have a hole in it.
 spec fn is_barred(customer: Customer, notice: Template, opted_out: Set<Key>) -> Bool {
   address = customer.address else return true
-  opted_out.has(address.key) or not notice.has_values_in(customer.values)
+  opted_out.has(address.key) or not notice.is_filled_by(customer.rows)
 }
 
 spec fn is_unsent(customer: Customer, history: History) -> Bool {
@@ -111,7 +110,7 @@ fn row_for(customer: Customer, take obstacle: Obstacle?, history: History, is_ov
     status,
     obstacle: if status is :suppressed { obstacle } else { none },
     last_entry,
-    lines: customer.lines,
+    lines: customer.lines(),
   }
 }
 
@@ -119,13 +118,13 @@ pub fn Row.detail(self) -> Text {
   match @obstacle {
     some(:invalid_address) => "held back: not a valid address"
     some(:opted_out) => "opted out"
-    some(:unfilled(fields)) => "held back: no value for {fields.join(", ")}"
+    some(:held(:unfilled(fields))) => "held back: no value for {fields.join(", ")}"
     none => @last_entry?.detail else "not tried"
   }
 }
 
 // Says whether the message is held back by a mistake in the list, which someone could mend.
-pub fn Row.is_held(self) -> Bool { @obstacle is some(:invalid_address | :unfilled(_)) }
+pub fn Row.is_held(self) -> Bool { @obstacle is some(:invalid_address | :held(_)) }
 
 // Says whether nobody has to do anything more about this customer.
 pub fn Row.is_done(self) -> Bool { @status is :accepted or @obstacle is some(:opted_out) }

@@ -171,7 +171,7 @@ fn take_turn(job: Job, turn: Turn, started: MonotonicTime) {
   claim before delivery.deliver(_, to, notice) {
     job.customers.get(turn.customer) is some(customer)
       and customer.address == to
-      and job.notice.fill(customer.values) == notice
+      and job.notice.fill(customer.rows) == notice
   }
 
   // A turn has one try, and is only given back once that's over.
@@ -188,7 +188,7 @@ fn take_turn(job: Job, turn: Turn, started: MonotonicTime) {
   }
 
   to = address_of(job, turn.customer)
-  notice = job.notice.fill(job.customers[turn.customer].values) catch _ {
+  notice = job.notice.fill(job.customers[turn.customer].rows) catch _ {
     panic("a held message isn't scheduled")
   }
 

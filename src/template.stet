@@ -3,16 +3,20 @@ import unicode
 
 type Part = literal(Text) | field(name: Text)
 
-pub type Template { subject: List<Part>, body: List<Part> }
+pub type Template { subject: List<Part>, body: List<Part>, fields: List<Text> }
   claim has_no_stray_braces(@subject) and has_no_stray_braces(@body)
+  claim every name: Text {
+    @fields.has(name) == (has_field(@subject, name) or has_field(@body, name))
+  }
 
-// A customer's values, by field name.
-pub type Values = Map<Text, Text>
+// One row of the list: where it is in the file, and its values by field name.
+pub data ListRow { line: Int, values: Map<Text, Text> }
 
 // Only `Template.fill` makes one, so a Notice has no unfilled field.
 pub type Notice { pub readonly subject: Text, pub readonly body: Text }
 
-pub data Unfilled { fields: List<Text> }
+// Why a customer's rows don't make a notice.
+pub type Hold = unfilled(fields: List<Text>)
 
 pub table Problem | message: LogLine {
   no_subject      | "it has to begin with \"Subject: …\" and then an empty line"
@@ -50,7 +54,30 @@ pub fn Template.read(text: Str) -> Template {
 
   body = lines[2..].join("\n")
   if is_blank(body) { fail Problem.no_body }
-  Template { subject: read_parts(subject.trim()), body: read_parts("{body}\n") }
+  Template.new(read_parts(subject.trim()), read_parts("{body}\n"))
+}
+
+fn Template.new(take subject: List<Part>, take body: List<Part>) -> Template {
+  proved require has_no_stray_braces(subject) and has_no_stray_braces(body)
+
+  var fields = List<Text>()
+  add_fields(subject, edit fields)
+  add_fields(body, edit fields)
+  Template { subject, body, fields }
+}
+
+spec fn has_field(parts: [Part], name: Text) -> Bool {
+  any part in parts { part is :field(found) and found == name }
+}
+
+fn add_fields(parts: [Part], edit fields: List<Text>) {
+  claim every name: Text {
+    fields.has(name) == ((old fields).has(name) or has_field(parts, name))
+  }
+
+  for part in parts {
+    if part is :field(name) { fields.push_unique(name) }
+  }
 }
 
 // No field, or half of one, is left in the text that's sent as it is.
@@ -85,17 +112,28 @@ spec fn shows_something(value: Str) -> Bool {
   }
 }
 
-spec fn are_filled(parts: [Part], values: Values) -> Bool {
+spec fn has_value(row: ListRow, name: Text) -> Bool {
+  row.values.get(name) is some(value) and shows_something(value)
+}
+
+spec fn are_filled(parts: [Part], rows: [ListRow]) -> Bool {
   every part in parts {
-    if part is :field(name) { values.get(name) is some(value) and shows_something(value) }
+    if part is :field(name) {
+      any row in rows { has_value(row, name) }
+    }
   }
 }
 
-// The parts in order, with each field replaced by its value.
-spec fn filled_in(parts: [Part], values: Values) -> [u8] {
+spec fn first_given(rows: [ListRow], name: Text) -> [u8] {
+  row = rows.first_where(row => has_value(row, name)) else return []
+  if row.values.get(name) is some(value) { value.bytes } else { [] }
+}
+
+// The parts in order, with each field replaced by the first value that the rows give it.
+spec fn filled_in(parts: [Part], rows: [ListRow]) -> [u8] {
   parts.flat_map(part => match part {
     :literal(text) => text.bytes
-    :field(name) => if values.get(name) is some(value) { value.bytes } else { [] }
+    :field(name) => first_given(rows, name)
   })
 }
 
@@ -103,42 +141,58 @@ spec fn with_controls_as_spaces(text: [u8]) -> List<Int> {
   utf8_chars(text).map(code => if code < 0x20 or code == 0x7f { 0x20 } else { code })
 }
 
-pub spec fn Template.has_values_in(self, values: Values) -> Bool {
-  are_filled(@subject, values) and are_filled(@body, values)
+pub spec fn Template.is_filled_by(self, rows: [ListRow]) -> Bool {
+  are_filled(@subject, rows) and are_filled(@body, rows)
 }
 
-pub fn Template.fill(self, values: Values) -> Notice {
-  claim succeeds == @has_values_in(values)
+pub fn Template.hold_for(self, rows: [ListRow]) -> Hold? {
+  claim (result is none) == @is_filled_by(rows)
+
+  unfilled = @fields.filter(name => first_value(rows, name) is none)
+  if not unfilled.is_empty() { return :unfilled(unfilled) }
+  none
+}
+
+pub fn Template.fill(self, rows: [ListRow]) -> Notice {
+  claim succeeds == @is_filled_by(rows)
   claim if succeeds {
-    result.body == filled_in(@body, values)
-      and utf8_chars(result.subject) == with_controls_as_spaces(filled_in(@subject, values))
+    result.body == filled_in(@body, rows)
+      and utf8_chars(result.subject) == with_controls_as_spaces(filled_in(@subject, rows))
   }
 
-  var unfilled = List<Text>()
-  subject = fill_parts(@subject, values, edit unfilled)
-  body = fill_parts(@body, values, edit unfilled)
-  if not unfilled.is_empty() { fail Unfilled { fields: unfilled } }
-
-  Notice { subject: on_one_line(subject), body }
+  if @hold_for(rows) is some(hold) { fail hold }
+  Notice { subject: on_one_line(fill_parts(@subject, rows)), body: fill_parts(@body, rows) }
 }
 
-fn fill_parts(parts: [Part], values: Values, edit unfilled: List<Text>) -> Text {
-  claim unfilled.is_empty() == ((old unfilled).is_empty() and are_filled(parts, values))
-  claim if are_filled(parts, values) { result == filled_in(parts, values) }
+fn fill_parts(parts: [Part], rows: [ListRow]) -> Text {
+  proved require are_filled(parts, rows)
+  claim result == filled_in(parts, rows)
 
   var text = ""
   for part in parts {
     match part {
       :literal(literal) => text.add(literal)
-      :field(name) => if values.get(name) is some(value) and not is_blank(value) {
-        text.add(value)
-      } else {
-        unfilled.push_unique(name)
-      }
+      :field(name) => text.add(first_value(rows, name) else panic("each field has a value"))
     }
   }
 
   text
+}
+
+fn first_value(rows: [ListRow], name: Text) -> Str? {
+  claim (result is not none) == any row in rows { has_value(row, name) }
+  claim if result is some(value) { value.bytes == first_given(rows, name) }
+
+  for row in rows {
+    if row.value(name) is some(value) { return value }
+  }
+
+  none
+}
+
+fn ListRow.value(self, name: Text) -> Str? {
+  value = try @values.get(name)
+  if is_blank(value) { none } else { value }
 }
 
 // A cell may have several lines, but a header can't.

@@ -1,6 +1,8 @@
 const terms = "Subject: Your \{\{Plan}} plan\n\nDear \{\{ name }},\nyour \{\{plan}} plan changes.\n"
 
-fn values_of(name: Str, plan: Str) -> Values { Map.of_pairs([("name", name), ("plan", plan)]) }
+fn values_of(name: Str, plan: Str) -> List<ListRow> {
+  [ListRow { line: 2, values: Map.of_pairs([("name", name), ("plan", plan)]) }]
+}
 
 test "fields are filled in the subject and the body" {
   notice = Template.read(each(terms, "\u{feff}{terms.replace("\n", "\r\n")}"))
@@ -12,7 +14,7 @@ test "fields are filled in the subject and the body" {
 test "a blank value leaves its field unfilled" {
   name =
     each("", " \t", "\u{a0}", "\u{200b}", "\u{feff} \u{200e}", "\u{ad}", "\u{0}", "\u{7f}\u{9f}")
-  expect Template.read(terms).fill(values_of(name, "Gold")) fails Unfilled { fields: ["name"] }
+  expect Template.read(terms).fill(values_of(name, "Gold")) fails Hold.unfilled(["name"])
 }
 
 test "a value that shows anything keeps its invisible characters" {
@@ -21,7 +23,9 @@ test "a value that shows anything keeps its invisible characters" {
 }
 
 test "each missing field is named once" {
-  expect Template.read(terms).fill(Map()) fails Unfilled { fields: ["plan", "name"] }
+  expect Template.read(terms).fill([ListRow { line: 2, values: Map() }]) fails Hold.unfilled([
+    "plan", "name",
+  ])
 }
 
 test "a value is never read as a field or a header" {
