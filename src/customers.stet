@@ -2,9 +2,7 @@
 import csv
 import unicode
 import ./address { Address, Key, key_for }
-import ./template { ListRow }
-
-const address_column = "email"
+import ./template { ListRow, address_column }
 
 pub data Customer {
   written: Text,      // the address as its first valid row spells it, or else its first row
@@ -47,8 +45,7 @@ pub fn read(text: Str) -> List<Customer> {
     last csv.Reader.next returned false and has_every_row(result)
   }
 
-  var rows = csv.named_reader(text, ',')
-  rows.rename_columns(name => template.field_name(name))
+  var rows = reader_for(text)
   column = rows.names.find(address_column) else fail NoAddressColumn {}
 
   var customers = List<Customer>(), positions = Map<Key, Int>()
@@ -78,6 +75,15 @@ pub fn read(text: Str) -> List<Customer> {
   }
 
   customers
+}
+
+// Returns the name of each column, as a field would have it.
+pub fn columns(text: Str) -> List<Text> { reader_for(text).names }
+
+fn reader_for(text: Str) -> csv.Reader {
+  var rows = csv.named_reader(text, ',')
+  rows.rename_columns(name => template.field_name(name))
+  rows
 }
 
 fn Customer.add_row(edit self, line: Int, names: [Text], cells: [Text]) {

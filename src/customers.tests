@@ -1,5 +1,5 @@
 fn filled(text: Str, customer: Customer) -> Text {
-  template.Template.read("Subject: Hi\n\n{text}").fill(customer.rows).body
+  template.Template.read("Subject: Hi\n\n{text}", ["name"]).fill(customer.rows).body
 }
 
 test "the rows of one address are merged, and the first value wins" {

@@ -23,6 +23,7 @@ pub data Config is Json {
   conversations: Positive = 16,
   conversations_per_domain: Positive = 4,
   reply_seconds: Positive = 300,  // This is what RFC 5321 asks for.
+  first_wins: List<Text> = [],    // columns on which a customer's rows may differ
 }
 
 pub type Job {
@@ -60,14 +61,9 @@ pub fn Job.read(take folder: Path, take config: Config) -> Job {
 
   default_server = read_server(config.server)
   servers = read_servers(config.servers)
-  list = customers.read(read_text("{folder}/recipients.csv")) catch e {
-    fail match e {
-      Unusable(unreadable) => unreadable
-      else => unusable("recipients.csv", "{e}")
-    }
-  }
-
-  notice = Template.read(read_text("{folder}/notice.txt")) catch template.Problem(problem) {
+  list = read_list(read_text("{folder}/recipients.csv"), config.first_wins)
+  notice_text = read_text("{folder}/notice.txt")
+  notice = Template.read(notice_text, config.first_wins) catch template.Problem(problem) {
     fail unusable("notice.txt", problem.message)
   }
 
@@ -112,6 +108,18 @@ pub fn Job.lock(self) -> io.Lock {
 pub fn Job.ledger_path(self) -> Path { "{@folder}/out/ledger.csv" }
 pub fn Job.opt_out_path(self) -> Path { "{@folder}/opt-out.txt" }
 pub fn Job.journal_path(self) -> Path { "{@folder}/out/journal" }
+
+fn read_list(text: Str, first_wins: [Text]) -> List<Customer> {
+  (list, columns) = (customers.read(text), customers.columns(text)) catch e {
+    fail unusable("recipients.csv", "{e}")
+  }
+
+  if first_wins.first_where(name => not columns.has(template.field_name(name))) is some(name) {
+    fail unusable("job.json", "\"first_wins\" has {name}, which isn't a column of recipients.csv")
+  }
+
+  list
+}
 
 fn read_servers(written: Map<Text, system.Setting>) -> Map<Text, settings.Peer> {
   var servers = Map<Text, settings.Peer>()

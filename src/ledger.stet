@@ -57,7 +57,7 @@ spec fn is_true_of(row: Row, customer: Customer, history: History) -> Bool {
     and (row.status is :refused) == stands(customer, history, :refused)
 }
 
-// There's no valid address, or they've opted out, or the notice would have a hole in it.
+// There's no valid address, or they've opted out, or their rows don't make a notice.
 spec fn is_barred(customer: Customer, notice: Template, opted_out: Set<Key>) -> Bool {
   address = customer.address else return true
   opted_out.has(address.key) or not notice.is_filled_by(customer.rows)
@@ -119,6 +119,7 @@ pub fn Row.detail(self) -> Text {
     some(:invalid_address) => "held back: not a valid address"
     some(:opted_out) => "opted out"
     some(:held(:unfilled(fields))) => "held back: no value for {fields.join(", ")}"
+    some(:held(:disputed(fields))) => "held back: rows disagree on {fields.join(", ")}"
     none => @last_entry?.detail else "not tried"
   }
 }

@@ -14,7 +14,7 @@ test "the closing ledger has every kind of ending" {
     blank@a.example,
     full@b.example,Di
     mute@c.example,Ed
-    ANN@a.example,Annie
+    ANN@a.example,Ann
     """
   rules: [Str] = [
     "gone@a.example:recipient:refuse",

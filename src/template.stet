@@ -1,9 +1,16 @@
 // The notice: a subject and a body, with fields such as {{name}} to fill in.
 import unicode
 
+pub const address_column = "email"
+
 type Part = literal(Text) | field(name: Text)
 
-pub type Template { subject: List<Part>, body: List<Part>, fields: List<Text> }
+pub type Template {
+  subject: List<Part>,
+  body: List<Part>,
+  fields: List<Text>,
+  first_wins: List<Text>,  // the columns on which rows may differ, besides the address
+}
   claim has_no_stray_braces(@subject) and has_no_stray_braces(@body)
   claim every name: Text {
     @fields.has(name) == (has_field(@subject, name) or has_field(@body, name))
@@ -16,7 +23,7 @@ pub data ListRow { line: Int, values: Map<Text, Text> }
 pub type Notice { pub readonly subject: Text, pub readonly body: Text }
 
 // Why a customer's rows don't make a notice.
-pub type Hold = unfilled(fields: List<Text>)
+pub type Hold = unfilled(fields: List<Text>) | disputed(fields: List<Text>)
 
 pub table Problem | message: LogLine {
   no_subject      | "it has to begin with \"Subject: …\" and then an empty line"
@@ -46,7 +53,7 @@ pub fn is_blank(value: Str) -> Bool {
   true
 }
 
-pub fn Template.read(text: Str) -> Template {
+pub fn Template.read(text: Str, first_wins: [Text] = []) -> Template {
   lines = text.trim_prefix("\u{feff}").lines()
   [first, "", ..] = lines else fail Problem.no_subject
   subject = first.strip_prefix("Subject:") else fail Problem.no_subject
@@ -54,16 +61,16 @@ pub fn Template.read(text: Str) -> Template {
 
   body = lines[2..].join("\n")
   if is_blank(body) { fail Problem.no_body }
-  Template.new(read_parts(subject.trim()), read_parts("{body}\n"))
+  Template.new(read_parts(subject.trim()), read_parts("{body}\n"), first_wins)
 }
 
-fn Template.new(take subject: List<Part>, take body: List<Part>) -> Template {
+fn Template.new(take subject: List<Part>, take body: List<Part>, first_wins: [Text]) -> Template {
   proved require has_no_stray_braces(subject) and has_no_stray_braces(body)
 
   var fields = List<Text>()
   add_fields(subject, edit fields)
   add_fields(body, edit fields)
-  Template { subject, body, fields }
+  Template { subject, body, fields, first_wins: first_wins.map(name => field_name(name)) }
 }
 
 spec fn has_field(parts: [Part], name: Text) -> Bool {
@@ -141,8 +148,27 @@ spec fn with_controls_as_spaces(text: [u8]) -> List<Int> {
   utf8_chars(text).map(code => if code < 0x20 or code == 0x7f { 0x20 } else { code })
 }
 
+spec fn agree_on(rows: [ListRow], name: Text) -> Bool {
+  every row in rows {
+    every other in rows {
+      if has_value(row, name) and has_value(other, name) {
+        row.values.get(name) == other.values.get(name)
+      }
+    }
+  }
+}
+
+// Each field has a value, and only one unless the first may win.
+spec fn are_settled(parts: [Part], rows: [ListRow], first_wins: [Text]) -> Bool {
+  are_filled(parts, rows) and every part in parts {
+    if part is :field(name) {
+      name == "email" or first_wins.has(name) or agree_on(rows, name)
+    }
+  }
+}
+
 pub spec fn Template.is_filled_by(self, rows: [ListRow]) -> Bool {
-  are_filled(@subject, rows) and are_filled(@body, rows)
+  are_settled(@subject, rows, @first_wins) and are_settled(@body, rows, @first_wins)
 }
 
 pub fn Template.hold_for(self, rows: [ListRow]) -> Hold? {
@@ -150,6 +176,12 @@ pub fn Template.hold_for(self, rows: [ListRow]) -> Hold? {
 
   unfilled = @fields.filter(name => first_value(rows, name) is none)
   if not unfilled.is_empty() { return :unfilled(unfilled) }
+
+  disputed = @fields.filter(name => {
+    name != address_column and not @first_wins.has(name) and disagree(rows, name)
+  })
+
+  if not disputed.is_empty() { return :disputed(disputed) }
   none
 }
 
@@ -188,6 +220,13 @@ fn first_value(rows: [ListRow], name: Text) -> Str? {
   }
 
   none
+}
+
+fn disagree(rows: [ListRow], name: Text) -> Bool {
+  claim result == not agree_on(rows, name)
+
+  first = first_value(rows, name) else return false
+  rows.any(row => row.value(name) is some(value) and value != first)
 }
 
 fn ListRow.value(self, name: Text) -> Str? {

@@ -69,3 +69,24 @@ test "a notice reads as it was written, with each field's own value" (pieces: Li
   notice = Template.read("Subject: Hi\n\nSo {written}.").fill(values_of("Ann", "Gold"))
   expect notice.body == "So {pieces.map(piece => piece.shown).join("")}.\n"
 }
+
+test "rows that differ at all on a field hold the notice back, and blanks don't" {
+  first = values_of("Ann", "Gold") + values_of("\u{200b}", "")
+  notice = Template.read(terms)
+  expect notice.hold_for(first + values_of("Ann", "Gold")) is none
+  expect notice.hold_for(first + values_of("Al", "Basic")) == :disputed(["plan", "name"])
+  expect notice.hold_for(first + values_of(each("ANN", "A nn", "Ann\u{200b}"), "Gold"))
+    == :disputed(["name"])
+}
+
+test "a missing value is reported ahead of disagreement" {
+  expect Template.read(terms).hold_for(values_of("Ann", "") + values_of("Al", ""))
+    == :unfilled(["plan"])
+}
+
+test "the first value wins only in the columns that are listed" {
+  notice = Template.read(terms, ["NAME"])
+  rows = values_of("", "Gold") + values_of("Ann", "") + values_of("Al", "Gold")
+  expect notice.fill(rows).body.starts_with("Dear Ann,")
+  expect notice.hold_for(rows + values_of("Al", "Basic")) == :disputed(["plan"])
+}

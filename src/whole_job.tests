@@ -18,7 +18,7 @@ table Fate        | rule: Str            | status: Str | copies: Int {
   always_full     | "recipient:defer"    | "expired"   | 0
 }
 
-type Listing = once | twice | named_later | nameless | opted_out
+type Listing = once | twice | renamed | named_later | nameless | opted_out
 type Domain = a | b | c
 
 data Person { domain: Domain, listing: Listing, fate: Fate }
@@ -37,7 +37,8 @@ fn rows_for(people: [Person]) -> Text {
     address = address_of(people, number)
     name = if person.listing is :named_later | :nameless { "\u{200b}" } else { "Name {number}" }
     first.add("{address},{name}\n")
-    if person.listing is :twice { second.add("{address.upper_ascii()},Someone else\n") }
+    if person.listing is :twice { second.add("{address.upper_ascii()}, Name {number} \n") }
+    if person.listing is :renamed { second.add("{address.upper_ascii()},Someone else\n") }
     if person.listing is :named_later { second.add(" {address}. ,Name {number}\n") }
   }
 
@@ -53,11 +54,15 @@ fn opt_outs_for(people: [Person]) -> Text {
   list
 }
 
-fn expect_as_specified(people: [Person]) {
+fn Person.is_held(self, does_first_win: Bool) -> Bool {
+  @listing is :nameless or (@listing is :renamed and not does_first_win)
+}
+
+fn expect_as_specified(people: [Person], does_first_win: Bool) {
   expect statuses().size == people.size
   for number, person in people {
     address = address_of(people, number)
-    if person.listing is :nameless | :opted_out {
+    if person.is_held(does_first_win) or person.listing is :opted_out {
       expect statuses()[number] == "suppressed" and offers(address).is_empty()
     } else {
       expect statuses()[number] == person.fate.status
@@ -77,6 +82,7 @@ test "everyone gets the status and the notice that are theirs, even across a res
   people: People,
   conversations: Conversations,
   is_interrupted: Bool,
+  does_first_win: Bool,
 ) {
   rules = List.filled_by(people.size, number => {
     "{address_of(people, number)}:{people[number].fate.rule}"
@@ -84,7 +90,9 @@ test "everyone gets the status and the notice that are theirs, even across a res
 
   with_job(rows_for(people), rules.map(rule => rule[..]), () => {
     write_file("job/opt-out.txt", opt_outs_for(people))
-    write_file("job/job.json", config(",\"conversations\":{conversations},\"reply_seconds\":20"))
+    limits = ",\"conversations\":{conversations},\"reply_seconds\":20"
+    first_wins = if does_first_win { `,"first_wins":["name"]` } else { "" }
+    write_file("job/job.json", config(limits + first_wins))
     if is_interrupted {
       process = start_command("send job")
       wait(1500ms)
@@ -94,10 +102,10 @@ test "everyone gets the status and the notice that are theirs, even across a res
 
     is_everyone_told = people.all(person => {
       person.listing is :opted_out
-        or (person.listing is not :nameless and person.fate.status == "accepted")
+        or (not person.is_held(does_first_win) and person.fate.status == "accepted")
     })
 
     expect run_command("send job").exit_code == if is_everyone_told { 0 } else { 1 }
-    expect_as_specified(people)
+    expect_as_specified(people, does_first_win)
   })
 }
