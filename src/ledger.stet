@@ -120,6 +120,8 @@ pub fn Row.detail(self) -> Text {
     some(:opted_out) => "opted out"
     some(:held(:unfilled(fields))) => "held back: no value for {fields.join(", ")}"
     some(:held(:disputed(fields))) => "held back: rows disagree on {fields.join(", ")}"
+    some(:held(:blank_in_section(fields, line))) =>
+      "held back: no value for {fields.join(", ")} on line {line}"
     none => @last_entry?.detail else "not tried"
   }
 }

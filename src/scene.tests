@@ -2,6 +2,7 @@
 // clock starts on 2027-03-01 at 09:00.
 import csv
 import net
+import extra/mime
 import server/scenarios { read_file, write_file }
 import ./main
 import ./stand_in { Event, Rule }
@@ -47,6 +48,18 @@ pub fn kept() -> List<Text> {
     .filter(seen => seen.event.keeps_message())
     .map(seen => seen.event.recipient)
     .sorted()
+}
+
+// The subject, an empty line and the text of each message that the server has kept for this
+// recipient, as a mail reader decodes them.
+pub fn messages_to(recipient: Str) -> List<Text> {
+  Server.seen()
+    .filter(seen => seen.event.keeps_message() and seen.event.recipient == recipient)
+    .map(seen => {
+      (mail, _) = mime.parse(seen.event.message, mime.Limits {})
+      subject = mail.headers.get_text("Subject") else panic("there's a subject")
+      "Subject: {subject}\n\n{mail.text_lossy()}"
+    })
 }
 
 // Each time that the server was offered a recipient who ends with this.

@@ -1,19 +1,28 @@
-// The notice: a subject and a body, with fields such as {{name}} to fill in.
+// The notice: a subject and a body, with fields such as {{name}} to fill in from a customer's rows.
 import unicode
 
 pub const address_column = "email"
 
 type Part = literal(Text) | field(name: Text)
 
+// Some whole lines of the body. A section is written for each row, and any other block just once.
+data Block { parts: List<Part>, is_section: Bool }
+
+type Marker = opening | closing
+
 pub type Template {
   subject: List<Part>,
-  body: List<Part>,
-  fields: List<Text>,
+  body: List<Block>,
+  outer_fields: List<Text>,  // those outside the sections, in the notice's order
+  section_fields: List<Text>,
   first_wins: List<Text>,  // the columns on which rows may differ, besides the address
 }
-  claim has_no_stray_braces(@subject) and has_no_stray_braces(@body)
+  claim has_no_stray_braces(@subject) and every block in @body { has_no_stray_braces(block.parts) }
   claim every name: Text {
-    @fields.has(name) == (has_field(@subject, name) or has_field(@body, name))
+    @outer_fields.has(name) == (has_field(@subject, name) or any_has_field(@body, false, name))
+  }
+  claim every name: Text {
+    @section_fields.has(name) == any_has_field(@body, true, name)
   }
 
 // One row of the list: where it is in the file, and its values by field name.
@@ -23,12 +32,20 @@ pub data ListRow { line: Int, values: Map<Text, Text> }
 pub type Notice { pub readonly subject: Text, pub readonly body: Text }
 
 // Why a customer's rows don't make a notice.
-pub type Hold = unfilled(fields: List<Text>) | disputed(fields: List<Text>)
+pub type Hold =
+  | unfilled(fields: List<Text>)
+  | disputed(fields: List<Text>)
+  | blank_in_section(fields: List<Text>, line: Int)
 
-pub table Problem | message: LogLine {
-  no_subject      | "it has to begin with \"Subject: …\" and then an empty line"
-  no_body         | "it has no text after the subject"
-  broken_field    | "a field has to be written as \{\{name}}, on one line"
+pub table Problem   | message: LogLine {
+  no_subject        | "it has to begin with \"Subject: …\" and then an empty line"
+  no_body           | "it has no text after the subject"
+  broken_field      | "a field has to be written as \{\{name}}, on one line"
+  misplaced_marker  | "\{\{#rows}} and \{\{/rows}} each need a line of their own, below the subject"
+  nested_section    | "a section can't be inside another"
+  unclosed_section  | "a section isn't closed by \{\{/rows}}"
+  unopened_section  | "it has \{\{/rows}} where no section is open"
+  fieldless_section | "a section has to have a field"
 }
 
 // Fields and columns are matched whatever their case.
@@ -59,18 +76,32 @@ pub fn Template.read(text: Str, first_wins: [Text] = []) -> Template {
   subject = first.strip_prefix("Subject:") else fail Problem.no_subject
   if is_blank(subject) { fail Problem.no_subject }
 
-  body = lines[2..].join("\n")
-  if is_blank(body) { fail Problem.no_body }
-  Template.new(read_parts(subject.trim()), read_parts("{body}\n"), first_wins)
+  if lines[2..].all(line => is_blank(line)) { fail Problem.no_body }
+  Template.new(read_parts(subject.trim()), read_blocks(lines[2..]), first_wins)
 }
 
-fn Template.new(take subject: List<Part>, take body: List<Part>, first_wins: [Text]) -> Template {
-  proved require has_no_stray_braces(subject) and has_no_stray_braces(body)
+fn Template.new(take subject: List<Part>, take body: List<Block>, first_wins: [Text]) -> Template {
+  proved require has_no_stray_braces(subject)
+  proved require every block in body { has_no_stray_braces(block.parts) }
 
-  var fields = List<Text>()
-  add_fields(subject, edit fields)
-  add_fields(body, edit fields)
-  Template { subject, body, fields, first_wins: first_wins.map(name => field_name(name)) }
+  var outer_fields = List<Text>(), section_fields = List<Text>()
+  add_fields(subject, edit outer_fields)
+  for block in body {
+    if block.is_section {
+      add_fields(block.parts, edit section_fields)
+    } else {
+      add_fields(block.parts, edit outer_fields)
+    }
+  }
+
+  columns = first_wins.map(name => field_name(name))
+  Template { subject, body, outer_fields, section_fields, first_wins: columns }
+}
+
+spec fn any_has_field(blocks: [Block], is_section: Bool, name: Text) -> Bool {
+  any block in blocks {
+    block.is_section == is_section and has_field(block.parts, name)
+  }
 }
 
 spec fn has_field(parts: [Part], name: Text) -> Bool {
@@ -94,6 +125,46 @@ spec fn has_no_stray_braces(parts: [Part]) -> Bool {
   }
 }
 
+fn read_blocks(lines: [Str]) -> List<Block> {
+  claim if succeeds {
+    every block in result { has_no_stray_braces(block.parts) }
+  }
+
+  var blocks = List<Block>(), text = "", is_section = false
+  for line in lines {
+    marker = marker_on(line) else {
+      text.add("{line}\n")
+      continue
+    }
+
+    parts = read_parts(text)
+    if marker is :opening and is_section { fail Problem.nested_section }
+    if marker is :closing and not is_section { fail Problem.unopened_section }
+    if is_section and parts.all(part => part is :literal(_)) { fail Problem.fieldless_section }
+    blocks.push(Block { parts, is_section })
+    text.clear()
+    is_section = not is_section
+  }
+
+  blocks.push(Block { parts: read_parts(text), is_section })
+  if is_section { fail Problem.unclosed_section }
+  blocks
+}
+
+// Returns none unless the line shows a marker and nothing else.
+fn marker_on(line: Str) -> Marker? {
+  (before, some(rest)) = line.cut_text("\{\{") else return none
+  (name, some(after)) = rest.cut_text("}}") else return none
+  if is_blank(before) and is_blank(after) { marker_named(name) } else { none }
+}
+
+fn marker_named(written: Str) -> Marker? {
+  name = field_name(written)
+  if name.strip_prefix("#") is some(rest) and unicode.trim(rest) == "rows" { return :opening }
+  if name.strip_prefix("/") is some(rest) and unicode.trim(rest) == "rows" { return :closing }
+  none
+}
+
 // A stray pair of braces is refused, because it's most likely half of a mistyped field.
 fn read_parts(text: Str) -> List<Part> {
   claim if succeeds { has_no_stray_braces(result) }
@@ -106,6 +177,7 @@ fn read_parts(text: Str) -> List<Part> {
 
     (name, after_closing) = (after_opening else return parts).cut_text("}}")
     if is_blank(name) or name.has('{') or name.has('\n') { fail Problem.broken_field }
+    if marker_named(name) is not none { fail Problem.misplaced_marker }
     parts.push(:field(field_name(name)))
     rest = after_closing else fail Problem.broken_field
   }
@@ -144,6 +216,27 @@ spec fn filled_in(parts: [Part], rows: [ListRow]) -> [u8] {
   })
 }
 
+spec fn have_same_values(parts: [Part], row: ListRow, other: ListRow) -> Bool {
+  every part in parts {
+    if part is :field(name) { row.values.get(name) == other.values.get(name) }
+  }
+}
+
+// A section filled from this row alone, or nothing if an earlier row has the same values for it.
+spec fn written_for(parts: [Part], rows: [ListRow], at: Int) -> [u8] {
+  row = rows.get(at) else return []
+  is_repeat = any earlier in 0..at { have_same_values(parts, rows[earlier], row) }
+  if is_repeat { [] } else { filled_in(parts, [row]) }
+}
+
+spec fn section_text(parts: [Part], rows: [ListRow]) -> [u8] {
+  range_list(0, rows.size).flat_map(at => written_for(parts, rows, at))
+}
+
+spec fn block_text(block: Block, rows: [ListRow]) -> [u8] {
+  if block.is_section { section_text(block.parts, rows) } else { filled_in(block.parts, rows) }
+}
+
 spec fn with_controls_as_spaces(text: [u8]) -> List<Int> {
   utf8_chars(text).map(code => if code < 0x20 or code == 0x7f { 0x20 } else { code })
 }
@@ -167,33 +260,78 @@ spec fn are_settled(parts: [Part], rows: [ListRow], first_wins: [Text]) -> Bool 
   }
 }
 
+spec fn are_filled_by_each(parts: [Part], rows: [ListRow]) -> Bool {
+  every row in rows {
+    every part in parts {
+      if part is :field(name) { has_value(row, name) }
+    }
+  }
+}
+
 pub spec fn Template.is_filled_by(self, rows: [ListRow]) -> Bool {
-  are_settled(@subject, rows, @first_wins) and are_settled(@body, rows, @first_wins)
+  are_settled(@subject, rows, @first_wins) and every block in @body {
+    if block.is_section {
+      are_filled_by_each(block.parts, rows)
+    } else {
+      are_settled(block.parts, rows, @first_wins)
+    }
+  }
 }
 
 pub fn Template.hold_for(self, rows: [ListRow]) -> Hold? {
   claim (result is none) == @is_filled_by(rows)
 
-  unfilled = @fields.filter(name => first_value(rows, name) is none)
+  unfilled = @outer_fields.filter(name => first_value(rows, name) is none)
   if not unfilled.is_empty() { return :unfilled(unfilled) }
 
-  disputed = @fields.filter(name => {
+  disputed = @outer_fields.filter(name => {
     name != address_column and not @first_wins.has(name) and disagree(rows, name)
   })
 
   if not disputed.is_empty() { return :disputed(disputed) }
+
+  for row in rows {
+    blank = @section_fields.filter(name => row.value(name) is none)
+    if not blank.is_empty() { return :blank_in_section(blank, row.line) }
+  }
+
   none
 }
 
 pub fn Template.fill(self, rows: [ListRow]) -> Notice {
   claim succeeds == @is_filled_by(rows)
   claim if succeeds {
-    result.body == filled_in(@body, rows)
+    result.body == @body.flat_map(block => block_text(block, rows))
       and utf8_chars(result.subject) == with_controls_as_spaces(filled_in(@subject, rows))
   }
 
   if @hold_for(rows) is some(hold) { fail hold }
-  Notice { subject: on_one_line(fill_parts(@subject, rows)), body: fill_parts(@body, rows) }
+
+  var body = ""
+  for block in @body {
+    body.add(
+      if block.is_section { fill_section(block.parts, rows) } else { fill_parts(block.parts, rows) }
+    )
+  }
+
+  Notice { subject: on_one_line(fill_parts(@subject, rows)), body }
+}
+
+fn fill_section(parts: [Part], rows: [ListRow]) -> Text {
+  proved require are_filled_by_each(parts, rows)
+  claim result == section_text(parts, rows)
+
+  // Values are compared, and not the text, which different rows may happen to share.
+  var text = "", seen = Set<List<Text?>>()
+  for at, row in rows {
+    if seen.add(row.values_for(parts)) { text.add(fill_parts(parts, rows[at..at + 1])) }
+  }
+
+  text
+}
+
+fn ListRow.values_for(self, parts: [Part]) -> List<Text?> {
+  parts.map(part => if part is :field(name) { @values.get(name) } else { none })
 }
 
 fn fill_parts(parts: [Part], rows: [ListRow]) -> Text {

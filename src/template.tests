@@ -90,3 +90,58 @@ test "the first value wins only in the columns that are listed" {
   expect notice.fill(rows).body.starts_with("Dear Ann,")
   expect notice.hold_for(rows + values_of("Al", "Basic")) == :disputed(["plan"])
 }
+
+// Reads a notice with this text, in which | ends a line.
+fn with_text(text: Str) -> Template { Template.read("Subject: Hi\n\n{text.replace("|", "\n")}") }
+
+fn rows_of(cells: [(Str, Str)]) -> List<ListRow> {
+  List.filled_by(cells.size, at => {
+    ListRow { line: at + 2, values: Map.of_pairs([("a", cells[at].0), ("b", cells[at].1)]) }
+  })
+}
+
+test "a marker's case and spaces don't matter, and its line isn't sent" {
+  opening = each(`{{#rows}}`, `  {{ #ROWS }}`, `{{# Rows}}`, "\u{a0}\{\{#rows}}\u{200b}\t")
+  closing = each(`{{/rows}}`, `{{/Rows}} `, `{{ / rows }}`)
+  notice = with_text("{opening}\r|\{\{a}}||{closing}\r|End").fill(rows_of([("1", ""), ("2", "")]))
+  expect notice.body == "1\n\n2\n\nEnd\n"
+}
+
+test "each section skips a row only if its own values have come before" {
+  notice = with_text(`{{#rows}}|{{a}}{{b}}|{{/rows}}|{{#rows}}|-{{b}}|{{/rows}}`)
+  rows = rows_of([("1", "23"), ("12", "3"), ("1", "3"), ("1", "23")])
+  expect notice.fill(rows).body == "123\n123\n13\n-23\n-3\n"
+}
+
+test "a blank in any section holds the notice back, and its first row is named" {
+  notice = with_text(`{{#rows}}|{{b}} {{b}}|{{/rows}}|{{#rows}}|{{a}} {{b}}|{{/rows}}`)
+  expect notice.hold_for(rows_of([("1", "2"), ("", "2"), ("1", "")])) == :blank_in_section(["a"], 3)
+  expect notice.hold_for(rows_of([("1", "2"), ("", " ")])) == :blank_in_section(["b", "a"], 3)
+}
+
+test "a section that's written wrongly is refused" {
+  (text, problem) = each(
+    (`{{#rows}}|{{a}}|{{#rows}}|{{b}}|{{/rows}}|{{/rows}}`, Problem.nested_section),
+    (`{{#rows}}|{{a}}`, :unclosed_section),
+    (`{{a}}|{{/rows}}`, :unopened_section),
+    (`{{#rows}}|{{a}}|{{/rows}}|{{/rows}}`, :unopened_section),
+    (`{{a}}|{{#rows}}|Text|{{/rows}}`, :fieldless_section),
+    (`{{#rows}}|{{/rows}}`, :fieldless_section),
+    (`{{#rows}} {{a}}|{{/rows}}`, :misplaced_marker),
+    (`-{{#rows}}|{{a}}|{{/rows}}`, :misplaced_marker),
+    (`{{#rows}}|{{a}}{{/rows}}`, :misplaced_marker),
+    (`{{#rows}}{{/rows}}`, :misplaced_marker),
+    (`{{#rows|}}|{{a}}|{{/rows}}`, :broken_field),
+  )
+  expect with_text(text) fails problem
+}
+
+test "a marker in the subject is refused" {
+  subject = each(`{{#rows}}`, `Hi {{ /ROWS }}`)
+  expect Template.read("Subject: {subject}\n\nText") fails Problem.misplaced_marker
+}
+
+test "any other name that begins as a marker does is a field" {
+  expect with_text(`{{#accounts}}|{{/row}}`).hold_for(rows_of([("1", "2")]))
+    == :unfilled(["#accounts", "/row"])
+}
