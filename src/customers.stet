@@ -77,6 +77,14 @@ pub fn read(text: Str) -> List<Customer> {
   customers
 }
 
+// Finds a customer by any spelling of their address, even one that isn't valid.
+pub fn position_of(list: [Customer], address: Str) -> Int? {
+  if key_for(address) is some(key) { return list.find_where(customer => customer.key == key) }
+
+  name = unicode.name_key(address)
+  list.find_where(customer => customer.key is none and unicode.name_key(customer.written) == name)
+}
+
 // Returns the name of each column, as a field would have it.
 pub fn columns(text: Str) -> List<Text> { reader_for(text).names }
 

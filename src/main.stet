@@ -8,6 +8,7 @@ import smtp
 import sockets
 import ./address { Address, Key }
 import ./conversation
+import ./customers
 import ./delivery
 import ./gate { Gate }
 import ./job { Busy, Config, Job, LostJournal, Unusable }
@@ -15,6 +16,7 @@ import ./journal { History }
 import ./ledger
 import ./mailing
 import ./stand_in
+import ./template { Notice }
 
 // `delivery.deliver` is the only way to call a server, or to complete a message.
 claim never uses net.connect except [conversation.begin]
@@ -37,6 +39,7 @@ claim before journal.recover(_, listed) {
 }
 
 const not_everyone_told: u8 = 1
+const nothing_to_preview: u8 = 1
 const unusable_input: u8 = 2
 const unfinished: u8 = 3
 
@@ -47,6 +50,8 @@ const stop_grace = 30s
 type Command =
   | send(job: cli.File)    // send what's still to be sent, and write the closing ledger
   | status(job: cli.File)  // print where each address stands, and send nothing
+  // print the notice that an address would get, and send nothing
+  | preview(job: cli.File, address: Text)
   // let the next send retry uncertain or refused addresses
   | release(job: cli.File, addresses: Addresses)
   | stand_in(StandIn)  // run a mail server that delivers nothing, to try a job against
@@ -65,7 +70,7 @@ StandIn is cli.Cli { rules as "RULE" }
 fn read_job(folder: cli.File) -> Job {
   // This closure can't capture anything, so it reads the command line again.
   config = settings.load(() => match cli.given<Command>() {
-    :send(named) | :status(named) | :release(named, _) =>
+    :send(named) | :status(named) | :preview(named, _) | :release(named, _) =>
       settings.read_json<Config>("{named.path()}/job.json")
     :stand_in(_) => panic("a stand-in has no job")
   }) catch e {
@@ -108,13 +113,49 @@ fn read_history_unlocked(job: Job) -> History {
   }
 }
 
-fn print_status(job: Job) -> u8 {
+fn current_ledger(job: Job) -> List<ledger.Row> {
   history = read_history_unlocked(job)
   is_over = job.time_left() <= 0s
-  rows = ledger.rows(job.customers, job.notice, job.read_opt_outs(), history, is_over)
+  ledger.rows(job.customers, job.notice, job.read_opt_outs(), history, is_over)
+}
+
+fn print_status(job: Job) -> u8 {
+  rows = current_ledger(job)
   io.write_stdout(ledger.to_csv(rows))
   io.print_error(ledger.summary(rows))
   0
+}
+
+fn preview(job: Job, address: Str) -> u8 {
+  claim never uses network
+  claim never uses files except [files.read]
+
+  // It prints the notice that a turn would hand over, and only if that customer could still get
+  // one.
+  claim before io.write_stdout(text) {
+    last customers.position_of(_, address) returned some(at)
+      and last ledger.rows returned rows
+      and rows.get(at)?.status is some(:waiting | :expired)
+      and job.customers.get(at) is some(customer)
+      and text == preview_text(customer.written, job.notice.fill(customer.rows)).bytes
+  }
+
+  rows = current_ledger(job)
+  at = customers.position_of(job.customers, address)
+    else fail Unusable { message: "{address} isn't on the list" }
+  if rows[at].status is not :waiting | :expired {
+    io.print_error("{rows[at].status.name}: {rows[at].detail()}")
+    return nothing_to_preview
+  }
+
+  customer = job.customers[at]
+  notice = job.notice.fill(customer.rows) catch _ { panic("a held message is suppressed") }
+  io.write_stdout(preview_text(customer.written, notice))
+  0
+}
+
+fn preview_text(to: Str, notice: Notice) -> Text {
+  "To: {to}\nSubject: {notice.subject}\n\n{notice.text_as_received()}"
 }
 
 spec fn can_release(history: History, key: Key) -> Bool {
@@ -209,6 +250,7 @@ fn run(command: Command) -> u8 {
   match command {
     :send(folder) => send(read_job(folder))
     :status(folder) => print_status(read_job(folder))
+    :preview(folder, address) => preview(read_job(folder), address)
     :release(folder, addresses) => release(read_job(folder), addresses)
     :stand_in(options) => run_stand_in(options)
   }

@@ -31,6 +31,9 @@ pub data ListRow { line: Int, values: Map<Text, Text> }
 // Only `Template.fill` makes one, so a Notice has no unfilled field.
 pub type Notice { pub readonly subject: Text, pub readonly body: Text }
 
+// A cell may have either kind of line break, and a mail doesn't keep them apart.
+pub fn Notice.text_as_received(self) -> Text { @body.replace("\r\n", "\n") }
+
 // Why a customer's rows don't make a notice.
 pub type Hold =
   | unfilled(fields: List<Text>)
