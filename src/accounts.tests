@@ -1,6 +1,8 @@
 // Customers who have a row for each of their accounts.
+import csv
 import server/scenarios {
-  CommandResult, read_file, remove_file, run_command, start_command, wait, write_file,
+  CommandResult, kill, power_loss, read_file, remove_file, run_command, start_command, wait,
+  write_file,
 }
 import ./scene { Server, config, kept, messages_to, with_job }
 
@@ -269,3 +271,121 @@ test "line breaks, controls and long lines arrive as they were previewed" {
 }
 
 test "any value arrives as it was previewed" (value: Text) { expect_sent_as_previewed(value) }
+
+// The status and the detail of each customer, as `status` prints them.
+fn standings() -> List<Text> {
+  csv.rows(run_command("status job").stdout, ',')[1..].map(row => "{row[1]}: {row[2]}")
+}
+
+const unmarked = "accepted: 250 2.0.0 ok"
+const marked = "accepted: changed since sent: 250 2.0.0 ok"
+const new_account = "ann@a.example,Ann,1004,3.00\n"
+
+test "a change after sending mails nobody, and is marked until it's undone" {
+  changed = each(
+    list + new_account,
+    list + "ann@a.example,Ann,1004,\n",
+    list + "ann@a.example,Anna,1001,9.00\n",
+    list.replace("1003,9.00", "1003,9.50"),
+    list.replace("ann@a.example,Ann,1003,9.00\n", ""),
+  )
+
+  with_accounts(() => {
+    expect run_command("send job").exit_code == 0
+    seen = Server.seen().size
+
+    write_file("job/recipients.csv", changed)
+    expect run_command("send job") == CommandResult {
+      exit_code: 1,
+      stdout: "2 accepted\n",
+      stderr: "line 2: Ann@a.example: changed since sent: 250 2.0.0 ok\n",
+    }
+
+    expect standings() == [marked, unmarked]
+    expect read_file("job/out/ledger.csv") == run_command("status job").stdout
+    expect run_command("preview job ann@a.example").stderr == "{marked}\n"
+
+    write_file("job/recipients.csv", each(list, list + "Ann@a.example,,1001,9.00\n"))
+    expect run_command("send job") == CommandResult { stdout: "2 accepted\n" }
+    expect standings() == [unmarked, unmarked] and Server.seen().size == seen
+  })
+}
+
+test "a change to the subject or the text marks those who may have it, and not the refused" {
+  with_accounts(["bo@a.example:end:refuse"], () => {
+    expect run_command("send job").stdout == "1 accepted, 1 refused\n"
+    write_file("job/notice.txt", notice.replace(each("terms", "Shop"), "prices"))
+    expect standings() == [marked, "refused: 554 5.7.1 refused (at end of data)"]
+  })
+}
+
+test "opting out isn't a change, and doesn't hide one" {
+  with_accounts(() => {
+    expect run_command("send job").exit_code == 0
+    write_file("job/opt-out.txt", "ann@a.example")
+    expect run_command("send job") == CommandResult { stdout: "2 accepted\n" }
+
+    write_file("job/recipients.csv", list + new_account)
+    expect run_command("send job").exit_code == 1 and standings() == [marked, unmarked]
+  })
+}
+
+test "other line breaks aren't a change, but an address that's no longer valid is" {
+  with_job("fi@a.example,\"Fi\nc/o Bo\"", () => {
+    expect run_command("send job").exit_code == 0
+    write_file("job/recipients.csv", "email,name\r\nfi@a.example,\"Fi\r\nc/o Bo\"\r\n")
+    expect standings() == [unmarked]
+
+    write_file("job/recipients.csv", "email,name\n\u{fb01}@a.example,\"Fi\nc/o Bo\"")
+    expect standings() == [marked]
+  })
+}
+
+test "a change is marked after a kill, and a release sends the new notice" {
+  with_accounts(["ann@a.example:end:stall:1"], () => {
+    _ = start_command("send job")
+    wait(1s)
+    if each(true, false) { kill() } else { power_loss() }
+
+    usual = "the message was handed over, and no answer has been recorded"
+    expect standings()[0] == "uncertain: {usual}"
+    write_file("job/recipients.csv", list + new_account)
+    expect standings()[0] == "uncertain: changed since sent: {usual}"
+
+    expect run_command("release job ann@a.example").exit_code == 0
+    expect standings()[0] == "waiting: released by hand"
+    expect run_command("send job") == CommandResult { stdout: "2 accepted\n" }
+    expect standings() == [unmarked, unmarked]
+    [first, second] = messages_to("ann@a.example") else panic("she has had two messages")
+    expect second == first.replace("The Shop", "Account 1004 will cost 3.00.\nThe Shop")
+
+    // It's the second that counts from now on.
+    write_file("job/recipients.csv", list)
+    expect standings() == [marked, unmarked]
+  })
+}
+
+test "what an earlier version sent is never marked" {
+  with_job("ann@a.example,Ann\nann@a.example,Anna\nbo@a.example,Bo\nbo@a.example,Bob\n", () => {
+    write_file(
+      "job/out/journal",
+      [
+        "mailer journal 1",
+        `b2adf2f5 {"address":"ann@a.example","standing":"in_doubt","detail":"the message was `
+          + `handed over, and no answer has been recorded","at":"2026-12-31T09:00:00.123456Z"}`,
+        `86403e3a {"address":"ann@a.example","standing":"accepted","detail":"250 queued",`
+          + `"at":"2026-12-31T09:00:00.234567Z"}`,
+        "",
+      ].join("\n"),
+    )
+
+    result = run_command("status job")
+    expect result.exit_code == 0
+    expect result.stdout == """
+      address,status,detail,time,lines
+      "ann@a.example","accepted","250 queued","2026-12-31T09:00:00.234567Z","2 3"
+      "bo@a.example","suppressed","held back: rows disagree on name","","4 5"
+
+      """
+  })
+}

@@ -46,7 +46,7 @@ pub fn deliver(job: Job, to: Address, notice: Notice) -> Outcome? {
   // gate knows of no opt-out.
   claim conversation.Conversation.finish.calls.size <= 1
   claim before conversation.Conversation.finish(_) {
-    last record(_, to.key, :in_doubt, _) returned _
+    last record(_, to.key, _, :in_doubt, _) returned _
       and last Gate.has_opted_out(to.key) returned false
   }
 
@@ -68,7 +68,7 @@ pub fn deliver(job: Job, to: Address, notice: Notice) -> Outcome? {
   }
 
   // After that, only an answer that makes a retry safe opens the way for another.
-  claim before record(_, address, standing, _) {
+  claim before record(_, address, _, standing, _) {
     address == to.key and every conversation.Conversation.finish(_) returned outcome {
       standing == outcome.standing
     }
@@ -88,8 +88,11 @@ pub fn deliver(job: Job, to: Address, notice: Notice) -> Outcome? {
       and if entry.standing is :accepted { conversation.Conversation.finish returned _ }
   }
 
+  // Each entry says which notice this was, so even a run that's killed leaves that behind.
+  claim before journal.append(_, _, entry) { entry.fingerprint == notice.fingerprint() }
+
   claim if succeeds and result is some(outcome) {
-    last record(_, to.key, outcome.standing, _) returned _
+    last record(_, to.key, _, outcome.standing, _) returned _
   }
 
   // Being cut off leaves the message safe to retry.
@@ -107,7 +110,7 @@ pub fn deliver(job: Job, to: Address, notice: Notice) -> Outcome? {
   if not Gate.admit(to.key) { return none }
 
   outcome = converse(job, to, notice)
-  record(job, to.key, outcome.standing, outcome.detail)
+  record(job, to.key, notice, outcome.standing, outcome.detail)
   if outcome.standing is :unsent { Gate.reopen(to.key) }
   outcome
 }
@@ -121,7 +124,13 @@ fn converse(job: Job, to: Address, notice: Notice) -> Outcome {
   }
 
   // If the run dies from here on, the next one finds this entry, and leaves the address alone.
-  record(job, to.key, :in_doubt, "the message was handed over, and no answer has been recorded")
+  record(
+    job,
+    to.key,
+    notice,
+    :in_doubt,
+    "the message was handed over, and no answer has been recorded",
+  )
 
   // The server and the disk may have been slow, so these are asked at the last moment.
   if tasks.is_canceled() { return withheld("the run was stopped") }
@@ -137,14 +146,14 @@ fn withheld(reason: Str) -> Outcome {
   Outcome { standing: :unsent, feedback: :neutral, detail: "{reason} during the conversation" }
 }
 
-fn record(job: Job, address: Key, standing: Standing, detail: Str) {
+fn record(job: Job, address: Key, notice: Notice, standing: Standing, detail: Str) {
   claim if succeeds {
     any journal.append(_, _, entry) returned _ {
       entry.address == address and entry.standing == standing
     }
   }
 
-  entry = Entry { address, standing, detail, at: Clock.now() }
+  entry = Entry { address, standing, detail, at: Clock.now(), fingerprint: notice.fingerprint() }
   tasks.uncanceled(forever, () => {
     semaphore.with_permit(JournalTurn, () => {
       JournalEnd.set(journal.append(job.journal_path(), JournalEnd.get(), entry))

@@ -13,7 +13,14 @@ pub type Standing =
   | accepted
   | refused
 
-pub data Entry { address: Key, standing: Standing, detail: Text, at: Moment }
+pub data Entry {
+  address: Key,
+  standing: Standing,
+  detail: Text,
+  at: Moment,
+  fingerprint: u64? = none,  // of the notice that was tried, which earlier versions didn't record
+}
+
 Entry is Json { is_saved = true }
 
 // The last entry of each address.

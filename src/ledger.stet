@@ -20,6 +20,7 @@ pub data Row {
   address: Text,
   status: Status,
   obstacle: Obstacle?,  // only if it's suppressed
+  is_changed: Bool,     // it may have arrived, and isn't what would be sent now
   last_entry: journal.Entry?,
   lines: List<Int>,
 }
@@ -43,6 +44,26 @@ fn obstacle_for(customer: Customer, notice: Template, opted_out: Set<Key>) -> Ob
   address = customer.address else return :invalid_address
   if opted_out.has(address.key) { return :opted_out }
   :held(try notice.hold_for(customer.rows))
+}
+
+// Opting out isn't a change, and doesn't hide one.
+fn has_changed(customer: Customer, notice: Template, entry: journal.Entry) -> Bool {
+  if entry.standing is :unsent | :refused { return false }
+  sent = entry.fingerprint else return false
+  if customer.address is none { return true }
+  current = notice.fill(customer.rows) catch _ { return true }
+  current.fingerprint() != sent
+}
+
+// The journal says which notice may have arrived, and the customer's rows no longer make that one.
+spec fn is_out_of_date(customer: Customer, notice: Template, history: History) -> Bool {
+  key = customer.key else return false
+  entry = history.get(key) else return false
+  sent = entry.fingerprint else return false
+  entry.standing is :accepted | :in_doubt
+    and not (customer.address is not none
+      and notice.fill(customer.rows) returns current
+      and current.fingerprint() == sent)
 }
 
 spec fn stands(customer: Customer, history: History, standing: Standing) -> Bool {
@@ -79,6 +100,10 @@ pub fn rows(
   claim result.size == list.size
   claim every at in 0..list.size { is_true_of(result[at], list[at], history) }
 
+  claim every at in 0..list.size {
+    result[at].is_changed == is_out_of_date(list[at], notice, history)
+  }
+
   // The rest are suppressed if they mustn't be mailed, and otherwise wait until the job is over.
   claim every at in 0..list.size {
     if is_unsent(list[at], history) {
@@ -97,24 +122,34 @@ pub fn rows(
     every row in result { row.status is not :waiting }
   }
 
-  list.map(customer => {
-    row_for(customer, obstacle_for(customer, notice, opted_out), history, is_over)
-  })
+  list.map(customer => row_for(customer, notice, opted_out, history, is_over))
 }
 
-fn row_for(customer: Customer, take obstacle: Obstacle?, history: History, is_over: Bool) -> Row {
+fn row_for(
+  customer: Customer,
+  notice: Template,
+  opted_out: Set<Key>,
+  history: History,
+  is_over: Bool,
+) -> Row {
+  obstacle = obstacle_for(customer, notice, opted_out)
   last_entry = if customer.key is some(key) { history.get(key) } else { none }
   status = status_of(last_entry?.standing else :unsent, obstacle is not none, is_over)
   Row {
     address: customer.written,
     status,
     obstacle: if status is :suppressed { obstacle } else { none },
+    is_changed: last_entry is some(entry) and has_changed(customer, notice, entry),
     last_entry,
     lines: customer.lines(),
   }
 }
 
 pub fn Row.detail(self) -> Text {
+  if @is_changed { "changed since sent: {@usual_detail()}" } else { @usual_detail() }
+}
+
+fn Row.usual_detail(self) -> Text {
   match @obstacle {
     some(:invalid_address) => "held back: not a valid address"
     some(:opted_out) => "opted out"
@@ -130,7 +165,9 @@ pub fn Row.detail(self) -> Text {
 pub fn Row.is_held(self) -> Bool { @obstacle is some(:invalid_address | :held(_)) }
 
 // Says whether nobody has to do anything more about this customer.
-pub fn Row.is_done(self) -> Bool { @status is :accepted or @obstacle is some(:opted_out) }
+pub fn Row.is_done(self) -> Bool {
+  (@status is :accepted and not @is_changed) or @obstacle is some(:opted_out)
+}
 
 pub fn to_csv(ledger: [Row]) -> Text {
   // A server chooses the detail, so a spreadsheet mustn't run it as a formula.

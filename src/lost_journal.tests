@@ -65,7 +65,10 @@ test "an older journal that's put back between runs doesn't mail anyone again" {
   with_job("ann@a.example,Ann", () => {
     expect run_command("send job").exit_code == 0
     older = read_file("job/out/journal") else panic("there's a journal")
-    write_file("job/recipients.csv", "email,name\nann@a.example,A\nbo@a.example,B\ncy@a.example,C")
+    write_file(
+      "job/recipients.csv",
+      "email,name\nann@a.example,Ann\nbo@a.example,B\ncy@a.example,C",
+    )
     expect run_command("send job").exit_code == 0
     newer = read_file("job/out/journal") else panic("there's a journal")
     ledger = read_file("job/out/ledger.csv")

@@ -101,7 +101,7 @@ pub fn run(job: Job) -> List<Row> {
 
   opening = ledger.rows(job.customers, job.notice, opted_out, history, is_over: false)
   for row in opening {
-    if row.is_held() {
+    if row.is_held() or row.is_changed {
       io.print_error("line {row.lines[0]}: {row.address}: {row.detail()}")
     }
   }

@@ -1,5 +1,6 @@
 // The notice: a subject and a body, with fields such as {{name}} to fill in from a customer's rows.
 import unicode
+import xxh
 
 pub const address_column = "email"
 
@@ -33,6 +34,15 @@ pub type Notice { pub readonly subject: Text, pub readonly body: Text }
 
 // A cell may have either kind of line break, and a mail doesn't keep them apart.
 pub fn Notice.text_as_received(self) -> Text { @body.replace("\r\n", "\n") }
+
+// Journals hold this, so a notice's fingerprint mustn't change. A subject has no line break, so it
+// can't run into the text.
+pub fn Notice.fingerprint(self) -> u64 {
+  var hash = xxh.Xxh64.new()
+  hash.add("{@subject}\n")
+  hash.add(@text_as_received())
+  hash.digest()
+}
 
 // Why a customer's rows don't make a notice.
 pub type Hold =

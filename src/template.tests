@@ -145,3 +145,7 @@ test "any other name that begins as a marker does is a field" {
   expect with_text(`{{#accounts}}|{{/row}}`).hold_for(rows_of([("1", "2")]))
     == :unfilled(["#accounts", "/row"])
 }
+
+test "a fingerprint stays as journals have it" {
+  expect with_text("Text").fill([]).fingerprint() == 0xb9cf5093cc31f9e5
+}
