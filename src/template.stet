@@ -39,8 +39,11 @@ pub fn Notice.text_as_received(self) -> Text { @body.replace("\r\n", "\n") }
 // can't run into the text.
 pub fn Notice.fingerprint(self) -> u64 {
   var hash = xxh.Xxh64.new()
-  hash.add("{@subject}\n")
-  hash.add(@text_as_received())
+  hash.add(@subject)
+  hash.add("\n")
+
+  // Every notice that has been sent is hashed by every command, so this avoids a copy.
+  if @body.has('\r') { hash.add(@text_as_received()) } else { hash.add(@body) }
   hash.digest()
 }
 
@@ -320,46 +323,44 @@ pub fn Template.fill(self, rows: [ListRow]) -> Notice {
 
   if @hold_for(rows) is some(hold) { fail hold }
 
-  var body = ""
+  var subject = "", body = ""
+  add_parts(@subject, rows, edit subject)
   for block in @body {
-    body.add(
-      if block.is_section { fill_section(block.parts, rows) } else { fill_parts(block.parts, rows) }
-    )
+    if block.is_section {
+      add_section(block.parts, rows, edit body)
+    } else {
+      add_parts(block.parts, rows, edit body)
+    }
   }
 
-  Notice { subject: on_one_line(fill_parts(@subject, rows)), body }
+  Notice { subject: on_one_line(subject), body }
 }
 
-fn fill_section(parts: [Part], rows: [ListRow]) -> Text {
+fn add_section(parts: [Part], rows: [ListRow], edit text: Text) {
   proved require are_filled_by_each(parts, rows)
-  claim result == section_text(parts, rows)
+  claim text.bytes == (old text).bytes + section_text(parts, rows)
 
   // Values are compared, and not the text, which different rows may happen to share.
-  var text = "", seen = Set<List<Text?>>()
+  var seen = Set<List<Text?>>()
   for at, row in rows {
-    if seen.add(row.values_for(parts)) { text.add(fill_parts(parts, rows[at..at + 1])) }
+    if seen.add(row.values_for(parts)) { add_parts(parts, rows[at..at + 1], edit text) }
   }
-
-  text
 }
 
 fn ListRow.values_for(self, parts: [Part]) -> List<Text?> {
   parts.map(part => if part is :field(name) { @values.get(name) } else { none })
 }
 
-fn fill_parts(parts: [Part], rows: [ListRow]) -> Text {
+fn add_parts(parts: [Part], rows: [ListRow], edit text: Text) {
   proved require are_filled(parts, rows)
-  claim result == filled_in(parts, rows)
+  claim text.bytes == (old text).bytes + filled_in(parts, rows)
 
-  var text = ""
   for part in parts {
     match part {
       :literal(literal) => text.add(literal)
       :field(name) => text.add(first_value(rows, name) else panic("each field has a value"))
     }
   }
-
-  text
 }
 
 fn first_value(rows: [ListRow], name: Text) -> Str? {
