@@ -26,7 +26,9 @@ spec fn has_every_row(customers: [Customer]) -> Bool {
         and not reader.names.is_empty()
         and not reader.row.all(cell => template.is_blank(cell)) {
       any customer in customers {
-        any row in customer.rows { row.line == reader.line }
+        any row in customer.rows {
+          row.line == reader.line and row.values == values_in(reader.names, reader.row)
+        }
       }
     }
   }
@@ -40,7 +42,7 @@ pub fn read(text: Str) -> List<Customer> {
     }
   }
 
-  // The list is read to its end, and every row that isn't empty is given to a customer.
+  // The list is read to its end, and every row that isn't empty is given to a customer, whole.
   claim if succeeds {
     last csv.Reader.next returned false and has_every_row(result)
   }

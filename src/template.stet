@@ -245,6 +245,23 @@ spec fn written_for(parts: [Part], rows: [ListRow], at: Int) -> [u8] {
   if is_repeat { [] } else { filled_in(parts, [row]) }
 }
 
+// Skipping repeats loses nothing: what any row would have written is written for some row.
+pub proof fn no_row_is_left_out(parts: [Part], rows: [ListRow], at: Int) {
+  require 0 <= at < rows.size
+  decreases at
+  claim any first in 0..=at {
+    written_for(parts, rows, first) == filled_in(parts, [rows[at]])
+  }
+
+  if range_list(0, at).first_where(earlier => have_same_values(parts, rows[earlier], rows[at]))
+      is some(earlier) {
+    no_row_is_left_out(parts, rows, earlier)
+    prove filled_in(parts, [rows[earlier]]) == filled_in(parts, [rows[at]])
+  } else {
+    prove written_for(parts, rows, at) == filled_in(parts, [rows[at]])
+  }
+}
+
 spec fn section_text(parts: [Part], rows: [ListRow]) -> [u8] {
   range_list(0, rows.size).flat_map(at => written_for(parts, rows, at))
 }
@@ -267,12 +284,15 @@ spec fn agree_on(rows: [ListRow], name: Text) -> Bool {
   }
 }
 
-// Each field has a value, and only one unless the first may win.
+// The field has a value, and only one unless the first may win.
+spec fn is_settled(name: Text, rows: [ListRow], first_wins: [Text]) -> Bool {
+  (any row in rows { has_value(row, name) })
+    and (name == "email" or first_wins.has(name) or agree_on(rows, name))
+}
+
 spec fn are_settled(parts: [Part], rows: [ListRow], first_wins: [Text]) -> Bool {
-  are_filled(parts, rows) and every part in parts {
-    if part is :field(name) {
-      name == "email" or first_wins.has(name) or agree_on(rows, name)
-    }
+  every part in parts {
+    if part is :field(name) { is_settled(name, rows, first_wins) }
   }
 }
 
@@ -295,7 +315,7 @@ pub spec fn Template.is_filled_by(self, rows: [ListRow]) -> Bool {
 }
 
 pub fn Template.hold_for(self, rows: [ListRow]) -> Hold? {
-  claim (result is none) == @is_filled_by(rows)
+  claim (result is none) == @is_filled_by(rows) by { filled_by_fields(self, rows) }
 
   unfilled = @outer_fields.filter(name => first_value(rows, name) is none)
   if not unfilled.is_empty() { return :unfilled(unfilled) }
@@ -312,6 +332,15 @@ pub fn Template.hold_for(self, rows: [ListRow]) -> Hold? {
   }
 
   none
+}
+
+// It's enough to look at the template's lists of fields.
+proof fn filled_by_fields(template: Template, rows: [ListRow]) {
+  claim template.is_filled_by(rows)
+    == ((every name in template.outer_fields { is_settled(name, rows, template.first_wins) })
+      and every row in rows {
+        every name in template.section_fields { has_value(row, name) }
+      })
 }
 
 pub fn Template.fill(self, rows: [ListRow]) -> Notice {
@@ -343,8 +372,26 @@ fn add_section(parts: [Part], rows: [ListRow], edit text: Text) {
   // Values are compared, and not the text, which different rows may happen to share.
   var seen = Set<List<Text?>>()
   for at, row in rows {
+    invariant text.bytes
+      == (old text).bytes + range_list(0, at).flat_map(done => written_for(parts, rows, done))
+    invariant every values: List<Text?> {
+      seen.has(values) == any earlier in 0..at { rows[earlier].values_for(parts) == values }
+    }
+
+    prove every earlier in 0..at {
+      have_same_values(parts, rows[earlier], row)
+        == (rows[earlier].values_for(parts) == row.values_for(parts))
+    } by {
+      same_values(parts, rows[earlier], row)
+    }
+
+    prove identical(rows[at..at + 1], [row][..])
     if seen.add(row.values_for(parts)) { add_parts(parts, rows[at..at + 1], edit text) }
   }
+}
+
+proof fn same_values(parts: [Part], row: ListRow, other: ListRow) {
+  claim have_same_values(parts, row, other) == (row.values_for(parts) == other.values_for(parts))
 }
 
 fn ListRow.values_for(self, parts: [Part]) -> List<Text?> {
