@@ -2,7 +2,10 @@
 // rules for a customer's rows.
 import csv
 import server/scenarios { CommandResult, run_command, write_file }
+import ./customers
+import ./ledger
 import ./scene { Server, config, messages_to, with_job }
+import ./template { Template }
 
 with scenarios, Server = scene.new_diary()
 
@@ -38,19 +41,27 @@ fn Account.value(self, column: Column) -> Text {
   }
 }
 
-fn Draft.write(self) {
+fn Draft.list(self) -> Text {
   rows = @accounts.map(row => {
     "{row.person.name}@a.example,{row.a.written},{row.b.written},{row.c.written}\n"
   })
 
+  "email,a,b,c\n{rows.join("")}"
+}
+
+fn Draft.notice(self) -> Text {
   lines = @lines.map(line => {
     text = "\{\{{line.first.name}}}\{\{{line.second.name}}}\n"
     if line.is_section { "\{\{#rows}}\n{text}\{\{/rows}}\n" } else { text }
   })
 
+  "Subject: Hi\n\n{lines.join("")}"
+}
+
+fn Draft.write(self) {
   first_wins = @first_wins.map(column => "\"{column.name}\"").join(",")
-  write_file("job/recipients.csv", "email,a,b,c\n{rows.join("")}")
-  write_file("job/notice.txt", "Subject: Hi\n\n{lines.join("")}")
+  write_file("job/recipients.csv", @list())
+  write_file("job/notice.txt", @notice())
   write_file("job/job.json", config(",\"first_wins\":[{first_wins}]"))
 }
 
@@ -110,6 +121,19 @@ fn Draft.message_for(self, person: Person) -> Text? {
   }
 
   message
+}
+
+test "each customer's rows make the model's notice, or its reason to hold it" (draft: Draft) {
+  list = customers.read(draft.list())
+  template = Template.read(draft.notice(), draft.first_wins.map(column => "{column.name}"))
+  for at, row in ledger.rows(list, template, Set(), Map(), is_over: false) {
+    person = Person.from_name(row.address.trim_suffix("@a.example")) else panic("that's a person")
+    if draft.reason_to_hold(person) is some(reason) {
+      expect row.detail() == "held back: {reason}"
+    } else {
+      expect draft.message_for(person) == "Subject: Hi\n\n{template.fill(list[at].rows).body}"
+    }
+  }
 }
 
 fn expect_preview(draft: Draft, person: Person) {
