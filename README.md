@@ -14,6 +14,7 @@ Build it with `stet build`, which writes tmp/main. Start a stand-in server that 
 Then, in another terminal:
 
     tmp/main status example    # sends nothing, and shows what would be held back
+    tmp/main preview example ann@fine.example    # prints Ann's notice
     tmp/main send example      # 3 accepted, 1 refused, 2 suppressed, 1 uncertain
     cat example/out/ledger.csv
     tmp/main release example ed@flaky.example    # you've learned that Ed's never arrived
@@ -27,10 +28,10 @@ A stand-in's rule is `WHO:STAGE:ACTION`, with `:TIMES` after it if it should wea
 ## A job is a folder
 | File | What it holds |
 |-|-|
-| recipients.csv | A column `email`, and one for each field |
-| notice.txt | `Subject: …`, an empty line and the text, with fields such as `{{name}}` |
+| recipients.csv | A column `email`, and one for each field. An address may have several rows |
+| notice.txt | `Subject: …`, an empty line and the text, with fields such as `{{name}}`, and any sections |
 | opt-out.txt | One address on each line, or a `#` comment. It has to exist, and may grow during a run |
-| job.json | `from`, `deadline` (RFC 3339) and `server` (HOST:PORT). It may also have `from_name`, `servers` (a HOST:PORT for each domain that has its own), `conversations` (16), `conversations_per_domain` (4) and `reply_seconds` (300) |
+| job.json | `from`, `deadline` (RFC 3339) and `server` (HOST:PORT). It may also have `from_name`, `servers` (a HOST:PORT for each domain that has its own), `conversations` (16), `conversations_per_domain` (4), `reply_seconds` (300) and `first_wins` (a list of columns) |
 | out/journal | What has been sent. **Keep it, and never put back an older copy** |
 | out/ledger.csv | The closing ledger, with a row for each address |
 
@@ -38,7 +39,7 @@ A stand-in's rule is `WHO:STAGE:ACTION`, with `:TIMES` after it if it should wea
 |-|-|
 | accepted | A server accepted the message |
 | refused | A server refused it for good |
-| suppressed | They opted out, or it was held back for an unfilled field or an invalid address |
+| suppressed | They opted out, or it was held back for an unfilled field, rows that disagree or an invalid address |
 | expired | No server had taken it by the deadline |
 | uncertain | It was handed over, and no clear answer was recorded |
 
@@ -50,17 +51,56 @@ ledger. `release` takes an address without the added apostrophe. A whole domain 
 and a line such as `*@a.example` refuses the job.
 
 `send` exits with 0 if everyone was accepted or had opted out, and with 1 if anyone else is in the
-ledger. It exits with 2 for a mistake in the job, and with 3 if it couldn't finish, because another
-run has the job, the disk failed or the journal is damaged or lost.
+ledger, or anyone is marked `changed since sent`. It exits with 2 for a mistake in the job, and with
+3 if it couldn't finish, because another run has the job, the disk failed or the journal is damaged
+or lost.
 
 If the ledger lists an address as accepted, refused or uncertain, and the journal disagrees, `send`,
-`status` and `release` exit with 3 and change nothing. A ledger that can't be read as one is
-ignored. **With no ledger, an older or missing journal can't be noticed, and people are mailed
+`status`, `preview` and `release` exit with 3 and change nothing. A ledger that can't be read as one
+is ignored. **With no ledger, an older or missing journal can't be noticed, and people are mailed
 again.** There's none during a run, after a run that didn't finish, or after a `release`.
 
 It speaks plain SMTP, with no TLS, sign-in or MX lookup. Each message takes two syncs of the disk.
-Against a local stand-in, 250,000 addresses took under two minutes and 300 MB. Keep
+Against a local stand-in, 250,000 addresses took under four minutes and 350 MB. Keep
 `conversations` well below the limit on open files, or the run stops with 3.
+
+## Customers with several rows
+A customer gets one notice, however many rows they have. To name each account, use a section:
+
+    Dear {{name}},
+    {{#rows}}
+    Account {{account}} will cost {{price}}.
+    {{/rows}}
+
+The lines between the markers are written once for each of the customer's rows, in the list's order,
+and filled from that row alone. A row is skipped if an earlier one has the same values for all of
+that section's fields. There may be several sections. The job is refused if one is nested, unclosed,
+never opened or has no field, or if a marker is in the subject or shares its line.
+
+A field outside the sections takes the first value that isn't blank. The whole message is held back
+for the first of these that applies:
+
+| Detail | Why |
+|-|-|
+| `held back: no value for plan` | No row has a value for a field outside the sections |
+| `held back: rows disagree on plan, name` | Two rows give such a field different values |
+| `held back: no value for account, price on line 4` | That row is blank in a section's fields |
+
+Values are compared exactly, apart from spaces around them. Blanks, unused columns and `email` never
+disagree. Nor do the columns that job.json lists, as in `"first_wins": ["name"]`, which has no effect
+inside a section. A name there that isn't a column refuses the job.
+
+## Previews
+`preview JOB ADDRESS` prints the address, the subject and the text that a waiting or expired customer
+would get. For anyone else on the list, it prints their status and its detail on standard error, and
+exits with 1. It exits with 2 for an address that isn't on the list. It contacts nobody, writes
+nothing and works during a run, though that run keeps to the list and the notice that it started with.
+
+## Changes after sending
+Nobody is mailed again because the list or the notice has changed. But if an accepted or uncertain
+customer's subject or text would now differ from what was last handed over, or their rows would hold
+it back, their detail begins `changed since sent: `. `send` reports them, and exits with 1. Undoing
+the change removes the mark, and opting out isn't a change. What earlier versions sent is never marked.
 
 ## Deferrals
 A deferred message is retried after 2 seconds, and then after twice as long each time, up to 15
@@ -116,18 +156,28 @@ may be contacted. Each proof is about one step of a run, and says nothing of a c
   stops the list from being read.
 
 **The notice.**
-- It can be filled in exactly when each of its fields has a value that isn't blank. It's then the
-  template's text with each field replaced by its value, and with the subject's ASCII control
-  characters as spaces. The template's own text has no stray `{{` or `}}`.
+- It can be filled in exactly when each field outside the sections has a value that isn't blank, the
+  rows agree on those fields, apart from `email` and `first_wins`, and no row is blank in a section.
+- It's then the template's text with each field replaced by its first value, and with the subject's
+  ASCII control characters as spaces. The template's own text has no stray `{{` or `}}`.
+- Each section is written for each row in turn, from that row alone, unless an earlier row has the
+  same values for it. So what any row would have written is there.
 - The text that's written to a server is the mail made from that notice, and the values and the
   address are the same customer's.
+- `preview` prints only a notice that's filled as a turn fills it, for a customer whom it found to be
+  waiting or expired. It calls no server and changes no file. Finding the customer, and laying out
+  what's printed, are only tested.
 
 **The ledger.**
-- The list is read to its end, and the line of each row that isn't empty is given to a customer.
+- The list is read to its end, and each row that isn't empty is given to a customer, with its line
+  and the values that were read from it.
 - No two merged customers have the same address, and the ledger has one row for each.
 - It says accepted, refused or uncertain exactly when the journal's history does. The rest are
-  suppressed if they've opted out, lack a value or have no valid address. Otherwise they're expired
-  if the job is over, and waiting if it isn't.
+  suppressed if they've opted out, their notice can't be filled in or they have no valid address.
+  Otherwise they're expired if the job is over, and waiting if it isn't.
+- Each entry that a try adds to the journal has its notice's fingerprint. A customer counts as changed
+  exactly when their last entry is accepted or in doubt and has one, and their rows now make a notice
+  with another, or none that could be sent.
 - The journal is told accepted only if the SMTP library reported an acceptance, in a reply that was
   read after the dot was written. That the library does so only for 250 to 252 is its own claim.
 - A try ends as refused only after a 5xx reply, or if the server can't take the address.
@@ -150,8 +200,12 @@ may be contacted. Each proof is about one step of a run, and says nothing of a c
 - That the journal reads back what was written, and that the whole program sends no second copy
   through kills, power cuts, disk faults and two runs at once. That's simulated, and test/kills.py
   kills the built program.
-- Which spellings are the same address, which rows' values a customer gets, and finding the
-  template's fields.
+- Which spellings are the same address, which customer a row goes to, reading a row's cells, and
+  finding the template's fields and sections.
+- Which reason and fields a held message's detail gives, and that a message decodes to its preview.
+- That a changed notice has another fingerprint, and that the change shows in the detail and the exit
+  code. That's tried on drawn edits to lists and notices. A fingerprint is a 64-bit hash, so it won't
+  miss a change by accident, but it could miss one that was made to fool it.
 - Splitting the opt-out file into lines, finding an apostrophe or `*@` at the start of one, and
   noticing that the file has changed.
 - That no row is given to two customers, and that the closing ledger has all the gate's opt-outs.
@@ -167,5 +221,5 @@ may be contacted. Each proof is about one step of a run, and says nothing of a c
 
 ## What's checked as it runs
 - Each line of the journal has a checksum, which is checked whenever the journal is read.
-- The program panics if a held message gets a turn, a domain that's due or in line has no message, or
-  the mail library rejects a filled notice. It isn't proved that these never happen.
+- The program panics if a held message gets a turn or a preview, a domain that's due or in line has
+  no message, or the mail library rejects a filled notice. It isn't proved that these never happen.
