@@ -1,15 +1,20 @@
 # Notes
 
 ## Open questions
-None.
+- What should taking an alias away do, once mail has gone? For now it says that the names are
+  different people, so the one that wasn't mailed gets a notice of its own. If the last ledger
+  credits that name with the other's message, every command stops with 3 instead, until the alias is
+  put back or the ledger is removed.
 
 ## Rules that must always hold
 1. **Nobody gets the notice twice.** A message that may have been accepted is never sent again
    unless a person asks for that, even after a kill or a power cut, and however often its address
-   is on the list. No change to the list or the notice sends it again. Even an older journal doesn't
-   send it again to anyone whom the ledger lists as accepted or uncertain.
-2. **Nobody who opted out is contacted,** however either list spells their address. One that's
-   copied from the ledger into the opt-out list is never contacted.
+   is on the list, under whichever of its domain's names. No change to the list or the notice sends
+   it again, and nor does a new alias. Even an older journal doesn't send it again to anyone whom the
+   ledger lists as accepted or uncertain.
+2. **Nobody who opted out is contacted,** however either list spells their address, and under
+   whichever of its domain's names. One that's copied from the ledger into the opt-out list is never
+   contacted.
 3. **Nobody gets a notice with a hole in it.** A message with an unfilled field is held back and
    reported.
 4. **The ledger tells the truth about everyone.** Each address is in it once. It says `accepted`
@@ -26,6 +31,8 @@ None.
 9. **No account is left out, or mixed with another.** A notice that goes has every one of that
    customer's rows in each section, and never fills a section from two rows at once.
 10. **`preview` shows exactly the subject and text that `send` would hand over.**
+11. **Rows that differ only by an alias are one customer,** and `aliases` merges no other rows.
+12. **Mail goes only to an address that's written on the list.**
 
 ## Other rules
 - A held message is `suppressed`, and its detail begins with `held back`. So is a row of the list
@@ -38,6 +45,12 @@ None.
   letter or a ligature, since a server may take it for someone else's. Nor is it valid with
   punctuation or a symbol outside ASCII. A domain that has one, or that the mail library can't put
   in ASCII, has to be written in its `xn--` form.
+- A name in `aliases` isn't a domain if no valid address could have it, as when it has a full-width
+  or an invisible character. An alias needn't be on the list.
+- The journal records the address that was mailed, and a customer goes by the entries of all their
+  names, even those that have left the list. Accepted outranks uncertain, which outranks refused,
+  which outranks unsent. Among equals the latest counts. That entry gives the ledger's detail and
+  time, and is the one that `changed since sent` compares with.
 - An invalid row that a job has already mailed keeps its status. Once a full-width one is mended,
   it's another address, and is mailed again.
 - The job names its servers, and they're spoken to in plain SMTP.
@@ -102,7 +115,8 @@ None.
 - Someone who has opted out by the end of a run is `suppressed`, and not `expired`.
 - `expired` and `suppressed` aren't final. A later run sends those that a new deadline or a mended
   list allows.
-- `release` takes only uncertain or refused addresses, which then count as never sent.
+- `release` takes only uncertain or refused customers, who then count as never sent under any of
+  their names. It counts each customer once.
 - `status` also shows `waiting` before the deadline. During a run, it shows a message whose answer is
   awaited as `uncertain`.
 - The ledger covers the list as it is now. An address that's taken off is still in the journal, so
@@ -114,6 +128,7 @@ None.
 - `release` removes the ledger, as a run does when it starts. Until a run next finishes, an older
   journal isn't noticed.
 - The journal has to give each accepted, refused or uncertain address in the ledger that very
-  status, even one that has left the list. A ledger is ignored if it isn't UTF-8 CSV with the columns
-  `address` and `status`. If reading the file fails, the command stops with 3.
+  status, even one that has left the list. It may do so under another of the domain's names, unless
+  the ledger lists that one too. A ledger is ignored if it isn't UTF-8 CSV with the columns `address`
+  and `status`. If reading the file fails, the command stops with 3.
 - A run that's refused at the start leaves the last ledger as it was.
