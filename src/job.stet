@@ -5,6 +5,7 @@ import settings
 import smtp
 import system
 import ./address { Address, Key }
+import ./aliases { Aliases }
 import ./customers { Customer }
 import ./journal { Listed }
 import ./ledger
@@ -24,12 +25,15 @@ pub data Config is Json {
   conversations_per_domain: Positive = 4,
   reply_seconds: Positive = 300,  // This is what RFC 5321 asks for.
   first_wins: List<Text> = [],    // columns on which a customer's rows may differ
+  // This is decoded later, since the library wouldn't say which setting has a bad value.
+  aliases: json.RawJson? = none,
 }
 
 pub type Job {
   pub readonly folder: Path,
   pub readonly config: Config,
   pub readonly sender: smtp.Mailbox,
+  pub readonly aliases: Aliases,
   pub readonly customers: List<Customer>,
   pub readonly notice: Template,
   default_server: settings.Peer,
@@ -59,15 +63,16 @@ pub fn Job.read(take folder: Path, take config: Config) -> Job {
     fail unusable("job.json", "\"from_name\" has a control character")
   }
 
+  aliases = read_aliases(config.aliases)
   default_server = read_server(config.server)
-  servers = read_servers(config.servers)
+  servers = read_servers(config.servers, aliases)
   list = read_list(read_text("{folder}/recipients.csv"), config.first_wins)
   notice_text = read_text("{folder}/notice.txt")
   notice = Template.read(notice_text, config.first_wins) catch template.Problem(problem) {
     fail unusable("notice.txt", problem.message)
   }
 
-  job = Job { folder, config, sender, customers: list, notice, default_server, servers }
+  job = Job { folder, config, sender, aliases, customers: list, notice, default_server, servers }
   if io.exists(job.ledger_path()) and not io.exists(job.journal_path()) {
     fail LostJournal { example: job.read_ledger().first()?.written }
   }
@@ -121,11 +126,24 @@ fn read_list(text: Str, first_wins: [Text]) -> List<Customer> {
   list
 }
 
-fn read_servers(written: Map<Text, system.Setting>) -> Map<Text, settings.Peer> {
+fn read_aliases(setting: json.RawJson?) -> Aliases {
+  raw = setting else return Aliases.empty()
+  written = raw.decode<Map<Text, Text>>() catch _ {
+    fail unusable("job.json", "\"aliases\" has to give each alias one main domain, in quotes")
+  }
+
+  Aliases.read(written) catch e { fail unusable("job.json", "{e}") }
+}
+
+fn read_servers(written: Map<Text, system.Setting>, aliases: Aliases) -> Map<Text, settings.Peer> {
   var servers = Map<Text, settings.Peer>()
   for name, server in written {
     domain = address.read_domain(name) else fail unusable("job.json", "{name} isn't a domain")
     if servers.has(domain) { fail unusable("job.json", "{name} has two servers") }
+    if aliases.is_alias(domain) {
+      fail unusable("job.json", "\"aliases\" has {name}, so it can't have a server")
+    }
+
     servers[domain] = read_server(server)
   }
 
