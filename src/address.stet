@@ -1,6 +1,7 @@
 // Email addresses, and when two spellings mean the same one.
 import smtp
 import unicode
+import ./aliases { Aliases }
 
 // The one spelling of an address that every rule compares. It's never sent. Journals hold it, so
 // a spelling's key mustn't change.
@@ -8,14 +9,14 @@ pub type Key = distinct Text
 
 pub type Address {
   pub readonly key: Key,
-  pub readonly domain: Text,
+  pub readonly domain: Text,  // the main domain, if it was written with an alias
   // As it was written, because a server may care about the case of the part before the @.
   pub readonly envelope: smtp.Address,
 }
 
 // Returns none unless the text is one bare address, such as ann@example.com.
-pub fn Address.read(text: Str) -> Address? {
-  address = try parse(text)
+pub fn Address.read(text: Str, aliases: Aliases = Aliases.empty()) -> Address? {
+  address = try parse(text, aliases)
 
   // Without its ASCII form, a domain can't be matched with its other spellings.
   if not address.domain.is_ascii() { return none }
@@ -23,14 +24,18 @@ pub fn Address.read(text: Str) -> Address? {
 }
 
 // An address that isn't valid may still have a key, under which an earlier version mailed it.
-pub fn key_for(text: Str) -> Key? { parse(text)?.key }
+pub fn key_for(text: Str) -> Key? { parse(text, Aliases.empty())?.key }
 
-fn parse(text: Str) -> Address? {
+fn parse(text: Str, aliases: Aliases) -> Address? {
   parsed = try smtp.Address.parse_international(without_noise(text).trim_suffix("."))
   (local_part, written_domain) = parsed.as_str().cut_last('@')
   domain = try read_domain(try written_domain)
   key = "{unicode.name_key(local_part)}@{domain}"
-  Address { key: Key(key), domain, envelope: parsed.with_ascii_domain() }
+  Address {
+    key: Key(key),
+    domain: aliases.main_domain(domain),
+    envelope: parsed.with_ascii_domain(),
+  }
 }
 
 // Curly quotes or a bullet would give an address another key. So would a full-width ｅ, which a

@@ -35,6 +35,9 @@ pub fn Aliases.read(written: Map<Text, Text>) -> Aliases {
 
 pub fn Aliases.is_alias(self, domain: Str) -> Bool { @main_domains.has(domain) }
 
+// A domain that isn't an alias is its own main domain.
+pub fn Aliases.main_domain(self, domain: Str) -> Text { @main_domains.get(domain) else domain }
+
 // A name with no ASCII form would match no valid address, so an opt-out could be missed.
 fn read_name(name: Str) -> Text {
   if address.read_domain(name) is some(domain) and domain.is_ascii() { return domain }

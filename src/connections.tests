@@ -35,6 +35,24 @@ test "a domain has no more conversations than the job allows each" {
   })
 }
 
+test "a domain and its alias share the main domain's server and its conversations" {
+  with_job(
+    [Mailbox { address: "0@mail.example", habit: Habit { stage: :end, delay: 50ms } }],
+    1m,
+    () => {
+      // Nothing listens at the default server, so only the main domain's can take a message.
+      config = (read_file("job/job.json") else panic("there's a job")).replace(":2525", ":9")
+      more = `{"conversations_per_domain":2,"aliases":{"oldmail.example":"mail.example"},`
+      write_file("job/job.json", more + config.trim_prefix("\{"))
+      list = List.filled_by(200, n => "{n}@{if n < 100 { "oldmail" } else { "mail" }}.example")
+      write_file("job/recipients.csv", "email\n{list.join("\n")}")
+      expect run_command("send job").stdout == "200 accepted\n"
+      expect Servers.kept().map(kept => kept.address).sorted() == list.sorted()
+      expect Servers.most_open() == 2
+    },
+  )
+}
+
 test "a connection is closed however its conversation ends" {
   habit = Habit { stage: each(Stage.all), objection: each(none, :defer, :refuse, :babble) }
 

@@ -2,6 +2,7 @@
 import csv
 import unicode
 import ./address { Address, Key, key_for }
+import ./aliases { Aliases }
 import ./template { ListRow, address_column }
 
 pub data Customer {
@@ -35,7 +36,7 @@ spec fn has_every_row(customers: [Customer]) -> Bool {
 }
 
 // Returns one customer for each address, in the order of their first rows.
-pub fn read(text: Str) -> List<Customer> {
+pub fn read(text: Str, aliases: Aliases = Aliases.empty()) -> List<Customer> {
   claim if succeeds {
     every i in 0..result.size {
       every j in 0..i { result[i].key is none or result[i].key != result[j].key }
@@ -59,7 +60,7 @@ pub fn read(text: Str) -> List<Customer> {
 
     if rows.row.all(cell => template.is_blank(cell)) { continue }
     written = unicode.trim(rows.row[column])
-    address = Address.read(written)
+    address = Address.read(written, aliases)
     key = address?.key else key_for(written)
 
     // Rows with no key aren't merged, since nothing says that they're one person.

@@ -1,6 +1,6 @@
 // Jobs whose settings give a mail domain more than one name.
 import server/scenarios { CommandResult, run_command, write_file }
-import ./scene { Server, config, with_job }
+import ./scene { Server, config, offers, with_job }
 
 with scenarios, Server = scene.new_diary()
 
@@ -89,5 +89,15 @@ test "an alias can't have a server of its own" {
       exit_code: 2,
       stderr: "mailer: job.json: \"aliases\" has OLDMAIL.example, so it can't have a server\n",
     }
+  })
+}
+
+test "pushback under one name slows the others, and no subdomain" {
+  rows = "ann@oldmail.example,Ann,1\nbo@mail.example,Bo,2\ncy@eu.oldmail.example,Cy,3"
+  with_aliases(one_alias, rows, ["oldmail.example:recipient:defer:1"], () => {
+    expect run_command("send job").stdout == "3 accepted\n"
+    deferred_at = offers("ann@oldmail.example")[0].at
+    expect offers("bo@mail.example")[0].at - deferred_at >= 1s
+    expect offers("cy@eu.oldmail.example")[0].at - deferred_at < 1s
   })
 }

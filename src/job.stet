@@ -66,7 +66,7 @@ pub fn Job.read(take folder: Path, take config: Config) -> Job {
   aliases = read_aliases(config.aliases)
   default_server = read_server(config.server)
   servers = read_servers(config.servers, aliases)
-  list = read_list(read_text("{folder}/recipients.csv"), config.first_wins)
+  list = read_list(read_text("{folder}/recipients.csv"), config.first_wins, aliases)
   notice_text = read_text("{folder}/notice.txt")
   notice = Template.read(notice_text, config.first_wins) catch template.Problem(problem) {
     fail unusable("notice.txt", problem.message)
@@ -114,8 +114,8 @@ pub fn Job.ledger_path(self) -> Path { "{@folder}/out/ledger.csv" }
 pub fn Job.opt_out_path(self) -> Path { "{@folder}/opt-out.txt" }
 pub fn Job.journal_path(self) -> Path { "{@folder}/out/journal" }
 
-fn read_list(text: Str, first_wins: [Text]) -> List<Customer> {
-  (list, columns) = (customers.read(text), customers.columns(text)) catch e {
+fn read_list(text: Str, first_wins: [Text], aliases: Aliases) -> List<Customer> {
+  (list, columns) = (customers.read(text, aliases), customers.columns(text)) catch e {
     fail unusable("recipients.csv", "{e}")
   }
 
