@@ -8,7 +8,10 @@ import ./aliases { Aliases }
 pub type Key = distinct Text
 
 pub type Address {
+  // Rules compare this one, which has the main domain.
   pub readonly key: Key,
+  // The journal holds this one, which has the domain that's mailed, since aliases may change.
+  pub readonly own_key: Key,
   pub readonly domain: Text,  // the main domain, if it was written with an alias
   // As it was written, because a server may care about the case of the part before the @.
   pub readonly envelope: smtp.Address,
@@ -24,15 +27,16 @@ pub fn Address.read(text: Str, aliases: Aliases = Aliases.empty()) -> Address? {
 }
 
 // An address that isn't valid may still have a key, under which an earlier version mailed it.
-pub fn key_for(text: Str) -> Key? { parse(text, Aliases.empty())?.key }
+pub fn key_for(text: Str, aliases: Aliases = Aliases.empty()) -> Key? { parse(text, aliases)?.key }
 
 fn parse(text: Str, aliases: Aliases) -> Address? {
   parsed = try smtp.Address.parse_international(without_noise(text).trim_suffix("."))
   (local_part, written_domain) = parsed.as_str().cut_last('@')
   domain = try read_domain(try written_domain)
-  key = "{unicode.name_key(local_part)}@{domain}"
+  own_key = Key("{unicode.name_key(local_part)}@{domain}")
   Address {
-    key: Key(key),
+    key: aliases.main_key(own_key),
+    own_key,
     domain: aliases.main_domain(domain),
     envelope: parsed.with_ascii_domain(),
   }

@@ -1,5 +1,5 @@
 // Mail domains that deliver to the same mailboxes.
-import ./address
+import ./address { Key }
 
 // The main domain of each alias. Both are in their one spelling.
 pub type Aliases { main_domains: Map<Text, Text> }
@@ -33,10 +33,21 @@ pub fn Aliases.read(written: Map<Text, Text>) -> Aliases {
   Aliases { main_domains }
 }
 
+pub fn Aliases.is_empty(self) -> Bool { @main_domains.is_empty() }
 pub fn Aliases.is_alias(self, domain: Str) -> Bool { @main_domains.has(domain) }
 
 // A domain that isn't an alias is its own main domain.
 pub fn Aliases.main_domain(self, domain: Str) -> Text { @main_domains.get(domain) else domain }
+
+// The key of the same mailbox at its main domain.
+pub fn Aliases.main_key(self, key: Key) -> Key {
+  if Text(key).cut_last('@') is (local_part, some(domain))
+      and @main_domains.get(domain) is some(main) {
+    return Key("{local_part}@{main}")
+  }
+
+  key
+}
 
 // A name with no ASCII form would match no valid address, so an opt-out could be missed.
 fn read_name(name: Str) -> Text {

@@ -61,7 +61,7 @@ pub fn read(text: Str, aliases: Aliases = Aliases.empty()) -> List<Customer> {
     if rows.row.all(cell => template.is_blank(cell)) { continue }
     written = unicode.trim(rows.row[column])
     address = Address.read(written, aliases)
-    key = address?.key else key_for(written)
+    key = address?.key else key_for(written, aliases)
 
     // Rows with no key aren't merged, since nothing says that they're one person.
     var position = customers.size
@@ -81,8 +81,10 @@ pub fn read(text: Str, aliases: Aliases = Aliases.empty()) -> List<Customer> {
 }
 
 // Finds a customer by any spelling of their address, even one that isn't valid.
-pub fn position_of(list: [Customer], address: Str) -> Int? {
-  if key_for(address) is some(key) { return list.find_where(customer => customer.key == key) }
+pub fn position_of(list: [Customer], address: Str, aliases: Aliases) -> Int? {
+  if key_for(address, aliases) is some(key) {
+    return list.find_where(customer => customer.key == key)
+  }
 
   name = unicode.name_key(address)
   list.find_where(customer => customer.key is none and unicode.name_key(customer.written) == name)

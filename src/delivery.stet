@@ -46,7 +46,7 @@ pub fn deliver(job: Job, to: Address, notice: Notice) -> Outcome? {
   // gate knows of no opt-out.
   claim conversation.Conversation.finish.calls.size <= 1
   claim before conversation.Conversation.finish(_) {
-    last record(_, to.key, _, :in_doubt, _) returned _
+    last record(_, to.own_key, _, :in_doubt, _) returned _
       and last Gate.has_opted_out(to.key) returned false
   }
 
@@ -69,7 +69,7 @@ pub fn deliver(job: Job, to: Address, notice: Notice) -> Outcome? {
 
   // After that, only an answer that makes a retry safe opens the way for another.
   claim before record(_, address, _, standing, _) {
-    address == to.key and every conversation.Conversation.finish(_) returned outcome {
+    address == to.own_key and every conversation.Conversation.finish(_) returned outcome {
       standing == outcome.standing
     }
   }
@@ -81,7 +81,7 @@ pub fn deliver(job: Job, to: Address, notice: Notice) -> Outcome? {
 
   // The journal is told what the server said, and says accepted only of a completed message.
   claim before journal.append(_, _, entry) {
-    entry.address == to.key
+    entry.address == to.own_key
       and (every conversation.Conversation.finish(_) returned outcome {
         entry.standing == outcome.standing
       })
@@ -92,7 +92,7 @@ pub fn deliver(job: Job, to: Address, notice: Notice) -> Outcome? {
   claim before journal.append(_, _, entry) { entry.fingerprint == notice.fingerprint() }
 
   claim if succeeds and result is some(outcome) {
-    last record(_, to.key, _, outcome.standing, _) returned _
+    last record(_, to.own_key, _, outcome.standing, _) returned _
   }
 
   // Being cut off leaves the message safe to retry.
@@ -110,7 +110,7 @@ pub fn deliver(job: Job, to: Address, notice: Notice) -> Outcome? {
   if not Gate.admit(to.key) { return none }
 
   outcome = converse(job, to, notice)
-  record(job, to.key, notice, outcome.standing, outcome.detail)
+  record(job, to.own_key, notice, outcome.standing, outcome.detail)
   if outcome.standing is :unsent { Gate.reopen(to.key) }
   outcome
 }
@@ -126,7 +126,7 @@ fn converse(job: Job, to: Address, notice: Notice) -> Outcome {
   // If the run dies from here on, the next one finds this entry, and leaves the address alone.
   record(
     job,
-    to.key,
+    to.own_key,
     notice,
     :in_doubt,
     "the message was handed over, and no answer has been recorded",

@@ -1,6 +1,6 @@
 // Jobs whose settings give a mail domain more than one name.
-import server/scenarios { CommandResult, run_command, write_file }
-import ./scene { Server, config, offers, with_job }
+import server/scenarios { CommandResult, run_command, start_command, wait, write_file }
+import ./scene { Server, config, kept, messages_to, offers, with_job }
 
 with scenarios, Server = scene.new_diary()
 
@@ -99,5 +99,99 @@ test "pushback under one name slows the others, and no subdomain" {
     deferred_at = offers("ann@oldmail.example")[0].at
     expect offers("bo@mail.example")[0].at - deferred_at >= 1s
     expect offers("cy@eu.oldmail.example")[0].at - deferred_at < 1s
+  })
+}
+
+test "rows that differ only by an alias are one customer" {
+  with_aliases(one_alias, ann_and_bo, () => {
+    result = run_command("status job")
+    expect result.exit_code == 0 and result.stdout == heading + """
+      "Ann@oldmail.example","waiting","not tried","","2 4"
+      "bo@mail.example","waiting","not tried","","3"
+
+      """
+  })
+}
+
+test "aliases match in any spelling, need no row at the main domain, and merge nothing else" {
+  rows = """
+    cy@xn--mller-kva.example,Cy,1
+    cy@oldmail.example,Cy,2
+    cy@eu.oldmail.example,Cy,3
+    cy+shop@mail.example,Cy,4
+    di@mail.example,Di,5
+    di@oldmail.example,Diana,6
+    """
+  with_aliases(`{"OldMail.Example.":"MAIL.example","müller.example":"mail.example"}`, rows, () => {
+    result = run_command("status job")
+    expect result.exit_code == 0 and result.stdout == heading + """
+      "cy@xn--mller-kva.example","waiting","not tried","","2 3"
+      "cy@eu.oldmail.example","waiting","not tried","","4"
+      "cy+shop@mail.example","waiting","not tried","","5"
+      "di@mail.example","suppressed","held back: rows disagree on name","","6 7"
+
+      """
+  })
+}
+
+const anns_notice = "Subject: New terms\n\nDear Ann,\nAccount 1001\nAccount 1003\n"
+
+test "preview takes the address under any of its names" {
+  with_aliases(one_alias, ann_and_bo, () => {
+    expect run_command("preview job {each("ANN@mail.example", "ann@oldmail.example")}")
+      == CommandResult { stdout: "To: Ann@oldmail.example\n{anns_notice}" }
+    expect run_command("preview job bo@oldmail.example").stdout.starts_with("To: bo@mail.example\n")
+  })
+}
+
+test "one message goes, as the first row spells the address, and names every account" {
+  with_aliases(one_alias, ann_and_bo, () => {
+    for _ in 0..2 {
+      expect run_command("send job") == CommandResult { stdout: "2 accepted\n" }
+    }
+
+    expect kept() == ["ann@oldmail.example", "bo@mail.example"]
+    expect messages_to("ann@oldmail.example") == [anns_notice]
+    expect Server.seen().any(seen => seen.event.message.contains("\nTo: Ann@oldmail.example\n"))
+  })
+}
+
+test "a first row that isn't valid doesn't choose the name" {
+  with_aliases(one_alias, "ﬁona@mail.example,Fiona,1\nfiona@oldmail.example,Fiona,2", () => {
+    for _ in 0..2 {
+      expect run_command("send job") == CommandResult { stdout: "1 accepted\n" }
+    }
+
+    expect kept() == ["fiona@oldmail.example"]
+  })
+}
+
+test "release takes the address under any of its names, and counts the customer once" {
+  with_aliases(one_alias, ann_and_bo, ["ann@oldmail.example:recipient:refuse"], () => {
+    expect run_command("send job").stdout == "1 accepted, 1 refused\n"
+    named = each("ann@mail.example", "ann@oldmail.example", "ann@mail.example ann@oldmail.example")
+    expect run_command("release job {named}") == CommandResult { stdout: "1 released\n" }
+    expect run_command("status job").stdout.contains(`"Ann@oldmail.example","waiting"`)
+  })
+}
+
+const two_aliases = `{"oldmail.example":"mail.example","older.example":"mail.example"}`
+const names: [Str] = ["ann@mail.example", "ann@oldmail.example", "ann@older.example"]
+
+test "an opt-out under any name covers them all" {
+  with_aliases(two_aliases, "{each(names)},Ann,1\nann@eu.oldmail.example,Ann,2", () => {
+    write_file("job/opt-out.txt", "{each("", "'")}{each(names)}")
+    expect run_command("send job") == CommandResult { stdout: "1 accepted, 1 suppressed\n" }
+    expect offers("").map(seen => seen.event.recipient) == ["ann@eu.oldmail.example"]
+  })
+}
+
+test "so does one that comes during the conversation" {
+  with_aliases(two_aliases, "{each(names)},Ann,1", ["*:data:delay"], () => {
+    process = start_command("send job")
+    wait(1s)
+    write_file("job/opt-out.txt", each(names))
+    expect process.wait_for_exit(1m) == 0 and process.stdout() == "1 suppressed\n"
+    expect kept().is_empty()
   })
 }

@@ -82,7 +82,7 @@ pub fn Job.read(take folder: Path, take config: Config) -> Job {
 
 // The file has to be there even if it's empty, so that a misnamed list isn't taken for no list.
 pub fn Job.read_opt_outs(self) -> Set<Key> {
-  opt_outs.read(read_text(@opt_out_path())) catch opt_outs.UnreadableLine(line) {
+  opt_outs.read(read_text(@opt_out_path()), @aliases) catch opt_outs.UnreadableLine(line) {
     fail unusable("opt-out.txt", "{line}")
   }
 }

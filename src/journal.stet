@@ -4,6 +4,7 @@ import crc
 import io
 import json { Json }
 import ./address { Key }
+import ./aliases { Aliases }
 
 const heading = "mailer journal 1\n"
 
@@ -99,6 +100,32 @@ pub fn append(path: Path, size: Size, entry: Entry) -> Size {
   log.add(line_for(entry, log.size))
   log.sync()
   log.size
+}
+
+// Gives each customer one entry, under their main key, whichever of their names were mailed.
+pub fn merge(take history: History, aliases: Aliases) -> History {
+  if aliases.is_empty() { return history }
+
+  var merged = History()
+  for key, entry in history {
+    main = aliases.main_key(key)
+    if merged.get(main) is some(other) and other.outranks(entry) { continue }
+    merged[main] = entry
+  }
+
+  merged
+}
+
+fn Entry.outranks(self, other: Entry) -> Bool {
+  (rank_of(@standing), @at) > (rank_of(other.standing), other.at)
+}
+
+// What became of one name's message mustn't hide that another's may have arrived.
+table rank_of(standing: Standing) -> Int {
+  :unsent   => 0
+  :refused  => 1
+  :in_doubt => 2
+  :accepted => 3
 }
 
 fn compare(history: History, ledger: [Listed]) {

@@ -69,7 +69,7 @@ pub fn run(job: Job) -> List<Row> {
   // The gate starts from what the journal and the opt-out list say.
   claim before GateState.new(history, opted_out) {
     last journal.recover returned recovered
-      and recovered.history == history
+      and last journal.merge(recovered.history, job.aliases) returned history
       and Job.read_opt_outs returned opted_out
   }
 
@@ -90,13 +90,15 @@ pub fn run(job: Job) -> List<Row> {
       and identical(list, job.customers[..])
       and notice == job.notice
       and is_over
-      and journal.read_back returned history
+      and last journal.read_back returned recorded
+      and last journal.merge(recorded, job.aliases) returned history
   }
 
   claim before delivery.deliver(_, _, _) { journal.read_back never called }
 
   opted_out = job.read_opt_outs()
-  journal.Parsed { history, whole_size } = journal.recover(job.journal_path(), job.read_ledger())
+  recovered = journal.recover(job.journal_path(), job.read_ledger())
+  history = journal.merge(take recovered.history, job.aliases)
   io.remove(job.ledger_path())  // It would be out of date if this run didn't finish.
 
   opening = ledger.rows(job.customers, job.notice, opted_out, history, is_over: false)
@@ -112,7 +114,7 @@ pub fn run(job: Job) -> List<Row> {
   with Turns = turns,
       Gate = GateState.new(history, opted_out),
       OptOutFile = opt_out_watch.new(),
-      JournalEnd = delivery.End { size: whole_size },
+      JournalEnd = delivery.End { size: recovered.whole_size },
       JournalTurn = semaphore.Semaphore.new(1) {
     started = Clock.monotonic()
     tasks.cancel_when(
@@ -129,7 +131,7 @@ pub fn run(job: Job) -> List<Row> {
     _ = opt_out_watch.refresh(job)
 
     // The ledger says only what's on the disk, which is what a later run would go by.
-    recorded = journal.read_back(job.journal_path(), JournalEnd.get())
+    recorded = journal.merge(journal.read_back(job.journal_path(), JournalEnd.get()), job.aliases)
     ledger.rows(job.customers, job.notice, Gate.all_opt_outs(), recorded, is_over: true)
   }
 }

@@ -7,6 +7,7 @@ import settings
 import smtp
 import sockets
 import ./address { Address, Key }
+import ./aliases { Aliases }
 import ./conversation
 import ./customers
 import ./delivery
@@ -114,7 +115,7 @@ fn read_history_unlocked(job: Job) -> History {
 }
 
 fn current_ledger(job: Job) -> List<ledger.Row> {
-  history = read_history_unlocked(job)
+  history = journal.merge(read_history_unlocked(job), job.aliases)
   is_over = job.time_left() <= 0s
   ledger.rows(job.customers, job.notice, job.read_opt_outs(), history, is_over)
 }
@@ -133,7 +134,7 @@ fn preview(job: Job, address: Str) -> u8 {
   // It prints the notice that a turn would hand over, and only if that customer could still get
   // one.
   claim before io.write_stdout(text) {
-    last customers.position_of(_, address) returned some(at)
+    last customers.position_of(_, address, job.aliases) returned some(at)
       and last ledger.rows returned rows
       and rows.get(at)?.status is some(:waiting | :expired)
       and job.customers.get(at) is some(customer)
@@ -141,7 +142,7 @@ fn preview(job: Job, address: Str) -> u8 {
   }
 
   rows = current_ledger(job)
-  at = customers.position_of(job.customers, address)
+  at = customers.position_of(job.customers, address, job.aliases)
     else fail Unusable { message: "{address} isn't on the list" }
   if rows[at].status is not :waiting | :expired {
     io.print_error("{rows[at].status.name}: {rows[at].detail()}")
@@ -162,22 +163,22 @@ spec fn can_release(history: History, key: Key) -> Bool {
   history.get(key) is some(entry) and (entry.standing == :in_doubt or entry.standing == :refused)
 }
 
-// Fails unless every one of the addresses can be released.
-fn keys_to_release(history: History, addresses: [Text]) -> Set<Key> {
+// Returns the customers' main keys, and fails unless every one of them can be released.
+fn keys_to_release(merged: History, addresses: [Text], aliases: Aliases) -> Set<Key> {
   claim succeeds == every text in addresses {
-    Address.read(text) is some(address) and can_release(history, address.key)
+    Address.read(text, aliases) is some(address) and can_release(merged, address.key)
   }
 
   claim if succeeds {
     every key in result {
-      any text in addresses { Address.read(text)?.key == key }
+      any text in addresses { Address.read(text, aliases)?.key == key }
     }
   }
 
   var keys = Set<Key>()
   for text in addresses {
-    address = Address.read(text) else fail Unusable { message: "{text} isn't an address" }
-    if history.get(address.key)?.standing is not some(:in_doubt | :refused) {
+    address = Address.read(text, aliases) else fail Unusable { message: "{text} isn't an address" }
+    if merged.get(address.key)?.standing is not some(:in_doubt | :refused) {
       fail Unusable { message: "{text} isn't uncertain or refused, so nobody was released" }
     }
 
@@ -189,10 +190,13 @@ fn keys_to_release(history: History, addresses: [Text]) -> Set<Key> {
 
 // This is the only way that a message which may have been accepted is sent again.
 fn release(job: Job, addresses: [Text]) -> u8 {
-  // It takes only addresses that were named, and that the journal has as uncertain or refused.
+  // It takes only addresses that were named, under any of their names, and that the journal has as
+  // uncertain or refused.
   claim before journal.append(_, _, entry) {
     entry.standing is :unsent
-      and (any text in addresses { Address.read(text)?.key == entry.address })
+      and (any text in addresses {
+        Address.read(text, job.aliases)?.key == job.aliases.main_key(entry.address)
+      })
       and last journal.recover returned recovered
       and can_release(recovered.history, entry.address)
   }
@@ -201,11 +205,15 @@ fn release(job: Job, addresses: [Text]) -> u8 {
 
   _lock = job.lock()
   journal.Parsed { history, whole_size } = journal.recover(job.journal_path(), job.read_ledger())
-  keys = keys_to_release(history, addresses)
+  keys = keys_to_release(journal.merge(history, job.aliases), addresses, job.aliases)
   io.remove(job.ledger_path())
 
   var size = whole_size
-  for address in keys {
+  for address, last in history {
+    // A customer may have been tried under several names, and any of those would hold them back.
+    if last.standing is not :in_doubt | :refused { continue }
+    if not keys.has(job.aliases.main_key(address)) { continue }
+
     entry = journal.Entry {
       address,
       standing: :unsent,

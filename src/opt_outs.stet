@@ -1,6 +1,7 @@
 // The opt-out list, which has one address on each line.
 import unicode
 import ./address { Address, Key, without_noise }
+import ./aliases { Aliases }
 
 pub data UnreadableLine { number: Int }
 
@@ -10,22 +11,23 @@ UnreadableLine is Shown {
 
 // A line that can't be read fails the whole list, because skipping it could mail someone who has
 // opted out.
-pub fn read(text: Str) -> Set<Key> {
-  keys_in(unicode.split_where(text.trim_prefix("\u{feff}").replace("\r\n", "\n"), ends_line))
+pub fn read(text: Str, aliases: Aliases = Aliases.empty()) -> Set<Key> {
+  plain = text.trim_prefix("\u{feff}").replace("\r\n", "\n")
+  keys_in(unicode.split_where(plain, ends_line), aliases)
 }
 
 // Every kind of line break counts, or a comment could swallow the addresses after it.
 fn ends_line(c: Char) -> Bool { c is '\n'..='\r' | '\u{85}' | '\u{2028}' | '\u{2029}' }
 
-fn keys_in(lines: [Str]) -> Set<Key> {
+fn keys_in(lines: [Str], aliases: Aliases) -> Set<Key> {
   // No line is passed over unless it's empty or a comment.
   claim if succeeds {
     every written in lines {
       line = unicode.trim(written)
-      (if Address.read(line) is some(address) { result.has(address.key) })
-        and (if behind_apostrophe(line) is some(address) { result.has(address.key) })
-        and (Address.read(line) is not none
-          or behind_apostrophe(line) is not none
+      (if Address.read(line, aliases) is some(address) { result.has(address.key) })
+        and (if behind_apostrophe(line, aliases) is some(address) { result.has(address.key) })
+        and (Address.read(line, aliases) is not none
+          or behind_apostrophe(line, aliases) is not none
           or line.is_empty()
           or line.starts_with("#"))
     }
@@ -34,7 +36,7 @@ fn keys_in(lines: [Str]) -> Set<Key> {
   var keys = Set<Key>()
   for index, written in lines {
     line = unicode.trim(written)
-    (whole, bare) = (Address.read(line), behind_apostrophe(line))
+    (whole, bare) = (Address.read(line, aliases), behind_apostrophe(line, aliases))
     is_readable = if whole is some(address) {
       not is_wildcard(address)
     } else {
@@ -50,8 +52,8 @@ fn keys_in(lines: [Str]) -> Set<Key> {
 }
 
 // An apostrophe at the start may be part of the address, or the ledger may have added it.
-fn behind_apostrophe(line: Str) -> Address? {
-  Address.read(try without_noise(line).strip_prefix("'"))
+fn behind_apostrophe(line: Str, aliases: Aliases) -> Address? {
+  Address.read(try without_noise(line).strip_prefix("'"), aliases)
 }
 
 // *@a.example is a valid address, but whoever lists it means everyone there.
