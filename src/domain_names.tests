@@ -1,6 +1,8 @@
 // Jobs whose settings give a mail domain more than one name.
-import server/scenarios { CommandResult, run_command, start_command, wait, write_file }
-import ./scene { Server, config, kept, messages_to, offers, with_job }
+import server/scenarios {
+  CommandResult, read_file, remove_file, run_command, start_command, wait, write_file,
+}
+import ./scene { Server, config, kept, messages_to, offers, statuses, with_job }
 
 with scenarios, Server = scene.new_diary()
 
@@ -193,5 +195,119 @@ test "so does one that comes during the conversation" {
     write_file("job/opt-out.txt", each(names))
     expect process.wait_for_exit(1m) == 0 and process.stdout() == "1 suppressed\n"
     expect kept().is_empty()
+  })
+}
+
+test "a new alias doesn't send the notice again, whichever names the list now has" {
+  (mailed, listed) = (each(names), each(names))
+  (rule, summary) = each(
+    ("*:end:accept", "1 accepted\n"),
+    ("*:end:hang_up:1", "1 uncertain\n"),
+    ("*:end:refuse:1", "1 refused\n"),
+  )
+  with_aliases(`{}`, "{mailed},Ann,1", [rule], () => {
+    expect run_command("send job").stdout == summary
+    set_aliases(two_aliases)
+    set_list("{listed},Ann,1")
+
+    // The second run starts from a ledger that may show a name which the journal doesn't have.
+    for _ in 0..2 { expect run_command("send job").stdout == summary }
+    expect run_command("status job").stderr == summary and offers("").size == 1
+  })
+}
+
+test "what may have arrived under one name isn't hidden by another" {
+  (first, second, status) = each(
+    ("accept", "hang_up", "accepted"),
+    ("accept", "refuse", "accepted"),
+    ("hang_up", "refuse", "uncertain"),
+  )
+  (one, other) = each((names[0], names[1]), (names[1], names[0]))
+  rules: [Str] = ["{one}:end:{first}", "{other}:end:{second}"]
+  with_aliases(`{}`, "ann@mail.example,Ann,1\nann@oldmail.example,Ann,2", rules, () => {
+    expect run_command("send job").exit_code == 1
+    set_aliases(one_alias)
+    for _ in 0..2 {
+      expect run_command("send job").exit_code == 1 and statuses() == [status]
+    }
+
+    // That notice had only one of the accounts.
+    expect run_command("status job").stdout.contains("\"{status}\",\"changed since sent: ")
+    expect run_command("release job {other}").exit_code == if status == "accepted" { 2 } else { 0 }
+    expect offers("").size == 2
+  })
+}
+
+test "of two accepted notices, the later is compared with the customer's rows" {
+  (earlier, later) = each((names[0], names[1]), (names[1], names[0]))
+  with_aliases(`{}`, "{earlier},Ann,1", () => {
+    expect run_command("send job").exit_code == 0
+    set_list("{later},Ann,1\n{later},Ann,2")
+    expect run_command("send job").exit_code == 0
+    set_aliases(one_alias)
+    set_list("{earlier},Ann,1\n{later},Ann,2")
+    expect run_command("send job") == CommandResult { stdout: "1 accepted\n" }
+  })
+}
+
+test "release frees every name that was tried, and one message then goes" {
+  rules: [Str] = ["ann@oldmail.example:end:refuse:1", "ann@mail.example:end:hang_up:1"]
+  with_aliases(`{}`, ann_and_bo, rules, () => {
+    expect run_command("send job").stdout == "1 accepted, 1 refused, 1 uncertain\n"
+    set_aliases(two_aliases)
+    expect run_command("release job {each(names)}") == CommandResult { stdout: "1 released\n" }
+    expect run_command("send job") == CommandResult { stdout: "2 accepted\n" }
+    expect messages_to("ann@oldmail.example") == [anns_notice] and kept().size == 3
+  })
+}
+
+test "another main domain doesn't send the notice again" {
+  with_aliases(one_alias, ann_and_bo, () => {
+    expect run_command("send job").exit_code == 0
+    set_aliases(
+      each(
+        `{"mail.example":"oldmail.example"}`,
+        `{"mail.example":"new.example","oldmail.example":"new.example"}`,
+      )
+    )
+    expect run_command("send job") == CommandResult { stdout: "2 accepted\n" }
+    expect kept().size == 2
+  })
+}
+
+test "once an alias is taken away, only the name that wasn't mailed gets a notice" {
+  with_aliases(one_alias, ann_and_bo, () => {
+    expect run_command("send job").exit_code == 0
+    set_aliases(`{}`)
+    expect run_command("send job").stdout == "3 accepted\n"
+    expect kept() == ["ann@mail.example", "ann@oldmail.example", "bo@mail.example"]
+  })
+}
+
+test "the job stops if the ledger relied on an alias that's taken away" {
+  with_aliases(one_alias, "ann@oldmail.example,Ann,1", () => {
+    expect run_command("send job").exit_code == 0
+    set_list("ann@mail.example,Ann,1")
+    expect run_command("send job").exit_code == 0
+    set_aliases(`{}`)
+    result = run_command("send job")
+    expect result.exit_code == 3 and result.stderr.contains("alias") and kept().size == 1
+
+    remove_file("job/out/ledger.csv")
+    expect run_command("status job").stderr == "1 waiting\n"
+  })
+}
+
+test "an alias doesn't hide an older journal" {
+  with_aliases(`{}`, "ann@mail.example,Ann,1", () => {
+    expect run_command("send job").exit_code == 0
+    older = read_file("job/out/journal") else panic("there's a journal")
+    lost = each("ann@oldmail.example", "bo@oldmail.example")
+    set_list("ann@mail.example,Ann,1\n{lost},Ann,2")
+    expect run_command("send job").exit_code == 0
+    write_file("job/out/journal", older)
+    set_aliases(one_alias)
+    result = run_command(each("send job", "status job"))
+    expect result.exit_code == 3 and result.stderr.contains(lost) and kept().size == 2
   })
 }

@@ -42,24 +42,34 @@ Damaged is Shown {
 pub data Listed { written: Text, address: Key, standing: Standing }
 
 // The journal isn't the one that the ledger was made from, as when a backup has been restored.
+// It looks the same if the ledger relied on an alias that has gone.
 pub data Mismatched { example: Text }
 
 Mismatched is Shown {
   fn text(self) -> LogLine {
-    "it disagrees with out/ledger.csv about {@example}. Put back the newest journal"
+    remedy: LogLine = "Put back the newest journal, and any alias that was taken out of job.json"
+    "it disagrees with out/ledger.csv about {@example}. {remedy}"
   }
 }
 
-spec fn agrees(history: History, ledger: [Listed]) -> Bool {
-  every row in ledger { history.get(row.address)?.standing == row.standing }
+// A row may show another name than the one that was mailed. But a name that has a row of its own
+// wasn't merged when the ledger was made, so it can't account for a second.
+spec fn agrees(history: History, ledger: [Listed], aliases: Aliases) -> Bool {
+  every row in ledger {
+    history.get(row.address)?.standing == row.standing or any key, entry in history {
+      entry.standing == row.standing
+        and aliases.main_key(key) == aliases.main_key(row.address)
+        and every other in ledger { other.address != key }
+    }
+  }
 }
 
 // Reads the journal without changing it, which is safe while another run adds to it.
-pub fn read(path: Path, ledger: [Listed]) -> History {
-  claim if succeeds { agrees(result, ledger) }
+pub fn read(path: Path, ledger: [Listed], aliases: Aliases = Aliases.empty()) -> History {
+  claim if succeeds { agrees(result, ledger, aliases) }
 
   history = parse(contents_of(path)).history
-  compare(history, ledger)
+  compare(history, ledger, aliases)
   history
 }
 
@@ -71,13 +81,13 @@ pub fn read_back(path: Path, size: Size) -> History {
 }
 
 // Reads the journal, and readies it for `append`. The caller has to keep other writers out.
-pub fn recover(path: Path, ledger: [Listed]) -> Parsed {
-  claim if succeeds { agrees(result.history, ledger) }
+pub fn recover(path: Path, ledger: [Listed], aliases: Aliases = Aliases.empty()) -> Parsed {
+  claim if succeeds { agrees(result.history, ledger, aliases) }
   claim before io.save(_, _) { compare returned _ }
 
   contents = contents_of(path)
   parsed = parse(contents)
-  compare(parsed.history, ledger)
+  compare(parsed.history, ledger, aliases)
 
   // Saving it afresh drops a torn end, and makes all that was read durable before it's acted on.
   io.save(path, contents[..parsed.whole_size])
@@ -128,11 +138,20 @@ table rank_of(standing: Standing) -> Int {
   :accepted => 3
 }
 
-fn compare(history: History, ledger: [Listed]) {
-  claim succeeds == agrees(history, ledger)
+fn compare(history: History, ledger: [Listed], aliases: Aliases) {
+  claim succeeds == agrees(history, ledger, aliases)
 
-  for row in ledger {
-    if history.get(row.address)?.standing != row.standing {
+  unmatched = ledger.filter(row => history.get(row.address)?.standing != row.standing)
+  if unmatched.is_empty() { return }
+
+  listed = Set.of(ledger.map(row => row.address))
+  var unlisted = Set<(Key, Standing)>()
+  for key, entry in history {
+    if not listed.has(key) { unlisted.add((aliases.main_key(key), entry.standing)) }
+  }
+
+  for row in unmatched {
+    if not unlisted.has((aliases.main_key(row.address), row.standing)) {
       fail Mismatched { example: row.written }
     }
   }

@@ -97,7 +97,7 @@ pub fn run(job: Job) -> List<Row> {
   claim before delivery.deliver(_, _, _) { journal.read_back never called }
 
   opted_out = job.read_opt_outs()
-  recovered = journal.recover(job.journal_path(), job.read_ledger())
+  recovered = journal.recover(job.journal_path(), job.read_ledger(), job.aliases)
   history = journal.merge(take recovered.history, job.aliases)
   io.remove(job.ledger_path())  // It would be out of date if this run didn't finish.
 

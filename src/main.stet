@@ -35,7 +35,7 @@ claim never uses Gate.reopen except [delivery.deliver]
 claim never uses journal.append except [delivery.deliver, release]
 
 // The journal is compared with the last ledger before anything is added to it.
-claim before journal.recover(_, listed) {
+claim before journal.recover(_, listed, _) {
   any Job.read_ledger(_) returned found { identical(listed, found[..]) }
 }
 
@@ -108,7 +108,7 @@ fn send(job: Job) -> u8 {
 // reads. So they only disagree if the ledger is still the same afterward.
 fn read_history_unlocked(job: Job) -> History {
   listed = job.read_ledger()
-  journal.read(job.journal_path(), listed) catch journal.Mismatched(e) {
+  journal.read(job.journal_path(), listed, job.aliases) catch journal.Mismatched(e) {
     if job.read_ledger() == listed { fail e }
     journal.read(job.journal_path(), [])
   }
@@ -201,10 +201,11 @@ fn release(job: Job, addresses: [Text]) -> u8 {
       and can_release(recovered.history, entry.address)
   }
 
-  claim before journal.recover(_, _) { Job.lock returned _ }
+  claim before journal.recover(_, _, _) { Job.lock returned _ }
 
   _lock = job.lock()
-  journal.Parsed { history, whole_size } = journal.recover(job.journal_path(), job.read_ledger())
+  journal.Parsed { history, whole_size } =
+    journal.recover(job.journal_path(), job.read_ledger(), job.aliases)
   keys = keys_to_release(journal.merge(history, job.aliases), addresses, job.aliases)
   io.remove(job.ledger_path())
 
