@@ -67,3 +67,17 @@ test "a power cut after a run loses nothing that it sent" {
     expect run_command("status job").stderr == "3 accepted, 2 suppressed\n"
   })
 }
+
+test "whatever fails, nobody gets a second copy once their list has another name for them" {
+  with_job("ann@old.example,Ann\nann@a.example,Ann", ["*:end:defer:1"], () => {
+    aliases = `,"aliases":{"old.example":"a.example"}`
+    write_file("job/job.json", config(aliases))
+    _ = simulate(() => run_command("send job"))
+
+    write_file("job/job.json", config(aliases).replace("2027", "2037"))
+    write_file("job/recipients.csv", "email,name\nann@a.example,Ann")
+    expect run_command("send job").exit_code <= 1
+    expect (statuses() == ["accepted"] and kept().size == 1)
+      or (statuses() == ["uncertain"] and kept().size <= 1)
+  })
+}
