@@ -19,6 +19,8 @@ pub type Address {
 
 // Returns none unless the text is one bare address, such as ann@example.com.
 pub fn Address.read(text: Str, aliases: Aliases = Aliases.empty()) -> Address? {
+  claim if result is some(address) { key_for(text, aliases) == address.key }
+
   address = try parse(text, aliases)
 
   // Without its ASCII form, a domain can't be matched with its other spellings.
@@ -28,6 +30,17 @@ pub fn Address.read(text: Str, aliases: Aliases = Aliases.empty()) -> Address? {
 
 // An address that isn't valid may still have a key, under which an earlier version mailed it.
 pub fn key_for(text: Str, aliases: Aliases = Aliases.empty()) -> Key? { parse(text, aliases)?.key }
+
+// Aliases change which customer an address is, and never where its mail goes or how it's recorded.
+pub proof fn aliases_only_merge(text: Str, aliases: Aliases) {
+  claim if Address.read(text, aliases) is some(merged) {
+    Address.read(text) is some(plain)
+      and merged.envelope == plain.envelope
+      and merged.own_key == plain.key
+      and merged.key == aliases.main_key(plain.key)
+      and merged.domain == aliases.main_domain(plain.domain)
+  }
+}
 
 fn parse(text: Str, aliases: Aliases) -> Address? {
   parsed = try smtp.Address.parse_international(without_noise(text).trim_suffix("."))

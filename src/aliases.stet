@@ -3,6 +3,10 @@ import ./address { Key }
 
 // The main domain of each alias. Both are in their one spelling.
 pub type Aliases { main_domains: Map<Text, Text> }
+  // One step always reaches the main domain, and a valid address could have either name.
+  claim every alias, main in @main_domains {
+    not @main_domains.has(main) and alias.is_ascii() and main.is_ascii()
+  }
 
 pub type Problem = not_a_domain(name: Text) | given_twice(name: Text) | main_is_alias(name: Text)
 

@@ -21,18 +21,31 @@ NoAddressColumn is Shown {
 }
 
 // The reader has no names yet when it reads the heading.
-spec fn has_every_row(customers: [Customer]) -> Bool {
+spec fn has_every_row(customers: [Customer], aliases: Aliases) -> Bool {
   every csv.Reader.next(reader) returned found {
     if found
         and not reader.names.is_empty()
         and not reader.row.all(cell => template.is_blank(cell)) {
       any customer in customers {
-        any row in customer.rows {
+        customer.key == key_in(reader, aliases) and any row in customer.rows {
           row.line == reader.line and row.values == values_in(reader.names, reader.row)
         }
       }
     }
   }
+}
+
+spec fn is_listed(customer: Customer, aliases: Aliases) -> Bool {
+  customer.address == Address.read(customer.written, aliases)
+    and any csv.Reader.next(reader) returned true { written_in(reader) == customer.written }
+}
+
+spec fn written_in(reader: csv.Reader) -> Str? {
+  unicode.trim(try reader.row.get(try reader.names.find("email")))
+}
+
+spec fn key_in(reader: csv.Reader, aliases: Aliases) -> Key? {
+  key_for(try written_in(reader), aliases)
 }
 
 // Returns one customer for each address, in the order of their first rows.
@@ -45,7 +58,12 @@ pub fn read(text: Str, aliases: Aliases = Aliases.empty()) -> List<Customer> {
 
   // The list is read to its end, and every row that isn't empty is given to a customer, whole.
   claim if succeeds {
-    last csv.Reader.next returned false and has_every_row(result)
+    last csv.Reader.next returned false and has_every_row(result, aliases)
+  }
+
+  // Each customer's address is one that a row has.
+  claim if succeeds {
+    every customer in result { is_listed(customer, aliases) }
   }
 
   var rows = reader_for(text)
@@ -53,15 +71,21 @@ pub fn read(text: Str, aliases: Aliases = Aliases.empty()) -> List<Customer> {
 
   var customers = List<Customer>(), positions = Map<Key, Int>()
   while rows.next() {
-    invariant has_every_row(customers)
+    invariant has_every_row(customers, aliases)
+    invariant every customer in customers { is_listed(customer, aliases) }
     invariant every at, customer in customers {
       if customer.key is some(known) { positions.get(known) == at }
     }
+
+    invariant every known, at in positions { customers.get(at)?.key == known }
 
     if rows.row.all(cell => template.is_blank(cell)) { continue }
     written = unicode.trim(rows.row[column])
     address = Address.read(written, aliases)
     key = address?.key else key_for(written, aliases)
+    prove written_in(rows) == written
+    prove key == key_for(written, aliases)
+    prove key == key_in(rows, aliases)
 
     // Rows with no key aren't merged, since nothing says that they're one person.
     var position = customers.size
@@ -74,6 +98,7 @@ pub fn read(text: Str, aliases: Aliases = Aliases.empty()) -> List<Customer> {
       customer = Customer { ..customer, written, address }
     }
 
+    prove customers[position].key == key_in(rows, aliases)
     customers[position].add_row(rows.line, rows.names, rows.row)
   }
 
@@ -101,7 +126,7 @@ fn reader_for(text: Str) -> csv.Reader {
 
 fn Customer.add_row(edit self, line: Int, names: [Text], cells: [Text]) {
   claim @rows == old @rows + [ListRow { line, values: values_in(names, cells) }]
-  claim @key == old @key
+  claim @key == old @key and @written == old @written and @address == old @address
 
   @rows.push(ListRow { line, values: values_in(names, cells) })
 }

@@ -57,6 +57,12 @@ LostJournal is Shown {
 }
 
 pub fn Job.read(take folder: Path, take config: Config) -> Job {
+  claim if succeeds {
+    any customers.read(_, used) returned list {
+      identical(used, result.aliases) and identical(list, result.customers)
+    }
+  }
+
   from = Address.read(config.from) else fail unusable("job.json", "\"from\" isn't an address")
   sender = smtp.Mailbox { name: config.from_name, address: from.envelope }
   smtp.Mail { sender, subject: "", text: "" }.validate() catch _ {
@@ -82,6 +88,8 @@ pub fn Job.read(take folder: Path, take config: Config) -> Job {
 
 // The file has to be there even if it's empty, so that a misnamed list isn't taken for no list.
 pub fn Job.read_opt_outs(self) -> Set<Key> {
+  claim if succeeds { last opt_outs.read(_, @aliases) returned result }
+
   opt_outs.read(read_text(@opt_out_path()), @aliases) catch opt_outs.UnreadableLine(line) {
     fail unusable("opt-out.txt", "{line}")
   }

@@ -114,6 +114,21 @@ pub fn append(path: Path, size: Size, entry: Entry) -> Size {
 
 // Gives each customer one entry, under their main key, whichever of their names were mailed.
 pub fn merge(take history: History, aliases: Aliases) -> History {
+  // Nothing that may have arrived is hidden, and nothing settled is taken for unsent.
+  claim every key, entry in old history {
+    result.get(aliases.main_key(key)) is some(chosen) and match entry.standing {
+      :accepted => chosen.standing is :accepted
+      :in_doubt => chosen.standing is :accepted | :in_doubt
+      :refused => chosen.standing is not :unsent
+      :unsent => true
+    }
+  }
+
+  // Nobody is given someone else's entry.
+  claim every main, chosen in result {
+    any key, entry in old history { aliases.main_key(key) == main and entry == chosen }
+  }
+
   if aliases.is_empty() { return history }
 
   var merged = History()
@@ -148,6 +163,21 @@ fn compare(history: History, ledger: [Listed], aliases: Aliases) {
   var unlisted = Set<(Key, Standing)>()
   for key, entry in history {
     if not listed.has(key) { unlisted.add((aliases.main_key(key), entry.standing)) }
+  }
+
+  prove every pair in unlisted {
+    any key, entry in history {
+      pair == (aliases.main_key(key), entry.standing) and not listed.has(key)
+    }
+  }
+
+  prove every key, entry in history {
+    listed.has(key) or unlisted.has((aliases.main_key(key), entry.standing))
+  }
+
+  prove every row in ledger { listed.has(row.address) }
+  prove every key in listed {
+    any row in ledger { row.address == key }
   }
 
   for row in unmatched {
