@@ -31,7 +31,7 @@ A stand-in's rule is `WHO:STAGE:ACTION`, with `:TIMES` after it if it should wea
 | recipients.csv | A column `email`, and one for each field. An address may have several rows |
 | notice.txt | `Subject: …`, an empty line and the text, with fields such as `{{name}}`, and any sections |
 | opt-out.txt | One address on each line, or a `#` comment. It has to exist, and may grow during a run |
-| job.json | `from`, `deadline` (RFC 3339) and `server` (HOST:PORT). It may also have `from_name`, `servers` (a HOST:PORT for each domain that has its own), `conversations` (16), `conversations_per_domain` (4), `reply_seconds` (300) and `first_wins` (a list of columns) |
+| job.json | `from`, `deadline` (RFC 3339) and `server` (HOST:PORT). It may also have `from_name`, `servers` (a HOST:PORT for each domain that has its own), `aliases` (a main domain for each of its other names), `conversations` (16), `conversations_per_domain` (4), `reply_seconds` (300) and `first_wins` (a list of columns) |
 | out/journal | What has been sent. **Keep it, and never put back an older copy** |
 | out/ledger.csv | The closing ledger, with a row for each address |
 
@@ -90,6 +90,30 @@ Values are compared exactly, apart from spaces around them. Blanks, unused colum
 disagree. Nor do the columns that job.json lists, as in `"first_wins": ["name"]`, which has no effect
 inside a section. A name there that isn't a column refuses the job.
 
+## Domains with several names
+If a provider delivers several domains to the same mailboxes, say so in job.json:
+
+    "aliases": {"oldmail.example": "mail.example"}
+
+Each name on the left is an alias of the main domain on its right, which may have several. Domains
+match in any spelling, and an alias doesn't cover its subdomains. The setting is optional, and may be
+empty. The job is refused if either side isn't a domain, an alias is given twice, a main domain is
+also an alias, or an alias has a server in `servers`.
+
+- Rows whose addresses differ only by such names are one customer, even if none has the main domain.
+  They're shown, and mailed, as their first valid row spells the address.
+- An opt-out under any of the names covers them all, and `preview` and `release` take any of them.
+- The names count as one domain for pacing and `conversations_per_domain`, and use the main domain's
+  server.
+
+You can add an alias to a job that has begun. A customer who's accepted under any name is then
+accepted, or else uncertain or refused in the same way, and isn't mailed again. If their notice
+would now have more accounts, they're marked `changed since sent`.
+
+**Taking an alias away makes its names different people again, so one that wasn't mailed gets a
+notice.** If the last ledger shows such a name with the other's status, commands exit with 3 until you
+put the alias back or remove out/ledger.csv.
+
 ## Previews
 `preview JOB ADDRESS` prints the address, the subject and the text that a waiting or expired customer
 would get. For anyone else on the list, it prints their status and its detail on standard error, and
@@ -141,11 +165,16 @@ may be contacted. Each proof is about one step of a run, and says nothing of a c
 - A server is called only after the gate has admitted the address. The gate starts from the journal
   and the opt-out list as they were read. It never admits an address that it knows has opted out,
   that the journal has as accepted, refused or in doubt, or that it has admitted and not reopened.
+- When the journal's entries for a customer's names are merged, an accepted one stays accepted, one in
+  doubt stays so unless another is accepted, and a refused one isn't taken for unsent. Nobody gets
+  another customer's entry. The gate and the closing ledger go by the merged entries.
 - In one try, a message is completed at most once, and only after an entry saying that it's in doubt
   has been added to the journal and synced. After that, only a 4xx reply marks it safe to retry.
 - `send` and `release` go on only if the journal agrees with each row that was read from the last
-  ledger as accepted, refused or uncertain. Reading those rows is only tested.
-- `release` takes only addresses that were named, and that the journal has as uncertain or refused.
+  ledger as accepted, refused or uncertain, under that name or another that has no such row. Reading
+  those rows is only tested.
+- `release` takes only addresses that were named, under any of their names, and that the journal has
+  as uncertain or refused. That it takes all of a customer's names is only tested.
 
 **Opt-outs and the deadline.**
 - A message is completed only if the gate knows of no opt-out and the clock is before the deadline.
@@ -169,8 +198,10 @@ may be contacted. Each proof is about one step of a run, and says nothing of a c
   what's printed, are only tested.
 
 **The ledger.**
-- The list is read to its end, and each row that isn't empty is given to a customer, with its line
-  and the values that were read from it.
+- The list is read to its end, and each row that isn't empty is given to the customer who has its
+  address, with its line and the values that were read from it.
+- Each customer's address is read from a row of the list. Aliases don't change where mail to it goes,
+  or the name that the journal records. The list and the opt-outs are read with the job's aliases.
 - No two merged customers have the same address, and the ledger has one row for each.
 - It says accepted, refused or uncertain exactly when the journal's history does. The rest are
   suppressed if they've opted out, their notice can't be filled in or they have no valid address.
@@ -200,8 +231,10 @@ may be contacted. Each proof is about one step of a run, and says nothing of a c
 - That the journal reads back what was written, and that the whole program sends no second copy
   through kills, power cuts, disk faults and two runs at once. That's simulated, and test/kills.py
   kills the built program.
-- Which spellings are the same address, which customer a row goes to, reading a row's cells, and
-  finding the template's fields and sections.
+- Which spellings are the same address, reading a row's cells, and finding the template's fields and
+  sections.
+- Reading `aliases`, which addresses it makes the same, and that the names share a pace and a server.
+  Drawn jobs whose aliases grow between runs are compared with a model.
 - Which reason and fields a held message's detail gives, and that a message decodes to its preview.
 - That a changed notice has another fingerprint, and that the change shows in the detail and the exit
   code. That's tried on drawn edits to lists and notices. A fingerprint is a 64-bit hash, so it won't
