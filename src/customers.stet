@@ -100,6 +100,9 @@ pub fn read(text: Str, aliases: Aliases = Aliases.empty()) -> List<Customer> {
 
     prove customers[position].key == key_in(rows, aliases)
     customers[position].add_row(rows.line, rows.names, rows.row)
+    prove customers[position].key == key_in(rows, aliases) and any row in customers[position].rows {
+      row.line == rows.line and row.values == values_in(rows.names, rows.row)
+    }
   }
 
   customers
