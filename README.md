@@ -158,10 +158,16 @@ the silent ones, whose tries may each take `reply_seconds`. And while that half 
 domain yields to those that aren't slowed.
 
 ## What's proved
-A message is *completed* when the dot that ends it is written. The *gate* is the run's record of who
-may be contacted. Each proof is about one step of a run, and says nothing of a crash in the middle.
+A message is *completed* when the dot that ends it is written, and is *in doubt* until a clear answer
+is recorded. The *gate* is the run's record of who may be contacted. A *turn* is one customer's chance
+at a conversation, and has at most one *try* at their message.
 
-**Nobody gets it twice.**
+Three gaps apply throughout:
+- Each proof is about one step of a run, and says nothing of a crash in the middle.
+- Which spellings and aliases are the same address is only tested.
+- Nothing is proved about how fast a run goes, so a customer may expire without having been tried.
+
+**Second copies.**
 - A server is called only after the gate has admitted the address. The gate starts from the journal
   and the opt-out list as they were read. It never admits an address that it knows has opted out,
   that the journal has as accepted, refused or in doubt, or that it has admitted and not reopened.
@@ -169,10 +175,11 @@ may be contacted. Each proof is about one step of a run, and says nothing of a c
   doubt stays so unless another is accepted, and a refused one isn't taken for unsent. Nobody gets
   another customer's entry. The gate and the closing ledger go by the merged entries.
 - In one try, a message is completed at most once, and only after an entry saying that it's in doubt
-  has been added to the journal and synced. After that, only a 4xx reply marks it safe to retry.
-- `send` and `release` go on only if the journal agrees with each row that was read from the last
-  ledger as accepted, refused or uncertain, under that name or another that has no such row. Reading
-  those rows is only tested.
+  has been added to the journal and synced. Once it's completed, only a 4xx reply marks it safe to
+  retry.
+- `send` and `release` go on only if the journal agrees with the last ledger's accepted, refused and
+  uncertain rows. It may do so under another of a customer's names, unless that name has such a row
+  of its own. Reading those rows is only tested.
 - `release` takes only addresses that were named, under any of their names, and that the journal has
   as uncertain or refused. That it takes all of a customer's names is only tested.
 
@@ -180,9 +187,9 @@ may be contacted. Each proof is about one step of a run, and says nothing of a c
 - A message is completed only if the gate knows of no opt-out and the clock is before the deadline.
   Both are asked after the waits for the server, the journal and the opt-out file. How long the
   network then takes over the dot isn't covered.
-- The opt-out file is read again at that point, unless it looks unchanged. Each of its lines is
-  taken as an address, with and without an apostrophe at its start, or is empty or a comment, or
-  stops the list from being read.
+- The opt-out file is read again at that point, unless it looks unchanged, going by its size and time.
+- No opt-out line is skipped unless it's empty or a comment. Any other is taken as an address, with
+  and without an apostrophe at its start, or else stops the list from being read.
 
 **The notice.**
 - It can be filled in exactly when each field outside the sections has a value that isn't blank, the
@@ -197,44 +204,46 @@ may be contacted. Each proof is about one step of a run, and says nothing of a c
   waiting or expired. It calls no server and changes no file. Finding the customer, and laying out
   what's printed, are only tested.
 
-**The ledger.**
+**The closing ledger.**
 - The list is read to its end, and each row that isn't empty is given to the customer who has its
   address, with its line and the values that were read from it.
-- Each customer's address is read from a row of the list. Aliases don't change where mail to it goes,
-  or the name that the journal records. The list and the opt-outs are read with the job's aliases.
+- Each customer's address is read from a row of the list. Aliases never rewrite it, either for the
+  server or in the journal. The list and the opt-outs are read with the job's aliases.
 - No two merged customers have the same address, and the ledger has one row for each.
 - It says accepted, refused or uncertain exactly when the journal's history does. The rest are
   suppressed if they've opted out, their notice can't be filled in or they have no valid address.
-  Otherwise they're expired if the job is over, and waiting if it isn't.
-- Each entry that a try adds to the journal has its notice's fingerprint. A customer counts as changed
-  exactly when their last entry is accepted or in doubt and has one, and their rows now make a notice
-  with another, or none that could be sent.
+  Otherwise they're expired.
+- Each try records its notice's fingerprint in the journal. An accepted or uncertain customer who has
+  one counts as changed exactly when their notice now has another, or couldn't be sent. Nobody else
+  counts as changed.
 - The journal is told accepted only if the SMTP library reported an acceptance, in a reply that was
   read after the dot was written. That the library does so only for 250 to 252 is its own claim.
 - A try ends as refused only after a 5xx reply, or if the server can't take the address.
 
 **The schedule.**
 - Everyone who's waiting is scheduled once. A message stays until a try ends some other way than
-  safe to retry, or the gate turns it away. A task stops taking turns only when no message is left,
-  the deadline has passed, or the run is stopped or fails.
+  safe to retry, or the gate turns it away. A run stops asking for turns only when no message is
+  left, the deadline has passed, or the run is stopped or fails.
 - No more turns are under way than `conversations`, and each connects at most once.
 - A domain gets a turn only when its pace allows one. Pushback cuts that pace to one conversation
   and a gap of at least a second, each acceptance at least halves the gap, and neither changes
-  another domain's. If a conversation is free and a domain that isn't slowed is ready, the schedule
-  hands out a turn, though not always to that domain.
-- A turn is cut off only when every conversation is in use, it has been in one wait for 5 seconds,
-  and another domain has a message and a pace that allows a turn. The message is then safe to retry,
-  and its next try isn't cut off. The wait for the answer to a completed message is never offered to
-  be cut off.
+  another domain's. That each message is counted under its own domain is only tested.
+- If a conversation is free and a domain that isn't slowed is ready, asking for a turn gets one,
+  though not always for that domain.
+- A turn is cut off to make room only when every conversation is in use, it has been in one wait for
+  5 seconds, and another domain has a message and a pace that allows a turn. The message is then safe
+  to retry, and its next try isn't cut off. Nor is the wait for the answer to a completed message.
 
 ## What's only tested
 - That the journal reads back what was written, and that the whole program sends no second copy
   through kills, power cuts, disk faults and two runs at once. That's simulated, and test/kills.py
   kills the built program.
-- Which spellings are the same address, reading a row's cells, and finding the template's fields and
-  sections.
-- Reading `aliases`, which addresses it makes the same, and that the names share a pace and a server.
-  Drawn jobs whose aliases grow between runs are compared with a model.
+- Reading a row's cells, and finding the template's fields and sections.
+- That a customer's rows keep the list's order, and that their first valid row spells the address.
+- Which server a message goes to.
+- Reading `aliases`, and that a domain's names share a pace and a server. Drawn jobs whose aliases
+  grow between runs are compared with a model.
+- That `status` and `preview` go by the same journal, opt-outs and deadline as a run does.
 - Which reason and fields a held message's detail gives, and that a message decodes to its preview.
 - That a changed notice has another fingerprint, and that the change shows in the detail and the exit
   code. That's tried on drawn edits to lists and notices. A fingerprint is a 64-bit hash, so it won't
