@@ -67,3 +67,66 @@ I saw each of these. They follow README.md or NOTES.md, but could hurt someone.
   again,** so the person who was newly on it was mailed. I had to set the time back to see this.
 - **`ß` is `ss` before the @,** so `strauß@a.de` and `strauss@a.de` were one customer, and only the
   first was mailed. If they're two people, one's notice would name the other's accounts.
+
+## 2027-01-07, second review, at bedb571
+I looked where the first review didn't, and mostly at pacing, in real runs of up to 40 minutes against
+the stand-in and a scripted server. I also tried refusals in the middle of the text, an endless
+reply, `nohup`, a suspended run, full, closed and blocked output, a job that's moved during a run, odd
+folder names, extreme settings, and 28 odd addresses against the check for an older journal. For
+size, I tried 30,000 domains, 900 conversations and one customer with 200,000 rows. I saw no second
+copy. I didn't try the four bugs above again, and the code hasn't changed since.
+
+### Bugs, worst first
+Bugs 5 and 6 keep to NOTES.md's detailed rules for pacing, so those may have to change too.
+
+**5. One slow server that has many domains gets little or no mail, though it answers everything.**
+- Input: 1,000 customers, `c{i}@d{i}.example`, the default settings with just `server`, and a
+  deadline 300 s away. The server waits 12 s before each greeting, and then accepts at once.
+- Right answer: about 400 accepted, which is 16 every 12 s. README.md says that "a server that
+  answers within `reply_seconds` gets its mail", and NOTES.md's rule 7 that making room costs no
+  message. No faster server was waiting for the room.
+- What it did: `1000 expired`. It made 488 connections, and hung up on each before its greeting. With
+  320 customers, who need 240 s, the first was accepted after 198 s, and it printed `80 accepted, 240
+  expired`. Spread over 40 domains, 87 of the 320 expired. Over 4 domains, all were accepted in 264 s.
+  With a wait of 6 s, all 320 were accepted too.
+
+**6. Five addresses that a server hangs up on stop the rest of their domain until the deadline.**
+- Input: `bad0@a.example` to `bad4@a.example`, and then 1,000 others at a.example, with a deadline 40
+  minutes away. The server hangs up when one of the five is named, and accepts everyone else at
+  once. The stand-in does that with the rule `bad0@a.example:recipient:hang_up`, and four like it.
+- Right answer: `1000 accepted, 5 expired`. The domain accepted every other message that it was
+  offered, so it should get its pace back. With the five at the end of the list, the 1,000 take 4 s.
+- What it did: `5 accepted, 1000 expired`. The first was accepted after 511 s, and then one every
+  384 s, with no sign of recovery.
+- The five needn't be at the top, since a restart is enough. With one in each of the first five
+  hundreds, an unbroken run had the 1,000 accepted in 33 s. I stopped the same job with SIGTERM after
+  601, and ran it again. It got 5 more through in 39 minutes, and printed `606 accepted, 399 expired`.
+
+**7. A 5xx in the middle of a large message is missed, if the server then hangs up.**
+- Input: `ann@a.example`, a notice of 500 KB and a deadline 30 s away. After its 354, the server
+  reads 1,000 bytes, replies `552 5.3.4 message too big`, and closes, at once or a second later.
+- Right answer: `1 refused`, with that reply as the detail. NOTES.md says that a 5xx reply at any
+  stage is `refused`, and it is for a notice of 300 KB.
+- What it did: it tried four times, and printed `1 expired`, with the detail `hung up at body`. The
+  server's reason isn't shown anywhere. It did the same at each size that I tried, up to 8 MB.
+
+### For the owner to decide
+I saw each of these. They follow README.md or NOTES.md, or neither rules them out.
+- **Dead or full mailboxes keep a slowed domain slow,** since only an acceptance shortens the gap. A
+  list had 100 mailboxes that get a 550, and then 100 good ones. After a single 421, none of the good
+  ones was tried in the 90 s that were left. Without the 421, the job took 0.1 s. It's the same with
+  `452 4.2.2`, and is a relative of bug 3. Should a prompt answer about a mailbox count as recovery?
+- **A server that hangs up after every dot makes the whole list uncertain.** With 1,000 domains on
+  one server, that took 7 s, and nothing stopped the run. `release` then has to be given each address.
+- **Sixteen late answers to the dot stop everyone else,** as README.md warns. They took 90 s, with a
+  deadline 60 s away, and the 100 customers behind them, at a prompt domain, expired.
+- **A run doesn't see a change to the deadline.** I moved it into the past after 20 of 200 were
+  accepted. `status` then showed 177 as `expired`, and the run went on to mail them all.
+- **`Dear {name}` goes out as it's written,** with no warning, and so does `{ {name} }`. Only double
+  braces are taken for a mistyped field.
+- **Some bullets make an opt-out line another valid address.** With `-ann@a.example`,
+  `*ann@a.example` or Word's bullet U+F0B7 right before the address, Ann stays `waiting`.
+- **opt-out.txt can't be a link to a list that several jobs share.** A link out of the job's folder
+  refuses the job with `access is denied`, so each job needs a copy that's kept up to date.
+- **A stand-in's rule for `müller.de` or `b.example.` never matches,** and it doesn't say so. Mail to
+  those very spellings was accepted, in spite of a rule to refuse it.
