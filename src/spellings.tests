@@ -1,0 +1,140 @@
+// Jobs whose files spell a domain with ß or ss, with ς or σ, or in its xn-- form.
+import server/scenarios { CommandResult, run_command, write_file }
+import ./scene { Server, config, kept, with_job }
+
+with scenarios, Server = scene.new_diary()
+
+const heading = "address,status,detail,time,lines\n"
+
+test "an opt-out in capitals covers a domain with a final sigma" {
+  with_job("ann@οδος.gr,Ann\nBO@ΟΔΟΣ.GR,Bo\ncy@οδος.gr,Cy", () => {
+    write_file("job/opt-out.txt", "ANN@ΟΔΟΣ.GR\nbo@οδος.gr\n")
+    expect run_command("status job").stdout == heading + """
+      "ann@οδος.gr","suppressed","opted out","","2"
+      "BO@ΟΔΟΣ.GR","suppressed","opted out","","3"
+      "cy@οδος.gr","waiting","not tried","","4"
+
+      """
+  })
+}
+
+test "an opt-out covers a domain with a sharp s in any of its forms" {
+  rows = "ann@straße.de,Ann\nbo@strasse.de,Bo\ncy@xn--strae-oqa.de,Cy\ndi@strase.de,Di"
+  with_job(rows, () => {
+    write_file(
+      "job/opt-out.txt",
+      "ANN@STRASSE.DE\nbo@xn--strae-oqa.de\ncy@strasse.de\ndi@straße.de\n",
+    )
+    expect run_command("status job").stdout == heading + """
+      "ann@straße.de","suppressed","opted out","","2"
+      "bo@strasse.de","suppressed","opted out","","3"
+      "cy@xn--strae-oqa.de","suppressed","opted out","","4"
+      "di@strase.de","waiting","not tried","","5"
+
+      """
+  })
+}
+
+test "such spellings are one customer, with one preview, and accents still count" {
+  with_job("", () => {
+    write_file(
+      "job/recipients.csv",
+      """
+        email,name,account
+        ann@οδος.gr,Ann,1
+        bo@xn--strae-oqa.de,Bo,2
+        ANN@ΟΔΟΣ.GR,Ann,3
+        BO@STRASSE.DE,Bo,4
+        cy@müller.de,Cy,5
+        cy@muller.de,Cy,6
+        cy@mueller.de,Cy,7
+        """,
+    )
+    write_file(
+      "job/notice.txt",
+      "Subject: New terms\n\nDear \{\{name}},\n\{\{#rows}}\nAccount \{\{account}}\n\{\{/rows}}\n",
+    )
+    expect run_command("status job").stdout == heading + """
+      "ann@οδος.gr","waiting","not tried","","2 4"
+      "bo@xn--strae-oqa.de","waiting","not tried","","3 5"
+      "cy@müller.de","waiting","not tried","","6"
+      "cy@muller.de","waiting","not tried","","7"
+      "cy@mueller.de","waiting","not tried","","8"
+
+      """
+    expect run_command("preview job bo@strasse.de") == CommandResult {
+      stdout: "To: bo@xn--strae-oqa.de\nSubject: New terms\n\nDear Bo,\nAccount 2\nAccount 4\n",
+    }
+  })
+}
+
+test "the one message goes to the address as its first row spells it" {
+  with_job("ann@straße.de,Ann\nANN@STRASSE.DE,Ann", () => {
+    expect run_command("send job") == CommandResult { stdout: "1 accepted\n" }
+    expect kept() == ["ann@xn--strae-oqa.de"]
+  })
+}
+
+test "a job that an earlier version began with both spellings mails nobody again" {
+  with_job("ann@strasse.de,Ann\nann@straße.de,Ann", () => {
+    write_file(
+      "job/out/journal",
+      [
+        "mailer journal 1\n",
+        `dfbfd19d {"address":"ann@strasse.de","standing":"unsent",`,
+        `"detail":"450 4.2.2 full (at recipients)",`,
+        `"at":"2027-01-07T13:10:28.548750Z","fingerprint":14618670775246156719}`,
+        "\n",
+        `e512065b {"address":"ann@xn--strae-oqa.de","standing":"in_doubt",`,
+        `"detail":"the message was handed over, and no answer has been recorded",`,
+        `"at":"2027-01-07T13:10:28.549043Z","fingerprint":14618670775246156719}`,
+        "\n",
+        `e247f0e8 {"address":"ann@xn--strae-oqa.de","standing":"accepted","detail":"250 queued",`,
+        `"at":"2027-01-07T13:10:28.549585Z","fingerprint":14618670775246156719}`,
+        "\n",
+        `443c6cfd {"address":"ann@strasse.de","standing":"unsent",`,
+        `"detail":"450 4.2.2 full (at recipients)",`,
+        `"at":"2027-01-07T13:10:30.551082Z","fingerprint":14618670775246156719}`,
+        "\n",
+      ].join(""),
+    )
+    write_file(
+      "job/out/ledger.csv",
+      heading + """
+        "ann@strasse.de","expired","450 4.2.2 full (at recipients)","2027-01-07T13:10:30.551082Z","2"
+        "ann@straße.de","accepted","250 queued","2027-01-07T13:10:28.549585Z","3"
+
+        """,
+    )
+    for _ in 0..2 {
+      expect run_command("status job").stdout == heading + """
+        "ann@strasse.de","accepted","250 queued","2027-01-07T13:10:28.549585Z","2 3"
+
+        """
+      expect run_command("send job") == CommandResult { stdout: "1 accepted\n" }
+    }
+
+    expect Server.seen().is_empty()
+  })
+}
+
+test "an alias covers both spellings" {
+  with_job("ann@mail.example,Ann\nbo@mail.example,Bo\nbo@strasse.de,Bo", () => {
+    write_file("job/job.json", config(`,"aliases":{"straße.de":"mail.example"}`))
+    write_file("job/opt-out.txt", "ANN@STRASSE.DE\n")
+    expect run_command("status job").stdout == heading + """
+      "ann@mail.example","suppressed","opted out","","2"
+      "bo@mail.example","waiting","not tried","","3 4"
+
+      """
+  })
+}
+
+test "the two spellings can't have two servers" {
+  with_job("ann@strasse.de,Ann\nann@straße.de,Ann", () => {
+    servers = `,"servers":{"straße.de":"127.0.0.1:10","strasse.de":"127.0.0.1:11"}`
+    write_file("job/job.json", config(servers))
+    expect run_command("status job")
+      == CommandResult { exit_code: 2, stderr: "mailer: job.json: strasse.de has two servers\n" }
+  })
+}
