@@ -139,3 +139,44 @@ test "domains that differ by an accent or a script are apart" {
 
 expect key_of("strauß@a.example") == Key("strauss@a.example")
 expect key_of("İpek@a.example") is some(key) and key != Key("ipek@a.example")
+
+// The keys of an address that has this word before its @, and of one that has it in its domain, if
+// both are valid.
+fn keys_on_both_sides(word: Str) -> (Key, Key)? {
+  in_domain = try Address.read("ann@{word}.example")
+
+  // The envelope has the xn-- form, which is the same address.
+  expect key_of(in_domain.envelope.as_str().upper_ascii()) == in_domain.key
+  (try key_of("{word}@a.example"), in_domain.key)
+}
+
+fn expect_one_rule(words: [Text]) {
+  var in_domain = Map<Key, Key>(), before_at = Map<Key, Key>()
+  for word in words {
+    (local, domain) = keys_on_both_sides(word) else continue
+    expect in_domain.get_or_insert(local, domain) == domain
+    expect before_at.get_or_insert(domain, local) == local
+  }
+}
+
+test "whatever the letter, spellings are the same after the @ just if they are before it" {
+  var words = List<Text>()
+  for code in 0x80..0x20000 {
+    c = Char.of(u32(code)) else continue
+    words.push("a{c}")
+    if unicode.fold_full("{c}") != "{c}" { words.push(unicode.fold_full("a{c}")) }
+  }
+
+  expect_one_rule(words)
+}
+
+const letters: [Str] = ["s", "ß", "ẞ", "σ", "ς", "Σ", "ü", "u", "\u{301}", "-", "1", "я", "例", "𐐨"]
+
+type Word = List<u8> where it.size <= 12
+
+test "so are whole words, in any mix of scripts and in any label" (drawn: List<Word>) {
+  expect_one_rule(drawn.flat_map(choices => {
+    word = choices.map(choice => letters[Int(choice) % letters.size]).join("")
+    [word, unicode.upper(word), "{word}.{word}", "{unicode.upper(word)}.{word}"]
+  }))
+}
