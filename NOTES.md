@@ -1,15 +1,12 @@
 # Notes
 
 ## Open questions
-- What should taking an alias away do, once mail has gone? For now it says that the names are
-  different people, so the one that wasn't mailed gets a notice of its own. If the last ledger
-  credits that name with the other's message, every command stops with 3 instead, until the alias is
-  put back or the ledger is removed.
+None.
 
 ## Rules that must always hold
 1. **Nobody gets the notice twice.** A message that may have been accepted is never sent again
    unless a person asks for that, even after a kill or a power cut, and however often its address
-   is on the list, under whichever of its domain's names. No change to the list or the notice sends
+   is on the list, in any spelling and under whichever of its domain's names. No change to the list or the notice sends
    it again, and nor does a new alias. Even an older journal doesn't send it again to anyone whom the
    ledger lists as accepted or uncertain.
 2. **Nobody who opted out is contacted,** however either list spells their address, and under
@@ -39,8 +36,9 @@
   that has no valid address.
 - Addresses are the same if they differ only in case, in spaces around them, in a dot after the
   domain or in how Unicode is spelled. That covers invisible characters, an accent that's typed
-  separately and a domain's `xn--` form. `ß` is `ss`, and `İ` isn't `i`. One with a +tag is another
-  address, for merging and for opting out.
+  separately and a domain's `xn--` form. One rule of case holds on both sides of the @, and inside
+  an `xn--` form: `ß` is `ss`, `ς` is `σ`, and `İ` isn't `i`. An address with a +tag is another, for
+  merging and for opting out.
 - An address isn't valid if it has a character that imitates an ASCII one, such as a full-width
   letter or a ligature, since a server may take it for someone else's. Nor is it valid with
   punctuation or a symbol outside ASCII. A domain that has one, or that the mail library can't put

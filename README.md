@@ -91,6 +91,12 @@ disagree. Nor do the columns that job.json lists, as in `"first_wins": ["name"]`
 inside a section. A name there that isn't a column refuses the job.
 
 ## Domains with several names
+Case doesn't matter on either side of the @, so `ß` is `ss` and `ς` is `σ`, even inside a domain's
+`xn--` form. **straße.de and strasse.de can be registered as two domains, but they're taken as one,**
+and so are οδος.gr and οδοσ.gr. That goes for merging, opt-outs, `preview`, `release`, `servers` and
+`aliases`, so such a pair can't have two servers, and neither can be an alias of the other. Mail goes
+to the address as its first valid row spells it.
+
 If a provider delivers several domains to the same mailboxes, say so in job.json:
 
     "aliases": {"oldmail.example": "mail.example"}

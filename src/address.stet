@@ -2,17 +2,19 @@
 import smtp
 import unicode
 import ./aliases { Aliases }
+import ./punycode
 
-// The one spelling of an address that every rule compares. It's never sent. Journals hold it, so
-// a spelling's key mustn't change.
+// The one spelling of an address that every rule compares. It's never sent. Journals hold each
+// address's own key, so that mustn't change.
 pub type Key = distinct Text
 
 pub type Address {
   // Rules compare this one, which has the main domain.
   pub readonly key: Key,
-  // The journal holds this one, which has the domain that's mailed, since aliases may change.
+  // The journal holds this one, which has the domain that's mailed, since aliases may change. That
+  // domain keeps its ß or ς.
   pub readonly own_key: Key,
-  pub readonly domain: Text,  // the main domain, if it was written with an alias
+  pub readonly domain: Text,  // the main domain, in its one spelling
   // As it was written, because a server may care about the case of the part before the @.
   pub readonly envelope: smtp.Address,
 }
@@ -30,14 +32,15 @@ pub fn Address.read(text: Str, aliases: Aliases = Aliases.empty()) -> Address? {
 
 // An address that isn't valid may still have a key, under which an earlier version mailed it.
 pub fn key_for(text: Str, aliases: Aliases = Aliases.empty()) -> Key? { parse(text, aliases)?.key }
+pub fn own_key_for(text: Str) -> Key? { parse(text, Aliases.empty())?.own_key }
 
 // Aliases change which customer an address is, and never where its mail goes or how it's recorded.
 pub proof fn aliases_only_merge(text: Str, aliases: Aliases) {
-  claim if Address.read(text, aliases) is some(merged) {
-    Address.read(text) is some(plain)
+  claim if Address.read(text, aliases) is some(merged) and Address.read(text) returns unmerged {
+    unmerged is some(plain)
       and merged.envelope == plain.envelope
-      and merged.own_key == plain.key
-      and merged.key == aliases.main_key(plain.key)
+      and merged.own_key == plain.own_key
+      and merged.key == aliases.main_key(plain.own_key)
       and merged.domain == aliases.main_domain(plain.domain)
   }
 }
@@ -45,12 +48,12 @@ pub proof fn aliases_only_merge(text: Str, aliases: Aliases) {
 fn parse(text: Str, aliases: Aliases) -> Address? {
   parsed = try smtp.Address.parse_international(without_noise(text).trim_suffix("."))
   (local_part, written_domain) = parsed.as_str().cut_last('@')
-  domain = try read_domain(try written_domain)
+  domain = try own_domain(try written_domain)
   own_key = Key("{unicode.name_key(local_part)}@{domain}")
   Address {
     key: aliases.main_key(own_key),
     own_key,
-    domain: aliases.main_domain(domain),
+    domain: aliases.main_domain(fold_domain(domain)),
     envelope: parsed.with_ascii_domain(),
   }
 }
@@ -62,7 +65,24 @@ fn is_misleading(c: Char) -> Bool {
 }
 
 // Returns a domain's one spelling, which is in lower case, and in ASCII if it has such a form.
-pub fn read_domain(text: Str) -> Text? {
+pub fn read_domain(text: Str) -> Text? { fold_domain(try own_domain(text)) }
+
+// Applies the rule for the part before the @ inside each xn-- label, so that ß is ss and ς is σ.
+pub fn fold_domain(own: Str) -> Text {
+  if not own.contains("xn--") { return own }
+  own.split('.').map(label => folded_label(label) else "{label}").join(".")
+}
+
+// Returns none if the label is already in its one spelling.
+fn folded_label(label: Str) -> Text? {
+  name = try punycode.decode(try label.strip_prefix("xn--"))
+  folded = unicode.name_key(name)
+  if folded == name { return none }
+  if folded.is_ascii() { folded } else { "xn--{punycode.encode(folded)}" }
+}
+
+// The domain that mail goes to, in lower case, and in ASCII if it has such a form.
+fn own_domain(text: Str) -> Text? {
   // The library converts a domain only as part of an address whose local part is ASCII.
   parsed = try smtp.Address.parse_international("x@{text.trim_suffix(".")}")
   unicode.name_key(parsed.with_ascii_domain().as_str().trim_prefix("x@"))

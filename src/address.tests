@@ -180,3 +180,9 @@ test "so are whole words, in any mix of scripts and in any label" (drawn: List<W
     [word, unicode.upper(word), "{word}.{word}", "{unicode.upper(word)}.{word}"]
   }))
 }
+
+test "a domain that can only be written in its xn-- form follows the same rule" {
+  expect key_of("ann@xn--zca031q.net") is some(key) and key == key_of("ann@xn--ss-gsx.net")
+}
+
+expect key_of("ann@xn--strae-oq.de") == Key("ann@xn--strae-oq.de")

@@ -37,20 +37,15 @@ pub fn Aliases.read(written: Map<Text, Text>) -> Aliases {
   Aliases { main_domains }
 }
 
-pub fn Aliases.is_empty(self) -> Bool { @main_domains.is_empty() }
 pub fn Aliases.is_alias(self, domain: Str) -> Bool { @main_domains.has(domain) }
 
 // A domain that isn't an alias is its own main domain.
 pub fn Aliases.main_domain(self, domain: Str) -> Text { @main_domains.get(domain) else domain }
 
-// The key of the same mailbox at its main domain.
-pub fn Aliases.main_key(self, key: Key) -> Key {
-  if Text(key).cut_last('@') is (local_part, some(domain))
-      and @main_domains.get(domain) is some(main) {
-    return Key("{local_part}@{main}")
-  }
-
-  key
+// The key of the same mailbox at its main domain, in that domain's one spelling.
+pub fn Aliases.main_key(self, own_key: Key) -> Key {
+  (local_part, some(domain)) = Text(own_key).cut_last('@') else return own_key
+  Key("{local_part}@{@main_domain(address.fold_domain(domain))}")
 }
 
 // A name with no ASCII form would match no valid address, so an opt-out could be missed.

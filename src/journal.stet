@@ -38,7 +38,7 @@ Damaged is Shown {
   }
 }
 
-// An address that the last ledger lists as accepted, refused or uncertain.
+// An address that the last ledger lists as accepted, refused or uncertain, by its own key.
 pub data Listed { written: Text, address: Key, standing: Standing }
 
 // The journal isn't the one that the ledger was made from, as when a backup has been restored.
@@ -129,7 +129,7 @@ pub fn merge(take history: History, aliases: Aliases) -> History {
     any key, entry in old history { aliases.main_key(key) == main and entry == chosen }
   }
 
-  if aliases.is_empty() { return history }
+  if history.all((key, _) => aliases.main_key(key) == key) { return history }
 
   var merged = History()
   for key, entry in history {

@@ -1,6 +1,6 @@
 // What has become of each address, and why.
 import csv
-import ./address { Address, Key, key_for }
+import ./address { Address, Key, own_key_for }
 import ./customers { Customer }
 import ./journal { History, Listed, Standing }
 import ./template { Hold, Template }
@@ -190,7 +190,7 @@ pub fn listed_in(text: Str) -> List<Listed> {
 
   cells.filter_map(row => {
     standing = try standing_behind(try Status.from_name(row.status))
-    Listed { written: row.address, address: try key_for(row.address), standing }
+    Listed { written: row.address, address: try own_key_for(row.address), standing }
   })
 }
 

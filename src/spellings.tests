@@ -1,6 +1,6 @@
 // Jobs whose files spell a domain with ß or ss, with ς or σ, or in its xn-- form.
 import server/scenarios { CommandResult, run_command, write_file }
-import ./scene { Server, config, kept, with_job }
+import ./scene { Server, config, kept, statuses, with_job }
 
 with scenarios, Server = scene.new_diary()
 
@@ -134,7 +134,28 @@ test "the two spellings can't have two servers" {
   with_job("ann@strasse.de,Ann\nann@straße.de,Ann", () => {
     servers = `,"servers":{"straße.de":"127.0.0.1:10","strasse.de":"127.0.0.1:11"}`
     write_file("job/job.json", config(servers))
-    expect run_command("status job")
-      == CommandResult { exit_code: 2, stderr: "mailer: job.json: strasse.de has two servers\n" }
+    expect run_command("status job") == CommandResult {
+      exit_code: 2,
+      stderr: "mailer: job.json: \"strasse.de\" has two servers\n",
+    }
+  })
+}
+
+test "either spelling names the server of both" {
+  with_job("ann@{each("straße", "strasse")}.de,Ann\nbo@strase.de,Bo", () => {
+    name = each("STRASSE.DE", "straße.de", "xn--strae-oqa.de")
+    write_file("job/job.json", config(",\"servers\":\{\"{name}\":\"127.0.0.1:9\"}"))
+    expect run_command("send job").exit_code == 1 and statuses() == ["expired", "accepted"]
+  })
+}
+
+test "another spelling on the list isn't mailed again, until either is released" {
+  spellings: [Str] = ["ann@οδος.gr", "ANN@ΟΔΟΣ.GR", "ann@xn--pxavbm.gr"]
+  with_job("{each(spellings)},Ann", ["*:end:hang_up:1"], () => {
+    expect run_command("send job").stdout == "1 uncertain\n"
+    write_file("job/recipients.csv", "email,name\n{each(spellings)},Ann")
+    for _ in 0..2 { expect run_command("send job").stdout == "1 uncertain\n" }
+    expect run_command("release job {each(spellings)}") == CommandResult { stdout: "1 released\n" }
+    expect run_command("send job").stdout == "1 accepted\n" and kept().size == 2
   })
 }
