@@ -348,3 +348,13 @@ test "a row with a ligature doesn't take the notice from the real address" {
     expect kept() == ["fiona@a.example"]
   })
 }
+
+test "people who opt out don't hold up a slowed domain's last customer" {
+  with_job(crowd("a.example", 101), ["*:greeting:defer:1"], () => {
+    process = start_command("send job")
+    wait(300ms)
+    write_file("job/opt-out.txt", List.filled_by(100, number => "{number}@a.example\n").join(""))
+    expect process.wait_for_exit(9s) == 0
+    expect process.stdout() == "1 accepted, 100 suppressed\n" and kept() == ["100@a.example"]
+  })
+}
