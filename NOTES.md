@@ -80,7 +80,8 @@ None.
   taken off a line, so `''ann@` covers `'ann@` and not `ann@`, and `'*@` covers a customer `*@`.
   Addresses that differ by an apostrophe are two customers.
 - Someone who opts out during their conversation doesn't get the message. Someone who opts out
-  afterward keeps their status.
+  afterward keeps their status. Someone who opts out before their turn costs their domain neither a
+  gap nor its place in line.
 - A 5xx reply at any stage is `refused`, and so is a server that can't take an international address.
   A 4xx reply is retried, and so is any other failure before the dot that ends the message.
 - Connecting is given 10 s, whatever `reply_seconds` is.

@@ -233,7 +233,7 @@ Three gaps apply throughout:
 - No more turns are under way than `conversations`, and each connects at most once.
 - A domain gets a turn only when its pace allows one. Pushback cuts that pace to one conversation
   and a gap of at least a second, each acceptance at least halves the gap, and neither changes
-  another domain's. That each message is counted under its own domain is only tested.
+  another domain's. A turn that contacts nobody costs no domain a gap. That each message is counted under its own domain is only tested.
 - If a conversation is free and a domain that isn't slowed is ready, asking for a turn gets one,
   though not always for that domain.
 - A turn is cut off to make room only when every conversation is in use, it has been in one wait for

@@ -35,6 +35,7 @@ shared port Turns = Schedule {
   end_wait,
   make_room,
   finish,
+  skip,
   next_due,
   is_full,
   is_finished,
@@ -177,11 +178,16 @@ fn take_turn(job: Job, turn: Turn, started: MonotonicTime) {
   }
 
   // A turn has one try, and is only given back once that's over.
-  claim delivery.deliver.calls.size <= 1 and Turns.finish.calls.size <= 1
-  claim before Turns.finish(finished, _, _, _) { finished == turn and delivery.deliver returned _ }
+  claim delivery.deliver.calls.size <= 1 and Turns.finish.calls.size + Turns.skip.calls.size <= 1
+  claim if succeeds { Turns.finish called or Turns.skip called }
+
+  // Someone who isn't contacted is skipped, and has no say in their domain's pace.
+  claim before Turns.skip(skipped) { skipped == turn and delivery.deliver returned none }
+  claim before Turns.finish(finished, _, _, _) {
+    finished == turn and delivery.deliver returned some(_)
+  }
 
   // The message goes back to the schedule exactly if it surely wasn't taken, and wasn't refused.
-  claim if succeeds { Turns.finish called }
   claim before Turns.finish(_, feedback, will_retry, _) {
     will_retry == delivery.deliver returned some(Outcome { standing: :unsent, .. })
       and every delivery.deliver(_, _, _) returned outcome {
@@ -194,10 +200,10 @@ fn take_turn(job: Job, turn: Turn, started: MonotonicTime) {
     panic("a held message isn't scheduled")
   }
 
-  outcome = with Waits = TurnWaits { turn, started } { delivery.deliver(job, to, notice) }
-  if outcome is some(known) { report(to, known) }
-  will_retry = outcome?.standing == :unsent
-  Turns.finish(turn, outcome?.feedback else :neutral, will_retry, Clock.monotonic() - started)
+  tried = with Waits = TurnWaits { turn, started } { delivery.deliver(job, to, notice) }
+  outcome = tried else return Turns.skip(turn)
+  report(to, outcome)
+  Turns.finish(turn, outcome.feedback, outcome.standing is :unsent, Clock.monotonic() - started)
 }
 
 // Waits for a turn, or returns none once there will be no more.

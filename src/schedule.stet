@@ -9,7 +9,7 @@ const quiet_after = 5s
 // A slowed domain may get its turn because others have gone quiet, which nothing announces.
 const recheck_interval = 1s
 
-// One try at one customer's message. Each is passed back to `finish`.
+// One try at one customer's message. Each is passed back to `finish` or `skip`.
 pub type Turn { pub readonly customer: Int, retry_delay: Duration }
 
 // Which line a message waits in. Room is made for the first two. Turns from the last aren't cut
@@ -34,10 +34,14 @@ type Call {
   lane: Int,
   tier: Tier,
   started: Duration,
+  previous_turn: LastTurn,
   waiting_since: Duration? = none,  // The wait for the answer to a message doesn't count.
   went_quiet: Bool = false,
   is_cut_off: Bool = false,
 }
+
+// A lane goes to the back of the line when it takes a turn, and its retries go every other time.
+data LastTurn { started: Duration = 0s, was_retry: Bool = false }
 
 data Retry { due: Duration, customer: Int, delay: Duration }
 
@@ -47,7 +51,7 @@ type Lane {
   untried: Deque<Int> = Deque(),
   retries: Heap<Retry> = Heap(),
   cut_off: Heap<Retry> = Heap(),  // the retries whose last try was cut off
-  was_last_a_retry: Bool = false,
+  last_turn: LastTurn = LastTurn {},
   was_last_quiet: Bool = false,
   speed: Speed = :slowest,
   active: Int = 0,
@@ -84,14 +88,14 @@ pub type Schedule {
     lane.active == @calls.values().count(call => call.lane == position)
   }
 
-  // A message is never in two places, and only `finish` takes one out.
+  // A message is never in two places, and only the end of its turn takes one out.
   claim every customer: Int { @copies(customer) <= 1 }
-  claim every method except [finish] {
+  claim every method except [finish, skip] {
     every customer: Int { @copies(customer) == (old self).copies(customer) }
   }
 
-  // Once a message has been cut off, it's spared until its next try is finished.
-  claim every method except [finish] {
+  // Once a message has been cut off, it's spared until its next turn is over.
+  claim every method except [finish, skip] {
     every customer: Int {
       if (old self).is_spared(customer) { @is_spared(customer) }
     }
@@ -148,7 +152,9 @@ spec fn is_in_line(lines: [Line], tier: Tier, place: Place) -> Bool {
   lines.get(Int(tier)) is some(line) and line.has(place)
 }
 
-spec fn Lane.is_free(self, now: Duration) -> Bool { @rests_until <= now and @active < @pace.window }
+spec fn Lane.is_free(self, now: Duration) -> Bool {
+  @rests_until <= now and @last_turn.started <= now and @active < @pace.window
+}
 
 spec fn Lane.has_message_for(self, now: Duration) -> Bool {
   if @untried.is_empty() { @retries.peek() is some(retry) and retry.due <= now } else { now >= 0s }
@@ -244,6 +250,7 @@ pub fn Schedule.start(edit self, now: Duration) -> Turn? {
 
   lane = if tier is :healthy { @overtaker(now) else first } else { first }
   spec before = @lanes
+  previous_turn = @lanes[lane].last_turn
   leave_line(edit @lines, @lanes[lane], lane)
   @by_speed.leave(@lanes[lane], lane)
   (customer, retry_delay) = @lanes[lane].start(tier, now)
@@ -254,7 +261,7 @@ pub fn Schedule.start(edit self, now: Duration) -> Turn? {
   prove before[lane].copies(customer) >= 1
   prove before.sum(each => each.copies(customer)) >= 1
   prove not @calls.has(customer)
-  @calls[customer] = Call { lane, tier, started: now }
+  @calls[customer] = Call { lane, tier, started: now, previous_turn }
   Turn { customer, retry_delay }
 }
 
@@ -351,7 +358,7 @@ pub fn Schedule.finish(edit self, turn: Turn, feedback: Feedback, will_retry: Bo
     }
   }
 
-  call = @calls.swap_remove(turn.customer) else panic("a turn is finished once")
+  call = @calls.swap_remove(turn.customer) else panic("a turn is ended once")
 
   edit lane = @lanes[call.lane]
   leave_line(edit @lines, lane, call.lane)
@@ -367,6 +374,30 @@ pub fn Schedule.finish(edit self, turn: Turn, feedback: Feedback, will_retry: Bo
     retries.push(Retry { due: now + delay, customer: turn.customer, delay }, is_sooner)
   }
 
+  join_line(edit @lines, lane, call.lane)
+  @by_speed.join(lane, call.lane)
+}
+
+// Ends a turn in which nobody was contacted, and drops its message.
+pub fn Schedule.skip(edit self, turn: Turn) {
+  claim every customer: Int {
+    @copies(customer) == if customer == turn.customer { 0 } else { (old self).copies(customer) }
+  }
+
+  claim every other: Int {
+    if other != turn.customer and (old self).is_spared(other) { @is_spared(other) }
+  }
+
+  // It costs no domain a rest.
+  claim every position, lane in @lanes { lane.rests_until == (old @lanes)[position].rests_until }
+
+  call = @calls.swap_remove(turn.customer) else panic("a turn is ended once")
+
+  edit lane = @lanes[call.lane]
+  leave_line(edit @lines, lane, call.lane)
+  @by_speed.leave(lane, call.lane)
+  lane.active -= 1
+  lane.last_turn = call.previous_turn
   join_line(edit @lines, lane, call.lane)
   @by_speed.join(lane, call.lane)
 }
@@ -527,7 +558,7 @@ fn Lane.due(self, tier: Tier) -> Duration? {
     0s
   }
 
-  max(@rests_until, try earlier(cut_off, usual))
+  max(max(@rests_until, @last_turn.started), try earlier(cut_off, usual))
 }
 
 // Retries and untried messages take turns, so that neither can starve the other. A message that was
@@ -545,12 +576,12 @@ fn Lane.start(edit self, tier: Tier, now: Duration) -> (Int, Duration) {
   }
 
   @active += 1
-  @rests_until = now  // This sends it to the back of the line.
+  @last_turn.started = now
 
   if tier is :silent and is_due(@cut_off, now) { return pop_due(edit @cut_off) }
 
-  @was_last_a_retry = is_due(@retries, now) and (@untried.is_empty() or not @was_last_a_retry)
-  if @was_last_a_retry { return pop_due(edit @retries) }
+  @last_turn.was_retry = is_due(@retries, now) and (@untried.is_empty() or not @last_turn.was_retry)
+  if @last_turn.was_retry { return pop_due(edit @retries) }
   (@untried.pop_front() else panic("a lane that's due has a message"), 0s)
 }
 
