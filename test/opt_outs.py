@@ -16,6 +16,23 @@ def append(lines, line):
         file.write(line)
 
 
+def replace(lines):
+    (job / "new").write_text("".join(lines))
+    (job / "new").replace(opt_outs)
+
+
+def prepend(lines, line):
+    lines.insert(0, line)
+    replace(lines)
+
+
+def export_again(lines, line):
+    """Changes both ends and the middle, and moves every line."""
+    lines.insert(len(lines) // 2, line)
+    lines.reverse()
+    replace([f"# {len(lines)} addresses\n"] + lines)
+
+
 def send(change, limit):
     """Returns how long the run took. Each second from the first try on, `change` adds an opt-out.
     The first is the last customer's."""
@@ -56,7 +73,8 @@ server = subprocess.Popen([program, "stand-in", "--listen", address],
 try:
     assert b"listening" in server.stderr.readline()
     unchanged = send(None, limit=300)
-    send(append, limit=2 * unchanged + 10)
+    for change in [append, prepend, export_again]:
+        send(change, limit=2 * unchanged + 10)
 finally:
     server.terminate()
     server.wait()
