@@ -30,7 +30,7 @@ A stand-in's rule is `WHO:STAGE:ACTION`, with `:TIMES` after it if it should wea
 |-|-|
 | recipients.csv | A column `email`, and one for each field. An address may have several rows |
 | notice.txt | `Subject: …`, an empty line and the text, with fields such as `{{name}}`, and any sections |
-| opt-out.txt | One address on each line, or a `#` comment. It has to exist, and may grow during a run |
+| opt-out.txt | One address on each line, or a `#` comment. It has to exist, and may change during a run |
 | job.json | `from`, `deadline` (RFC 3339) and `server` (HOST:PORT). It may also have `from_name`, `servers` (a HOST:PORT for each domain that has its own), `aliases` (a main domain for each of its other names), `conversations` (16), `conversations_per_domain` (4), `reply_seconds` (300) and `first_wins` (a list of columns) |
 | out/journal | What has been sent. **Keep it, and never put back an older copy** |
 | out/ledger.csv | The closing ledger, with a row for each address |
@@ -195,7 +195,8 @@ Three gaps apply throughout:
   network then takes over the dot isn't covered.
 - The opt-out file is read again at that point, unless it looks unchanged, going by its size and time.
 - No opt-out line is skipped unless it's empty or a comment. Any other is taken as an address, with
-  and without an apostrophe at its start, or else stops the list from being read.
+  and without an apostrophe at its start, or else stops the list from being read. During a run, a
+  line counts as already read only once its addresses have been found, and the gate is given those.
 
 **The notice.**
 - It can be filled in exactly when each field outside the sections has a value that isn't blank, the
@@ -254,8 +255,9 @@ Three gaps apply throughout:
 - That a changed notice has another fingerprint, and that the change shows in the detail and the exit
   code. That's tried on drawn edits to lists and notices. A fingerprint is a 64-bit hash, so it won't
   miss a change by accident, but it could miss one that was made to fool it.
-- Splitting the opt-out file into lines, finding an apostrophe or `*@` at the start of one, and
-  noticing that the file has changed.
+- Splitting the opt-out file into lines, finding an apostrophe or `*@` at the start of one,
+  noticing that the file has changed, and finding its new lines. That's tried on drawn edits, and
+  test/opt_outs.py times a run whose 500,000 opt-outs change every second.
 - That no row is given to two customers, and that the closing ledger has all the gate's opt-outs.
 - Which replies count as pushback.
 - The headers and encoding of each message, and the text of the ledger's file.

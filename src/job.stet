@@ -86,13 +86,19 @@ pub fn Job.read(take folder: Path, take config: Config) -> Job {
   job
 }
 
-// The file has to be there even if it's empty, so that a misnamed list isn't taken for no list.
 pub fn Job.read_opt_outs(self) -> Set<Key> {
   claim if succeeds { last opt_outs.read(_, @aliases) returned result }
 
-  opt_outs.read(read_text(@opt_out_path()), @aliases) catch opt_outs.UnreadableLine(line) {
-    fail unusable("opt-out.txt", "{line}")
+  opt_outs.read(@read_opt_out_text(), @aliases) catch opt_outs.UnreadableLine(line) {
+    fail unusable_opt_out(line)
   }
+}
+
+// The file has to be there even if it's empty, so that a misnamed list isn't taken for no list.
+pub fn Job.read_opt_out_text(self) -> Text { read_text(@opt_out_path()) }
+
+pub fn unusable_opt_out(line: opt_outs.UnreadableLine) -> Unusable {
+  unusable("opt-out.txt", "{line}")
 }
 
 // A disk that fails isn't taken for a missing ledger, since that could hide an older journal.

@@ -9,7 +9,7 @@ import ./gate { Gate, GateState }
 import ./job { Job }
 import ./journal
 import ./ledger { Row }
-import ./opt_out_watch { OptOutFile }
+import ./opt_out_watch { OptOutFile, OptOutTurn }
 import ./schedule { Schedule, Turn }
 import ./waits { Waits }
 
@@ -115,6 +115,7 @@ pub fn run(job: Job) -> List<Row> {
   with Turns = turns,
       Gate = GateState.new(history, opted_out),
       OptOutFile = opt_out_watch.new(),
+      OptOutTurn = semaphore.Semaphore.new(1),
       JournalEnd = delivery.End { size: recovered.whole_size },
       JournalTurn = semaphore.Semaphore.new(1) {
     started = Clock.monotonic()
