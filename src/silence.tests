@@ -1,4 +1,5 @@
 // What silent and slow servers may cost the other domains, and what making room may cost them.
+import sim
 import server/scenarios { CommandResult, remove_file, run_command, start_command, wait, write_file }
 import ./scene
 import ./slow_scene {
@@ -75,6 +76,27 @@ test "slow servers still get their mail" {
     result = run_command("send job")
     expect result.stdout == "1000 accepted\n" and result.exit_code == 0
     expect has_one_copy_each(list)
+  })
+}
+
+test "a slow server gets mail, though each of its customers has a domain of their own" {
+  (habit, at_least) = each(
+    (Habit { greeting_delay: 12s }, 70),
+    (Habit { delay: 12s }, 70),
+    (Habit { greeting_delay: 12s, delay: 12s }, 30),
+  )
+  with_job(domains("slow", 1000, habit), 130s, () => {
+    _ = run_command("send job")
+    accepted = Servers.kept().size
+    expect accepted >= at_least
+    expect scene.statuses().count(status => status == "expired") == 1000 - accepted
+  })
+}
+
+test "a hundred silent domains at the top delay the rest by about a minute" {
+  sim.set_max_delay(0ms)  // The simulated disk would take 17 s over the 980.
+  with_job(domains("dead", 100, dead) + crowd(980), 70s, () => {
+    expect run_command("send job").stdout == "980 accepted, 100 expired\n"
   })
 }
 

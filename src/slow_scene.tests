@@ -19,6 +19,7 @@ pub data Habit {
   objects_to: Text = "",
   greylists: Bool = false,
   lag: Duration = 0s,  // It also waits this long before every reply.
+  greeting_delay: Duration = 0s,  // And this long before its greeting.
 }
 
 pub table Objection | reply: Str {
@@ -160,6 +161,7 @@ fn converse(client: net.Conn, habit: Habit) {
       and recipient.starts_with(habit.objects_to)
     if stage is :end and not objects { Servers.note_kept(recipient, Clock.monotonic()) }
     if habit.lag > 0s { pause(client, habit.lag) }
+    if stage is :greeting and habit.greeting_delay > 0s { pause(client, habit.greeting_delay) }
     if stage == habit.stage and habit.delay > 0s { pause(client, habit.delay) }
     if objects and habit.objection is some(objection) {
       client.add(objection.reply)
