@@ -70,7 +70,9 @@ test "no symbol, punctuation or imitation of ASCII makes another address by clin
 test "a domain that has no ASCII form is refused" { expect key_of("ann@ｶﾀ.jp") is none }
 
 // Two ASCII addresses are the same only if they differ in case, so that's all that a key may lose.
+// An xn-- label stands for other letters, and has tests of its own.
 fn expect_only_case_lost(text: Str) {
+  if text.cut_last('@').1 is some(host) and host.lower_ascii().contains("xn--") { return }
   if key_of(text) is some(key) { expect key == Key(text.lower_ascii()) }
 }
 
@@ -186,3 +188,4 @@ test "a domain that can only be written in its xn-- form follows the same rule" 
 }
 
 expect key_of("ann@xn--strae-oq.de") == Key("ann@xn--strae-oq.de")
+expect key_of("ann@xn--bca.example") == key_of("ann@Ç.example")
