@@ -244,3 +244,39 @@ test "whatever the answers, each message is tried until it's settled, and never 
 
   expect settled.sorted() == List.filled_by(domains.size, customer => customer)
 }
+
+type Leavers = Int where 0 <= it <= 3
+
+test "wherever people opt out, those behind them go as if they had never been on the list" (
+  drawn: List<(Domain, Leavers)>,
+  steps: List<Step>,
+) {
+  var all = List<(Int, Text)>(), staying = List<(Int, Text)>()
+  for (domain, leavers) in Domain.all.map(domain => (domain, Leavers(0))) + drawn {
+    for _ in 0..=leavers { all.push((all.size, domain.letter)) }
+    staying.push((all.size - 1, domain.letter))
+  }
+
+  var schedule = Schedule.new(all, 2, 3), plain = Schedule.new(staying, 2, 3)
+  var now = 0s, turns = List<Turn>()
+  for step in steps.flat_map(step => [:start, step]) {
+    match step {
+      :wait(seconds) => now += 100ms * Int(seconds)
+      :start => {
+        var next = schedule.start(now)
+        while next is some(turn) and not staying.any(message => message.0 == turn.customer) {
+          schedule.skip(turn)
+          next = schedule.start(now)
+        }
+
+        expect next == plain.start(now)
+        if next is some(turn) { turns.push(turn) }
+      }
+      :finish(which, feedback, will_retry) => if not turns.is_empty() {
+        turn = turns.remove(Int(which) % turns.size)
+        schedule.finish(turn, feedback, will_retry, now)
+        plain.finish(turn, feedback, will_retry, now)
+      }
+    }
+  }
+}
