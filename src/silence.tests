@@ -194,3 +194,35 @@ test "whoever is silent or slow, the others wait only seconds, and all who answe
     }
   })
 }
+
+type Seconds = Int where 6 <= it <= 60
+type DomainCount = Int where 8 <= it <= 400
+type ManyConversations = Int where 2 <= it <= 8
+
+test "however slow a server is, and however many domains it has, it gets about half" (
+  seconds: Seconds,
+  stage: Stage,
+  greeting_seconds: Seconds?,
+  domain_count: DomainCount,
+  conversations: ManyConversations,
+) {
+  habit = Habit { stage, delay: 1s * seconds, greeting_delay: 1s * (greeting_seconds else 0) }
+  list = List.filled_by(400, number => mailbox("{number}@d{number % domain_count}.example", habit))
+
+  // There's time for eight messages in each conversation, of which two may go on finding that out.
+  with_job(list, (habit.delay + habit.greeting_delay) * 8, conversations, () => {
+    _ = run_command("send job")
+    expect Servers.kept().size >= conversations / 2 * 6
+    expect not scene.statuses().has("uncertain")
+  })
+}
+
+test "silent domains at the top don't hold up a server that's only a little slow" {
+  list = domains("dead", each(8, 20), dead) + domains("slow", 600, slow)
+  with_job(list, 200s, () => {
+    _ = run_command("send job")
+
+    // With no silent domains, there would be time for 400.
+    expect Servers.kept().size >= 350
+  })
+}
