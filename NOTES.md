@@ -23,7 +23,8 @@ None.
    before it's handed a message keeps them waiting for seconds, not minutes. Slow servers don't
    starve a prompt one, or it them.
 7. **Making room costs no message.** It never leaves one uncertain, sends one twice or gives up on
-   one, and a server that answers within `reply_seconds` isn't cut off on every try.
+   one, and a server that answers within `reply_seconds` isn't cut off on every try. It gets mail
+   steadily, however many domains it has.
 8. **No more conversations are open than the job allows.**
 9. **No account is left out, or mixed with another.** A notice that goes has every one of that
    customer's rows in each section, and never fills a section from two rows at once.
@@ -104,7 +105,12 @@ None.
   text, and hasn't handed its message over. Each wait is timed by itself.
 - While a domain that isn't slowed has a message ready and lacks only a free conversation, quiet
   conversations and those of slowed domains together hold at most half. Quiet ones are cut off to
-  keep to that, the longest waiting first. That counts as silence.
+  keep to that, which counts as silence.
+- Those that are overdue are cut off first, oldest first, and then the youngest of the rest. Of the
+  quiet ones that may be cut off, the oldest is never overdue. With a half of H, the one that has N
+  older than it is overdue once it has waited H/N times the run's slowest reply, or at once if N is H
+  or more. That reply counts as at least 5 s, and not at all if its try ended in a 421, a 4xx before
+  the recipient, a hang-up or silence.
 - Room is made in the same way for a slowed domain whose last conversation wasn't quiet. Nothing is
   cut off for its own domain's sake, or while sending is paused.
 - A try isn't cut off if that message's last try was, or if its domain is slowed and its last

@@ -146,6 +146,12 @@ domain is slowed and the message is retried. The retry isn't cut off, so a serve
 within `reply_seconds` gets its mail. Finding that a domain is silent takes one conversation 5
 seconds, so at the defaults, 100 silent domains at the top of a list delay the rest by a minute.
 
+**A server that takes over 5 seconds to reply can't at first be told from silent domains, so if it
+has many domains, it may get only about half of `conversations`.** The oldest quiet conversations are
+left to wait, and for longer once a slow reply has been seen, while the youngest are cut off. With
+1,000 domains on a server that takes 12 seconds to greet, about 100 messages go in 130 seconds. Silent
+domains use some of that half too, and one of them may keep a conversation for `reply_seconds`.
+
 A server that's a little slow over every reply is never quiet, so it isn't cut off. Instead, a domain
 whose last conversation was faster goes to the front of the line while slower domains hold more than
 half of the conversations. So a prompt domain keeps going once it has had its first turn, and the
@@ -265,7 +271,8 @@ Three gaps apply throughout:
   the spec does. That's tried on drawn jobs, with and without a restart.
 - That a connection is closed when its turn ends, so that no more are open than `conversations`, or
   than `conversations_per_domain` at one domain. The tests count them at the servers.
-- That room is made whenever it's owed, the rule about half, which domain goes first, the delays
+- That room is made whenever it's owed, the rule about half, which conversation is cut off, which
+  domain goes first, the delays
   between retries, and how long anyone waits. That's tried on drawn mixes of prompt, greylisting,
   slow and silent servers.
 

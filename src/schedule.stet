@@ -36,7 +36,7 @@ type Call {
   started: Duration,
   previous_turn: LastTurn,
   waiting_since: Duration? = none,  // The wait for the answer to a message doesn't count.
-  went_quiet: Bool = false,
+  longest_wait: Duration = 0s,      // of those that are over
   is_cut_off: Bool = false,
 }
 
@@ -72,6 +72,7 @@ pub type Schedule {
   calls: Map<Int, Call> = Map(),  // by customer
   conversations: Int,
   max_per_domain: Int,
+  slowest_reply: Duration = quiet_after,  // that any server has been seen to give
 }
   claim @calls.size <= @conversations
   claim every method { @conversations == old @conversations }
@@ -275,13 +276,13 @@ pub fn Schedule.end_wait(edit self, turn: Turn, now: Duration) -> Bool {
   claim @calls[turn.customer].waiting_since is none
 
   edit call = @calls[turn.customer]
-  if call.is_quiet(now) { call.went_quiet = true }
+  call.longest_wait = max(call.longest_wait, call.waited(now))
   call.waiting_since = none
   call.is_cut_off
 }
 
-// If another domain lacks only a conversation, cuts off quiet ones, the longest waiting first,
-// until the laggards are down to their share. Returns their customers.
+// If another domain lacks only a conversation, cuts off quiet ones until the laggards are down to
+// their share. Returns their customers.
 pub fn Schedule.make_room(edit self, now: Duration) -> List<Int> {
   // Nobody is cut off while a conversation is free, or unless they've been in one wait for 5 s.
   claim if @calls.size < @conversations { result.is_empty() }
@@ -317,11 +318,12 @@ pub fn Schedule.make_room(edit self, now: Duration) -> List<Int> {
   candidates = @calls.filter_map((customer, call) => {
     can_go = call.is_quiet(now) and call.tier is not :silent and not call.is_cut_off
     is_wanted = ready.any(lane => lane != call.lane)
-    if can_go and is_wanted { (try call.waiting_since, customer) } else { none }
+    if can_go and is_wanted { (call.started, customer) } else { none }
   })
 
   excess = max(@laggards(now) - @slow_share(), 0)
-  customers = candidates.sorted().first_items(excess).map(((_, customer)) => customer)
+  oldest_first = candidates.sorted().map(((_, customer)) => customer)
+  customers = copy @in_cutting_order(oldest_first, now).first_items(excess)
   for at, customer in customers {
     invariant every other, call in @calls {
       (old @calls).has(other)
@@ -359,13 +361,14 @@ pub fn Schedule.finish(edit self, turn: Turn, feedback: Feedback, will_retry: Bo
   }
 
   call = @calls.swap_remove(turn.customer) else panic("a turn is ended once")
+  if feedback is not :hard_pushback { @slowest_reply = max(@slowest_reply, call.longest_wait) }
 
   edit lane = @lanes[call.lane]
   leave_line(edit @lines, lane, call.lane)
   @by_speed.leave(lane, call.lane)
   lane.active -= 1
   lane.speed = speed_of((now - call.started).ms())
-  lane.was_last_quiet = call.went_quiet
+  lane.was_last_quiet = call.longest_wait >= quiet_after
   lane.pace = lane.pace.after(feedback, @max_per_domain)
   lane.rests_until = max(lane.rests_until, now + lane.pace.gap)
   if will_retry {
@@ -413,9 +416,28 @@ fn Schedule.laggards(self, now: Duration) -> Int {
   })
 }
 
-fn Call.is_quiet(self, now: Duration) -> Bool {
-  @waiting_since is some(since) and now - since >= quiet_after
+// If the oldest always went first, a slow server with many domains would never get to answer. If
+// they never did, silent domains would keep the whole share. So the oldest is waited for, and each
+// next one for less time. The last in the share is given a little more than the slowest reply so
+// far.
+fn Schedule.in_cutting_order(self, oldest_first: [Int], now: Duration) -> List<Int> {
+  claim every customer in result { oldest_first.has(customer) }
+
+  share = @slow_share()
+  var overdue = List<Int>(), awaited = List<Int>()
+  for elders, customer in oldest_first {
+    if elders < share and @calls[customer].waited(now) * elders < @slowest_reply * share {
+      awaited.push(customer)
+    } else {
+      overdue.push(customer)
+    }
+  }
+
+  overdue + awaited.reversed()
 }
+
+fn Call.waited(self, now: Duration) -> Duration { now - (@waiting_since else now) }
+fn Call.is_quiet(self, now: Duration) -> Bool { @waited(now) >= quiet_after }
 
 fn Schedule.line(self, tier: Tier) -> read Line { @lines[Int(tier)] }
 

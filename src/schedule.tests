@@ -73,15 +73,31 @@ fn Schedule.expect_wait(edit self, now: Duration, customer: Int) -> Turn {
   turn
 }
 
-test "those that have waited longest make room, once they've waited five seconds for one reply" {
+test "the youngest make room, once they've waited five seconds for one reply" {
   var schedule = schedule_of("abcde")
   turns = List.filled_by(4, customer => schedule.expect_wait(0s, customer))
-  expect not schedule.end_wait(turns[0], 1s)
-  schedule.begin_wait(turns[0], 1s)
+  expect not schedule.end_wait(turns[3], 1s)
+  schedule.begin_wait(turns[3], 1s)
   expect schedule.make_room(4999ms).is_empty()
-  expect schedule.make_room(5s) == [1]
-  expect schedule.make_room(6s) == [2]
+  expect schedule.make_room(5s) == [2]
+  expect schedule.make_room(6s) == [3]
   expect schedule.make_room(1m).is_empty()
+}
+
+test "an older one goes first once it's overdue, which depends on the slowest reply so far" {
+  (reply, feedback, now, expected) = each(
+    (1s, Feedback.accepted, 9s, [3, 4]),
+    (1s, Feedback.accepted, 10s, [2, 3]),
+    (8s, Feedback.accepted, 15s, [3, 4]),
+    (8s, Feedback.accepted, 16s, [2, 3]),
+    (8s, Feedback.hard_pushback, 15s, [2, 3]),
+  )
+  var schedule = schedule_of("abcdef")
+  first = schedule.expect_wait(0s, 0)
+  _ = schedule.end_wait(first, reply)
+  schedule.finish(first, feedback, false, reply)
+  for customer in 1..5 { _ = schedule.expect_wait(10s, customer) }
+  expect schedule.make_room(10s + now) == expected
 }
 
 test "a domain's own messages don't cut off its conversations" {
@@ -95,20 +111,20 @@ test "a domain's own messages don't cut off its conversations" {
 }
 
 test "a message that was cut off isn't cut off again, though its domain has recovered" {
-  var schedule = schedule_of("abcaaaacc", conversations: 2)
+  var schedule = schedule_of("bacaaaacc", conversations: 2)
   first = schedule.expect_wait(0s, 0)
   second = schedule.expect_wait(0s, 1)
-  expect schedule.make_room(5s) == [0]
-  schedule.finish(first, :hard_pushback, true, 5s)
-  schedule.finish(second, :accepted, false, 5s)
+  expect schedule.make_room(5s) == [1]
+  schedule.finish(second, :hard_pushback, true, 5s)
+  schedule.finish(first, :accepted, false, 5s)
 
   third = schedule.expect_start(5s, 2)
   for number, at in [6s, 6500ms, 6750ms, 6875ms] {
     schedule.finish(schedule.expect_start(at, 3 + number), :accepted, false, at)
   }
 
-  expect not schedule.lanes[0].pace.is_slowed()
-  _ = schedule.expect_wait(7s, 0)
+  expect not schedule.lanes[1].pace.is_slowed()
+  _ = schedule.expect_wait(7s, 1)
   schedule.finish(third, :accepted, false, 7s)
   _ = schedule.expect_wait(7s, 7)
   expect schedule.next_due(1m) == 7s and schedule.make_room(1m).is_empty()
@@ -140,10 +156,10 @@ test "nothing is cut off while a conversation is free" {
 
 test "room that's made for a healthy domain doesn't go to a silent one" {
   var schedule = schedule_of("abccc", conversations: 2)
-  first = schedule.expect_wait(0s, 0)
-  _ = schedule.expect_wait(0s, 1)
-  expect schedule.make_room(5s) == [0]
-  schedule.finish(first, :hard_pushback, true, 5s)
+  _ = schedule.expect_wait(0s, 0)
+  second = schedule.expect_wait(0s, 1)
+  expect schedule.make_room(5s) == [1]
+  schedule.finish(second, :hard_pushback, true, 5s)
 
   // The retry has been due for longer than the healthy domain's next message.
   schedule.finish(schedule.expect_start(5s, 2), :accepted, false, 10s)
@@ -151,12 +167,12 @@ test "room that's made for a healthy domain doesn't go to a silent one" {
 }
 
 test "a message that was cut off doesn't wait for the rest of its domain's" {
-  var schedule = schedule_of("abcaaaaaa", conversations: 2)
+  var schedule = schedule_of("bacaaaaaa", conversations: 2)
   first = schedule.expect_wait(0s, 0)
   second = schedule.expect_wait(0s, 1)
-  expect schedule.make_room(5s) == [0]
-  schedule.finish(first, :hard_pushback, true, 5s)
-  schedule.finish(second, :accepted, false, 5s)
+  expect schedule.make_room(5s) == [1]
+  schedule.finish(second, :hard_pushback, true, 5s)
+  schedule.finish(first, :accepted, false, 5s)
   schedule.finish(schedule.expect_start(5s, 2), :accepted, false, 5s)
 
   for number, at in [6s, 6500ms, 6750ms, 6875ms] {
@@ -164,7 +180,7 @@ test "a message that was cut off doesn't wait for the rest of its domain's" {
   }
 
   schedule.finish(schedule.expect_start(6875ms, 7), :accepted, false, 8s)
-  _ = schedule.expect_start(8s, 0)
+  _ = schedule.expect_start(8s, 1)
 }
 
 test "the fastest domain overtakes only while slower ones hold the greater part" {

@@ -18,7 +18,7 @@ pub data Habit {
   objection: Objection? = none,
   objects_to: Text = "",
   greylists: Bool = false,
-  lag: Duration = 0s,  // It also waits this long before every reply.
+  lag: Duration = 0s,             // It also waits this long before every reply.
   greeting_delay: Duration = 0s,  // And this long before its greeting.
 }
 
