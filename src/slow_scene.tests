@@ -29,6 +29,7 @@ pub table Objection | reply: Str {
   busy              | "421 4.2.1 busy\r\n"
   refuse            | "550 never\r\n"
   babble            | "what?\r\n"
+  hang_up           | ""
 }
 
 pub const prompt = Habit {}
@@ -81,7 +82,7 @@ fn Tally.note_hang_up(edit self) { @hang_ups += 1 }
 fn Tally.kept(self) -> List<Kept> { @kept }
 fn Tally.connections(self) -> Int { @connections }
 
-// A connection is open until the mailer closes it, since these servers never do.
+// A connection is open until the mailer closes it, unless its server's objection is to hang up.
 fn Tally.open(self) -> Int { @open }
 fn Tally.most_open(self) -> Int { @most_open }
 
@@ -130,7 +131,7 @@ fn serve(port: net.Port, habit: Habit) {
       {
         converse(client, habit)
         while client.next() is not none {}
-      } catch _ {}  // The mailer has hung up.
+      } catch _ {}  // One side has hung up.
 
       Servers.note_open(-1)
     },
@@ -164,6 +165,7 @@ fn converse(client: net.Conn, habit: Habit) {
     if stage is :greeting and habit.greeting_delay > 0s { pause(client, habit.greeting_delay) }
     if stage == habit.stage and habit.delay > 0s { pause(client, habit.delay) }
     if objects and habit.objection is some(objection) {
+      if objection is :hang_up { fail HungUp {} }
       client.add(objection.reply)
 
       // A client whose EHLO is refused tries HELO.

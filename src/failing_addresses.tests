@@ -1,0 +1,48 @@
+// What a few addresses that keep failing may cost the rest of their domain.
+import sim
+import server/scenarios { run_command, start_command, wait }
+import ./slow_scene { Habit, Mailbox, Objection, Servers, has_one_copy_each, with_job }
+
+with scenarios, Servers = slow_scene.new_tally()
+
+// The domain's server objects to those that begin with "bad".
+fn mailboxes(name: Str, count: Int, objection: Objection) -> List<Mailbox> {
+  habit = Habit { objection, objects_to: "bad" }
+  List.filled_by(count, number => Mailbox { address: "{name}{number}@a.example", habit })
+}
+
+test "five bad addresses at the top don't stop the rest, and are retried" {
+  objection = each(Objection.hang_up, Objection.busy)
+  (bad, good) = (mailboxes("bad", 5, objection), mailboxes("good", 1000, objection))
+  with_job(bad + good, 2m, () => {
+    result = run_command("send job")
+    expect result.stdout == "1000 accepted, 5 expired\n" and has_one_copy_each(good)
+    expect bad.all(box => result.stderr.count("{box.address}: not sent yet") >= 2)
+  })
+}
+
+test "nor do they after a restart" {
+  sim.set_max_delay(0ms)
+  good = mailboxes("good", 1000, :hang_up)
+  var list = copy good
+  for number, box in mailboxes("bad", 5, :hang_up) { list.insert(101 * number + 50, box) }
+
+  with_job(list, 1h, () => {
+    first = start_command("send job")
+    while Servers.kept().size < 600 { wait(1ms) }
+    first.signal(:term)
+    expect first.wait_for_exit(1m) is not none and Servers.kept().size < 700
+
+    second = start_command("send job")
+    wait(30s)
+    expect has_one_copy_each(good)
+    second.signal(:kill)
+  })
+}
+
+test "a domain that hangs up on everyone is slowed" {
+  with_job(mailboxes("bad", 1000, :hang_up), 1m, () => {
+    expect run_command("send job").stdout == "1000 expired\n"
+    expect 0 < Servers.connections() < 10
+  })
+}
