@@ -1,0 +1,81 @@
+// Drawn mixes of addresses that fail once, always or never, all at one domain.
+import server/scenarios { start_command, wait, write_file }
+import ./scene { Server, config, kept, offers, with_job }
+
+with scenarios, Server = scene.new_diary()
+
+const reply_time = 20s
+
+table Fate     | rule: Str             | is_accepted: Bool {
+  greylisted   | "recipient:defer:1"   | true
+  dropped_once | "recipient:hang_up:1" | true
+  deferred     | "recipient:defer"     | false
+  dropped      | "recipient:hang_up"   | false
+  dropped_late | "data:hang_up"        | false
+  ignored      | "recipient:stall"     | false
+}
+
+// Each odd address has this many ordinary ones behind it.
+type Behind = Int where 0 <= it <= 8
+type Odd = List<(Fate, Behind)> where it.size <= 5
+type PerDomain = Int where 1 <= it <= 4
+
+fn crowd(name: Str, count: Int) -> List<Text> {
+  List.filled_by(count, number => "{name}-{number}@a.example")
+}
+
+// Runs the job for this long, and stops it.
+fn send(list: [Text], time: Duration) {
+  write_file("job/recipients.csv", "email,name\n{list.map(address => "{address},A\n").join("")}")
+  process = start_command("send job")
+  wait(time)
+  if process.wait_for_exit(0s) is none { process.signal(:term) }
+  expect process.wait_for_exit(1m) is not none
+}
+
+test "whoever keeps failing costs the rest only a first failure, even after a restart" (
+  odd: Odd,
+  per_domain: PerDomain,
+) {
+  var list = List<Text>(), rules = List<Text>(), owed = List<Text>()
+  for number, (fate, behind) in odd {
+    address = "odd{number}@a.example"
+    rules.push("{address}:{fate.rule}")
+    list.append([address] + crowd("fine{number}", behind))
+    owed.append(crowd("fine{number}", behind))
+    if fate.is_accepted { owed.push(address) }
+  }
+
+  // Each first failure doubles the gap, and acceptances then halve it. A silent address also takes
+  // a conversation, for its first try and for those that tell it from an address that failed once.
+  ignored = odd.count(((fate, _)) => fate is :ignored)
+  first_failures = 5s + 2s * Int(2).pow(odd.size) + reply_time * ignored * 3
+
+  with_job("", rules.map(rule => rule[..]), () => {
+    limits = ",\"reply_seconds\":{reply_time.seconds()},\"conversations_per_domain\":{per_domain}"
+    write_file("job/job.json", config(limits))
+    send(list + crowd("last", 20), first_failures)
+    expect kept() == (owed + crowd("last", 20)).sorted()
+
+    // Nothing fails for the first time now. A silent address may have 5 s of the conversation.
+    send(list + crowd("new", 20), 7s)
+    expect kept() == (owed + crowd("last", 20) + crowd("new", 20)).sorted()
+  })
+}
+
+test "a domain that hangs up on everyone is slowed, whatever they've been through before" (
+  earlier: Fate,
+  first_run_minutes: PerDomain,
+  has_newcomers: Bool,
+) {
+  // The first five get their fate once, and from then on the server hangs up on everyone.
+  list = crowd("old", 5)
+  rules = list.map(address => "{address}:{earlier.rule.trim_suffix(":1")}:1")
+  with_job("", (rules + ["*:recipient:hang_up"]).map(rule => rule[..]), () => {
+    write_file("job/job.json", config(`,"reply_seconds":1`))
+    send(list, 1m * first_run_minutes)
+    before = offers("").size
+    send(list + crowd("new", if has_newcomers { 20 } else { 0 }), 1m)
+    expect 0 < offers("").size - before < 10
+  })
+}
