@@ -12,7 +12,12 @@ import ./waits { Waits }
 
 pub data Letter { sender: smtp.Address, recipient: smtp.Address, text: Text, needs_utf8: Bool }
 
-pub data Outcome { standing: Standing, feedback: Feedback, detail: Text }
+pub data Outcome {
+  standing: Standing,
+  feedback: Feedback,
+  detail: Text,
+  was_named: Bool = false,  // The server knew the recipient, so its answer may be about them alone.
+}
 
 // How a conversation ended.
 pub type Ending =
@@ -43,7 +48,7 @@ pub fn begin(server: settings.Peer, letter: Letter, patience: Duration) -> Conve
   claim if Waits.end returned true { fails Outcome { standing: :unsent, .. } }
 
   connection = waits.unless_cut_off(() => net.connect(server.host, server.port)) catch e {
-    fail outcome(:broken, "couldn't connect: {e.reason}", was_dot_sent: false)
+    fail outcome(:broken, "couldn't connect: {e.reason}", :greeting, was_dot_sent: false)
   }
 
   options = smtp.Options { start_tls: :never, utf8: letter.needs_utf8, disable_pipelining: true }
@@ -53,7 +58,7 @@ pub fn begin(server: settings.Peer, letter: Letter, patience: Duration) -> Conve
 
   var conversation = Conversation { connection, client, patience }
   conversation.send_all_but_dot(letter.text) catch stop {
-    fail outcome(stop.ending, stop.detail, was_dot_sent: false)
+    fail outcome(stop.ending, stop.detail, conversation.client.stage(), was_dot_sent: false)
   }
 
   conversation
@@ -106,13 +111,13 @@ pub fn Conversation.finish(edit self) -> Outcome {
   // If the server has hung up or spoken already, holding back the dot keeps the retry safe.
   if not net.read_would_block(@connection) {
     stop = @await_end([], was_dot_sent: false)
-    return outcome(stop.ending, stop.detail, was_dot_sent: false)
+    return outcome(stop.ending, stop.detail, @client.stage(), was_dot_sent: false)
   }
 
   var dot = List<u8>()
   _ = @client.end_data(edit dot)
   stop = @await_end(dot, was_dot_sent: true)
-  outcome(stop.ending, stop.detail, was_dot_sent: true)
+  outcome(stop.ending, stop.detail, @client.stage(), was_dot_sent: true)
 }
 
 // Once the dot may have gone, only a 4xx or a 5xx says that the server doesn't have the message.
@@ -158,11 +163,12 @@ fn has_mailbox_code(text: Str) -> Bool {
   1 <= detail.size <= 3 and detail.bytes.all(byte => byte.is_digit())
 }
 
-fn outcome(ending: Ending, detail: Str, was_dot_sent: Bool) -> Outcome {
+fn outcome(ending: Ending, detail: Str, stage: smtp.Stage, was_dot_sent: Bool) -> Outcome {
   Outcome {
     standing: standing_after(ending, was_dot_sent),
     feedback: feedback_from(ending),
     detail: printf.replace_control_chars(detail.replace("\n", " ")),
+    was_named: stage is :recipients | :data | :body | :end_of_data | :closed,
   }
 }
 

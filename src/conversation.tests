@@ -52,7 +52,7 @@ const stages_before_end: List<Text> = ["greeting", "hello", "sender", "recipient
 
 test "a message is accepted" {
   expect against_stand_in("*:end:accept")
-    == Outcome { standing: :accepted, feedback: :accepted, detail: "250 2.0.0 ok" }
+    == Outcome { standing: :accepted, feedback: :accepted, detail: "250 2.0.0 ok", was_named: true }
 }
 
 test "a deferral at any stage is safe to retry" {
@@ -87,7 +87,8 @@ test "a hang-up or silence after the dot leaves the message in doubt" {
     ("*:end:stall", "no reply at end of data"),
     ("*:body:stall", "no reply at end of data"),
   )
-  expect against_stand_in(rule) == Outcome { standing: :in_doubt, feedback: :hard_pushback, detail }
+  expect against_stand_in(rule)
+    == Outcome { standing: :in_doubt, feedback: :hard_pushback, detail, was_named: true }
 }
 
 test "a server that's down is safe to retry" {
@@ -267,4 +268,15 @@ test "a deferral slows its domain unless it's about the mailbox that was named" 
 test "the start of a long reply says what it's about" {
   expect against_objection(3, "452-4.2.2\r\n452 4.2.2 mailbox full").feedback == :neutral
   expect against_objection(3, "452-slow down\r\n452 4.2.2 or else").feedback == :mild_pushback
+}
+
+test "a failure can only be about the address once the server has been told it" {
+  (stage, was_named) = each(
+    ("greeting", false),
+    ("hello", false),
+    ("sender", false),
+    ("recipient", true),
+    ("data", true),
+  )
+  expect against_stand_in("*:{stage}:{each("defer", "hang_up", "stall")}").was_named == was_named
 }

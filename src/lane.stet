@@ -1,100 +1,220 @@
 // One domain's messages, and when each may go.
 part of schedule
 
-// A lane goes to the back of the line when it takes a turn, and its retries go every other time.
-data LastTurn { started: Duration = 0s, was_retry: Bool = false }
+import arrays
 
-data Retry { due: Duration, customer: Int, delay: Duration }
+// What a message's tries say about it. Those of an earlier kind are *likelier* to be accepted, and
+// a message that fails again doesn't hold them up.
+pub type Past =
+  | untried
+  | put_off  // it was deferred, or the try failed before its address was named
+  | cut_off  // to make room
+  | dropped  // its address got a 421, a hang-up or silence
+  | dropped_again
+
+// A try that ends before the address is named says nothing about it.
+table past_after(past: Past, feedback: Feedback, was_named: Bool) -> Past {
+  :untried or :put_off | :hard_pushback | true  => :dropped
+  _                    | :hard_pushback | true  => :dropped_again
+  :dropped             | _              | false => :dropped
+  :dropped_again       | _              | false => :dropped_again
+  _                    | _              | _     => :put_off
+}
+
+// A retry that fails doesn't add to its domain's gap, so the next waits for this many gaps. A
+// domain that fails everyone then gets few more connections than its pace allows.
+const gaps_between_failed_retries = 4
+
+// `delay` is how long it has had to wait since its last try.
+data Message { customer: Int, due: Duration = 0s, delay: Duration = 0s }
+
+// A domain's messages of one kind. Their pace and their rest come on top of the domain's.
+type Queue {
+  waiting: Heap<Message> = Heap(),
+  active: Int = 0,
+  pace: Pace = Pace {},
+  rests_until: Duration = 0s,
+}
+
+// A lane goes to the back of the line when it takes a turn, and its retries go every other time.
+data LastTurn { started: Duration = 0s, was_retry: Bool = false, last_retry_started: Duration = 0s }
 
 type Lane {
+  most_active: Int,
+  queues: [Queue; 5] = arrays.filled_by(_ => Queue {}),  // by past
   pace: Pace = Pace {},
-  untried: Deque<Int> = Deque(),
-  retries: Heap<Retry> = Heap(),
-  cut_off: Heap<Retry> = Heap(),  // the retries whose last try was cut off
+  rests_until: Duration = 0s,
   last_turn: LastTurn = LastTurn {},
+  has_accepted: Bool = false,
+
+  // These go by the last try that counted for the domain's pace.
+  was_last_pushback: Bool = false,
   was_last_quiet: Bool = false,
   speed: Speed = :slowest,
-  active: Int = 0,
-  rests_until: Duration = 0s,
 }
 
 spec fn Lane.copies(self, customer: Int) -> Int {
   claim result >= 0
 
-  @untried.items().count(other => other == customer)
-    + copies_in(@retries, customer)
-    + copies_in(@cut_off, customer)
+  @copies_in(:untried, customer)
+    + @copies_in(:put_off, customer)
+    + @copies_in(:cut_off, customer)
+    + @copies_in(:dropped, customer)
+    + @copies_in(:dropped_again, customer)
 }
 
-spec fn Lane.is_empty(self) -> Bool { @untried.size + @retries.size + @cut_off.size == 0 }
-
-spec fn copies_in(retries: Heap<Retry>, customer: Int) -> Int {
-  retries.items().count(retry => retry.customer == customer)
+spec fn Lane.copies_in(self, past: Past, customer: Int) -> Int {
+  @queue(past).waiting.items().count(message => message.customer == customer)
 }
 
+spec fn Lane.is_empty(self) -> Bool {
+  every past: Past { @queue(past).waiting.size == 0 }
+}
+
+spec fn Lane.is_idle(self) -> Bool {
+  every past: Past { @queue(past).active == 0 }
+}
+
+// It has rested, and its pace allows another turn.
 spec fn Lane.is_free(self, now: Duration) -> Bool {
-  @rests_until <= now and @last_turn.started <= now and @active < @pace.window
+  @rests_until <= now and @last_turn.started <= now and @active() < @pace.window
 }
 
+// Or it would be free but for its retries, the last of which began 5 s ago.
+spec fn Lane.may_have_turn(self, now: Duration) -> Bool {
+  @is_free(now)
+    or (@rests_until <= now
+      and @queue(:untried).active < @pace.window
+      and @active() < @most_active
+      and @last_turn.last_retry_started + 5s <= now)
+}
+
+// The likeliest kind that it has is due.
 spec fn Lane.has_message_for(self, now: Duration) -> Bool {
-  if @untried.is_empty() { @retries.peek() is some(retry) and retry.due <= now } else { now >= 0s }
+  any past: Past {
+    past is not :cut_off
+      and not @has_likelier(past)
+      and @queue(past).rests_until <= now
+      and @queue(past).waiting.peek() is some(message)
+      and message.due <= now
+  }
 }
 
-fn Lane.tier(self) -> Tier {
+fn Lane.queue(self, past: Past) -> edit Queue { @queues[Int(past)] }
+fn Lane.active(self) -> Int { @queues.sum(queue => queue.active) }
+
+fn Lane.has_likelier(self, past: Past) -> Bool {
+  @queues[..Int(past)].any(queue => queue.active > 0 or not queue.waiting.is_empty())
+}
+
+fn Lane.tier_of(self, past: Past) -> Tier {
+  if past is :cut_off { return :silent }
   if not @pace.is_slowed() { :healthy } else if @was_last_quiet { :silent } else { :slowed }
 }
 
 fn Lane.due(self, tier: Tier) -> Duration? {
-  if @active >= @pace.window { return none }
+  var first: Duration? = none
+  for past in Past.all { first = earlier(first, @due_for(past, tier)) }
+  first
+}
 
-  cut_off = if tier is :silent { @cut_off.peek()?.due } else { none }
-  usual = if tier != @tier() {
-    none
-  } else if @untried.is_empty() {
-    @retries.peek()?.due
-  } else {
-    0s
-  }
+// When a message of this kind can have a turn in this tier.
+fn Lane.due_for(self, past: Past, tier: Tier) -> Duration? {
+  queue = @queue(past)
+  message = try queue.waiting.peek()
+  if @tier_of(past) != tier or @must_yield(past) { return none }
 
-  max(max(@rests_until, @last_turn.started), try earlier(cut_off, usual))
+  rested = max(max(@rests_until, queue.rests_until), @last_turn.started)
+  max(max(message.due, rested), try @room_for(past))
+}
+
+// A retry may wait minutes for an address that's never answered. So while there are likelier
+// messages, each kind has one conversation.
+fn Lane.must_yield(self, past: Past) -> Bool {
+  if not @has_likelier(past) { return false }
+  if @queue(past).active > 0 { return true }
+  if past is :put_off or @queue(:untried).waiting.is_empty() { return false }
+
+  // Nor is the last conversation taken from untried messages, unless they're failing too.
+  retries = @active() - @queue(:untried).active
+  retries + 1 >= @most_active and not (@was_last_pushback and @active() == 0)
+}
+
+// When the pace allows a message of this kind a conversation. Less likely ones stop counting after
+// a few seconds, unless the whole domain seems to be silent.
+fn Lane.room_for(self, past: Past) -> Duration? {
+  if @active() < @pace.window { return 0s }
+  if @active() >= @most_active or (@was_last_quiet and not @has_accepted) { return none }
+
+  as_likely = @queues[..=Int(past)].sum(queue => queue.active)
+  if as_likely < @pace.window { @last_turn.last_retry_started + quiet_after } else { none }
 }
 
 // Retries and untried messages take turns, so that neither can starve the other. A message that was
 // cut off goes before both, since it has had only part of a try.
-fn Lane.start(edit self, tier: Tier, now: Duration) -> (Int, Duration) {
-  claim @active == old @active + 1
-  claim identical(@cut_off, old @cut_off)
-    or (tier is :silent and every customer: Int {
-      copies_in(@cut_off, customer)
-        == copies_in(old @cut_off, customer) - if customer == result.0 { 1 } else { 0 }
-    })
+fn Lane.next_kind(self, tier: Tier, now: Duration) -> Past {
+  claim @due_for(result, tier) is some(due) and due <= now
 
-  claim every customer: Int {
-    @copies(customer) == (old self).copies(customer) - if customer == result.0 { 1 } else { 0 }
+  ready = Past.all.filter(past => @due_for(past, tier) is some(due) and due <= now)
+  if ready.has(:cut_off) { return :cut_off }
+  if ready.has(:untried) and (@last_turn.was_retry or ready.size == 1) { return :untried }
+
+  ready
+      .filter(past => past is not :untried)
+      .min_by(past => @queue(past).waiting.peek()?.due else now)
+    else panic("a lane that's due has a message")
+}
+
+fn Lane.start(edit self, past: Past, now: Duration) -> Message {
+  claim every other: Past, customer: Int {
+    @copies_in(other, customer)
+      == (old self).copies_in(other, customer)
+        - if other == past and customer == result.customer { 1 } else { 0 }
   }
 
-  @active += 1
   @last_turn.started = now
-
-  if tier is :silent and is_due(@cut_off, now) { return pop_due(edit @cut_off) }
-
-  @last_turn.was_retry = is_due(@retries, now) and (@untried.is_empty() or not @last_turn.was_retry)
-  if @last_turn.was_retry { return pop_due(edit @retries) }
-  (@untried.pop_front() else panic("a lane that's due has a message"), 0s)
+  @last_turn.was_retry = past is not :untried
+  if @last_turn.was_retry { @last_turn.last_retry_started = now }
+  @queue(past).active += 1
+  @queue(past).waiting.pop(is_sooner) else panic("a kind that's due has a message")
 }
 
-fn is_due(retries: Heap<Retry>, now: Duration) -> Bool {
-  retries.peek() is some(retry) and retry.due <= now
+// An address that has failed before says little about its domain by failing again. But once there's
+// nobody likelier to ask, its answers are all that there is to go by.
+fn Lane.is_excused(self, past: Past, feedback: Feedback, was_named: Bool) -> Bool {
+  was_named and feedback is not :accepted and @has_likelier(past)
 }
 
-fn pop_due(edit retries: Heap<Retry>) -> (Int, Duration) {
-  claim every customer: Int {
-    copies_in(retries, customer)
-      == copies_in(old retries, customer) - if customer == result.0 { 1 } else { 0 }
+// Slows the messages that are no likelier than this one, and leaves the domain its place in line.
+fn Lane.slow_retries(edit self, call: Call, feedback: Feedback, now: Duration) {
+  pace = @queue(call.past).pace.after(feedback, 1)
+  @queue(call.past).pace = pace
+
+  // A silent domain's gap is little beside the time that each try takes.
+  gap = @pace.gap + if @was_last_quiet { now - call.started } else { 0s }
+  rests_until = now + max(pace.gap, gap * gaps_between_failed_retries)
+  for edit queue in @queues[Int(call.past)..] {
+    queue.rests_until = max(queue.rests_until, rests_until)
   }
 
-  retry = retries.pop(is_sooner) else panic("a retry is due")
-  (retry.customer, retry.delay)
+  @last_turn.started = call.previous_turn.started
+}
+
+fn Lane.set_pace(edit self, call: Call, feedback: Feedback, max_window: Int, now: Duration) {
+  @speed = speed_of((now - call.started).ms())
+  @was_last_quiet = call.longest_wait >= quiet_after
+  @was_last_pushback = feedback is :mild_pushback | :hard_pushback
+  @pace = @pace.after(feedback, max_window)
+  @rests_until = max(@rests_until, now + @pace.gap)
+
+  // The domain isn't failing everyone, so its retries needn't wait for each other.
+  if feedback is :accepted {
+    @has_accepted = true
+    for edit queue in @queues {
+      queue.pace = Pace {}
+      queue.rests_until = 0s
+    }
+  }
 }
 
 fn earlier(a: Duration?, b: Duration?) -> Duration? {
@@ -102,4 +222,4 @@ fn earlier(a: Duration?, b: Duration?) -> Duration? {
   min(first, b else first)
 }
 
-fn is_sooner(a: Retry, b: Retry) -> Bool { (a.due, a.customer) < (b.due, b.customer) }
+fn is_sooner(a: Message, b: Message) -> Bool { (a.due, a.customer) < (b.due, b.customer) }

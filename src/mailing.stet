@@ -184,15 +184,15 @@ fn take_turn(job: Job, turn: Turn, started: MonotonicTime) {
 
   // Someone who isn't contacted is skipped, and has no say in their domain's pace.
   claim before Turns.skip(skipped) { skipped == turn and delivery.deliver returned none }
-  claim before Turns.finish(finished, _, _, _) {
+  claim before Turns.finish(finished, _, _, _, _) {
     finished == turn and delivery.deliver returned some(_)
   }
 
   // The message goes back to the schedule exactly if it surely wasn't taken, and wasn't refused.
-  claim before Turns.finish(_, feedback, will_retry, _) {
+  claim before Turns.finish(_, feedback, will_retry, _, was_named) {
     will_retry == delivery.deliver returned some(Outcome { standing: :unsent, .. })
       and every delivery.deliver(_, _, _) returned outcome {
-        if outcome is some(known) { feedback == known.feedback }
+        if outcome is some(known) { feedback == known.feedback and was_named == known.was_named }
       }
   }
 
@@ -204,7 +204,8 @@ fn take_turn(job: Job, turn: Turn, started: MonotonicTime) {
   tried = with Waits = TurnWaits { turn, started } { delivery.deliver(job, to, notice) }
   outcome = tried else return Turns.skip(turn)
   report(to, outcome)
-  Turns.finish(turn, outcome.feedback, outcome.standing is :unsent, Clock.monotonic() - started)
+  will_retry = outcome.standing is :unsent
+  Turns.finish(turn, outcome.feedback, will_retry, Clock.monotonic() - started, outcome.was_named)
 }
 
 // Waits for a turn, or returns none once there will be no more.

@@ -98,7 +98,9 @@ test "a domain that pushes back is slowed, and the others aren't" {
 
       busy = offers("busy.example")
       gaps = List.filled_by(8, index => (busy[index + 1].at - busy[index].at).seconds())
-      expect gaps == [1, 2, 4, 8, 16, 8, 4, 2]
+
+      // The third is a retry, so its failure adds nothing to the gap.
+      expect gaps == [1, 2, 0, 4, 8, 4, 2, 1]
       expect offers("fine.example").all(seen => seen.at < busy[1].at)
     },
   )

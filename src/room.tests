@@ -10,7 +10,14 @@ type Which = Int where 0 <= it < 6
 
 type Event = pause(Seconds) | reply(Which) | hand_over(Which) | end(Which, Feedback)
 
-data Talk { turn: Turn, domain: Int, waiting_since: Duration?, began_slowed: Bool }
+data Talk {
+  turn: Turn,
+  domain: Int,
+  waiting_since: Duration?,
+  began_slowed: Bool,
+  retried_at: Duration?,
+}
+
 data Domain { pace: Pace = Pace {}, rests_until: Duration = 0s }
 
 type World {
@@ -19,6 +26,7 @@ type World {
   now: Duration = 0s,
   talks: List<Talk> = [],
   domains: List<Domain> = List.filled(domain_count, Domain {}),
+  tried: Set<Int> = Set(),
   was_last_cut_off: Set<Int> = Set(),
 }
 
@@ -34,13 +42,24 @@ fn World.is_ready(self, domain: Int) -> Bool {
     and @talks.count(talk => talk.domain == domain) < @domains[domain].pace.window
 }
 
+// Or it's kept only by retries that have had five seconds, and needn't wait for those.
+fn World.may_go(self, domain: Int) -> Bool {
+  talks = @talks.filter(talk => talk.domain == domain)
+  @is_ready(domain)
+    or (@domains[domain].rests_until <= @now
+      and talks.size < 3
+      and talks.count(talk => talk.retried_at is none) < @domains[domain].pace.window
+      and talks.filter_map(talk => talk.retried_at).all(at => @now - at >= 5s))
+}
+
 fn World.fill(edit self) {
   while @talks.size < @conversations and @schedule.start(@now) is some(turn) {
     domain = turn.customer % domain_count
-    expect @is_ready(domain)
+    expect @may_go(domain)
+    retried_at = if @tried.add(turn.customer) { none } else { @now }
     began_slowed = @is_slowed(domain) or @was_last_cut_off.has(turn.customer)
     @schedule.begin_wait(turn, @now)
-    @talks.push(Talk { turn, domain, waiting_since: @now, began_slowed })
+    @talks.push(Talk { turn, domain, waiting_since: @now, began_slowed, retried_at })
   }
 }
 
@@ -64,9 +83,7 @@ fn World.make_room(edit self) -> Bool {
   for talk in @talks.filter(talk => customers.has(talk.turn.customer)) {
     expect @is_quiet(talk) and not @was_last_cut_off.has(talk.turn.customer)
     expect @talks.size == @conversations
-    expect List
-      .filled_by(domain_count, other => other != talk.domain and @is_ready(other))
-      .has(true)
+    expect List.filled_by(domain_count, other => other != talk.domain and @may_go(other)).has(true)
   }
 
   for customer in customers {

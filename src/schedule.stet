@@ -34,6 +34,7 @@ table speed_of(milliseconds: Int) -> Speed {
 // A turn that's under way.
 type Call {
   lane: Int,
+  past: Past,
   tier: Tier,
   started: Duration,
   previous_turn: LastTurn,
@@ -70,7 +71,10 @@ pub type Schedule {
 
   claim every _, call in @calls { 0 <= call.lane < @lanes.size }
   claim every position, lane in @lanes {
-    lane.active == @calls.values().count(call => call.lane == position)
+    every past: Past {
+      lane.queue(past).active
+        == @calls.values().count(call => call.lane == position and call.past == past)
+    }
   }
 
   // A message is never in two places, and only the end of its turn takes one out.
@@ -108,7 +112,8 @@ spec fn Schedule.copies(self, customer: Int) -> Int {
 
 // It's waiting after being cut off, or it's under way in the tier that isn't cut off.
 spec fn Schedule.is_spared(self, customer: Int) -> Bool {
-  @lanes.sum(lane => copies_in(lane.cut_off, customer)) > 0 or @calls.get(customer)?.tier == :silent
+  @lanes.sum(lane => lane.copies_in(:cut_off, customer)) > 0
+    or @calls.get(customer)?.tier == :silent
 }
 
 pub spec fn times_listed(messages: [(Int, Text)], customer: Int) -> Int {
@@ -130,7 +135,7 @@ pub fn Schedule.new(messages: [(Int, Text)], conversations: Int, max_per_domain:
   claim every customer: Int { result.copies(customer) == times_listed(messages, customer) }
   claim result.conversations == conversations and result.calls.is_empty()
 
-  lanes = lanes_for(messages)
+  lanes = lanes_for(messages, min(max_per_domain, conversations))
   var lines = List.filled_by(Tier.all.size, _ => Line.new())
   for position, lane in lanes {
     invariant are_lines(lines)
@@ -141,20 +146,21 @@ pub fn Schedule.new(messages: [(Int, Text)], conversations: Int, max_per_domain:
   Schedule { lanes, lines, conversations, max_per_domain }
 }
 
-fn lanes_for(messages: [(Int, Text)]) -> List<Lane> {
-  claim every lane in result { lane.active == 0 }
+fn lanes_for(messages: [(Int, Text)], most_active: Int) -> List<Lane> {
+  claim every lane in result { lane.is_idle() }
   claim every customer: Int {
     result.sum(lane => lane.copies(customer)) == times_listed(messages, customer)
   }
 
   var lanes = Map<Text, Lane>()
   for at, (customer, domain) in messages {
-    invariant every _, lane in lanes { lane.active == 0 }
+    invariant every _, lane in lanes { lane.is_idle() }
     invariant every other: Int {
       lanes.values().sum(lane => lane.copies(other)) == times_listed(messages[..at], other)
     }
 
-    lanes.get_or_insert(domain, Lane {}).untried.push_back(customer)
+    edit lane = lanes.get_or_insert_by(domain, () => Lane { most_active })
+    lane.queue(:untried).waiting.push(Message { customer }, is_sooner)
   }
 
   lanes.values()
@@ -191,7 +197,7 @@ pub fn Schedule.start(edit self, now: Duration) -> Turn? {
   }
 
   // A domain gets a turn only once it has rested, and while its pace allows another.
-  claim if result is some(turn) { (old @lanes)[@calls[turn.customer].lane].is_free(now) }
+  claim if result is some(turn) { (old @lanes)[@calls[turn.customer].lane].may_have_turn(now) }
 
   // The others carry on, whatever the slowed ones are doing.
   claim every lane in old @lanes {
@@ -214,9 +220,10 @@ pub fn Schedule.start(edit self, now: Duration) -> Turn? {
   lane = if tier is :healthy { @overtaker(now) else first } else { first }
   spec before = @lanes
   previous_turn = @lanes[lane].last_turn
+  past = @lanes[lane].next_kind(tier, now)
   leave_line(edit @lines, @lanes[lane], lane)
   @by_speed.leave(@lanes[lane], lane)
-  (customer, retry_delay) = @lanes[lane].start(tier, now)
+  Message { customer, delay, .. } = @lanes[lane].start(past, now)
   join_line(edit @lines, @lanes[lane], lane)
   @by_speed.join(@lanes[lane], lane)
 
@@ -224,8 +231,8 @@ pub fn Schedule.start(edit self, now: Duration) -> Turn? {
   prove before[lane].copies(customer) >= 1
   prove before.sum(each => each.copies(customer)) >= 1
   prove not @calls.has(customer)
-  @calls[customer] = Call { lane, tier, started: now, previous_turn }
-  Turn { customer, retry_delay }
+  @calls[customer] = Call { lane, past, tier, started: now, previous_turn }
+  Turn { customer, retry_delay: delay }
 }
 
 pub fn Schedule.begin_wait(edit self, turn: Turn, now: Duration) {
@@ -262,16 +269,16 @@ pub fn Schedule.make_room(edit self, now: Duration) -> List<Int> {
   // It's always for the sake of another domain, which has a message and whose pace allows a turn.
   claim every customer in result {
     any position, lane in old @lanes {
-      position != (old @calls)[customer].lane and lane.is_free(now) and not lane.is_empty()
+      position != (old @calls)[customer].lane and lane.may_have_turn(now) and not lane.is_empty()
     }
   }
 
   // A message that's under way isn't also waiting for its retry.
   prove every customer, _ in @calls {
-    @lanes.sum(lane => copies_in(lane.cut_off, customer)) == 0
+    @lanes.sum(lane => lane.copies_in(:cut_off, customer)) == 0
   } by {
     prove @copies(customer) <= 1
-    sum_le(@lanes, lane => copies_in(lane.cut_off, customer), lane => lane.copies(customer))
+    sum_le(@lanes, lane => lane.copies_in(:cut_off, customer), lane => lane.copies(customer))
   }
 
   if not @is_full() { return [] }
@@ -298,7 +305,15 @@ pub fn Schedule.make_room(edit self, now: Duration) -> List<Int> {
   customers
 }
 
-pub fn Schedule.finish(edit self, turn: Turn, feedback: Feedback, will_retry: Bool, now: Duration) {
+// `was_named` says whether the try got as far as telling the server the address.
+pub fn Schedule.finish(
+  edit self,
+  turn: Turn,
+  feedback: Feedback,
+  will_retry: Bool,
+  now: Duration,
+  was_named: Bool = false,
+) {
   // The message stays exactly if it's to be retried, and every other one stays.
   claim every customer: Int {
     @copies(customer)
@@ -310,15 +325,37 @@ pub fn Schedule.finish(edit self, turn: Turn, feedback: Feedback, will_retry: Bo
     if other != turn.customer and (old self).is_spared(other) { @is_spared(other) }
   }
 
-  // The answer sets the pace and the rest of its own domain, and of no other.
+  // The answer sets the pace and the rest of its own domain, unless it's excused, and of no other.
   claim every position, lane in @lanes {
     was = (old @lanes)[position]
-    if position == (old @calls)[turn.customer].lane {
+    call = (old @calls)[turn.customer]
+    if position != call.lane {
+      identical(lane, was)
+    } else if was.is_excused(call.past, feedback, was_named) {
+      lane.pace == was.pace and lane.rests_until == was.rests_until
+    } else {
       lane.pace == was.pace.after(feedback, @max_per_domain)
         and lane.rests_until >= now + lane.pace.gap
         and lane.rests_until >= was.rests_until
-    } else {
-      identical(lane, was)
+    }
+  }
+
+  // A first try always counts, and so does an acceptance, or a try that never named the address.
+  claim if (old @calls)[turn.customer].past is :untried or feedback is :accepted or not was_named {
+    position = (old @calls)[turn.customer].lane
+    @lanes[position].pace == (old @lanes)[position].pace.after(feedback, @max_per_domain)
+  }
+
+  // An address that fails again costs those that are waiting for a first try no time.
+  claim every position, was in old @lanes {
+    if (old @calls)[turn.customer].past is not :untried
+        and was_named
+        and feedback is not :accepted
+        and was.queue(:untried).waiting.size > 0 {
+      lane = @lanes[position]
+      lane.pace == was.pace
+        and lane.rests_until == was.rests_until
+        and lane.queue(:untried).rests_until == was.queue(:untried).rests_until
     }
   }
 
@@ -328,15 +365,18 @@ pub fn Schedule.finish(edit self, turn: Turn, feedback: Feedback, will_retry: Bo
   edit lane = @lanes[call.lane]
   leave_line(edit @lines, lane, call.lane)
   @by_speed.leave(lane, call.lane)
-  lane.active -= 1
-  lane.speed = speed_of((now - call.started).ms())
-  lane.was_last_quiet = call.longest_wait >= quiet_after
-  lane.pace = lane.pace.after(feedback, @max_per_domain)
-  lane.rests_until = max(lane.rests_until, now + lane.pace.gap)
+  if lane.is_excused(call.past, feedback, was_named) {
+    lane.slow_retries(call, feedback, now)
+  } else {
+    lane.set_pace(call, feedback, @max_per_domain, now)
+  }
+
+  lane.queue(call.past).active -= 1
   if will_retry {
+    past = if call.is_cut_off { :cut_off } else { past_after(call.past, feedback, was_named) }
     delay = pace.next_retry_delay(turn.retry_delay)
-    edit retries = if call.is_cut_off { lane.cut_off } else { lane.retries }
-    retries.push(Retry { due: now + delay, customer: turn.customer, delay }, is_sooner)
+    retry = Message { customer: turn.customer, due: now + delay, delay }
+    lane.queue(past).waiting.push(retry, is_sooner)
   }
 
   join_line(edit @lines, lane, call.lane)
@@ -361,7 +401,7 @@ pub fn Schedule.skip(edit self, turn: Turn) {
   edit lane = @lanes[call.lane]
   leave_line(edit @lines, lane, call.lane)
   @by_speed.leave(lane, call.lane)
-  lane.active -= 1
+  lane.queue(call.past).active -= 1
   lane.last_turn = call.previous_turn
   join_line(edit @lines, lane, call.lane)
   @by_speed.join(lane, call.lane)
@@ -417,7 +457,7 @@ fn first_place(line: Line) -> Place? {
 // lane other than any given one does.
 fn Schedule.ready_lanes(self, tier: Tier, now: Duration) -> List<Int> {
   claim every lane in result {
-    @lanes.get(lane) is some(found) and found.is_free(now) and not found.is_empty()
+    @lanes.get(lane) is some(found) and found.may_have_turn(now) and not found.is_empty()
   }
 
   var lanes = List<Int>()
