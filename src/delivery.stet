@@ -46,7 +46,7 @@ pub fn deliver(job: Job, to: Address, notice: Notice) -> Outcome? {
   // gate knows of no opt-out.
   claim conversation.Conversation.finish.calls.size <= 1
   claim before conversation.Conversation.finish(_) {
-    last record(_, to.own_key, _, :in_doubt, _) returned _
+    last record(_, to.own_key, _, :in_doubt, _, _) returned _
       and last Gate.has_opted_out(to.key) returned false
   }
 
@@ -68,7 +68,7 @@ pub fn deliver(job: Job, to: Address, notice: Notice) -> Outcome? {
   }
 
   // After that, only an answer that makes a retry safe opens the way for another.
-  claim before record(_, address, _, standing, _) {
+  claim before record(_, address, _, standing, _, _) {
     address == to.own_key and every conversation.Conversation.finish(_) returned outcome {
       standing == outcome.standing
     }
@@ -92,7 +92,7 @@ pub fn deliver(job: Job, to: Address, notice: Notice) -> Outcome? {
   claim before journal.append(_, _, entry) { entry.fingerprint == notice.fingerprint() }
 
   claim if succeeds and result is some(outcome) {
-    last record(_, to.own_key, _, outcome.standing, _) returned _
+    last record(_, to.own_key, _, outcome.standing, _, _) returned _
   }
 
   // Being cut off leaves the message safe to retry.
@@ -110,7 +110,10 @@ pub fn deliver(job: Job, to: Address, notice: Notice) -> Outcome? {
   if not Gate.admit(to.key) { return none }
 
   outcome = converse(job, to, notice)
-  record(job, to.own_key, notice, outcome.standing, outcome.detail)
+
+  // A try that this run's own stop broke off says nothing about the address.
+  was_dropped = outcome.was_named and outcome.feedback is :hard_pushback and not tasks.is_canceled()
+  record(job, to.own_key, notice, outcome.standing, outcome.detail, was_dropped)
   if outcome.standing is :unsent { Gate.reopen(to.key) }
   outcome
 }
@@ -146,14 +149,29 @@ fn withheld(reason: Str) -> Outcome {
   Outcome { standing: :unsent, feedback: :neutral, detail: "{reason} during the conversation" }
 }
 
-fn record(job: Job, address: Key, notice: Notice, standing: Standing, detail: Str) {
+fn record(
+  job: Job,
+  address: Key,
+  notice: Notice,
+  standing: Standing,
+  detail: Str,
+  was_dropped: Bool = false,
+) {
   claim if succeeds {
     any journal.append(_, _, entry) returned _ {
       entry.address == address and entry.standing == standing
     }
   }
 
-  entry = Entry { address, standing, detail, at: Clock.now(), fingerprint: notice.fingerprint() }
+  entry = Entry {
+    address,
+    standing,
+    detail,
+    at: Clock.now(),
+    fingerprint: notice.fingerprint(),
+    was_dropped,
+  }
+
   tasks.uncanceled(forever, () => {
     semaphore.with_permit(JournalTurn, () => {
       JournalEnd.set(journal.append(job.journal_path(), JournalEnd.get(), entry))

@@ -79,3 +79,16 @@ test "a domain that hangs up on everyone is slowed, whatever they've been throug
     expect 0 < offers("").size - before < 10
   })
 }
+
+test "after a restart, those who were only put off or interrupted go ahead of those who were dropped" {
+  (bad, good) = (crowd("bad", 8), crowd("good", 1))
+  rule = "{good[0]}:{each("recipient:defer:1", "data:stall:1")}"
+  rules = bad.map(address => "{address}:recipient:hang_up") + [rule]
+  with_job("", rules.map(text => text[..]), () => {
+    send(bad, 5m)
+    send(good, 1s)
+    expect kept().is_empty()
+    send(bad + good, 1s)
+    expect kept() == good
+  })
+}

@@ -19,7 +19,11 @@ pub data Entry {
   standing: Standing,
   detail: Text,
   at: Moment,
-  fingerprint: u64? = none,  // of the notice that was tried, which earlier versions didn't record
+
+  // Earlier versions didn't record these.
+  fingerprint: u64? = none,  // of the notice that was tried
+  // The try got a 421, a hang-up or silence once it had named the address.
+  was_dropped: Bool? = none,
 }
 
 Entry is Json { is_saved = true }
@@ -27,8 +31,11 @@ Entry is Json { is_saved = true }
 // The last entry of each address.
 pub type History = Map<Key, Entry>
 
-// `whole_size` is where the next entry goes.
-pub data Parsed { history: History, whole_size: Size }
+pub data Parsed {
+  history: History,
+  whole_size: Size,              // where the next entry goes
+  drops: Map<Key, Int> = Map(),  // how many of each address's tries were dropped, or may have been
+}
 
 pub data Damaged { line: Int }
 
@@ -75,7 +82,7 @@ pub fn read(path: Path, ledger: [Listed], aliases: Aliases = Aliases.empty()) ->
 
 // Reads a journal that this run has left at `size`, and fails if any of it has been lost.
 pub fn read_back(path: Path, size: Size) -> History {
-  Parsed { history, whole_size } = parse(io.read(path))
+  Parsed { history, whole_size, .. } = parse(io.read(path))
   if whole_size != size { fail io.error(path, :changed) }
   history
 }
@@ -194,16 +201,18 @@ fn contents_of(path: Path) -> List<u8> {
 fn parse(contents: [u8]) -> Parsed {
   if not contents.starts_with(heading) { fail Damaged { line: 1 } }
 
-  var history = History(), offset: Size = heading.size, number = 2
+  var history = History(), drops = Map<Key, Int>()
+  var offset: Size = heading.size, number = 2
   while not is_torn_end(contents[offset..]) {
     (line, _) = contents[offset..].cut('\n')
     entry = entry_in(line, offset) else fail Damaged { line: number }
+    if entry.standing is :unsent and entry.was_dropped != false { drops.increment(entry.address) }
     history[entry.address] = entry
     offset += line.size + 1
     number += 1
   }
 
-  Parsed { history, whole_size: offset }
+  Parsed { history, whole_size: offset, drops }
 }
 
 // Each line is synced before the next is written, so a crash can only cut the last one short, or

@@ -85,11 +85,21 @@ test "a journal that's cut anywhere gives the last whole entry of each address" 
   contents = io.read("journal")
   cut = heading.size + Sim.below(contents.size - heading.size + 1)
   whole = sizes.count(size => size <= cut) - 1
-  expect parse(contents[..cut]) == Parsed { history: histories[whole], whole_size: sizes[whole] }
+  parsed = parse(contents[..cut])
+  expect parsed.history == histories[whole] and parsed.whole_size == sizes[whole]
 }
 
 test "zeros in any line but the last are damage" {
   var contents = write_three_entries()
   contents[heading.size + each(0, 8, 20)] = 0
   expect parse(contents) fails Damaged { line: 2 }
+}
+
+test "an address's drops are counted, and so are the failures that earlier versions recorded" {
+  _ = recover("journal", [])
+  tries: List<Bool?> = [true, false, none, false]
+  for was_dropped in tries { add(Entry { ..entry(ann, :unsent), was_dropped }) }
+  add(entry(bo, :in_doubt))
+  add(Entry { ..entry(bo, :unsent), was_dropped: false })
+  expect recover("journal", []).drops == Map.of_pairs([(ann, 2)])
 }

@@ -37,7 +37,11 @@ type Queue {
 }
 
 // A lane goes to the back of the line when it takes a turn, and its retries go every other time.
-data LastTurn { started: Duration = 0s, was_retry: Bool = false, last_retry_started: Duration = 0s }
+data LastTurn {
+  started: Duration = 0s,
+  was_first_try: Bool = false,
+  last_retry_started: Duration = 0s,
+}
 
 type Lane {
   most_active: Int,
@@ -157,11 +161,14 @@ fn Lane.next_kind(self, tier: Tier, now: Duration) -> Past {
 
   ready = Past.all.filter(past => @due_for(past, tier) is some(due) and due <= now)
   if ready.has(:cut_off) { return :cut_off }
-  if ready.has(:untried) and (@last_turn.was_retry or ready.size == 1) { return :untried }
+  if ready.has(:untried) and (not @last_turn.was_first_try or ready.size == 1) { return :untried }
 
-  ready
-      .filter(past => past is not :untried)
-      .min_by(past => @queue(past).waiting.peek()?.due else now)
+  // The retry that has been due longest goes, but one drop goes ahead of several.
+  retries = ready.filter(past => {
+    past is not :untried and not (past is :dropped_again and ready.has(:dropped))
+  })
+
+  retries.min_by(past => @queue(past).waiting.peek()?.due else now)
     else panic("a lane that's due has a message")
 }
 
@@ -173,8 +180,8 @@ fn Lane.start(edit self, past: Past, now: Duration) -> Message {
   }
 
   @last_turn.started = now
-  @last_turn.was_retry = past is not :untried
-  if @last_turn.was_retry { @last_turn.last_retry_started = now }
+  @last_turn.was_first_try = past is :untried
+  if past is not :untried { @last_turn.last_retry_started = now }
   @queue(past).active += 1
   @queue(past).waiting.pop(is_sooner) else panic("a kind that's due has a message")
 }

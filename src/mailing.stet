@@ -2,7 +2,7 @@
 import io
 import semaphore
 import tasks
-import ./address { Address }
+import ./address { Address, Key }
 import ./conversation { Outcome }
 import ./delivery { JournalEnd, JournalTurn }
 import ./gate { Gate, GateState }
@@ -10,7 +10,7 @@ import ./job { Job }
 import ./journal
 import ./ledger { Row }
 import ./opt_out_watch { OptOutFile, OptOutTurn }
-import ./schedule { Schedule, Turn }
+import ./schedule { Past, Schedule, Turn }
 import ./waits { Waits }
 
 // The date can jump while a timer runs, so a long wait looks at the deadline this often.
@@ -75,7 +75,7 @@ pub fn run(job: Job) -> List<Row> {
   }
 
   // The schedule starts with everyone who's waiting, and with the job's limits.
-  claim before Schedule.new(messages, conversations, per_domain) {
+  claim before Schedule.new(messages, conversations, per_domain, _) {
     conversations == job.config.conversations
       and per_domain == job.config.conversations_per_domain
       and last ledger.rows(_, _, _, _, is_over) returned rows
@@ -111,7 +111,8 @@ pub fn run(job: Job) -> List<Row> {
 
   messages = waiting_messages(job, opening)
   config = job.config
-  turns = Schedule.new(messages, config.conversations, config.conversations_per_domain)
+  pasts = pasts_of(job, opening, recovered.drops)
+  turns = Schedule.new(messages, config.conversations, config.conversations_per_domain, pasts)
   with Turns = turns,
       Gate = GateState.new(history, opted_out),
       OptOutFile = opt_out_watch.new(),
@@ -155,6 +156,22 @@ fn waiting_messages(job: Job, rows: [Row]) -> List<(Int, Text)> {
   }
 
   messages
+}
+
+// What earlier runs have learned about those who are still waiting, by position.
+fn pasts_of(job: Job, rows: [Row], drops: Map<Key, Int>) -> Map<Int, Past> {
+  var pasts = Map<Int, Past>()
+  for position, row in rows {
+    if row.status is :waiting and row.last_entry is not none {
+      pasts[position] = match drops.get(address_of(job, position).own_key) {
+        none => :put_off
+        some(1) => :dropped
+        some(_) => :dropped_again
+      }
+    }
+  }
+
+  pasts
 }
 
 fn take_turns(job: Job, started: MonotonicTime) {

@@ -204,7 +204,7 @@ fn release(job: Job, addresses: [Text]) -> u8 {
   claim before journal.recover(_, _, _) { Job.lock returned _ }
 
   _lock = job.lock()
-  journal.Parsed { history, whole_size } =
+  journal.Parsed { history, whole_size, .. } =
     journal.recover(job.journal_path(), job.read_ledger(), job.aliases)
   keys = keys_to_release(journal.merge(history, job.aliases), addresses, job.aliases)
   io.remove(job.ledger_path())
@@ -220,6 +220,7 @@ fn release(job: Job, addresses: [Text]) -> u8 {
       standing: :unsent,
       detail: "released by hand",
       at: Clock.now(),
+      was_dropped: false,
     }
 
     size = journal.append(job.journal_path(), size, entry)

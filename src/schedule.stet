@@ -128,14 +128,19 @@ spec fn is_in_line(lines: [Line], tier: Tier, place: Place) -> Bool {
   lines.get(Int(tier)) is some(line) and line.has(place)
 }
 
-// Takes each customer's position and domain.
-pub fn Schedule.new(messages: [(Int, Text)], conversations: Int, max_per_domain: Int) -> Schedule {
+// Takes each customer's position and domain, and the past of each whom an earlier run has tried.
+pub fn Schedule.new(
+  messages: [(Int, Text)],
+  conversations: Int,
+  max_per_domain: Int,
+  pasts: Map<Int, Past> = Map(),
+) -> Schedule {
   require conversations >= 1
   proved require every customer: Int { times_listed(messages, customer) <= 1 }
   claim every customer: Int { result.copies(customer) == times_listed(messages, customer) }
   claim result.conversations == conversations and result.calls.is_empty()
 
-  lanes = lanes_for(messages, min(max_per_domain, conversations))
+  lanes = lanes_for(messages, pasts, min(max_per_domain, conversations))
   var lines = List.filled_by(Tier.all.size, _ => Line.new())
   for position, lane in lanes {
     invariant are_lines(lines)
@@ -146,7 +151,7 @@ pub fn Schedule.new(messages: [(Int, Text)], conversations: Int, max_per_domain:
   Schedule { lanes, lines, conversations, max_per_domain }
 }
 
-fn lanes_for(messages: [(Int, Text)], most_active: Int) -> List<Lane> {
+fn lanes_for(messages: [(Int, Text)], pasts: Map<Int, Past>, most_active: Int) -> List<Lane> {
   claim every lane in result { lane.is_idle() }
   claim every customer: Int {
     result.sum(lane => lane.copies(customer)) == times_listed(messages, customer)
@@ -160,7 +165,7 @@ fn lanes_for(messages: [(Int, Text)], most_active: Int) -> List<Lane> {
     }
 
     edit lane = lanes.get_or_insert_by(domain, () => Lane { most_active })
-    lane.queue(:untried).waiting.push(Message { customer }, is_sooner)
+    lane.queue(pasts.get(customer) else :untried).waiting.push(Message { customer }, is_sooner)
   }
 
   lanes.values()
