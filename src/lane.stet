@@ -23,7 +23,7 @@ table past_after(past: Past, feedback: Feedback, was_named: Bool) -> Past {
 
 // A retry that fails doesn't add to its domain's gap, so the next waits for this many gaps. A
 // domain that fails everyone then gets few more connections than its pace allows.
-const gaps_between_failed_retries = 4
+const gaps_between_failed_retries = 5
 
 // `delay` is how long it has had to wait since its last try.
 data Message { customer: Int, due: Duration = 0s, delay: Duration = 0s }
@@ -31,7 +31,7 @@ data Message { customer: Int, due: Duration = 0s, delay: Duration = 0s }
 // A domain's messages of one kind. Their pace and their rest come on top of the domain's.
 type Queue {
   waiting: Heap<Message> = Heap(),
-  active: Int = 0,
+  active: Size = 0,
   pace: Pace = Pace {},
   rests_until: Duration = 0s,
 }
@@ -79,6 +79,14 @@ spec fn Lane.is_idle(self) -> Bool {
   every past: Past { @queue(past).active == 0 }
 }
 
+// It has the same messages, waiting and under way.
+spec fn Lane.has_messages_of(self, other: Lane) -> Bool {
+  every past: Past {
+    identical(@queue(past).waiting, other.queue(past).waiting)
+      and @queue(past).active == other.queue(past).active
+  }
+}
+
 // It has rested, and its pace allows another turn.
 spec fn Lane.is_free(self, now: Duration) -> Bool {
   @rests_until <= now and @last_turn.started <= now and @active() < @pace.window
@@ -117,6 +125,11 @@ fn Lane.tier_of(self, past: Past) -> Tier {
 }
 
 fn Lane.due(self, tier: Tier) -> Duration? {
+  claim result is none or any past: Past { @due_for(past, tier) == result }
+  claim every past: Past {
+    if @due_for(past, tier) is some(due) { result is some(first) and first <= due }
+  }
+
   var first: Duration? = none
   for past in Past.all { first = earlier(first, @due_for(past, tier)) }
   first
@@ -124,12 +137,23 @@ fn Lane.due(self, tier: Tier) -> Duration? {
 
 // When a message of this kind can have a turn in this tier.
 fn Lane.due_for(self, past: Past, tier: Tier) -> Duration? {
+  claim every now: Duration {
+    if result is some(due) and due <= now { @may_have_turn(now) and not @is_empty() }
+  }
+
+  // The likeliest kind never waits for anything but the pace and its own time.
+  claim if @queue(past).waiting.peek() is some(message)
+      and @tier_of(past) == tier
+      and not @has_likelier(past)
+      and @active() < @pace.window {
+    result == max(max(message.due, @queue(past).rests_until), max(@rests_until, @last_turn.started))
+  }
+
   queue = @queue(past)
   message = try queue.waiting.peek()
   if @tier_of(past) != tier or @must_yield(past) { return none }
 
-  rested = max(max(@rests_until, queue.rests_until), @last_turn.started)
-  max(max(message.due, rested), try @room_for(past))
+  max(max(message.due, queue.rests_until), max(try @room_for(past), @last_turn.started))
 }
 
 // A retry may wait minutes for an address that's never answered. So while there are likelier
@@ -147,17 +171,19 @@ fn Lane.must_yield(self, past: Past) -> Bool {
 // When the pace allows a message of this kind a conversation. Less likely ones stop counting after
 // a few seconds, unless the whole domain seems to be silent.
 fn Lane.room_for(self, past: Past) -> Duration? {
-  if @active() < @pace.window { return 0s }
+  if @active() < @pace.window { return @rests_until }
   if @active() >= @most_active or (@was_last_quiet and not @has_accepted) { return none }
 
   as_likely = @queues[..=Int(past)].sum(queue => queue.active)
-  if as_likely < @pace.window { @last_turn.last_retry_started + quiet_after } else { none }
+  if as_likely >= @pace.window { return none }
+  max(@rests_until, @last_turn.last_retry_started + quiet_after)
 }
 
 // Retries and untried messages take turns, so that neither can starve the other. A message that was
 // cut off goes before both, since it has had only part of a try.
 fn Lane.next_kind(self, tier: Tier, now: Duration) -> Past {
   claim @due_for(result, tier) is some(due) and due <= now
+  claim result is not :cut_off or tier is :silent
 
   ready = Past.all.filter(past => @due_for(past, tier) is some(due) and due <= now)
   if ready.has(:cut_off) { return :cut_off }
@@ -172,7 +198,26 @@ fn Lane.next_kind(self, tier: Tier, now: Duration) -> Past {
     else panic("a lane that's due has a message")
 }
 
+fn Lane.add(edit self, past: Past, message: Message) {
+  claim every other: Past, customer: Int {
+    @copies_in(other, customer)
+      == (old self).copies_in(other, customer)
+        + if other == past and customer == message.customer { 1 } else { 0 }
+  }
+
+  claim every customer: Int {
+    @copies(customer)
+      == (old self).copies(customer) + if customer == message.customer { 1 } else { 0 }
+  }
+
+  @queue(past).waiting.push(message, is_sooner)
+}
+
 fn Lane.start(edit self, past: Past, now: Duration) -> Message {
+  claim every other: Past {
+    @queue(other).active == (old self).queue(other).active + if other == past { 1 } else { 0 }
+  }
+
   claim every other: Past, customer: Int {
     @copies_in(other, customer)
       == (old self).copies_in(other, customer)
@@ -194,6 +239,11 @@ fn Lane.is_excused(self, past: Past, feedback: Feedback, was_named: Bool) -> Boo
 
 // Slows the messages that are no likelier than this one, and leaves the domain its place in line.
 fn Lane.slow_retries(edit self, call: Call, feedback: Feedback, now: Duration) {
+  claim @has_messages_of(old self)
+  claim @pace == old @pace and @rests_until == old @rests_until
+  claim call.past is :untried
+    or @queue(:untried).rests_until == (old self).queue(:untried).rests_until
+
   pace = @queue(call.past).pace.after(feedback, 1)
   @queue(call.past).pace = pace
 
@@ -208,6 +258,10 @@ fn Lane.slow_retries(edit self, call: Call, feedback: Feedback, now: Duration) {
 }
 
 fn Lane.set_pace(edit self, call: Call, feedback: Feedback, max_window: Int, now: Duration) {
+  claim @has_messages_of(old self)
+  claim @pace == (old @pace).after(feedback, max_window)
+  claim @rests_until == max(old @rests_until, now + @pace.gap)
+
   @speed = speed_of((now - call.started).ms())
   @was_last_quiet = call.longest_wait >= quiet_after
   @was_last_pushback = feedback is :mild_pushback | :hard_pushback

@@ -165,7 +165,7 @@ fn lanes_for(messages: [(Int, Text)], pasts: Map<Int, Past>, most_active: Int) -
     }
 
     edit lane = lanes.get_or_insert_by(domain, () => Lane { most_active })
-    lane.queue(pasts.get(customer) else :untried).waiting.push(Message { customer }, is_sooner)
+    lane.add(pasts.get(customer) else :untried, Message { customer })
   }
 
   lanes.values()
@@ -380,8 +380,7 @@ pub fn Schedule.finish(
   if will_retry {
     past = if call.is_cut_off { :cut_off } else { past_after(call.past, feedback, was_named) }
     delay = pace.next_retry_delay(turn.retry_delay)
-    retry = Message { customer: turn.customer, due: now + delay, delay }
-    lane.queue(past).waiting.push(retry, is_sooner)
+    lane.add(past, Message { customer: turn.customer, due: now + delay, delay })
   }
 
   join_line(edit @lines, lane, call.lane)

@@ -221,13 +221,60 @@ test "a fast domain doesn't take what silent ones leave from those that are untr
   _ = schedule.expect_start(5s, 3)
 }
 
+// One domain, whose first customers were dropped in an earlier run.
+fn after_drops(dropped: Int, count: Int, per_domain: Int = 3) -> Schedule {
+  pasts =
+    Map.of(List.filled_by(dropped, customer => customer), customer => (customer, Past.dropped))
+  Schedule.new(List.filled_by(count, customer => (customer, "a")), 4, per_domain, pasts)
+}
+
+test "a retry that fails adds no gap, and the next waits five gaps or for an acceptance" {
+  var schedule = after_drops(2, 5)
+  schedule.finish(schedule.expect_start(0s, 2), :mild_pushback, false, 0s, was_named: true)
+  schedule.finish(schedule.expect_start(1s, 0), :hard_pushback, true, 1s, was_named: true)
+  (feedback, now, next) =
+    each((Feedback.neutral, 5999ms, 4), (Feedback.neutral, 6s, 1), (Feedback.accepted, 1500ms, 1))
+  schedule.finish(schedule.expect_start(1s, 3), feedback, false, 1s, was_named: true)
+  _ = schedule.expect_start(now, next)
+}
+
+test "a retry that isn't answered has the only conversation for five seconds" {
+  var schedule = after_drops(2, 4)
+  schedule.finish(schedule.expect_start(0s, 2), :neutral, false, 0s, was_named: true)
+  _ = schedule.expect_wait(0s, 0)
+  expect schedule.start(4999ms) is none
+  _ = schedule.expect_start(5s, 3)
+}
+
+test "dropped addresses are retried one at a time until nobody likelier is left" {
+  var schedule = after_drops(3, 6)
+  schedule.finish(schedule.expect_start(0s, 3), :accepted, false, 0s)
+  _ = schedule.expect_wait(0s, 0)
+  schedule.finish(schedule.expect_start(0s, 4), :accepted, false, 0s)
+  last = schedule.expect_start(0s, 5)
+  expect schedule.start(1m) is none
+
+  schedule.finish(last, :accepted, false, 1m)
+  for customer in 1..3 { _ = schedule.expect_start(1m, customer) }
+}
+
+test "a domain's last conversation goes to a dropped address only after a first try has failed" {
+  var schedule = after_drops(1, 3, per_domain: 1)
+  (feedback, next) = each((Feedback.accepted, 2), (Feedback.hard_pushback, 0))
+  schedule.finish(schedule.expect_start(0s, 1), feedback, false, 0s, was_named: true)
+  _ = schedule.expect_start(1s, next)
+}
+
 table Domain | letter: Str {
   a          | "a"
   b          | "b"
   c          | "c"
 }
 
-type Step = start | finish(which: u8, Feedback, will_retry: Bool) | wait(seconds: u8)
+type Step =
+  | start
+  | finish(which: u8, Feedback, will_retry: Bool, was_named: Bool)
+  | wait(seconds: u8)
 
 test "whatever the answers, each message is tried until it's settled, and never after" (
   domains: List<Domain>,
@@ -243,9 +290,9 @@ test "whatever the answers, each message is tried until it's settled, and never 
         expect turns.count(t => domains[t.customer] == domains[turn.customer]) < 3
         turns.push(turn)
       }
-      :finish(which, feedback, will_retry) => if not turns.is_empty() {
+      :finish(which, feedback, will_retry, was_named) => if not turns.is_empty() {
         turn = turns.remove(Int(which) % turns.size)
-        schedule.finish(turn, feedback, will_retry, now)
+        schedule.finish(turn, feedback, will_retry, now, was_named)
         if not will_retry { settled.push(turn.customer) }
       }
     }
@@ -288,10 +335,10 @@ test "wherever people opt out, those behind them go as if they had never been on
         expect next == plain.start(now)
         if next is some(turn) { turns.push(turn) }
       }
-      :finish(which, feedback, will_retry) => if not turns.is_empty() {
+      :finish(which, feedback, will_retry, was_named) => if not turns.is_empty() {
         turn = turns.remove(Int(which) % turns.size)
-        schedule.finish(turn, feedback, will_retry, now)
-        plain.finish(turn, feedback, will_retry, now)
+        schedule.finish(turn, feedback, will_retry, now, was_named)
+        plain.finish(turn, feedback, will_retry, now, was_named)
       }
     }
   }
