@@ -19,9 +19,9 @@ None.
    `suppressed`.
 5. **Nobody is given up on early.** A message that surely wasn't taken, and wasn't refused, is tried
    again until the deadline, and none is handed over after it.
-6. **A domain that pushes back is slowed down, and the others carry on.** One that falls silent
-   before it's handed a message keeps them waiting for seconds, not minutes. Slow servers don't
-   starve a prompt one, or it them.
+6. **A domain that pushes back on everyone is slowed down, and the others carry on.** One that falls
+   silent before it's handed a message keeps them waiting for seconds, not minutes. Slow servers
+   don't starve a prompt one, or it them.
 7. **Making room costs no message.** It never leaves one uncertain, sends one twice or gives up on
    one, and a server that answers within `reply_seconds` isn't cut off on every try. It gets mail
    steadily, however many domains it has.
@@ -31,6 +31,8 @@ None.
 10. **`preview` shows exactly the subject and text that `send` would hand over.**
 11. **Rows that differ only by an alias are one customer,** and `aliases` merges no other rows.
 12. **Mail goes only to an address that's written on the list.**
+13. **A customer whose server would take their message isn't kept from it by another address** that
+    keeps failing, or that has opted out, even after a restart.
 
 ## Other rules
 - A held message is `suppressed`, and its detail begins with `held back`. So is a row of the list
@@ -91,6 +93,24 @@ None.
   back to one, and doubles a gap between conversations, from 1 s. That gap grows to 5 minutes for a
   421, a 4xx before the recipient is named, a hang-up or silence. For other deferrals it grows only
   to 2 s, so that greylisting can't stall a domain. Each run starts its paces afresh.
+- A try is *dropped* if it gets a 421, a hang-up or silence once its address has been named. A domain's
+  messages are of five kinds, from the likeliest to be accepted to the least: untried, put off in any
+  other way, cut off, dropped, and dropped after a drop or a cut. A try that ends before the address
+  is named leaves a dropped message's kind as it was. A run starts from the journal's count of drops,
+  in which any failure that an earlier version recorded is one.
+- Untried messages and retries take turns. One that was cut off goes before both. Otherwise the retry
+  that has been due longest goes, but one drop goes ahead of several.
+- While a domain has a likelier message, waiting or under way, a retry that names its address and
+  isn't accepted changes neither the domain's pace nor its place in line. It rests its own kind and
+  the less likely ones, for five of the domain's gaps or else for a gap of its kind's own, which grows
+  as a domain's does. If the domain's last counted conversation was quiet, the try's own length is
+  added to each of the five. Any acceptance at the domain ends those rests and gaps.
+- While there's a likelier message, each kind of retry has one conversation at most. Those that were
+  cut off or dropped leave one of the domain's conversations for untried messages, unless it has none
+  open and its last counted answer was pushback.
+- Less likely retries stop counting against a domain's pace 5 s after its last retry began, though not
+  against `conversations_per_domain`. They go on counting if its last counted conversation was quiet
+  and it has accepted nothing in this run.
 - A deferral that's about one mailbox isn't pushback, however many of a domain's get it. Its code
   4.2.x has to be the first word of the text, with one to three digits for x.
 - Slowed domains start conversations only while they hold fewer than half of them. Half is rounded

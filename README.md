@@ -136,7 +136,23 @@ the change removes the mark, and opting out isn't a change. What earlier version
 A deferred message is retried after 2 seconds, and then after twice as long each time, up to 15
 minutes. Once the recipient has been named, a 4xx reply other than 421 whose text begins with an
 enhanced code 4.2.x, such as `452 4.2.2 mailbox full`, concerns that mailbox alone, and its domain's
-pace doesn't change. Every other deferral slows the whole domain, even a bare `452 mailbox full`.
+pace doesn't change. Any other deferral of a first try slows the whole domain, even a bare
+`452 mailbox full`.
+
+## Addresses that keep failing
+A server may defer one address every time, hang up when it's named or never answer. Such an address
+is retried until the deadline, but its later failures only slow the retries of addresses like it, and
+a restart remembers which they are. If a domain has nobody else left to try, their failures slow it
+as usual. A failure before the address is named always does.
+
+**An address's first failure can't be told from the domain's pushback, so it still slows the domain.**
+One costs a second or two, but each in a row doubles that. Five at the top of a domain's list delay
+the rest by about 47 seconds, and ten by about 19 minutes. If the server stays silent, that try also
+keeps a conversation for `reply_seconds`.
+
+Two more limits come with addresses that are never answered. They're retried one at a time, so a
+customer who was hung up on in the same way may wait for their tries. And if a domain may have only
+one conversation, it waits out each such retry, though those are put off while first tries succeed.
 
 ## Silent and slow servers
 A conversation is *quiet* while it has waited 5 seconds or more for its server and hasn't handed its
@@ -149,7 +165,7 @@ seconds, so at the defaults, 100 silent domains at the top of a list delay the r
 **A server that takes over 5 seconds to reply can't at first be told from silent domains, so if it
 has many domains, it may get only about half of `conversations`.** The oldest quiet conversations are
 left to wait, and for longer once a slow reply has been seen, while the youngest are cut off. With
-1,000 domains on a server that takes 12 seconds to greet, about 100 messages go in 130 seconds. Silent
+1,000 domains on a server that takes 12 seconds to greet, over 100 messages go in 130 seconds. Silent
 domains use some of that half too, and one of them may keep a conversation for `reply_seconds`.
 
 A server that's a little slow over every reply is never quiet, so it isn't cut off. Instead, a domain
@@ -238,11 +254,15 @@ Three gaps apply throughout:
   safe to retry, or the gate turns it away. A run stops asking for turns only when no message is
   left, the deadline has passed, or the run is stopped or fails.
 - No more turns are under way than `conversations`, and each connects at most once.
-- A domain gets a turn only when its pace allows one. Pushback cuts that pace to one conversation
-  and a gap of at least a second, each acceptance at least halves the gap, and neither changes
-  another domain's. A turn that contacts nobody costs no domain a gap. That each message is counted under its own domain is only tested.
-- If a conversation is free and a domain that isn't slowed is ready, asking for a turn gets one,
-  though not always for that domain.
+- A domain gets a turn only when it has rested, and its pace allows another conversation, or would
+  but for the retries under way. Pushback that counts cuts that pace to one conversation and a gap of
+  at least a second, each acceptance at least halves the gap, and neither changes another domain's.
+  That each message is counted under its own domain is only tested.
+- A first try always counts for the pace, and so does one that never named its address. While a domain
+  has untried messages, any other that isn't accepted changes neither its pace nor their rest. Nor
+  does a turn that contacts nobody.
+- If a conversation is free and a domain that isn't slowed is ready with its likeliest kind of message,
+  asking for a turn gets one, though not always for that domain.
 - A turn is cut off to make room only when every conversation is in use, it has been in one wait for
   5 seconds, and another domain has a message and a pace that allows a turn. The message is then safe
   to retry, and its next try isn't cut off. Nor is the wait for the answer to a completed message.
@@ -265,7 +285,11 @@ Three gaps apply throughout:
   noticing that the file has changed, and finding its new lines. That's tried on drawn edits, and
   test/opt_outs.py times a run whose 500,000 opt-outs change every second.
 - That no row is given to two customers, and that the closing ledger has all the gate's opt-outs.
-- Which replies count as pushback.
+- Which replies count as pushback, and whether a try had named its address.
+- That addresses which keep failing cost the rest only their first failures, even after a restart, and
+  that a domain which fails everyone is still slowed. That's tried on drawn lists.
+- That a turn starts beside a retry only once that has had 5 seconds.
+- That someone who opts out costs their domain no place in line.
 - The headers and encoding of each message, and the text of the ledger's file.
 - That a run ends only once the job is over, and gives each customer the status and the notice that
   the spec does. That's tried on drawn jobs, with and without a restart.
