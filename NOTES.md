@@ -1,7 +1,10 @@
 # Notes
 
 ## Open questions
-None.
+- May silent domains cost a slow server some of its pace? A server that takes over 10 s can only be
+  told from them by waiting, so some silent conversations are now left open. Prompt domains wait no
+  longer for that. But behind silent domains, a server that takes 5 to 10 s and has hundreds of domains
+  gets up to a third less mail than it did, though still over half of `conversations`.
 
 ## Rules that must always hold
 1. **Nobody gets the notice twice.** A message that may have been accepted is never sent again
