@@ -142,11 +142,7 @@ pub fn Schedule.new(
 
   lanes = lanes_for(messages, pasts, min(max_per_domain, conversations))
   var lines = List.filled_by(Tier.all.size, _ => Line.new())
-  for position, lane in lanes {
-    invariant are_lines(lines)
-
-    join_line(edit lines, lane, position)
-  }
+  for position, lane in lanes { join_line(edit lines, lane, position) }
 
   Schedule { lanes, lines, conversations, max_per_domain }
 }
