@@ -1,8 +1,6 @@
 // One domain's messages, and when each may go.
 part of schedule
 
-import arrays
-
 // What a message's tries say about it. Those of an earlier kind are *likelier* to be accepted, and
 // a message that fails again doesn't hold them up.
 pub type Past =
@@ -45,7 +43,7 @@ data LastTurn {
 
 type Lane {
   most_active: Int,
-  queues: [Queue; 5] = arrays.filled_by(_ => Queue {}),  // by past
+  queues: [Queue; 5] = [Queue {}, Queue {}, Queue {}, Queue {}, Queue {}],  // by past
   pace: Pace = Pace {},
   rests_until: Duration = 0s,
   last_turn: LastTurn = LastTurn {},
