@@ -9,9 +9,9 @@
 ## Rules that must always hold
 1. **Nobody gets the notice twice.** A message that may have been accepted is never sent again
    unless a person asks for that, even after a kill or a power cut, and however often its address
-   is on the list, in any spelling and under whichever of its domain's names. No change to the list or the notice sends
-   it again, and nor does a new alias. Even an older journal doesn't send it again to anyone whom the
-   ledger lists as accepted or uncertain.
+   is on the list, in any spelling and under whichever of its domain's names. No change to the list
+   or the notice sends it again, and nor does a new alias. Even an older journal doesn't send it again
+   to anyone whom the ledger lists as accepted or uncertain.
 2. **Nobody who opted out is contacted,** however either list spells their address, and under
    whichever of its domain's names. One that's copied from the ledger into the opt-out list is never
    contacted.
