@@ -208,6 +208,23 @@ test "an opt-out that begins with an apostrophe covers the address with and with
   })
 }
 
+test "an address with an apostrophe and a digit gets another apostrophe, and can opt out with it" {
+  rows = "'bo1@a.example,Bo\n'bo@a.example,Bob\nbo1@a.example,Bobby\n-cy@a.example,Cy\n"
+  with_job(rows, () => {
+    write_file("job/opt-out.txt", "''bo1@a.example\n")
+    result = run_command("status job")
+    expect result.exit_code == 0
+    expect result.stdout == """
+      address,status,detail,time,lines
+      "''bo1@a.example","suppressed","opted out","","2"
+      "'bo@a.example","waiting","not tried","","3"
+      "bo1@a.example","waiting","not tried","","4"
+      "'-cy@a.example","waiting","not tried","","5"
+
+      """
+  })
+}
+
 test "an opt-out for a whole domain refuses the job" {
   with_job("ann@a.example,Ann\nbo@a.example,Bo", () => {
     write_file("job/opt-out.txt", "# All of a.example\n*@a.example\n")
