@@ -118,8 +118,15 @@ fn Lane.has_likelier(self, past: Past) -> Bool {
 }
 
 fn Lane.tier_of(self, past: Past) -> Tier {
-  if past is :cut_off { return :silent }
-  if not @pace.is_slowed() { :healthy } else if @was_last_quiet { :silent } else { :slowed }
+  if past is :cut_off { return :spared }
+  if not @pace.is_slowed() { :healthy } else if @was_last_quiet { :spared } else { :slowed }
+}
+
+// The schedule gives this to its lines after each change to the lane.
+fn Lane.readiness(self) -> Readiness {
+  claim every tier: Tier { result.due(tier) == @due(tier) }
+
+  Readiness { healthy: @due(:healthy), slowed: @due(:slowed), spared: @due(:spared), speed: @speed }
 }
 
 fn Lane.due(self, tier: Tier) -> Duration? {
@@ -181,7 +188,7 @@ fn Lane.room_for(self, past: Past) -> Duration? {
 // cut off goes before both, since it has had only part of a try.
 fn Lane.next_kind(self, tier: Tier, now: Duration) -> Past {
   claim @due_for(result, tier) is some(due) and due <= now
-  claim result is not :cut_off or tier is :silent
+  claim result is not :cut_off or tier is :spared
 
   ready = Past.all.filter(past => @due_for(past, tier) is some(due) and due <= now)
   if ready.has(:cut_off) { return :cut_off }

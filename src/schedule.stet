@@ -1,7 +1,7 @@
 // Decides whose message goes next. Times are measured from the start of the run.
 part lane
 
-import sorted { SortedMap }
+import ./lines { LaneId, Lines, Place, Readiness, Speed, Tier, speed_of }
 import ./pace { Feedback, Pace }
 
 // A conversation is quiet while its server has owed it a reply for this long, unless it has handed
@@ -14,26 +14,9 @@ const recheck_interval = 1s
 // One try at one customer's message. Each is passed back to `finish` or `skip`.
 pub type Turn { pub readonly customer: Int, retry_delay: Duration }
 
-// Which line a message waits in. Room is made for the first two. Turns from the last aren't cut
-// off, so a slow server or mailbox still gets its mail.
-type Tier =
-  | healthy
-  | slowed  // its domain has pushed back, but answers promptly
-  | silent  // it was cut off, or its domain is slowed and went quiet in its last conversation
-
-// How long a domain's last conversation took. It's rough, so that similar domains just take turns.
-type Speed = fastest | fast | slow | slowest
-
-table speed_of(milliseconds: Int) -> Speed {
-  ..200      => :fastest
-  200..1000  => :fast
-  1000..5000 => :slow
-  else       => :slowest
-}
-
 // A turn that's under way.
 type Call {
-  lane: Int,
+  lane_id: LaneId,
   past: Past,
   tier: Tier,
   started: Duration,
@@ -43,17 +26,9 @@ type Call {
   is_cut_off: Bool = false,
 }
 
-// When a lane can take a turn, and its position.
-type Place = (Duration, Int)
-type Line = SortedMap<Place, ()>
-
-// The lanes of the healthy line again, by speed. The slowest can't overtake, so they have no line.
-type SpeedLines { lines: List<Line> = List.filled_by(Int(Speed.slowest), _ => Line.new()) }
-
 pub type Schedule {
   lanes: List<Lane>,
-  lines: List<Line>,  // by tier
-  by_speed: SpeedLines = SpeedLines {},
+  lines: Lines,
   calls: Map<Int, Call> = Map(),  // by customer
   conversations: Int,
   max_per_domain: Int,
@@ -63,17 +38,15 @@ pub type Schedule {
   claim every method { @conversations == old @conversations }
 
   // The lines hold just the places that the lanes have, and each lane counts its own turns.
-  claim are_lines(@lines)
   claim every tier: Tier, place: Place {
-    is_in_line(@lines, tier, place)
-      == (@lanes.get(place.1) is some(lane) and lane.due(tier) == place.0)
+    @lines.has(tier, place) == (@lanes.get(place.1) is some(lane) and lane.due(tier) == place.0)
   }
 
-  claim every _, call in @calls { 0 <= call.lane < @lanes.size }
-  claim every position, lane in @lanes {
+  claim every _, call in @calls { 0 <= call.lane_id < @lanes.size }
+  claim every lane_id, lane in @lanes {
     every past: Past {
       lane.queue(past).active
-        == @calls.values().count(call => call.lane == position and call.past == past)
+        == @calls.values().count(call => call.lane_id == lane_id and call.past == past)
     }
   }
 
@@ -92,8 +65,8 @@ pub type Schedule {
 
   // Only `finish` changes a pace, and a rest is never shortened.
   claim every method except [finish] {
-    @lanes.size == old @lanes.size and every position, lane in @lanes {
-      was = (old @lanes)[position]
+    @lanes.size == old @lanes.size and every lane_id, lane in @lanes {
+      was = (old @lanes)[lane_id]
       lane.pace == was.pace and lane.rests_until >= was.rests_until
     }
   }
@@ -113,19 +86,11 @@ spec fn Schedule.copies(self, customer: Int) -> Int {
 // It's waiting after being cut off, or it's under way in the tier that isn't cut off.
 spec fn Schedule.is_spared(self, customer: Int) -> Bool {
   @lanes.sum(lane => lane.copies_in(:cut_off, customer)) > 0
-    or @calls.get(customer)?.tier == :silent
+    or @calls.get(customer)?.tier == :spared
 }
 
 pub spec fn times_listed(messages: [(Int, Text)], customer: Int) -> Int {
   messages.count(message => message.0 == customer)
-}
-
-spec fn are_lines(lines: [Line]) -> Bool {
-  lines.size == 3 and every line in lines { line.is_valid() }
-}
-
-spec fn is_in_line(lines: [Line], tier: Tier, place: Place) -> Bool {
-  lines.get(Int(tier)) is some(line) and line.has(place)
 }
 
 // Takes each customer's position and domain, and the past of each whom an earlier run has tried.
@@ -141,9 +106,7 @@ pub fn Schedule.new(
   claim result.conversations == conversations and result.calls.is_empty()
 
   lanes = lanes_for(messages, pasts, min(max_per_domain, conversations))
-  var lines = List.filled_by(Tier.all.size, _ => Line.new())
-  for position, lane in lanes { join_line(edit lines, lane, position) }
-
+  lines = Lines.new(lanes.map(lane => lane.readiness()))
   Schedule { lanes, lines, conversations, max_per_domain }
 }
 
@@ -173,22 +136,22 @@ pub fn Schedule.is_finished(self) -> Bool {
   }
 
   // With no turn under way, a lane that has a message is in some line.
-  prove every position, lane in @lanes {
-    if @calls.is_empty() and @lines.all(line => line.is_empty()) { lane.is_empty() }
+  prove every lane_id, lane in @lanes {
+    if @calls.is_empty() and @lines.are_empty() { lane.is_empty() }
   } by {
     prove every tier: Tier {
-      if lane.due(tier) is some(due) { is_in_line(@lines, tier, (due, position)) }
+      if lane.due(tier) is some(due) { @lines.has(tier, (due, lane_id)) }
     }
   }
 
-  @calls.is_empty() and @lines.all(line => line.is_empty())
+  @calls.is_empty() and @lines.are_empty()
 }
 
 pub fn Schedule.is_full(self) -> Bool { @calls.size >= @conversations }
 
 // When a turn may next be able to start, or none if that has to wait for one to finish.
 pub fn Schedule.next_due(self, now: Duration) -> Duration? {
-  recheck = first_place(@line(:slowed)).map(((due, _)) => max(due, now + recheck_interval))
+  recheck = @lines.first(:slowed).map(((due, _)) => max(due, now + recheck_interval))
   earlier(@first_in_line(now)?.1.0, recheck)
 }
 
@@ -198,7 +161,9 @@ pub fn Schedule.start(edit self, now: Duration) -> Turn? {
   }
 
   // A domain gets a turn only once it has rested, and while its pace allows another.
-  claim if result is some(turn) { (old @lanes)[@calls[turn.customer].lane].may_have_turn(now) }
+  claim if result is some(turn) {
+    (old @lanes)[@calls[turn.customer].lane_id].may_have_turn(now)
+  }
 
   // The others carry on, whatever the slowed ones are doing.
   claim every lane in old @lanes {
@@ -210,29 +175,27 @@ pub fn Schedule.start(edit self, now: Duration) -> Turn? {
     }
   }
 
-  prove every position, lane in @lanes {
-    if lane.due(:healthy) is some(due) { is_in_line(@lines, :healthy, (due, position)) }
+  prove every lane_id, lane in @lanes {
+    if lane.due(:healthy) is some(due) { @lines.has(:healthy, (due, lane_id)) }
   }
 
   if @is_full() { return none }
   (tier, (due, first)) = try @first_in_line(now)
   if due > now { return none }
 
-  lane = if tier is :healthy { @overtaker(now) else first } else { first }
+  lane_id = if tier is :healthy { @overtaker(now) else first } else { first }
   spec before = @lanes
-  previous_turn = @lanes[lane].last_turn
-  past = @lanes[lane].next_kind(tier, now)
-  leave_line(edit @lines, @lanes[lane], lane)
-  @by_speed.leave(@lanes[lane], lane)
-  Message { customer, delay, .. } = @lanes[lane].start(past, now)
-  join_line(edit @lines, @lanes[lane], lane)
-  @by_speed.join(@lanes[lane], lane)
+  edit lane = @lanes[lane_id]
+  previous_turn = lane.last_turn
+  past = lane.next_kind(tier, now)
+  Message { customer, delay, .. } = lane.start(past, now)
+  @lines.update(lane_id, lane.readiness())
 
   // The message was waiting in this lane, so it wasn't under way.
-  prove before[lane].copies(customer) >= 1
+  prove before[lane_id].copies(customer) >= 1
   prove before.sum(each => each.copies(customer)) >= 1
   prove not @calls.has(customer)
-  @calls[customer] = Call { lane, past, tier, started: now, previous_turn }
+  @calls[customer] = Call { lane_id, past, tier, started: now, previous_turn }
   Turn { customer, retry_delay: delay }
 }
 
@@ -269,8 +232,8 @@ pub fn Schedule.make_room(edit self, now: Duration) -> List<Int> {
 
   // It's always for the sake of another domain, which has a message and whose pace allows a turn.
   claim every customer in result {
-    any position, lane in old @lanes {
-      position != (old @calls)[customer].lane and lane.may_have_turn(now) and not lane.is_empty()
+    any lane_id, lane in old @lanes {
+      lane_id != (old @calls)[customer].lane_id and lane.may_have_turn(now) and not lane.is_empty()
     }
   }
 
@@ -286,8 +249,8 @@ pub fn Schedule.make_room(edit self, now: Duration) -> List<Int> {
 
   ready = @ready_lanes(:healthy, now) + @ready_lanes(:slowed, now)
   candidates = @calls.filter_map((customer, call) => {
-    can_go = call.is_quiet(now) and call.tier is not :silent and not call.is_cut_off
-    is_wanted = ready.any(lane => lane != call.lane)
+    can_go = call.is_quiet(now) and call.tier is not :spared and not call.is_cut_off
+    is_wanted = ready.any(lane_id => lane_id != call.lane_id)
     if can_go and is_wanted { (call.started, customer) } else { none }
   })
 
@@ -327,10 +290,10 @@ pub fn Schedule.finish(
   }
 
   // The answer sets the pace and the rest of its own domain, unless it's excused, and of no other.
-  claim every position, lane in @lanes {
-    was = (old @lanes)[position]
+  claim every lane_id, lane in @lanes {
+    was = (old @lanes)[lane_id]
     call = (old @calls)[turn.customer]
-    if position != call.lane {
+    if lane_id != call.lane_id {
       identical(lane, was)
     } else if was.is_excused(call.past, feedback, was_named) {
       lane.pace == was.pace and lane.rests_until == was.rests_until
@@ -343,17 +306,17 @@ pub fn Schedule.finish(
 
   // A first try always counts, and so does an acceptance, or a try that never named the address.
   claim if (old @calls)[turn.customer].past is :untried or feedback is :accepted or not was_named {
-    position = (old @calls)[turn.customer].lane
-    @lanes[position].pace == (old @lanes)[position].pace.after(feedback, @max_per_domain)
+    lane_id = (old @calls)[turn.customer].lane_id
+    @lanes[lane_id].pace == (old @lanes)[lane_id].pace.after(feedback, @max_per_domain)
   }
 
   // An address that fails again costs those that are waiting for a first try no time.
-  claim every position, was in old @lanes {
+  claim every lane_id, was in old @lanes {
     if (old @calls)[turn.customer].past is not :untried
         and was_named
         and feedback is not :accepted
         and was.queue(:untried).waiting.size > 0 {
-      lane = @lanes[position]
+      lane = @lanes[lane_id]
       lane.pace == was.pace
         and lane.rests_until == was.rests_until
         and lane.queue(:untried).rests_until == was.queue(:untried).rests_until
@@ -363,9 +326,7 @@ pub fn Schedule.finish(
   call = @calls.swap_remove(turn.customer) else panic("a turn is ended once")
   if feedback is not :hard_pushback { @slowest_reply = max(@slowest_reply, call.longest_wait) }
 
-  edit lane = @lanes[call.lane]
-  leave_line(edit @lines, lane, call.lane)
-  @by_speed.leave(lane, call.lane)
+  edit lane = @lanes[call.lane_id]
   if lane.is_excused(call.past, feedback, was_named) {
     lane.slow_retries(call, feedback, now)
   } else {
@@ -379,8 +340,7 @@ pub fn Schedule.finish(
     lane.add(past, Message { customer: turn.customer, due: now + delay, delay })
   }
 
-  join_line(edit @lines, lane, call.lane)
-  @by_speed.join(lane, call.lane)
+  @lines.update(call.lane_id, lane.readiness())
 }
 
 // Ends a turn in which nobody was contacted, and drops its message.
@@ -394,17 +354,14 @@ pub fn Schedule.skip(edit self, turn: Turn) {
   }
 
   // It costs no domain a rest.
-  claim every position, lane in @lanes { lane.rests_until == (old @lanes)[position].rests_until }
+  claim every lane_id, lane in @lanes { lane.rests_until == (old @lanes)[lane_id].rests_until }
 
   call = @calls.swap_remove(turn.customer) else panic("a turn is ended once")
 
-  edit lane = @lanes[call.lane]
-  leave_line(edit @lines, lane, call.lane)
-  @by_speed.leave(lane, call.lane)
+  edit lane = @lanes[call.lane_id]
   lane.queue(call.past).active -= 1
   lane.last_turn = call.previous_turn
-  join_line(edit @lines, lane, call.lane)
-  @by_speed.join(lane, call.lane)
+  @lines.update(call.lane_id, lane.readiness())
 }
 
 // A quiet or slowed domain may stall for minutes, so the other half is kept for the rest.
@@ -414,7 +371,7 @@ fn Schedule.slow_share(self) -> Int { max(@conversations / 2, 1) }
 // out.
 fn Schedule.laggards(self, now: Duration) -> Int {
   @calls.count((_, call) => {
-    not call.is_cut_off and (call.is_quiet(now) or @lanes[call.lane].pace.is_slowed())
+    not call.is_cut_off and (call.is_quiet(now) or @lanes[call.lane_id].pace.is_slowed())
   })
 }
 
@@ -441,45 +398,27 @@ fn Schedule.in_cutting_order(self, oldest_first: [Int], now: Duration) -> List<I
 fn Call.waited(self, now: Duration) -> Duration { now - (@waiting_since else now) }
 fn Call.is_quiet(self, now: Duration) -> Bool { @waited(now) >= quiet_after }
 
-fn Schedule.line(self, tier: Tier) -> read Line { @lines[Int(tier)] }
-
-fn first_place(line: Line) -> Place? {
-  proved require line.is_valid()
-  claim if result is some(first) { line.has(first) }
-  claim every place: Place {
-    if line.has(place) { result is some(first) and first.0 <= place.0 }
-  }
-
-  line.first()?.key
-}
-
 // The first two lanes in this line that lack only a conversation. Two are enough to tell whether a
 // lane other than any given one does.
-fn Schedule.ready_lanes(self, tier: Tier, now: Duration) -> List<Int> {
-  claim every lane in result {
-    @lanes.get(lane) is some(found) and found.may_have_turn(now) and not found.is_empty()
+fn Schedule.ready_lanes(self, tier: Tier, now: Duration) -> List<LaneId> {
+  claim every lane_id in result {
+    @lanes.get(lane_id) is some(lane) and lane.may_have_turn(now) and not lane.is_empty()
   }
 
-  var lanes = List<Int>()
-  for entry in @line(tier).iter() {
-    (due, lane) = entry.key
-    if due > now or lanes.size == 2 or not @may_start(tier, now) { break }
-    lanes.push(lane)
-  }
-
-  lanes
+  due = @lines.due_lanes(tier, 2, now)
+  if due.is_empty() or @may_start(tier, now) { due } else { [] }
 }
 
 fn Schedule.first_in_line(self, now: Duration) -> (Tier, Place)? {
-  claim if result is some((tier, place)) { is_in_line(@lines, tier, place) }
+  claim if result is some((tier, place)) { @lines.has(tier, place) }
   claim every place: Place {
-    if is_in_line(@lines, :healthy, place) { result is some((_, first)) and first.0 <= place.0 }
+    if @lines.has(:healthy, place) { result is some((_, first)) and first.0 <= place.0 }
   }
 
   // The last tier wins a tie, or a busy domain would never get to its messages that were cut off.
   Tier.all.reversed()
     .filter_map(tier => {
-      place = try first_place(@line(tier))
+      place = try @lines.first(tier)
       if @may_start(tier, now) { (tier, place) } else { none }
     })
     .min_by(((_, place)) => place)
@@ -494,74 +433,28 @@ fn Schedule.may_start(self, tier: Tier, now: Duration) -> Bool {
   if not has_share { return false }
 
   // Room that was made for one tier mustn't go to a later one.
-  is_any_ahead = @lines[..Int(tier)].any(line => first_place(line) is some((due, _)) and due <= now)
+  is_any_ahead =
+    Tier.all[..Int(tier)].any(ahead => { @lines.first(ahead) is some((due, _)) and due <= now })
+
   not is_any_ahead or @laggards(now) < @slow_share()
 }
 
 // If domains only took turns, slow servers would hold nearly every conversation. So the fastest
 // lane that's ready goes to the front of the healthy line while slower ones hold the greater part.
-fn Schedule.overtaker(self, now: Duration) -> Int? {
-  claim if result is some(position) {
-    @lanes.get(position) is some(lane) and lane.due(:healthy) is some(due) and due <= now
+fn Schedule.overtaker(self, now: Duration) -> LaneId? {
+  claim if result is some(lane_id) {
+    @lanes.get(lane_id) is some(lane) and lane.due(:healthy) is some(due) and due <= now
   }
 
-  for line in @by_speed.lines {
-    (_, position) = line.first()?.key else continue
-    lane = @lanes[position]
-    due = lane.due(:healthy) else panic("a lane leaves its line before it changes")
-    if due <= now {
-      return if @is_outnumbered(lane.speed, now) { position } else { none }
-    }
-  }
-
-  none
+  lane_id = try @lines.fastest_due(now)
+  if @is_outnumbered(@lanes[lane_id].speed, now) { lane_id } else { none }
 }
 
 // Laggards don't count as slower, or they could use up the part that's kept for slow servers.
 fn Schedule.is_outnumbered(self, speed: Speed, now: Duration) -> Bool {
   speeds = @calls.filter_map((_, call) => {
-    if call.tier is :healthy and not call.is_quiet(now) { @lanes[call.lane].speed } else { none }
+    if call.tier is :healthy and not call.is_quiet(now) { @lanes[call.lane_id].speed } else { none }
   })
 
   speeds.count(other => Int(other) > Int(speed)) * 2 > speeds.size
-}
-
-fn SpeedLines.leave(edit self, lane: Lane, position: Int) {
-  if lane.speed is not :slowest and lane.due(:healthy) is some(due) {
-    _ = @lines[Int(lane.speed)].remove((due, position))
-  }
-}
-
-fn SpeedLines.join(edit self, lane: Lane, position: Int) {
-  if lane.speed is not :slowest and lane.due(:healthy) is some(due) {
-    _ = @lines[Int(lane.speed)].put((due, position), ())
-  }
-}
-
-// A lane's places in line come from its state, so it leaves before a change and joins after it.
-fn leave_line(edit lines: List<Line>, lane: Lane, position: Int) {
-  proved require are_lines(lines)
-  claim are_lines(lines)
-  claim every tier: Tier, place: Place {
-    is_in_line(lines, tier, place)
-      == (is_in_line(old lines, tier, place)
-        and not (place.1 == position and lane.due(tier) == place.0))
-  }
-
-  for tier in Tier.all {
-    if lane.due(tier) is some(due) { _ = lines[Int(tier)].remove((due, position)) }
-  }
-}
-
-fn join_line(edit lines: List<Line>, lane: Lane, position: Int) {
-  proved require are_lines(lines)
-  claim are_lines(lines)
-  claim every tier: Tier, place: Place {
-    is_in_line(lines, tier, place)
-      == (is_in_line(old lines, tier, place) or (place.1 == position and lane.due(tier) == place.0))
-  }
-
-  for tier in Tier.all {
-    if lane.due(tier) is some(due) { _ = lines[Int(tier)].put((due, position), ()) }
-  }
 }
