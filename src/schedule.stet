@@ -1,15 +1,12 @@
-// Decides whose message goes next. Times are measured from the start of the run.
-part lane
+// The messages that are waiting or under way, from the start of each turn to its end. Times are
+// measured from the start of the run.
+//
+// lane.stet has one domain's messages, turn_order.stet says which lane goes next, and room.stet
+// cuts quiet conversations off.
+part lane, turn_order, room
 
 import ./lines { LaneId, Lines, Place, Readiness, Speed, Tier, speed_of }
 import ./pace { Feedback, Pace }
-
-// A conversation is quiet while its server has owed it a reply for this long, unless it has handed
-// its message over.
-const quiet_after = 5s
-
-// A slowed domain may get its turn because others have gone quiet, which nothing announces.
-const recheck_interval = 1s
 
 // One try at one customer's message. Each is passed back to `finish` or `skip`.
 pub type Turn { pub readonly customer: Int, retry_delay: Duration }
@@ -149,12 +146,6 @@ pub fn Schedule.is_finished(self) -> Bool {
 
 pub fn Schedule.is_full(self) -> Bool { @calls.size >= @conversations }
 
-// When a turn may next be able to start, or none if that has to wait for one to finish.
-pub fn Schedule.next_due(self, now: Duration) -> Duration? {
-  recheck = @lines.first(:slowed).map(((due, _)) => max(due, now + recheck_interval))
-  earlier(@first_in_line(now)?.1.0, recheck)
-}
-
 pub fn Schedule.start(edit self, now: Duration) -> Turn? {
   claim if result is some(turn) {
     @calls.has(turn.customer) and @calls.size == old @calls.size + 1
@@ -175,15 +166,9 @@ pub fn Schedule.start(edit self, now: Duration) -> Turn? {
     }
   }
 
-  prove every lane_id, lane in @lanes {
-    if lane.due(:healthy) is some(due) { @lines.has(:healthy, (due, lane_id)) }
-  }
-
   if @is_full() { return none }
-  (tier, (due, first)) = try @first_in_line(now)
-  if due > now { return none }
+  (tier, lane_id) = try @next_lane(now)
 
-  lane_id = if tier is :healthy { @overtaker(now) else first } else { first }
   spec before = @lanes
   edit lane = @lanes[lane_id]
   previous_turn = lane.last_turn
@@ -197,76 +182,6 @@ pub fn Schedule.start(edit self, now: Duration) -> Turn? {
   prove not @calls.has(customer)
   @calls[customer] = Call { lane_id, past, tier, started: now, previous_turn }
   Turn { customer, retry_delay: delay }
-}
-
-pub fn Schedule.begin_wait(edit self, turn: Turn, now: Duration) {
-  @calls[turn.customer].waiting_since = now
-}
-
-// Says whether the wait was cut off.
-pub fn Schedule.end_wait(edit self, turn: Turn, now: Duration) -> Bool {
-  claim result == @calls[turn.customer].is_cut_off
-  claim @calls[turn.customer].waiting_since is none
-
-  edit call = @calls[turn.customer]
-  call.longest_wait = max(call.longest_wait, call.waited(now))
-  call.waiting_since = none
-  call.is_cut_off
-}
-
-// If another domain lacks only a conversation, cuts off quiet ones until the laggards are down to
-// their share. Returns their customers.
-pub fn Schedule.make_room(edit self, now: Duration) -> List<Int> {
-  // Nobody is cut off while a conversation is free, or unless they've been in one wait for 5 s.
-  claim if @calls.size < @conversations { result.is_empty() }
-  claim every customer in result {
-    (old @calls).get(customer) is some(call)
-      and call.waiting_since is some(since)
-      and now - since >= 5s
-      and not (old self).is_spared(customer)
-  }
-
-  claim every customer, call in @calls {
-    call.is_cut_off == ((old @calls)[customer].is_cut_off or result.has(customer))
-  }
-
-  // It's always for the sake of another domain, which has a message and whose pace allows a turn.
-  claim every customer in result {
-    any lane_id, lane in old @lanes {
-      lane_id != (old @calls)[customer].lane_id and lane.may_have_turn(now) and not lane.is_empty()
-    }
-  }
-
-  // A message that's under way isn't also waiting for its retry.
-  prove every customer, _ in @calls {
-    @lanes.sum(lane => lane.copies_in(:cut_off, customer)) == 0
-  } by {
-    prove @copies(customer) <= 1
-    sum_le(@lanes, lane => lane.copies_in(:cut_off, customer), lane => lane.copies(customer))
-  }
-
-  if not @is_full() { return [] }
-
-  ready = @ready_lanes(:healthy, now) + @ready_lanes(:slowed, now)
-  candidates = @calls.filter_map((customer, call) => {
-    can_go = call.is_quiet(now) and call.tier is not :spared and not call.is_cut_off
-    is_wanted = ready.any(lane_id => lane_id != call.lane_id)
-    if can_go and is_wanted { (call.started, customer) } else { none }
-  })
-
-  excess = max(@laggards(now) - @slow_share(), 0)
-  oldest_first = candidates.sorted().map(((_, customer)) => customer)
-  customers = copy @in_cutting_order(oldest_first, now).first_items(excess)
-  for at, customer in customers {
-    invariant every other, call in @calls {
-      (old @calls).has(other)
-        and call.is_cut_off == ((old @calls)[other].is_cut_off or customers[..at].has(other))
-    }
-
-    @calls[customer].is_cut_off = true
-  }
-
-  customers
 }
 
 // `was_named` says whether the try got as far as telling the server the address.
@@ -362,99 +277,4 @@ pub fn Schedule.skip(edit self, turn: Turn) {
   lane.queue(call.past).active -= 1
   lane.last_turn = call.previous_turn
   @lines.update(call.lane_id, lane.readiness())
-}
-
-// A quiet or slowed domain may stall for minutes, so the other half is kept for the rest.
-fn Schedule.slow_share(self) -> Int { max(@conversations / 2, 1) }
-
-// Counts the conversations that are quiet or belong to a slowed domain, and aren't on their way
-// out.
-fn Schedule.laggards(self, now: Duration) -> Int {
-  @calls.count((_, call) => {
-    not call.is_cut_off and (call.is_quiet(now) or @lanes[call.lane_id].pace.is_slowed())
-  })
-}
-
-// If the oldest always went first, a slow server with many domains would never get to answer. If
-// they never did, silent domains would keep the whole share. So the oldest is waited for, and each
-// next one for less time. The last in the share is given a little more than the slowest reply so
-// far.
-fn Schedule.in_cutting_order(self, oldest_first: [Int], now: Duration) -> List<Int> {
-  claim every customer in result { oldest_first.has(customer) }
-
-  share = @slow_share()
-  var overdue = List<Int>(), awaited = List<Int>()
-  for elders, customer in oldest_first {
-    if elders < share and @calls[customer].waited(now) * elders < @slowest_reply * share {
-      awaited.push(customer)
-    } else {
-      overdue.push(customer)
-    }
-  }
-
-  overdue + awaited.reversed()
-}
-
-fn Call.waited(self, now: Duration) -> Duration { now - (@waiting_since else now) }
-fn Call.is_quiet(self, now: Duration) -> Bool { @waited(now) >= quiet_after }
-
-// The first two lanes in this line that lack only a conversation. Two are enough to tell whether a
-// lane other than any given one does.
-fn Schedule.ready_lanes(self, tier: Tier, now: Duration) -> List<LaneId> {
-  claim every lane_id in result {
-    @lanes.get(lane_id) is some(lane) and lane.may_have_turn(now) and not lane.is_empty()
-  }
-
-  due = @lines.due_lanes(tier, 2, now)
-  if due.is_empty() or @may_start(tier, now) { due } else { [] }
-}
-
-fn Schedule.first_in_line(self, now: Duration) -> (Tier, Place)? {
-  claim if result is some((tier, place)) { @lines.has(tier, place) }
-  claim every place: Place {
-    if @lines.has(:healthy, place) { result is some((_, first)) and first.0 <= place.0 }
-  }
-
-  // The last tier wins a tie, or a busy domain would never get to its messages that were cut off.
-  Tier.all.reversed()
-    .filter_map(tier => {
-      place = try @lines.first(tier)
-      if @may_start(tier, now) { (tier, place) } else { none }
-    })
-    .min_by(((_, place)) => place)
-}
-
-fn Schedule.may_start(self, tier: Tier, now: Duration) -> Bool {
-  if tier is :healthy { return true }
-
-  // If the share is all held by quiet conversations, a domain that answers gets one beyond it.
-  has_share = @calls.count((_, call) => call.tier is not :healthy) < @slow_share()
-    or (tier is :slowed and @calls.all((_, call) => call.tier is :healthy or call.is_quiet(now)))
-  if not has_share { return false }
-
-  // Room that was made for one tier mustn't go to a later one.
-  is_any_ahead =
-    Tier.all[..Int(tier)].any(ahead => { @lines.first(ahead) is some((due, _)) and due <= now })
-
-  not is_any_ahead or @laggards(now) < @slow_share()
-}
-
-// If domains only took turns, slow servers would hold nearly every conversation. So the fastest
-// lane that's ready goes to the front of the healthy line while slower ones hold the greater part.
-fn Schedule.overtaker(self, now: Duration) -> LaneId? {
-  claim if result is some(lane_id) {
-    @lanes.get(lane_id) is some(lane) and lane.due(:healthy) is some(due) and due <= now
-  }
-
-  lane_id = try @lines.fastest_due(now)
-  if @is_outnumbered(@lanes[lane_id].speed, now) { lane_id } else { none }
-}
-
-// Laggards don't count as slower, or they could use up the part that's kept for slow servers.
-fn Schedule.is_outnumbered(self, speed: Speed, now: Duration) -> Bool {
-  speeds = @calls.filter_map((_, call) => {
-    if call.tier is :healthy and not call.is_quiet(now) { @lanes[call.lane_id].speed } else { none }
-  })
-
-  speeds.count(other => Int(other) > Int(speed)) * 2 > speeds.size
 }
