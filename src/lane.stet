@@ -34,20 +34,19 @@ type Queue {
   rests_until: Duration = 0s,
 }
 
-// A lane goes to the back of the line when it takes a turn, and its retries go every other time.
-data LastTurn {
-  started: Duration = 0s,
-  was_first_try: Bool = false,
-  last_retry_started: Duration = 0s,
-}
+// A lane's retries and its untried messages take turns.
+data Rotation { was_last_untried: Bool = false, last_retry_started: Duration = 0s }
 
 type Lane {
   most_active: Int,
   queues: [Queue; 5] = [Queue {}, Queue {}, Queue {}, Queue {}, Queue {}],  // by past
   pace: Pace = Pace {},
   rests_until: Duration = 0s,
-  last_turn: LastTurn = LastTurn {},
+  rotation: Rotation = Rotation {},
   has_accepted: Bool = false,
+
+  // Its place in line, since it's never due before this. Taking a turn sends it to the back.
+  in_line_since: Duration = 0s,
 
   // These go by the last try that counted for the domain's pace.
   was_last_pushback: Bool = false,
@@ -87,7 +86,7 @@ spec fn Lane.has_messages_of(self, other: Lane) -> Bool {
 
 // It has rested, and its pace allows another turn.
 spec fn Lane.is_free(self, now: Duration) -> Bool {
-  @rests_until <= now and @last_turn.started <= now and @active() < @pace.window
+  @rests_until <= now and @in_line_since <= now and @active() < @pace.window
 }
 
 // Or it would be free but for its retries, the last of which began 5 s ago.
@@ -96,7 +95,7 @@ spec fn Lane.may_have_turn(self, now: Duration) -> Bool {
     or (@rests_until <= now
       and @queue(:untried).active < @pace.window
       and @active() < @most_active
-      and @last_turn.last_retry_started + 5s <= now)
+      and @rotation.last_retry_started + 5s <= now)
 }
 
 // The likeliest kind that it has is due.
@@ -151,14 +150,14 @@ fn Lane.due_for(self, past: Past, tier: Tier) -> Duration? {
       and @tier_of(past) == tier
       and not @has_likelier(past)
       and @active() < @pace.window {
-    result == max(max(message.due, @queue(past).rests_until), max(@rests_until, @last_turn.started))
+    result == max(max(message.due, @queue(past).rests_until), max(@rests_until, @in_line_since))
   }
 
   queue = @queue(past)
   message = try queue.waiting.peek()
   if @tier_of(past) != tier or @must_yield(past) { return none }
 
-  max(max(message.due, queue.rests_until), max(try @room_for(past), @last_turn.started))
+  max(max(message.due, queue.rests_until), max(try @room_for(past), @in_line_since))
 }
 
 // A retry may wait minutes for an address that's never answered. So while there are likelier
@@ -181,7 +180,7 @@ fn Lane.room_for(self, past: Past) -> Duration? {
 
   as_likely = @queues[..=Int(past)].sum(queue => queue.active)
   if as_likely >= @pace.window { return none }
-  max(@rests_until, @last_turn.last_retry_started + quiet_after)
+  max(@rests_until, @rotation.last_retry_started + quiet_after)
 }
 
 // Retries and untried messages take turns, so that neither can starve the other. A message that was
@@ -192,7 +191,7 @@ fn Lane.next_kind(self, tier: Tier, now: Duration) -> Past {
 
   ready = Past.all.filter(past => @due_for(past, tier) is some(due) and due <= now)
   if ready.has(:cut_off) { return :cut_off }
-  if ready.has(:untried) and (not @last_turn.was_first_try or ready.size == 1) { return :untried }
+  if ready.has(:untried) and (not @rotation.was_last_untried or ready.size == 1) { return :untried }
 
   // The retry that has been due longest goes, but one drop goes ahead of several.
   retries = ready.filter(past => {
@@ -229,9 +228,9 @@ fn Lane.start(edit self, past: Past, now: Duration) -> Message {
         - if other == past and customer == result.customer { 1 } else { 0 }
   }
 
-  @last_turn.started = now
-  @last_turn.was_first_try = past is :untried
-  if past is not :untried { @last_turn.last_retry_started = now }
+  @in_line_since = now
+  @rotation.was_last_untried = past is :untried
+  if past is not :untried { @rotation.last_retry_started = now }
   @queue(past).active += 1
   @queue(past).waiting.pop(is_sooner) else panic("a kind that's due has a message")
 }
@@ -242,7 +241,7 @@ fn Lane.is_excused(self, past: Past, feedback: Feedback, was_named: Bool) -> Boo
   was_named and feedback is not :accepted and @has_likelier(past)
 }
 
-// Slows the messages that are no likelier than this one, and leaves the domain its place in line.
+// Slows the messages that are no likelier than this one.
 fn Lane.slow_retries(edit self, call: Call, feedback: Feedback, now: Duration) {
   claim @has_messages_of(old self)
   claim @pace == old @pace and @rests_until == old @rests_until
@@ -258,9 +257,10 @@ fn Lane.slow_retries(edit self, call: Call, feedback: Feedback, now: Duration) {
   for edit queue in @queues[Int(call.past)..] {
     queue.rests_until = max(queue.rests_until, rests_until)
   }
-
-  @last_turn.started = call.previous_turn.started
 }
+
+// Gives the lane back the place in line that it had before this turn.
+fn Lane.regain_place(edit self, call: Call) { @in_line_since = call.was_in_line_since }
 
 fn Lane.set_pace(edit self, call: Call, feedback: Feedback, max_window: Int, now: Duration) {
   claim @has_messages_of(old self)

@@ -17,10 +17,13 @@ type Call {
   past: Past,
   tier: Tier,
   started: Duration,
-  previous_turn: LastTurn,
   waiting_since: Duration? = none,  // The wait for the answer to a message doesn't count.
   longest_wait: Duration = 0s,      // of those that are over
   is_cut_off: Bool = false,
+
+  // What its lane had before, in case the turn doesn't count.
+  was_in_line_since: Duration,
+  previous_rotation: Rotation,
 }
 
 pub type Schedule {
@@ -171,7 +174,7 @@ pub fn Schedule.start(edit self, now: Duration) -> Turn? {
 
   spec before = @lanes
   edit lane = @lanes[lane_id]
-  previous_turn = lane.last_turn
+  (was_in_line_since, previous_rotation) = (lane.in_line_since, lane.rotation)
   past = lane.next_kind(tier, now)
   Message { customer, delay, .. } = lane.start(past, now)
   @lines.update(lane_id, lane.readiness())
@@ -180,7 +183,15 @@ pub fn Schedule.start(edit self, now: Duration) -> Turn? {
   prove before[lane_id].copies(customer) >= 1
   prove before.sum(each => each.copies(customer)) >= 1
   prove not @calls.has(customer)
-  @calls[customer] = Call { lane_id, past, tier, started: now, previous_turn }
+  @calls[customer] = Call {
+    lane_id,
+    past,
+    tier,
+    started: now,
+    was_in_line_since,
+    previous_rotation,
+  }
+
   Turn { customer, retry_delay: delay }
 }
 
@@ -244,6 +255,7 @@ pub fn Schedule.finish(
   edit lane = @lanes[call.lane_id]
   if lane.is_excused(call.past, feedback, was_named) {
     lane.slow_retries(call, feedback, now)
+    lane.regain_place(call)
   } else {
     lane.set_pace(call, feedback, @max_per_domain, now)
   }
@@ -275,6 +287,7 @@ pub fn Schedule.skip(edit self, turn: Turn) {
 
   edit lane = @lanes[call.lane_id]
   lane.queue(call.past).active -= 1
-  lane.last_turn = call.previous_turn
+  lane.rotation = call.previous_rotation
+  lane.regain_place(call)
   @lines.update(call.lane_id, lane.readiness())
 }
