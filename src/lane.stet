@@ -38,7 +38,7 @@ type Queue {
 data Rotation { was_last_untried: Bool = false, last_retry_started: Duration = 0s }
 
 type Lane {
-  most_active: Int,
+  limits: Limits,
   queues: [Queue; 5] = [Queue {}, Queue {}, Queue {}, Queue {}, Queue {}],  // by past
   pace: Pace = Pace {},
   rests_until: Duration = 0s,
@@ -94,7 +94,7 @@ spec fn Lane.may_have_turn(self, now: Duration) -> Bool {
   @is_free(now)
     or (@rests_until <= now
       and @queue(:untried).active < @pace.window
-      and @active() < @most_active
+      and @active() < @limits.at_one_domain()
       and @rotation.last_retry_started + 5s <= now)
 }
 
@@ -169,14 +169,14 @@ fn Lane.must_yield(self, past: Past) -> Bool {
 
   // Nor is the last conversation taken from untried messages, unless they're failing too.
   retries = @active() - @queue(:untried).active
-  retries + 1 >= @most_active and not (@was_last_pushback and @active() == 0)
+  retries + 1 >= @limits.at_one_domain() and not (@was_last_pushback and @active() == 0)
 }
 
 // When the pace allows a message of this kind a conversation. Less likely ones stop counting after
 // a few seconds, unless the whole domain seems to be silent.
 fn Lane.room_for(self, past: Past) -> Duration? {
   if @active() < @pace.window { return @rests_until }
-  if @active() >= @most_active or (@was_last_quiet and not @has_accepted) { return none }
+  if @active() >= @limits.at_one_domain() or (@was_last_quiet and not @has_accepted) { return none }
 
   as_likely = @queues[..=Int(past)].sum(queue => queue.active)
   if as_likely >= @pace.window { return none }
@@ -262,15 +262,15 @@ fn Lane.slow_retries(edit self, call: Call, feedback: Feedback, now: Duration) {
 // Gives the lane back the place in line that it had before this turn.
 fn Lane.regain_place(edit self, call: Call) { @in_line_since = call.was_in_line_since }
 
-fn Lane.set_pace(edit self, call: Call, feedback: Feedback, max_window: Int, now: Duration) {
+fn Lane.set_pace(edit self, call: Call, feedback: Feedback, now: Duration) {
   claim @has_messages_of(old self)
-  claim @pace == (old @pace).after(feedback, max_window)
+  claim @pace == (old @pace).after(feedback, @limits.per_domain)
   claim @rests_until == max(old @rests_until, now + @pace.gap)
 
   @speed = speed_of((now - call.started).ms())
   @was_last_quiet = call.longest_wait >= quiet_after
   @was_last_pushback = feedback is :mild_pushback | :hard_pushback
-  @pace = @pace.after(feedback, max_window)
+  @pace = @pace.after(feedback, @limits.per_domain)
   @rests_until = max(@rests_until, now + @pace.gap)
 
   // The domain isn't failing everyone, so its retries needn't wait for each other.

@@ -10,7 +10,7 @@ import ./job { Job }
 import ./journal
 import ./ledger { Row }
 import ./opt_out_watch { OptOutFile, OptOutTurn }
-import ./schedule { Past, Schedule, Turn }
+import ./schedule { Limits, Past, Schedule, Turn }
 import ./waits { Waits }
 
 // The date can jump while a timer runs, so a long wait looks at the deadline this often.
@@ -75,9 +75,9 @@ pub fn run(job: Job) -> List<Row> {
   }
 
   // The schedule starts with everyone who's waiting, and with the job's limits.
-  claim before Schedule.new(messages, conversations, per_domain, _) {
-    conversations == job.config.conversations
-      and per_domain == job.config.conversations_per_domain
+  claim before Schedule.new(messages, limits, _) {
+    limits.conversations == job.config.conversations
+      and limits.per_domain == job.config.conversations_per_domain
       and last ledger.rows(_, _, _, _, is_over) returned rows
       and not is_over
       and lists_the_waiting(messages, rows)
@@ -111,8 +111,12 @@ pub fn run(job: Job) -> List<Row> {
 
   messages = waiting_messages(job, opening)
   config = job.config
-  pasts = pasts_of(job, opening, recovered.drops)
-  turns = Schedule.new(messages, config.conversations, config.conversations_per_domain, pasts)
+  limits = Limits {
+    conversations: config.conversations,
+    per_domain: config.conversations_per_domain,
+  }
+
+  turns = Schedule.new(messages, limits, pasts_of(job, opening, recovered.drops))
   with Turns = turns,
       Gate = GateState.new(history, opted_out),
       OptOutFile = opt_out_watch.new(),

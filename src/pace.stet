@@ -21,8 +21,9 @@ pub data Pace {
 
 pub fn Pace.is_slowed(self) -> Bool { @gap > 0s }
 
-pub fn Pace.after(self, feedback: Feedback, max_window: Int) -> Pace {
-  claim result.window <= max(@window, max_window)
+// It earns no more conversations than `per_domain`.
+pub fn Pace.after(self, feedback: Feedback, per_domain: Int) -> Pace {
+  claim result.window <= max(@window, per_domain)
   claim if feedback is :mild_pushback | :hard_pushback {
     result.window == 1 and result.gap >= 1s and result.gap >= @gap
   }
@@ -35,7 +36,7 @@ pub fn Pace.after(self, feedback: Feedback, max_window: Int) -> Pace {
     :mild_pushback => @slower(longest_mild_gap)
     :hard_pushback => @slower(longest_gap)
     :accepted if @is_slowed() => Pace { gap: if @gap / 2 < shortest_gap { 0s } else { @gap / 2 } }
-    :accepted if @window < max_window => Pace { window: @window + 1 }
+    :accepted if @window < per_domain => Pace { window: @window + 1 }
     :accepted => self
   }
 }

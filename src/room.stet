@@ -28,7 +28,7 @@ pub fn Schedule.end_wait(edit self, turn: Turn, now: Duration) -> Bool {
 // their share. Returns their customers.
 pub fn Schedule.make_room(edit self, now: Duration) -> List<Int> {
   // Nobody is cut off while a conversation is free, or unless they've been in one wait for 5 s.
-  claim if @calls.size < @conversations { result.is_empty() }
+  claim if @calls.size < @limits.conversations { result.is_empty() }
   claim every customer in result {
     (old @calls).get(customer) is some(call)
       and call.waiting_since is some(since)

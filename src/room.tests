@@ -1,6 +1,6 @@
 // The rules about making room, checked against a plain record of each domain and conversation.
 import ./pace { Feedback, Pace }
-import ./schedule { Schedule, Turn }
+import ./schedule { Limits, Schedule, Turn }
 
 const domain_count = 4
 
@@ -123,7 +123,8 @@ test "whatever the servers do, room is made when it's owed, and only then" (
 ) {
   count = (story.size + 1) * conversations * domain_count * 2
   messages = List.filled_by(count, customer => (customer, "{customer % domain_count}"))
-  var world = World { schedule: Schedule.new(messages, conversations, 3), conversations }
+  schedule = Schedule.new(messages, Limits { conversations, per_domain: 3 }, Map())
+  var world = World { schedule, conversations }
   for event in story {
     world.play(event)
     world.fill()

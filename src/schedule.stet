@@ -8,6 +8,13 @@ part lane, turn_order, room
 import ./lines { LaneId, Lines, Place, Readiness, Speed, Tier, speed_of }
 import ./pace { Feedback, Pace }
 
+// How many conversations may be open at once, in all and for each domain.
+pub data Limits { conversations: Int, per_domain: Int }
+
+// A domain's pace may grow to `per_domain` even if the run has fewer conversations than that, so
+// this is the most that it can really hold.
+fn Limits.at_one_domain(self) -> Int { min(@per_domain, @conversations) }
+
 // One try at one customer's message. Each is passed back to `finish` or `skip`.
 pub type Turn { pub readonly customer: Int, retry_delay: Duration }
 
@@ -30,12 +37,12 @@ pub type Schedule {
   lanes: List<Lane>,
   lines: Lines,
   calls: Map<Int, Call> = Map(),  // by customer
-  conversations: Int,
-  max_per_domain: Int,
+  limits: Limits,
   slowest_reply: Duration = quiet_after,  // that any server has been seen to give
 }
-  claim @calls.size <= @conversations
-  claim every method { @conversations == old @conversations }
+  claim @calls.size <= @limits.conversations
+  claim every method { @limits == old @limits }
+  claim every lane in @lanes { lane.limits == @limits }
 
   // The lines hold just the places that the lanes have, and each lane counts its own turns.
   claim every tier: Tier, place: Place {
@@ -94,36 +101,31 @@ pub spec fn times_listed(messages: [(Int, Text)], customer: Int) -> Int {
 }
 
 // Takes each customer's position and domain, and the past of each whom an earlier run has tried.
-pub fn Schedule.new(
-  messages: [(Int, Text)],
-  conversations: Int,
-  max_per_domain: Int,
-  pasts: Map<Int, Past> = Map(),
-) -> Schedule {
-  require conversations >= 1
+pub fn Schedule.new(messages: [(Int, Text)], limits: Limits, pasts: Map<Int, Past>) -> Schedule {
+  require limits.conversations >= 1
   proved require every customer: Int { times_listed(messages, customer) <= 1 }
   claim every customer: Int { result.copies(customer) == times_listed(messages, customer) }
-  claim result.conversations == conversations and result.calls.is_empty()
+  claim result.limits == limits and result.calls.is_empty()
 
-  lanes = lanes_for(messages, pasts, min(max_per_domain, conversations))
+  lanes = lanes_for(messages, pasts, limits)
   lines = Lines.new(lanes.map(lane => lane.readiness()))
-  Schedule { lanes, lines, conversations, max_per_domain }
+  Schedule { lanes, lines, limits }
 }
 
-fn lanes_for(messages: [(Int, Text)], pasts: Map<Int, Past>, most_active: Int) -> List<Lane> {
-  claim every lane in result { lane.is_idle() }
+fn lanes_for(messages: [(Int, Text)], pasts: Map<Int, Past>, limits: Limits) -> List<Lane> {
+  claim every lane in result { lane.is_idle() and lane.limits == limits }
   claim every customer: Int {
     result.sum(lane => lane.copies(customer)) == times_listed(messages, customer)
   }
 
   var lanes = Map<Text, Lane>()
   for at, (customer, domain) in messages {
-    invariant every _, lane in lanes { lane.is_idle() }
+    invariant every _, lane in lanes { lane.is_idle() and lane.limits == limits }
     invariant every other: Int {
       lanes.values().sum(lane => lane.copies(other)) == times_listed(messages[..at], other)
     }
 
-    edit lane = lanes.get_or_insert_by(domain, () => Lane { most_active })
+    edit lane = lanes.get_or_insert_by(domain, () => Lane { limits })
     lane.add(pasts.get(customer) else :untried, Message { customer })
   }
 
@@ -147,7 +149,7 @@ pub fn Schedule.is_finished(self) -> Bool {
   @calls.is_empty() and @lines.are_empty()
 }
 
-pub fn Schedule.is_full(self) -> Bool { @calls.size >= @conversations }
+pub fn Schedule.is_full(self) -> Bool { @calls.size >= @limits.conversations }
 
 pub fn Schedule.start(edit self, now: Duration) -> Turn? {
   claim if result is some(turn) {
@@ -161,7 +163,7 @@ pub fn Schedule.start(edit self, now: Duration) -> Turn? {
 
   // The others carry on, whatever the slowed ones are doing.
   claim every lane in old @lanes {
-    if old @calls.size < @conversations
+    if old @calls.size < @limits.conversations
         and lane.is_free(now)
         and lane.pace.gap == 0s
         and lane.has_message_for(now) {
@@ -224,7 +226,7 @@ pub fn Schedule.finish(
     } else if was.is_excused(call.past, feedback, was_named) {
       lane.pace == was.pace and lane.rests_until == was.rests_until
     } else {
-      lane.pace == was.pace.after(feedback, @max_per_domain)
+      lane.pace == was.pace.after(feedback, @limits.per_domain)
         and lane.rests_until >= now + lane.pace.gap
         and lane.rests_until >= was.rests_until
     }
@@ -233,7 +235,7 @@ pub fn Schedule.finish(
   // A first try always counts, and so does an acceptance, or a try that never named the address.
   claim if (old @calls)[turn.customer].past is :untried or feedback is :accepted or not was_named {
     lane_id = (old @calls)[turn.customer].lane_id
-    @lanes[lane_id].pace == (old @lanes)[lane_id].pace.after(feedback, @max_per_domain)
+    @lanes[lane_id].pace == (old @lanes)[lane_id].pace.after(feedback, @limits.per_domain)
   }
 
   // An address that fails again costs those that are waiting for a first try no time.
@@ -257,7 +259,7 @@ pub fn Schedule.finish(
     lane.slow_retries(call, feedback, now)
     lane.regain_place(call)
   } else {
-    lane.set_pace(call, feedback, @max_per_domain, now)
+    lane.set_pace(call, feedback, now)
   }
 
   lane.queue(call.past).active -= 1

@@ -1,7 +1,7 @@
 // Each letter is one customer's domain.
 fn schedule_of(domains: Str, conversations: Int = 4) -> Schedule {
   messages = List.filled_by(domains.size, customer => (customer, "{Char(domains[customer])}"))
-  Schedule.new(messages, conversations, 3)
+  Schedule.new(messages, Limits { conversations, per_domain: 3 }, Map())
 }
 
 fn Schedule.expect_start(edit self, now: Duration, customer: Int) -> Turn {
@@ -225,7 +225,11 @@ test "a fast domain doesn't take what silent ones leave from those that are untr
 fn after_drops(dropped: Int, count: Int, per_domain: Int = 3) -> Schedule {
   pasts =
     Map.of(List.filled_by(dropped, customer => customer), customer => (customer, Past.dropped))
-  Schedule.new(List.filled_by(count, customer => (customer, "a")), 4, per_domain, pasts)
+  Schedule.new(
+    List.filled_by(count, customer => (customer, "a")),
+    Limits { conversations: 4, per_domain },
+    pasts,
+  )
 }
 
 test "a retry that fails adds no gap, and the next waits five gaps or for an acceptance" {
@@ -320,7 +324,8 @@ test "wherever people opt out, those behind them go as if they had never been on
     staying.push((all.size - 1, domain.letter))
   }
 
-  var schedule = Schedule.new(all, 2, 3), plain = Schedule.new(staying, 2, 3)
+  limits = Limits { conversations: 2, per_domain: 3 }
+  var schedule = Schedule.new(all, limits, Map()), plain = Schedule.new(staying, limits, Map())
   var now = 0s, turns = List<Turn>()
   for step in steps.flat_map(step => [:start, step]) {
     match step {

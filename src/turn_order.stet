@@ -60,7 +60,7 @@ fn Schedule.may_start(self, tier: Tier, now: Duration) -> Bool {
 }
 
 // A quiet or slowed domain may stall for minutes, so the other half is kept for the rest.
-fn Schedule.slow_share(self) -> Int { max(@conversations / 2, 1) }
+fn Schedule.slow_share(self) -> Int { max(@limits.conversations / 2, 1) }
 
 // Counts the conversations that are quiet or belong to a slowed domain, and aren't on their way
 // out.
