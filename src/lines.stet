@@ -49,15 +49,21 @@ pub type Lines {
   // The lanes of the healthy line again. The slowest can't overtake, so they have no line.
   by_speed: List<Line>,
 }
-  claim @by_tier.size == 3 and every line in @by_tier { line.is_valid() }
+  claim are_lines(@by_tier)
 
   // The lines hold just the places that the lanes were last given.
   claim every tier: Tier, place: Place {
     @has(tier, place) == (@readiness.get(place.1) is some(lane) and lane.due(tier) == place.0)
   }
 
-pub spec fn Lines.has(self, tier: Tier, place: Place) -> Bool {
-  @by_tier.get(Int(tier)) is some(line) and line.has(place)
+pub spec fn Lines.has(self, tier: Tier, place: Place) -> Bool { is_in_line(@by_tier, tier, place) }
+
+spec fn are_lines(lines: [Line]) -> Bool {
+  lines.size == 3 and every line in lines { line.is_valid() }
+}
+
+spec fn is_in_line(lines: [Line], tier: Tier, place: Place) -> Bool {
+  lines.get(Int(tier)) is some(line) and line.has(place)
 }
 
 pub fn Lines.new(lanes: [Readiness]) -> Lines {
@@ -79,23 +85,45 @@ pub fn Lines.update(edit self, lane_id: LaneId, new: Readiness) {
     readiness == if other == lane_id { new } else { (old @readiness)[other] }
   }
 
-  last = replace(edit @readiness[lane_id], new)
+  leave(edit @by_tier, edit @by_speed, lane_id, @readiness[lane_id])
+  join(edit @by_tier, edit @by_speed, lane_id, new)
+  @readiness[lane_id] = new
+}
+
+fn leave(edit by_tier: List<Line>, edit by_speed: List<Line>, lane_id: LaneId, lane: Readiness) {
+  proved require are_lines(by_tier)
+  claim are_lines(by_tier)
+  claim every tier: Tier, place: Place {
+    is_in_line(by_tier, tier, place)
+      == (is_in_line(old by_tier, tier, place)
+        and not (place.1 == lane_id and lane.due(tier) == place.0))
+  }
+
   for tier in Tier.all {
-    move_in(edit @by_tier[Int(tier)], lane_id, last.due(tier), new.due(tier))
+    if lane.due(tier) is some(due) { _ = by_tier[Int(tier)].remove((due, lane_id)) }
   }
 
-  for rank, edit line in @by_speed {
-    move_in(edit line, lane_id, last.due_at_speed(rank), new.due_at_speed(rank))
+  if lane.speed is not :slowest and lane.healthy is some(due) {
+    _ = by_speed[Int(lane.speed)].remove((due, lane_id))
   }
 }
 
-fn Readiness.due_at_speed(self, rank: Int) -> Duration? {
-  if Int(@speed) == rank { @healthy } else { none }
-}
+fn join(edit by_tier: List<Line>, edit by_speed: List<Line>, lane_id: LaneId, lane: Readiness) {
+  proved require are_lines(by_tier)
+  claim are_lines(by_tier)
+  claim every tier: Tier, place: Place {
+    is_in_line(by_tier, tier, place)
+      == (is_in_line(old by_tier, tier, place)
+        or (place.1 == lane_id and lane.due(tier) == place.0))
+  }
 
-fn move_in(edit line: Line, lane_id: LaneId, from: Duration?, to: Duration?) {
-  if from is some(due) { _ = line.remove((due, lane_id)) }
-  if to is some(due) { _ = line.put((due, lane_id), ()) }
+  for tier in Tier.all {
+    if lane.due(tier) is some(due) { _ = by_tier[Int(tier)].put((due, lane_id), ()) }
+  }
+
+  if lane.speed is not :slowest and lane.healthy is some(due) {
+    _ = by_speed[Int(lane.speed)].put((due, lane_id), ())
+  }
 }
 
 pub fn Lines.are_empty(self) -> Bool {

@@ -44,9 +44,10 @@ pub type Schedule {
   claim every method { @limits == old @limits }
   claim every lane in @lanes { lane.limits == @limits }
 
-  // The lines hold just the places that the lanes have, and each lane counts its own turns.
-  claim every tier: Tier, place: Place {
-    @lines.has(tier, place) == (@lanes.get(place.1) is some(lane) and lane.due(tier) == place.0)
+  // The lines are up to date with every lane, and each lane counts its own turns.
+  claim @lines.readiness.size == @lanes.size
+  claim every lane_id, lane in @lanes {
+    every tier: Tier { @lines.readiness[lane_id].due(tier) == lane.due(tier) }
   }
 
   claim every _, call in @calls { 0 <= call.lane_id < @lanes.size }
