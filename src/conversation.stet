@@ -8,6 +8,7 @@ import smtp
 import tasks
 import ./journal { Standing }
 import ./pace { Feedback }
+import ./past { Answer }
 import ./waits { Waits }
 
 pub data Letter { sender: smtp.Address, recipient: smtp.Address, text: Text, needs_utf8: Bool }
@@ -17,6 +18,10 @@ pub data Outcome {
   feedback: Feedback,
   detail: Text,
   was_named: Bool = false,  // The server knew the recipient, so its answer may be about them alone.
+}
+
+pub fn Outcome.answer(self) -> Answer {
+  Answer { feedback: @feedback, will_retry: @standing is :unsent, was_named: @was_named }
 }
 
 // How a conversation ended.

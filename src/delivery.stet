@@ -110,9 +110,7 @@ pub fn deliver(job: Job, to: Address, notice: Notice) -> Outcome? {
   if not Gate.admit(to.key) { return none }
 
   outcome = converse(job, to, notice)
-
-  // A try that this run's own stop broke off says nothing about the address.
-  was_dropped = outcome.was_named and outcome.feedback is :hard_pushback and not tasks.is_canceled()
+  was_dropped = outcome.answer().is_recorded_as_drop(is_run_stopped: tasks.is_canceled())
   record(job, to.own_key, notice, outcome.standing, outcome.detail, was_dropped)
   if outcome.standing is :unsent { Gate.reopen(to.key) }
   outcome

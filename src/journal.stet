@@ -21,12 +21,14 @@ pub data Entry {
   at: Moment,
 
   // Earlier versions didn't record these.
-  fingerprint: u64? = none,  // of the notice that was tried
-  // The try got a 421, a hang-up or silence once it had named the address.
-  was_dropped: Bool? = none,
+  fingerprint: u64? = none,   // of the notice that was tried
+  was_dropped: Bool? = none,  // by `Answer.is_recorded_as_drop`
 }
 
 Entry is Json { is_saved = true }
+
+// An earlier version didn't say whether a failure was a drop, so any of its failures may have been.
+fn Entry.counts_as_drop(self) -> Bool { @standing is :unsent and @was_dropped != false }
 
 // The last entry of each address.
 pub type History = Map<Key, Entry>
@@ -206,7 +208,7 @@ fn parse(contents: [u8]) -> Parsed {
   while not is_torn_end(contents[offset..]) {
     (line, _) = contents[offset..].cut('\n')
     entry = entry_in(line, offset) else fail Damaged { line: number }
-    if entry.standing is :unsent and entry.was_dropped != false { drops.increment(entry.address) }
+    if entry.counts_as_drop() { drops.increment(entry.address) }
     history[entry.address] = entry
     offset += line.size + 1
     number += 1

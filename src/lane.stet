@@ -1,24 +1,6 @@
 // One domain's messages, and when each may go.
 part of schedule
 
-// What a message's tries say about it. Those of an earlier kind are *likelier* to be accepted, and
-// a message that fails again doesn't hold them up.
-pub type Past =
-  | untried
-  | put_off  // it was deferred, or the try failed before its address was named
-  | cut_off  // to make room
-  | dropped  // its address got a 421, a hang-up or silence
-  | dropped_again
-
-// A try that ends before the address is named says nothing about it.
-table past_after(past: Past, feedback: Feedback, was_named: Bool) -> Past {
-  :untried or :put_off | :hard_pushback | true  => :dropped
-  _                    | :hard_pushback | true  => :dropped_again
-  :dropped             | _              | false => :dropped
-  :dropped_again       | _              | false => :dropped_again
-  _                    | _              | _     => :put_off
-}
-
 // A retry that fails doesn't add to its domain's gap, so the next waits for this many gaps. A
 // domain that fails everyone then gets few more connections than its pace allows.
 const gaps_between_failed_retries = 5
@@ -237,8 +219,8 @@ fn Lane.start(edit self, past: Past, now: Duration) -> Message {
 
 // An address that has failed before says little about its domain by failing again. But once there's
 // nobody likelier to ask, its answers are all that there is to go by.
-fn Lane.is_excused(self, past: Past, feedback: Feedback, was_named: Bool) -> Bool {
-  was_named and feedback is not :accepted and @has_likelier(past)
+fn Lane.is_excused(self, past: Past, answer: Answer) -> Bool {
+  answer.was_named and answer.feedback is not :accepted and @has_likelier(past)
 }
 
 // Slows the messages that are no likelier than this one.

@@ -10,7 +10,8 @@ import ./job { Job }
 import ./journal
 import ./ledger { Row }
 import ./opt_out_watch { OptOutFile, OptOutTurn }
-import ./schedule { Limits, Past, Schedule, Turn }
+import ./past { Past }
+import ./schedule { Limits, Schedule, Turn }
 import ./waits { Waits }
 
 // The date can jump while a timer runs, so a long wait looks at the deadline this often.
@@ -162,16 +163,13 @@ fn waiting_messages(job: Job, rows: [Row]) -> List<(Int, Text)> {
   messages
 }
 
-// What earlier runs have learned about those who are still waiting, by position.
+// What earlier runs have learned about those who are still waiting, by position. Drops under a
+// customer's other names don't count.
 fn pasts_of(job: Job, rows: [Row], drops: Map<Key, Int>) -> Map<Int, Past> {
   var pasts = Map<Int, Past>()
   for position, row in rows {
     if row.status is :waiting and row.last_entry is not none {
-      pasts[position] = match drops.get(address_of(job, position).own_key) {
-        none => :put_off
-        some(1) => :dropped
-        some(_) => :dropped_again
-      }
+      pasts[position] = past.after_restart(drops.get(address_of(job, position).own_key) else 0)
     }
   }
 
@@ -205,15 +203,17 @@ fn take_turn(job: Job, turn: Turn, started: MonotonicTime) {
 
   // Someone who isn't contacted is skipped, and has no say in their domain's pace.
   claim before Turns.skip(skipped) { skipped == turn and delivery.deliver returned none }
-  claim before Turns.finish(finished, _, _, _, _) {
+  claim before Turns.finish(finished, _, _) {
     finished == turn and delivery.deliver returned some(_)
   }
 
   // The message goes back to the schedule exactly if it surely wasn't taken, and wasn't refused.
-  claim before Turns.finish(_, feedback, will_retry, _, was_named) {
-    will_retry == delivery.deliver returned some(Outcome { standing: :unsent, .. })
+  claim before Turns.finish(_, answer, _) {
+    answer.will_retry == delivery.deliver returned some(Outcome { standing: :unsent, .. })
       and every delivery.deliver(_, _, _) returned outcome {
-        if outcome is some(known) { feedback == known.feedback and was_named == known.was_named }
+        if outcome is some(known) {
+          answer.feedback == known.feedback and answer.was_named == known.was_named
+        }
       }
   }
 
@@ -225,8 +225,7 @@ fn take_turn(job: Job, turn: Turn, started: MonotonicTime) {
   tried = with Waits = TurnWaits { turn, started } { delivery.deliver(job, to, notice) }
   outcome = tried else return Turns.skip(turn)
   report(to, outcome)
-  will_retry = outcome.standing is :unsent
-  Turns.finish(turn, outcome.feedback, will_retry, Clock.monotonic() - started, outcome.was_named)
+  Turns.finish(turn, outcome.answer(), Clock.monotonic() - started)
 }
 
 // Waits for a turn, or returns none once there will be no more.

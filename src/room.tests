@@ -1,5 +1,6 @@
 // The rules about making room, checked against a plain record of each domain and conversation.
 import ./pace { Feedback, Pace }
+import ./past { Answer }
 import ./schedule { Limits, Schedule, Turn }
 
 const domain_count = 4
@@ -71,7 +72,8 @@ fn World.end(edit self, position: Int, feedback: Feedback) {
     @was_last_cut_off.swap_remove(talk.turn.customer)
   }
 
-  @schedule.finish(talk.turn, feedback, feedback is :mild_pushback | :hard_pushback, @now)
+  will_retry = feedback is :mild_pushback | :hard_pushback
+  @schedule.finish(talk.turn, Answer { feedback, will_retry, was_named: false }, @now)
   edit domain = @domains[talk.domain]
   domain.pace = domain.pace.after(feedback, 3)
   domain.rests_until = max(domain.rests_until, @now + domain.pace.gap)

@@ -7,6 +7,7 @@ part lane, turn_order, room
 
 import ./lines { LaneId, Lines, Place, Readiness, Speed, Tier, speed_of }
 import ./pace { Feedback, Pace }
+import ./past { Answer, Past }
 
 // How many conversations may be open at once, in all and for each domain.
 pub data Limits { conversations: Int, per_domain: Int }
@@ -198,22 +199,21 @@ pub fn Schedule.start(edit self, now: Duration) -> Turn? {
   Turn { customer, retry_delay: delay }
 }
 
-// `was_named` says whether the try got as far as telling the server the address.
-pub fn Schedule.finish(
-  edit self,
-  turn: Turn,
-  feedback: Feedback,
-  will_retry: Bool,
-  now: Duration,
-  was_named: Bool = false,
-) {
+pub fn Schedule.finish(edit self, turn: Turn, answer: Answer, now: Duration) {
   // The message stays exactly if it's to be retried, and every other one stays.
   claim every customer: Int {
     @copies(customer)
-      == if customer == turn.customer and not will_retry { 0 } else { (old self).copies(customer) }
+      == if customer == turn.customer and not answer.will_retry {
+        0
+      } else {
+        (old self).copies(customer)
+      }
   }
 
-  claim if will_retry and (old @calls)[turn.customer].is_cut_off { @is_spared(turn.customer) }
+  claim if answer.will_retry and (old @calls)[turn.customer].is_cut_off {
+    @is_spared(turn.customer)
+  }
+
   claim every other: Int {
     if other != turn.customer and (old self).is_spared(other) { @is_spared(other) }
   }
@@ -224,26 +224,28 @@ pub fn Schedule.finish(
     call = (old @calls)[turn.customer]
     if lane_id != call.lane_id {
       identical(lane, was)
-    } else if was.is_excused(call.past, feedback, was_named) {
+    } else if was.is_excused(call.past, answer) {
       lane.pace == was.pace and lane.rests_until == was.rests_until
     } else {
-      lane.pace == was.pace.after(feedback, @limits.per_domain)
+      lane.pace == was.pace.after(answer.feedback, @limits.per_domain)
         and lane.rests_until >= now + lane.pace.gap
         and lane.rests_until >= was.rests_until
     }
   }
 
   // A first try always counts, and so does an acceptance, or a try that never named the address.
-  claim if (old @calls)[turn.customer].past is :untried or feedback is :accepted or not was_named {
+  claim if (old @calls)[turn.customer].past is :untried
+      or answer.feedback is :accepted
+      or not answer.was_named {
     lane_id = (old @calls)[turn.customer].lane_id
-    @lanes[lane_id].pace == (old @lanes)[lane_id].pace.after(feedback, @limits.per_domain)
+    @lanes[lane_id].pace == (old @lanes)[lane_id].pace.after(answer.feedback, @limits.per_domain)
   }
 
   // An address that fails again costs those that are waiting for a first try no time.
   claim every lane_id, was in old @lanes {
     if (old @calls)[turn.customer].past is not :untried
-        and was_named
-        and feedback is not :accepted
+        and answer.was_named
+        and answer.feedback is not :accepted
         and was.queue(:untried).waiting.size > 0 {
       lane = @lanes[lane_id]
       lane.pace == was.pace
@@ -253,19 +255,21 @@ pub fn Schedule.finish(
   }
 
   call = @calls.swap_remove(turn.customer) else panic("a turn is ended once")
-  if feedback is not :hard_pushback { @slowest_reply = max(@slowest_reply, call.longest_wait) }
+  if answer.feedback is not :hard_pushback {
+    @slowest_reply = max(@slowest_reply, call.longest_wait)
+  }
 
   edit lane = @lanes[call.lane_id]
-  if lane.is_excused(call.past, feedback, was_named) {
-    lane.slow_retries(call, feedback, now)
+  if lane.is_excused(call.past, answer) {
+    lane.slow_retries(call, answer.feedback, now)
     lane.regain_place(call)
   } else {
-    lane.set_pace(call, feedback, now)
+    lane.set_pace(call, answer.feedback, now)
   }
 
   lane.queue(call.past).active -= 1
-  if will_retry {
-    past = if call.is_cut_off { :cut_off } else { past_after(call.past, feedback, was_named) }
+  if answer.will_retry {
+    past = call.past.after(answer, call.is_cut_off)
     delay = pace.next_retry_delay(turn.retry_delay)
     lane.add(past, Message { customer: turn.customer, due: now + delay, delay })
   }
