@@ -4,7 +4,8 @@ import server/scenarios {
   CommandResult, kill, power_loss, read_file, remove_file, run_command, start_command, wait,
   write_file,
 }
-import ./scene { Server, config, kept, messages_to, with_job }
+import ./job_files { Settings, journal_heading, ledger_heading, past_deadline, write_settings }
+import ./scene { Server, kept, messages_to, with_job }
 
 with scenarios, Server = scene.new_diary()
 
@@ -19,7 +20,7 @@ test "rows that disagree are held back and reported, until the first may win" {
 
     expect kept() == ["bo@a.example"]
 
-    write_file("job/job.json", config(`,"first_wins":["Name"]`))
+    write_settings(Settings { first_wins: ["Name"] })
     expect run_command("send job") == CommandResult { stdout: "2 accepted\n" }
     expect Server.seen().any(seen => seen.event.message.ends_with("\n\nAnn at ann@a.example\n"))
   })
@@ -27,10 +28,10 @@ test "rows that disagree are held back and reported, until the first may win" {
 
 test "a name in first_wins that isn't a column refuses the job, even if it has no rows" {
   with_job(each("ann@a.example,Ann", ""), () => {
-    write_file("job/job.json", config(`,"first_wins":["name","EMAIL"]`))
+    write_settings(Settings { first_wins: ["name", "EMAIL"] })
     expect run_command("status job").exit_code == 0
 
-    write_file("job/job.json", config(`,"first_wins":["name","nmae"]`))
+    write_settings(Settings { first_wins: ["name", "nmae"] })
     expect run_command(each("status job", "send job")) == CommandResult {
       exit_code: 2,
       stderr: "mailer: job.json: \"first_wins\" has nmae, which isn't a column of recipients.csv\n",
@@ -74,8 +75,7 @@ test "a detail gives the first reason that applies" {
 
     result = run_command("status job")
     expect result.exit_code == 0
-    expect result.stdout == """
-      address,status,detail,time,lines
+    expect result.stdout == ledger_heading + """
       "ann@a.example","suppressed","held back: no value for account, price on line 3","","2 3 4"
       "bo@a.example","suppressed","held back: rows disagree on plan, name","","5 6"
       "cy@a.example","suppressed","held back: no value for plan","","7 8"
@@ -145,7 +145,7 @@ test "a customer's one message names each of their accounts" {
 
 test "preview prints the notice for any spelling of an address, and contacts nobody" {
   with_accounts(() => {
-    if each(false, true) { write_file("job/job.json", config().replace("2027", "2020")) }
+    if each(false, true) { write_settings(Settings { deadline: past_deadline }) }
     expect run_command("preview job {each("ann@A.EXAMPLE", "' an\u{200b}n@a.example. '")}")
       == CommandResult { stdout: "To: Ann@a.example\nSubject: New terms for Ann\n\n{text_for_ann}" }
     expect Server.seen().is_empty() and read_file("job/out/journal") is none
@@ -154,7 +154,7 @@ test "preview prints the notice for any spelling of an address, and contacts nob
 
 test "first_wins has no effect inside a section, and a value is never read as a marker" {
   with_job("", () => {
-    write_file("job/job.json", config(`,"first_wins":["NAME"]`).replace("2027", "2020"))
+    write_settings(Settings { deadline: past_deadline, first_wins: ["NAME"] })
     write_file(
       "job/notice.txt",
       """
@@ -238,7 +238,7 @@ test "preview works during a run" {
 test "preview fails wherever status does, even for an address that isn't on the list" {
   (file, contents) = each(
     ("out/journal", "damaged"),
-    ("out/journal", "mailer journal 1\n"),
+    ("out/journal", journal_heading),
     ("out/journal", ""),
     ("opt-out.txt", "Bo"),
     ("opt-out.txt", ""),
@@ -381,8 +381,7 @@ test "what an earlier version sent is never marked" {
 
     result = run_command("status job")
     expect result.exit_code == 0
-    expect result.stdout == """
-      address,status,detail,time,lines
+    expect result.stdout == ledger_heading + """
       "ann@a.example","accepted","250 queued","2026-12-31T09:00:00.234567Z","2 3"
       "bo@a.example","suppressed","held back: rows disagree on name","","4 5"
 

@@ -3,8 +3,9 @@
 import csv
 import server/scenarios { CommandResult, run_command, write_file }
 import ./customers
+import ./job_files { Settings, write_settings }
 import ./ledger
-import ./scene { Server, config, messages_to, with_job }
+import ./scene { Server, messages_to, with_job }
 import ./template { Template }
 
 with scenarios, Server = scene.new_diary()
@@ -59,10 +60,9 @@ fn Draft.notice(self) -> Text {
 }
 
 fn Draft.write(self) {
-  first_wins = @first_wins.map(column => "\"{column.name}\"").join(",")
   write_file("job/recipients.csv", @list())
   write_file("job/notice.txt", @notice())
-  write_file("job/job.json", config(",\"first_wins\":[{first_wins}]"))
+  write_settings(Settings { first_wins: @first_wins.map(column => "{column.name}") })
 }
 
 fn Draft.columns(self, is_section: Bool) -> List<Column> {

@@ -1,6 +1,7 @@
 // How many connections are open at once, as the servers count them.
-import server/scenarios { run_command, start_command, wait, write_file, read_file }
-import ./slow_scene { Habit, Mailbox, Objection, Servers, Stage, with_job }
+import server/scenarios { run_command, start_command, wait, write_file }
+import ./job_files { Settings, write_settings }
+import ./slow_scene { Habit, Mailbox, Objection, Servers, Stage, settings_for, with_job }
 
 with scenarios, Servers = slow_scene.new_tally()
 
@@ -27,30 +28,33 @@ test "no more conversations are held than the job allows" {
 
 test "a domain has no more conversations than the job allows each" {
   limit = each(1, 3)
-  with_job(mailboxes([Habit { delay: 1s }], 20), 1m, () => {
-    config = read_file("job/job.json") else panic("there's a job")
-    write_file("job/job.json", "\{\"conversations_per_domain\":{limit},{config.trim_prefix("\{")}")
+  list = mailboxes([Habit { delay: 1s }], 20)
+  with_job(list, 1m, () => {
+    write_settings(Settings { ..settings_for(list, 1m), conversations_per_domain: limit })
     expect run_command("send job").stdout == "20 accepted\n"
     expect Servers.most_open() == limit
   })
 }
 
 test "a domain and its alias share the main domain's server and its conversations" {
-  with_job(
-    [Mailbox { address: "0@mail.example", habit: Habit { stage: :end, delay: 50ms } }],
-    1m,
-    () => {
-      // Nothing listens at the default server, so only the main domain's can take a message.
-      config = (read_file("job/job.json") else panic("there's a job")).replace(":2525", ":9")
-      more = `{"conversations_per_domain":2,"aliases":{"oldmail.example":"mail.example"},`
-      write_file("job/job.json", more + config.trim_prefix("\{"))
-      list = List.filled_by(200, n => "{n}@{if n < 100 { "oldmail" } else { "mail" }}.example")
-      write_file("job/recipients.csv", "email\n{list.join("\n")}")
-      expect run_command("send job").stdout == "200 accepted\n"
-      expect Servers.kept().map(kept => kept.address).sorted() == list.sorted()
-      expect Servers.most_open() == 2
-    },
-  )
+  main_domain: List<Mailbox> = [
+    Mailbox { address: "0@mail.example", habit: Habit { stage: :end, delay: 50ms } },
+  ]
+  with_job(main_domain, 1m, () => {
+    // Nothing listens at the default server, so only the main domain's can take a message.
+    write_settings(Settings {
+      ..settings_for(main_domain, 1m),
+      server: "127.0.0.1:9",
+      aliases: Map.of_pairs([("oldmail.example", "mail.example")]),
+      conversations_per_domain: 2,
+    })
+
+    list = List.filled_by(200, n => "{n}@{if n < 100 { "oldmail" } else { "mail" }}.example")
+    write_file("job/recipients.csv", "email\n{list.join("\n")}")
+    expect run_command("send job").stdout == "200 accepted\n"
+    expect Servers.kept().map(kept => kept.address).sorted() == list.sorted()
+    expect Servers.most_open() == 2
+  })
 }
 
 test "a connection is closed however its conversation ends" {

@@ -1,42 +1,41 @@
 // Jobs whose settings give a mail domain more than one name.
-import server/scenarios {
-  CommandResult, read_file, remove_file, run_command, start_command, wait, write_file,
+import server/scenarios { CommandResult, remove_file, run_command, start_command, wait, write_file }
+import ./job_files {
+  Settings, json_with_mistake, ledger_heading, notice_with_accounts, read_journal, statuses,
+  write_settings,
 }
-import ./scene { Server, config, kept, messages_to, offers, statuses, with_job }
+import ./scene { Server, kept, messages_to, offers, with_job }
 
 with scenarios, Server = scene.new_diary()
 
-const one_alias = `{"oldmail.example":"mail.example"}`
+const one_alias: Pairs = [("oldmail.example", "mail.example")]
 
 const ann_and_bo =
   "Ann@oldmail.example,Ann,1001\nbo@mail.example,Bo,1002\nann@mail.example,Ann,1003"
 
-const heading = "address,status,detail,time,lines\n"
+// Each alias, and its main domain.
+type Pairs = List<(Text, Text)>
 
-fn set_aliases(aliases: Str, more: Str = "") {
-  write_file("job/job.json", config(",\"aliases\":{aliases}{more}"))
-}
+fn settings_with(aliases: Pairs) -> Settings { Settings { aliases: Map.of_pairs(aliases) } }
+fn set_aliases(aliases: Pairs) { write_settings(settings_with(aliases)) }
 
 fn set_list(rows: Str) {
   write_file("job/recipients.csv", "email,name,account\n{rows}\n")
 }
 
-fn with_aliases(aliases: Str, rows: Str, rules: [Str] = [], story: fn()) {
+fn with_aliases(aliases: Pairs, rows: Str, rules: [Str] = [], story: fn()) {
   with_job("", rules, () => {
     set_aliases(aliases)
     set_list(rows)
-    write_file(
-      "job/notice.txt",
-      "Subject: New terms\n\nDear \{\{name}},\n\{\{#rows}}\nAccount \{\{account}}\n\{\{/rows}}\n",
-    )
+    write_file("job/notice.txt", notice_with_accounts)
     story()
   })
 }
 
 test "the setting may be empty" {
-  with_aliases(`{}`, ann_and_bo, () => {
+  with_aliases([], ann_and_bo, () => {
     result = run_command("status job")
-    expect result.exit_code == 0 and result.stdout == heading + """
+    expect result.exit_code == 0 and result.stdout == ledger_heading + """
       "Ann@oldmail.example","waiting","not tried","","2"
       "bo@mail.example","waiting","not tried","","3"
       "ann@mail.example","waiting","not tried","","4"
@@ -45,8 +44,9 @@ test "the setting may be empty" {
   })
 }
 
-fn expect_refused(aliases: Str, problem: Str) {
-  with_aliases(aliases, ann_and_bo, () => {
+fn expect_refused(settings_json: Str, problem: Str) {
+  with_aliases([], ann_and_bo, () => {
+    write_file("job/job.json", settings_json)
     expect run_command(each("status job", "send job"))
       == CommandResult { exit_code: 2, stderr: "mailer: job.json: \"aliases\" has {problem}\n" }
   })
@@ -54,39 +54,48 @@ fn expect_refused(aliases: Str, problem: Str) {
 
 test "both sides have to be domains" {
   name = each("ann@mail.example", "*.example", "", "ｏldmail.example")
-  aliases = each("\{\"oldmail.example\":\"{name}\"}", "\{\"{name}\":\"mail.example\"}")
-  expect_refused(aliases, "\"{name}\", which isn't a domain")
+  alias: (Text, Text) = each(("oldmail.example", name), (name, "mail.example"))
+  expect_refused(settings_with([alias]).json(), "\"{name}\", which isn't a domain")
 }
 
 test "an alias can't be given twice" {
-  aliases = `{"oldmail.example":"mail.example","OLDMAIL.example":"mail.example"}`
-  expect_refused(aliases, "OLDMAIL.example twice")
+  aliases: Pairs = [("oldmail.example", "mail.example"), ("OLDMAIL.example", "mail.example")]
+  expect_refused(settings_with(aliases).json(), "OLDMAIL.example twice")
 }
 
 test "nor can it in one spelling, which the JSON's reader refuses" {
-  with_aliases(`{"a.example":"b.example","a.example":"c.example"}`, ann_and_bo, () => {
+  with_aliases([], ann_and_bo, () => {
+    repeated = `"aliases":{"a.example":"b.example","a.example":"c.example"}`
+    write_file("job/job.json", json_with_mistake(repeated))
     result = run_command("status job")
     expect result.exit_code == 2 and result.stdout == "" and result.stderr.contains("appears twice")
   })
 }
 
 test "a main domain can't be an alias, even its own" {
-  aliases = each(
-    `{"oldmail.example":"mail.example","Mail.example":"newmail.example"}`,
-    `{"mail.example":"newmail.example","oldmail.example":"MAIL.example"}`,
-    `{"mail.example":"Mail.example."}`,
+  aliases: Pairs = each(
+    [("oldmail.example", "mail.example"), ("Mail.example", "newmail.example")],
+    [("mail.example", "newmail.example"), ("oldmail.example", "MAIL.example")],
+    [("mail.example", "Mail.example.")],
   )
-  expect_refused(aliases, "mail.example as both a main domain and an alias")
+  expect_refused(settings_with(aliases).json(), "mail.example as both a main domain and an alias")
 }
 
 test "aliases of the wrong shape are named too" {
   aliases = each(`["a.example"]`, `null`, `{"a.example":1}`, `{"a.example":["b.example"]}`)
-  expect_refused(aliases, "to give each alias one main domain, in quotes")
+  expect_refused(
+    json_with_mistake("\"aliases\":{aliases}"),
+    "to give each alias one main domain, in quotes",
+  )
 }
 
 test "an alias can't have a server of its own" {
   with_aliases(one_alias, ann_and_bo, () => {
-    set_aliases(one_alias, `,"servers":{"OLDMAIL.example":"127.0.0.1:10"}`)
+    write_settings(Settings {
+      ..settings_with(one_alias),
+      servers: Map.of_pairs([("OLDMAIL.example", "127.0.0.1:10")]),
+    })
+
     expect run_command("status job") == CommandResult {
       exit_code: 2,
       stderr: "mailer: job.json: \"aliases\" has OLDMAIL.example, so it can't have a server\n",
@@ -107,7 +116,7 @@ test "pushback under one name slows the others, and no subdomain" {
 test "rows that differ only by an alias are one customer" {
   with_aliases(one_alias, ann_and_bo, () => {
     result = run_command("status job")
-    expect result.exit_code == 0 and result.stdout == heading + """
+    expect result.exit_code == 0 and result.stdout == ledger_heading + """
       "Ann@oldmail.example","waiting","not tried","","2 4"
       "bo@mail.example","waiting","not tried","","3"
 
@@ -124,16 +133,20 @@ test "aliases match in any spelling, need no row at the main domain, and merge n
     di@mail.example,Di,5
     di@oldmail.example,Diana,6
     """
-  with_aliases(`{"OldMail.Example.":"MAIL.example","müller.example":"mail.example"}`, rows, () => {
-    result = run_command("status job")
-    expect result.exit_code == 0 and result.stdout == heading + """
-      "cy@xn--mller-kva.example","waiting","not tried","","2 3"
-      "cy@eu.oldmail.example","waiting","not tried","","4"
-      "cy+shop@mail.example","waiting","not tried","","5"
-      "di@mail.example","suppressed","held back: rows disagree on name","","6 7"
+  with_aliases(
+    [("OldMail.Example.", "MAIL.example"), ("müller.example", "mail.example")],
+    rows,
+    () => {
+      result = run_command("status job")
+      expect result.exit_code == 0 and result.stdout == ledger_heading + """
+        "cy@xn--mller-kva.example","waiting","not tried","","2 3"
+        "cy@eu.oldmail.example","waiting","not tried","","4"
+        "cy+shop@mail.example","waiting","not tried","","5"
+        "di@mail.example","suppressed","held back: rows disagree on name","","6 7"
 
-      """
-  })
+        """
+    },
+  )
 }
 
 const anns_notice = "Subject: New terms\n\nDear Ann,\nAccount 1001\nAccount 1003\n"
@@ -177,7 +190,7 @@ test "release takes the address under any of its names, and counts the customer 
   })
 }
 
-const two_aliases = `{"oldmail.example":"mail.example","older.example":"mail.example"}`
+const two_aliases: Pairs = [("oldmail.example", "mail.example"), ("older.example", "mail.example")]
 const names: [Str] = ["ann@mail.example", "ann@oldmail.example", "ann@older.example"]
 
 test "an opt-out under any name covers them all" {
@@ -205,7 +218,7 @@ test "a new alias doesn't send the notice again, whichever names the list now ha
     ("*:end:hang_up:1", "1 uncertain\n"),
     ("*:end:refuse:1", "1 refused\n"),
   )
-  with_aliases(`{}`, "{mailed},Ann,1", [rule], () => {
+  with_aliases([], "{mailed},Ann,1", [rule], () => {
     expect run_command("send job").stdout == summary
     set_aliases(two_aliases)
     set_list("{listed},Ann,1")
@@ -224,7 +237,7 @@ test "what may have arrived under one name isn't hidden by another" {
   )
   (one, other) = each((names[0], names[1]), (names[1], names[0]))
   rules: [Str] = ["{one}:end:{first}", "{other}:end:{second}"]
-  with_aliases(`{}`, "ann@mail.example,Ann,1\nann@oldmail.example,Ann,2", rules, () => {
+  with_aliases([], "ann@mail.example,Ann,1\nann@oldmail.example,Ann,2", rules, () => {
     expect run_command("send job").exit_code == 1
     set_aliases(one_alias)
     for _ in 0..2 {
@@ -240,7 +253,7 @@ test "what may have arrived under one name isn't hidden by another" {
 
 test "of two accepted notices, the later is compared with the customer's rows" {
   (earlier, later) = each((names[0], names[1]), (names[1], names[0]))
-  with_aliases(`{}`, "{earlier},Ann,1", () => {
+  with_aliases([], "{earlier},Ann,1", () => {
     expect run_command("send job").exit_code == 0
     set_list("{later},Ann,1\n{later},Ann,2")
     expect run_command("send job").exit_code == 0
@@ -252,7 +265,7 @@ test "of two accepted notices, the later is compared with the customer's rows" {
 
 test "release frees every name that was tried, and one message then goes" {
   rules: [Str] = ["ann@oldmail.example:end:refuse:1", "ann@mail.example:end:hang_up:1"]
-  with_aliases(`{}`, ann_and_bo, rules, () => {
+  with_aliases([], ann_and_bo, rules, () => {
     expect run_command("send job").stdout == "1 accepted, 1 refused, 1 uncertain\n"
     set_aliases(two_aliases)
     expect run_command("release job {each(names)}") == CommandResult { stdout: "1 released\n" }
@@ -266,8 +279,8 @@ test "another main domain doesn't send the notice again" {
     expect run_command("send job").exit_code == 0
     set_aliases(
       each(
-        `{"mail.example":"oldmail.example"}`,
-        `{"mail.example":"new.example","oldmail.example":"new.example"}`,
+        [("mail.example", "oldmail.example")],
+        [("mail.example", "new.example"), ("oldmail.example", "new.example")],
       )
     )
     expect run_command("send job") == CommandResult { stdout: "2 accepted\n" }
@@ -278,7 +291,7 @@ test "another main domain doesn't send the notice again" {
 test "once an alias is taken away, only the name that wasn't mailed gets a notice" {
   with_aliases(one_alias, ann_and_bo, () => {
     expect run_command("send job").exit_code == 0
-    set_aliases(`{}`)
+    set_aliases([])
     expect run_command("send job").stdout == "3 accepted\n"
     expect kept() == ["ann@mail.example", "ann@oldmail.example", "bo@mail.example"]
   })
@@ -289,7 +302,7 @@ test "the job stops if the ledger relied on an alias that's taken away" {
     expect run_command("send job").exit_code == 0
     set_list("ann@mail.example,Ann,1")
     expect run_command("send job").exit_code == 0
-    set_aliases(`{}`)
+    set_aliases([])
     result = run_command("send job")
     expect result.exit_code == 3 and result.stderr.contains("alias") and kept().size == 1
 
@@ -299,9 +312,9 @@ test "the job stops if the ledger relied on an alias that's taken away" {
 }
 
 test "an alias doesn't hide an older journal" {
-  with_aliases(`{}`, "ann@mail.example,Ann,1", () => {
+  with_aliases([], "ann@mail.example,Ann,1", () => {
     expect run_command("send job").exit_code == 0
-    older = read_file("job/out/journal") else panic("there's a journal")
+    older = read_journal()
     lost = each("ann@oldmail.example", "bo@oldmail.example")
     set_list("ann@mail.example,Ann,1\n{lost},Ann,2")
     expect run_command("send job").exit_code == 0

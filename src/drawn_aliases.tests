@@ -1,8 +1,9 @@
 // Drawn jobs whose list, opt-outs and aliases change between runs, which are compared with a plain
 // model of who is the same person.
 import csv
-import server/scenarios { read_file, run_command, write_file }
-import ./scene { Server, config, offers, with_job }
+import server/scenarios { run_command, write_file }
+import ./job_files { Settings, read_ledger, write_settings }
+import ./scene { Server, offers, with_job }
 
 with scenarios, Server = scene.new_diary()
 
@@ -51,10 +52,9 @@ fn Model.set_up(edit self, round: Round) {
   @joined.extend(round.joins)
   if round.main is some(domain) { @joined.add(domain) }
   main = round.main?.text else "new.example"
-  aliases = @joined.keys()
-    .filter(domain => domain.text != main)
-    .map(domain => "\"{domain.text.upper_ascii()}.\":\"{main}\"")
-  write_file("job/job.json", config(",\"aliases\":\{{aliases.join(",")}}"))
+  names = @joined.keys().filter(domain => domain.text != main)
+  aliases = Map.of(names, domain => ("{domain.text.upper_ascii()}.", "{main}"))
+  write_settings(Settings { aliases })
   write_file(
     "job/recipients.csv",
     "email,name\n" + round.rows.map(row => "{row.text()},A\n").join(""),
@@ -99,7 +99,7 @@ test "whatever is added to the aliases, just the model's addresses are mailed" (
 
       expected = model.send(round)
       expect run_command("send job").exit_code <= 1
-      ledger = csv.rows(read_file("job/out/ledger.csv") else panic("there's a ledger"), ',')
+      ledger = csv.rows(read_ledger(), ',')
       expect ledger[1..].map(row => (row[0], row[1], row[4])) == expected
       expect offers("").map(seen => seen.event.recipient).sorted() == model.offered.sorted()
     }

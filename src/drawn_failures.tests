@@ -1,6 +1,7 @@
 // Drawn mixes of addresses that fail once, always or never, all at one domain.
 import server/scenarios { start_command, wait, write_file }
-import ./scene { Server, config, kept, offers, with_job }
+import ./job_files { Settings, write_settings }
+import ./scene { Server, kept, offers, with_job }
 
 with scenarios, Server = scene.new_diary()
 
@@ -52,8 +53,11 @@ test "whoever keeps failing costs the rest only a first failure, even after a re
   first_failures = 5s + 2s * Int(2).pow(odd.size) + reply_time * ignored * 3
 
   with_job("", rules.map(rule => rule[..]), () => {
-    limits = ",\"reply_seconds\":{reply_time.seconds()},\"conversations_per_domain\":{per_domain}"
-    write_file("job/job.json", config(limits))
+    write_settings(Settings {
+      reply_seconds: reply_time.seconds(),
+      conversations_per_domain: per_domain,
+    })
+
     send(list + crowd("last", 20), first_failures)
     expect kept() == (owed + crowd("last", 20)).sorted()
 
@@ -72,7 +76,7 @@ test "a domain that hangs up on everyone is slowed, whatever they've been throug
   list = crowd("old", 5)
   rules = list.map(address => "{address}:{earlier.rule.trim_suffix(":1")}:1")
   with_job("", (rules + ["*:recipient:hang_up"]).map(rule => rule[..]), () => {
-    write_file("job/job.json", config(`,"reply_seconds":1`))
+    write_settings(Settings { reply_seconds: 1 })
     send(list, 1m * first_run_minutes)
     before = offers("").size
     send(list + crowd("new", if has_newcomers { 20 } else { 0 }), 1m)

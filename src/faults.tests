@@ -1,7 +1,8 @@
 // Runs with kills, power cuts, a failing disk and a bad network, which the simulator supplies.
 import tasks
 import server/scenarios { power_loss, run_command, write_file }
-import ./scene { Server, config, kept, offers, statuses, with_job }
+import ./job_files { Settings, distant_deadline, statuses, write_settings }
+import ./scene { Server, kept, offers, with_job }
 
 with scenarios, Server = scene.new_diary()
 
@@ -23,7 +24,7 @@ fn check_rules_after(rules: [Str], story: fn()) {
     story()
 
     // A fault may have used up the time, or moved the date.
-    write_file("job/job.json", config().replace("2027", "2037"))
+    write_settings(Settings { deadline: distant_deadline })
     expect run_command("send job").exit_code == 1
 
     for position, address in mailed {
@@ -46,7 +47,7 @@ test "whatever fails, nobody gets two copies and the ledger is true" {
 test "whatever fails while room is made, nobody gets two copies and the ledger is true" {
   check_rules_after(["*:data:stall:2"], () => {
     // The conversations of a.example and c.example stall while b.example waits.
-    write_file("job/job.json", config(`,"conversations":2`))
+    write_settings(Settings { conversations: 2 })
     write_file("job/recipients.csv", "email,name\n{rows.replace("bo@a", "ed@c.example,Ed\nbo@a")}")
     _ = simulate(() => run_command("send job"))
     write_file("job/recipients.csv", "email,name\n{rows}")
@@ -70,11 +71,11 @@ test "a power cut after a run loses nothing that it sent" {
 
 test "whatever fails, nobody gets a second copy once their list has another name for them" {
   with_job("ann@old.example,Ann\nann@a.example,Ann", ["*:end:defer:1"], () => {
-    aliases = `,"aliases":{"old.example":"a.example"}`
-    write_file("job/job.json", config(aliases))
+    settings = Settings { aliases: Map.of_pairs([("old.example", "a.example")]) }
+    write_settings(settings)
     _ = simulate(() => run_command("send job"))
 
-    write_file("job/job.json", config(aliases).replace("2027", "2037"))
+    write_settings(Settings { ..settings, deadline: distant_deadline })
     write_file("job/recipients.csv", "email,name\nann@a.example,Ann")
     expect run_command("send job").exit_code <= 1
     expect (statuses() == ["accepted"] and kept().size == 1)

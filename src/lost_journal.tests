@@ -6,7 +6,11 @@ import server/scenarios {
   CommandResult, read_file, read_file_bytes, remove_file, run_command, start_command, wait,
   write_file,
 }
-import ./scene { Server, config, kept, statuses, with_job }
+import ./job_files {
+  Settings, journal_heading, ledger_heading, past_deadline, read_journal, read_ledger, statuses,
+  write_settings,
+}
+import ./scene { Server, kept, with_job }
 
 with scenarios, Server = scene.new_diary()
 
@@ -17,7 +21,7 @@ type Loss = removed | keeps_lines(u8) | keeps_bytes(u16)
 type Minute = Int where 0 <= it <= 59
 
 fn lose(loss: Loss) {
-  text = read_file("job/out/journal") else panic("there's a journal")
+  text = read_journal()
   lines = text.lines().map(line => "{line}\n")
   match loss {
     :removed => remove_file("job/out/journal")
@@ -64,13 +68,13 @@ test "a person can start a job afresh by emptying out/" {
 test "an older journal that's put back between runs doesn't mail anyone again" {
   with_job("ann@a.example,Ann", () => {
     expect run_command("send job").exit_code == 0
-    older = read_file("job/out/journal") else panic("there's a journal")
+    older = read_journal()
     write_file(
       "job/recipients.csv",
       "email,name\nann@a.example,Ann\nbo@a.example,B\ncy@a.example,C",
     )
     expect run_command("send job").exit_code == 0
-    newer = read_file("job/out/journal") else panic("there's a journal")
+    newer = read_journal()
     ledger = read_file("job/out/ledger.csv")
     seen = Server.seen().size
 
@@ -88,14 +92,12 @@ test "an older journal that's put back between runs doesn't mail anyone again" {
   })
 }
 
-const heading = "address,status,detail,time,lines\n"
-
 // Runs a command on a job that has this ledger, and a journal with no entries.
 fn run_beside(ledger: [u8], command: Str, is_over: Bool = false) -> CommandResult {
   var result = CommandResult {}
   with_job("ann@a.example,Ann\nbo@a.example,Bo", () => {
-    if is_over { write_file("job/job.json", config().replace("2027", "2020")) }
-    write_file("job/out/journal", "mailer journal 1\n")
+    if is_over { write_settings(Settings { deadline: past_deadline }) }
+    write_file("job/out/journal", journal_heading)
     write_file("job/out/ledger.csv", ledger)
     result = run_command(command)
   })
@@ -104,7 +106,7 @@ fn run_beside(ledger: [u8], command: Str, is_over: Bool = false) -> CommandResul
 }
 
 test "status names an accepted address that the journal has lost" {
-  ledger = heading + """
+  ledger = ledger_heading + """
     "ann@a.example","expired","not tried","","2"
     "bo@a.example","accepted","250 ok","2019-12-31T09:00:00Z","3"
 
@@ -114,7 +116,7 @@ test "status names an accepted address that the journal has lost" {
 }
 
 test "a run after the deadline doesn't make an uncertain message expired" {
-  ledger = heading + """
+  ledger = ledger_heading + """
     "ann@a.example","uncertain","hung up at end of data","2019-12-31T09:00:00Z","2"
     "bo@a.example","expired","not tried","","3"
 
@@ -124,13 +126,13 @@ test "a run after the deadline doesn't make an uncertain message expired" {
 }
 
 test "the journal needn't have those who are expired or suppressed" {
-  ledger = heading + """
+  ledger = ledger_heading + """
     "ann@a.example","expired","not tried","","2"
     "bo@a.example","suppressed","held back: no value for name","","3"
 
     """
   result = run_beside(ledger, "status job")
-  expect result.exit_code == 0 and result.stdout == heading + """
+  expect result.exit_code == 0 and result.stdout == ledger_heading + """
     "ann@a.example","waiting","not tried","","2"
     "bo@a.example","waiting","not tried","","3"
 
@@ -142,8 +144,8 @@ test "a ledger that can't be read as one is ignored" {
     concat([""]),
     concat(["notes\nann@a.example"]),
     concat(["who,what\nann@a.example,accepted"]),
-    concat([heading, "ann@a.example,accepted,,,2\n\"bo@a.exa"]),
-    concat([heading, "ann@a.example,accepted,", [0xff], ",,2\n"]),
+    concat([ledger_heading, "ann@a.example,accepted,,,2\n\"bo@a.exa"]),
+    concat([ledger_heading, "ann@a.example,accepted,", [0xff], ",,2\n"]),
   )
   expect run_beside(ledger, "send job") == CommandResult { stdout: "2 accepted\n" }
 }
@@ -183,7 +185,7 @@ type People = List<(Spelling, Fate)> where it.size <= 4
 
 // The status of each row by the journal alone, with the ledger out of the way.
 fn statuses_by_journal() -> List<Text> {
-  ledger = read_file("job/out/ledger.csv") else panic("there's a ledger")
+  ledger = read_ledger()
   remove_file("job/out/ledger.csv")
   shown = run_command("status job").stdout
   write_file("job/out/ledger.csv", ledger)
@@ -204,7 +206,7 @@ test "a command runs only if the journal has all that the ledger says was sent" 
   with_job(list, fates.map(rule => rule[..]), () => {
     expect run_command("send job").exit_code == 1
     whole = read_file_bytes("job/out/journal") else panic("there's a journal")
-    entries_size = whole.size - "mailer journal 1\n".size
+    entries_size = whole.size - journal_heading.size
     older = whole[..whole.size - Int(bytes_lost) % (entries_size + 1)]
     write_file("job/out/journal", older)
     (listed, recorded) = (statuses(), statuses_by_journal())

@@ -2,7 +2,8 @@ import server/scenarios {
   CommandResult, kill, move_clock, power_loss, read_file, remove_file, run_command, start_command,
   wait, write_file,
 }
-import ./scene { Server, config, kept, offers, statuses, with_job }
+import ./job_files { Settings, journal_heading, statuses, usual_deadline, write_settings }
+import ./scene { Server, kept, offers, with_job }
 
 with scenarios, Server = scene.new_diary()
 
@@ -109,7 +110,7 @@ test "a domain that pushes back is slowed, and the others aren't" {
 test "a third domain gets no offer until one of two conversations makes room" {
   rows = crowd("a.example", 2) + crowd("b.example", 2) + crowd("c.example", 2)
   with_job(rows, ["*:data:stall"], () => {
-    write_file("job/job.json", config(`,"conversations":2`))
+    write_settings(Settings { conversations: 2 })
     _ = start_command("send job")
     wait(4s)
     expect offers("").size == 2
@@ -123,7 +124,7 @@ test "a third domain gets no offer until one of two conversations makes room" {
 
 test "a domain can have a server of its own" {
   with_job("ann@a.example,Ann\nbo@b.example,Bo", () => {
-    write_file("job/job.json", config(`,"servers":{"B.example":"127.0.0.1:9"}`))
+    write_settings(Settings { servers: Map.of_pairs([("B.example", "127.0.0.1:9")]) })
     expect run_command("send job").exit_code == 1
     expect statuses() == ["accepted", "expired"]
   })
@@ -139,7 +140,7 @@ test "a message is tried until the deadline, and again if that's put back" {
     expect run_command("send job").stdout == "1 expired\n"
     expect offers("").size == 12
 
-    write_file("job/job.json", config().replace("T10:", "T11:"))
+    write_settings(Settings { deadline: usual_deadline + 1h })
     expect run_command("send job").stdout == "1 accepted\n"
   })
 }
@@ -177,7 +178,7 @@ test "a second run is refused while the first is working" {
 
 test "a damaged journal stops the run before anyone is contacted" {
   with_job("ann@a.example,Ann", () => {
-    write_file("job/out/journal", "mailer journal 1\n00000000 \{}\n")
+    write_file("job/out/journal", journal_heading + "00000000 \{}\n")
     result = run_command("send job")
     expect result.exit_code == 3 and result.stderr.contains("line 2 is damaged")
     expect Server.seen().is_empty()
@@ -284,7 +285,7 @@ test "conversations that were idle join in as a domain earns them" {
 test "international and unusual addresses can send and receive" {
   from = each("shop@müller.example", "zoë@müller.example", "a..b@a_b.example", "shop@[192.0.2.1]")
   with_job("zoë@müller.example,Zoë\njo@müller.example,Jo\na..b@a.example,Al", () => {
-    write_file("job/job.json", config().replace("shop@shop.example", from))
+    write_settings(Settings { from })
     expect run_command("send job") == CommandResult { stdout: "3 accepted\n" }
   })
 }
@@ -327,7 +328,7 @@ test "an older journal that's put back during a run doesn't make a sent message 
   with_job("ann@a.example,Ann\nbo@b.example,Bo", ["b.example:recipient:defer:2"], () => {
     process = start_command("send job")
     wait(1s)
-    write_file("job/out/journal", "mailer journal 1\n")
+    write_file("job/out/journal", journal_heading)
     expect process.wait_for_exit(1m) == 3
     expect read_file("job/out/ledger.csv") is none
   })

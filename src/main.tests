@@ -2,7 +2,8 @@
 import server/scenarios {
   CommandResult, connect_to, remove_file, run_command, start_command, wait, write, write_file,
 }
-import ./scene { Server, config, kept, with_job }
+import ./job_files { Settings, json_with_mistake, ledger_heading, past_deadline, write_settings }
+import ./scene { Server, kept, with_job }
 
 with scenarios, Server = scene.new_diary()
 
@@ -26,8 +27,7 @@ test "a held message is suppressed, and so is a row with no valid address" {
   with_job("ann@a.example,\nbo at a@a.example,Bo\ncy@a.example,Cy", () => {
     result = run_command("status job")
     expect result.exit_code == 0
-    expect result.stdout == """
-      address,status,detail,time,lines
+    expect result.stdout == ledger_heading + """
       "ann@a.example","suppressed","held back: no value for name","","2"
       "bo at a@a.example","suppressed","held back: not a valid address","","3"
       "cy@a.example","waiting","not tried","","4"
@@ -50,8 +50,7 @@ test "an address with a +tag is another address" {
     write_file("job/opt-out.txt", "ann@a.example\n")
     result = run_command("status job")
     expect result.exit_code == 0
-    expect result.stdout == """
-      address,status,detail,time,lines
+    expect result.stdout == ledger_heading + """
       "ann@a.example","suppressed","opted out","","2"
       "ann+shop@a.example","waiting","not tried","","3 4"
 
@@ -61,7 +60,7 @@ test "an address with a +tag is another address" {
 
 test "a run that starts after the deadline contacts nobody" {
   with_job("a@dead1.example,A\nb@dead2.example,B\nc@fine.example,C", () => {
-    write_file("job/job.json", config(`,"conversations":2`).replace("2027-03-01", "2020-01-01"))
+    write_settings(Settings { deadline: past_deadline, conversations: 2 })
     expect run_command("send job") == CommandResult { exit_code: 1, stdout: "3 expired\n" }
     expect Server.seen().is_empty()
   })
@@ -79,12 +78,24 @@ test "a mistake in the job's files is named" {
   (file, contents, message) = each(
     (
       "job.json",
-      config(`,"conversations":0`),
+      Settings { conversations: 0 }.json(),
       `"job/job.json":1: conversations: must be at least 1`,
     ),
-    ("job.json", config(`,"servers":{"a b":"b:25"}`), `job.json: "a b" isn't a domain`),
-    ("job.json", config(`,"servers":{"a.example":"b"}`), "job.json: a server has to be HOST:PORT"),
-    ("job.json", config(`,"from_name":"a\nb"`), `job.json: "from_name" has a control character`),
+    (
+      "job.json",
+      Settings { servers: Map.of_pairs([("a b", "b:25")]) }.json(),
+      `job.json: "a b" isn't a domain`,
+    ),
+    (
+      "job.json",
+      Settings { servers: Map.of_pairs([("a.example", "b")]) }.json(),
+      "job.json: a server has to be HOST:PORT",
+    ),
+    (
+      "job.json",
+      Settings { from_name: "a\nb" }.json(),
+      `job.json: "from_name" has a control character`,
+    ),
     ("recipients.csv", "name\nAnn", `recipients.csv: its first row has to name a column "email"`),
     ("notice.txt", "Subject: Hi\n\n", "notice.txt: it has no text after the subject"),
     ("opt-out.txt", "\nAnn", "opt-out.txt: line 2 isn't one bare address, or a comment"),
@@ -104,7 +115,7 @@ test "a job needs an opt-out list" {
 
 test "a misspelled setting isn't ignored" {
   with_job("ann@a.example,Ann", () => {
-    write_file("job/job.json", config(`,"conversation":2`))
+    write_file("job/job.json", json_with_mistake(`"conversation":2`))
     result = run_command("status job")
     expect result.exit_code == 2 and result.stderr.contains("conversation isn't allowed here")
   })
@@ -196,8 +207,7 @@ test "an opt-out that begins with an apostrophe covers the address with and with
     )
     result = run_command("status job")
     expect result.exit_code == 0
-    expect result.stdout == """
-      address,status,detail,time,lines
+    expect result.stdout == ledger_heading + """
       "'+ann@a.example","suppressed","opted out","","2"
       "bo@a.example","suppressed","opted out","","3"
       "'bo@a.example","suppressed","opted out","","4"
@@ -214,8 +224,7 @@ test "an address with an apostrophe and a digit gets another apostrophe, and can
     write_file("job/opt-out.txt", "''bo1@a.example\n")
     result = run_command("status job")
     expect result.exit_code == 0
-    expect result.stdout == """
-      address,status,detail,time,lines
+    expect result.stdout == ledger_heading + """
       "''bo1@a.example","suppressed","opted out","","2"
       "'bo@a.example","waiting","not tried","","3"
       "bo1@a.example","waiting","not tried","","4"
@@ -238,8 +247,7 @@ test "a row that begins with # isn't a comment" {
   with_job("#1@a.example,Ann\n# note,Bo\n,\ncy@a.example,Cy\n", () => {
     result = run_command("status job")
     expect result.exit_code == 0
-    expect result.stdout == """
-      address,status,detail,time,lines
+    expect result.stdout == ledger_heading + """
       "#1@a.example","waiting","not tried","","2"
       "# note","suppressed","held back: not a valid address","","3"
       "cy@a.example","waiting","not tried","","5"
@@ -253,8 +261,7 @@ test "addresses that differ by one mark are different customers" {
     write_file("job/opt-out.txt", "ann-b@a.example\n")
     result = run_command("status job")
     expect result.exit_code == 0
-    expect result.stdout == """
-      address,status,detail,time,lines
+    expect result.stdout == ledger_heading + """
       "ann_b@a.example","waiting","not tried","","2"
       "ann-b@a.example","suppressed","opted out","","3"
       "annb@a.example","waiting","not tried","","4"

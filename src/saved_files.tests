@@ -1,6 +1,7 @@
 // A journal and a ledger as a released build wrote them, which every later build has to read.
 import server/scenarios { CommandResult, run_command, write_file }
-import ./scene { Server, config, with_job }
+import ./job_files { Settings, ledger_heading, past_deadline, write_settings }
+import ./scene { Server, with_job }
 
 with scenarios, Server = scene.new_diary()
 
@@ -39,7 +40,7 @@ const ledger = """
 
 fn with_closed_job(story: fn()) {
   with_job(rows, () => {
-    write_file("job/job.json", config().replace("2027", "2020"))
+    write_settings(Settings { deadline: past_deadline })
     story()
   })
 }
@@ -66,8 +67,7 @@ test "a saved journal's fingerprints show that the notice has changed" {
     write_file("job/out/journal", journal)
     write_file("job/notice.txt", "Subject: New prices\n\nDear \{\{name}},\nour terms change.\n")
     result = run_command("status job")
-    expect result.exit_code == 0 and result.stdout == """
-      address,status,detail,time,lines
+    expect result.exit_code == 0 and result.stdout == ledger_heading + """
       "ann@a.example","accepted","changed since sent: 250 queued","2027-01-07T09:00:02.123456Z","2"
       "bo@b.example","refused","550 5.1.1 no such user (at recipients)","2027-01-07T09:00:03.123456Z","3"
       "cy@c.example","uncertain","changed since sent: the message was handed over, and no answer has been recorded","2027-01-07T09:00:04.123456Z","4"

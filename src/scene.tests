@@ -1,9 +1,8 @@
-// What the scenes share: a job, and a stand-in server that remembers what it did. The simulated
-// clock starts on 2027-03-01 at 09:00.
-import csv
+// Scenes with a job, and a stand-in server that remembers what it did.
 import net
 import extra/mime
-import server/scenarios { read_file, write_file }
+import server/scenarios
+import ./job_files { Settings, usual_notice, write_job }
 import ./main
 import ./stand_in { Event, Rule }
 
@@ -18,20 +17,10 @@ fn Diary.seen(self) -> List<Seen> { @entries }
 
 pub fn new_diary() -> Diary { Diary {} }
 
-// A job.json whose deadline is an hour away, with more members if they're given.
-pub fn config(more: Str = "") -> Text {
-  `{"from":"shop@shop.example","deadline":"2027-03-01T10:00:00Z","server":"127.0.0.1:2525"`
-    + more
-    + "}"
-}
-
 // Runs a scene with a job in the folder "job", and a server that follows these rules.
 pub fn with_job(rows: Str, rules: [Str] = [], scene: fn()) {
   scenarios.run(main.main, autostart: false, beside: () => serve(rules), () => {
-    write_file("job/job.json", config())
-    write_file("job/notice.txt", "Subject: New terms\n\nDear \{\{name}},\nour terms change.\n")
-    write_file("job/opt-out.txt", "")
-    write_file("job/recipients.csv", "email,name\n{rows}")
+    write_job(Settings {}, usual_notice, "email,name\n{rows}")
     scene()
   })
 }
@@ -67,10 +56,4 @@ pub fn offers(ending: Str) -> List<Seen> {
   Server.seen().filter(seen => {
     seen.event.stage is :recipient and seen.event.recipient.ends_with(ending)
   })
-}
-
-// The status in each row of the closing ledger.
-pub fn statuses() -> List<Text> {
-  text = read_file("job/out/ledger.csv") else panic("there's a ledger")
-  csv.rows(text, ',')[1..].map(row => row[1])
 }

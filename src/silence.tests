@@ -1,7 +1,7 @@
 // What silent and slow servers may cost the other domains, and what making room may cost them.
 import sim
 import server/scenarios { CommandResult, remove_file, run_command, start_command, wait, write_file }
-import ./scene
+import ./job_files { statuses }
 import ./slow_scene {
   Habit, Mailbox, Servers, dead, greylisting, has_one_copy_each, prompt, with_job,
 }
@@ -89,7 +89,7 @@ test "a slow server gets mail, though each of its customers has a domain of thei
     _ = run_command("send job")
     accepted = Servers.kept().size
     expect accepted >= at_least
-    expect scene.statuses().count(status => status == "expired") == 1000 - accepted
+    expect statuses().count(status => status == "expired") == 1000 - accepted
   })
 }
 
@@ -175,7 +175,7 @@ test "whoever is silent or slow, the others wait only seconds, and all who answe
   with_job(list, 4h, conversations, () => {
     _ = run_command("send job")
     expect has_one_copy_each(list.filter(box => box.habit.delay != forever))
-    for row, status in scene.statuses() {
+    for row, status in statuses() {
       expect status == if list[row].habit.delay == forever { "expired" } else { "accepted" }
     }
 
@@ -213,7 +213,7 @@ test "however slow a server is, and however many domains it has, it gets about h
   with_job(list, (habit.delay + habit.greeting_delay) * 8, conversations, () => {
     _ = run_command("send job")
     expect Servers.kept().size >= conversations / 2 * 6
-    expect not scene.statuses().has("uncertain")
+    expect not statuses().has("uncertain")
   })
 }
 

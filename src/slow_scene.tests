@@ -3,9 +3,9 @@
 import net
 import streams
 import tasks
-import server/scenarios { write_file }
+import server/scenarios
+import ./job_files { Settings, write_job }
 import ./main
-import ./scene
 
 pub type Stage = greeting | hello | sender | recipient | data | end
 
@@ -96,24 +96,31 @@ pub fn has_one_copy_each(list: [Mailbox]) -> Bool {
 
 // Runs a scene with a job in the folder "job". Each habit has a server, and a domain has one habit.
 pub fn with_job(list: [Mailbox], time_left: Duration, conversations: Int = 16, story: fn()) {
-  var habits: List<Habit> = [prompt], servers = Set<Text>()
-  for box in list.filter(box => box.habit != prompt) {
-    habits.push_unique(box.habit)
-    (_, some(domain)) = box.address.cut('@') else panic("an address has a domain")
-    position = habits.find(box.habit) else panic("it was just added")
-    servers.add("\"{domain}\":\"127.0.0.1:{port_of(position)}\"")
-  }
-
-  config = scene.config(
-    ",\"conversations\":{conversations},\"servers\":\{{servers.keys().join(",")}}"
-  ).replace("2027-03-01T10:00:00Z", "{Clock.now() + time_left}")
-  scenarios.run(main.main, autostart: false, beside: () => serve_all(habits), () => {
-    write_file("job/job.json", config)
-    write_file("job/notice.txt", "Subject: New terms\n\nOur terms change.\n")
-    write_file("job/opt-out.txt", "")
-    write_file("job/recipients.csv", "email\n{list.map(box => box.address).join("\n")}")
+  settings = Settings { ..settings_for(list, time_left), conversations }
+  scenarios.run(main.main, autostart: false, beside: () => serve_all(habits_in(list)), () => {
+    addresses = list.map(box => box.address).join("\n")
+    write_job(settings, "Subject: New terms\n\nOur terms change.\n", "email\n{addresses}")
     story()
   })
+}
+
+// Sends each domain's mail to the server that has its habit.
+pub fn settings_for(list: [Mailbox], time_left: Duration) -> Settings {
+  habits = habits_in(list)
+  var servers = Map<Text, Text>()
+  for box in list.filter(box => box.habit != prompt) {
+    (_, some(domain)) = box.address.cut('@') else panic("an address has a domain")
+    servers[domain] = "127.0.0.1:{port_of(habits.find(box.habit) else panic("it's on the list"))}"
+  }
+
+  Settings { deadline: Clock.now() + time_left, servers }
+}
+
+// The first is the default server's.
+fn habits_in(list: [Mailbox]) -> List<Habit> {
+  var habits: List<Habit> = [prompt]
+  for box in list { habits.push_unique(box.habit) }
+  habits
 }
 
 fn port_of(position: Int) -> net.Port { net.Port.of(2525 + position) else panic("that's a port") }

@@ -1,15 +1,16 @@
 // Jobs whose files spell a domain with ß or ss, with ς or σ, or in its xn-- form.
 import server/scenarios { CommandResult, run_command, write_file }
-import ./scene { Server, config, kept, statuses, with_job }
+import ./job_files {
+  Settings, journal_heading, ledger_heading, notice_with_accounts, statuses, write_settings,
+}
+import ./scene { Server, kept, with_job }
 
 with scenarios, Server = scene.new_diary()
-
-const heading = "address,status,detail,time,lines\n"
 
 test "an opt-out in capitals covers a domain with a final sigma" {
   with_job("ann@οδος.gr,Ann\nBO@ΟΔΟΣ.GR,Bo\ncy@οδος.gr,Cy", () => {
     write_file("job/opt-out.txt", "ANN@ΟΔΟΣ.GR\nbo@οδος.gr\n")
-    expect run_command("status job").stdout == heading + """
+    expect run_command("status job").stdout == ledger_heading + """
       "ann@οδος.gr","suppressed","opted out","","2"
       "BO@ΟΔΟΣ.GR","suppressed","opted out","","3"
       "cy@οδος.gr","waiting","not tried","","4"
@@ -25,7 +26,7 @@ test "an opt-out covers a domain with a sharp s in any of its forms" {
       "job/opt-out.txt",
       "ANN@STRASSE.DE\nbo@xn--strae-oqa.de\ncy@strasse.de\ndi@straße.de\n",
     )
-    expect run_command("status job").stdout == heading + """
+    expect run_command("status job").stdout == ledger_heading + """
       "ann@straße.de","suppressed","opted out","","2"
       "bo@strasse.de","suppressed","opted out","","3"
       "cy@xn--strae-oqa.de","suppressed","opted out","","4"
@@ -50,11 +51,8 @@ test "such spellings are one customer, with one preview, and accents still count
         cy@mueller.de,Cy,7
         """,
     )
-    write_file(
-      "job/notice.txt",
-      "Subject: New terms\n\nDear \{\{name}},\n\{\{#rows}}\nAccount \{\{account}}\n\{\{/rows}}\n",
-    )
-    expect run_command("status job").stdout == heading + """
+    write_file("job/notice.txt", notice_with_accounts)
+    expect run_command("status job").stdout == ledger_heading + """
       "ann@οδος.gr","waiting","not tried","","2 4"
       "bo@xn--strae-oqa.de","waiting","not tried","","3 5"
       "cy@müller.de","waiting","not tried","","6"
@@ -80,7 +78,7 @@ test "a job that an earlier version began with both spellings mails nobody again
     write_file(
       "job/out/journal",
       [
-        "mailer journal 1\n",
+        journal_heading,
         `dfbfd19d {"address":"ann@strasse.de","standing":"unsent",`,
         `"detail":"450 4.2.2 full (at recipients)",`,
         `"at":"2027-01-07T13:10:28.548750Z","fingerprint":14618670775246156719}`,
@@ -100,14 +98,14 @@ test "a job that an earlier version began with both spellings mails nobody again
     )
     write_file(
       "job/out/ledger.csv",
-      heading + """
+      ledger_heading + """
         "ann@strasse.de","expired","450 4.2.2 full (at recipients)","2027-01-07T13:10:30.551082Z","2"
         "ann@straße.de","accepted","250 queued","2027-01-07T13:10:28.549585Z","3"
 
         """,
     )
     for _ in 0..2 {
-      expect run_command("status job").stdout == heading + """
+      expect run_command("status job").stdout == ledger_heading + """
         "ann@strasse.de","accepted","250 queued","2027-01-07T13:10:28.549585Z","2 3"
 
         """
@@ -120,9 +118,9 @@ test "a job that an earlier version began with both spellings mails nobody again
 
 test "an alias covers both spellings" {
   with_job("ann@mail.example,Ann\nbo@mail.example,Bo\nbo@strasse.de,Bo", () => {
-    write_file("job/job.json", config(`,"aliases":{"straße.de":"mail.example"}`))
+    write_settings(Settings { aliases: Map.of_pairs([("straße.de", "mail.example")]) })
     write_file("job/opt-out.txt", "ANN@STRASSE.DE\n")
-    expect run_command("status job").stdout == heading + """
+    expect run_command("status job").stdout == ledger_heading + """
       "ann@mail.example","suppressed","opted out","","2"
       "bo@mail.example","waiting","not tried","","3 4"
 
@@ -132,8 +130,9 @@ test "an alias covers both spellings" {
 
 test "the two spellings can't have two servers" {
   with_job("ann@strasse.de,Ann\nann@straße.de,Ann", () => {
-    servers = `,"servers":{"straße.de":"127.0.0.1:10","strasse.de":"127.0.0.1:11"}`
-    write_file("job/job.json", config(servers))
+    servers: Map<Text, Text> =
+      Map.of_pairs([("straße.de", "127.0.0.1:10"), ("strasse.de", "127.0.0.1:11")])
+    write_settings(Settings { servers })
     expect run_command("status job") == CommandResult {
       exit_code: 2,
       stderr: "mailer: job.json: \"strasse.de\" has two servers\n",
@@ -144,7 +143,7 @@ test "the two spellings can't have two servers" {
 test "either spelling names the server of both" {
   with_job("ann@{each("straße", "strasse")}.de,Ann\nbo@strase.de,Bo", () => {
     name = each("STRASSE.DE", "straße.de", "xn--strae-oqa.de")
-    write_file("job/job.json", config(",\"servers\":\{\"{name}\":\"127.0.0.1:9\"}"))
+    write_settings(Settings { servers: Map.of_pairs([(name, "127.0.0.1:9")]) })
     expect run_command("send job").exit_code == 1 and statuses() == ["expired", "accepted"]
   })
 }

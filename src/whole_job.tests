@@ -1,6 +1,7 @@
 // Drawn jobs, whose ledgers and messages are compared with what the spec says of each customer.
 import server/scenarios { run_command, start_command, wait, write_file }
-import ./scene { Server, config, kept, offers, statuses, with_job }
+import ./job_files { Settings, statuses, write_settings }
+import ./scene { Server, kept, offers, with_job }
 
 with scenarios, Server = scene.new_diary()
 
@@ -90,9 +91,8 @@ test "everyone gets the status and the notice that are theirs, even across a res
 
   with_job(rows_for(people), rules.map(rule => rule[..]), () => {
     write_file("job/opt-out.txt", opt_outs_for(people))
-    limits = ",\"conversations\":{conversations},\"reply_seconds\":20"
-    first_wins = if does_first_win { `,"first_wins":["name"]` } else { "" }
-    write_file("job/job.json", config(limits + first_wins))
+    first_wins: List<Text>? = if does_first_win { ["name"] } else { none }
+    write_settings(Settings { conversations, reply_seconds: 20, first_wins })
     if is_interrupted {
       process = start_command("send job")
       wait(1500ms)
