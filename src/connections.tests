@@ -1,17 +1,16 @@
 // How many connections are open at once, as the servers count them.
 import server/scenarios { run_command, start_command, wait, write_file }
 import ./job_files { Settings, write_settings }
-import ./slow_scene { Habit, Mailbox, Objection, Servers, Stage, settings_for, with_job }
+import ./lists { at_domain }
+import ./slow_scene { Habit, Mailbox, Objection, Servers, Stage, mailboxes, settings_for, with_job }
 
 with scenarios, Servers = slow_scene.new_tally()
 
-// This many mailboxes at a domain for each habit.
-fn mailboxes(habits: [Habit], count: Int) -> List<Mailbox> {
+// Each domain has this many mailboxes.
+fn domain_for_each(habits: [Habit], count: Int) -> List<Mailbox> {
   var list = List<Mailbox>()
-  for domain, habit in habits {
-    for number in 0..count {
-      list.push(Mailbox { address: "{number}@d{domain}.example", habit })
-    }
+  for number, habit in habits {
+    list.append(mailboxes(at_domain("d{number}.example", count), habit))
   }
 
   list
@@ -20,7 +19,7 @@ fn mailboxes(habits: [Habit], count: Int) -> List<Mailbox> {
 test "no more conversations are held than the job allows" {
   conversations = each(1, 2, 5)
   habit = Habit { stage: each(Stage.all), delay: each(1s, forever) }
-  with_job(mailboxes(List.filled(6, habit), 2), 1m, conversations, () => {
+  with_job(domain_for_each(List.filled(6, habit), 2), 1m, conversations, () => {
     _ = run_command("send job")
     expect Servers.most_open() == conversations
   })
@@ -28,7 +27,7 @@ test "no more conversations are held than the job allows" {
 
 test "a domain has no more conversations than the job allows each" {
   limit = each(1, 3)
-  list = mailboxes([Habit { delay: 1s }], 20)
+  list = domain_for_each([Habit { delay: 1s }], 20)
   with_job(list, 1m, () => {
     write_settings(Settings { ..settings_for(list, 1m), conversations_per_domain: limit })
     expect run_command("send job").stdout == "20 accepted\n"
@@ -37,9 +36,7 @@ test "a domain has no more conversations than the job allows each" {
 }
 
 test "a domain and its alias share the main domain's server and its conversations" {
-  main_domain: List<Mailbox> = [
-    Mailbox { address: "0@mail.example", habit: Habit { stage: :end, delay: 50ms } },
-  ]
+  main_domain = mailboxes(at_domain("mail.example", 1), Habit { stage: :end, delay: 50ms })
   with_job(main_domain, 1m, () => {
     // Nothing listens at the default server, so only the main domain's can take a message.
     write_settings(Settings {
@@ -49,7 +46,7 @@ test "a domain and its alias share the main domain's server and its conversation
       conversations_per_domain: 2,
     })
 
-    list = List.filled_by(200, n => "{n}@{if n < 100 { "oldmail" } else { "mail" }}.example")
+    list = at_domain("oldmail.example", 100, "old") + at_domain("mail.example", 100)
     write_file("job/recipients.csv", "email\n{list.join("\n")}")
     expect run_command("send job").stdout == "200 accepted\n"
     expect Servers.kept().map(kept => kept.address).sorted() == list.sorted()
@@ -61,7 +58,7 @@ test "a connection is closed however its conversation ends" {
   habit = Habit { stage: each(Stage.all), objection: each(none, :defer, :refuse, :babble) }
 
   // The second domain's one silent conversation keeps the run going.
-  with_job(mailboxes([habit, Habit { delay: forever }], 1), 1m, () => {
+  with_job(domain_for_each([habit, Habit { delay: forever }], 1), 1m, () => {
     process = start_command("send job")
     wait(1s)
     expect Servers.open() == 1
@@ -85,7 +82,7 @@ test "whatever the servers do, no more connections are open than the job allows"
 ) {
   habits =
     drawn.map(((stage, pause, objection)) => Habit { stage, delay: length_of(pause), objection })
-  with_job(mailboxes(habits + [Habit { delay: 300ms }], 4), 2m, conversations, () => {
+  with_job(domain_for_each(habits + [Habit { delay: 300ms }], 4), 2m, conversations, () => {
     _ = run_command("send job")
     expect 1 <= Servers.most_open() <= conversations
   })

@@ -1,19 +1,21 @@
 // Which deferrals slow a large domain.
 import server/scenarios { run_command, start_command, wait }
-import ./slow_scene { Habit, Mailbox, Servers, has_one_copy_each, with_job }
+import ./lists { at_domain, scatter }
+import ./slow_scene { Habit, Servers, has_one_copy_each, mailboxes, with_job }
 
 with scenarios, Servers = slow_scene.new_tally()
 
-// A thousand addresses at one domain. Every fiftieth begins with "full".
-fn thousand(habit: Habit) -> List<Mailbox> {
-  List.filled_by(1000, number => {
-    name = if number % 50 == 49 { "full" } else { "fine" }
-    Mailbox { address: "{name}{number}@a.example", habit }
-  })
-}
+// Every fiftieth of these begins with "full".
+const large_domain = scatter(
+  at_domain("a.example", 980, "fine"),
+  at_domain("a.example", 20, "full"),
+  first: 49,
+  step: 50,
+)
 
 test "a few full mailboxes don't hold up the rest of their domain" {
-  list = thousand(Habit { stage: each(:recipient, :end), objection: :full, objects_to: "full" })
+  habit = Habit { stage: each(:recipient, :end), objection: :full, objects_to: "full" }
+  list = mailboxes(large_domain, habit)
   with_job(list, 2m, () => {
     expect run_command("send job").stdout == "980 accepted, 20 expired\n"
     expect has_one_copy_each(list.filter(box => box.address.starts_with("fine")))
@@ -25,7 +27,8 @@ test "a few full mailboxes don't hold up the rest of their domain" {
 }
 
 test "a domain that defers everyone is slowed" {
-  with_job(thousand(Habit { objection: each(:defer_by_policy, :busy) }), 2m, () => {
+  habit = Habit { objection: each(:defer_by_policy, :busy) }
+  with_job(mailboxes(large_domain, habit), 2m, () => {
     process = start_command("send job")
     wait(1m)
     expect 0 < Servers.connections() < 40

@@ -1,6 +1,7 @@
 // Drawn mixes of addresses that fail once, always or never, all at one domain.
 import server/scenarios { start_command, wait, write_file }
 import ./job_files { Settings, write_settings }
+import ./lists { at_domain, named_rows }
 import ./scene { Server, kept, offers, with_job }
 
 with scenarios, Server = scene.new_diary()
@@ -21,13 +22,9 @@ type Behind = Int where 0 <= it <= 8
 type Odd = List<(Fate, Behind)> where it.size <= 5
 type PerDomain = Int where 1 <= it <= 4
 
-fn crowd(name: Str, count: Int) -> List<Text> {
-  List.filled_by(count, number => "{name}-{number}@a.example")
-}
-
 // Runs the job for this long, and stops it.
 fn send(list: [Text], time: Duration) {
-  write_file("job/recipients.csv", "email,name\n{list.map(address => "{address},A\n").join("")}")
+  write_file("job/recipients.csv", "email,name\n{named_rows(list)}")
   process = start_command("send job")
   wait(time)
   if process.wait_for_exit(0s) is none { process.signal(:term) }
@@ -42,8 +39,9 @@ test "whoever keeps failing costs the rest only a first failure, even after a re
   for number, (fate, behind) in odd {
     address = "odd{number}@a.example"
     rules.push("{address}:{fate.rule}")
-    list.append([address] + crowd("fine{number}", behind))
-    owed.append(crowd("fine{number}", behind))
+    ordinary = at_domain("a.example", behind, "fine{number}-")
+    list.append([address] + ordinary)
+    owed.append(ordinary)
     if fate.is_accepted { owed.push(address) }
   }
 
@@ -52,18 +50,19 @@ test "whoever keeps failing costs the rest only a first failure, even after a re
   ignored = odd.count(((fate, _)) => fate is :ignored)
   first_failures = 5s + 2s * Int(2).pow(odd.size) + reply_time * ignored * 3
 
+  (last, newcomers) = (at_domain("a.example", 20, "last"), at_domain("a.example", 20, "new"))
   with_job("", rules.map(rule => rule[..]), () => {
     write_settings(Settings {
       reply_seconds: reply_time.seconds(),
       conversations_per_domain: per_domain,
     })
 
-    send(list + crowd("last", 20), first_failures)
-    expect kept() == (owed + crowd("last", 20)).sorted()
+    send(list + last, first_failures)
+    expect kept() == (owed + last).sorted()
 
     // Nothing fails for the first time now. A silent address may have 5 s of the conversation.
-    send(list + crowd("new", 20), 7s)
-    expect kept() == (owed + crowd("last", 20) + crowd("new", 20)).sorted()
+    send(list + newcomers, 7s)
+    expect kept() == (owed + last + newcomers).sorted()
   })
 }
 
@@ -73,19 +72,19 @@ test "a domain that hangs up on everyone is slowed, whatever they've been throug
   has_newcomers: Bool,
 ) {
   // The first five get their fate once, and from then on the server hangs up on everyone.
-  list = crowd("old", 5)
+  list = at_domain("a.example", 5, "old")
   rules = list.map(address => "{address}:{earlier.rule.trim_suffix(":1")}:1")
   with_job("", (rules + ["*:recipient:hang_up"]).map(rule => rule[..]), () => {
     write_settings(Settings { reply_seconds: 1 })
     send(list, 1m * first_run_minutes)
     before = offers("").size
-    send(list + crowd("new", if has_newcomers { 20 } else { 0 }), 1m)
+    send(list + at_domain("a.example", if has_newcomers { 20 } else { 0 }, "new"), 1m)
     expect 0 < offers("").size - before < 10
   })
 }
 
 test "after a restart, those who were only put off or interrupted go ahead of those who were dropped" {
-  (bad, good) = (crowd("bad", 8), crowd("good", 1))
+  (bad, good) = (at_domain("a.example", 8, "bad"), at_domain("a.example", 1, "good"))
   rule = "{good[0]}:{each("recipient:defer:1", "data:stall:1")}"
   rules = bad.map(address => "{address}:recipient:hang_up") + [rule]
   with_job("", rules.map(text => text[..]), () => {

@@ -1,19 +1,19 @@
 // What a few addresses that keep failing may cost the rest of their domain.
 import sim
 import server/scenarios { run_command, start_command, wait }
-import ./slow_scene { Habit, Mailbox, Objection, Servers, has_one_copy_each, with_job }
+import ./lists { at_domain, scatter }
+import ./slow_scene { Habit, Mailbox, Objection, Servers, has_one_copy_each, mailboxes, with_job }
 
 with scenarios, Servers = slow_scene.new_tally()
 
-// The domain's server objects to those that begin with "bad".
-fn mailboxes(name: Str, count: Int, objection: Objection) -> List<Mailbox> {
-  habit = Habit { objection, objects_to: "bad" }
-  List.filled_by(count, number => Mailbox { address: "{name}{number}@a.example", habit })
+// Their server objects to those that begin with "bad".
+fn picky_domain(prefix: Str, count: Int, objection: Objection) -> List<Mailbox> {
+  mailboxes(at_domain("a.example", count, prefix), Habit { objection, objects_to: "bad" })
 }
 
 test "five bad addresses at the top don't stop the rest, and are retried" {
   objection = each(Objection.hang_up, Objection.busy)
-  (bad, good) = (mailboxes("bad", 5, objection), mailboxes("good", 1000, objection))
+  (bad, good) = (picky_domain("bad", 5, objection), picky_domain("good", 1000, objection))
   with_job(bad + good, 2m, () => {
     result = run_command("send job")
     expect result.stdout == "1000 accepted, 5 expired\n" and has_one_copy_each(good)
@@ -23,10 +23,8 @@ test "five bad addresses at the top don't stop the rest, and are retried" {
 
 test "nor do they after a restart" {
   sim.set_max_delay(0ms)
-  good = mailboxes("good", 1000, :hang_up)
-  var list = copy good
-  for number, box in mailboxes("bad", 5, :hang_up) { list.insert(101 * number + 50, box) }
-
+  good = picky_domain("good", 1000, :hang_up)
+  list = scatter(good, picky_domain("bad", 5, :hang_up), first: 50, step: 101)
   with_job(list, 1h, () => {
     first = start_command("send job")
     while Servers.kept().size < 600 { wait(1ms) }
@@ -41,7 +39,7 @@ test "nor do they after a restart" {
 }
 
 test "a domain that hangs up on everyone is slowed" {
-  with_job(mailboxes("bad", 1000, :hang_up), 1m, () => {
+  with_job(picky_domain("bad", 1000, :hang_up), 1m, () => {
     expect run_command("send job").stdout == "1000 expired\n"
     expect 0 < Servers.connections() < 10
   })

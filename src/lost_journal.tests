@@ -10,6 +10,7 @@ import ./job_files {
   Settings, journal_heading, ledger_heading, past_deadline, read_journal, read_ledger, statuses,
   write_settings,
 }
+import ./lists { named_rows }
 import ./scene { Server, kept, with_job }
 
 with scenarios, Server = scene.new_diary()
@@ -202,8 +203,7 @@ test "a command runs only if the journal has all that the ledger says was sent" 
   fates = List.filled_by(people.size, at => "{addresses[at]}:{people[at].1.rule}")
     + ["last@a.example:end:hang_up"]
   everyone = addresses + ["last@a.example"]
-  list = everyone.map(address => "{address},Name").join("\n")
-  with_job(list, fates.map(rule => rule[..]), () => {
+  with_job(named_rows(everyone), fates.map(rule => rule[..]), () => {
     expect run_command("send job").exit_code == 1
     whole = read_file_bytes("job/out/journal") else panic("there's a journal")
     entries_size = whole.size - journal_heading.size

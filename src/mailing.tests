@@ -3,6 +3,7 @@ import server/scenarios {
   wait, write_file,
 }
 import ./job_files { Settings, journal_heading, statuses, usual_deadline, write_settings }
+import ./lists { at_domain, at_domains, named_rows }
 import ./scene { Server, kept, offers, with_job }
 
 with scenarios, Server = scene.new_diary()
@@ -52,11 +53,6 @@ test "each customer gets their own notice, and a second run sends nothing" {
   })
 }
 
-// Rows for this many customers at one domain.
-fn crowd(domain: Str, count: Int) -> Text {
-  List.filled_by(count, number => "{number}@{domain},Customer {number}\n").join("")
-}
-
 test "a safe failure at any stage is retried, and delivers one copy" {
   rule = each(
     ["greeting", "hello", "sender", "recipient", "data"].flat_map(
@@ -91,25 +87,22 @@ test "a run that's killed while it waits for the answer leaves the message uncer
 
 test "a domain that pushes back is slowed, and the others aren't" {
   rules: [Str] = ["busy.example:data:hang_up:5", "stuck.example:data:stall:1"]
-  with_job(
-    crowd("busy.example", 8) + crowd("stuck.example", 2) + crowd("fine.example", 20),
-    rules,
-    () => {
-      expect run_command("send job").stdout == "30 accepted\n"
+  list =
+    at_domain("busy.example", 8) + at_domain("stuck.example", 2) + at_domain("fine.example", 20)
+  with_job(named_rows(list), rules, () => {
+    expect run_command("send job").stdout == "30 accepted\n"
 
-      busy = offers("busy.example")
-      gaps = List.filled_by(8, index => (busy[index + 1].at - busy[index].at).seconds())
+    busy = offers("busy.example")
+    gaps = List.filled_by(8, index => (busy[index + 1].at - busy[index].at).seconds())
 
-      // The third is a retry, so its failure adds nothing to the gap.
-      expect gaps == [1, 2, 0, 4, 8, 4, 2, 1]
-      expect offers("fine.example").all(seen => seen.at < busy[1].at)
-    },
-  )
+    // The third is a retry, so its failure adds nothing to the gap.
+    expect gaps == [1, 2, 0, 4, 8, 4, 2, 1]
+    expect offers("fine.example").all(seen => seen.at < busy[1].at)
+  })
 }
 
 test "a third domain gets no offer until one of two conversations makes room" {
-  rows = crowd("a.example", 2) + crowd("b.example", 2) + crowd("c.example", 2)
-  with_job(rows, ["*:data:stall"], () => {
+  with_job(named_rows(at_domains("d", 3, per_domain: 2)), ["*:data:stall"], () => {
     write_settings(Settings { conversations: 2 })
     _ = start_command("send job")
     wait(4s)
@@ -273,7 +266,7 @@ test "Ctrl-C waits for the answers that are owed, so it leaves nobody uncertain"
 }
 
 test "conversations that were idle join in as a domain earns them" {
-  with_job(crowd("a.example", 11), ["*:end:delay"], () => {
+  with_job(named_rows(at_domain("a.example", 11)), ["*:end:delay"], () => {
     expect run_command("send job").stdout == "11 accepted\n"
 
     // Each takes 2 s. The domain earns a conversation for each one that ends, up to four.
@@ -353,10 +346,10 @@ test "a row with a ligature doesn't take the notice from the real address" {
 }
 
 test "people who opt out don't hold up a slowed domain's last customer" {
-  with_job(crowd("a.example", 101), ["*:greeting:defer:1"], () => {
+  with_job(named_rows(at_domain("a.example", 101)), ["*:greeting:defer:1"], () => {
     process = start_command("send job")
     wait(300ms)
-    write_file("job/opt-out.txt", List.filled_by(100, number => "{number}@a.example\n").join(""))
+    write_file("job/opt-out.txt", at_domain("a.example", 100).join("\n") + "\n")
     expect process.wait_for_exit(9s) == 0
     expect process.stdout() == "1 accepted, 100 suppressed\n" and kept() == ["100@a.example"]
   })

@@ -1,24 +1,22 @@
 // How domains share the conversations when some of their servers are slow, but never quiet.
 import server/scenarios { CommandResult, run_command }
-import ./slow_scene { Habit, Kept, Mailbox, Servers, has_one_copy_each, prompt, with_job }
+import ./lists { at_domains }
+import ./slow_scene {
+  Habit, Kept, Mailbox, Servers, has_one_copy_each, mailboxes, prompt, with_job,
+}
 
 with scenarios, Servers = slow_scene.new_tally()
 
 const sluggish = Habit { lag: 4s }
-
-// This many addresses at each of this many domains.
-fn block(name: Str, domains: Int, addresses: Int, habit: Habit) -> List<Mailbox> {
-  List.filled_by(domains * addresses, number => {
-    Mailbox { address: "{number}@{name}{number / addresses}.example", habit }
-  })
-}
 
 fn kept_at(name: Str) -> List<Kept> {
   Servers.kept().filter(kept => kept.address.contains("@{name}"))
 }
 
 test "slow servers don't starve a prompt one" {
-  with_job(block("slow", 20, 50, sluggish) + block("fine", 1, 980, prompt), 2m, () => {
+  list = mailboxes(at_domains("slow", 20, per_domain: 50), sluggish)
+    + mailboxes(at_domains("fine", 1, per_domain: 980), prompt)
+  with_job(list, 2m, () => {
     expect run_command("send job").exit_code == 1
     expect kept_at("fine").count(kept => kept.after < 1m) == 980
     expect kept_at("slow").size >= 60
@@ -27,7 +25,7 @@ test "slow servers don't starve a prompt one" {
 }
 
 test "a list of slow servers keeps every conversation busy" {
-  list = block("slow", 20, 8, sluggish)
+  list = mailboxes(at_domains("slow", 20, per_domain: 8), sluggish)
   with_job(list, 10m, () => {
     expect run_command("send job") == CommandResult { stdout: "160 accepted\n" }
     expect has_one_copy_each(list) and Servers.hang_ups() == 0
@@ -57,10 +55,10 @@ test "once a prompt domain has had a turn, no mix of slow servers holds it up" (
   var slow = List<Mailbox>()
   for number, kind in drawn {
     habit = Habit { lag: kind.lag, stage: :end, delay: kind.last_delay }
-    slow.append(block("slow{number}-", 1, 6, habit))
+    slow.append(mailboxes(at_domains("slow{number}-", 1, per_domain: 6), habit))
   }
 
-  fine = block("fine", prompt_domains, 12, prompt)
+  fine = mailboxes(at_domains("fine", prompt_domains, per_domain: 12), prompt)
   list = if is_listed_first { fine + slow } else { slow + fine }
   with_job(list, 1h, conversations, () => {
     expect run_command("send job").exit_code == 0
@@ -75,8 +73,8 @@ test "once a prompt domain has had a turn, no mix of slow servers holds it up" (
 }
 
 test "prompt domains with a great deal of mail leave half for the slow ones" {
-  fine = block("fine", 3, 300, Habit { lag: 30ms })
-  slow = block("slow", 4, 10, sluggish)
+  fine = mailboxes(at_domains("fine", 3, per_domain: 300), Habit { lag: 30ms })
+  slow = mailboxes(at_domains("slow", 4, per_domain: 10), sluggish)
   with_job(if each(true, false) { fine + slow } else { slow + fine }, 50s, conversations: 4, () => {
     expect run_command("send job").exit_code == 1
 

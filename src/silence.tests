@@ -2,29 +2,21 @@
 import sim
 import server/scenarios { CommandResult, remove_file, run_command, start_command, wait, write_file }
 import ./job_files { statuses }
+import ./lists { at_domain, at_domains, scatter }
 import ./slow_scene {
-  Habit, Mailbox, Servers, dead, greylisting, has_one_copy_each, prompt, with_job,
+  Habit, Mailbox, Servers, dead, greylisting, has_one_copy_each, mailboxes, prompt, with_job,
 }
 
 with scenarios, Servers = slow_scene.new_tally()
 
 const slow = Habit { delay: 8s }
 
-fn mailbox(address: Str, habit: Habit = prompt) -> Mailbox { Mailbox { address, habit } }
-
 // One mailbox at each of this many domains.
-fn domains(name: Str, count: Int, habit: Habit = prompt) -> List<Mailbox> {
-  List.filled_by(count, number => mailbox("a@{name}{number + 1}.example", habit))
-}
+fn silent_domains(count: Int) -> List<Mailbox> { mailboxes(at_domains("dead", count), dead) }
 
-fn crowd(count: Int, habit: Habit = prompt) -> List<Mailbox> {
-  List.filled_by(count, number => mailbox("{number}@fine.example", habit))
-}
-
-// Puts the others in every fiftieth row, from the tenth on.
-fn scatter(take list: List<Mailbox>, others: [Mailbox]) -> List<Mailbox> {
-  for number, other in others { list.insert(9 + 50 * number, other) }
-  list
+// This many mailboxes at one domain.
+fn healthy_domain(count: Int, habit: Habit = prompt) -> List<Mailbox> {
+  mailboxes(at_domain("fine.example", count), habit)
 }
 
 fn expect_only_the_dead_expire(list: [Mailbox]) {
@@ -38,40 +30,41 @@ fn expect_only_the_dead_expire(list: [Mailbox]) {
 }
 
 test "silent domains here and there don't stop a large domain" {
-  expect_only_the_dead_expire(scatter(crowd(980), domains("dead", 20, dead)))
+  expect_only_the_dead_expire(scatter(healthy_domain(980), silent_domains(20), first: 9, step: 50))
 }
 
 test "silent domains at the top don't stop a large domain" {
-  expect_only_the_dead_expire(domains("dead", 20, dead) + crowd(980))
+  expect_only_the_dead_expire(silent_domains(20) + healthy_domain(980))
 }
 
 test "silent domains don't stop many small domains" {
-  expect_only_the_dead_expire(scatter(domains("fine", 980), domains("dead", 20, dead)))
+  small = mailboxes(at_domains("fine", 980), prompt)
+  expect_only_the_dead_expire(scatter(small, silent_domains(20), first: 9, step: 50))
 }
 
 test "two silent domains don't keep both of two conversations" {
-  with_job(domains("dead", 2, dead) + crowd(1), 30s, conversations: 2, () => {
+  with_job(silent_domains(2) + healthy_domain(1), 30s, conversations: 2, () => {
     expect run_command("send job").stdout == "1 accepted, 2 expired\n"
     expect Servers.most_open() == 2
   })
 }
 
 test "silent domains don't stop a domain that has deferred a message" {
-  silent = domains("dead", each(16, 20, 40), dead)
+  silent = silent_domains(each(16, 20, 40))
   list = if each(true, false) {
-    silent + crowd(10, greylisting)
+    silent + healthy_domain(10, greylisting)
   } else {
-    crowd(10, greylisting) + silent
+    healthy_domain(10, greylisting) + silent
   }
 
   with_job(list, 2m, () => {
     expect run_command("send job").stdout == "10 accepted, {silent.size} expired\n"
-    expect has_one_copy_each(crowd(10))
+    expect has_one_copy_each(healthy_domain(10))
   })
 }
 
 test "slow servers still get their mail" {
-  list = domains("slow", 20, slow) + crowd(980)
+  list = mailboxes(at_domains("slow", 20), slow) + healthy_domain(980)
   with_job(list, 10m, () => {
     result = run_command("send job")
     expect result.stdout == "1000 accepted\n" and result.exit_code == 0
@@ -85,7 +78,7 @@ test "a slow server gets mail, though each of its customers has a domain of thei
     (Habit { delay: 12s }, 70),
     (Habit { greeting_delay: 12s, delay: 12s }, 30),
   )
-  with_job(domains("slow", 1000, habit), 130s, () => {
+  with_job(mailboxes(at_domains("slow", 1000), habit), 130s, () => {
     _ = run_command("send job")
     accepted = Servers.kept().size
     expect accepted >= at_least
@@ -95,13 +88,13 @@ test "a slow server gets mail, though each of its customers has a domain of thei
 
 test "a hundred silent domains at the top delay the rest by about a minute" {
   sim.set_max_delay(0ms)  // The simulated disk would take 17 s over the 980.
-  with_job(domains("dead", 100, dead) + crowd(980), 70s, () => {
+  with_job(silent_domains(100) + healthy_domain(980), 70s, () => {
     expect run_command("send job").stdout == "980 accepted, 100 expired\n"
   })
 }
 
 test "the answer to a message that was handed over is awaited, whoever is waiting" {
-  list = domains("late", 2, Habit { stage: :end, delay: 20s }) + crowd(1)
+  list = mailboxes(at_domains("late", 2), Habit { stage: :end, delay: 20s }) + healthy_domain(1)
   with_job(list, 10m, conversations: 2, () => {
     expect run_command("send job") == CommandResult { stdout: "3 accepted\n" }
     expect has_one_copy_each(list) and Servers.hang_ups() == 0
@@ -109,7 +102,7 @@ test "the answer to a message that was handed over is awaited, whoever is waitin
 }
 
 test "nothing is cut off while no other domain is waiting" {
-  list = domains("slow", 16, Habit { delay: 4m })
+  list = mailboxes(at_domains("slow", 16), Habit { delay: 4m })
   with_job(list, 5m, () => {
     expect run_command("send job") == CommandResult { stdout: "16 accepted\n" }
     expect Servers.hang_ups() == 0
@@ -117,13 +110,14 @@ test "nothing is cut off while no other domain is waiting" {
 }
 
 test "a job's only conversation isn't cut off" {
-  with_job(domains("slow", 1, slow) + crowd(1), 1m, conversations: 1, () => {
+  list = mailboxes(at_domains("slow", 1), slow) + healthy_domain(1)
+  with_job(list, 1m, conversations: 1, () => {
     expect run_command("send job") == CommandResult { stdout: "2 accepted\n" }
   })
 }
 
 test "nothing is cut off while sending is paused" {
-  with_job(domains("dead", 2, dead) + crowd(1), 2m, conversations: 2, () => {
+  with_job(silent_domains(2) + healthy_domain(1), 2m, conversations: 2, () => {
     process = start_command("send job")
     wait(1s)
     remove_file("job/opt-out.txt")
@@ -132,13 +126,14 @@ test "nothing is cut off while sending is paused" {
 
     write_file("job/opt-out.txt", "")
     wait(6s)
-    expect Servers.hang_ups() == 1 and has_one_copy_each(crowd(1))
+    expect Servers.hang_ups() == 1 and has_one_copy_each(healthy_domain(1))
     expect process.wait_for_exit(1m) == 1
   })
 }
 
 test "an answer that comes as its conversation is cut off delivers one copy" {
-  list = domains("slow", 2, Habit { stage: :data, delay: 5s + 10ms * each(0..15) }) + crowd(1)
+  habit = Habit { stage: :data, delay: 5s + 10ms * each(0..15) }
+  list = mailboxes(at_domains("slow", 2), habit) + healthy_domain(1)
   with_job(list, 1m, conversations: 2, () => {
     expect run_command("send job").stdout == "3 accepted\n"
     expect has_one_copy_each(list)
@@ -167,9 +162,7 @@ test "whoever is silent or slow, the others wait only seconds, and all who answe
 ) {
   var list = List<Mailbox>()
   for domain, (kind, messages) in drawn + [(:prompt, 3), (:greylisting, 2)] {
-    for number in 0..messages {
-      list.push(mailbox("{number}@d{domain}.example", kind.habit()))
-    }
+    list.append(mailboxes(at_domain("d{domain}.example", messages), kind.habit()))
   }
 
   with_job(list, 4h, conversations, () => {
@@ -187,10 +180,9 @@ test "whoever is silent or slow, the others wait only seconds, and all who answe
     // A greylisting domain also waits out its own gaps, and then for a retry to be found out.
     longest_greylisted_wait = longest_wait + 10s * list.count(box => box.habit.greylists)
     for kept in Servers.kept() {
-      if list.has(mailbox(kept.address)) { expect kept.after <= longest_wait }
-      if list.has(mailbox(kept.address, greylisting)) {
-        expect kept.after <= longest_greylisted_wait
-      }
+      habit = list.first_where(box => box.address == kept.address)?.habit
+      if habit == prompt { expect kept.after <= longest_wait }
+      if habit == greylisting { expect kept.after <= longest_greylisted_wait }
     }
   })
 }
@@ -207,7 +199,8 @@ test "however slow a server is, and however many domains it has, it gets about h
   conversations: ManyConversations,
 ) {
   habit = Habit { stage, delay: 1s * seconds, greeting_delay: 1s * (greeting_seconds else 0) }
-  list = List.filled_by(400, number => mailbox("{number}@d{number % domain_count}.example", habit))
+  addresses = List.filled_by(400, number => "{number}@d{number % domain_count}.example")
+  list = mailboxes(addresses, habit)
 
   // There's time for eight messages in each conversation, of which two may go on finding that out.
   with_job(list, (habit.delay + habit.greeting_delay) * 8, conversations, () => {
@@ -218,7 +211,7 @@ test "however slow a server is, and however many domains it has, it gets about h
 }
 
 test "silent domains at the top leave over half for a server that's only a little slow" {
-  list = domains("dead", each(8, 20), dead) + domains("slow", 600, slow)
+  list = silent_domains(each(8, 20)) + mailboxes(at_domains("slow", 600), slow)
   with_job(list, 200s, () => {
     _ = run_command("send job")
 

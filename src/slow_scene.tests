@@ -38,6 +38,10 @@ pub const dead = Habit { delay: forever }
 
 pub data Mailbox { address: Text, habit: Habit }
 
+pub fn mailboxes(addresses: [Text], habit: Habit) -> List<Mailbox> {
+  addresses.map(address => Mailbox { address, habit })
+}
+
 // `after` is measured from the start of the scene.
 pub data Kept { address: Text, after: Duration }
 
