@@ -48,6 +48,54 @@ fn against_stand_in(rule: Str) -> Outcome {
   )
 }
 
+// What a scripted server does next. Once its script is over, it falls silent and reads no more.
+type Step = say(Text) | listen | pause(Duration) | hang_up
+
+fn against_script(script: [Step], letter: Letter = letter_to("ann@a.example")) -> Outcome {
+  listener = net.listen("127.0.0.1", 2525) catch _ { panic("the port is free") }
+  tasks.cancel_when(
+    () => try_sending(letter),
+    () => {
+      play(script, listener) catch _ {}  // The client has hung up.
+      _ = tasks.sleep(1h)
+    },
+  )
+}
+
+fn play(script: [Step], listener: net.Conn) {
+  :ok(client) = listener.next_client() else return
+  for step in script {
+    match step {
+      :say(text) => client.add(text)
+      :listen => _ = client.next()
+      :pause(length) => _ = tasks.sleep(length)
+      :hang_up => return
+    }
+  }
+
+  _ = tasks.sleep(1h)
+}
+
+// The first replies of a server that offers no extensions, of which the fifth asks for the message.
+fn usual_replies(count: Int, after_each: Step) -> List<Step> {
+  replies: [Str] = ["220 hi", "250 hi", "250 ok", "250 ok", "354 go"]
+  replies[..count].flat_map(reply => [Step.say("{reply}\r\n"), after_each])
+}
+
+// It answers the dot with these bytes, and hangs up.
+fn answering_dot(reply: Str) -> List<Step> {
+  usual_replies(5, :listen) + [:listen, :say(reply), :hang_up]
+}
+
+// It asks for the message, says these bytes a little later, and never reads.
+fn deaf(last_words: Str) -> List<Step> { usual_replies(5, :pause(200ms)) + [:say(last_words)] }
+
+// It replies this many times as it should, and then with this.
+fn objecting(count: Int, reply: Str) -> List<Step> {
+  until_dot = if count == 5 { 2s } else { 0s }
+  usual_replies(count, :pause(100ms)) + [:pause(until_dot), :say("{reply}\r\n")]
+}
+
 const stages_before_end: List<Text> = ["greeting", "hello", "sender", "recipient", "data", "body"]
 
 test "a message is accepted" {
@@ -96,37 +144,14 @@ test "a server that's down is safe to retry" {
   expect result.standing == :unsent and result.feedback == :hard_pushback
 }
 
-// Plays a server that offers no extensions, and answers the dot with these bytes and hangs up.
-fn against_script(recipient: Str, last_reply: Str) -> Outcome {
-  listener = net.listen("127.0.0.1", 2525)
-  tasks.cancel_when(
-    () => try_sending(letter_to(recipient)),
-    () => {
-      play_script(listener, last_reply) catch _ {}
-      _ = tasks.sleep(1h)
-    },
-  )
-}
-
-fn play_script(listener: net.Conn, last_reply: Str) {
-  :ok(client) = listener.next_client() else return
-  for reply in ["220 hi", "250 hi", "250 ok", "250 ok", "354 go"] {
-    client.add("{reply}\r\n")
-    _ = client.next()
-  }
-
-  _ = client.next()  // This is the dot.
-  client.add(last_reply)
-}
-
 test "an odd or unfinished reply to the dot leaves the message in doubt" {
   reply = each("what?\r\n", "299 hm\r\n", "354 more\r\n", "250", "451", "451-try\r\n250 ok\r\n")
-  expect against_script("ann@a.example", reply).standing == :in_doubt
+  expect against_script(answering_dot(reply)).standing == :in_doubt
 }
 
 test "only a reply of 250 to 252 to the dot accepts a message" {
   code = each(200, 220, 249, 250, 251, 252, 253, 354, 400, 499, 500, 599)
-  expect against_script("ann@a.example", "{code} so\r\n").standing == match code {
+  expect against_script(answering_dot("{code} so\r\n")).standing == match code {
     250..=252 => :accepted
     400..=499 => :unsent
     500..=599 => :refused
@@ -135,21 +160,21 @@ test "only a reply of 250 to 252 to the dot accepts a message" {
 }
 
 test "a 250 that comes before the dot accepts nothing" {
-  expect against_deaf_server(letter_to("ann@a.example"), "250 ok\r\n").standing == :unsent
+  expect against_script(deaf("250 ok\r\n")).standing == :unsent
 }
 
 test "a server's text is made safe to show" {
-  detail = against_script("ann@a.example", "250-two\r\n250 \u{1b}[2Jlines\r\n").detail
+  detail = against_script(answering_dot("250-two\r\n250 \u{1b}[2Jlines\r\n")).detail
   expect detail.starts_with("250 two ") and not detail.has(0x1b)
 }
 
 test "an address that the server can't take is refused" {
-  expect against_script("zoë@a.example", "").standing == :refused
+  expect against_script(answering_dot(""), letter_to("zoë@a.example")).standing == :refused
 }
 
 test "what a server says after it has accepted the message doesn't cause a retry" {
   afterword = each("421 closing\r\n", "451 later\r\n", "what?")
-  expect against_script("ann@a.example", "250 ok\r\n{afterword}").standing == :accepted
+  expect against_script(answering_dot("250 ok\r\n{afterword}")).standing == :accepted
 }
 
 // Cuts off the wait that's under way after five seconds, if there is one that can be.
@@ -174,63 +199,19 @@ test "a conversation that's cut off counts as silence" {
   expect_cut_off(() => against_stand_in("*:{each(stages_before_end[..5])}:stall"))
 }
 
-// Plays a server that asks for the message, says these bytes a little later, and reads no more.
-fn against_deaf_server(letter: Letter, last_words: Str) -> Outcome {
-  listener = net.listen("127.0.0.1", 2525) catch _ { panic("the port is free") }
-  tasks.cancel_when(
-    () => try_sending(letter),
-    () => {
-      :ok(client) = listener.next_client() else return
-      for reply in [
-        "220 hi\r\n",
-        "250 hi\r\n",
-        "250 ok\r\n",
-        "250 ok\r\n",
-        "354 go\r\n",
-        last_words,
-      ] {
-        client.add(reply) catch _ { return }
-        _ = tasks.sleep(200ms)
-      }
-
-      _ = tasks.sleep(1h)
-    },
-  )
-}
-
 test "a server that stops reading the message can be cut off" {
   text = "Subject: Hi\r\n\r\n" + "The terms change.\r\n".repeat(20_000)
-  expect_cut_off(() => against_deaf_server(Letter { ..letter_to("ann@a.example"), text }, ""))
+  expect_cut_off(() => against_script(deaf(""), Letter { ..letter_to("ann@a.example"), text }))
 }
 
 test "a server that starts a reply before the dot, and then falls silent, can be cut off" {
-  expect_cut_off(() => against_deaf_server(letter_to("ann@a.example"), "4"))
+  expect_cut_off(() => against_script(deaf("4")))
 }
 
 test "the answer to the dot is awaited in full" {
   started = Clock.monotonic()
   expect cut_off_soon(() => against_stand_in("*:end:stall")).standing == :in_doubt
   expect Clock.monotonic() - started >= 2m
-}
-
-// Plays a server that answers this many times as it should, and then with this reply.
-fn against_objection(step: Int, reply: Str) -> Outcome {
-  listener = net.listen("127.0.0.1", 2525)
-  usual: [Str] = ["220 hi", "250 hi", "250 ok", "250 ok", "354 go"]
-  tasks.cancel_when(
-    () => try_sending(letter_to("ann@a.example")),
-    () => {
-      :ok(client) = listener.next_client() else return
-      for line in usual[..step] {
-        client.add("{line}\r\n") catch _ { return }
-        _ = tasks.sleep(100ms)
-      }
-
-      if step == usual.size { _ = tasks.sleep(2s) }  // The dot has come by then.
-      client.add("{reply}\r\n") catch _ { return }
-      _ = tasks.sleep(1h)
-    },
-  )
 }
 
 table Reason    | text: Str                | is_about_mailbox: Bool {
@@ -252,7 +233,7 @@ table Reason    | text: Str                | is_about_mailbox: Bool {
 
 test "a deferral slows its domain unless it's about the mailbox that was named" {
   (step, code, reason) = (each(0..6), each(400, 421, 450, 452, 499), each(Reason.all))
-  result = against_objection(step, "{code} {reason.text}")
+  result = against_script(objecting(step, "{code} {reason.text}"))
   is_recipient_named = step >= 3
   expect result.standing == :unsent
   expect result.feedback
@@ -266,8 +247,9 @@ test "a deferral slows its domain unless it's about the mailbox that was named" 
 }
 
 test "the start of a long reply says what it's about" {
-  expect against_objection(3, "452-4.2.2\r\n452 4.2.2 mailbox full").feedback == :neutral
-  expect against_objection(3, "452-slow down\r\n452 4.2.2 or else").feedback == :mild_pushback
+  expect against_script(objecting(3, "452-4.2.2\r\n452 4.2.2 mailbox full")).feedback == :neutral
+  expect against_script(objecting(3, "452-slow down\r\n452 4.2.2 or else")).feedback
+    == :mild_pushback
 }
 
 test "a failure can only be about the address once the server has been told it" {
