@@ -1,14 +1,12 @@
 #!/usr/bin/env python3
 """Sends a list with the built program while a large opt-out list keeps changing, which has to take
 about as long as when it doesn't. The argument is how many opt-outs there are."""
-import datetime, json, os, pathlib, shutil, subprocess, sys, time
+import datetime, subprocess, sys, time
+from harness import job, journal_size, new_job, opt_outs, program, stand_in, write_list
 
-program, address = os.environ["PROGRAM"], f"127.0.0.1:{os.environ['PORT']}"
 count = int(sys.argv[1]) if len(sys.argv) > 1 else 500_000
 customers = [f"c{n}@d{n % 50}.example" for n in range(5000)]
 strangers = [f"x{n}@other{n % 1000}.example\n" for n in range(count)]
-job = pathlib.Path("job")
-opt_outs = job / "opt-out.txt"
 
 
 def append(lines, line):
@@ -36,20 +34,15 @@ def export_again(lines, line):
 def send(change, limit):
     """Returns how long the run took. Each second from the first try on, `change` adds an opt-out.
     The first is the last customer's."""
-    shutil.rmtree(job, ignore_errors=True)
-    job.mkdir()
+    deadline = datetime.datetime.now(datetime.timezone.utc) + datetime.timedelta(seconds=limit)
+    new_job(deadline=deadline.isoformat())
+    write_list("email", customers)
     lines = strangers.copy()
     opt_outs.write_text("".join(lines))
-    (job / "recipients.csv").write_text("email\n" + "\n".join(customers))
-    (job / "notice.txt").write_text("Subject: Terms\n\nThey change.\n")
-    deadline = datetime.datetime.now(datetime.timezone.utc) + datetime.timedelta(seconds=limit)
-    (job / "job.json").write_text(json.dumps({
-        "from": "shop@shop.example", "deadline": deadline.isoformat(), "server": address,
-    }))
 
-    started, journal = time.monotonic(), job / "out" / "journal"
+    started = time.monotonic()
     run = subprocess.Popen([program, "send", "job"], stdout=subprocess.PIPE, encoding="utf-8")
-    while run.poll() is None and not (journal.exists() and journal.stat().st_size > 100):
+    while run.poll() is None and journal_size() <= 100:
         time.sleep(0.002)
 
     added = customers[-1]
@@ -68,13 +61,7 @@ def send(change, limit):
     return took
 
 
-server = subprocess.Popen([program, "stand-in", "--listen", address],
-                          stdout=subprocess.DEVNULL, stderr=subprocess.PIPE)
-try:
-    assert b"listening" in server.stderr.readline()
+with stand_in():
     unchanged = send(None, limit=300)
     for change in [append, prepend, export_again]:
         send(change, limit=2 * unchanged + 10)
-finally:
-    server.terminate()
-    server.wait()
