@@ -2,9 +2,11 @@ import server/scenarios {
   CommandResult, kill, move_clock, power_loss, read_file, remove_file, run_command, start_command,
   wait, write_file,
 }
-import ./job_files { Settings, journal_heading, statuses, usual_deadline, write_settings }
-import ./lists { at_domain, at_domains, named_rows }
-import ./scene { Server, kept, offers, with_job }
+import ./scenes/helpers/job_files {
+  Settings, journal_heading, statuses, usual_deadline, write_settings,
+}
+import ./scenes/helpers/lists { at_domain, at_domains, named_rows }
+import ./scenes/helpers/scene { Server, kept, offers, with_job }
 
 with scenarios, Server = scene.new_diary()
 

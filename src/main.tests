@@ -2,8 +2,10 @@
 import server/scenarios {
   CommandResult, connect_to, remove_file, run_command, start_command, wait, write, write_file,
 }
-import ./job_files { Settings, json_with_mistake, ledger_heading, past_deadline, write_settings }
-import ./scene { Server, kept, with_job }
+import ./scenes/helpers/job_files {
+  Settings, json_with_mistake, ledger_heading, past_deadline, write_settings,
+}
+import ./scenes/helpers/scene { Server, kept, with_job }
 
 with scenarios, Server = scene.new_diary()
 

@@ -3,8 +3,8 @@ import net
 import extra/mime
 import server/scenarios
 import ./job_files { Settings, usual_notice, write_job }
-import ./main
-import ./stand_in { Event, Rule }
+import ../../main
+import ../../stand_in { Event, Rule }
 
 pub data Seen { event: Event, at: MonotonicTime }
 

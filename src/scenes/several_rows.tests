@@ -4,8 +4,10 @@ import server/scenarios {
   CommandResult, kill, power_loss, read_file, remove_file, run_command, start_command, wait,
   write_file,
 }
-import ./job_files { Settings, journal_heading, ledger_heading, past_deadline, write_settings }
-import ./scene { Server, kept, messages_to, with_job }
+import ./helpers/job_files {
+  Settings, journal_heading, ledger_heading, past_deadline, write_settings,
+}
+import ./helpers/scene { Server, kept, messages_to, with_job }
 
 with scenarios, Server = scene.new_diary()
 

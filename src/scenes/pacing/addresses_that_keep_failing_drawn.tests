@@ -1,8 +1,8 @@
 // Drawn mixes of addresses that fail once, always or never, all at one domain.
 import server/scenarios { start_command, wait, write_file }
-import ./job_files { Settings, write_settings }
-import ./lists { at_domain, named_rows }
-import ./scene { Server, kept, offers, with_job }
+import ../helpers/job_files { Settings, write_settings }
+import ../helpers/lists { at_domain, named_rows }
+import ../helpers/scene { Server, kept, offers, with_job }
 
 with scenarios, Server = scene.new_diary()
 

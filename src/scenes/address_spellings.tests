@@ -1,9 +1,9 @@
 // Jobs whose files spell a domain with ß or ss, with ς or σ, or in its xn-- form.
 import server/scenarios { CommandResult, run_command, write_file }
-import ./job_files {
+import ./helpers/job_files {
   Settings, journal_heading, ledger_heading, notice_with_accounts, statuses, write_settings,
 }
-import ./scene { Server, kept, with_job }
+import ./helpers/scene { Server, kept, with_job }
 
 with scenarios, Server = scene.new_diary()
 

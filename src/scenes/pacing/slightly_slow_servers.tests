@@ -1,7 +1,7 @@
 // How domains share the conversations when some of their servers are slow, but never quiet.
 import server/scenarios { CommandResult, run_command }
-import ./lists { at_domains }
-import ./slow_scene {
+import ../helpers/lists { at_domains }
+import ../helpers/slow_scene {
   Habit, Kept, Mailbox, Servers, has_one_copy_each, mailboxes, prompt, with_job,
 }
 

@@ -1,7 +1,7 @@
 // A journal and a ledger as a released build wrote them, which every later build has to read.
 import server/scenarios { CommandResult, run_command, write_file }
-import ./job_files { Settings, ledger_heading, past_deadline, write_settings }
-import ./scene { Server, with_job }
+import ./helpers/job_files { Settings, ledger_heading, past_deadline, write_settings }
+import ./helpers/scene { Server, with_job }
 
 with scenarios, Server = scene.new_diary()
 

@@ -2,11 +2,11 @@
 // rules for a customer's rows.
 import csv
 import server/scenarios { CommandResult, run_command, write_file }
-import ./customers
-import ./job_files { Settings, write_settings }
-import ./ledger
-import ./scene { Server, messages_to, with_job }
-import ./template { Template }
+import ../customers
+import ./helpers/job_files { Settings, write_settings }
+import ../ledger
+import ./helpers/scene { Server, messages_to, with_job }
+import ../template { Template }
 
 with scenarios, Server = scene.new_diary()
 

@@ -1,10 +1,10 @@
 // Jobs whose settings give a mail domain more than one name.
 import server/scenarios { CommandResult, remove_file, run_command, start_command, wait, write_file }
-import ./job_files {
+import ./helpers/job_files {
   Settings, json_with_mistake, ledger_heading, notice_with_accounts, read_journal, statuses,
   write_settings,
 }
-import ./scene { Server, kept, messages_to, offers, with_job }
+import ./helpers/scene { Server, kept, messages_to, offers, with_job }
 
 with scenarios, Server = scene.new_diary()
 

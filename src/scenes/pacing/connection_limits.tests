@@ -1,8 +1,10 @@
 // How many connections are open at once, as the servers count them.
 import server/scenarios { run_command, start_command, wait, write_file }
-import ./job_files { Settings, write_settings }
-import ./lists { at_domain }
-import ./slow_scene { Habit, Mailbox, Objection, Servers, Stage, mailboxes, settings_for, with_job }
+import ../helpers/job_files { Settings, write_settings }
+import ../helpers/lists { at_domain }
+import ../helpers/slow_scene {
+  Habit, Mailbox, Objection, Servers, Stage, mailboxes, settings_for, with_job,
+}
 
 with scenarios, Servers = slow_scene.new_tally()
 

@@ -1,8 +1,8 @@
 // Runs with kills, power cuts, a failing disk and a bad network, which the simulator supplies.
 import tasks
 import server/scenarios { power_loss, run_command, write_file }
-import ./job_files { Settings, distant_deadline, statuses, write_settings }
-import ./scene { Server, kept, offers, with_job }
+import ./helpers/job_files { Settings, distant_deadline, statuses, write_settings }
+import ./helpers/scene { Server, kept, offers, with_job }
 
 with scenarios, Server = scene.new_diary()
 

@@ -1,8 +1,10 @@
 // What a few addresses that keep failing may cost the rest of their domain.
 import sim
 import server/scenarios { run_command, start_command, wait }
-import ./lists { at_domain, scatter }
-import ./slow_scene { Habit, Mailbox, Objection, Servers, has_one_copy_each, mailboxes, with_job }
+import ../helpers/lists { at_domain, scatter }
+import ../helpers/slow_scene {
+  Habit, Mailbox, Objection, Servers, has_one_copy_each, mailboxes, with_job,
+}
 
 with scenarios, Servers = slow_scene.new_tally()
 

@@ -1,7 +1,7 @@
 // Which deferrals slow a large domain.
 import server/scenarios { run_command, start_command, wait }
-import ./lists { at_domain, scatter }
-import ./slow_scene { Habit, Servers, has_one_copy_each, mailboxes, with_job }
+import ../helpers/lists { at_domain, scatter }
+import ../helpers/slow_scene { Habit, Servers, has_one_copy_each, mailboxes, with_job }
 
 with scenarios, Servers = slow_scene.new_tally()
 

@@ -5,7 +5,7 @@ import streams
 import tasks
 import server/scenarios
 import ./job_files { Settings, write_job }
-import ./main
+import ../../main
 
 pub type Stage = greeting | hello | sender | recipient | data | end
 

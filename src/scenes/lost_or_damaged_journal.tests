@@ -6,12 +6,12 @@ import server/scenarios {
   CommandResult, read_file, read_file_bytes, remove_file, run_command, start_command, wait,
   write_file,
 }
-import ./job_files {
+import ./helpers/job_files {
   Settings, journal_heading, ledger_heading, past_deadline, read_journal, read_ledger, statuses,
   write_settings,
 }
-import ./lists { named_rows }
-import ./scene { Server, kept, with_job }
+import ./helpers/lists { named_rows }
+import ./helpers/scene { Server, kept, with_job }
 
 with scenarios, Server = scene.new_diary()
 

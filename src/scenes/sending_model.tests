@@ -1,7 +1,7 @@
 // Drawn jobs, whose ledgers and messages are compared with what the spec says of each customer.
 import server/scenarios { run_command, start_command, wait, write_file }
-import ./job_files { Settings, statuses, write_settings }
-import ./scene { Server, kept, offers, with_job }
+import ./helpers/job_files { Settings, statuses, write_settings }
+import ./helpers/scene { Server, kept, offers, with_job }
 
 with scenarios, Server = scene.new_diary()
 

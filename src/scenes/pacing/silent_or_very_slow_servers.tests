@@ -1,9 +1,9 @@
 // What silent and slow servers may cost the other domains, and what making room may cost them.
 import sim
 import server/scenarios { CommandResult, remove_file, run_command, start_command, wait, write_file }
-import ./job_files { statuses }
-import ./lists { at_domain, at_domains, scatter }
-import ./slow_scene {
+import ../helpers/job_files { statuses }
+import ../helpers/lists { at_domain, at_domains, scatter }
+import ../helpers/slow_scene {
   Habit, Mailbox, Servers, dead, greylisting, has_one_copy_each, mailboxes, prompt, with_job,
 }
 

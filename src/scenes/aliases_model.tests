@@ -2,8 +2,8 @@
 // model of who is the same person.
 import csv
 import server/scenarios { run_command, write_file }
-import ./job_files { Settings, read_ledger, write_settings }
-import ./scene { Server, offers, with_job }
+import ./helpers/job_files { Settings, read_ledger, write_settings }
+import ./helpers/scene { Server, offers, with_job }
 
 with scenarios, Server = scene.new_diary()
 
