@@ -1,4 +1,4 @@
-// Jobs whose files spell a domain with ß or ss, with ς or σ, or in its xn-- form.
+// Which spellings are one customer, as when a domain has ß or ss, ς or σ, or its xn-- form.
 import server/scenarios { CommandResult, run_command, write_file }
 import ./helpers/job_files {
   Settings, journal_heading, ledger_heading, notice_with_accounts, statuses, write_settings,
@@ -156,5 +156,12 @@ test "another spelling on the list isn't mailed again, until either is released"
     for _ in 0..2 { expect run_command("send job").stdout == "1 uncertain\n" }
     expect run_command("release job {each(spellings)}") == CommandResult { stdout: "1 released\n" }
     expect run_command("send job").stdout == "1 accepted\n" and kept().size == 2
+  })
+}
+
+test "a row with a ligature doesn't take the notice from the real address" {
+  with_job("\u{fb01}ona@a.example,Fiona\nfiona@a.example,Fiona", () => {
+    expect run_command("send job").stdout == "1 accepted\n"
+    expect kept() == ["fiona@a.example"]
   })
 }

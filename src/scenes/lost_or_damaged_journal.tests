@@ -242,3 +242,52 @@ test "status doesn't take another command's work for a loss" {
     }))
   })
 }
+
+test "a damaged journal stops the run before anyone is contacted" {
+  with_job("ann@a.example,Ann", () => {
+    write_file("job/out/journal", journal_heading + "00000000 \{}\n")
+    result = run_command("send job")
+    expect result.exit_code == 3 and result.stderr.contains("line 2 is damaged")
+    expect Server.seen().is_empty()
+  })
+}
+
+test "a damaged journal doesn't cost the last ledger too" {
+  with_job("ann@a.example,Ann", () => {
+    expect run_command("send job").exit_code == 0
+    write_file("job/out/journal", "damaged")
+    expect run_command("send job").exit_code == 3
+    expect statuses() == ["accepted"]
+  })
+}
+
+test "a finished job whose journal is missing isn't sent again" {
+  with_job("ann@a.example,Ann", () => {
+    expect run_command("send job").exit_code == 0
+    remove_file("job/out/journal")
+    result = run_command("send job")
+    expect kept() == ["ann@a.example"]
+    expect result.exit_code == 3 and result.stderr.contains("out/journal is missing")
+  })
+}
+
+test "a journal that's removed late in a run doesn't make a sent message expired" {
+  with_job("ann@a.example,Ann\nbo@b.example,Bo", ["b.example:recipient:defer"], () => {
+    process = start_command("send job")
+    wait(59m)  // Bo's last try is over, so nothing more is written.
+    remove_file("job/out/journal")
+    expect process.wait_for_exit(2m) == 3
+    expect process.stderr().ends_with("\"job/out/journal\": no such file or folder\n")
+    expect read_file("job/out/ledger.csv") is none
+  })
+}
+
+test "an older journal that's put back during a run doesn't make a sent message expired" {
+  with_job("ann@a.example,Ann\nbo@b.example,Bo", ["b.example:recipient:defer:2"], () => {
+    process = start_command("send job")
+    wait(1s)
+    write_file("job/out/journal", journal_heading)
+    expect process.wait_for_exit(1m) == 3
+    expect read_file("job/out/ledger.csv") is none
+  })
+}

@@ -3,10 +3,10 @@
 import csv
 import server/scenarios { CommandResult, run_command, write_file }
 import ../customers
-import ./helpers/job_files { Settings, write_settings }
 import ../ledger
-import ./helpers/scene { Server, messages_to, with_job }
 import ../template { Template }
+import ./helpers/job_files { Settings, write_settings }
+import ./helpers/scene { Server, messages_to, with_job }
 
 with scenarios, Server = scene.new_diary()
 

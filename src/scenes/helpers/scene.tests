@@ -2,9 +2,9 @@
 import net
 import extra/mime
 import server/scenarios
-import ./job_files { Settings, usual_notice, write_job }
 import ../../main
 import ../../stand_in { Event, Rule }
+import ./job_files { Settings, usual_notice, write_job }
 
 pub data Seen { event: Event, at: MonotonicTime }
 

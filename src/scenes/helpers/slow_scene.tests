@@ -4,8 +4,8 @@ import net
 import streams
 import tasks
 import server/scenarios
-import ./job_files { Settings, write_job }
 import ../../main
+import ./job_files { Settings, write_job }
 
 pub type Stage = greeting | hello | sender | recipient | data | end
 

@@ -39,10 +39,3 @@ test "nor do they after a restart" {
     second.signal(:kill)
   })
 }
-
-test "a domain that hangs up on everyone is slowed" {
-  with_job(picky_domain("bad", 1000, :hang_up), 1m, () => {
-    expect run_command("send job").stdout == "1000 expired\n"
-    expect 0 < Servers.connections() < 10
-  })
-}

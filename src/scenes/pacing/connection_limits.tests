@@ -1,12 +1,13 @@
 // How many connections are open at once, as the servers count them.
-import server/scenarios { run_command, start_command, wait, write_file }
+import server/scenarios { kill, run_command, start_command, wait, write_file }
 import ../helpers/job_files { Settings, write_settings }
-import ../helpers/lists { at_domain }
+import ../helpers/lists { at_domain, at_domains, named_rows }
+import ../helpers/scene { Server, offers }
 import ../helpers/slow_scene {
   Habit, Mailbox, Objection, Servers, Stage, mailboxes, settings_for, with_job,
 }
 
-with scenarios, Servers = slow_scene.new_tally()
+with scenarios, Server = scene.new_diary(), Servers = slow_scene.new_tally()
 
 // Each domain has this many mailboxes.
 fn domain_for_each(habits: [Habit], count: Int) -> List<Mailbox> {
@@ -87,5 +88,29 @@ test "whatever the servers do, no more connections are open than the job allows"
   with_job(domain_for_each(habits + [Habit { delay: 300ms }], 4), 2m, conversations, () => {
     _ = run_command("send job")
     expect 1 <= Servers.most_open() <= conversations
+  })
+}
+
+test "conversations that were idle join in as a domain earns them" {
+  scene.with_job(named_rows(at_domain("a.example", 11)), ["*:end:delay"], () => {
+    expect run_command("send job").stdout == "11 accepted\n"
+
+    // Each takes 2 s. The domain earns a conversation for each one that ends, up to four.
+    all = offers("")
+    expect all.map(seen => (seen.at - all[0].at).seconds()) == [0, 2, 2, 4, 4, 4, 4, 6, 6, 6, 6]
+  })
+}
+
+test "a third domain gets no offer until one of two conversations makes room" {
+  scene.with_job(named_rows(at_domains("d", 3, per_domain: 2)), ["*:data:stall"], () => {
+    write_settings(Settings { conversations: 2 })
+    _ = start_command("send job")
+    wait(4s)
+    expect offers("").size == 2
+
+    // One of them makes room for the third domain.
+    wait(1m)
+    expect offers("").size == 3
+    kill()
   })
 }
