@@ -165,3 +165,30 @@ test "a row with a ligature doesn't take the notice from the real address" {
     expect kept() == ["fiona@a.example"]
   })
 }
+
+test "an address with a +tag is another address" {
+  with_job("ann@a.example,Ann\nann+shop@a.example,Ann\nANN+shop@A.example,", () => {
+    write_file("job/opt-out.txt", "ann@a.example\n")
+    result = run_command("status job")
+    expect result.exit_code == 0
+    expect result.stdout == ledger_heading + """
+      "ann@a.example","suppressed","opted out","","2"
+      "ann+shop@a.example","waiting","not tried","","3 4"
+
+      """
+  })
+}
+
+test "addresses that differ by one mark are different customers" {
+  with_job("ann_b@a.example,Ann\nann-b@a.example,Anna\nannb@a.example,Annie\n", () => {
+    write_file("job/opt-out.txt", "ann-b@a.example\n")
+    result = run_command("status job")
+    expect result.exit_code == 0
+    expect result.stdout == ledger_heading + """
+      "ann_b@a.example","waiting","not tried","","2"
+      "ann-b@a.example","suppressed","opted out","","3"
+      "annb@a.example","waiting","not tried","","4"
+
+      """
+  })
+}

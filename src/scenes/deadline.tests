@@ -1,6 +1,6 @@
 // What is tried, and what is handed over, as the deadline passes.
-import server/scenarios { move_clock, run_command, start_command, wait }
-import ./helpers/job_files { Settings, statuses, usual_deadline, write_settings }
+import server/scenarios { CommandResult, move_clock, run_command, start_command, wait }
+import ./helpers/job_files { Settings, past_deadline, statuses, usual_deadline, write_settings }
 import ./helpers/scene { Server, kept, offers, with_job }
 
 with scenarios, Server = scene.new_diary()
@@ -28,5 +28,13 @@ test "a conversation that's under way at the deadline doesn't hand its message o
     expect process.wait_for_exit(1m) == 1
     expect offers("").size == 1 and kept().is_empty()
     expect statuses() == ["expired"]
+  })
+}
+
+test "a run that starts after the deadline contacts nobody" {
+  with_job("a@dead1.example,A\nb@dead2.example,B\nc@fine.example,C", () => {
+    write_settings(Settings { deadline: past_deadline, conversations: 2 })
+    expect run_command("send job") == CommandResult { exit_code: 1, stdout: "3 expired\n" }
+    expect Server.seen().is_empty()
   })
 }

@@ -1,6 +1,6 @@
 // Nobody on the opt-out list is contacted, even if they join it during a run.
 import server/scenarios { remove_file, run_command, start_command, wait, write_file }
-import ./helpers/job_files { statuses }
+import ./helpers/job_files { ledger_heading, statuses }
 import ./helpers/lists { at_domain, named_rows }
 import ./helpers/scene { Server, kept, offers, with_job }
 
@@ -84,5 +84,51 @@ test "a word processor's quotes or bullets don't hide an opt-out" {
     )
     result = run_command("send job")
     expect kept().is_empty() and result.exit_code == 2
+  })
+}
+
+test "an opt-out that begins with an apostrophe covers the address with and without it" {
+  rows =
+    "+ann@a.example,Ann\nbo@a.example,Bo\n'bo@a.example,Bob\n'cy@a.example,Cy\noneil@a.example,Di"
+  with_job(rows, () => {
+    write_file(
+      "job/opt-out.txt",
+      "'+ann@a.example\n'BO@a.example\ncy@a.example\no'neil@a.example\n",
+    )
+    result = run_command("status job")
+    expect result.exit_code == 0
+    expect result.stdout == ledger_heading + """
+      "'+ann@a.example","suppressed","opted out","","2"
+      "bo@a.example","suppressed","opted out","","3"
+      "'bo@a.example","suppressed","opted out","","4"
+      "'cy@a.example","waiting","not tried","","5"
+      "oneil@a.example","waiting","not tried","","6"
+
+      """
+  })
+}
+
+test "an address with an apostrophe and a digit gets another apostrophe, and can opt out with it" {
+  rows = "'bo1@a.example,Bo\n'bo@a.example,Bob\nbo1@a.example,Bobby\n-cy@a.example,Cy\n"
+  with_job(rows, () => {
+    write_file("job/opt-out.txt", "''bo1@a.example\n")
+    result = run_command("status job")
+    expect result.exit_code == 0
+    expect result.stdout == ledger_heading + """
+      "''bo1@a.example","suppressed","opted out","","2"
+      "'bo@a.example","waiting","not tried","","3"
+      "bo1@a.example","waiting","not tried","","4"
+      "'-cy@a.example","waiting","not tried","","5"
+
+      """
+  })
+}
+
+test "an opt-out for a whole domain refuses the job" {
+  with_job("ann@a.example,Ann\nbo@a.example,Bo", () => {
+    write_file("job/opt-out.txt", "# All of a.example\n*@a.example\n")
+    result = run_command("send job")
+    expect result.exit_code == 2 and result.stdout == "" and result.stderr.contains("line 2")
+    expect Server.seen().is_empty()
   })
 }

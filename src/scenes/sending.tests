@@ -102,3 +102,12 @@ test "an empty list closes at once" {
     expect statuses().is_empty()
   })
 }
+
+test "a run with only held and opted-out addresses reports the held one" {
+  with_job("ann@a.example,\nbo@a.example,Bo", () => {
+    write_file("job/opt-out.txt", "BO@a.example\n")
+    result = run_command("send job")
+    expect result.exit_code == 1 and result.stdout == "2 suppressed\n"
+    expect result.stderr.contains("held")
+  })
+}
