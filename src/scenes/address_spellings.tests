@@ -1,7 +1,7 @@
 // Which spellings are one customer, as when a domain has ß or ss, ς or σ, or its xn-- form.
 import server/scenarios { CommandResult, run_command, write_file }
 import ./helpers/job_files {
-  Settings, journal_heading, ledger_heading, notice_with_accounts, statuses, write_settings,
+  Settings, ledger_heading, notice_with_accounts, statuses, write_settings,
 }
 import ./helpers/scene { Server, kept, with_job }
 
@@ -70,49 +70,6 @@ test "the one message goes to the address as its first row spells it" {
   with_job("ann@straße.de,Ann\nANN@STRASSE.DE,Ann", () => {
     expect run_command("send job") == CommandResult { stdout: "1 accepted\n" }
     expect kept() == ["ann@xn--strae-oqa.de"]
-  })
-}
-
-test "a job that an earlier version began with both spellings mails nobody again" {
-  with_job("ann@strasse.de,Ann\nann@straße.de,Ann", () => {
-    write_file(
-      "job/out/journal",
-      [
-        journal_heading,
-        `dfbfd19d {"address":"ann@strasse.de","standing":"unsent",`,
-        `"detail":"450 4.2.2 full (at recipients)",`,
-        `"at":"2027-01-07T13:10:28.548750Z","fingerprint":14618670775246156719}`,
-        "\n",
-        `e512065b {"address":"ann@xn--strae-oqa.de","standing":"in_doubt",`,
-        `"detail":"the message was handed over, and no answer has been recorded",`,
-        `"at":"2027-01-07T13:10:28.549043Z","fingerprint":14618670775246156719}`,
-        "\n",
-        `e247f0e8 {"address":"ann@xn--strae-oqa.de","standing":"accepted","detail":"250 queued",`,
-        `"at":"2027-01-07T13:10:28.549585Z","fingerprint":14618670775246156719}`,
-        "\n",
-        `443c6cfd {"address":"ann@strasse.de","standing":"unsent",`,
-        `"detail":"450 4.2.2 full (at recipients)",`,
-        `"at":"2027-01-07T13:10:30.551082Z","fingerprint":14618670775246156719}`,
-        "\n",
-      ].join(""),
-    )
-    write_file(
-      "job/out/ledger.csv",
-      ledger_heading + """
-        "ann@strasse.de","expired","450 4.2.2 full (at recipients)","2027-01-07T13:10:30.551082Z","2"
-        "ann@straße.de","accepted","250 queued","2027-01-07T13:10:28.549585Z","3"
-
-        """,
-    )
-    for _ in 0..2 {
-      expect run_command("status job").stdout == ledger_heading + """
-        "ann@strasse.de","accepted","250 queued","2027-01-07T13:10:28.549585Z","2 3"
-
-        """
-      expect run_command("send job") == CommandResult { stdout: "1 accepted\n" }
-    }
-
-    expect Server.seen().is_empty()
   })
 }
 

@@ -1,6 +1,8 @@
-// A journal and a ledger as a released build wrote them, which every later build has to read.
+// Journals and ledgers as earlier builds wrote them, which every later build has to read.
 import server/scenarios { CommandResult, run_command, write_file }
-import ./helpers/job_files { Settings, ledger_heading, past_deadline, write_settings }
+import ./helpers/job_files {
+  Settings, journal_heading, ledger_heading, past_deadline, write_settings,
+}
 import ./helpers/scene { Server, with_job }
 
 with scenarios, Server = scene.new_diary()
@@ -86,5 +88,72 @@ test "a saved journal that has been edited, or a saved ledger without it, stops 
     write_file("job/out/{file}", contents)
     result = run_command("send job")
     expect result.exit_code == 3 and result.stdout == "" and result.stderr.contains(problem)
+  })
+}
+
+test "what an earlier version sent is never marked" {
+  with_job("ann@a.example,Ann\nann@a.example,Anna\nbo@a.example,Bo\nbo@a.example,Bob\n", () => {
+    write_file(
+      "job/out/journal",
+      [
+        "mailer journal 1",
+        `b2adf2f5 {"address":"ann@a.example","standing":"in_doubt","detail":"the message was `
+          + `handed over, and no answer has been recorded","at":"2026-12-31T09:00:00.123456Z"}`,
+        `86403e3a {"address":"ann@a.example","standing":"accepted","detail":"250 queued",`
+          + `"at":"2026-12-31T09:00:00.234567Z"}`,
+        "",
+      ].join("\n"),
+    )
+
+    result = run_command("status job")
+    expect result.exit_code == 0
+    expect result.stdout == ledger_heading + """
+      "ann@a.example","accepted","250 queued","2026-12-31T09:00:00.234567Z","2 3"
+      "bo@a.example","suppressed","held back: rows disagree on name","","4 5"
+
+      """
+  })
+}
+
+test "a job that an earlier version began with both spellings mails nobody again" {
+  with_job("ann@strasse.de,Ann\nann@straße.de,Ann", () => {
+    write_file(
+      "job/out/journal",
+      [
+        journal_heading,
+        `dfbfd19d {"address":"ann@strasse.de","standing":"unsent",`,
+        `"detail":"450 4.2.2 full (at recipients)",`,
+        `"at":"2027-01-07T13:10:28.548750Z","fingerprint":14618670775246156719}`,
+        "\n",
+        `e512065b {"address":"ann@xn--strae-oqa.de","standing":"in_doubt",`,
+        `"detail":"the message was handed over, and no answer has been recorded",`,
+        `"at":"2027-01-07T13:10:28.549043Z","fingerprint":14618670775246156719}`,
+        "\n",
+        `e247f0e8 {"address":"ann@xn--strae-oqa.de","standing":"accepted","detail":"250 queued",`,
+        `"at":"2027-01-07T13:10:28.549585Z","fingerprint":14618670775246156719}`,
+        "\n",
+        `443c6cfd {"address":"ann@strasse.de","standing":"unsent",`,
+        `"detail":"450 4.2.2 full (at recipients)",`,
+        `"at":"2027-01-07T13:10:30.551082Z","fingerprint":14618670775246156719}`,
+        "\n",
+      ].join(""),
+    )
+    write_file(
+      "job/out/ledger.csv",
+      ledger_heading + """
+        "ann@strasse.de","expired","450 4.2.2 full (at recipients)","2027-01-07T13:10:30.551082Z","2"
+        "ann@straße.de","accepted","250 queued","2027-01-07T13:10:28.549585Z","3"
+
+        """,
+    )
+    for _ in 0..2 {
+      expect run_command("status job").stdout == ledger_heading + """
+        "ann@strasse.de","accepted","250 queued","2027-01-07T13:10:28.549585Z","2 3"
+
+        """
+      expect run_command("send job") == CommandResult { stdout: "1 accepted\n" }
+    }
+
+    expect Server.seen().is_empty()
   })
 }

@@ -5,6 +5,7 @@ import server/scenarios { CommandResult, run_command, write_file }
 import ../customers
 import ../ledger
 import ../template { Template }
+import ./helpers/accounts
 import ./helpers/job_files { Settings, write_settings }
 import ./helpers/scene { Server, messages_to, with_job }
 
