@@ -2,11 +2,18 @@
 import smtp
 import unicode
 import ./aliases { Aliases }
-import ./punycode
+import ./domains { Domain }
 
 // The one spelling of an address that every rule compares. It's never sent. Journals hold each
 // address's own key, so that mustn't change.
 pub type Key = distinct Text
+
+// The customer whom this address belongs to. That goes first by its domain's one spelling, so even
+// with no aliases, a customer may have several addresses.
+pub fn Key.customer(self, aliases: Aliases) -> Key {
+  (local_part, some(mailed)) = Str(self).cut_last('@') else return self
+  Key("{local_part}@{Str(aliases.main_domain(Domain.of_mailed(mailed)))}")
+}
 
 pub type Address {
   // Rules compare this one, which has the main domain.
@@ -14,7 +21,7 @@ pub type Address {
   // The journal holds this one, which has the domain that's mailed, since aliases may change. That
   // domain keeps its ß or ς.
   pub readonly own_key: Key,
-  pub readonly domain: Text,  // the main domain, in its one spelling
+  pub readonly domain: Domain,  // the main domain
   // As it was written, because a server may care about the case of the part before the @.
   pub readonly envelope: smtp.Address,
 }
@@ -25,7 +32,6 @@ pub fn Address.read(text: Str, aliases: Aliases = Aliases.empty()) -> Address? {
 
   address = try parse(text, aliases)
 
-  // Without its ASCII form, a domain can't be matched with its other spellings.
   if not address.domain.is_ascii() { return none }
   if without_noise(text).char_list().any(c => is_misleading(c)) { none } else { address }
 }
@@ -40,7 +46,7 @@ pub proof fn aliases_only_merge(text: Str, aliases: Aliases) {
     unmerged is some(plain)
       and merged.envelope == plain.envelope
       and merged.own_key == plain.own_key
-      and merged.key == aliases.main_key(plain.own_key)
+      and merged.key == plain.own_key.customer(aliases)
       and merged.domain == aliases.main_domain(plain.domain)
   }
 }
@@ -48,12 +54,12 @@ pub proof fn aliases_only_merge(text: Str, aliases: Aliases) {
 fn parse(text: Str, aliases: Aliases) -> Address? {
   parsed = try smtp.Address.parse_international(without_noise(text).trim_suffix("."))
   (local_part, written_domain) = parsed.as_str().cut_last('@')
-  domain = try own_domain(try written_domain)
+  domain = try domains.mailed_form(try written_domain)
   own_key = Key("{unicode.name_key(local_part)}@{domain}")
   Address {
-    key: aliases.main_key(own_key),
+    key: own_key.customer(aliases),
     own_key,
-    domain: aliases.main_domain(fold_domain(domain)),
+    domain: aliases.main_domain(Domain.of_mailed(domain)),
     envelope: parsed.with_ascii_domain(),
   }
 }
@@ -62,30 +68,6 @@ fn parse(text: Str, aliases: Aliases) -> Address? {
 // server may read as e. Either could reach someone who has opted out.
 fn is_misleading(c: Char) -> Bool {
   c > '\u{7f}' and (unicode.is_punctuation_or_symbol(c) or unicode.nfkc("{c}").is_ascii())
-}
-
-// Returns a domain's one spelling, which is in lower case, and in ASCII if it has such a form.
-pub fn read_domain(text: Str) -> Text? { fold_domain(try own_domain(text)) }
-
-// Applies the rule for the part before the @ inside each xn-- label, so that ß is ss and ς is σ.
-pub fn fold_domain(own: Str) -> Text {
-  if not own.contains("xn--") { return own }
-  own.split('.').map(label => folded_label(label) else "{label}").join(".")
-}
-
-// Returns none if the label is already in its one spelling.
-fn folded_label(label: Str) -> Text? {
-  name = try punycode.decode(try label.strip_prefix("xn--"))
-  folded = unicode.name_key(name)
-  if folded == name { return none }
-  if folded.is_ascii() { folded } else { "xn--{punycode.encode(folded)}" }
-}
-
-// The domain that mail goes to, in lower case, and in ASCII if it has such a form.
-fn own_domain(text: Str) -> Text? {
-  // The library converts a domain only as part of an address whose local part is ASCII.
-  parsed = try smtp.Address.parse_international("x@{text.trim_suffix(".")}")
-  unicode.name_key(parsed.with_ascii_domain().as_str().trim_prefix("x@"))
 }
 
 // Copying and pasting leaves spaces around an address, and invisible characters inside it.

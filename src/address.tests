@@ -27,7 +27,7 @@ test "a tag or a dot makes another address" {
 test "the envelope keeps its case" {
   expect Address.read(" Ann@Example.com") is some(address)
     and address.envelope.as_str() == "Ann@Example.com"
-    and address.domain == "example.com"
+    and address.domain == Domain("example.com")
 }
 
 test "anything but one bare address is refused" {
@@ -53,9 +53,6 @@ test "an imitation of an ASCII address is refused" {
 test "an address in another script isn't taken for an imitation" {
   expect Address.read(each("น้ำ@example.com", "анна@пример.рф", "山田@例え.jp")) is not none
 }
-
-expect read_domain("Müller.DE.") == "xn--mller-kva.de"
-expect read_domain("a b") is none
 
 test "no symbol, punctuation or imitation of ASCII makes another address by clinging to one" {
   for code in 0x80..0x20000 {

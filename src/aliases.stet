@@ -1,8 +1,8 @@
 // Mail domains that deliver to the same mailboxes.
-import ./address { Key }
+import ./domains { Domain }
 
-// The main domain of each alias. Both are in their one spelling.
-pub type Aliases { main_domains: Map<Text, Text> }
+// The main domain of each alias.
+pub type Aliases { main_domains: Map<Domain, Domain> }
   // One step always reaches the main domain, and a valid address could have either name.
   claim every alias, main in @main_domains {
     not @main_domains.has(main) and alias.is_ascii() and main.is_ascii()
@@ -23,7 +23,7 @@ Problem is Shown {
 pub fn Aliases.empty() -> Aliases { Aliases { main_domains: Map() } }
 
 pub fn Aliases.read(written: Map<Text, Text>) -> Aliases {
-  var main_domains = Map<Text, Text>()
+  var main_domains = Map<Domain, Domain>()
   for name, main in written {
     alias = read_name(name)
     if main_domains.has(alias) { fail Problem.given_twice(name) }
@@ -31,25 +31,21 @@ pub fn Aliases.read(written: Map<Text, Text>) -> Aliases {
   }
 
   for _, main in main_domains {
-    if main_domains.has(main) { fail Problem.main_is_alias(main) }
+    if main_domains.has(main) { fail Problem.main_is_alias(Text(main)) }
   }
 
   Aliases { main_domains }
 }
 
-pub fn Aliases.is_alias(self, domain: Str) -> Bool { @main_domains.has(domain) }
+pub fn Aliases.is_alias(self, domain: Domain) -> Bool { @main_domains.has(domain) }
 
 // A domain that isn't an alias is its own main domain.
-pub fn Aliases.main_domain(self, domain: Str) -> Text { @main_domains.get(domain) else domain }
-
-// The key of the same mailbox at its main domain, in that domain's one spelling.
-pub fn Aliases.main_key(self, own_key: Key) -> Key {
-  (local_part, some(domain)) = Text(own_key).cut_last('@') else return own_key
-  Key("{local_part}@{@main_domain(address.fold_domain(domain))}")
+pub fn Aliases.main_domain(self, take domain: Domain) -> Domain {
+  @main_domains.get(domain) else domain
 }
 
 // A name with no ASCII form would match no valid address, so an opt-out could be missed.
-fn read_name(name: Str) -> Text {
-  if address.read_domain(name) is some(domain) and domain.is_ascii() { return domain }
+fn read_name(name: Str) -> Domain {
+  if Domain.read(name) is some(domain) and domain.is_ascii() { return domain }
   fail Problem.not_a_domain(name)
 }

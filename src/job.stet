@@ -7,6 +7,7 @@ import system
 import ./address { Address, Key }
 import ./aliases { Aliases }
 import ./customers { Customer }
+import ./domains { Domain }
 import ./journal { Listed }
 import ./ledger
 import ./opt_outs
@@ -37,7 +38,7 @@ pub type Job {
   pub readonly customers: List<Customer>,
   pub readonly notice: Template,
   default_server: settings.Peer,
-  servers: Map<Text, settings.Peer>,
+  servers: Map<Domain, settings.Peer>,
 }
 
 // A mistake in the operator's files.
@@ -111,7 +112,7 @@ pub fn Job.read_ledger(self) -> List<Listed> {
   ledger.listed_in(text)
 }
 
-pub fn Job.server_for(self, domain: Str) -> settings.Peer {
+pub fn Job.server_for(self, domain: Domain) -> settings.Peer {
   @servers.get(domain) else @default_server
 }
 
@@ -149,10 +150,13 @@ fn read_aliases(setting: json.RawJson?) -> Aliases {
   Aliases.read(written) catch e { fail unusable("job.json", "{e}") }
 }
 
-fn read_servers(written: Map<Text, system.Setting>, aliases: Aliases) -> Map<Text, settings.Peer> {
-  var servers = Map<Text, settings.Peer>()
+fn read_servers(
+  written: Map<Text, system.Setting>,
+  aliases: Aliases,
+) -> Map<Domain, settings.Peer> {
+  var servers = Map<Domain, settings.Peer>()
   for name, server in written {
-    domain = address.read_domain(name) else fail unusable("job.json", "{name} isn't a domain")
+    domain = Domain.read(name) else fail unusable("job.json", "{name} isn't a domain")
     if servers.has(domain) { fail unusable("job.json", "{name} has two servers") }
     if aliases.is_alias(domain) {
       fail unusable("job.json", "\"aliases\" has {name}, so it can't have a server")

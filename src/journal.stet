@@ -67,7 +67,7 @@ spec fn agrees(history: History, ledger: [Listed], aliases: Aliases) -> Bool {
   every row in ledger {
     history.get(row.address)?.standing == row.standing or any key, entry in history {
       entry.standing == row.standing
-        and aliases.main_key(key) == aliases.main_key(row.address)
+        and key.customer(aliases) == row.address.customer(aliases)
         and every other in ledger { other.address != key }
     }
   }
@@ -125,7 +125,7 @@ pub fn append(path: Path, size: Size, entry: Entry) -> Size {
 pub fn merge(take history: History, aliases: Aliases) -> History {
   // Nothing that may have arrived is hidden, and nothing settled is taken for unsent.
   claim every key, entry in old history {
-    result.get(aliases.main_key(key)) is some(chosen) and match entry.standing {
+    result.get(key.customer(aliases)) is some(chosen) and match entry.standing {
       :accepted => chosen.standing is :accepted
       :in_doubt => chosen.standing is :accepted | :in_doubt
       :refused => chosen.standing is not :unsent
@@ -135,14 +135,14 @@ pub fn merge(take history: History, aliases: Aliases) -> History {
 
   // Nobody is given someone else's entry.
   claim every main, chosen in result {
-    any key, entry in old history { aliases.main_key(key) == main and entry == chosen }
+    any key, entry in old history { key.customer(aliases) == main and entry == chosen }
   }
 
-  if history.all((key, _) => aliases.main_key(key) == key) { return history }
+  if history.all((key, _) => key.customer(aliases) == key) { return history }
 
   var merged = History()
   for key, entry in history {
-    main = aliases.main_key(key)
+    main = key.customer(aliases)
     if merged.get(main) is some(other) and other.outranks(entry) { continue }
     merged[main] = entry
   }
@@ -171,17 +171,17 @@ fn compare(history: History, ledger: [Listed], aliases: Aliases) {
   listed = Set.of(ledger.map(row => row.address))
   var unlisted = Set<(Key, Standing)>()
   for key, entry in history {
-    if not listed.has(key) { unlisted.add((aliases.main_key(key), entry.standing)) }
+    if not listed.has(key) { unlisted.add((key.customer(aliases), entry.standing)) }
   }
 
   prove every pair in unlisted {
     any key, entry in history {
-      pair == (aliases.main_key(key), entry.standing) and not listed.has(key)
+      pair == (key.customer(aliases), entry.standing) and not listed.has(key)
     }
   }
 
   prove every key, entry in history {
-    listed.has(key) or unlisted.has((aliases.main_key(key), entry.standing))
+    listed.has(key) or unlisted.has((key.customer(aliases), entry.standing))
   }
 
   prove every row in ledger { listed.has(row.address) }
@@ -190,7 +190,7 @@ fn compare(history: History, ledger: [Listed], aliases: Aliases) {
   }
 
   for row in unmatched {
-    if not unlisted.has((aliases.main_key(row.address), row.standing)) {
+    if not unlisted.has((row.address.customer(aliases), row.standing)) {
       fail Mismatched { example: row.written }
     }
   }

@@ -157,7 +157,9 @@ fn waiting_messages(job: Job, rows: [Row]) -> List<(Int, Text)> {
 
   var messages = List<(Int, Text)>()
   for position, row in rows {
-    if row.status is :waiting { messages.push((position, address_of(job, position).domain)) }
+    if row.status is :waiting {
+      messages.push((position, Text(address_of(job, position).domain)))
+    }
   }
 
   messages

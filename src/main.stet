@@ -195,7 +195,7 @@ fn release(job: Job, addresses: [Text]) -> u8 {
   claim before journal.append(_, _, entry) {
     entry.standing is :unsent
       and (any text in addresses {
-        Address.read(text, job.aliases)?.key == job.aliases.main_key(entry.address)
+        Address.read(text, job.aliases)?.key == entry.address.customer(job.aliases)
       })
       and last journal.recover returned recovered
       and can_release(recovered.history, entry.address)
@@ -213,7 +213,7 @@ fn release(job: Job, addresses: [Text]) -> u8 {
   for address, last in history {
     // A customer may have been tried under several names, and any of those would hold them back.
     if last.standing is not :in_doubt | :refused { continue }
-    if not keys.has(job.aliases.main_key(address)) { continue }
+    if not keys.has(address.customer(job.aliases)) { continue }
 
     entry = journal.Entry {
       address,
