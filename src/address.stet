@@ -4,23 +4,23 @@ import unicode
 import ./aliases { Aliases }
 import ./domains { Domain }
 
-// The one spelling of an address that every rule compares. It's never sent. Journals hold each
-// address's own key, so that mustn't change.
-pub type Key = distinct Text
+// An address that's mailed, in lower case and with its domain's mailed form. Journals hold this,
+// since aliases may change, so it mustn't change itself.
+pub type AddressKey = distinct Text
 
-// The customer whom this address belongs to. That goes first by its domain's one spelling, so even
-// with no aliases, a customer may have several addresses.
-pub fn Key.customer(self, aliases: Aliases) -> Key {
-  (local_part, some(mailed)) = Str(self).cut_last('@') else return self
-  Key("{local_part}@{Str(aliases.main_domain(Domain.of_mailed(mailed)))}")
+// A customer, whom every rule goes by. It has the main domain, and is never sent or saved.
+pub type CustomerKey = distinct Text
+
+// This goes first by the domain's one spelling, so even with no aliases, a customer may have
+// several addresses.
+pub fn AddressKey.customer(self, aliases: Aliases) -> CustomerKey {
+  (local_part, some(mailed)) = Str(self).cut_last('@') else return CustomerKey(Str(self))
+  CustomerKey("{local_part}@{Str(aliases.main_domain(Domain.of_mailed(mailed)))}")
 }
 
 pub type Address {
-  // Rules compare this one, which has the main domain.
-  pub readonly key: Key,
-  // The journal holds this one, which has the domain that's mailed, since aliases may change. That
-  // domain keeps its ß or ς.
-  pub readonly own_key: Key,
+  pub readonly customer_key: CustomerKey,
+  pub readonly address_key: AddressKey,
   pub readonly domain: Domain,  // the main domain
   // As it was written, because a server may care about the case of the part before the @.
   pub readonly envelope: smtp.Address,
@@ -28,7 +28,7 @@ pub type Address {
 
 // Returns none unless the text is one bare address, such as ann@example.com.
 pub fn Address.read(text: Str, aliases: Aliases = Aliases.empty()) -> Address? {
-  claim if result is some(address) { key_for(text, aliases) == address.key }
+  claim if result is some(address) { customer_key_for(text, aliases) == address.customer_key }
 
   address = try parse(text, aliases)
 
@@ -37,16 +37,19 @@ pub fn Address.read(text: Str, aliases: Aliases = Aliases.empty()) -> Address? {
 }
 
 // An address that isn't valid may still have a key, under which an earlier version mailed it.
-pub fn key_for(text: Str, aliases: Aliases = Aliases.empty()) -> Key? { parse(text, aliases)?.key }
-pub fn own_key_for(text: Str) -> Key? { parse(text, Aliases.empty())?.own_key }
+pub fn customer_key_for(text: Str, aliases: Aliases = Aliases.empty()) -> CustomerKey? {
+  parse(text, aliases)?.customer_key
+}
+
+pub fn address_key_for(text: Str) -> AddressKey? { parse(text, Aliases.empty())?.address_key }
 
 // Aliases change which customer an address is, and never where its mail goes or how it's recorded.
 pub proof fn aliases_only_merge(text: Str, aliases: Aliases) {
   claim if Address.read(text, aliases) is some(merged) and Address.read(text) returns unmerged {
     unmerged is some(plain)
       and merged.envelope == plain.envelope
-      and merged.own_key == plain.own_key
-      and merged.key == plain.own_key.customer(aliases)
+      and merged.address_key == plain.address_key
+      and merged.customer_key == plain.address_key.customer(aliases)
       and merged.domain == aliases.main_domain(plain.domain)
   }
 }
@@ -55,10 +58,10 @@ fn parse(text: Str, aliases: Aliases) -> Address? {
   parsed = try smtp.Address.parse_international(without_noise(text).trim_suffix("."))
   (local_part, written_domain) = parsed.as_str().cut_last('@')
   domain = try domains.mailed_form(try written_domain)
-  own_key = Key("{unicode.name_key(local_part)}@{domain}")
+  address_key = AddressKey("{unicode.name_key(local_part)}@{domain}")
   Address {
-    key: own_key.customer(aliases),
-    own_key,
+    customer_key: address_key.customer(aliases),
+    address_key,
     domain: aliases.main_domain(Domain.of_mailed(domain)),
     envelope: parsed.with_ascii_domain(),
   }

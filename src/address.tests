@@ -1,4 +1,4 @@
-fn key_of(text: Str) -> Key? { Address.read(text)?.key }
+fn key_of(text: Str) -> CustomerKey? { Address.read(text)?.customer_key }
 
 test "spellings of one address share a key" {
   spelling = each(
@@ -9,19 +9,19 @@ test "spellings of one address share a key" {
     "\u{feff}an\u{200b}n@example.com",
     "ann@example.com.",
   )
-  expect key_of(spelling) == Key("ann@example.com")
+  expect key_of(spelling) == CustomerKey("ann@example.com")
 }
 
 test "spellings of an international address share a key" {
   expect key_of(each("jo@müller.de", "jo@MÜLLER.de", "jo@xn--mller-kva.de"))
-    == Key("jo@xn--mller-kva.de")
+    == CustomerKey("jo@xn--mller-kva.de")
   expect key_of(each("zoë@müller.de", "ZOE\u{308}@müller.de", "zoë@xn--mller-kva.de"))
-    == Key("zoë@xn--mller-kva.de")
+    == CustomerKey("zoë@xn--mller-kva.de")
 }
 
 test "a tag or a dot makes another address" {
   expect key_of(each("ann+shop@example.com", "a.nn@example.com")) is some(key)
-    and key != Key("ann@example.com")
+    and key != CustomerKey("ann@example.com")
 }
 
 test "the envelope keeps its case" {
@@ -70,7 +70,7 @@ test "a domain that has no ASCII form is refused" { expect key_of("ann@ｶﾀ.jp
 // An xn-- label stands for other letters, and has tests of its own.
 fn expect_only_case_lost(text: Str) {
   if text.cut_last('@').1 is some(host) and host.lower_ascii().contains("xn--") { return }
-  if key_of(text) is some(key) { expect key == Key(text.lower_ascii()) }
+  if key_of(text) is some(key) { expect key == CustomerKey(text.lower_ascii()) }
 }
 
 const local_chars = "abAZ019#$&'*+-/=?^_`\{|}~."
@@ -97,7 +97,7 @@ test "every ASCII character, and every pair of them, tells addresses apart" {
 test "the whole of a long address counts" {
   for size in 1..=63 {
     text = "{"a".repeat(size)}b@{"c".repeat(size)}.{"d".repeat(size)}.example"
-    expect key_of(text) == Key(text)
+    expect key_of(text) == CustomerKey(text)
   }
 }
 
@@ -136,21 +136,21 @@ test "domains that differ by an accent or a script are apart" {
   expect Set.of(domains.filter_map(domain => key_of("{local}@{domain}"))).size == domains.size
 }
 
-expect key_of("strauß@a.example") == Key("strauss@a.example")
-expect key_of("İpek@a.example") is some(key) and key != Key("ipek@a.example")
+expect key_of("strauß@a.example") == CustomerKey("strauss@a.example")
+expect key_of("İpek@a.example") is some(key) and key != CustomerKey("ipek@a.example")
 
 // The keys of an address that has this word before its @, and of one that has it in its domain, if
 // both are valid.
-fn keys_on_both_sides(word: Str) -> (Key, Key)? {
+fn keys_on_both_sides(word: Str) -> (CustomerKey, CustomerKey)? {
   in_domain = try Address.read("ann@{word}.example")
 
   // The envelope has the xn-- form, which is the same address.
-  expect key_of(in_domain.envelope.as_str().upper_ascii()) == in_domain.key
-  (try key_of("{word}@a.example"), in_domain.key)
+  expect key_of(in_domain.envelope.as_str().upper_ascii()) == in_domain.customer_key
+  (try key_of("{word}@a.example"), in_domain.customer_key)
 }
 
 fn expect_one_rule(words: [Text]) {
-  var in_domain = Map<Key, Key>(), before_at = Map<Key, Key>()
+  var in_domain = Map<CustomerKey, CustomerKey>(), before_at = Map<CustomerKey, CustomerKey>()
   for word in words {
     (local, domain) = keys_on_both_sides(word) else continue
     expect in_domain.get_or_insert(local, domain) == domain
@@ -184,5 +184,5 @@ test "a domain that can only be written in its xn-- form follows the same rule" 
   expect key_of("ann@xn--zca031q.net") is some(key) and key == key_of("ann@xn--ss-gsx.net")
 }
 
-expect key_of("ann@xn--strae-oq.de") == Key("ann@xn--strae-oq.de")
+expect key_of("ann@xn--strae-oq.de") == CustomerKey("ann@xn--strae-oq.de")
 expect key_of("ann@xn--bca.example") == key_of("ann@Ç.example")

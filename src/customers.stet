@@ -1,16 +1,16 @@
 // The list of customers, with the rows of each address merged.
 import csv
 import unicode
-import ./address { Address, Key, key_for }
+import ./address { Address, CustomerKey, customer_key_for }
 import ./aliases { Aliases }
 import ./template { ListRow, address_column }
 
 pub data Customer {
   written: Text,      // the address as its first valid row spells it, or else its first row
-  key: Key?,          // none if that doesn't have an address's form
+  key: CustomerKey?,  // none if that doesn't have an address's form
   address: Address?,  // none if that isn't a valid address
   rows: List<ListRow>,
-} where address is none or key == address?.key
+} where address is none or key == address?.customer_key
 
 pub fn Customer.lines(self) -> List<Int> { @rows.map(row => row.line) }
 
@@ -44,8 +44,8 @@ spec fn written_in(reader: csv.Reader) -> Str? {
   unicode.trim(try reader.row.get(try reader.names.find("email")))
 }
 
-spec fn key_in(reader: csv.Reader, aliases: Aliases) -> Key? {
-  key_for(try written_in(reader), aliases)
+spec fn key_in(reader: csv.Reader, aliases: Aliases) -> CustomerKey? {
+  customer_key_for(try written_in(reader), aliases)
 }
 
 // Returns one customer for each address, in the order of their first rows.
@@ -69,7 +69,7 @@ pub fn read(text: Str, aliases: Aliases = Aliases.empty()) -> List<Customer> {
   var rows = reader_for(text)
   column = rows.names.find(address_column) else fail NoAddressColumn {}
 
-  var customers = List<Customer>(), positions = Map<Key, Int>()
+  var customers = List<Customer>(), positions = Map<CustomerKey, Int>()
   while rows.next() {
     invariant has_every_row(customers, aliases)
     invariant every customer in customers { is_listed(customer, aliases) }
@@ -82,9 +82,9 @@ pub fn read(text: Str, aliases: Aliases = Aliases.empty()) -> List<Customer> {
     if rows.row.all(cell => template.is_blank(cell)) { continue }
     written = unicode.trim(rows.row[column])
     address = Address.read(written, aliases)
-    key = address?.key else key_for(written, aliases)
+    key = address?.customer_key else customer_key_for(written, aliases)
     prove written_in(rows) == written
-    prove key == key_for(written, aliases)
+    prove key == customer_key_for(written, aliases)
     prove key == key_in(rows, aliases)
 
     // Rows with no key aren't merged, since nothing says that they're one person.
@@ -110,7 +110,7 @@ pub fn read(text: Str, aliases: Aliases = Aliases.empty()) -> List<Customer> {
 
 // Finds a customer by any spelling of their address, even one that isn't valid.
 pub fn position_of(list: [Customer], address: Str, aliases: Aliases) -> Int? {
-  if key_for(address, aliases) is some(key) {
+  if customer_key_for(address, aliases) is some(key) {
     return list.find_where(customer => customer.key == key)
   }
 

@@ -4,7 +4,7 @@ import semaphore
 import smtp
 import tasks
 import uuid
-import ./address { Address, Key }
+import ./address { Address, AddressKey }
 import ./conversation { Letter, Outcome }
 import ./gate { Gate }
 import ./job { Job }
@@ -29,7 +29,7 @@ fn End.set(edit self, size: Size) { @size = size }
 pub fn deliver(job: Job, to: Address, notice: Notice) -> Outcome? {
   // No server is called until the gate has admitted the address that the letter is for.
   claim before conversation.begin(_, letter, _) {
-    Gate.admit(to.key) returned true and letter.recipient == to.envelope
+    Gate.admit(to.customer_key) returned true and letter.recipient == to.envelope
   }
 
   // A try has one connection.
@@ -46,8 +46,8 @@ pub fn deliver(job: Job, to: Address, notice: Notice) -> Outcome? {
   // gate knows of no opt-out.
   claim conversation.Conversation.finish.calls.size <= 1
   claim before conversation.Conversation.finish(_) {
-    last record(_, to.own_key, _, :in_doubt, _, _) returned _
-      and last Gate.has_opted_out(to.key) returned false
+    last record(_, to.address_key, _, :in_doubt, _, _) returned _
+      and last Gate.has_opted_out(to.customer_key) returned false
   }
 
   // Nor is it completed after the deadline.
@@ -69,19 +69,19 @@ pub fn deliver(job: Job, to: Address, notice: Notice) -> Outcome? {
 
   // After that, only an answer that makes a retry safe opens the way for another.
   claim before record(_, address, _, standing, _, _) {
-    address == to.own_key and every conversation.Conversation.finish(_) returned outcome {
+    address == to.address_key and every conversation.Conversation.finish(_) returned outcome {
       standing == outcome.standing
     }
   }
 
   claim before Gate.reopen(key) {
-    key == to.key
+    key == to.customer_key
       and every conversation.Conversation.finish(_) returned outcome { outcome.standing is :unsent }
   }
 
   // The journal is told what the server said, and says accepted only of a completed message.
   claim before journal.append(_, _, entry) {
-    entry.address == to.own_key
+    entry.address == to.address_key
       and (every conversation.Conversation.finish(_) returned outcome {
         entry.standing == outcome.standing
       })
@@ -92,7 +92,7 @@ pub fn deliver(job: Job, to: Address, notice: Notice) -> Outcome? {
   claim before journal.append(_, _, entry) { entry.fingerprint == notice.fingerprint() }
 
   claim if succeeds and result is some(outcome) {
-    last record(_, to.own_key, _, outcome.standing, _, _) returned _
+    last record(_, to.address_key, _, outcome.standing, _, _) returned _
   }
 
   // Being cut off leaves the message safe to retry.
@@ -100,19 +100,19 @@ pub fn deliver(job: Job, to: Address, notice: Notice) -> Outcome? {
 
   // A message that's safe to retry can get through the gate again.
   claim if succeeds {
-    (result is none) == Gate.admit(to.key) returned false
-      and if result?.standing == :unsent { Gate.reopen(to.key) called }
+    (result is none) == Gate.admit(to.customer_key) returned false
+      and if result?.standing == :unsent { Gate.reopen(to.customer_key) called }
   }
 
   // It's only given up on if a server refused it.
   claim if succeeds and result?.standing == :refused { conversation.was_refused() }
 
-  if not Gate.admit(to.key) { return none }
+  if not Gate.admit(to.customer_key) { return none }
 
   outcome = converse(job, to, notice)
   was_dropped = outcome.answer().is_recorded_as_drop(is_run_stopped: tasks.is_canceled())
-  record(job, to.own_key, notice, outcome.standing, outcome.detail, was_dropped)
-  if outcome.standing is :unsent { Gate.reopen(to.key) }
+  record(job, to.address_key, notice, outcome.standing, outcome.detail, was_dropped)
+  if outcome.standing is :unsent { Gate.reopen(to.customer_key) }
   outcome
 }
 
@@ -127,7 +127,7 @@ fn converse(job: Job, to: Address, notice: Notice) -> Outcome {
   // If the run dies from here on, the next one finds this entry, and leaves the address alone.
   record(
     job,
-    to.own_key,
+    to.address_key,
     notice,
     :in_doubt,
     "the message was handed over, and no answer has been recorded",
@@ -136,7 +136,7 @@ fn converse(job: Job, to: Address, notice: Notice) -> Outcome {
   // The server and the disk may have been slow, so these are asked at the last moment.
   if tasks.is_canceled() { return withheld("the run was stopped") }
   if not opt_out_watch.refresh(job) { return withheld("the opt-out list couldn't be read") }
-  if Gate.has_opted_out(to.key) { return withheld("opted out") }
+  if Gate.has_opted_out(to.customer_key) { return withheld("opted out") }
   if job.time_left() <= 0s { return withheld("the deadline passed") }
 
   // A cancel mustn't end the wait for the server's answer, or the message would be left in doubt.
@@ -149,7 +149,7 @@ fn withheld(reason: Str) -> Outcome {
 
 fn record(
   job: Job,
-  address: Key,
+  address: AddressKey,
   notice: Notice,
   standing: Standing,
   detail: Str,

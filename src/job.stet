@@ -4,7 +4,7 @@ import json { Json }
 import settings
 import smtp
 import system
-import ./address { Address, Key }
+import ./address { Address, CustomerKey }
 import ./aliases { Aliases }
 import ./customers { Customer }
 import ./domains { Domain }
@@ -87,7 +87,7 @@ pub fn Job.read(take folder: Path, take config: Config) -> Job {
   job
 }
 
-pub fn Job.read_opt_outs(self) -> Set<Key> {
+pub fn Job.read_opt_outs(self) -> Set<CustomerKey> {
   claim if succeeds { last opt_outs.read(_, @aliases) returned result }
 
   opt_outs.read(@read_opt_out_text(), @aliases) catch opt_outs.UnreadableLine(line) {

@@ -3,7 +3,7 @@
 import crc
 import io
 import json { Json }
-import ./address { Key }
+import ./address { AddressKey, CustomerKey }
 import ./aliases { Aliases }
 
 const heading = "mailer journal 1\n"
@@ -15,7 +15,7 @@ pub type Standing =
   | refused
 
 pub data Entry {
-  address: Key,
+  address: AddressKey,
   standing: Standing,
   detail: Text,
   at: Moment,
@@ -31,12 +31,16 @@ Entry is Json { is_saved = true }
 fn Entry.counts_as_drop(self) -> Bool { @standing is :unsent and @was_dropped != false }
 
 // The last entry of each address.
-pub type History = Map<Key, Entry>
+pub type AddressHistory = Map<AddressKey, Entry>
+
+// The entry that counts for each customer, as `merge` chooses it.
+pub type CustomerHistory = Map<CustomerKey, Entry>
 
 pub data Parsed {
-  history: History,
-  whole_size: Size,              // where the next entry goes
-  drops: Map<Key, Int> = Map(),  // how many of each address's tries were dropped, or may have been
+  history: AddressHistory,
+  whole_size: Size,  // where the next entry goes
+  // how many of each address's tries were dropped, or may have been
+  drops: Map<AddressKey, Int> = Map(),
 }
 
 pub data Damaged { line: Int }
@@ -47,8 +51,8 @@ Damaged is Shown {
   }
 }
 
-// An address that the last ledger lists as accepted, refused or uncertain, by its own key.
-pub data Listed { written: Text, address: Key, standing: Standing }
+// An address that the last ledger lists as accepted, refused or uncertain.
+pub data Listed { written: Text, address: AddressKey, standing: Standing }
 
 // The journal isn't the one that the ledger was made from, as when a backup has been restored.
 // It looks the same if the ledger relied on an alias that has gone.
@@ -63,7 +67,7 @@ Mismatched is Shown {
 
 // A row may show another name than the one that was mailed. But a name that has a row of its own
 // wasn't merged when the ledger was made, so it can't account for a second.
-spec fn agrees(history: History, ledger: [Listed], aliases: Aliases) -> Bool {
+spec fn agrees(history: AddressHistory, ledger: [Listed], aliases: Aliases) -> Bool {
   every row in ledger {
     history.get(row.address)?.standing == row.standing or any key, entry in history {
       entry.standing == row.standing
@@ -74,7 +78,7 @@ spec fn agrees(history: History, ledger: [Listed], aliases: Aliases) -> Bool {
 }
 
 // Reads the journal without changing it, which is safe while another run adds to it.
-pub fn read(path: Path, ledger: [Listed], aliases: Aliases = Aliases.empty()) -> History {
+pub fn read(path: Path, ledger: [Listed], aliases: Aliases = Aliases.empty()) -> AddressHistory {
   claim if succeeds { agrees(result, ledger, aliases) }
 
   history = parse(contents_of(path)).history
@@ -83,7 +87,7 @@ pub fn read(path: Path, ledger: [Listed], aliases: Aliases = Aliases.empty()) ->
 }
 
 // Reads a journal that this run has left at `size`, and fails if any of it has been lost.
-pub fn read_back(path: Path, size: Size) -> History {
+pub fn read_back(path: Path, size: Size) -> AddressHistory {
   Parsed { history, whole_size, .. } = parse(io.read(path))
   if whole_size != size { fail io.error(path, :changed) }
   history
@@ -121,8 +125,8 @@ pub fn append(path: Path, size: Size, entry: Entry) -> Size {
   log.size
 }
 
-// Gives each customer one entry, under their main key, whichever of their names were mailed.
-pub fn merge(take history: History, aliases: Aliases) -> History {
+// Gives each customer one entry, whichever of their names were mailed.
+pub fn merge(take history: AddressHistory, aliases: Aliases) -> CustomerHistory {
   // Nothing that may have arrived is hidden, and nothing settled is taken for unsent.
   claim every key, entry in old history {
     result.get(key.customer(aliases)) is some(chosen) and match entry.standing {
@@ -134,17 +138,16 @@ pub fn merge(take history: History, aliases: Aliases) -> History {
   }
 
   // Nobody is given someone else's entry.
-  claim every main, chosen in result {
-    any key, entry in old history { key.customer(aliases) == main and entry == chosen }
+  claim every customer, chosen in result {
+    any key, entry in old history { key.customer(aliases) == customer and entry == chosen }
   }
 
-  if history.all((key, _) => key.customer(aliases) == key) { return history }
-
-  var merged = History()
-  for key, entry in history {
-    main = key.customer(aliases)
-    if merged.get(main) is some(other) and other.outranks(entry) { continue }
-    merged[main] = entry
+  var merged = CustomerHistory()
+  merged.reserve(history.size)
+  for key, entry in take history {
+    customer = key.customer(aliases)
+    if merged.get(customer) is some(other) and other.outranks(entry) { continue }
+    merged[customer] = entry
   }
 
   merged
@@ -162,14 +165,14 @@ table rank_of(standing: Standing) -> Int {
   :accepted => 3
 }
 
-fn compare(history: History, ledger: [Listed], aliases: Aliases) {
+fn compare(history: AddressHistory, ledger: [Listed], aliases: Aliases) {
   claim succeeds == agrees(history, ledger, aliases)
 
   unmatched = ledger.filter(row => history.get(row.address)?.standing != row.standing)
   if unmatched.is_empty() { return }
 
   listed = Set.of(ledger.map(row => row.address))
-  var unlisted = Set<(Key, Standing)>()
+  var unlisted = Set<(CustomerKey, Standing)>()
   for key, entry in history {
     if not listed.has(key) { unlisted.add((key.customer(aliases), entry.standing)) }
   }
@@ -203,7 +206,7 @@ fn contents_of(path: Path) -> List<u8> {
 fn parse(contents: [u8]) -> Parsed {
   if not contents.starts_with(heading) { fail Damaged { line: 1 } }
 
-  var history = History(), drops = Map<Key, Int>()
+  var history = AddressHistory(), drops = Map<AddressKey, Int>()
   var offset: Size = heading.size, number = 2
   while not is_torn_end(contents[offset..]) {
     (line, _) = contents[offset..].cut('\n')

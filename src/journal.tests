@@ -3,10 +3,10 @@ import system { FakeDisk }
 
 with Fs, Disk, FileInfo, FileControl = FakeDisk.new()
 
-const ann = Key("ann@example.com")
-const bo = Key("bo@example.com")
+const ann = AddressKey("ann@example.com")
+const bo = AddressKey("bo@example.com")
 
-fn entry(address: Key, standing: Standing) -> Entry {
+fn entry(address: AddressKey, standing: Standing) -> Entry {
   Entry { address, standing, detail: "250 fine\nthanks \u{0}", at: Moment.epoch() }
 }
 
@@ -72,7 +72,8 @@ test "nothing is added to a journal that was removed or torn during the run" {
 type Entries = List<(Bool, Standing, Text)> where it.size <= 5
 
 test "a journal that's cut anywhere gives the last whole entry of each address" (drawn: Entries) {
-  var histories: List<History> = [recover("journal", []).history], sizes: List<Int> = [heading.size]
+  var histories: List<AddressHistory> = [recover("journal", []).history]
+  var sizes: List<Int> = [heading.size]
   for (is_ann, standing, detail) in drawn {
     added = Entry { ..entry(if is_ann { ann } else { bo }, standing), detail }
     add(added)

@@ -1,8 +1,8 @@
 // What has become of each address, and why.
 import csv
-import ./address { Address, Key, own_key_for }
+import ./address { Address, CustomerKey, address_key_for }
 import ./customers { Customer }
-import ./journal { History, Listed, Standing }
+import ./journal { CustomerHistory, Listed, Standing }
 import ./template { Hold, Template }
 
 pub type Status =
@@ -36,13 +36,13 @@ pub table status_of(standing: Standing, has_obstacle: Bool, is_over: Bool) -> St
   :unsent   | false | false => :waiting
 }
 
-fn obstacle_for(customer: Customer, notice: Template, opted_out: Set<Key>) -> Obstacle? {
+fn obstacle_for(customer: Customer, notice: Template, opted_out: Set<CustomerKey>) -> Obstacle? {
   claim (result is not none) == is_barred(customer, notice, opted_out)
   claim (result is some(:opted_out))
-    == (customer.address is some(address) and opted_out.has(address.key))
+    == (customer.address is some(address) and opted_out.has(address.customer_key))
 
   address = customer.address else return :invalid_address
-  if opted_out.has(address.key) { return :opted_out }
+  if opted_out.has(address.customer_key) { return :opted_out }
   :held(try notice.hold_for(customer.rows))
 }
 
@@ -56,7 +56,7 @@ fn has_changed(customer: Customer, notice: Template, entry: journal.Entry) -> Bo
 }
 
 // The journal says which notice may have arrived, and the customer's rows no longer make that one.
-spec fn is_out_of_date(customer: Customer, notice: Template, history: History) -> Bool {
+spec fn is_out_of_date(customer: Customer, notice: Template, history: CustomerHistory) -> Bool {
   key = customer.key else return false
   entry = history.get(key) else return false
   sent = entry.fingerprint else return false
@@ -66,12 +66,12 @@ spec fn is_out_of_date(customer: Customer, notice: Template, history: History) -
       and current.fingerprint() == sent)
 }
 
-spec fn stands(customer: Customer, history: History, standing: Standing) -> Bool {
+spec fn stands(customer: Customer, history: CustomerHistory, standing: Standing) -> Bool {
   customer.key is some(key) and history.get(key) is some(entry) and entry.standing == standing
 }
 
 // The row is this customer's, and neither hides nor invents a message that may have arrived.
-spec fn is_true_of(row: Row, customer: Customer, history: History) -> Bool {
+spec fn is_true_of(row: Row, customer: Customer, history: CustomerHistory) -> Bool {
   row.address == customer.written
     and (row.status is :accepted) == stands(customer, history, :accepted)
     and (row.status is :uncertain) == stands(customer, history, :in_doubt)
@@ -79,12 +79,12 @@ spec fn is_true_of(row: Row, customer: Customer, history: History) -> Bool {
 }
 
 // There's no valid address, or they've opted out, or their rows don't make a notice.
-spec fn is_barred(customer: Customer, notice: Template, opted_out: Set<Key>) -> Bool {
+spec fn is_barred(customer: Customer, notice: Template, opted_out: Set<CustomerKey>) -> Bool {
   address = customer.address else return true
-  opted_out.has(address.key) or not notice.is_filled_by(customer.rows)
+  opted_out.has(address.customer_key) or not notice.is_filled_by(customer.rows)
 }
 
-spec fn is_unsent(customer: Customer, history: History) -> Bool {
+spec fn is_unsent(customer: Customer, history: CustomerHistory) -> Bool {
   not stands(customer, history, :accepted)
     and not stands(customer, history, :in_doubt)
     and not stands(customer, history, :refused)
@@ -93,8 +93,8 @@ spec fn is_unsent(customer: Customer, history: History) -> Bool {
 pub fn rows(
   list: [Customer],
   notice: Template,
-  opted_out: Set<Key>,
-  history: History,
+  opted_out: Set<CustomerKey>,
+  history: CustomerHistory,
   is_over: Bool,
 ) -> List<Row> {
   claim result.size == list.size
@@ -128,8 +128,8 @@ pub fn rows(
 fn row_for(
   customer: Customer,
   notice: Template,
-  opted_out: Set<Key>,
-  history: History,
+  opted_out: Set<CustomerKey>,
+  history: CustomerHistory,
   is_over: Bool,
 ) -> Row {
   obstacle = obstacle_for(customer, notice, opted_out)
@@ -190,7 +190,7 @@ pub fn listed_in(text: Str) -> List<Listed> {
 
   cells.filter_map(row => {
     standing = try standing_behind(try Status.from_name(row.status))
-    Listed { written: row.address, address: try own_key_for(row.address), standing }
+    Listed { written: row.address, address: try address_key_for(row.address), standing }
   })
 }
 

@@ -1,4 +1,13 @@
+import ./address { AddressKey }
 import ./opt_outs
+
+// A customer who has been tried at just this address, which is also their key.
+fn tried(key: Str, standing: Standing, detail: Str = "") -> (CustomerKey, journal.Entry) {
+  (
+    CustomerKey(key),
+    journal.Entry { address: AddressKey(key), standing, detail, at: Moment.epoch() },
+  )
+}
 
 const list = """
   email,name
@@ -14,15 +23,12 @@ const list = """
   """
 
 fn ledger_with(opt_out_list: Str, is_over: Bool) -> List<Row> {
-  entries: List<(Text, Standing, Text)> = [
-    ("ann@a.example", :accepted, "250 ok"),
-    ("bo@a.example", :refused, "=1+1"),
-    ("cy@a.example", :in_doubt, "no reply"),
-    ("di@a.example", :unsent, "451 later"),
-  ]
-  history = Map.of(entries, ((address, standing, detail)) => {
-    (Key(address), journal.Entry { address: Key(address), standing, detail, at: Moment.epoch() })
-  })
+  history = Map.of_pairs([
+    tried("ann@a.example", :accepted, "250 ok"),
+    tried("bo@a.example", :refused, "=1+1"),
+    tried("cy@a.example", :in_doubt, "no reply"),
+    tried("di@a.example", :unsent, "451 later"),
+  ])
 
   notice = Template.read("Subject: Terms\n\nDear \{\{name}}")
   rows(customers.read(list), notice, opt_outs.read(opt_out_list), history, is_over)
@@ -59,11 +65,9 @@ test "a late opt-out doesn't hide what was sent" {
 }
 
 test "a row that was mailed before it became invalid is still accepted" {
-  key = Key("ａnn@a.example")
-  entry = journal.Entry { address: key, standing: :accepted, detail: "", at: Moment.epoch() }
+  history = Map.of_pairs([tried("ａnn@a.example", :accepted)])
   notice = Template.read("Subject: Terms\n\nThey change.")
-  ledger =
-    rows(customers.read("email\nＡnn@a.example"), notice, Set(), Map.of_pairs([(key, entry)]), true)
+  ledger = rows(customers.read("email\nＡnn@a.example"), notice, Set(), history, true)
   expect summary(ledger) == "1 accepted"
 }
 
@@ -81,8 +85,7 @@ test "the ledger goes by the journal, whether or not an address would be mailed 
   mailed = each(Mailed.all)
   (standing, status) =
     each((Standing.accepted, Status.accepted), (:in_doubt, :uncertain), (:refused, :refused))
-  entry = journal.Entry { address: Key(mailed.key), standing, detail: "", at: Moment.epoch() }
-  history = Map.of_pairs([(entry.address, entry)])
+  history = Map.of_pairs([tried(mailed.key, standing)])
   notice = Template.read("Subject: Terms\n\nThey change.")
   twice = customers.read("email\n{mailed.written}\n{mailed.written}")
   expect rows(twice, notice, Set(), history, true).map(row => row.status) == [status]
@@ -96,8 +99,8 @@ fn is_spared_by_own_cell(written: Str) -> Bool {
   opted_out = opt_outs.read(cell) catch _ {
     // The job is refused, which is right only for what might be meant as a whole domain.
     return listed[0].address is none
-      or listed[0].key == Key("*@a.example")
-      or listed[0].key == Key("**@a.example")
+      or listed[0].key == CustomerKey("*@a.example")
+      or listed[0].key == CustomerKey("**@a.example")
   }
 
   rows(listed, notice, opted_out, Map(), false)[0].status is :suppressed

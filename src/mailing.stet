@@ -2,7 +2,7 @@
 import io
 import semaphore
 import tasks
-import ./address { Address, Key }
+import ./address { Address, AddressKey }
 import ./conversation { Outcome }
 import ./delivery { JournalEnd, JournalTurn }
 import ./gate { Gate, GateState }
@@ -167,11 +167,11 @@ fn waiting_messages(job: Job, rows: [Row]) -> List<(Int, Text)> {
 
 // What earlier runs have learned about those who are still waiting, by position. Drops under a
 // customer's other names don't count.
-fn pasts_of(job: Job, rows: [Row], drops: Map<Key, Int>) -> Map<Int, Past> {
+fn pasts_of(job: Job, rows: [Row], drops: Map<AddressKey, Int>) -> Map<Int, Past> {
   var pasts = Map<Int, Past>()
   for position, row in rows {
     if row.status is :waiting and row.last_entry is not none {
-      pasts[position] = past.after_restart(drops.get(address_of(job, position).own_key) else 0)
+      pasts[position] = past.after_restart(drops.get(address_of(job, position).address_key) else 0)
     }
   }
 

@@ -6,14 +6,14 @@ import printf
 import settings
 import smtp
 import sockets
-import ./address { Address, Key }
+import ./address { Address, CustomerKey }
 import ./aliases { Aliases }
 import ./conversation
 import ./customers
 import ./delivery
 import ./gate { Gate }
 import ./job { Busy, Config, Job, LostJournal, Unusable }
-import ./journal { History }
+import ./journal { AddressHistory, CustomerHistory, Entry }
 import ./ledger
 import ./mailing
 import ./stand_in
@@ -106,7 +106,7 @@ fn send(job: Job) -> u8 {
 
 // Without the lock, another command may remove the ledger and add to the journal between the two
 // reads. So they only disagree if the ledger is still the same afterward.
-fn read_history_unlocked(job: Job) -> History {
+fn read_history_unlocked(job: Job) -> AddressHistory {
   listed = job.read_ledger()
   journal.read(job.journal_path(), listed, job.aliases) catch journal.Mismatched(e) {
     if job.read_ledger() == listed { fail e }
@@ -159,30 +159,34 @@ fn preview_text(to: Str, notice: Notice) -> Text {
   "To: {to}\nSubject: {notice.subject}\n\n{notice.text_as_received()}"
 }
 
-spec fn can_release(history: History, key: Key) -> Bool {
-  history.get(key) is some(entry) and (entry.standing == :in_doubt or entry.standing == :refused)
+spec fn can_release(last: Entry?) -> Bool {
+  last is some(entry) and (entry.standing == :in_doubt or entry.standing == :refused)
 }
 
-// Returns the customers' main keys, and fails unless every one of them can be released.
-fn keys_to_release(merged: History, addresses: [Text], aliases: Aliases) -> Set<Key> {
+// Returns the customers' keys, and fails unless every one of them can be released.
+fn keys_to_release(
+  merged: CustomerHistory,
+  addresses: [Text],
+  aliases: Aliases,
+) -> Set<CustomerKey> {
   claim succeeds == every text in addresses {
-    Address.read(text, aliases) is some(address) and can_release(merged, address.key)
+    Address.read(text, aliases) is some(address) and can_release(merged.get(address.customer_key))
   }
 
   claim if succeeds {
     every key in result {
-      any text in addresses { Address.read(text, aliases)?.key == key }
+      any text in addresses { Address.read(text, aliases)?.customer_key == key }
     }
   }
 
-  var keys = Set<Key>()
+  var keys = Set<CustomerKey>()
   for text in addresses {
     address = Address.read(text, aliases) else fail Unusable { message: "{text} isn't an address" }
-    if merged.get(address.key)?.standing is not some(:in_doubt | :refused) {
+    if merged.get(address.customer_key)?.standing is not some(:in_doubt | :refused) {
       fail Unusable { message: "{text} isn't uncertain or refused, so nobody was released" }
     }
 
-    keys.add(address.key)
+    keys.add(address.customer_key)
   }
 
   keys
@@ -195,10 +199,10 @@ fn release(job: Job, addresses: [Text]) -> u8 {
   claim before journal.append(_, _, entry) {
     entry.standing is :unsent
       and (any text in addresses {
-        Address.read(text, job.aliases)?.key == entry.address.customer(job.aliases)
+        Address.read(text, job.aliases)?.customer_key == entry.address.customer(job.aliases)
       })
       and last journal.recover returned recovered
-      and can_release(recovered.history, entry.address)
+      and can_release(recovered.history.get(entry.address))
   }
 
   claim before journal.recover(_, _, _) { Job.lock returned _ }
@@ -206,7 +210,7 @@ fn release(job: Job, addresses: [Text]) -> u8 {
   _lock = job.lock()
   journal.Parsed { history, whole_size, .. } =
     journal.recover(job.journal_path(), job.read_ledger(), job.aliases)
-  keys = keys_to_release(journal.merge(history, job.aliases), addresses, job.aliases)
+  keys = keys_to_release(journal.merge(copy history, job.aliases), addresses, job.aliases)
   io.remove(job.ledger_path())
 
   var size = whole_size
@@ -215,7 +219,7 @@ fn release(job: Job, addresses: [Text]) -> u8 {
     if last.standing is not :in_doubt | :refused { continue }
     if not keys.has(address.customer(job.aliases)) { continue }
 
-    entry = journal.Entry {
+    entry = Entry {
       address,
       standing: :unsent,
       detail: "released by hand",

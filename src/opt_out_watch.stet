@@ -2,7 +2,7 @@
 import io
 import semaphore
 import tasks
-import ./address { Key }
+import ./address { CustomerKey }
 import ./aliases { Aliases }
 import ./gate { Gate }
 import ./job { Job, Unusable, unusable_opt_out }
@@ -23,7 +23,7 @@ pub fn new() -> Watch { Watch {} }
 
 fn Watch.is_current(self, stat: io.Stat) -> Bool { @last_read == stat }
 
-fn Watch.read_new(edit self, text: Str, aliases: Aliases) -> Set<Key> fails Unusable {
+fn Watch.read_new(edit self, text: Str, aliases: Aliases) -> Set<CustomerKey> fails Unusable {
   @reader.read_new(text, aliases) catch line { fail unusable_opt_out(line) }
 }
 

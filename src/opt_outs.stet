@@ -1,6 +1,6 @@
 // The opt-out list, which has one address on each line.
 import unicode
-import ./address { Address, Key, without_noise }
+import ./address { Address, CustomerKey, without_noise }
 import ./aliases { Aliases }
 
 pub data UnreadableLine { number: Int }
@@ -11,7 +11,7 @@ UnreadableLine is Shown {
 
 // A line that can't be read fails the whole list, because skipping it could mail someone who has
 // opted out.
-pub fn read(text: Str, aliases: Aliases = Aliases.empty()) -> Set<Key> {
+pub fn read(text: Str, aliases: Aliases = Aliases.empty()) -> Set<CustomerKey> {
   keys_in(lines_in(without_mark(text)), aliases)
 }
 
@@ -22,7 +22,7 @@ pub type Reader { last_text: Text = "", known_lines: Set<Text> = Set() }
 pub fn Reader.new() -> Reader { Reader {} }
 
 // Returns the keys of the lines that no earlier call has read, and fails as `read` would.
-pub fn Reader.read_new(edit self, text: Str, aliases: Aliases) -> Set<Key> {
+pub fn Reader.read_new(edit self, text: Str, aliases: Aliases) -> Set<CustomerKey> {
   // A line isn't taken as read until its keys have been returned.
   claim if fails { identical(self, old self) }
   claim if succeeds {
@@ -55,23 +55,23 @@ fn lines_in(text: Str) -> List<Str> {
 fn ends_line(c: Char) -> Bool { c is '\n'..='\r' | '\u{85}' | '\u{2028}' | '\u{2029}' }
 
 // The line is empty, a comment, or an address that has each of its keys here.
-spec fn is_read(written: Str, keys: Set<Key>, aliases: Aliases) -> Bool {
+spec fn is_read(written: Str, keys: Set<CustomerKey>, aliases: Aliases) -> Bool {
   line = unicode.trim(written)
-  (if Address.read(line, aliases) is some(address) { keys.has(address.key) })
-    and (if behind_apostrophe(line, aliases) is some(address) { keys.has(address.key) })
+  (if Address.read(line, aliases) is some(address) { keys.has(address.customer_key) })
+    and (if behind_apostrophe(line, aliases) is some(address) { keys.has(address.customer_key) })
     and (Address.read(line, aliases) is not none
       or behind_apostrophe(line, aliases) is not none
       or line.is_empty()
       or line.starts_with("#"))
 }
 
-fn keys_in(lines: [Str], aliases: Aliases) -> Set<Key> {
+fn keys_in(lines: [Str], aliases: Aliases) -> Set<CustomerKey> {
   // No line is passed over unless it's empty or a comment.
   claim if succeeds {
     every written in lines { is_read(written, result, aliases) }
   }
 
-  var keys = Set<Key>()
+  var keys = Set<CustomerKey>()
   for index, written in lines {
     invariant every done in lines[..index] { is_read(done, keys, aliases) }
 
@@ -84,8 +84,8 @@ fn keys_in(lines: [Str], aliases: Aliases) -> Set<Key> {
     }
 
     if not is_readable { fail UnreadableLine { number: index + 1 } }
-    if whole is some(address) { keys.add(address.key) }
-    if bare is some(address) { keys.add(address.key) }
+    if whole is some(address) { keys.add(address.customer_key) }
+    if bare is some(address) { keys.add(address.customer_key) }
   }
 
   keys
@@ -103,7 +103,7 @@ fn is_wildcard(address: Address) -> Bool {
 
 test "comments and empty lines are skipped" {
   expect read("\u{feff}# By phone{each("\r\n\r\n", "\r")} Ann@Example.com\r\n#1@example.com")
-    == Set.of([Key("ann@example.com"), Key("#1@example.com")])
+    == Set.of([CustomerKey("ann@example.com"), CustomerKey("#1@example.com")])
 }
 
 test "a line that isn't an address fails the list" {
@@ -112,13 +112,13 @@ test "a line that isn't an address fails the list" {
 }
 
 test "a comment doesn't swallow an address that follows a word processor's line break" {
-  expect read("# By phone\u{2028}ann@example.com") == Set.of([Key("ann@example.com")])
+  expect read("# By phone\u{2028}ann@example.com") == Set.of([CustomerKey("ann@example.com")])
 }
 
 test "everyone is read, whichever of Unicode's line breaks the list has" {
   breaks: [Str] = ["\n", "\r", "\r\n", "\u{b}", "\u{c}", "\u{85}", "\u{2028}", "\u{2029}"]
   expect read("ann@example.com{each(breaks)}# By phone{each(breaks)}bo@example.com")
-    == Set.of([Key("ann@example.com"), Key("bo@example.com")])
+    == Set.of([CustomerKey("ann@example.com"), CustomerKey("bo@example.com")])
 }
 
 test "no spelling of a whole domain is taken for one address" {
@@ -130,7 +130,7 @@ test "no spelling of a whole domain is taken for one address" {
 
 test "a star among other characters is part of an address" {
   line = each("a*@a.example", "*a@a.example")
-  expect read(line) == Set.of([Key(line)])
+  expect read(line) == Set.of([CustomerKey(line)])
 }
 
 table Piece | text: Str {
@@ -151,7 +151,10 @@ data Edit { from_end: Few, removed: Few, added: List<(Piece, Bool)> }
 test "however a list is edited, a reader finds all that reading each version afresh does" (
   edits: List<Edit>,
 ) {
-  var pieces = List<Str>(), reader = Reader.new(), found = Set<Key>(), expected = Set<Key>()
+  var pieces = List<Str>()
+  var reader = Reader.new()
+  var found = Set<CustomerKey>()
+  var expected = Set<CustomerKey>()
   for change in edits {
     end = max(pieces.size - change.from_end, 0)
     start = max(end - change.removed, 0)
@@ -178,5 +181,5 @@ test "a line that has been read isn't parsed again" {
   _ = reader.read_new("ann@a.example\nbo@a.example\n", Aliases.empty())
   later =
     each("ann@a.example\nbo@a.example\ncy@a.example", "bo@a.example\ncy@a.example\nann@a.example")
-  expect reader.read_new(later, Aliases.empty()) == Set.of([Key("cy@a.example")])
+  expect reader.read_new(later, Aliases.empty()) == Set.of([CustomerKey("cy@a.example")])
 }
