@@ -27,7 +27,7 @@ pub type Address {
 }
 
 // Returns none unless the text is one bare address, such as ann@example.com.
-pub fn Address.read(text: Str, aliases: Aliases = Aliases.empty()) -> Address? {
+pub fn Address.read(text: Str, aliases: Aliases) -> Address? {
   claim if result is some(address) { customer_key_for(text, aliases) == address.customer_key }
 
   address = try parse(text, aliases)
@@ -37,7 +37,7 @@ pub fn Address.read(text: Str, aliases: Aliases = Aliases.empty()) -> Address? {
 }
 
 // An address that isn't valid may still have a key, under which an earlier version mailed it.
-pub fn customer_key_for(text: Str, aliases: Aliases = Aliases.empty()) -> CustomerKey? {
+pub fn customer_key_for(text: Str, aliases: Aliases) -> CustomerKey? {
   parse(text, aliases)?.customer_key
 }
 
@@ -45,7 +45,8 @@ pub fn address_key_for(text: Str) -> AddressKey? { parse(text, Aliases.empty())?
 
 // Aliases change which customer an address is, and never where its mail goes or how it's recorded.
 pub proof fn aliases_only_merge(text: Str, aliases: Aliases) {
-  claim if Address.read(text, aliases) is some(merged) and Address.read(text) returns unmerged {
+  claim if Address.read(text, aliases) is some(merged)
+      and Address.read(text, Aliases.empty()) returns unmerged {
     unmerged is some(plain)
       and merged.envelope == plain.envelope
       and merged.address_key == plain.address_key

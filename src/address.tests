@@ -1,4 +1,5 @@
-fn key_of(text: Str) -> CustomerKey? { Address.read(text)?.customer_key }
+fn read_unaliased(text: Str) -> Address? { Address.read(text, Aliases.empty()) }
+fn key_of(text: Str) -> CustomerKey? { read_unaliased(text)?.customer_key }
 
 test "spellings of one address share a key" {
   spelling = each(
@@ -25,7 +26,7 @@ test "a tag or a dot makes another address" {
 }
 
 test "the envelope keeps its case" {
-  expect Address.read(" Ann@Example.com") is some(address)
+  expect read_unaliased(" Ann@Example.com") is some(address)
     and address.envelope.as_str() == "Ann@Example.com"
     and address.domain == Domain("example.com")
 }
@@ -42,16 +43,16 @@ test "anything but one bare address is refused" {
     "ann@example.com,bo@example.com",
     "ann@example.com\r\nRCPT TO:<bo@example.com>",
   )
-  expect Address.read(text) is none
+  expect read_unaliased(text) is none
 }
 
 test "an imitation of an ASCII address is refused" {
   text = each("ann@ｅxample.com", "Ａnn@example.com", "ann@𝐞xample.com", "ann@example\u{2024}com")
-  expect Address.read(text) is none
+  expect read_unaliased(text) is none
 }
 
 test "an address in another script isn't taken for an imitation" {
-  expect Address.read(each("น้ำ@example.com", "анна@пример.рф", "山田@例え.jp")) is not none
+  expect read_unaliased(each("น้ำ@example.com", "анна@пример.рф", "山田@例え.jp")) is not none
 }
 
 test "no symbol, punctuation or imitation of ASCII makes another address by clinging to one" {
@@ -142,7 +143,7 @@ expect key_of("İpek@a.example") is some(key) and key != CustomerKey("ipek@a.exa
 // The keys of an address that has this word before its @, and of one that has it in its domain, if
 // both are valid.
 fn keys_on_both_sides(word: Str) -> (CustomerKey, CustomerKey)? {
-  in_domain = try Address.read("ann@{word}.example")
+  in_domain = try read_unaliased("ann@{word}.example")
 
   // The envelope has the xn-- form, which is the same address.
   expect key_of(in_domain.envelope.as_str().upper_ascii()) == in_domain.customer_key

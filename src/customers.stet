@@ -49,7 +49,7 @@ spec fn key_in(reader: csv.Reader, aliases: Aliases) -> CustomerKey? {
 }
 
 // Returns one customer for each address, in the order of their first rows.
-pub fn read(text: Str, aliases: Aliases = Aliases.empty()) -> List<Customer> {
+pub fn read(text: Str, aliases: Aliases) -> List<Customer> {
   claim if succeeds {
     every i in 0..result.size {
       every j in 0..i { result[i].key is none or result[i].key != result[j].key }

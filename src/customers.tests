@@ -1,9 +1,11 @@
+fn read_unaliased(text: Str) -> List<Customer> { read(text, Aliases.empty()) }
+
 fn filled(text: Str, customer: Customer) -> Text {
   template.Template.read("Subject: Hi\n\n{text}", ["name"]).fill(customer.rows).body
 }
 
 test "the rows of one address are merged, and the first value wins" {
-  customers = read("""
+  customers = read_unaliased("""
     Name, Email ,plan
     Ann,Ann@example.com,
     Bo,bo@example.com,Basic
@@ -20,15 +22,15 @@ test "the rows of one address are merged, and the first value wins" {
 }
 
 test "each row with no valid address is kept apart" {
-  customers = read("email,name\n,Ann\n,Bo\nnowhere,Cy\n")
+  customers = read_unaliased("email,name\n,Ann\n,Bo\nnowhere,Cy\n")
   expect customers.map(customer => customer.lines()) == [[2], [3], [4]]
   expect customers.all(customer => customer.address is none)
 }
 
 test "a list that can't be understood is refused" {
-  expect read(each("", "name\nAnn\n")) fails NoAddressColumn {}
-  expect read("email,name\nann@example.com\n") fails csv.ParseError { line: 2, .. }
-  expect read("email,EMAIL\n") fails csv.ParseError { kind: :duplicate_column, .. }
+  expect read_unaliased(each("", "name\nAnn\n")) fails NoAddressColumn {}
+  expect read_unaliased("email,name\nann@example.com\n") fails csv.ParseError { line: 2, .. }
+  expect read_unaliased("email,EMAIL\n") fails csv.ParseError { kind: :duplicate_column, .. }
 }
 
 table Spelling | text: Str        | person: Int {
@@ -44,16 +46,17 @@ test "each person is one customer, who has all of that person's rows" (rows: Lis
   var expected = Map<Int, List<Int>>()
   for index, row in rows { expected.get_or_insert(row.person, []).push(index + 2) }
 
-  customers = read("email\n{rows.map(row => row.text).join("\n")}")
+  customers = read_unaliased("email\n{rows.map(row => row.text).join("\n")}")
   expect customers.map(customer => customer.lines()) == expected.values()
 }
 
 test "the empty rows that a spreadsheet leaves aren't customers" {
-  expect read("email,name\nann@example.com,Ann\n,\n , \n").size == 1
+  expect read_unaliased("email,name\nann@example.com,Ann\n,\n , \n").size == 1
 }
 
 test "a cell that shows nothing doesn't hide a later row's value" {
-  customers = read("email,name\nann@a.example,{each("\u{200b}", "\u{1}")}\nann@a.example,Ann\n")
+  customers =
+    read_unaliased("email,name\nann@a.example,{each("\u{200b}", "\u{1}")}\nann@a.example,Ann\n")
   expect filled(`{{name}}`, customers[0]) == "Ann\n"
 }
 
@@ -67,7 +70,7 @@ fn expect_no_row_lost(rows: [(Text, Text)]) {
     line += row.count("\n")
   }
 
-  expect read(text).flat_map(customer => customer.lines()).sorted() == expected
+  expect read_unaliased(text).flat_map(customer => customer.lines()).sorted() == expected
 }
 
 test "no character makes a row vanish, wherever it is" {

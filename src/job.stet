@@ -64,7 +64,9 @@ pub fn Job.read(take folder: Path, take config: Config) -> Job {
     }
   }
 
-  from = Address.read(config.from) else fail unusable("job.json", "\"from\" isn't an address")
+  // The sender isn't a customer, so aliases have nothing to do with them.
+  from = Address.read(config.from, Aliases.empty())
+    else fail unusable("job.json", "\"from\" isn't an address")
   sender = smtp.Mailbox { name: config.from_name, address: from.envelope }
   smtp.Mail { sender, subject: "", text: "" }.validate() catch _ {
     fail unusable("job.json", "\"from_name\" has a control character")

@@ -78,7 +78,7 @@ spec fn agrees(history: AddressHistory, ledger: [Listed], aliases: Aliases) -> B
 }
 
 // Reads the journal without changing it, which is safe while another run adds to it.
-pub fn read(path: Path, ledger: [Listed], aliases: Aliases = Aliases.empty()) -> AddressHistory {
+pub fn read(path: Path, ledger: [Listed], aliases: Aliases) -> AddressHistory {
   claim if succeeds { agrees(result, ledger, aliases) }
 
   history = parse(contents_of(path)).history
@@ -94,7 +94,7 @@ pub fn read_back(path: Path, size: Size) -> AddressHistory {
 }
 
 // Reads the journal, and readies it for `append`. The caller has to keep other writers out.
-pub fn recover(path: Path, ledger: [Listed], aliases: Aliases = Aliases.empty()) -> Parsed {
+pub fn recover(path: Path, ledger: [Listed], aliases: Aliases) -> Parsed {
   claim if succeeds { agrees(result.history, ledger, aliases) }
   claim before io.save(_, _) { compare returned _ }
 

@@ -10,10 +10,14 @@ fn entry(address: AddressKey, standing: Standing) -> Entry {
   Entry { address, standing, detail: "250 fine\nthanks \u{0}", at: Moment.epoch() }
 }
 
+// The job has no ledger and no aliases.
+fn recovered() -> Parsed { recover("journal", [], Aliases.empty()) }
+fn history_on_disk() -> AddressHistory { read("journal", [], Aliases.empty()) }
+
 fn add(added: Entry) { _ = append("journal", io.read("journal").size, added) }
 
 fn write_three_entries() -> List<u8> {
-  expect recover("journal", []).history.is_empty()
+  expect recovered().history.is_empty()
   add(entry(ann, :in_doubt))
   add(entry(ann, :accepted))
   add(entry(bo, :in_doubt))
@@ -22,7 +26,7 @@ fn write_three_entries() -> List<u8> {
 
 test "an address's last entry counts" {
   _ = write_three_entries()
-  expect read("journal", [])
+  expect history_on_disk()
     == Map.of_pairs([(ann, entry(ann, :accepted)), (bo, entry(bo, :in_doubt))])
 }
 
@@ -35,9 +39,9 @@ test "a torn last line is dropped, and the journal goes on" {
   }
 
   io.save("journal", contents)
-  expect recover("journal", []).history.keys() == [ann]
+  expect recovered().history.keys() == [ann]
   add(entry(bo, :refused))
-  expect read("journal", []).get(bo) == entry(bo, :refused)
+  expect history_on_disk().get(bo) == entry(bo, :refused)
 }
 
 test "a changed byte is noticed anywhere before the last line break" {
@@ -57,7 +61,7 @@ test "a line that was removed is noticed" {
 
 test "an emptied journal isn't taken for a new one" {
   io.save("journal", "")
-  expect recover("journal", []) fails Damaged { line: 1 }
+  expect recovered() fails Damaged { line: 1 }
 }
 
 test "nothing is added to a journal that was removed or torn during the run" {
@@ -72,7 +76,7 @@ test "nothing is added to a journal that was removed or torn during the run" {
 type Entries = List<(Bool, Standing, Text)> where it.size <= 5
 
 test "a journal that's cut anywhere gives the last whole entry of each address" (drawn: Entries) {
-  var histories: List<AddressHistory> = [recover("journal", []).history]
+  var histories: List<AddressHistory> = [recovered().history]
   var sizes: List<Int> = [heading.size]
   for (is_ann, standing, detail) in drawn {
     added = Entry { ..entry(if is_ann { ann } else { bo }, standing), detail }
@@ -97,10 +101,10 @@ test "zeros in any line but the last are damage" {
 }
 
 test "an address's drops are counted, and so are the failures that earlier versions recorded" {
-  _ = recover("journal", [])
+  _ = recovered()
   tries: List<Bool?> = [true, false, none, false]
   for was_dropped in tries { add(Entry { ..entry(ann, :unsent), was_dropped }) }
   add(entry(bo, :in_doubt))
   add(Entry { ..entry(bo, :unsent), was_dropped: false })
-  expect recover("journal", []).drops == Map.of_pairs([(ann, 2)])
+  expect recovered().drops == Map.of_pairs([(ann, 2)])
 }

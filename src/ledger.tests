@@ -1,5 +1,8 @@
 import ./address { AddressKey }
+import ./aliases { Aliases }
 import ./opt_outs
+
+const no_aliases = Aliases.empty()
 
 // A customer who has been tried at just this address, which is also their key.
 fn tried(key: Str, standing: Standing, detail: Str = "") -> (CustomerKey, journal.Entry) {
@@ -31,7 +34,13 @@ fn ledger_with(opt_out_list: Str, is_over: Bool) -> List<Row> {
   ])
 
   notice = Template.read("Subject: Terms\n\nDear \{\{name}}")
-  rows(customers.read(list), notice, opt_outs.read(opt_out_list), history, is_over)
+  rows(
+    customers.read(list, no_aliases),
+    notice,
+    opt_outs.read(opt_out_list, no_aliases),
+    history,
+    is_over,
+  )
 }
 
 test "the closing ledger has a row for each address" {
@@ -67,7 +76,7 @@ test "a late opt-out doesn't hide what was sent" {
 test "a row that was mailed before it became invalid is still accepted" {
   history = Map.of_pairs([tried("ａnn@a.example", :accepted)])
   notice = Template.read("Subject: Terms\n\nThey change.")
-  ledger = rows(customers.read("email\nＡnn@a.example"), notice, Set(), history, true)
+  ledger = rows(customers.read("email\nＡnn@a.example", no_aliases), notice, Set(), history, true)
   expect summary(ledger) == "1 accepted"
 }
 
@@ -87,16 +96,16 @@ test "the ledger goes by the journal, whether or not an address would be mailed 
     each((Standing.accepted, Status.accepted), (:in_doubt, :uncertain), (:refused, :refused))
   history = Map.of_pairs([tried(mailed.key, standing)])
   notice = Template.read("Subject: Terms\n\nThey change.")
-  twice = customers.read("email\n{mailed.written}\n{mailed.written}")
+  twice = customers.read("email\n{mailed.written}\n{mailed.written}", no_aliases)
   expect rows(twice, notice, Set(), history, true).map(row => row.status) == [status]
 }
 
 // Says whether the customer is left alone once their cell in the ledger is the opt-out list.
 fn is_spared_by_own_cell(written: Str) -> Bool {
-  listed = customers.read("email\n\"{written}\"")
+  listed = customers.read("email\n\"{written}\"", no_aliases)
   notice = Template.read("Subject: Terms\n\nThey change.")
   cell = csv.rows(to_csv(rows(listed, notice, Set(), Map(), false)), ',')[1][0]
-  opted_out = opt_outs.read(cell) catch _ {
+  opted_out = opt_outs.read(cell, no_aliases) catch _ {
     // The job is refused, which is right only for what might be meant as a whole domain.
     return listed[0].address is none
       or listed[0].key == CustomerKey("*@a.example")

@@ -110,7 +110,7 @@ fn read_history_unlocked(job: Job) -> AddressHistory {
   listed = job.read_ledger()
   journal.read(job.journal_path(), listed, job.aliases) catch journal.Mismatched(e) {
     if job.read_ledger() == listed { fail e }
-    journal.read(job.journal_path(), [])
+    journal.read(job.journal_path(), [], job.aliases)
   }
 }
 

@@ -2,6 +2,7 @@
 // rules for a customer's rows.
 import csv
 import server/scenarios { CommandResult, run_command, write_file }
+import ../aliases { Aliases }
 import ../customers
 import ../ledger
 import ../template { Template }
@@ -125,7 +126,7 @@ fn Draft.message_for(self, person: Person) -> Text? {
 }
 
 test "each customer's rows make the model's notice, or its reason to hold it" (draft: Draft) {
-  list = customers.read(draft.list())
+  list = customers.read(draft.list(), Aliases.empty())
   template = Template.read(draft.notice(), draft.first_wins.map(column => "{column.name}"))
   for at, row in ledger.rows(list, template, Set(), Map(), is_over: false) {
     person = Person.from_name(row.address.trim_suffix("@a.example")) else panic("that's a person")
