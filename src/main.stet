@@ -6,16 +6,15 @@ import printf
 import settings
 import smtp
 import sockets
-import ./address { Address, CustomerKey }
-import ./aliases { Aliases }
 import ./conversation
 import ./customers
 import ./delivery
 import ./gate { Gate }
 import ./job { Busy, Config, Job, LostJournal, Unusable }
-import ./journal { AddressHistory, CustomerHistory, Entry }
+import ./journal { AddressHistory }
 import ./ledger
 import ./mailing
+import ./release
 import ./stand_in
 import ./template { Notice }
 
@@ -32,7 +31,7 @@ claim never uses smtp.Client.write_data except [conversation.begin]
 
 // Apart from that, only a person's `release` can make an address sendable again.
 claim never uses Gate.reopen except [delivery.deliver]
-claim never uses journal.append except [delivery.deliver, release]
+claim never uses journal.append except [delivery.deliver, release.by_hand]
 
 // The journal is compared with the last ledger before anything is added to it.
 claim before journal.recover(_, listed, _) {
@@ -159,78 +158,8 @@ fn preview_text(to: Str, notice: Notice) -> Text {
   "To: {to}\nSubject: {notice.subject}\n\n{notice.text_as_received()}"
 }
 
-spec fn can_release(last: Entry?) -> Bool {
-  last is some(entry) and (entry.standing == :in_doubt or entry.standing == :refused)
-}
-
-// Returns the customers' keys, and fails unless every one of them can be released.
-fn keys_to_release(
-  merged: CustomerHistory,
-  addresses: [Text],
-  aliases: Aliases,
-) -> Set<CustomerKey> {
-  claim succeeds == every text in addresses {
-    Address.read(text, aliases) is some(address) and can_release(merged.get(address.customer_key))
-  }
-
-  claim if succeeds {
-    every key in result {
-      any text in addresses { Address.read(text, aliases)?.customer_key == key }
-    }
-  }
-
-  var keys = Set<CustomerKey>()
-  for text in addresses {
-    address = Address.read(text, aliases) else fail Unusable { message: "{text} isn't an address" }
-    if merged.get(address.customer_key)?.standing is not some(:in_doubt | :refused) {
-      fail Unusable { message: "{text} isn't uncertain or refused, so nobody was released" }
-    }
-
-    keys.add(address.customer_key)
-  }
-
-  keys
-}
-
-// This is the only way that a message which may have been accepted is sent again.
-fn release(job: Job, addresses: [Text]) -> u8 {
-  // It takes only addresses that were named, under any of their names, and that the journal has as
-  // uncertain or refused.
-  claim before journal.append(_, _, entry) {
-    entry.standing is :unsent
-      and (any text in addresses {
-        Address.read(text, job.aliases)?.customer_key == entry.address.customer(job.aliases)
-      })
-      and last journal.recover returned recovered
-      and can_release(recovered.history.get(entry.address))
-  }
-
-  claim before journal.recover(_, _, _) { Job.lock returned _ }
-
-  _lock = job.lock()
-  journal.Parsed { history, whole_size, .. } =
-    journal.recover(job.journal_path(), job.read_ledger(), job.aliases)
-  keys = keys_to_release(journal.merge(copy history, job.aliases), addresses, job.aliases)
-  io.remove(job.ledger_path())
-
-  var size = whole_size
-  for address, last in history {
-    // A customer may have been tried under several names, and any of those would hold them back.
-    if last.standing is not :in_doubt | :refused { continue }
-    if not keys.has(address.customer(job.aliases)) { continue }
-
-    entry = Entry {
-      address,
-      standing: :unsent,
-      detail: "released by hand",
-      at: Clock.now(),
-      was_dropped: false,
-    }
-
-    size = journal.append(job.journal_path(), size, entry)
-  }
-
-  Console.print("{keys.size} released")
+fn print_release(job: Job, addresses: [Text]) -> u8 {
+  Console.print("{release.by_hand(job, addresses)} released")
   0
 }
 
@@ -265,7 +194,7 @@ fn run(command: Command) -> u8 {
     :send(folder) => send(read_job(folder))
     :status(folder) => print_status(read_job(folder))
     :preview(folder, address) => preview(read_job(folder), address)
-    :release(folder, addresses) => release(read_job(folder), addresses)
+    :release(folder, addresses) => print_release(read_job(folder), addresses)
     :stand_in(options) => run_stand_in(options)
   }
 }
