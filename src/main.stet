@@ -2,7 +2,6 @@
 import cli
 import io
 import net
-import printf
 import settings
 import smtp
 import sockets
@@ -11,11 +10,12 @@ import ./customers
 import ./delivery
 import ./gate { Gate }
 import ./job { Busy, Config, Job, LostJournal, Unusable }
-import ./journal { AddressHistory }
+import ./journal
 import ./ledger
 import ./mailing
 import ./release
 import ./stand_in
+import ./status
 import ./template { Notice }
 
 // `delivery.deliver` is the only way to call a server, or to complete a message.
@@ -103,24 +103,8 @@ fn send(job: Job) -> u8 {
   if rows.all(row => row.is_done()) { 0 } else { not_everyone_told }
 }
 
-// Without the lock, another command may remove the ledger and add to the journal between the two
-// reads. So they only disagree if the ledger is still the same afterward.
-fn read_history_unlocked(job: Job) -> AddressHistory {
-  listed = job.read_ledger()
-  journal.read(job.journal_path(), listed, job.aliases) catch journal.Mismatched(e) {
-    if job.read_ledger() == listed { fail e }
-    journal.read(job.journal_path(), [], job.aliases)
-  }
-}
-
-fn current_ledger(job: Job) -> List<ledger.Row> {
-  history = journal.merge(read_history_unlocked(job), job.aliases)
-  is_over = job.time_left() <= 0s
-  ledger.rows(job.customers, job.notice, job.read_opt_outs(), history, is_over)
-}
-
 fn print_status(job: Job) -> u8 {
-  rows = current_ledger(job)
+  rows = status.current_ledger(job)
   io.write_stdout(ledger.to_csv(rows))
   io.print_error(ledger.summary(rows))
   0
@@ -140,7 +124,7 @@ fn preview(job: Job, address: Str) -> u8 {
       and text == preview_text(customer.written, job.notice.fill(customer.rows)).bytes
   }
 
-  rows = current_ledger(job)
+  rows = status.current_ledger(job)
   at = customers.position_of(job.customers, address, job.aliases)
     else fail Unusable { message: "{address} isn't on the list" }
   if rows[at].status is not :waiting | :expired {
@@ -169,23 +153,7 @@ fn run_stand_in(options: StandIn) -> u8 {
   }
 
   io.print_error("listening on {options.listen}")
-  stand_in.serve(listener, options.rules, event => {
-    who = if event.recipient.is_empty() {
-      "*"
-    } else {
-      printf.replace_control_chars(event.recipient)
-    }
-
-    if event.keeps_message() { Console.print("kept {who}") }
-    if event.action is not :accept {
-      Console.print("{event.action.name} {who} at {event.stage.name}")
-    }
-
-    if event.keeps_message() and options.show {
-      for line in event.message.lines() { Console.print("  {printf.replace_control_chars(line)}") }
-    }
-  })
-
+  stand_in.serve(listener, options.rules, event => event.print(with_message: options.show))
   0
 }
 

@@ -1,5 +1,6 @@
 // A stand-in mail server, which delivers nothing, and misbehaves as its rules say.
 import net
+import printf
 import streams
 import tasks
 
@@ -67,6 +68,16 @@ pub data Event { stage: Stage, action: Action, recipient: Text, message: Text }
 // A server that goes quiet at the end keeps the message, since that's when a resend does harm.
 pub fn Event.keeps_message(self) -> Bool {
   @stage is :end and @action is :accept | :delay | :hang_up | :stall
+}
+
+// Prints a line if a message was kept, and one for anything but a prompt acceptance.
+pub fn Event.print(self, with_message: Bool) {
+  who = if @recipient.is_empty() { "*" } else { printf.replace_control_chars(@recipient) }
+  if @keeps_message() { Console.print("kept {who}") }
+  if @action is not :accept { Console.print("{@action.name} {who} at {@stage.name}") }
+  if @keeps_message() and with_message {
+    for line in @message.lines() { Console.print("  {printf.replace_control_chars(line)}") }
+  }
 }
 
 // Takes one message on each connection, until it's canceled.
