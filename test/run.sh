@@ -20,10 +20,21 @@ expect_send() {
   [ "$code $(cat out)" = "1 $1" ] || { echo "expected $1, but got $code:"; cat out err; exit 1; }
 }
 
+# Runs a command, which has to succeed, and whose output has to end with the first argument.
+expect_last_line() {
+  expected=$1
+  shift
+  "$PROGRAM" "$@" > out 2>&1
+  [ "$(tail -n 1 out)" = "$expected" ] || { echo "expected $expected, but got:"; cat out; exit 1; }
+}
+
 expect_kept() {
   kept=$(sed -n 's/^kept \([a-z]*\)@.*/\1/p' server.out | sort | tr '\n' ' ')
   [ "$kept" = "$1 " ] || { echo "expected the server to keep $1, but it kept $kept"; exit 1; }
 }
+
+expect_last_line '2 suppressed, 5 waiting' status job
+expect_last_line 'The Corner Shop' preview job ann@fine.example
 
 expect_send '3 accepted, 1 refused, 2 suppressed, 1 uncertain'
 grep -qxF 'line 8: gus@fine.example: held back: no value for name' err
@@ -33,6 +44,6 @@ grep -qxF '  Dear Ann,' server.out
 expect_send '3 accepted, 1 refused, 2 suppressed, 1 uncertain'
 expect_kept 'ann bo cy ed'
 
-"$PROGRAM" release job ed@flaky.example
+expect_last_line '1 released' release job ed@flaky.example
 expect_send '4 accepted, 1 refused, 2 suppressed'
 expect_kept 'ann bo cy ed ed'
